@@ -1,0 +1,2 @@
+// Simulates how a Pierce crystal oscillator starts up, at corners of supply voltage and
+// temperature.
