@@ -1,0 +1,109 @@
+// Turns the points of an amplifier's current curve into a function with a continuous slope.
+
+import extra/dual
+import ./parts { Amplifier, Corner, CurvePoint }
+
+// What's wrong with a current curve. A number is the index of the point at fault.
+pub type BadCurve =
+  | too_few_points
+  | voltage_not_rising(Size)
+  | current_falling(Size)
+  | no_bias_point
+
+pub BadCurve is Shown {
+  fn text(self) -> Text {
+    match self {
+      :too_few_points => "the curve needs at least two points"
+      :voltage_not_rising(index) => "the curve's voltage doesn't rise at index {index}"
+      :current_falling(index) => "the curve's current falls at index {index}"
+      :no_bias_point => "the curve's current doesn't cross zero between ground and the supply"
+    }
+  }
+}
+
+// A monotone cubic through the points (PCHIP), which stays level beyond the first and the last.
+// An ordinary spline would overshoot at a knee, and give the amplifier gain that it doesn't have.
+pub type Curve { knots: List<Knot> } where knots.size >= 2
+
+data Knot { voltage: F64, current: F64, slope: F64 }
+
+// Returns the amplifier's curve at the corner where it was measured.
+pub fn Curve.new(amplifier: Amplifier) -> Curve fails BadCurve {
+  points = amplifier.curve
+  if points.size < 2 { fail :too_few_points }
+  for i in 1..points.size {
+    if points[i].voltage <= points[i - 1].voltage { fail :voltage_not_rising(i) }
+
+    // A current that falls could give the circuit several bias points, with no way to choose one.
+    if points[i].current < points[i - 1].current { fail :current_falling(i) }
+  }
+
+  knots = List.filled_by(points.size, i => Knot {
+    voltage: points[i].voltage,
+    current: points[i].current,
+    slope: slope_at(points, i),
+  })
+
+  curve = Curve { knots }
+  if curve.current(0.0) >= 0.0 or curve.current(amplifier.measured_at.supply) <= 0.0 {
+    fail :no_bias_point
+  }
+
+  curve
+}
+
+fn chord_slope(from: CurvePoint, to: CurvePoint) -> F64 {
+  (to.current - from.current) / (to.voltage - from.voltage)
+}
+
+// Returns a weighted harmonic mean of the chords on either side, which keeps the cubics monotone.
+fn slope_at(points: [CurvePoint], i: Int) -> F64 {
+  if i == 0 { return chord_slope(points[0], points[1]) }
+  if i == points.size - 1 { return chord_slope(points[i - 1], points[i]) }
+
+  (before, point, after) = (points[i - 1], points[i], points[i + 1])
+  (left, right) = (chord_slope(before, point), chord_slope(point, after))
+  if left == 0.0 or right == 0.0 { return 0.0 }
+
+  left_share = (point.voltage - before.voltage) / (after.voltage - before.voltage)
+  3.0 / ((2.0 - left_share) / left + (1.0 + left_share) / right)
+}
+
+// Returns what the amplifier's measured curve becomes at another corner.
+pub fn Curve.at_corner(self, amplifier: Amplifier, corner: Corner) -> Curve {
+  stretch = corner.supply / amplifier.measured_at.supply
+  warming = corner.kelvin() / amplifier.measured_at.kelvin()
+  strength = stretch.pow(amplifier.supply_exponent) * warming.pow(amplifier.temperature_exponent)
+  Curve {
+    knots: @knots.map(knot => Knot {
+      voltage: knot.voltage * stretch,
+      current: knot.current * strength,
+      slope: knot.slope * strength / stretch,
+    }),
+  }
+}
+
+// Returns the current that the amplifier sinks at an input voltage.
+pub fn Curve.current(self, voltage: F64) -> F64 {
+  next = @knots.partition_point(knot => knot.voltage <= voltage)
+  if next == 0 { return @knots[0].current }
+  if next == @knots.size { return @knots[next - 1].current }
+  cubic(@knots[next - 1], @knots[next], voltage)
+}
+
+// Returns the curve's slope at an input voltage, in siemens.
+pub fn Curve.transconductance(self, voltage: F64) -> F64 {
+  next = @knots.partition_point(knot => knot.voltage <= voltage)
+  if next == 0 or next == @knots.size { return 0.0 }
+  dual.derivative(input => cubic(@knots[next - 1], @knots[next], input), voltage)
+}
+
+// Evaluates the cubic that has each knot's current and slope.
+fn cubic<T: Float>(from: Knot, to: Knot, voltage: T) -> T {
+  width = to.voltage - from.voltage
+  rise = to.current - from.current
+  (first, last) = (from.slope * width, to.slope * width)
+  t = (voltage - from.voltage) / width
+  ((t * (first + last - 2.0 * rise) + (3.0 * rise - 2.0 * first - last)) * t + first) * t
+    + from.current
+}

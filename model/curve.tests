@@ -1,0 +1,55 @@
+import ./samples { amplifier_through, inverter, is_close, room }
+
+fn curve_through(points: [(F64, F64)]) -> Curve { Curve.new(amplifier_through(points)) }
+
+test "a curve that isn't an inverting amplifier's is refused" {
+  expect curve_through([]) fails :too_few_points
+  expect curve_through([(1.0, 0.0)]) fails :too_few_points
+  expect curve_through([(0.0, -1.0), (2.0, 0.0), (2.0, 1.0)]) fails :voltage_not_rising(2)
+  expect curve_through([(3.0, -1.0), (0.0, 1.0)]) fails :voltage_not_rising(1)
+  expect curve_through([(0.0, 1.0), (3.0, -1.0)]) fails :current_falling(1)
+  expect curve_through([(0.0, 0.0), (3.0, 1.0)]) fails :no_bias_point
+  expect curve_through([(0.0, -1.0), (3.0, 0.0), (4.0, 1.0)]) fails :no_bias_point
+}
+
+test "two points make a line, which is level beyond them" {
+  curve = curve_through([(1.0, -2.0), (2.0, 2.0)])
+  expect [0.0, 1.0, 1.25, 2.0, 9.0].map(v => curve.current(v)) == [-2.0, -2.0, -1.0, 2.0, 2.0]
+  expect [0.5, 1.25, 2.5].map(v => curve.transconductance(v)) == [0.0, 4.0, 0.0]
+}
+
+test "the transconductance is the slope of the curve that was sampled" {
+  voltage = each(1.234, 1.5, 1.505, 1.9)
+  slope = 2e-3 / (2.0 * (voltage - 1.5)).cosh().powi(2)
+  expect is_close(Curve.new(inverter(2e-3, 1e-3)).transconductance(voltage), slope, 1e-3)
+}
+
+test "the curve goes through its points, and never falls between them" (steps: List<(u8, u8)>) {
+  var points: List<(F64, F64)> = [(0.0, -1.0), (1.0, 1.0)]
+  for (width, rise) in steps {
+    (voltage, current) = points[points.size - 1]
+    points.push((voltage + 1.0 + F64(width), current + F64(rise)))
+  }
+
+  curve = curve_through(points)
+  for i in 1..points.size {
+    (from, to) = (points[i - 1].0, points[i].0)
+    expect curve.current(to) == points[i].1
+    for tenth in 0..10 {
+      voltage = from + (to - from) * F64(tenth) / 10.0
+      expect curve.transconductance(voltage) >= -1e-12
+      expect points[i - 1].1 <= curve.current(voltage) <= points[i].1
+    }
+  }
+}
+
+test "a corner stretches the voltages by the supply, and scales the currents by both exponents" {
+  amplifier = inverter(2e-3, 1e-3)
+  measured = Curve.new(amplifier)
+  expect measured.at_corner(amplifier, room) == measured
+
+  // Twice the supply gives 4 times the current, and 4 times the temperature an eighth of it.
+  scaled = measured.at_corner(amplifier, Corner { supply: 6.0, temperature: 926.85 })
+  expect is_close(scaled.current(3.41), measured.current(1.705) / 2.0, 1e-12)
+  expect is_close(scaled.transconductance(3.41), measured.transconductance(1.705) / 4.0, 1e-12)
+}

@@ -1,0 +1,41 @@
+// What the caller describes. Everything is in SI units, apart from temperatures.
+
+pub const absolute_zero = -273.15
+
+pub type Finite = F64 where it.is_finite(), "must be finite"
+pub type Positive = F64 where it.is_finite() and it > 0.0, "must be finite and above zero"
+pub type Celsius = F64 where it.is_finite() and it > absolute_zero, "must be above absolute zero"
+
+// The conditions that a board runs in.
+pub data Corner {
+  // The supply, in volts.
+  supply: Positive,
+  // The temperature, in degrees Celsius.
+  temperature: Celsius,
+}
+
+pub fn Corner.kelvin(self) -> F64 { @temperature - absolute_zero }
+
+// One point of an amplifier's current curve.
+pub data CurvePoint {
+  // The input's voltage above ground.
+  voltage: Finite,
+  // The amps that the output sinks while it's held at half the supply. Sourced current is negative.
+  current: Finite,
+}
+
+// An inverting amplifier, such as a CMOS inverter or a transistor with a current source.
+pub data Amplifier {
+  // The current curve, in order of rising voltage. The current may never fall, and has to be
+  // negative with the input at ground and positive with it at the supply. It's taken to stay
+  // level beyond the first point and the last, so measure all of the input's range.
+  curve: List<CurvePoint>,
+  // The corner that the curve was measured at. At another, its voltages scale with the supply.
+  measured_at: Corner,
+  // The curve's currents go as the supply to this power, which is 2 for square-law transistors.
+  supply_exponent: Finite,
+  // They also go as the absolute temperature to this power, which is about -1.5 for CMOS.
+  temperature_exponent: Finite,
+  // The output's small-signal resistance, in ohms.
+  output_resistance: Positive,
+}

@@ -1,0 +1,32 @@
+// Parts that the tests share.
+
+import ./parts { Amplifier, Corner, CurvePoint }
+
+pub const room = Corner { supply: 3.0, temperature: 26.85 }  // That's 300 K.
+
+pub fn amplifier_through(points: [(F64, F64)]) -> Amplifier {
+  Amplifier {
+    curve: points.map(((voltage, current)) => CurvePoint { voltage, current }),
+    measured_at: room,
+    supply_exponent: 2.0,
+    temperature_exponent: -1.5,
+    output_resistance: 1e15,
+  }
+}
+
+// Samples a current curve every 10 mV, from ground to the supply.
+pub fn amplifier_along(current: fn(F64) -> F64) -> Amplifier {
+  amplifier_through(List.filled_by(301, i => (F64(i) / 100.0, current(F64(i) / 100.0))))
+}
+
+// An inverter that switches at half the supply, and saturates at `max_current`.
+pub fn inverter(transconductance: F64, max_current: F64) -> Amplifier {
+  amplifier_along(
+    voltage => max_current * (transconductance * (voltage - 1.5) / max_current).tanh()
+  )
+}
+
+// Returns whether `actual` is off by no more than a fraction `tolerance` of `expected`.
+pub fn is_close(actual: F64, expected: F64, tolerance: F64) -> Bool {
+  actual.is_near(expected, tolerance * expected.abs())
+}
