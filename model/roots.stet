@@ -1,0 +1,65 @@
+// Finds where a continuous function falls through zero. The zero is always kept between two points,
+// so kinks and flat stretches can slow the search but can't lead it astray.
+
+// The circuit's numbers are too extreme to simulate.
+pub data Unresolvable {}
+
+pub fn finite(x: F64) -> F64 fails Unresolvable {
+  claim fails == not x.is_finite()
+  claim if succeeds { identical(result, x) }
+
+  if not x.is_finite() { fail Unresolvable {} }
+  x
+}
+
+// A function's value `y` at `x`.
+pub data Point { x: F64, y: F64 }
+
+// Returns a zero of `f`, to within `tolerance`. It has to be above zero at `left`, and not at
+// `right`. This is false position, with the Illinois rule.
+pub fn zero_between<E>(left: Point, right: Point, tolerance: F64, f: fn(F64) -> F64 fails E) -> F64
+    fails E | Unresolvable {
+  require left.x <= right.x, left.y > 0.0, right.y <= 0.0
+
+  var low = left, high = right, low_moved_last: Bool? = none
+  loop {
+    width = finite(high.x - low.x)
+    middle = low.x + width / 2.0
+    if width <= tolerance or middle == low.x or middle == high.x { return middle }
+
+    // Staying clear of both ends lets the far end jump in once the near one is on the zero.
+    offset = finite(width * (low.y / (low.y - high.y)))
+    proposed = low.x + min(max(offset, tolerance / 2.0), width - tolerance / 2.0)
+    x = if low.x < proposed < high.x { proposed } else { middle }
+    y = finite(f(x))
+    if y == 0.0 { return x }
+
+    if y > 0.0 {
+      if low_moved_last == true { high.y /= 2.0 }
+      low = Point { x, y }
+    } else {
+      if low_moved_last == false { low.y /= 2.0 }
+      high = Point { x, y }
+    }
+
+    low_moved_last = y > 0.0
+  }
+}
+
+// Returns a zero of a falling function, to within `tolerance`. It searches outward from `guess`, in
+// strides that begin at `scale` and grow.
+pub fn zero_near<E>(guess: F64, scale: F64, tolerance: F64, f: fn(F64) -> F64 fails E) -> F64
+    fails E | Unresolvable {
+  require scale > 0.0
+
+  var near = Point { x: guess, y: finite(f(guess)) }
+  var stride = if near.y > 0.0 { scale } else { -scale }
+  loop {
+    x = finite(near.x + stride)
+    far = Point { x, y: finite(f(x)) }
+    if near.y > 0.0 and far.y <= 0.0 { return zero_between(near, far, tolerance, f) }
+    if near.y <= 0.0 and far.y > 0.0 { return zero_between(far, near, tolerance, f) }
+    near = far
+    stride *= 4.0
+  }
+}
