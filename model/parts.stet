@@ -39,3 +39,28 @@ pub data Amplifier {
   // The output's small-signal resistance, in ohms.
   output_resistance: Positive,
 }
+
+// A Pierce oscillator, apart from its crystal and its amplifier. Both of those go between the gate,
+// which is the amplifier's input, and the drain, which is its output.
+pub data Circuit {
+  // The farads from the gate to ground, including the pin's and the board's.
+  gate_capacitance: Positive,
+  // The farads from the drain to ground, including the pin's and the board's.
+  drain_capacitance: Positive,
+  // The ohms from the drain to the gate, which bias the amplifier.
+  feedback_resistance: Positive,
+}
+
+// A crystal's motional parameters, its shunt capacitance and its rating.
+pub data Crystal {
+  // R1, in ohms.
+  resistance: Positive,
+  // L1, in henries.
+  inductance: Positive,
+  // C1, in farads.
+  capacitance: Positive,
+  // C0, in farads, including any of the board's across the crystal.
+  shunt_capacitance: Positive,
+  // The most that it may dissipate, in watts.
+  max_drive_level: Positive,
+}

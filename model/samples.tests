@@ -1,8 +1,23 @@
 // Parts that the tests share.
 
-import ./parts { Amplifier, Corner, CurvePoint }
+import ./parts { Amplifier, Circuit, Corner, Crystal, CurvePoint }
 
 pub const room = Corner { supply: 3.0, temperature: 26.85 }  // That's 300 K.
+
+pub const board = Circuit {
+  gate_capacitance: 22e-12,
+  drain_capacitance: 27e-12,
+  feedback_resistance: 1e6,
+}
+
+// A 16 MHz crystal.
+pub const quartz = Crystal {
+  resistance: 40.0,
+  inductance: 0.02,
+  capacitance: 4.95e-15,
+  shunt_capacitance: 2e-12,
+  max_drive_level: 100e-6,
+}
 
 pub fn amplifier_through(points: [(F64, F64)]) -> Amplifier {
   Amplifier {

@@ -1,0 +1,83 @@
+// A Pierce oscillator at one corner, and how it treats small signals.
+
+import ./curve { Curve }
+import ./parts { Amplifier, Circuit, Corner, Crystal }
+import ./roots { Unresolvable, finite }
+
+pub data Oscillator {
+  circuit: Circuit,
+  crystal: Crystal,
+  corner: Corner,
+  // The amplifier's curve at this corner.
+  curve: Curve,
+  output_conductance: F64,
+  // The voltage that the gate and the drain share at rest.
+  bias: F64,
+  // In radians a second.
+  frequency: F64,
+}
+
+// `measured` is the amplifier's curve at the corner where it was measured.
+pub fn Oscillator.new(
+  circuit: Circuit,
+  crystal: Crystal,
+  amplifier: Amplifier,
+  measured: Curve,
+  corner: Corner,
+) -> Oscillator fails Unresolvable {
+  curve = measured.at_corner(amplifier, corner)
+  output_conductance = 1.0 / amplifier.output_resistance
+
+  // At rest no current flows in the feedback resistor, so the amplifier can't be giving any.
+  bias = roots.zero_near(
+    corner.supply / 2.0,
+    corner.supply,
+    corner.supply * F64.epsilon(),
+    voltage => (corner.supply / 2.0 - voltage) * output_conductance - curve.current(voltage),
+  )
+
+  frequency = finite(load_resonance(circuit, crystal))
+  Oscillator { circuit, crystal, corner, curve, output_conductance, bias, frequency }
+}
+
+// The amplifier pulls the real frequency from this, but only within the crystal's pulling range of
+// a thousandth or so, which is too little to affect the envelope.
+fn load_resonance(circuit: Circuit, crystal: Crystal) -> F64 {
+  load = crystal.shunt_capacitance + in_series(circuit.gate_capacitance, circuit.drain_capacitance)
+  1.0 / (crystal.inductance * in_series(crystal.capacitance, load)).sqrt()
+}
+
+pub fn in_series(capacitance: F64, other: F64) -> F64 { 1.0 / (1.0 / capacitance + 1.0 / other) }
+
+// Returns the amplifier's small-signal transconductance at the bias point, in siemens.
+pub fn Oscillator.transconductance(self) -> F64 { @curve.transconductance(@bias) }
+
+// Returns the negative resistance that the crystal's motional arm sees, over the arm's own
+// resistance. It's negative if the rest of the circuit takes more power than it gives.
+pub fn Oscillator.loop_gain(self) -> F64 {
+  gate = Complex { re: 0.0, im: @frequency * @circuit.gate_capacitance }
+  drain = Complex { re: @output_conductance, im: @frequency * @circuit.drain_capacitance }
+  across = Complex {
+    re: 1.0 / @circuit.feedback_resistance,
+    im: @frequency * @crystal.shunt_capacitance,
+  }
+
+  // Those are admittances. The first term is what the two capacitors and the amplifier add up to.
+  amplifier = Complex { re: @transconductance(), im: 0.0 }
+  admittance = gate * drain / (gate + drain + amplifier) + across
+  impedance = Complex { re: 1.0, im: 0.0 } / admittance
+
+  -impedance.re / @crystal.resistance
+}
+
+data Complex { re: F64, im: F64 }
+Complex is vector
+
+fn Complex.times(self, other: Complex) -> Complex {
+  Complex { re: @re * other.re - @im * other.im, im: @re * other.im + @im * other.re }
+}
+
+fn Complex.over(self, other: Complex) -> Complex {
+  size = other.re.hypot(other.im)
+  self * (Complex { re: other.re, im: -other.im } / size) / size
+}

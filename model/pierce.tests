@@ -1,0 +1,56 @@
+import math { tau }
+import ./samples { amplifier_along, amplifier_through, board, inverter, is_close, quartz, room }
+
+const lossless_board = Circuit { ..board, feedback_resistance: 1e15 }
+
+fn oscillator(circuit: Circuit, amplifier: Amplifier, corner: Corner = room) -> Oscillator {
+  Oscillator.new(circuit, quartz, amplifier, Curve.new(amplifier), corner)
+}
+
+fn linear(transconductance: F64) -> Amplifier {
+  amplifier_through([(0.0, -1.5 * transconductance), (3.0, 1.5 * transconductance)])
+}
+
+test "it runs a little above the crystal's series resonance" {
+  series = 1.0 / (0.02 * 4.95e-15).sqrt()
+  frequency = oscillator(board, linear(1e-3)).frequency
+  expect is_close(frequency / tau, 16e6, 1e-3)
+  expect is_close(frequency / series - 1.0, 4.95e-15 / (2.0 * 14.1224e-12), 1e-3)
+}
+
+test "a square-law transistor is biased where it takes its source's current" {
+  amplifier = amplifier_along(voltage => 1e-3 * max(voltage - 0.5, 0.0).powi(2) - 250e-6)
+  biased = oscillator(board, amplifier)
+  expect biased.bias.is_near(1.0, 1e-9)
+  expect is_close(biased.transconductance(), 1e-3, 1e-3)
+  expect oscillator(board, amplifier, Corner { ..room, supply: 2.4 }).bias.is_near(0.8, 1e-9)
+}
+
+test "the output resistance pulls the bias toward half the supply" {
+  amplifier = Amplifier { ..amplifier_through([(0.0, -1e-3), (3.0, 2e-3)]), output_resistance: 1e3 }
+  expect oscillator(board, amplifier).bias.is_near(1.25, 1e-12)
+}
+
+// The formula is from Vittoz, Degrauwe and Bitz, "High-performance crystal oscillator circuits".
+test "the loop gain of a lossless circuit is the textbook's" {
+  gm = each(1e-5, 1e-3, 2e-2, 10.0)
+  tested = oscillator(lossless_board, linear(gm))
+  (c1, c2, c3) = (22e-12, 27e-12, 2e-12)
+  resistance =
+    gm * c1 * c2 / ((gm * c3).powi(2) + (tested.frequency * (c1 * c2 + c2 * c3 + c3 * c1)).powi(2))
+
+  expect is_close(tested.loop_gain(), resistance / 40.0, 1e-6)
+}
+
+test "each resistor costs loop gain" {
+  lossless = oscillator(lossless_board, linear(1e-3)).loop_gain()
+  loaded = Amplifier { ..linear(1e-3), output_resistance: 1e4 }
+  expect oscillator(board, linear(1e-3)).loop_gain() < lossless - 0.005
+  expect oscillator(lossless_board, loaded).loop_gain() < lossless - 0.1
+}
+
+test "an amplifier with a dead zone at its bias point has no gain" {
+  dead = oscillator(board, amplifier_through([(0.0, -1.0), (1.0, 0.0), (2.0, 0.0), (3.0, 1.0)]))
+  expect dead.transconductance() == 0.0
+  expect dead.loop_gain() < 0.0
+}
