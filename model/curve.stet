@@ -98,6 +98,18 @@ pub fn Curve.transconductance(self, voltage: F64) -> F64 {
   dual.derivative(input => cubic(@knots[next - 1], @knots[next], input), voltage)
 }
 
+// Returns the steepest slope from one point to the next. The curve is nowhere over 3 times as
+// steep.
+pub fn Curve.steepest_chord(self) -> F64 {
+  var steepest = 0.0
+  for i in 1..@knots.size {
+    (from, to) = (@knots[i - 1], @knots[i])
+    steepest = max(steepest, (to.current - from.current) / (to.voltage - from.voltage))
+  }
+
+  steepest
+}
+
 // Evaluates the cubic that has each knot's current and slope.
 fn cubic<T: Float>(from: Knot, to: Knot, voltage: T) -> T {
   width = to.voltage - from.voltage

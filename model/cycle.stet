@@ -1,0 +1,188 @@
+// Simulates single cycles of an oscillator, to find how fast a given amplitude grows.
+//
+// A crystal's current is a sine wave whose amplitude barely changes in one cycle, while the rest of
+// the circuit settles quickly. So this holds the amplitude, finds the cycle that then repeats, and
+// measures the power that it puts into the crystal. That takes in harmonics, clipping at the rails
+// and the shift of the bias, without stepping through the millions of cycles of a slow start.
+
+import math { tau }
+import ./pierce { Oscillator }
+import ./roots { Unresolvable, finite }
+
+const min_steps = 256
+
+// A circuit that needs more than this has a time constant under 1/50,000 of a cycle, which no
+// crystal oscillator has, and its start-up could take hours to simulate.
+const max_steps = 100_000
+
+// How exactly a cycle has to repeat, as a fraction of the gate's swing.
+const repeat_tolerance = 1e-7
+
+// The node voltages, and the current from gate to drain in the crystal's motional inductor.
+data State { gate: F64, drain: F64, motional_capacitor: F64, current: F64 }
+State is vector
+
+// The cycle that repeats at one amplitude.
+pub data Cycle {
+  // The amplitude's relative growth, per second. It's negative if the amplitude is dying away.
+  growth_rate: F64,
+  // In volts, from peak to peak.
+  gate_swing: F64,
+  drain_swing: F64,
+}
+
+// Returns the cycle that repeats while the crystal's current peaks at `amplitude` amps.
+pub fn repeating_cycle(oscillator: Oscillator, amplitude: F64) -> Cycle fails Unresolvable {
+  network = Network.new(oscillator)
+  scale = finite(amplitude / (oscillator.frequency * oscillator.circuit.gate_capacitance))
+  if scale <= 0.0 { fail Unresolvable {} }
+  tolerance = scale * repeat_tolerance
+
+  // The gate's charge repeats when the feedback resistor has no voltage across it on average. Each
+  // gate level that's tried needs its own search for a drain voltage that repeats.
+  var drain = oscillator.bias
+  gate_level = roots.zero_near(oscillator.bias, scale, tolerance, level => {
+    drain = network.repeating_drain(level, drain, amplitude, scale)
+    network.run(level, drain, amplitude).mean_feedback_voltage
+  })
+
+  run = network.run(
+    gate_level,
+    network.repeating_drain(gate_level, drain, amplitude, scale),
+    amplitude,
+  )
+  crystal = oscillator.crystal
+  Cycle {
+    growth_rate: finite(
+      (run.negative_resistance - crystal.resistance) / (2.0 * crystal.inductance)
+    ),
+    gate_swing: finite(run.gate.high - run.gate.low),
+    drain_swing: finite(run.drain.high - run.drain.low),
+  }
+}
+
+// An oscillator, with the coefficients of its node equations.
+type Network {
+  oscillator: read Oscillator,
+  feedback_conductance: F64,
+  // The inverse of the two nodes' capacitance matrix, in volts per coulomb.
+  gate_elastance: F64,
+  drain_elastance: F64,
+  mutual_elastance: F64,
+  // The share of a move of the drain that reaches the gate through the shunt capacitance.
+  feedthrough: F64,
+  steps: Int,
+}
+
+fn Network.new(oscillator: Oscillator) -> Network fails Unresolvable {
+  (gate, drain) = (oscillator.circuit.gate_capacitance, oscillator.circuit.drain_capacitance)
+  shunt = oscillator.crystal.shunt_capacitance
+  determinant = gate * drain + shunt * (gate + drain)
+  feedback = 1.0 / oscillator.circuit.feedback_resistance
+  (amplifier, output) = (oscillator.curve.steepest_chord(), oscillator.output_conductance)
+
+  // The trace and the determinant of the node equations bound how fast the nodes can react. Two
+  // steps in that time keep Runge-Kutta stable, even on the steepest part of the curve.
+  fastest_rate = (amplifier * shunt + output * (gate + shunt) + feedback * (gate + drain))
+      / determinant
+    + (feedback * (amplifier + output) / determinant).sqrt()
+  steps = (2.0 * fastest_rate * tau / oscillator.frequency).ceil().to_int(0, max_steps)
+    else fail Unresolvable {}
+
+  Network {
+    oscillator,
+    feedback_conductance: feedback,
+    gate_elastance: (drain + shunt) / determinant,
+    drain_elastance: (gate + shunt) / determinant,
+    mutual_elastance: shunt / determinant,
+    feedthrough: shunt / (gate + shunt),
+    steps: max(steps, min_steps),
+  }
+}
+
+// Returns the state's rate of change. The motional arm swings freely, which holds its amplitude.
+fn Network.slope(self, state: State) -> State {
+  across = state.current + (state.gate - state.drain) * @feedback_conductance
+  sunk = @oscillator.curve.current(state.gate)
+    + (state.drain - @oscillator.corner.supply / 2.0) * @oscillator.output_conductance
+  inductance = @oscillator.crystal.inductance
+  State {
+    gate: (across - sunk) * @mutual_elastance - across * @gate_elastance,
+    drain: (across - sunk) * @drain_elastance - across * @mutual_elastance,
+    motional_capacitor: state.current * inductance * @oscillator.frequency * @oscillator.frequency,
+    current: -state.motional_capacitor / inductance,
+  }
+}
+
+// Stops the drain at ground or the supply, and leaves the gate's charge as it was.
+fn Network.within_rails(self, state: State) -> State {
+  drain = state.drain.clamp(0.0, @oscillator.corner.supply)
+  State { ..state, gate: state.gate + (drain - state.drain) * @feedthrough, drain }
+}
+
+// Takes one step of the classic Runge-Kutta method.
+fn Network.step(self, state: State, seconds: F64) -> State {
+  first = @slope(state)
+  second = @slope(@within_rails(state + first * (seconds / 2.0)))
+  third = @slope(@within_rails(state + second * (seconds / 2.0)))
+  fourth = @slope(@within_rails(state + third * seconds))
+  @within_rails(state + (first + 2.0 * (second + third) + fourth) * (seconds / 6.0))
+}
+
+data Extent { low: F64, high: F64 }
+
+fn Extent.including(self, voltage: F64) -> Extent {
+  Extent { low: min(@low, voltage), high: max(@high, voltage) }
+}
+
+// What happened in one cycle, which needn't be one that repeats.
+data Run {
+  last_drain: F64,
+  mean_feedback_voltage: F64,
+  // The power that went into the motional arm, over its current's mean square.
+  negative_resistance: F64,
+  gate: Extent,
+  drain: Extent,
+}
+
+// Runs one cycle, from a peak of the current. `gate_level` stands for the gate's charge, and is the
+// voltage that the gate would have if the drain were at the bias point.
+fn Network.run(self, gate_level: F64, drain: F64, amplitude: F64) -> Run {
+  var state = @within_rails(State {
+    gate: gate_level + (drain - @oscillator.bias) * @feedthrough,
+    drain,
+    motional_capacitor: 0.0,
+    current: amplitude,
+  })
+
+  var gates = Extent { low: state.gate, high: state.gate }
+  var drains = Extent { low: state.drain, high: state.drain }
+  var voltage_sum = 0.0, power_sum = 0.0
+  steps = F64(@steps)
+  seconds = tau / @oscillator.frequency / steps
+  for _ in 0..@steps {
+    state = @step(state, seconds)
+    voltage_sum += state.drain - state.gate
+    power_sum += (state.gate - state.drain) * state.current
+    (gates, drains) = (gates.including(state.gate), drains.including(state.drain))
+  }
+
+  Run {
+    last_drain: state.drain,
+    mean_feedback_voltage: voltage_sum / steps,
+    negative_resistance: 2.0 * power_sum / steps / amplitude / amplitude,
+    gate: gates,
+    drain: drains,
+  }
+}
+
+// Returns the voltage that the drain comes back to after a cycle.
+fn Network.repeating_drain(self, gate_level: F64, guess: F64, amplitude: F64, scale: F64) -> F64
+    fails Unresolvable {
+  roots.zero_near(
+    guess,
+    scale,
+    scale * repeat_tolerance,
+    drain => @run(gate_level, drain, amplitude).last_drain - drain,
+  )
+}

@@ -1,0 +1,67 @@
+import ./curve { Curve }
+import ./parts { Amplifier, Circuit, Crystal }
+import ./samples { amplifier_along, amplifier_through, board, inverter, is_close, quartz, room }
+
+fn oscillator(
+  amplifier: Amplifier,
+  circuit: Circuit = board,
+  crystal: Crystal = quartz,
+) -> Oscillator {
+  Oscillator.new(circuit, crystal, amplifier, Curve.new(amplifier), room)
+}
+
+// Returns the loop gain that a cycle's growth implies.
+fn measured_gain(tested: Oscillator, amplitude: F64) -> F64 {
+  1.0
+    + repeating_cycle(tested, amplitude).growth_rate * 2.0 * tested.crystal.inductance
+      / tested.crystal.resistance
+}
+
+test "a tiny cycle grows as the small-signal loop gain says" {
+  // The largest transconductance makes the nodes too fast for the usual number of steps.
+  amplifier = Amplifier {
+    ..inverter(each(1e-5, 1e-3, 2e-2, 3.0), 1.0),
+    output_resistance: each(2e3, 1e15),
+  }
+
+  tested = oscillator(amplifier, Circuit { ..board, feedback_resistance: each(2e4, 1e7) })
+  expect is_close(measured_gain(tested, 1e-9), tested.loop_gain(), 1e-4)
+}
+
+// This is the Bessel function I0 for an order of 0, and I1 for 1.
+fn bessel(order: Int, x: F64) -> F64 {
+  var term = (x / 2.0).powi(order), sum = 0.0
+  for k in 1..40 {
+    sum += term
+    term *= x * x / F64(4 * k * (k + order))
+  }
+
+  sum
+}
+
+test "an exponential transistor on a current source loses gain as Bessel's functions say" {
+  // The formula holds for a gate whose swing is a sine wave, so there's next to no shunt.
+  amplifier = amplifier_along(voltage => 10e-6 * (min(voltage - 1.5, 0.6) / 0.05).expm1())
+  tested = oscillator(amplifier, board, Crystal { ..quartz, shunt_capacitance: 1e-14 })
+  swing = each(0.5, 2.0, 5.0)
+  amplitude = swing * 0.05 * tested.frequency * board.gate_capacitance
+
+  // The feedback resistor's loss doesn't depend on the amplitude.
+  resistor = oscillator(inverter(1e-12, 1.0), board, tested.crystal).loop_gain()
+  remaining = (measured_gain(tested, amplitude) - resistor) / (tested.loop_gain() - resistor)
+  expect is_close(remaining, 2.0 * bessel(1, swing) / (swing * bessel(0, swing)), 5e-3)
+}
+
+test "the rails limit an amplifier that never saturates" {
+  tested = oscillator(amplifier_through([(-1e3, -1.0015), (1e3, 0.9985)]))
+  expect is_close(measured_gain(tested, 1e-3), tested.loop_gain(), 1e-4)
+
+  clipped = repeating_cycle(tested, 1e-2)
+  expect clipped.growth_rate < 0.0
+  expect clipped.drain_swing == 3.0
+}
+
+test "a circuit that's far faster than its crystal is unresolvable" {
+  shorted = oscillator(inverter(1e-3, 1e-3), Circuit { ..board, feedback_resistance: 1e-3 })
+  expect repeating_cycle(shorted, 1e-6) fails Unresolvable {}
+}
