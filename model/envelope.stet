@@ -1,0 +1,109 @@
+// Follows an envelope from a kick until it settles, given how fast each amplitude grows.
+//
+// It steps the amplitude and works out the time that each step takes, so a start that takes a
+// minute costs no more than one that takes a millisecond, and there's no time at which to give up.
+
+import ./roots { Point, Unresolvable, finite }
+
+// An oscillator has started once it reaches this fraction of its settled amplitude.
+const started_fraction = 0.9
+
+// The last samples are at these fractions, so that one is exactly at the start-up time. They stop
+// short of the settled amplitude, which takes forever to reach.
+const last_fractions = [started_fraction, 0.93, 0.95, 0.97, 0.98, 0.99]
+
+// The amplitude takes coarse steps while its growth rate is this close to the kick's, and then
+// fine.
+const linear_tolerance = 1e-3
+const coarse_step = 2.0
+const fine_step = 1.08
+
+const settled_tolerance = 1e-7
+
+// The envelope at one simulated instant.
+pub data Sample {
+  // The seconds since the noise kick.
+  time: F64,
+  // The peak current in the crystal's motional arm, in amps.
+  amplitude: F64,
+}
+
+pub data Envelope { samples: List<Sample>, settled_amplitude: F64 }
+
+// Returns the time of the first sample that has reached ninety percent of the settled amplitude.
+pub fn Envelope.startup_time(self) -> F64 {
+  threshold = started_fraction * @settled_amplitude
+  first = @samples.first_where(sample => sample.amplitude >= threshold)
+    else panic("`trace` puts a sample at the threshold")
+  first.time
+}
+
+// Returns the envelope that grows from `kick`, or none if it never gets clear of that. The
+// `growth_rate` of an amplitude is its relative growth per second.
+pub fn trace<E>(kick: F64, growth_rate: fn(F64) -> F64 fails E) -> Envelope?
+    fails E | Unresolvable {
+  require kick > 0.0
+
+  // In each Point, x is an amplitude and y is its growth rate. Those in `growing` are in order.
+  var (growing, ceiling) = climb(kick, growth_rate)
+  loop {
+    highest = try growing.last()
+    settled = roots.zero_between(highest, ceiling, highest.x * settled_tolerance, growth_rate)
+    if started_fraction * settled <= kick { return none }
+
+    tail = last_fractions.map(fraction => probe(fraction * settled, growth_rate))
+    stuck = tail.first_where(point => point.y <= 0.0) else {
+      growing.retain(point => point.x < tail[0].x)
+      return Envelope { samples: timed(growing + tail), settled_amplitude: settled }
+    }
+
+    // The climb stepped over a narrow band that doesn't grow, and the envelope stops there instead.
+    ceiling = stuck
+    growing.retain(point => point.x < ceiling.x)
+  }
+}
+
+fn probe<E>(amplitude: F64, growth_rate: fn(F64) -> F64 fails E) -> Point fails E | Unresolvable {
+  Point { x: finite(amplitude), y: finite(growth_rate(amplitude)) }
+}
+
+// Steps up from `kick`. Returns the amplitudes that grow, and the first one that doesn't.
+fn climb<E>(kick: F64, growth_rate: fn(F64) -> F64 fails E) -> (List<Point>, Point)
+    fails E | Unresolvable {
+  first = probe(kick, growth_rate)
+  var growing = List<Point>(), point = first, is_linear = true
+  while point.y > 0.0 {
+    growing.push(point)
+    if is_linear {
+      far = probe(point.x * coarse_step, growth_rate)
+      is_linear = far.y.is_near(first.y, linear_tolerance * first.y)
+      if is_linear { point = far }
+    }
+
+    if not is_linear { point = probe(point.x * fine_step, growth_rate) }
+  }
+
+  (growing, point)
+}
+
+fn timed(points: [Point]) -> List<Sample> fails Unresolvable {
+  var samples = List<Sample>(), time = 0.0
+  for i, point in points {
+    if i > 0 { time = finite(time + seconds_between(points[i - 1], point)) }
+    samples.push(Sample { time, amplitude: point.x })
+  }
+
+  samples
+}
+
+// This is exact if the growth rate is a straight line against the amplitude's logarithm, so it
+// holds up near the settled amplitude, where the rate falls toward zero.
+fn seconds_between(from: Point, to: Point) -> F64 {
+  mean_rate = if to.y.is_near(from.y, 1e-6 * from.y) {
+    (from.y + to.y) / 2.0
+  } else {
+    (to.y - from.y) / (to.y / from.y).ln()
+  }
+
+  (to.x / from.x).ln() / mean_rate
+}
