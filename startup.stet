@@ -1,2 +1,117 @@
-// Simulates how a Pierce crystal oscillator starts up, at corners of supply voltage and
-// temperature.
+// Simulates how a Pierce crystal oscillator starts up, at corners of supply and temperature.
+
+import tasks
+import ./model/curve { BadCurve, Curve }
+import ./model/cycle
+import ./model/envelope { Sample }
+import ./model/parts { Amplifier, Circuit, Corner, Crystal }
+import ./model/pierce { Oscillator }
+import ./model/roots { Unresolvable, finite }
+
+// The tasks share the caller's thread, so more of them at once would only take more memory.
+const max_tasks = 16
+
+// Whether a corner starts, and when.
+pub type Startup =
+  // The envelope reaches ninety percent of its settled amplitude, this many seconds after the kick.
+  | starts_after(F64)
+  // The small-signal loop gain is below one.
+  | never_starts
+  // The loop gain isn't below one, but the envelope still doesn't get clear of the noise.
+  | stalls
+
+// What one corner does. If it doesn't start, its amplitude, swings and drive level are zero.
+pub data Report {
+  corner: Corner,
+  // The amplifier's small-signal transconductance at its bias point, in siemens.
+  transconductance: F64,
+  // The negative resistance that the crystal sees, over its own resistance.
+  loop_gain: F64,
+  startup: Startup,
+  // The peak current in the crystal's motional arm once it has settled, in amps.
+  settled_amplitude: F64,
+  // The gate's settled swing, in volts from peak to peak.
+  gate_swing: F64,
+  // The drain's settled swing, in volts from peak to peak.
+  drain_swing: F64,
+  // The power that the crystal dissipates once it has settled, in watts.
+  drive_level: F64,
+  // Whether the drive level exceeds the crystal's rating.
+  is_overdriven: Bool,
+  // The envelope from the kick to 99% of the settled amplitude. It's empty if it doesn't start.
+  envelope: List<Sample>,
+}
+
+// Why there are no reports.
+pub type Problem =
+  // The amplifier's current curve can't be used.
+  | bad_curve(BadCurve)
+  // The numbers are too extreme to simulate at the corner with this index.
+  | unresolvable(Size)
+  // The call was canceled before every corner had finished.
+  | canceled
+
+Problem is Shown {
+  fn text(self) -> Text {
+    match self {
+      :bad_curve(fault) => "{fault}"
+      :unresolvable(index) =>
+        "the corner at index {index} is too extreme to simulate, so check the units"
+      :canceled => "the simulation was canceled"
+    }
+  }
+}
+
+// Simulates each corner's start-up as a task of its own, and returns a report for each, in order.
+export fn simulate_corners(
+  circuit: Circuit,
+  crystal: Crystal,
+  amplifier: Amplifier,
+  corners: [Corner],
+) waits -> List<Report> fails Problem {
+  measured = Curve.new(amplifier) catch fault { fail Problem.bad_curve(fault) }
+  tasks.map_index(corners.size, max_tasks, index => {
+    simulate_corner(Oscillator.new(circuit, crystal, amplifier, measured, corners[index])) catch e {
+      match e {
+        Unresolvable(_) => fail Problem.unresolvable(index)
+        NoAnswer(_) => fail Problem.canceled
+      }
+    }
+  })
+}
+
+fn simulate_corner(oscillator: Oscillator) -> Report fails Unresolvable | NoAnswer {
+  silent = Report {
+    corner: oscillator.corner,
+    transconductance: finite(oscillator.transconductance()),
+    loop_gain: finite(oscillator.loop_gain()),
+    startup: :never_starts,
+    settled_amplitude: 0.0,
+    gate_swing: 0.0,
+    drain_swing: 0.0,
+    drive_level: 0.0,
+    is_overdriven: false,
+    envelope: [],
+  }
+
+  if silent.loop_gain < 1.0 { return silent }
+
+  traced = envelope.trace(oscillator.noise_kick(), amplitude => {
+    if not tasks.yield_now() { fail NoAnswer {} }
+    cycle.repeating_cycle(oscillator, amplitude).growth_rate
+  }) else return Report { ..silent, startup: :stalls }
+
+  amplitude = traced.settled_amplitude
+  settled = cycle.repeating_cycle(oscillator, amplitude)
+  drive_level = finite(amplitude * amplitude * oscillator.crystal.resistance / 2.0)
+  Report {
+    ..silent,
+    startup: :starts_after(traced.startup_time()),
+    settled_amplitude: amplitude,
+    gate_swing: settled.gate_swing,
+    drain_swing: settled.drain_swing,
+    drive_level,
+    is_overdriven: drive_level > oscillator.crystal.max_drive_level,
+    envelope: traced.samples,
+  }
+}

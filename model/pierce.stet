@@ -4,6 +4,8 @@ import ./curve { Curve }
 import ./parts { Amplifier, Circuit, Corner, Crystal }
 import ./roots { Unresolvable, finite }
 
+const boltzmann = 1.380649e-23
+
 pub data Oscillator {
   circuit: Circuit,
   crystal: Crystal,
@@ -47,7 +49,14 @@ fn load_resonance(circuit: Circuit, crystal: Crystal) -> F64 {
   1.0 / (crystal.inductance * in_series(crystal.capacitance, load)).sqrt()
 }
 
-pub fn in_series(capacitance: F64, other: F64) -> F64 { 1.0 / (1.0 / capacitance + 1.0 / other) }
+fn in_series(capacitance: F64, other: F64) -> F64 { 1.0 / (1.0 / capacitance + 1.0 / other) }
+
+// Returns the peak amps of the crystal's thermal noise, which stores an energy of kT in it.
+pub fn Oscillator.noise_kick(self) -> F64 fails Unresolvable {
+  kick = finite((2.0 * boltzmann * @corner.kelvin() / @crystal.inductance).sqrt())
+  if kick <= 0.0 { fail Unresolvable {} }
+  kick
+}
 
 // Returns the amplifier's small-signal transconductance at the bias point, in siemens.
 pub fn Oscillator.transconductance(self) -> F64 { @curve.transconductance(@bias) }

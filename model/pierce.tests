@@ -1,14 +1,10 @@
 import math { tau }
-import ./samples { amplifier_along, amplifier_through, board, inverter, is_close, quartz, room }
+import ./samples { amplifier_along, amplifier_through, board, is_close, linear, quartz, room }
 
 const lossless_board = Circuit { ..board, feedback_resistance: 1e15 }
 
 fn oscillator(circuit: Circuit, amplifier: Amplifier, corner: Corner = room) -> Oscillator {
   Oscillator.new(circuit, quartz, amplifier, Curve.new(amplifier), corner)
-}
-
-fn linear(transconductance: F64) -> Amplifier {
-  amplifier_through([(0.0, -1.5 * transconductance), (3.0, 1.5 * transconductance)])
 }
 
 test "it runs a little above the crystal's series resonance" {

@@ -29,6 +29,10 @@ pub fn amplifier_through(points: [(F64, F64)]) -> Amplifier {
   }
 }
 
+pub fn linear(transconductance: F64) -> Amplifier {
+  amplifier_through([(0.0, -1.5 * transconductance), (3.0, 1.5 * transconductance)])
+}
+
 // Samples a current curve every 10 mV, from ground to the supply.
 pub fn amplifier_along(current: fn(F64) -> F64) -> Amplifier {
   amplifier_through(List.filled_by(301, i => (F64(i) / 100.0, current(F64(i) / 100.0))))

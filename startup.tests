@@ -1,0 +1,108 @@
+import ./model/samples { amplifier_through, board, inverter, is_close, linear, quartz, room }
+
+fn report_for(amplifier: Amplifier, crystal: Crystal = quartz) -> Report {
+  simulate_corners(board, crystal, amplifier, [room])[0]
+}
+
+fn seconds_to_start(report: Report) -> F64 {
+  :starts_after(seconds) = report.startup else panic("it didn't start")
+  seconds
+}
+
+// Returns a linear amplifier that gives the sample board this loop gain, to within rounding.
+fn amplifier_with_gain(loop_gain: F64) -> Amplifier {
+  linear(roots.zero_near(2e-4, 1e-5, 0.0, transconductance => {
+    amplifier = linear(transconductance)
+    loop_gain - Oscillator.new(board, quartz, amplifier, Curve.new(amplifier), room).loop_gain()
+  }))
+}
+
+test "a healthy oscillator grows from thermal noise, and reports its drive level" {
+  report = report_for(inverter(2e-3, 1e-4))
+  expect is_close(report.transconductance, 2e-3, 0.02)
+
+  kick = report.envelope[0]
+  expect kick.time == 0.0
+  expect is_close(kick.amplitude, 6.436e-10, 1e-3)
+
+  // It can't beat its small-signal growth, and it slows down only near the end.
+  rate = (report.loop_gain - 1.0) * 40.0 / (2.0 * 0.02)
+  fastest = (0.9 * report.settled_amplitude / kick.amplitude).ln() / rate
+  expect fastest < seconds_to_start(report) < 2.5 * fastest
+
+  rms_current = report.settled_amplitude / 2.0.sqrt()
+  expect is_close(report.drive_level, rms_current * rms_current * 40.0, 1e-12)
+}
+
+test "a corner with too little gain never starts" {
+  report = report_for(amplifier_with_gain(each(0.5, 1.0 - 1e-12)))
+  expect report.startup == :never_starts
+  expect report.settled_amplitude == 0.0 and report.drive_level == 0.0
+  expect not report.is_overdriven and report.envelope.is_empty()
+}
+
+test "a corner with too much transconductance never starts either" {
+  expect report_for(linear(10.0)).startup == :never_starts
+}
+
+test "a marginal corner starts, however long that takes" {
+  report = report_for(amplifier_with_gain(1.0001))
+
+  // It grows by a tenth of itself a second, until the gate reaches the ends of the curve.
+  growth = 0.9 * report.settled_amplitude / report.envelope[0].amplitude
+  expect is_close(seconds_to_start(report), growth.ln() / 0.1, 1e-3)
+  expect seconds_to_start(report) > 100.0
+}
+
+test "a corner whose oscillation would be lost in the noise stalls" {
+  // The amplifier has gain for only a nanovolt on either side of its bias point.
+  report = report_for(amplifier_through([(1.5 - 1e-9, -1e-12), (1.5 + 1e-9, 1e-12)]))
+  expect report.loop_gain > 2.0
+  expect report.startup == :stalls
+}
+
+test "a drive level at the rating passes, and one just over it is flagged" {
+  amplifier = inverter(1e-3, 2e-4)
+  drive_level = report_for(amplifier).drive_level
+  expect not report_for(amplifier, Crystal { ..quartz, max_drive_level: drive_level }).is_overdriven
+  expect report_for(amplifier, Crystal {
+    ..quartz,
+    max_drive_level: drive_level.nextafter(0.0),
+  }).is_overdriven
+}
+
+test "reports keep the corners' order, though the quick ones finish first" {
+  // The low supplies never start, so those tasks end at once. There are more than run at a time.
+  amplifier = inverter(4e-4, 1e-4)
+  corners = List.filled_by(20, i => Corner {
+    supply: if i % 9 == 0 { 3.0 } else { 1.0 },
+    temperature: F64(i),
+  })
+
+  alone = corners.map(corner => simulate_corners(board, quartz, amplifier, [corner])[0])
+  expect alone.map(report => report.corner) == corners
+  expect alone.count(report => report.startup is :starts_after(_)) == 3
+  simulate(only: [], () => {
+    expect simulate_corners(board, quartz, amplifier, corners) == alone
+  })
+}
+
+test "no corners give no reports" {
+  expect simulate_corners(board, quartz, inverter(1e-3, 1e-3), []).is_empty()
+}
+
+test "a bad curve is refused" {
+  expect report_for(amplifier_through([])) fails :bad_curve(:too_few_points)
+}
+
+test "a corner that overflows is named" {
+  corners = [Corner { ..room, supply: 0.1 }, Corner { ..room, supply: 1e200 }]
+  expect simulate_corners(board, quartz, inverter(1e-3, 1e-3), corners) fails :unresolvable(1)
+}
+
+test "a canceled call fails, and doesn't report half a start-up" {
+  _ = tasks.within(1ms, () => {
+    _ = tasks.sleep(1s)
+    expect report_for(inverter(1e-3, 1e-3)) fails :canceled
+  })
+}
