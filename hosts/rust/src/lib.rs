@@ -1,0 +1,117 @@
+//! A small bench tool, which has two boards and prints a table of their corners.
+use stet_startup::{
+    simulate_corners, stet, Amplifier, Circuit, Corner, Crystal, CurvePoint, Problem, Report,
+    Startup,
+};
+
+#[derive(Clone)]
+pub struct Board {
+    pub circuit: Circuit,
+    pub crystal: Crystal,
+    pub amplifier: Amplifier,
+}
+
+impl Board {
+    /// A microcontroller's 16 MHz clock.
+    pub fn main_clock() -> Board {
+        Board {
+            circuit: Circuit {
+                gate_capacitance: 22e-12,
+                drain_capacitance: 22e-12,
+                feedback_resistance: 1e6,
+            },
+            crystal: Crystal {
+                resistance: 60.0,
+                inductance: 0.02,
+                capacitance: 4.95e-15,
+                shunt_capacitance: 2e-12,
+                max_drive_level: 300e-6,
+            },
+            amplifier: inverter(0.7e-3, 0.35e-3, 50e3),
+        }
+    }
+
+    /// A 32.768 kHz watch crystal on a low-power amplifier.
+    pub fn watch_clock() -> Board {
+        Board {
+            circuit: Circuit {
+                gate_capacitance: 18e-12,
+                drain_capacitance: 18e-12,
+                feedback_resistance: 25e6,
+            },
+            crystal: Crystal {
+                resistance: 50e3,
+                inductance: 7863.5,
+                capacitance: 3e-15,
+                shunt_capacitance: 1.3e-12,
+                max_drive_level: 0.5e-6,
+            },
+            amplifier: inverter(6e-6, 0.6e-6, 20e6),
+        }
+    }
+
+    pub async fn simulate(&self, corners: &[Corner]) -> Result<Vec<Report>, stet::Error<Problem>> {
+        simulate_corners(&self.circuit, &self.crystal, &self.amplifier, corners).await
+    }
+}
+
+pub const NOMINAL: Corner = Corner {
+    supply: 3.3,
+    temperature: 25.0,
+};
+
+/// Stands in for a curve tracer's sweep of a CMOS inverter, in steps of 10 mV.
+pub fn inverter(transconductance: f64, max_current: f64, output_resistance: f64) -> Amplifier {
+    let point = |step| {
+        let voltage = f64::from(step) / 100.0;
+        let linear = transconductance * (voltage - NOMINAL.supply / 2.0);
+        let current = max_current * (linear / max_current).tanh();
+        CurvePoint { voltage, current }
+    };
+    Amplifier {
+        curve: (0..=330).map(point).collect(),
+        measured_at: NOMINAL,
+        supply_exponent: 2.0,
+        temperature_exponent: -1.5,
+        output_resistance,
+    }
+}
+
+/// Returns each supply at each temperature.
+pub fn grid(supplies: &[f64], temperatures: &[f64]) -> Vec<Corner> {
+    let at_supply = |&supply| {
+        temperatures.iter().map(move |&temperature| Corner {
+            supply,
+            temperature,
+        })
+    };
+    supplies.iter().flat_map(at_supply).collect()
+}
+
+pub const HEADING: &str = "   V     C   gain      start-up  amplitude       drive";
+
+pub fn row(report: &Report) -> String {
+    let outcome = match report.startup {
+        Startup::NeverStarts => " never starts".to_string(),
+        Startup::Stalls => "       stalls".to_string(),
+        Startup::StartsAfter(seconds) => format!(
+            "{:10.2} ms {:7.1} uA {:8.2} uW{}",
+            seconds * 1e3,
+            report.settled_amplitude * 1e6,
+            report.drive_level * 1e6,
+            if report.is_overdriven {
+                "  OVERDRIVEN"
+            } else {
+                ""
+            },
+        ),
+    };
+    let Corner {
+        supply,
+        temperature,
+    } = report.corner;
+    format!(
+        "{supply:4.1} {temperature:5.0} {:6.2} {outcome}",
+        report.loop_gain
+    )
+}
