@@ -1,0 +1,154 @@
+//! Compares the library with a plain transient simulation, which steps the whole circuit through
+//! every cycle from the noise kick on. It takes the amplifier as a formula, and uses none of the
+//! library's arithmetic.
+use bench::{inverter, Board, NOMINAL};
+use std::f64::consts::TAU;
+use stet_startup::{stet::block_on, Corner, Startup};
+
+const STEPS_PER_CYCLE: usize = 150;
+
+/// The charges on the gate and the drain, the motional capacitor's voltage, and the current.
+type State = [f64; 4];
+
+fn moved(state: State, slope: State, seconds: f64) -> State {
+    std::array::from_fn(|i| state[i] + slope[i] * seconds)
+}
+
+/// Returns the time and the peak current of each cycle. `curve` is the nominal corner's.
+fn transient(
+    board: &Board,
+    curve: impl Fn(f64) -> f64,
+    corner: Corner,
+    seconds: f64,
+) -> Vec<(f64, f64)> {
+    let Board {
+        circuit,
+        crystal,
+        amplifier,
+    } = board;
+    let (c0, c1, c2) = (
+        crystal.shunt_capacitance,
+        circuit.gate_capacitance,
+        circuit.drain_capacitance,
+    );
+    let kelvin = corner.temperature + 273.15;
+    let stretch = corner.supply / NOMINAL.supply;
+    let strength = stretch.powi(2) * (kelvin / 298.15).powf(-1.5);
+    let sunk = |gate: f64, drain: f64| {
+        strength * curve(gate / stretch)
+            + (drain - corner.supply / 2.0) / amplifier.output_resistance
+    };
+    let voltages = |[q1, q2, ..]: State| {
+        let drain = (c0 * q1 + (c0 + c1) * q2) / (c1 * c2 + c0 * (c1 + c2));
+        let drain = drain.clamp(0.0, corner.supply);
+        ((q1 + c0 * drain) / (c0 + c1), drain)
+    };
+    let slope = |state: State| {
+        let ((gate, drain), [.., capacitor, current]) = (voltages(state), state);
+        let across = current + (gate - drain) / circuit.feedback_resistance;
+        let inductor = gate - drain - capacitor - current * crystal.resistance;
+        [
+            -across,
+            across - sunk(gate, drain),
+            current / crystal.capacitance,
+            inductor / crystal.inductance,
+        ]
+    };
+
+    let bias = (0..1_000_000)
+        .map(|i| corner.supply * f64::from(i) / 1e6)
+        .find(|&voltage| sunk(voltage, voltage) >= 0.0)
+        .unwrap();
+    let kick = (2.0 * 1.380649e-23 * kelvin / crystal.inductance).sqrt();
+    let mut state = [c1 * bias, c2 * bias, 0.0, kick];
+
+    let period = TAU * (crystal.inductance * crystal.capacitance).sqrt();
+    let step = period / STEPS_PER_CYCLE as f64;
+    let mut peaks = Vec::new();
+    for cycle in 0..(seconds / period) as usize {
+        let mut peak = 0.0f64;
+        for _ in 0..STEPS_PER_CYCLE {
+            let a = slope(state);
+            let b = slope(moved(state, a, step / 2.0));
+            let c = slope(moved(state, b, step / 2.0));
+            let d = slope(moved(state, c, step));
+            let mean = std::array::from_fn(|i| (a[i] + 2.0 * b[i] + 2.0 * c[i] + d[i]) / 6.0);
+            state = moved(state, mean, step);
+
+            // A rail takes whatever charge would push the drain past it.
+            let (gate, drain) = voltages(state);
+            state[1] = c2 * drain + c0 * (drain - gate);
+            peak = peak.max(state[3].abs());
+        }
+        peaks.push(((cycle as f64 + 0.5) * period, peak));
+    }
+    peaks
+}
+
+/// Expects the library's start-up time to be within 0.5% of the transient's, and its amplitude 0.1%.
+fn compare(mut board: Board, curve: impl Fn(f64) -> f64, corner: Corner) {
+    for point in &mut board.amplifier.curve {
+        point.current = curve(point.voltage);
+    }
+    let report = block_on(board.simulate(&[corner])).unwrap().remove(0);
+    let Startup::StartsAfter(time) = report.startup else {
+        panic!("it didn't start: {report:?}");
+    };
+
+    let peaks = transient(&board, curve, corner, 3.0 * time);
+    let settled = peaks.last().unwrap().1;
+    let started = peaks.iter().find(|peak| peak.1 >= 0.9 * settled).unwrap().0;
+    assert!(
+        (time / started - 1.0).abs() < 5e-3,
+        "{time} s, not {started}"
+    );
+    let amplitude = report.settled_amplitude;
+    assert!(
+        (amplitude / settled - 1.0).abs() < 1e-3,
+        "{amplitude} A, not {settled}"
+    );
+}
+
+fn saturating(transconductance: f64, max_current: f64) -> impl Fn(f64) -> f64 {
+    move |voltage| max_current * (transconductance * (voltage - 1.65) / max_current).tanh()
+}
+
+/// The 16 MHz board with a fifth of the Q, so that its transient has a fifth of the cycles.
+fn quick_board() -> Board {
+    let mut board = Board::main_clock();
+    board.crystal.inductance /= 5.0;
+    board.crystal.capacitance *= 5.0;
+    board
+}
+
+#[test]
+fn a_watch_crystal_at_its_real_q() {
+    compare(Board::watch_clock(), saturating(6e-6, 0.6e-6), NOMINAL);
+}
+
+#[test]
+fn a_weak_inverter_at_a_cold_low_corner() {
+    let corner = Corner {
+        supply: 2.7,
+        temperature: -40.0,
+    };
+    compare(quick_board(), saturating(0.7e-3, 0.35e-3), corner);
+}
+
+#[test]
+fn a_strong_inverter_that_clips_at_both_rails() {
+    let mut board = Board::main_clock();
+    board.amplifier = inverter(15e-3, 8e-3, 2e3);
+    compare(board, saturating(15e-3, 8e-3), NOMINAL);
+}
+
+#[test]
+fn a_transistor_on_a_current_source_whose_bias_shifts() {
+    let mut board = quick_board();
+    board.circuit.drain_capacitance = 33e-12;
+    compare(
+        board,
+        |voltage| 5e-3 * (voltage - 0.6).max(0.0).powi(2) - 200e-6,
+        NOMINAL,
+    );
+}
