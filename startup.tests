@@ -34,6 +34,20 @@ test "a healthy oscillator grows from thermal noise, and reports its drive level
   expect is_close(report.drive_level, rms_current * rms_current * 40.0, 1e-12)
 }
 
+test "noise on the curve's flat ends barely changes the result" {
+  clean = inverter(2e-3, 1e-4)
+  var noisy = copy clean
+  for i, edit point in noisy.curve {
+    if point.current.abs() > 0.99e-4 {
+      point.current += if i % 2 == 0 { 1e-6 } else { -1e-6 }
+    }
+  }
+
+  (expected, report) = (report_for(clean), report_for(noisy))
+  expect is_close(report.drive_level, expected.drive_level, 5e-3)
+  expect is_close(seconds_to_start(report), seconds_to_start(expected), 5e-3)
+}
+
 test "a corner with too little gain never starts" {
   report = report_for(amplifier_with_gain(each(0.5, 1.0 - 1e-12)))
   expect report.startup == :never_starts

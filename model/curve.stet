@@ -7,7 +7,7 @@ import ./parts { Amplifier, Corner, CurvePoint }
 pub type BadCurve =
   | too_few_points
   | voltage_not_rising(Size)
-  | current_falling(Size)
+  | falls_through_zero(Size)
   | no_bias_point
 
 pub BadCurve is Shown {
@@ -15,13 +15,13 @@ pub BadCurve is Shown {
     match self {
       :too_few_points => "the curve needs at least two points"
       :voltage_not_rising(index) => "the curve's voltage doesn't rise at index {index}"
-      :current_falling(index) => "the curve's current falls at index {index}"
+      :falls_through_zero(index) => "the curve's current falls through zero at index {index}"
       :no_bias_point => "the curve's current doesn't cross zero between ground and the supply"
     }
   }
 }
 
-// A monotone cubic through the points (PCHIP), which stays level beyond the first and the last.
+// Cubics that are monotone between the points (PCHIP), and level beyond the first and the last.
 // An ordinary spline would overshoot at a knee, and give the amplifier gain that it doesn't have.
 pub type Curve { knots: List<Knot> } where knots.size >= 2
 
@@ -34,8 +34,9 @@ pub fn Curve.new(amplifier: Amplifier) -> Curve fails BadCurve {
   for i in 1..points.size {
     if points[i].voltage <= points[i - 1].voltage { fail :voltage_not_rising(i) }
 
-    // A current that falls could give the circuit several bias points, with no way to choose one.
-    if points[i].current < points[i - 1].current { fail :current_falling(i) }
+    // That would give the circuit several bias points. Other dips are only a measurement's noise.
+    (before, current) = (points[i - 1].current, points[i].current)
+    if current < before and current <= 0.0 <= before { fail :falls_through_zero(i) }
   }
 
   knots = List.filled_by(points.size, i => Knot {
@@ -63,7 +64,7 @@ fn slope_at(points: [CurvePoint], i: Int) -> F64 {
 
   (before, point, after) = (points[i - 1], points[i], points[i + 1])
   (left, right) = (chord_slope(before, point), chord_slope(point, after))
-  if left == 0.0 or right == 0.0 { return 0.0 }
+  if min(left, right) <= 0.0 <= max(left, right) { return 0.0 }
 
   left_share = (point.voltage - before.voltage) / (after.voltage - before.voltage)
   3.0 / ((2.0 - left_share) / left + (1.0 + left_share) / right)
@@ -104,7 +105,7 @@ pub fn Curve.steepest_chord(self) -> F64 {
   var steepest = 0.0
   for i in 1..@knots.size {
     (from, to) = (@knots[i - 1], @knots[i])
-    steepest = max(steepest, (to.current - from.current) / (to.voltage - from.voltage))
+    steepest = max(steepest, (to.current - from.current).abs() / (to.voltage - from.voltage))
   }
 
   steepest

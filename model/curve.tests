@@ -7,7 +7,13 @@ test "a curve that isn't an inverting amplifier's is refused" {
   expect curve_through([(1.0, 0.0)]) fails :too_few_points
   expect curve_through([(0.0, -1.0), (2.0, 0.0), (2.0, 1.0)]) fails :voltage_not_rising(2)
   expect curve_through([(3.0, -1.0), (0.0, 1.0)]) fails :voltage_not_rising(1)
-  expect curve_through([(0.0, 1.0), (3.0, -1.0)]) fails :current_falling(1)
+  expect curve_through([(0.0, 1.0), (3.0, -1.0)]) fails :falls_through_zero(1)
+  expect curve_through([
+    (0.0, -1.0),
+    (1.0, 0.1),
+    (2.0, -0.1),
+    (3.0, 1.0),
+  ]) fails :falls_through_zero(2)
   expect curve_through([(0.0, 0.0), (3.0, 1.0)]) fails :no_bias_point
   expect curve_through([(0.0, -1.0), (3.0, 0.0), (4.0, 1.0)]) fails :no_bias_point
 }
@@ -18,13 +24,26 @@ test "two points make a line, which is level beyond them" {
   expect [0.5, 1.25, 2.5].map(v => curve.transconductance(v)) == [0.0, 4.0, 0.0]
 }
 
+test "noise on the flat ends is accepted, and isn't made any worse" {
+  noise = each(1e-15, 0.02)
+  curve =
+    curve_through([(0.0, -1.0), (1.0, -1.0 - noise), (2.0, 1.0), (2.5, 1.0 - noise), (3.0, 1.0)])
+  for step in 0..=300 {
+    expect -1.0 - noise <= curve.current(F64(step) / 100.0) <= 1.0
+  }
+
+  expect curve.transconductance(1.5) > 2.0
+}
+
 test "the transconductance is the slope of the curve that was sampled" {
   voltage = each(1.234, 1.5, 1.505, 1.9)
   slope = 2e-3 / (2.0 * (voltage - 1.5)).cosh().powi(2)
   expect is_close(Curve.new(inverter(2e-3, 1e-3)).transconductance(voltage), slope, 1e-3)
 }
 
-test "the curve goes through its points, and never falls between them" (steps: List<(u8, u8)>) {
+test "a rising curve goes through its points, and never falls between them" (
+  steps: List<(u8, u8)>,
+) {
   var points: List<(F64, F64)> = [(0.0, -1.0), (1.0, 1.0)]
   for (width, rise) in steps {
     (voltage, current) = points[points.size - 1]
