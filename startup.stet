@@ -62,6 +62,41 @@ Problem is Shown {
   }
 }
 
+// A loop gain below one is reported as never starting, and nothing else is.
+spec fn follows_gain_rule(report: Report) -> Bool {
+  (report.startup is :never_starts) == (report.loop_gain < 1.0)
+}
+
+// A time is the first simulated instant at ninety percent of the settled amplitude.
+spec fn follows_time_rule(report: Report) -> Bool {
+  match report.startup {
+    :starts_after(seconds) =>
+      envelope.first_reaches(report.envelope, 0.9 * report.settled_amplitude, seconds)
+    :never_starts | :stalls => report.settled_amplitude == 0.0 and report.envelope.is_empty()
+  }
+}
+
+// The drive level is the settled current's power in the crystal, and it's flagged over the rating.
+spec fn follows_drive_rule(report: Report, crystal: Crystal) -> Bool {
+  amplitude = report.settled_amplitude
+  report.drive_level == amplitude * amplitude * crystal.resistance / 2.0
+    and report.is_overdriven == (report.drive_level > crystal.max_drive_level)
+}
+
+// A corner that looks good really has gain, an amplitude, a time and a safe drive level. A NaN
+// would slip past each of the rules' comparisons, but not past these.
+spec fn is_no_false_pass(report: Report, crystal: Crystal) -> Bool {
+  (report.is_overdriven or report.drive_level <= crystal.max_drive_level)
+    and if report.startup is :starts_after(seconds) {
+      report.loop_gain >= 1.0
+        and report.settled_amplitude > 0.0
+        and seconds.is_finite()
+        and seconds >= 0.0
+    } else {
+      true
+    }
+}
+
 // Simulates each corner's start-up as a task of its own, and returns a report for each, in order.
 export fn simulate_corners(
   circuit: Circuit,
@@ -69,6 +104,28 @@ export fn simulate_corners(
   amplifier: Amplifier,
   corners: [Corner],
 ) waits -> List<Report> fails Problem {
+  // One report for each corner, in the order that they were given.
+  claim if succeeds { result.size == corners.size }
+  claim if succeeds {
+    every i in 0..corners.size { identical(result[i].corner, corners[i]) }
+  }
+
+  claim if succeeds {
+    every report in result { follows_gain_rule(report) }
+  }
+
+  claim if succeeds {
+    every report in result { follows_time_rule(report) }
+  }
+
+  claim if succeeds {
+    every report in result { follows_drive_rule(report, crystal) }
+  }
+
+  claim if succeeds {
+    every report in result { is_no_false_pass(report, crystal) }
+  }
+
   measured = Curve.new(amplifier) catch fault { fail Problem.bad_curve(fault) }
   tasks.map_index(corners.size, max_tasks, index => {
     simulate_corner(Oscillator.new(circuit, crystal, amplifier, measured, corners[index])) catch e {
@@ -81,6 +138,11 @@ export fn simulate_corners(
 }
 
 fn simulate_corner(oscillator: Oscillator) -> Report fails Unresolvable | NoAnswer {
+  claim if succeeds { identical(result.corner, oscillator.corner) }
+  claim if succeeds { follows_gain_rule(result) and follows_time_rule(result) }
+  claim if succeeds { follows_drive_rule(result, oscillator.crystal) }
+  claim if succeeds { is_no_false_pass(result, oscillator.crystal) }
+
   silent = Report {
     corner: oscillator.corner,
     transconductance: finite(oscillator.transconductance()),

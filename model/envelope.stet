@@ -28,10 +28,32 @@ pub data Sample {
   amplitude: F64,
 }
 
-pub data Envelope { samples: List<Sample>, settled_amplitude: F64 }
+pub type Envelope { pub readonly samples: List<Sample>, pub readonly settled_amplitude: F64 }
+  claim runs_forward(@samples)
+  claim @settled_amplitude > 0.0
+
+// Each time is finite, and none is before the kick or before an earlier sample's.
+spec fn runs_forward(samples: [Sample]) -> Bool {
+  every i in 0..samples.size {
+    samples[i].time.is_finite()
+      and samples[i].time >= 0.0
+      and every j in 0..i { samples[j].time <= samples[i].time }
+  }
+}
+
+// Whether the envelope has reached `level` at `time`, and at no simulated instant before that.
+pub spec fn first_reaches(samples: [Sample], level: F64, time: F64) -> Bool {
+  (any sample in samples { sample.time == time and sample.amplitude >= level })
+    and every sample in samples {
+      if sample.amplitude >= level { time <= sample.time }
+    }
+}
 
 // Returns the time of the first sample that has reached ninety percent of the settled amplitude.
 pub fn Envelope.startup_time(self) -> F64 {
+  claim first_reaches(@samples, 0.9 * @settled_amplitude, result)
+  claim result.is_finite() and result >= 0.0
+
   threshold = started_fraction * @settled_amplitude
   first = @samples.first_where(sample => sample.amplitude >= threshold)
     else panic("`trace` puts a sample at the threshold")
@@ -87,9 +109,19 @@ fn climb<E>(kick: F64, growth_rate: fn(F64) -> F64 fails E) -> (List<Point>, Poi
 }
 
 fn timed(points: [Point]) -> List<Sample> fails Unresolvable {
+  claim if succeeds { runs_forward(result) }
+
   var samples = List<Sample>(), time = 0.0
   for i, point in points {
-    if i > 0 { time = finite(time + seconds_between(points[i - 1], point)) }
+    invariant runs_forward(samples) and time.is_finite() and time >= 0.0
+    invariant every sample in samples { sample.time <= time }
+
+    if i > 0 {
+      later = finite(time + seconds_between(points[i - 1], point))
+      if later < time { panic("the amplitudes rise, and each one grows") }
+      time = later
+    }
+
     samples.push(Sample { time, amplitude: point.x })
   }
 
