@@ -101,6 +101,16 @@ test "reports keep the corners' order, though the quick ones finish first" {
   })
 }
 
+test "a stalled corner and dead ones keep their places, in any order of tasks" {
+  amplifier = amplifier_through([(1.5 - 1e-9, -1e-12), (1.5 + 1e-9, 1e-12)])
+  corners = [room, Corner { ..room, supply: 0.2 }, Corner { ..room, supply: 0.1 }]
+  simulate(only: [], () => {
+    reports = simulate_corners(board, quartz, amplifier, corners)
+    expect reports.map(report => report.corner) == corners
+    expect reports.map(report => report.startup) == [:stalls, :never_starts, :never_starts]
+  })
+}
+
 test "no corners give no reports" {
   expect simulate_corners(board, quartz, inverter(1e-3, 1e-3), []).is_empty()
 }
@@ -119,4 +129,34 @@ test "a canceled call fails, and doesn't report half a start-up" {
     _ = tasks.sleep(1s)
     expect report_for(inverter(1e-3, 1e-3)) fails :canceled
   })
+}
+
+// Spreads a byte over a range, evenly on a logarithmic scale.
+fn between(low: F64, high: F64, pick: u8) -> F64 { low * (high / low).pow(F64(pick) / 255.0) }
+
+test "any plausible board gets a report that stays within its supply" (picks: [u8; 8]) {
+  set_time_limit(120s)
+  circuit = Circuit {
+    gate_capacitance: between(5e-12, 60e-12, picks[0]),
+    drain_capacitance: between(5e-12, 60e-12, picks[1]),
+    feedback_resistance: between(1e5, 1e8, picks[2]),
+  }
+
+  crystal = Crystal { ..quartz, resistance: between(5.0, 200.0, picks[3]) }
+  max_current = between(2e-5, 2e-2, picks[4])
+  amplifier = Amplifier {
+    ..inverter(between(5e-4, 5e-2, picks[5]), max_current),
+    output_resistance: between(1e3, 1e7, picks[6]),
+  }
+
+  corner = Corner { ..room, temperature: between(27.0, 150.0, picks[7]) }
+  report = simulate_corners(circuit, crystal, amplifier, [corner])[0]
+  expect (report.startup is :starts_after(_)) == (report.loop_gain >= 1.0)
+  expect report.drain_swing <= corner.supply
+  expect report.drive_level <= corner.supply * max_current / 2.0
+  for i in 1..report.envelope.size {
+    expect report.envelope[i - 1].amplitude
+      < report.envelope[i].amplitude
+      < report.settled_amplitude
+  }
 }
