@@ -19,3 +19,22 @@
 4. I get one result for each corner, in the order I gave them, whichever finishes first.
 5. The time and the amplitude are those of the circuit that I described. If they can't be worked
    out, I get an error, and never a NaN or a half-finished run that looks like a pass.
+
+## Other rules
+- The loop gain is the negative resistance that the crystal's motional arm sees, over the arm's own
+  resistance. So it falls again when the transconductance is far too high, and it can be negative.
+- At another corner, the curve's voltages scale with the supply. Its currents scale with the supply
+  and the absolute temperature, each to a power that the caller gives.
+- The curve is a smooth line through its points that never overshoots them, and is level beyond them.
+- A curve is refused unless it has two points or more, its voltages rise, and its current rises
+  through zero just once, between ground and the supply that it was measured at. Other dips are fine.
+- A number that isn't finite is refused. So is a part's value, a rating or a supply that isn't above
+  zero, and a temperature that isn't above absolute zero.
+- A corner that doesn't start has no amplitude and no drive level, so it's never overdriven.
+- A corner also stalls if the noise is already at ninety percent of the amplitude it would settle at.
+- If the circuit could settle at several amplitudes, the lowest is reported, as long as the band
+  above it that dies away is wider than a step of the simulation, which is 8% of the amplitude.
+- If a corner's numbers overflow, or its circuit is so fast that a cycle would need over 100,000
+  steps, the whole call fails, and names that corner.
+- The same input always gives the same reports, since the kick is the noise's mean energy, not a draw.
+- No corners give no reports.

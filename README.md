@@ -1,4 +1,99 @@
 # Startup Time Simulator
 
-A library for a Rust bench tool, which simulates how a crystal oscillator starts up at each corner
-of supply voltage and temperature.
+A library for a Rust bench tool. Give it a Pierce oscillator's parts and some corners of supply
+voltage and temperature. For each corner it reports the start-up time, the settled amplitude, the
+power in the crystal, and whether that's over the crystal's rating.
+
+## Using it
+
+    stet release --lib rust startup.stet -o dist/rust
+    cargo run --release --manifest-path hosts/rust/Cargo.toml
+
+That builds the crate and runs the small bench tool in hosts/rust. For your own tool, add
+`stet_startup = { path = "dist/rust" }` to its dependencies:
+
+```rust
+use stet_startup::*;
+
+fn main() -> Result<(), Box<dyn std::error::Error>> {
+    let circuit = Circuit {
+        gate_capacitance: 22e-12,
+        drain_capacitance: 22e-12,
+        feedback_resistance: 1e6,
+    };
+    let crystal = Crystal {
+        resistance: 60.0,
+        inductance: 0.02,
+        capacitance: 4.95e-15,
+        shunt_capacitance: 2e-12,
+        max_drive_level: 300e-6,
+    };
+    let nominal = Corner { supply: 3.3, temperature: 25.0 };
+
+    // The amps that the output sinks at each input voltage, while it's held at half the supply.
+    let sweep = [(0.0, -4e-4), (1.15, -3.5e-4), (1.65, 0.0), (2.15, 3.5e-4), (3.3, 4e-4)];
+    let amplifier = Amplifier {
+        curve: sweep.map(|(voltage, current)| CurvePoint { voltage, current }).to_vec(),
+        measured_at: nominal,
+        supply_exponent: 2.0,
+        temperature_exponent: -1.5,
+        output_resistance: 50e3,
+    };
+    let corners = [nominal, Corner { supply: 1.8, temperature: 125.0 }];
+
+    // In async code, await the call. Dropping its future cancels it.
+    for report in stet::block_on(simulate_corners(&circuit, &crystal, &amplifier, &corners))? {
+        match report.startup {
+            Startup::StartsAfter(seconds) => println!(
+                "starts in {seconds:.4} s, {:.1e} W, overdriven: {}",
+                report.drive_level, report.is_overdriven
+            ),
+            Startup::NeverStarts | Startup::Stalls => println!("doesn't start"),
+        }
+    }
+    Ok(())
+}
+```
+
+Units are SI, with temperatures in Celsius. The amplitude is the crystal's peak current, and a report
+also has the loop gain, the pins' swings and the envelope to plot. `cargo doc` describes each field.
+
+A corner takes about a quarter of a second to simulate, however slowly it starts. The corners' tasks
+take turns on the thread that polls the call, so to use several cores, make a call on each.
+
+## The model
+
+The envelope starts from the crystal's thermal noise. At each amplitude on the way up, the library
+simulates the cycle that repeats there, and the power that this puts into the crystal says how fast
+the amplitude grows. That takes in harmonics, the shift of the bias and the output's clipping at the
+rails. Compared with a real board:
+
+- The supply and the bias are steady from time zero, and there's no power-on transient to help.
+- The bias is taken to follow the amplitude at once, and the crystal to have a high Q. A feedback
+  resistor that's large enough to make the bias lag can put the time out by a few percent.
+- The input has no protection diodes. If `gate_swing` is over the supply, a real chip would clamp it,
+  and the drive level is likely to be overstated.
+- The transconductance is the curve's slope right at the bias point, so smooth a noisy sweep there.
+
+## What's proved
+
+Whenever `simulate_corners` returns reports:
+
+- There's one for each corner, in the order given.
+- A corner is reported as never starting exactly when its computed loop gain is below one, and it
+  then has no time.
+- A start-up time is the earliest instant among the envelope's samples at which it has reached ninety
+  percent of the settled amplitude. It's finite, and not negative.
+- The drive level is half the settled amplitude squared times the crystal's resistance, and the
+  overdrive flag is set exactly when that exceeds the rating. No NaN passes as a safe drive level.
+
+Those rely on three things that are checked on every call: the numbers stay finite, the envelope's
+time never runs backward, and one of its samples does reach ninety percent.
+
+## What's only tested
+
+The physics is only tested, and so is that a sensible board with enough gain gets a time, and not an
+error or a stall. The loop gain, the loss of gain with amplitude and the envelope are compared with
+closed forms. Four whole start-ups are compared with a plain cycle-by-cycle transient, and agree to
+0.5% in time and 0.1% in amplitude. Nothing has been compared with a real board. test/hosts.sh runs
+the Rust tests.
