@@ -1,3 +1,4 @@
+import math { tau }
 import ./model/samples { amplifier_through, board, inverter, is_close, linear, quartz, room }
 
 fn report_for(amplifier: Amplifier, crystal: Crystal = quartz) -> Report {
@@ -34,6 +35,23 @@ test "a healthy oscillator grows from thermal noise, and reports its drive level
   expect is_close(report.drive_level, rms_current * rms_current * 40.0, 1e-12)
 }
 
+test "each pin swings by the crystal's current through that pin's own capacitor" {
+  // The amplifier is weak, so the capacitors carry nearly all of the current.
+  report = report_for(inverter(4e-4, 1e-4))
+  (gate, drain, shunt) = (22e-12, 27e-12, 2e-12)
+  charge = 2.0 * report.settled_amplitude / (tau * 16e6)
+  across = charge / (shunt + gate * drain / (gate + drain))
+  expect is_close(report.gate_swing, across * drain / (gate + drain), 0.01)
+  expect is_close(report.drain_swing, across * gate / (gate + drain), 0.01)
+}
+
+test "an overdriven design shows a gate swing over the supply, while its drain stops at the rails" {
+  report = report_for(inverter(2e-2, 1e-2))
+  expect report.is_overdriven
+  expect report.gate_swing > room.supply
+  expect report.drain_swing == room.supply
+}
+
 test "noise on the curve's flat ends barely changes the result" {
   clean = inverter(2e-3, 1e-4)
   var noisy = copy clean
@@ -52,6 +70,7 @@ test "a corner with too little gain never starts" {
   report = report_for(amplifier_with_gain(each(0.5, 1.0 - 1e-12)))
   expect report.startup == :never_starts
   expect report.settled_amplitude == 0.0 and report.drive_level == 0.0
+  expect report.gate_swing == 0.0 and report.drain_swing == 0.0
   expect not report.is_overdriven and report.envelope.is_empty()
 }
 

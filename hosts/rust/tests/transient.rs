@@ -14,13 +14,25 @@ fn moved(state: State, slope: State, seconds: f64) -> State {
     std::array::from_fn(|i| state[i] + slope[i] * seconds)
 }
 
-/// Returns the time and the peak current of each cycle. `curve` is the nominal corner's.
+/// What the circuit did in one cycle.
+struct Cycle {
+    time: f64,
+    peak_current: f64,
+    gate_swing: f64,
+    drain_swing: f64,
+}
+
+fn swing(voltages: [f64; STEPS_PER_CYCLE]) -> f64 {
+    voltages.into_iter().fold(f64::MIN, f64::max) - voltages.into_iter().fold(f64::MAX, f64::min)
+}
+
+/// Returns each cycle from the kick on. `curve` is the nominal corner's, from ground to the supply.
 fn transient(
     board: &Board,
     curve: impl Fn(f64) -> f64,
     corner: Corner,
     seconds: f64,
-) -> Vec<(f64, f64)> {
+) -> Vec<Cycle> {
     let Board {
         circuit,
         crystal,
@@ -35,7 +47,7 @@ fn transient(
     let stretch = corner.supply / NOMINAL.supply;
     let strength = stretch.powi(2) * (kelvin / 298.15).powf(-1.5);
     let sunk = |gate: f64, drain: f64| {
-        strength * curve(gate / stretch)
+        strength * curve((gate / stretch).clamp(0.0, NOMINAL.supply))
             + (drain - corner.supply / 2.0) / amplifier.output_resistance
     };
     let voltages = |[q1, q2, ..]: State| {
@@ -64,10 +76,11 @@ fn transient(
 
     let period = TAU * (crystal.inductance * crystal.capacitance).sqrt();
     let step = period / STEPS_PER_CYCLE as f64;
-    let mut peaks = Vec::new();
+    let mut cycles = Vec::new();
     for cycle in 0..(seconds / period) as usize {
-        let mut peak = 0.0f64;
-        for _ in 0..STEPS_PER_CYCLE {
+        let mut peak_current = 0.0f64;
+        let (mut gates, mut drains) = ([0.0; STEPS_PER_CYCLE], [0.0; STEPS_PER_CYCLE]);
+        for i in 0..STEPS_PER_CYCLE {
             let a = slope(state);
             let b = slope(moved(state, a, step / 2.0));
             let c = slope(moved(state, b, step / 2.0));
@@ -78,14 +91,29 @@ fn transient(
             // A rail takes whatever charge would push the drain past it.
             let (gate, drain) = voltages(state);
             state[1] = c2 * drain + c0 * (drain - gate);
-            peak = peak.max(state[3].abs());
+            peak_current = peak_current.max(state[3].abs());
+            (gates[i], drains[i]) = (gate, drain);
         }
-        peaks.push(((cycle as f64 + 0.5) * period, peak));
+        cycles.push(Cycle {
+            time: (cycle as f64 + 0.5) * period,
+            peak_current,
+            gate_swing: swing(gates),
+            drain_swing: swing(drains),
+        });
     }
-    peaks
+    cycles
 }
 
-/// Expects the library's start-up time to be within 0.5% of the transient's, and its amplitude 0.1%.
+#[track_caller]
+fn assert_close(reported: f64, expected: f64, tolerance: f64) {
+    assert!(
+        (reported / expected - 1.0).abs() < tolerance,
+        "{reported}, not {expected}"
+    );
+}
+
+/// Expects the library's start-up time to be within 0.5% of the transient's, its amplitude 0.1% and
+/// its swings 0.2%.
 fn compare(mut board: Board, curve: impl Fn(f64) -> f64, corner: Corner) {
     for point in &mut board.amplifier.curve {
         point.current = curve(point.voltage);
@@ -95,18 +123,13 @@ fn compare(mut board: Board, curve: impl Fn(f64) -> f64, corner: Corner) {
         panic!("it didn't start: {report:?}");
     };
 
-    let peaks = transient(&board, curve, corner, 3.0 * time);
-    let settled = peaks.last().unwrap().1;
-    let started = peaks.iter().find(|peak| peak.1 >= 0.9 * settled).unwrap().0;
-    assert!(
-        (time / started - 1.0).abs() < 5e-3,
-        "{time} s, not {started}"
-    );
-    let amplitude = report.settled_amplitude;
-    assert!(
-        (amplitude / settled - 1.0).abs() < 1e-3,
-        "{amplitude} A, not {settled}"
-    );
+    let cycles = transient(&board, curve, corner, 3.0 * time);
+    let settled = cycles.last().unwrap();
+    let has_started = |cycle: &&Cycle| cycle.peak_current >= 0.9 * settled.peak_current;
+    assert_close(time, cycles.iter().find(has_started).unwrap().time, 5e-3);
+    assert_close(report.settled_amplitude, settled.peak_current, 1e-3);
+    assert_close(report.gate_swing, settled.gate_swing, 2e-3);
+    assert_close(report.drain_swing, settled.drain_swing, 2e-3);
 }
 
 fn saturating(transconductance: f64, max_current: f64) -> impl Fn(f64) -> f64 {
