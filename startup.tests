@@ -52,6 +52,44 @@ test "an overdriven design shows a gate swing over the supply, while its drain s
   expect report.drain_swing == room.supply
 }
 
+test "each corner's amplifier follows the caller's own exponents, from where it was measured" (
+  supply_tenths: i8,
+  temperature_tenths: i8,
+) {
+  amplifier = Amplifier {
+    ..amplifier_through([(0.0, -1e-15), (2.0, 1e-15)]),
+    measured_at: Corner { supply: 2.0, temperature: -73.15 },
+    supply_exponent: F64(supply_tenths) / 10.0,
+    temperature_exponent: F64(temperature_tenths) / 10.0,
+  }
+
+  // These are twice the supply, and twice the absolute temperature.
+  high = Corner { supply: 4.0, temperature: -73.15 }
+  hot = Corner { supply: 2.0, temperature: 126.85 }
+  reports = simulate_corners(board, quartz, amplifier, [amplifier.measured_at, high, hot])
+  expect is_close(reports[0].transconductance, 1e-15, 1e-9)
+  expect is_close(
+    reports[1].transconductance,
+    1e-15 * (amplifier.supply_exponent - 1.0).exp2(),
+    1e-9,
+  )
+  expect is_close(reports[2].transconductance, 1e-15 * amplifier.temperature_exponent.exp2(), 1e-9)
+}
+
+test "with exponents of zero, heat only adds noise, and so shortens the start" {
+  amplifier = Amplifier { ..inverter(4e-4, 1e-4), supply_exponent: 0.0, temperature_exponent: 0.0 }
+  reports =
+    simulate_corners(board, quartz, amplifier, [room, Corner { ..room, temperature: 926.85 }])
+  (cool, hot) = (reports[0], reports[1])
+  expect hot.loop_gain == cool.loop_gain
+  expect is_close(hot.settled_amplitude, cool.settled_amplitude, 1e-6)
+
+  // Four times the temperature doubles the kick, which saves one doubling.
+  doubling_time = 2.0.ln() * 2.0 * 0.02 / ((cool.loop_gain - 1.0) * 40.0)
+  expect is_close(hot.envelope[0].amplitude, 2.0 * cool.envelope[0].amplitude, 1e-12)
+  expect is_close(seconds_to_start(cool) - seconds_to_start(hot), doubling_time, 1e-2)
+}
+
 test "noise on the curve's flat ends barely changes the result" {
   clean = inverter(2e-3, 1e-4)
   var noisy = copy clean

@@ -45,7 +45,8 @@ fn transient(
     );
     let kelvin = corner.temperature + 273.15;
     let stretch = corner.supply / NOMINAL.supply;
-    let strength = stretch.powi(2) * (kelvin / 298.15).powf(-1.5);
+    let strength = stretch.powf(amplifier.supply_exponent)
+        * (kelvin / 298.15).powf(amplifier.temperature_exponent);
     let sunk = |gate: f64, drain: f64| {
         strength * curve((gate / stretch).clamp(0.0, NOMINAL.supply))
             + (drain - corner.supply / 2.0) / amplifier.output_resistance
@@ -156,6 +157,18 @@ fn a_weak_inverter_at_a_cold_low_corner() {
         temperature: -40.0,
     };
     compare(quick_board(), saturating(0.7e-3, 0.35e-3), corner);
+}
+
+#[test]
+fn an_amplifier_with_its_own_exponents_at_a_hot_high_corner() {
+    let mut board = quick_board();
+    board.amplifier.supply_exponent = 0.8;
+    board.amplifier.temperature_exponent = 1.0;
+    let corner = Corner {
+        supply: 4.2,
+        temperature: 105.0,
+    };
+    compare(board, saturating(0.7e-3, 0.2e-3), corner);
 }
 
 #[test]
