@@ -22,43 +22,40 @@ const repeat_tolerance = 1e-7
 data State { gate: F64, drain: F64, motional_capacitor: F64, current: F64 }
 State is vector
 
-// The cycle that repeats at one amplitude.
+// A cycle at one amplitude.
 pub data Cycle {
   // The amplitude's relative growth, per second. It's negative if the amplitude is dying away.
   growth_rate: F64,
   // In volts, from peak to peak.
   gate_swing: F64,
   drain_swing: F64,
+  // This stands for the gate's charge. It's the voltage that the gate would have if the drain were
+  // at the bias point.
+  gate_level: F64,
+  // How fast the feedback resistor is moving the gate level, in volts a second.
+  level_rate: F64,
 }
 
 // Returns the cycle that repeats while the crystal's current peaks at `amplitude` amps.
 pub fn repeating_cycle(oscillator: Oscillator, amplitude: F64) -> Cycle fails Unresolvable {
   network = Network.new(oscillator)
-  scale = finite(amplitude / (oscillator.frequency * oscillator.circuit.gate_capacitance))
-  if scale <= 0.0 { fail Unresolvable {} }
-  tolerance = scale * repeat_tolerance
+  scale = network.voltage_scale(amplitude)
 
   // The gate's charge repeats when the feedback resistor has no voltage across it on average. Each
   // gate level that's tried needs its own search for a drain voltage that repeats.
   var drain = oscillator.bias
-  gate_level = roots.zero_near(oscillator.bias, scale, tolerance, level => {
+  gate_level = roots.zero_near(oscillator.bias, scale, scale * repeat_tolerance, level => {
     drain = network.repeating_drain(level, drain, amplitude, scale)
     network.run(level, drain, amplitude).mean_feedback_voltage
   })
 
-  run = network.run(
-    gate_level,
-    network.repeating_drain(gate_level, drain, amplitude, scale),
-    amplitude,
-  )
-  crystal = oscillator.crystal
-  Cycle {
-    growth_rate: finite(
-      (run.negative_resistance - crystal.resistance) / (2.0 * crystal.inductance)
-    ),
-    gate_swing: finite(run.gate.high - run.gate.low),
-    drain_swing: finite(run.drain.high - run.drain.low),
-  }
+  network.measure(gate_level, drain, amplitude)
+}
+
+// Returns the cycle at `amplitude` amps while the gate's charge is still at `gate_level`.
+pub fn cycle_at_level(oscillator: Oscillator, amplitude: F64, gate_level: F64) -> Cycle
+    fails Unresolvable {
+  Network.new(oscillator).measure(gate_level, oscillator.bias, amplitude)
 }
 
 // An oscillator, with the coefficients of its node equations.
@@ -145,8 +142,7 @@ data Run {
   drain: Extent,
 }
 
-// Runs one cycle, from a peak of the current. `gate_level` stands for the gate's charge, and is the
-// voltage that the gate would have if the drain were at the bias point.
+// Runs one cycle, from a peak of the current.
 fn Network.run(self, gate_level: F64, drain: F64, amplitude: F64) -> Run {
   var state = @within_rails(State {
     gate: gate_level + (drain - @oscillator.bias) * @feedthrough,
@@ -185,4 +181,28 @@ fn Network.repeating_drain(self, gate_level: F64, guess: F64, amplitude: F64, sc
     scale * repeat_tolerance,
     drain => @run(gate_level, drain, amplitude).last_drain - drain,
   )
+}
+
+// Returns about how far the gate swings each way, which sets the size of a search's strides.
+fn Network.voltage_scale(self, amplitude: F64) -> F64 fails Unresolvable {
+  scale = finite(amplitude / (@oscillator.frequency * @oscillator.circuit.gate_capacitance))
+  if scale <= 0.0 { fail Unresolvable {} }
+  scale
+}
+
+// Measures the cycle at a gate level, once its drain repeats.
+fn Network.measure(self, gate_level: F64, drain_guess: F64, amplitude: F64) -> Cycle
+    fails Unresolvable {
+  drain = @repeating_drain(gate_level, drain_guess, amplitude, @voltage_scale(amplitude))
+  run = @run(gate_level, drain, amplitude)
+  crystal = @oscillator.crystal
+  Cycle {
+    growth_rate: finite(
+      (run.negative_resistance - crystal.resistance) / (2.0 * crystal.inductance)
+    ),
+    gate_swing: finite(run.gate.high - run.gate.low),
+    drain_swing: finite(run.drain.high - run.drain.low),
+    gate_level,
+    level_rate: finite(run.mean_feedback_voltage / @oscillator.bias_time_constant()),
+  }
 }

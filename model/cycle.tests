@@ -1,6 +1,8 @@
 import ./curve { Curve }
 import ./parts { Amplifier, Circuit, Crystal }
-import ./samples { amplifier_along, amplifier_through, board, inverter, is_close, quartz, room }
+import ./samples {
+  amplifier_along, amplifier_through, board, inverter, is_close, linear, quartz, room,
+}
 
 fn oscillator(
   amplifier: Amplifier,
@@ -59,6 +61,27 @@ test "the rails limit an amplifier that never saturates" {
   clipped = repeating_cycle(tested, 1e-2)
   expect clipped.growth_rate < 0.0
   expect clipped.drain_swing == 3.0
+}
+
+test "a gate that's away from its level is drawn back as the resistor and the DC gain say" {
+  tested = oscillator(Amplifier { ..linear(1e-3), output_resistance: 1e4 })
+  offset = each(-1e-3, 1e-3)
+
+  // The amplifier's gain is 10, so it multiplies the shunt capacitance by 11, as Miller found.
+  gate = offset * 24e-12 / (22e-12 + 11.0 * 2e-12)
+  current = -11.0 * gate / 1e6
+  expect is_close(cycle_at_level(tested, 1e-6, 1.5 + offset).level_rate, current / 24e-12, 0.02)
+}
+
+test "the cycle that repeats is the one whose gate level holds still" {
+  tested = oscillator(amplifier_along(voltage => 5e-3 * max(voltage - 0.6, 0.0).powi(2) - 2e-4))
+  repeating = repeating_cycle(tested, 2e-3)
+  expect repeating.gate_level < tested.bias - 0.1
+
+  (held, lagging) =
+    (cycle_at_level(tested, 2e-3, repeating.gate_level), cycle_at_level(tested, 2e-3, tested.bias))
+  expect is_close(held.growth_rate, repeating.growth_rate, 1e-5)
+  expect held.level_rate.abs() < -1e-5 * lagging.level_rate
 }
 
 test "a circuit that's far faster than its crystal is unresolvable" {

@@ -58,6 +58,12 @@ pub fn Oscillator.noise_kick(self) -> F64 fails Unresolvable {
   kick
 }
 
+// Returns the seconds in which the feedback resistor recharges the gate, if the drain doesn't move.
+// The amplifier's gain only makes that quicker.
+pub fn Oscillator.bias_time_constant(self) -> F64 {
+  @circuit.feedback_resistance * (@circuit.gate_capacitance + @crystal.shunt_capacitance)
+}
+
 // Returns the amplifier's small-signal transconductance at the bias point, in siemens.
 pub fn Oscillator.transconductance(self) -> F64 { @curve.transconductance(@bias) }
 
