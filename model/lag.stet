@@ -1,0 +1,110 @@
+// Steps an amplitude and the gate's charge through time together, for a bias that lags.
+//
+// Either can be thousands of times quicker than the other, so an explicit method would crawl. This
+// is Shampine and Reichelt's Rosenbrock method, which MATLAB calls ode23s.
+
+import ./roots { Point, Unresolvable }
+
+// The most that a step may add to the error in either part of a State.
+const step_tolerance = 1e-4
+
+// No step more than doubles the amplitude, so that the envelope can be plotted.
+const longest_move = 2.0.ln()
+
+// How far a State is moved to find its derivatives. The slopes have noise of about 1e-7.
+const nudge = 1e-4
+
+const gamma = 1.0 / (2.0 + 2.0.sqrt())
+
+// How far an oscillator is from settling, or how fast that changes.
+pub data State {
+  // The logarithm of the amplitude over the settled one.
+  amplitude: F64,
+  // The gate's level less the settled one, as a fraction of the settled swing.
+  level: F64,
+}
+
+pub State is vector
+
+pub fn State.size(self) -> F64 { @amplitude.hypot(@level) }
+
+// How a State's slope changes with each of its parts.
+data Jacobian { by_amplitude: State, by_level: State }
+
+fn Jacobian.new<E>(state: State, here: State, slope: fn(State) -> State fails E) -> Jacobian
+    fails E {
+  Jacobian {
+    by_amplitude: (slope(State { ..state, amplitude: state.amplitude + nudge }) - here) / nudge,
+    by_level: (slope(State { ..state, level: state.level + nudge }) - here) / nudge,
+  }
+}
+
+// Returns the x for which x - seconds * J * x is `right`.
+fn Jacobian.solve(self, seconds: F64, right: State) -> State {
+  (a, b) = (1.0 - seconds * @by_amplitude.amplitude, -seconds * @by_level.amplitude)
+  (c, d) = (-seconds * @by_amplitude.level, 1.0 - seconds * @by_level.level)
+  State {
+    amplitude: d * right.amplitude - b * right.level,
+    level: a * right.level - c * right.amplitude,
+  } / (a * d - b * c)
+}
+
+// One step that was taken.
+pub type Step { from: State, started: F64, seconds: F64, first: State, second: State }
+
+// Returns the time within the step at which the amplitude rose to `mark`, if it did.
+pub fn Step.time_of(self, mark: F64) -> F64? fails Unresolvable {
+  (start, end) =
+    (Point { x: 0.0, y: mark - @at(0.0).amplitude }, Point { x: 1.0, y: mark - @at(1.0).amplitude })
+  if not (start.y > 0.0 and end.y <= 0.0) { return none }
+  @started + @seconds * roots.zero_between(start, end, 1e-9, share => mark - @at(share).amplitude)
+}
+
+// Returns the state after a share of the step.
+fn Step.at(self, share: F64) -> State {
+  weight = share * (1.0 - share) / (1.0 - 2.0 * gamma)
+  @from + (@first * weight + @second * (share - weight)) * @seconds
+}
+
+// A state on its way through time.
+pub type Stepper {
+  pub readonly time: F64,
+  pub readonly state: State,
+  slope: State,
+  next_seconds: F64,
+}
+
+pub fn Stepper.new<E>(state: State, slope: fn(State) -> State fails E) -> Stepper fails E {
+  here = slope(state)
+  Stepper { time: 0.0, state, slope: here, next_seconds: 0.1 / here.amplitude.abs() }
+}
+
+// Tries a step. If that turns out too long, it returns none, and tries a shorter one next time.
+pub fn Stepper.advance<E>(edit self, slope: fn(State) -> State fails E) -> Step? fails E {
+  seconds = min(@next_seconds, 0.9 * longest_move / @slope.amplitude.abs())
+  @next_seconds = seconds / 4.0
+
+  // A wild guess is turned down before it's simulated, since its numbers could overflow.
+  jacobian = Jacobian.new(@state, @slope, slope)
+  first = jacobian.solve(gamma * seconds, @slope)
+  if not ((first * seconds).size() <= longest_move) { return none }
+
+  halfway = slope(@state + first * (seconds / 2.0))
+  second = jacobian.solve(gamma * seconds, halfway - first) + first
+  if not ((second * seconds).size() <= longest_move) { return none }
+
+  step = Step { from: @state, started: @time, seconds, first, second }
+  last = slope(step.at(1.0))
+  third = jacobian.solve(
+    gamma * seconds,
+    last - (second - halfway) * (6.0 + 2.0.sqrt()) - (first - @slope) * 2.0,
+  )
+
+  error = ((first - second * 2.0 + third) * (seconds / 6.0)).size() / step_tolerance
+  if error.is_nan() { return none }
+  @next_seconds = seconds * (0.8 / error.cbrt()).clamp(0.25, 4.0)
+  if error > 1.0 { return none }
+
+  (@time, @state, @slope) = (@time + seconds, step.at(1.0), last)
+  step
+}
