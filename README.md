@@ -66,11 +66,12 @@ take turns on the thread that polls the call, so to use several cores, make a ca
 The envelope starts from the crystal's thermal noise. At each amplitude on the way up, the library
 simulates the cycle that repeats there, and the power that this puts into the crystal says how fast
 the amplitude grows. That takes in harmonics, the shift of the bias and the output's clipping at the
-rails. Compared with a real board:
+rails. If the feedback resistor is too large for the bias to keep up, the envelope is traced again,
+with the gate's charge stepped through time beside the amplitude. Compared with a real board:
 
 - The supply and the bias are steady from time zero, and there's no power-on transient to help.
-- The bias is taken to follow the amplitude at once, and the crystal to have a high Q. A feedback
-  resistor that's large enough to make the bias lag can put the time out by a few percent.
+- The crystal is taken to have a high Q.
+- The drive level is the settled one. A lagging bias can make the amplitude overshoot that briefly.
 - The input has no protection diodes. If `gate_swing` is over the supply, a real chip would clamp it,
   and the drive level is likely to be overstated.
 - The transconductance is the curve's slope right at the bias point, so smooth a noisy sweep there.

@@ -2,8 +2,9 @@
 
 import tasks
 import ./model/curve { BadCurve, Curve }
-import ./model/cycle
-import ./model/envelope { Sample }
+import ./model/cycle { Cycle }
+import ./model/envelope { Sample, Unsteady }
+import ./model/lag { State }
 import ./model/parts { Amplifier, Circuit, Corner, Crystal }
 import ./model/pierce { Oscillator }
 import ./model/roots { Unresolvable, finite }
@@ -50,6 +51,9 @@ pub type Problem =
   | unresolvable(Size)
   // The call was canceled before every corner had finished.
   | canceled
+  // The corner with this index starts, but its bias lags so far that its amplitude keeps surging
+  // and collapsing (it squegs), so it has no settled amplitude or drive level.
+  | never_settles(Size)
 
 Problem is Shown {
   fn text(self) -> Text {
@@ -58,6 +62,7 @@ Problem is Shown {
       :unresolvable(index) =>
         "the corner at index {index} is too extreme to simulate, so check the units"
       :canceled => "the simulation was canceled"
+      :never_settles(index) => "the amplitude never settles at the corner at index {index}, so try a smaller feedback resistor"
     }
   }
 }
@@ -131,13 +136,14 @@ export fn simulate_corners(
     simulate_corner(Oscillator.new(circuit, crystal, amplifier, measured, corners[index])) catch e {
       match e {
         Unresolvable(_) => fail Problem.unresolvable(index)
+        Unsteady(_) => fail Problem.never_settles(index)
         NoAnswer(_) => fail Problem.canceled
       }
     }
   })
 }
 
-fn simulate_corner(oscillator: Oscillator) -> Report fails Unresolvable | NoAnswer {
+fn simulate_corner(oscillator: Oscillator) -> Report fails Unresolvable | Unsteady | NoAnswer {
   claim if succeeds { identical(result.corner, oscillator.corner) }
   claim if succeeds { follows_gain_rule(result) and follows_time_rule(result) }
   claim if succeeds { follows_drive_rule(result, oscillator.crystal) }
@@ -158,13 +164,22 @@ fn simulate_corner(oscillator: Oscillator) -> Report fails Unresolvable | NoAnsw
 
   if silent.loop_gain < 1.0 { return silent }
 
-  traced = envelope.trace(oscillator.noise_kick(), amplitude => {
-    if not tasks.yield_now() { fail NoAnswer {} }
+  kick = oscillator.noise_kick()
+  var traced = envelope.trace(kick, amplitude => {
+    take_turns()
     cycle.repeating_cycle(oscillator, amplitude).growth_rate
   }) else return Report { ..silent, startup: :stalls }
 
   amplitude = traced.settled_amplitude
   settled = cycle.repeating_cycle(oscillator, amplitude)
+  if not traced.is_followed_by(oscillator.bias_time_constant()) {
+    resting_level = (oscillator.bias - settled.gate_level) / settled.gate_swing
+    traced = traced.with_lag(kick, resting_level, state => {
+      take_turns()
+      lagging_slope(oscillator, amplitude, settled, state)
+    })
+  }
+
   drive_level = finite(amplitude * amplitude * oscillator.crystal.resistance / 2.0)
   Report {
     ..silent,
@@ -176,4 +191,17 @@ fn simulate_corner(oscillator: Oscillator) -> Report fails Unresolvable | NoAnsw
     is_overdriven: drive_level > oscillator.crystal.max_drive_level,
     envelope: traced.samples,
   }
+}
+
+// Lets the other corners run, and fails if the call has been canceled.
+fn take_turns() fails NoAnswer {
+  if not tasks.yield_now() { fail NoAnswer {} }
+}
+
+// Returns how fast `state` changes, for an oscillator that settles at `amplitude` with that cycle.
+fn lagging_slope(oscillator: Oscillator, amplitude: F64, settled: Cycle, state: State) -> State
+    fails Unresolvable {
+  gate_level = settled.gate_level + state.level * settled.gate_swing
+  now = cycle.cycle_at_level(oscillator, amplitude * state.amplitude.exp(), gate_level)
+  State { amplitude: now.growth_rate, level: now.level_rate / settled.gate_swing }
 }

@@ -1,5 +1,7 @@
 import math { tau }
-import ./model/samples { amplifier_through, board, inverter, is_close, linear, quartz, room }
+import ./model/samples {
+  amplifier_along, amplifier_through, board, inverter, is_close, linear, quartz, room,
+}
 
 fn report_for(amplifier: Amplifier, crystal: Crystal = quartz) -> Report {
   simulate_corners(board, crystal, amplifier, [room])[0]
@@ -102,6 +104,21 @@ test "noise on the curve's flat ends barely changes the result" {
   (expected, report) = (report_for(clean), report_for(noisy))
   expect is_close(report.drive_level, expected.drive_level, 5e-3)
   expect is_close(seconds_to_start(report), seconds_to_start(expected), 5e-3)
+}
+
+test "a bias that lags delays the start, and doesn't change where it settles" {
+  circuit = Circuit { ..board, drain_capacitance: 22e-12, feedback_resistance: 1e8 }
+  corner = Corner { supply: 3.3, temperature: 25.0 }
+  amplifier = Amplifier {
+    ..amplifier_along(voltage => min(100e-6 * ((voltage - 0.7) / 0.04).expm1(), 20e-3)),
+    measured_at: corner,
+    output_resistance: 1e6,
+  }
+
+  // These are from a cycle-by-cycle transient. A bias that kept up would give 3.16 ms.
+  report = simulate_corners(circuit, Crystal { ..quartz, resistance: 30.0 }, amplifier, [corner])[0]
+  expect is_close(seconds_to_start(report), 3.94e-3, 5e-3)
+  expect is_close(report.settled_amplitude, 1.655e-3, 1e-3)
 }
 
 test "a corner with too little gain never starts" {

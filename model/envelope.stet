@@ -2,7 +2,9 @@
 //
 // It steps the amplitude and works out the time that each step takes, so a start that takes a
 // minute costs no more than one that takes a millisecond, and there's no time at which to give up.
+// That takes the bias to keep up with the amplitude. Where it can't, the envelope is traced again.
 
+import ./lag { State, Stepper }
 import ./roots { Point, Unresolvable, finite }
 
 // An oscillator has started once it reaches this fraction of its settled amplitude.
@@ -19,6 +21,18 @@ const coarse_step = 2.0
 const fine_step = 1.08
 
 const settled_tolerance = 1e-7
+
+// A bias keeps up if the amplitude's logarithm moves by less than this in its time constant. Its
+// lag then changes the start-up time by about 0.3% at most.
+const max_growth_in_lag = 0.1
+
+// With a lagging bias, an envelope has settled once its State is this small. Most take about a
+// hundred steps to get there, and one that rings takes some thirty more each time.
+const settled_size = 1e-3
+const max_lagging_steps = 3000
+
+// The amplitude doesn't come to rest where its growth is zero.
+pub data Unsteady {}
 
 // The envelope at one simulated instant.
 pub data Sample {
@@ -85,6 +99,48 @@ pub fn trace<E>(kick: F64, growth_rate: fn(F64) -> F64 fails E) -> Envelope?
   }
 }
 
+// Returns whether a bias with this time constant is quick enough to follow the envelope.
+pub fn Envelope.is_followed_by(self, time_constant: F64) -> Bool {
+  for i in 1..@samples.size {
+    (from, to) = (@samples[i - 1], @samples[i])
+    rate = (to.amplitude / from.amplitude).ln() / (to.time - from.time)
+    if rate * time_constant > max_growth_in_lag { return false }
+  }
+
+  true
+}
+
+// Returns the envelope from `kick` again, with a gate that starts at `level` and takes time to
+// move. The amplitude may dip on the way up, and overshoot, so it's followed until it has come to
+// rest.
+pub fn Envelope.with_lag<E>(
+  self,
+  kick: F64,
+  level: F64,
+  slope: fn(State) -> State fails E,
+) -> Envelope fails E | Unresolvable | Unsteady {
+  settled = @settled_amplitude
+  var stepper = Stepper.new(State { amplitude: (kick / settled).ln(), level }, slope)
+  var samples = List<Sample>(), marks_passed = 0
+  record(edit samples, 0.0, kick)
+  for _ in 0..max_lagging_steps {
+    step = stepper.advance(slope) else continue
+    while last_fractions.get(marks_passed) is some(fraction) {
+      time = step.time_of(fraction.ln()) else break
+      record(edit samples, time, fraction * settled)
+      marks_passed += 1
+    }
+
+    if marks_passed < last_fractions.size {
+      record(edit samples, stepper.time, stepper.state.amplitude.exp() * settled)
+    } else if stepper.state.size() < settled_size {
+      return Envelope { samples, settled_amplitude: settled }
+    }
+  }
+
+  fail Unsteady {}
+}
+
 fn probe<E>(amplitude: F64, growth_rate: fn(F64) -> F64 fails E) -> Point fails E | Unresolvable {
   Point { x: finite(amplitude), y: finite(growth_rate(amplitude)) }
 }
@@ -113,19 +169,19 @@ fn timed(points: [Point]) -> List<Sample> fails Unresolvable {
 
   var samples = List<Sample>(), time = 0.0
   for i, point in points {
-    invariant runs_forward(samples) and time.is_finite() and time >= 0.0
-    invariant every sample in samples { sample.time <= time }
-
-    if i > 0 {
-      later = finite(time + seconds_between(points[i - 1], point))
-      if later < time { panic("the amplitudes rise, and each one grows") }
-      time = later
-    }
-
-    samples.push(Sample { time, amplitude: point.x })
+    if i > 0 { time += seconds_between(points[i - 1], point) }
+    record(edit samples, time, point.x)
   }
 
   samples
+}
+
+fn record(edit samples: List<Sample>, time: F64, amplitude: F64) fails Unresolvable {
+  claim if runs_forward(old samples) { runs_forward(samples) }
+
+  latest = samples.last()?.time else 0.0
+  if finite(time) < latest { panic("each step takes time") }
+  samples.push(Sample { time, amplitude })
 }
 
 // This is exact if the growth rate is a straight line against the amplitude's logarithm, so it

@@ -53,3 +53,50 @@ test "growth that never ends, or isn't a number, is unresolvable" {
   expect trace(1.0, _ => 1.0) fails Unresolvable {}
   expect trace(1.0, amplitude => (5.0 - amplitude).sqrt()) fails Unresolvable {}
 }
+
+fn van_der_pol(rate: F64) -> Envelope {
+  traced(1e-9, amplitude => rate * (1.0 - amplitude * amplitude))
+}
+
+test "a bias keeps up only if it's far quicker than the fastest growth" {
+  expect van_der_pol(1e3).is_followed_by(0.9e-4)
+  expect not van_der_pol(1e3).is_followed_by(1.1e-4)
+
+  // This one starts slowly, and is fastest when it's half grown.
+  expect not traced(1e-9, amplitude => (1.0 + 1e4 * amplitude) * (1.0 - amplitude))
+    .is_followed_by(1e-4)
+}
+
+test "a lag that the growth doesn't depend on changes nothing" {
+  level_rate = each(1.0, 1e9)
+  envelope = van_der_pol(1e3).with_lag(1e-9, 1.0, state => State {
+    amplitude: 1e3 * (1.0 - (2.0 * state.amplitude).exp()),
+    level: -state.level * level_rate,
+  })
+
+  expect envelope.samples[0] == Sample { time: 0.0, amplitude: 1e-9 }
+  amplitudes = envelope.samples.map(sample => sample.amplitude)
+  expect last_fractions.all(fraction => amplitudes.has(fraction * envelope.settled_amplitude))
+  expect amplitudes.last() == 0.99 * envelope.settled_amplitude
+  for sample in envelope.samples {
+    expect is_close(sample.time, van_der_pol_time(1e-9, sample.amplitude) / 1e3, 1e-3)
+  }
+}
+
+test "an amplitude that has to wait for its bias starts when the bias gets there" {
+  // The amplitude can't pass a wall, whose logarithm is the level.
+  envelope = van_der_pol(1e6).with_lag(1e-9, -1.0, state => State {
+    amplitude: 1e6 * (1.0 - (state.amplitude - state.level).exp()),
+    level: -state.level,
+  })
+
+  expect is_close(envelope.startup_time(), -((1.0 / 0.9).ln().ln()), 2e-3)
+}
+
+test "an amplitude that overshoots, and comes to rest higher up, is unsteady" {
+  // It would come to rest at a logarithm of 0, but the lag carries it past 0.2, and on to 1.
+  expect van_der_pol(1.0).with_lag(0.5, 1.0, state => State {
+    amplitude: state.level - state.amplitude * (state.amplitude - 0.2) * (state.amplitude - 1.0),
+    level: -0.1 * state.level,
+  }) fails Unsteady {}
+}

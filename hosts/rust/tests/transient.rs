@@ -124,7 +124,8 @@ fn compare(mut board: Board, curve: impl Fn(f64) -> f64, corner: Corner) {
         panic!("it didn't start: {report:?}");
     };
 
-    let cycles = transient(&board, curve, corner, 3.0 * time);
+    let bias_lag = board.circuit.feedback_resistance * board.circuit.gate_capacitance;
+    let cycles = transient(&board, curve, corner, 3.0 * time + 6.0 * bias_lag);
     let settled = cycles.last().unwrap();
     let has_started = |cycle: &&Cycle| cycle.peak_current >= 0.9 * settled.peak_current;
     assert_close(time, cycles.iter().find(has_started).unwrap().time, 5e-3);
@@ -135,6 +136,10 @@ fn compare(mut board: Board, curve: impl Fn(f64) -> f64, corner: Corner) {
 
 fn saturating(transconductance: f64, max_current: f64) -> impl Fn(f64) -> f64 {
     move |voltage| max_current * (transconductance * (voltage - 1.65) / max_current).tanh()
+}
+
+fn square_law(strength: f64, source_current: f64) -> impl Fn(f64) -> f64 {
+    move |voltage| strength * (voltage - 0.6).max(0.0).powi(2) - source_current
 }
 
 /// The 16 MHz board with a fifth of the Q, so that its transient has a fifth of the cycles.
@@ -182,9 +187,39 @@ fn a_strong_inverter_that_clips_at_both_rails() {
 fn a_transistor_on_a_current_source_whose_bias_shifts() {
     let mut board = quick_board();
     board.circuit.drain_capacitance = 33e-12;
-    compare(
-        board,
-        |voltage| 5e-3 * (voltage - 0.6).max(0.0).powi(2) - 200e-6,
-        NOMINAL,
-    );
+    compare(board, square_law(5e-3, 200e-6), NOMINAL);
+}
+
+#[test]
+fn a_bipolar_transistor_whose_lagging_bias_holds_it_back() {
+    // With a bias that kept up, this would start in 3.16 ms, and not 3.94.
+    let mut board = Board::main_clock();
+    board.crystal.resistance = 30.0;
+    board.circuit.feedback_resistance = 100e6;
+    board.amplifier.output_resistance = 1e6;
+    let curve = |voltage: f64| (100e-6 * ((voltage - 0.7) / 0.04).exp_m1()).min(20e-3);
+    compare(board, curve, NOMINAL);
+}
+
+#[test]
+fn a_transistor_whose_lagging_bias_makes_it_overshoot() {
+    // With a bias that kept up, this would start 8% later.
+    let mut board = Board::main_clock();
+    board.crystal.resistance = 55.0;
+    board.crystal.inductance /= 1.6;
+    board.crystal.capacitance *= 1.6;
+    board.circuit.gate_capacitance = 37e-12;
+    board.circuit.drain_capacitance = 11e-12;
+    board.circuit.feedback_resistance = 31e6;
+    board.amplifier.output_resistance = 23e3;
+    compare(board, square_law(4.3e-3, 330e-6), NOMINAL);
+}
+
+#[test]
+fn a_transistor_whose_bias_only_just_keeps_up_or_only_just_lags() {
+    for feedback_resistance in [0.2e6, 0.4e6, 1.5e6] {
+        let mut board = quick_board();
+        board.circuit.feedback_resistance = feedback_resistance;
+        compare(board, square_law(2e-3, 250e-6), NOMINAL);
+    }
 }
