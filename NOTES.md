@@ -9,6 +9,10 @@
   given, so give the crystal's worst-case resistance.
 - **What if the loop gain isn't below one, but the noise still doesn't grow?** That happens at a
   gain of one, or within rounding of it. Such a corner is reported as stalling, and gets no time.
+- **What if a corner starts, but never settles?** With a slow enough bias, the amplitude surges and
+  collapses again and again (it squegs). There's no settled amplitude, and a report with no drive
+  level would look safe, so by rule 5 the whole call fails with `never_settles`, and names that
+  corner. An outcome of its own would keep the other corners' reports, if you'd rather have that.
 
 ## Rules that must always hold
 1. A corner whose small-signal loop gain is below one is reported as never starting, and never gets
@@ -34,6 +38,9 @@
 - A corner also stalls if the noise is already at ninety percent of the amplitude it would settle at.
 - If the circuit could settle at several amplitudes, the lowest is reported, as long as the band
   above it that dies away is wider than a step of the simulation, which is 8% of the amplitude.
+- If a lagging bias carries the amplitude on to a higher one, or it's still ringing after 3,000 steps,
+  the corner counts as never settling.
+- With a lagging bias, the envelope may dip on its way up. It still ends where it first reaches 99%.
 - If a corner's numbers overflow, or its circuit is so fast that a cycle would need over 100,000
   steps, the whole call fails, and names that corner.
 - The same input always gives the same reports, since the kick is the noise's mean energy, not a draw.

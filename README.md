@@ -70,7 +70,8 @@ rails. If the feedback resistor is too large for the bias to keep up, the envelo
 with the gate's charge stepped through time beside the amplitude. Compared with a real board:
 
 - The supply and the bias are steady from time zero, and there's no power-on transient to help.
-- The crystal is taken to have a high Q.
+- The crystal is taken to have a high Q, and to run at its load resonance. The amplifier really pulls
+  it a little from that, which can put the amplitude out by up to a thousandth or so.
 - The drive level is the settled one. A lagging bias can make the amplitude overshoot that briefly.
 - The input has no protection diodes. If `gate_swing` is over the supply, a real chip would clamp it,
   and the drive level is likely to be overstated.

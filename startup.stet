@@ -4,7 +4,7 @@ import tasks
 import ./model/curve { BadCurve, Curve }
 import ./model/cycle { Cycle }
 import ./model/envelope { Sample, Unsteady }
-import ./model/lag { State }
+import ./model/lag { Jacobian, State }
 import ./model/parts { Amplifier, Circuit, Corner, Crystal }
 import ./model/pierce { Oscillator }
 import ./model/roots { Unresolvable, finite }
@@ -172,7 +172,10 @@ fn simulate_corner(oscillator: Oscillator) -> Report fails Unresolvable | Unstea
 
   amplitude = traced.settled_amplitude
   settled = cycle.repeating_cycle(oscillator, amplitude)
-  if not traced.is_followed_by(oscillator.bias_time_constant()) {
+  at_rest = Jacobian.at_rest(state => lagging_slope(oscillator, amplitude, settled, state))
+  if not at_rest.is_stable() { fail Unsteady {} }
+
+  if not traced.is_followed_by(oscillator.bias_time_constant(), at_rest) {
     resting_level = (oscillator.bias - settled.gate_level) / settled.gate_swing
     traced = traced.with_lag(kick, resting_level, state => {
       take_turns()

@@ -121,6 +121,23 @@ test "a bias that lags delays the start, and doesn't change where it settles" {
   expect is_close(report.settled_amplitude, 1.655e-3, 1e-3)
 }
 
+test "a corner whose amplitude keeps surging and collapsing is named, and gets no drive level" {
+  circuit = Circuit {
+    gate_capacitance: 18e-12,
+    drain_capacitance: 15e-12,
+    feedback_resistance: each(3e7, 1e9),
+  }
+
+  crystal = Crystal { ..quartz, resistance: 68.0, shunt_capacitance: 1e-12 }
+  amplifier = Amplifier {
+    ..amplifier_along(voltage => min(100e-6 * ((voltage - 1.38) / 0.085).expm1(), 9e-3)),
+    output_resistance: 800.0,
+  }
+
+  corners = [Corner { ..room, supply: 1.0 }, room]
+  expect simulate_corners(circuit, crystal, amplifier, corners) fails :never_settles(1)
+}
+
 test "a corner with too little gain never starts" {
   report = report_for(amplifier_with_gain(each(0.5, 1.0 - 1e-12)))
   expect report.startup == :never_starts

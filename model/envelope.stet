@@ -4,7 +4,7 @@
 // minute costs no more than one that takes a millisecond, and there's no time at which to give up.
 // That takes the bias to keep up with the amplitude. Where it can't, the envelope is traced again.
 
-import ./lag { State, Stepper }
+import ./lag { Jacobian, State, Stepper }
 import ./roots { Point, Unresolvable, finite }
 
 // An oscillator has started once it reaches this fraction of its settled amplitude.
@@ -22,9 +22,11 @@ const fine_step = 1.08
 
 const settled_tolerance = 1e-7
 
-// A bias keeps up if the amplitude's logarithm moves by less than this in its time constant. Its
-// lag then changes the start-up time by about 0.3% at most.
+// A bias keeps up if the amplitude's logarithm moves by less than the first of these in its time
+// constant, and its lag changes the growth near the end by less than the second. The start-up time
+// is then within about 0.3%.
 const max_growth_in_lag = 0.1
+const max_lag_effect = 0.02
 
 // With a lagging bias, an envelope has settled once its State is this small. Most take about a
 // hundred steps to get there, and one that rings takes some thirty more each time.
@@ -100,14 +102,14 @@ pub fn trace<E>(kick: F64, growth_rate: fn(F64) -> F64 fails E) -> Envelope?
 }
 
 // Returns whether a bias with this time constant is quick enough to follow the envelope.
-pub fn Envelope.is_followed_by(self, time_constant: F64) -> Bool {
+pub fn Envelope.is_followed_by(self, time_constant: F64, at_rest: Jacobian) -> Bool {
   for i in 1..@samples.size {
     (from, to) = (@samples[i - 1], @samples[i])
     rate = (to.amplitude / from.amplitude).ln() / (to.time - from.time)
     if rate * time_constant > max_growth_in_lag { return false }
   }
 
-  true
+  at_rest.lag_effect() <= max_lag_effect
 }
 
 // Returns the envelope from `kick` again, with a gate that starts at `level` and takes time to

@@ -59,12 +59,23 @@ fn van_der_pol(rate: F64) -> Envelope {
 }
 
 test "a bias keeps up only if it's far quicker than the fastest growth" {
-  expect van_der_pol(1e3).is_followed_by(0.9e-4)
-  expect not van_der_pol(1e3).is_followed_by(1.1e-4)
+  uncoupled = Jacobian.at_rest(state => -state)
+  expect van_der_pol(1e3).is_followed_by(0.9e-4, uncoupled)
+  expect not van_der_pol(1e3).is_followed_by(1.1e-4, uncoupled)
 
   // This one starts slowly, and is fastest when it's half grown.
   expect not traced(1e-9, amplitude => (1.0 + 1e4 * amplitude) * (1.0 - amplitude))
-    .is_followed_by(1e-4)
+    .is_followed_by(1e-4, uncoupled)
+}
+
+test "a quick bias doesn't keep up if the growth depends on it strongly enough" {
+  coupling = each(1e4, 3e4)
+  at_rest = Jacobian.at_rest(state => State {
+    amplitude: coupling * state.level,
+    level: -1e6 * (state.amplitude + state.level),
+  })
+
+  expect van_der_pol(1e3).is_followed_by(1e-6, at_rest) == (coupling == 1e4)
 }
 
 test "a lag that the growth doesn't depend on changes nothing" {

@@ -29,7 +29,7 @@ pub State is vector
 pub fn State.size(self) -> F64 { @amplitude.hypot(@level) }
 
 // How a State's slope changes with each of its parts.
-data Jacobian { by_amplitude: State, by_level: State }
+pub type Jacobian { by_amplitude: State, by_level: State }
 
 fn Jacobian.new<E>(state: State, here: State, slope: fn(State) -> State fails E) -> Jacobian
     fails E {
@@ -37,6 +37,22 @@ fn Jacobian.new<E>(state: State, here: State, slope: fn(State) -> State fails E)
     by_amplitude: (slope(State { ..state, amplitude: state.amplitude + nudge }) - here) / nudge,
     by_level: (slope(State { ..state, level: state.level + nudge }) - here) / nudge,
   }
+}
+
+// Returns the Jacobian where the amplitude and the level have both settled.
+pub fn Jacobian.at_rest<E>(slope: fn(State) -> State fails E) -> Jacobian fails E {
+  rest = State { amplitude: 0.0, level: 0.0 }
+  Jacobian.new(rest, slope(rest), slope)
+}
+
+// Returns whether a small disturbance dies away. It would if the bias kept up, so the trace
+// decides.
+pub fn Jacobian.is_stable(self) -> Bool { @by_amplitude.amplitude + @by_level.level < 0.0 }
+
+// Returns the fraction by which the level's lag changes the amplitude's growth rate, if that's
+// small.
+pub fn Jacobian.lag_effect(self) -> F64 {
+  (@by_level.amplitude / @by_level.level * @by_amplitude.level / @by_level.level).abs()
 }
 
 // Returns the x for which x - seconds * J * x is `right`.

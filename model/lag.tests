@@ -46,3 +46,13 @@ test "a slope that isn't a number gives no step" {
   expect stepper.advance(_ => State { amplitude: F64.nan(), level: 0.0 }) is none
   expect stepper.time == 0.0 and stepper.state.amplitude == -1.0
 }
+
+test "a spiral is stable only if it winds inward" {
+  gain = each(0.9, 1.1)
+  at_rest = Jacobian.at_rest(state => State {
+    amplitude: gain * state.amplitude + 5.0 * state.level,
+    level: -state.amplitude - state.level,
+  })
+
+  expect at_rest.is_stable() == (gain < 1.0)
+}

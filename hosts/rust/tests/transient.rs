@@ -3,7 +3,8 @@
 //! library's arithmetic.
 use bench::{inverter, Board, NOMINAL};
 use std::f64::consts::TAU;
-use stet_startup::{stet::block_on, Corner, Startup};
+use stet_startup::stet::{block_on, Error};
+use stet_startup::{Corner, Problem, Startup};
 
 const STEPS_PER_CYCLE: usize = 150;
 
@@ -113,12 +114,18 @@ fn assert_close(reported: f64, expected: f64, tolerance: f64) {
     );
 }
 
-/// Expects the library's start-up time to be within 0.5% of the transient's, its amplitude 0.1% and
-/// its swings 0.2%.
-fn compare(mut board: Board, curve: impl Fn(f64) -> f64, corner: Corner) {
+/// Returns the board with a sweep of `curve` as its amplifier's.
+fn swept(mut board: Board, curve: impl Fn(f64) -> f64) -> Board {
     for point in &mut board.amplifier.curve {
         point.current = curve(point.voltage);
     }
+    board
+}
+
+/// Expects the library's start-up time to be within 0.5% of the transient's, its amplitude 0.1% and
+/// its swings 0.2%.
+fn compare(board: Board, curve: impl Fn(f64) -> f64, corner: Corner) {
+    let board = swept(board, &curve);
     let report = block_on(board.simulate(&[corner])).unwrap().remove(0);
     let Startup::StartsAfter(time) = report.startup else {
         panic!("it didn't start: {report:?}");
@@ -222,4 +229,49 @@ fn a_transistor_whose_bias_only_just_keeps_up_or_only_just_lags() {
         board.circuit.feedback_resistance = feedback_resistance;
         compare(board, square_law(2e-3, 250e-6), NOMINAL);
     }
+}
+
+/// A board for `touchy_transistor`, whose low output resistance leaves the bias to the resistor. That
+/// also pulls the frequency, which the library leaves out, so the crystal is nearer to a real one
+/// than `quick_board`'s.
+fn touchy_board(feedback_resistance: f64) -> Board {
+    let mut board = Board::main_clock();
+    board.crystal.inductance /= 2.5;
+    board.crystal.capacitance *= 2.5;
+    board.crystal.resistance = 68.0;
+    board.crystal.shunt_capacitance = 1e-12;
+    board.circuit.gate_capacitance = 18e-12;
+    board.circuit.drain_capacitance = 15e-12;
+    board.circuit.feedback_resistance = feedback_resistance;
+    board.amplifier.output_resistance = 800.0;
+    board
+}
+
+/// Its gain rises with the amplitude, until the bias moves.
+fn touchy_transistor(voltage: f64) -> f64 {
+    (100e-6 * ((voltage - 1.53) / 0.085).exp_m1()).min(9e-3)
+}
+
+#[test]
+fn a_touchy_transistor_with_a_quick_bias_or_one_that_rings() {
+    for feedback_resistance in [1e6, 6.6e6] {
+        compare(
+            touchy_board(feedback_resistance),
+            touchy_transistor,
+            NOMINAL,
+        );
+    }
+}
+
+#[test]
+fn a_touchy_transistor_with_a_slightly_slower_bias_never_settles() {
+    let board = swept(touchy_board(8e6), touchy_transistor);
+    let cycles = transient(&board, touchy_transistor, NOMINAL, 20e-3);
+    let late = || cycles[cycles.len() / 2..].iter().map(|c| c.peak_current);
+    assert!(late().fold(f64::MIN, f64::max) > 5.0 * late().fold(f64::MAX, f64::min));
+
+    let Err(Error::Failed(problem)) = block_on(board.simulate(&[NOMINAL])) else {
+        panic!("it got a settled amplitude");
+    };
+    assert_eq!(problem, Problem::NeverSettles(0));
 }
