@@ -86,7 +86,7 @@ pub fn Curve.at_corner(self, amplifier: Amplifier, corner: Corner) -> Curve {
 
 // Returns the current that the amplifier sinks at an input voltage.
 pub fn Curve.current(self, voltage: F64) -> F64 {
-  next = @knots.partition_point(knot => knot.voltage <= voltage)
+  next = @knot_above(voltage)
   if next == 0 { return @knots[0].current }
   if next == @knots.size { return @knots[next - 1].current }
   cubic(@knots[next - 1], @knots[next], voltage)
@@ -94,9 +94,19 @@ pub fn Curve.current(self, voltage: F64) -> F64 {
 
 // Returns the curve's slope at an input voltage, in siemens.
 pub fn Curve.transconductance(self, voltage: F64) -> F64 {
-  next = @knots.partition_point(knot => knot.voltage <= voltage)
+  next = @knot_above(voltage)
   if next == 0 or next == @knots.size { return 0.0 }
   dual.derivative(input => cubic(@knots[next - 1], @knots[next], input), voltage)
+}
+
+// Returns the index of the first knot that's above a voltage, or the number of knots if none is.
+fn Curve.knot_above(self, voltage: F64) -> Int {
+  // Most of a simulation's time goes here, and most sweeps are even, so a guess is usually right.
+  (first, last) = (@knots[0].voltage, @knots[@knots.size - 1].voltage)
+  knots_per_volt = F64(@knots.size - 1) / (last - first)
+  guess = ((voltage - first) * knots_per_volt).to_int_clamped(0, @knots.size - 2) + 1
+  if @knots[guess - 1].voltage <= voltage < @knots[guess].voltage { return guess }
+  @knots.partition_point(knot => knot.voltage <= voltage)
 }
 
 // Returns the steepest slope from one point to the next. The curve is nowhere over 3 times as

@@ -62,6 +62,23 @@ test "a rising curve goes through its points, and never falls between them" (
   }
 }
 
+test "a voltage finds its knots, whether or not they're evenly spaced" (
+  widths: List<u8>,
+  is_even: Bool,
+) {
+  var points: List<(F64, F64)> = [(0.0, -1.0), (0.1, 1.0)]
+  for width in widths {
+    points.push((points[points.size - 1].0 + if is_even { 0.1 } else { 0.1 + F64(width) }, 1.0))
+  }
+
+  curve = curve_through(points)
+  for (at, _) in points {
+    for voltage in [-1e300, at - 0.05, at.nextafter(-1.0), at, at + 0.05, 1e300] {
+      expect curve.knot_above(voltage) == points.count(point => point.0 <= voltage)
+    }
+  }
+}
+
 test "a corner stretches the voltages by the supply, and scales the currents by both exponents" {
   amplifier = inverter(2e-3, 1e-3)
   measured = Curve.new(amplifier)
