@@ -102,6 +102,19 @@ spec fn is_no_false_pass(report: Report, crystal: Crystal) -> Bool {
     }
 }
 
+// A report's numbers are this oscillator's, and a corner that doesn't start has no swings.
+spec fn describes(report: Report, oscillator: Oscillator) -> Bool {
+  identical(report.transconductance, oscillator.transconductance())
+    and identical(report.loop_gain, oscillator.loop_gain())
+    and if report.startup is :starts_after(_) {
+      cycle.repeating_cycle(oscillator, report.settled_amplitude) returns settled
+        and identical(report.gate_swing, settled.gate_swing)
+        and identical(report.drain_swing, settled.drain_swing)
+    } else {
+      report.gate_swing == 0.0 and report.drain_swing == 0.0
+    }
+}
+
 // Simulates each corner's start-up as a task of its own, and returns a report for each, in order.
 export fn simulate_corners(
   circuit: Circuit,
@@ -131,6 +144,21 @@ export fn simulate_corners(
     every report in result { is_no_false_pass(report, crystal) }
   }
 
+  // Each report was worked out from the caller's parts, at its own corner.
+  claim if succeeds {
+    every i in 0..corners.size {
+      Oscillator.new(
+        circuit,
+        crystal,
+        amplifier,
+        Curve.new(amplifier),
+        corners[i],
+      ) returns oscillator
+        and oscillator.is_made_of(circuit, crystal, amplifier, corners[i])
+        and describes(result[i], oscillator)
+    }
+  }
+
   measured = Curve.new(amplifier) catch fault { fail Problem.bad_curve(fault) }
   tasks.map_index(corners.size, max_tasks, index => {
     simulate_corner(Oscillator.new(circuit, crystal, amplifier, measured, corners[index])) catch e {
@@ -148,6 +176,7 @@ fn simulate_corner(oscillator: Oscillator) -> Report fails Unresolvable | Unstea
   claim if succeeds { follows_gain_rule(result) and follows_time_rule(result) }
   claim if succeeds { follows_drive_rule(result, oscillator.crystal) }
   claim if succeeds { is_no_false_pass(result, oscillator.crystal) }
+  claim if succeeds { describes(result, oscillator) }
 
   silent = Report {
     corner: oscillator.corner,

@@ -27,8 +27,31 @@ pub type Curve { knots: List<Knot> } where knots.size >= 2
 
 data Knot { voltage: F64, current: F64, slope: F64 }
 
+// Whether the curve has a knot at each of these points, and no others.
+pub spec fn Curve.goes_through(self, points: [CurvePoint]) -> Bool {
+  @knots.size == points.size and every i in 0..points.size {
+    identical(@knots[i].voltage, points[i].voltage)
+      and identical(@knots[i].current, points[i].current)
+  }
+}
+
+// Whether the curve's knots are the amplifier's points, rescaled for a corner by its own exponents.
+pub spec fn Curve.is_rescaled(self, amplifier: Amplifier, corner: Corner) -> Bool {
+  (points, measured_at) = (amplifier.curve, amplifier.measured_at)
+  supply_ratio = corner.supply / measured_at.supply
+  kelvin_ratio = (corner.temperature + 273.15) / (measured_at.temperature + 273.15)
+  current_ratio =
+    supply_ratio.pow(amplifier.supply_exponent) * kelvin_ratio.pow(amplifier.temperature_exponent)
+  @knots.size == points.size and every i in 0..points.size {
+    identical(@knots[i].voltage, points[i].voltage * supply_ratio)
+      and identical(@knots[i].current, points[i].current * current_ratio)
+  }
+}
+
 // Returns the amplifier's curve at the corner where it was measured.
 pub fn Curve.new(amplifier: Amplifier) -> Curve fails BadCurve {
+  claim if succeeds { result.goes_through(amplifier.curve) }
+
   points = amplifier.curve
   if points.size < 2 { fail :too_few_points }
   for i in 1..points.size {
@@ -72,6 +95,8 @@ fn slope_at(points: [CurvePoint], i: Int) -> F64 {
 
 // Returns what the amplifier's measured curve becomes at another corner.
 pub fn Curve.at_corner(self, amplifier: Amplifier, corner: Corner) -> Curve {
+  claim if @goes_through(amplifier.curve) { result.is_rescaled(amplifier, corner) }
+
   stretch = corner.supply / amplifier.measured_at.supply
   warming = corner.kelvin() / amplifier.measured_at.kelvin()
   strength = stretch.pow(amplifier.supply_exponent) * warming.pow(amplifier.temperature_exponent)

@@ -19,6 +19,21 @@ pub data Oscillator {
   frequency: F64,
 }
 
+// Whether the oscillator is made of these parts, at this corner.
+pub spec fn Oscillator.is_made_of(
+  self,
+  circuit: Circuit,
+  crystal: Crystal,
+  amplifier: Amplifier,
+  corner: Corner,
+) -> Bool {
+  identical(@circuit, circuit)
+    and identical(@crystal, crystal)
+    and identical(@corner, corner)
+    and @curve.is_rescaled(amplifier, corner)
+    and identical(@output_conductance, 1.0 / amplifier.output_resistance)
+}
+
 // `measured` is the amplifier's curve at the corner where it was measured.
 pub fn Oscillator.new(
   circuit: Circuit,
@@ -27,6 +42,10 @@ pub fn Oscillator.new(
   measured: Curve,
   corner: Corner,
 ) -> Oscillator fails Unresolvable {
+  claim if succeeds and measured.goes_through(amplifier.curve) {
+    result.is_made_of(circuit, crystal, amplifier, corner)
+  }
+
   curve = measured.at_corner(amplifier, corner)
   output_conductance = 1.0 / amplifier.output_resistance
 
