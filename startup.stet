@@ -115,6 +115,30 @@ spec fn describes(report: Report, oscillator: Oscillator) -> Bool {
     }
 }
 
+spec fn grows(oscillator: Oscillator, amplitude: F64) -> Bool {
+  cycle.repeating_cycle(oscillator, amplitude) returns repeating and repeating.growth_rate > 0.0
+}
+
+spec fn holds_or_dies(oscillator: Oscillator, amplitude: F64) -> Bool {
+  cycle.repeating_cycle(oscillator, amplitude) returns repeating and repeating.growth_rate <= 0.0
+}
+
+// A corner that starts grows from its own noise, and stops growing within the last hundredth of its
+// settled amplitude. One that stalls stops growing while it's still in the noise.
+spec fn follows_growth(report: Report, oscillator: Oscillator) -> Bool {
+  match report.startup {
+    :starts_after(_) => oscillator.noise_kick() returns kick
+      and envelope.begins_with(report.envelope, kick)
+      and grows(oscillator, kick)
+      and grows(oscillator, 0.99 * report.settled_amplitude)
+      and holds_or_dies(oscillator, report.settled_amplitude)
+    :stalls => oscillator.noise_kick() returns kick and any amplitude: F64 {
+      envelope.is_in_noise(amplitude, kick) and holds_or_dies(oscillator, amplitude)
+    }
+    :never_starts => true
+  }
+}
+
 // Simulates each corner's start-up as a task of its own, and returns a report for each, in order.
 export fn simulate_corners(
   circuit: Circuit,
@@ -156,6 +180,7 @@ export fn simulate_corners(
       ) returns oscillator
         and oscillator.is_made_of(circuit, crystal, amplifier, corners[i])
         and describes(result[i], oscillator)
+        and follows_growth(result[i], oscillator)
     }
   }
 
@@ -177,6 +202,7 @@ fn simulate_corner(oscillator: Oscillator) -> Report fails Unresolvable | Unstea
   claim if succeeds { follows_drive_rule(result, oscillator.crystal) }
   claim if succeeds { is_no_false_pass(result, oscillator.crystal) }
   claim if succeeds { describes(result, oscillator) }
+  claim if succeeds { follows_growth(result, oscillator) }
 
   silent = Report {
     corner: oscillator.corner,
@@ -194,10 +220,11 @@ fn simulate_corner(oscillator: Oscillator) -> Report fails Unresolvable | Unstea
   if silent.loop_gain < 1.0 { return silent }
 
   kick = oscillator.noise_kick()
-  var traced = envelope.trace(kick, amplitude => {
-    take_turns()
-    cycle.repeating_cycle(oscillator, amplitude).growth_rate
-  }) else return Report { ..silent, startup: :stalls }
+  var traced = envelope.trace(
+    kick,
+    amplitude => cycle.repeating_cycle(oscillator, amplitude).growth_rate,
+    take_turns,
+  ) else return Report { ..silent, startup: :stalls }
 
   amplitude = traced.settled_amplitude
   settled = cycle.repeating_cycle(oscillator, amplitude)

@@ -65,6 +65,24 @@ pub spec fn first_reaches(samples: [Sample], level: F64, time: F64) -> Bool {
     }
 }
 
+// Whether the envelope begins with the kick, at time zero.
+pub spec fn begins_with(samples: [Sample], kick: F64) -> Bool {
+  samples.size > 0 and samples[0].time == 0.0 and identical(samples[0].amplitude, kick)
+}
+
+// Whether an amplitude is so little above the kick that the noise is already at ninety percent of
+// it.
+pub spec fn is_in_noise(amplitude: F64, kick: F64) -> Bool {
+  opaque
+  kick <= amplitude and 0.9 * amplitude <= kick
+}
+
+spec fn stops_in_noise<E>(kick: F64, growth_rate: fn(F64) -> F64 fails E) -> Bool {
+  any amplitude: F64 {
+    is_in_noise(amplitude, kick) and growth_rate(amplitude) returns rate and rate <= 0.0
+  }
+}
+
 // Returns the time of the first sample that has reached ninety percent of the settled amplitude.
 pub fn Envelope.startup_time(self) -> F64 {
   claim first_reaches(@samples, 0.9 * @settled_amplitude, result)
@@ -77,25 +95,57 @@ pub fn Envelope.startup_time(self) -> F64 {
 }
 
 // Returns the envelope that grows from `kick`, or none if it never gets clear of that. The
-// `growth_rate` of an amplitude is its relative growth per second.
-pub fn trace<E>(kick: F64, growth_rate: fn(F64) -> F64 fails E) -> Envelope?
+// `growth_rate` of an amplitude is its relative growth per second. It calls `pause` before it asks
+// for each one, so that `growth_rate` needs no effects, and claims can call it.
+pub fn trace<E>(kick: F64, growth_rate: fn(F64) -> F64 fails E, pause: fn() fails E) -> Envelope?
     fails E | Unresolvable {
   require kick > 0.0
 
-  // In each Point, x is an amplitude and y is its growth rate. Those in `growing` are in order.
-  var (growing, ceiling) = climb(kick, growth_rate)
-  loop {
-    highest = try growing.last()
-    settled = roots.zero_between(highest, ceiling, highest.x * settled_tolerance, growth_rate)
-    if started_fraction * settled <= kick { return none }
+  claim if succeeds and result is some(envelope) {
+    growth_rate(kick) > 0.0
+      and growth_rate(0.99 * envelope.settled_amplitude) > 0.0
+      and growth_rate(envelope.settled_amplitude) <= 0.0
+  }
 
-    tail = last_fractions.map(fraction => probe(fraction * settled, growth_rate))
+  claim if succeeds and result is some(envelope) { begins_with(envelope.samples, kick) }
+  claim if succeeds and result is none { stops_in_noise(kick, growth_rate) }
+
+  // In each Point, x is an amplitude and y is its growth rate. Those in `growing` are in order.
+  var (growing, ceiling) = climb(kick, growth_rate, pause)
+  loop {
+    invariant growth_rate(ceiling.x) <= 0.0
+    invariant every point in growing { kick <= point.x }
+    invariant if growth_rate(kick) > 0.0 {
+      growing.size > 0 and identical(growing[0].x, kick)
+    } else {
+      growing.is_empty()
+    }
+
+    highest = growing.last() else {
+      prove is_in_noise(kick, kick) and growth_rate(kick) <= 0.0
+      prove stops_in_noise(kick, growth_rate)
+
+      return none
+    }
+
+    (_, settled) =
+      roots.bracket(highest, ceiling, highest.x * settled_tolerance, growth_rate, pause)
+    prove kick <= settled and growth_rate(settled) <= 0.0
+    if started_fraction * settled <= kick {
+      prove is_in_noise(settled, kick)
+      prove stops_in_noise(kick, growth_rate)
+
+      return none
+    }
+
+    tail = probe_tail(settled, growth_rate, pause)
     stuck = tail.first_where(point => point.y <= 0.0) else {
       growing.retain(point => point.x < tail[0].x)
       return Envelope { samples: timed(growing + tail), settled_amplitude: settled }
     }
 
     // The climb stepped over a narrow band that doesn't grow, and the envelope stops there instead.
+    prove stuck.x > kick
     ceiling = stuck
     growing.retain(point => point.x < ceiling.x)
   }
@@ -121,6 +171,9 @@ pub fn Envelope.with_lag<E>(
   level: F64,
   slope: fn(State) -> State fails E,
 ) -> Envelope fails E | Unresolvable | Unsteady {
+  claim if succeeds { identical(result.settled_amplitude, @settled_amplitude) }
+  claim if succeeds { begins_with(result.samples, kick) }
+
   settled = @settled_amplitude
   var stepper = Stepper.new(State { amplitude: (kick / settled).ln(), level }, slope)
   var samples = List<Sample>(), marks_passed = 0
@@ -143,24 +196,98 @@ pub fn Envelope.with_lag<E>(
   fail Unsteady {}
 }
 
-fn probe<E>(amplitude: F64, growth_rate: fn(F64) -> F64 fails E) -> Point fails E | Unresolvable {
+fn probe<E>(amplitude: F64, growth_rate: fn(F64) -> F64 fails E, pause: fn() fails E) -> Point
+    fails E | Unresolvable {
+  claim if succeeds { identical(result.x, amplitude) and result.x.is_finite() }
+  claim if succeeds {
+    identical(result.y, growth_rate(amplitude)) and result.y.is_finite()
+  }
+
+  pause()
   Point { x: finite(amplitude), y: finite(growth_rate(amplitude)) }
 }
 
+// Probes each of the last fractions of a settled amplitude.
+fn probe_tail<E>(
+  settled: F64,
+  growth_rate: fn(F64) -> F64 fails E,
+  pause: fn() fails E,
+) -> List<Point> fails E | Unresolvable {
+  require settled > 0.0
+
+  claim if succeeds {
+    result.size == 6
+      and identical(result[0].x, 0.9 * settled)
+      and identical(result[5].x, 0.99 * settled)
+  }
+
+  claim if succeeds {
+    every point in result { 0.9 * settled <= point.x }
+  }
+
+  claim if succeeds {
+    every point in result {
+      identical(point.y, growth_rate(point.x)) and point.y.is_finite()
+    }
+  }
+
+  var tail = List<Point>()
+  for i, fraction in last_fractions {
+    invariant tail.size == i
+      and every j in 0..i { identical(tail[j].x, last_fractions[j] * settled) }
+    invariant every point in tail { 0.9 * settled <= point.x }
+    invariant every point in tail {
+      identical(point.y, growth_rate(point.x)) and point.y.is_finite()
+    }
+
+    prove 0.9 * settled <= fraction * settled by { cases i }
+    tail.push(probe(fraction * settled, growth_rate, pause))
+  }
+
+  tail
+}
+
 // Steps up from `kick`. Returns the amplitudes that grow, and the first one that doesn't.
-fn climb<E>(kick: F64, growth_rate: fn(F64) -> F64 fails E) -> (List<Point>, Point)
-    fails E | Unresolvable {
-  first = probe(kick, growth_rate)
+fn climb<E>(
+  kick: F64,
+  growth_rate: fn(F64) -> F64 fails E,
+  pause: fn() fails E,
+) -> (List<Point>, Point) fails E | Unresolvable {
+  require kick > 0.0
+
+  claim if succeeds {
+    every point in result.0 { kick <= point.x }
+  }
+
+  claim if succeeds { growth_rate(result.1.x) <= 0.0 }
+  claim if succeeds { growth_rate(kick).is_finite() }
+  claim if succeeds {
+    if growth_rate(kick) > 0.0 {
+      result.0.size > 0 and identical(result.0[0].x, kick)
+    } else {
+      result.0.is_empty()
+    }
+  }
+
+  first = probe(kick, growth_rate, pause)
   var growing = List<Point>(), point = first, is_linear = true
   while point.y > 0.0 {
+    invariant identical(point.y, growth_rate(point.x)) and point.y.is_finite()
+    invariant kick <= point.x and every earlier in growing { kick <= earlier.x }
+    invariant if growing.is_empty() {
+      identical(point, first)
+    } else {
+      first.y > 0.0 and identical(growing[0].x, kick)
+    }
+
     growing.push(point)
     if is_linear {
-      far = probe(point.x * coarse_step, growth_rate)
+      far = probe(point.x * coarse_step, growth_rate, pause)
       is_linear = far.y.is_near(first.y, linear_tolerance * first.y)
       if is_linear { point = far }
     }
 
-    if not is_linear { point = probe(point.x * fine_step, growth_rate) }
+    if not is_linear { point = probe(point.x * fine_step, growth_rate, pause) }
   }
 
   (growing, point)
@@ -168,6 +295,7 @@ fn climb<E>(kick: F64, growth_rate: fn(F64) -> F64 fails E) -> (List<Point>, Poi
 
 fn timed(points: [Point]) -> List<Sample> fails Unresolvable {
   claim if succeeds { runs_forward(result) }
+  claim if succeeds and points.size > 0 { begins_with(result, points[0].x) }
 
   var samples = List<Sample>(), time = 0.0
   for i, point in points {
@@ -180,6 +308,9 @@ fn timed(points: [Point]) -> List<Sample> fails Unresolvable {
 
 fn record(edit samples: List<Sample>, time: F64, amplitude: F64) fails Unresolvable {
   claim if runs_forward(old samples) { runs_forward(samples) }
+  claim if succeeds {
+    identical(samples, old samples + [Sample { time, amplitude }])
+  }
 
   latest = samples.last()?.time else 0.0
   if finite(time) < latest { panic("each step takes time") }

@@ -1,7 +1,11 @@
 import ./samples { is_close }
 
+fn unpaused(kick: F64, growth_rate: fn(F64) -> F64) -> Envelope? {
+  trace(kick, growth_rate, () => {})
+}
+
 fn traced(kick: F64, growth_rate: fn(F64) -> F64) -> Envelope {
-  trace(kick, growth_rate) else panic("it stalled")
+  unpaused(kick, growth_rate) else panic("it stalled")
 }
 
 test "a van der Pol oscillator's envelope matches its closed form" {
@@ -44,14 +48,14 @@ test "it stops at a narrow band that doesn't grow, if a sample lands there" {
 }
 
 test "a kick that dies, holds or barely grows has no envelope" {
-  expect trace(1.0, _ => -1.0) is none
-  expect trace(1.0, _ => 0.0) is none
-  expect trace(1.0, amplitude => 1.1 - amplitude) is none
+  expect unpaused(1.0, _ => -1.0) is none
+  expect unpaused(1.0, _ => 0.0) is none
+  expect unpaused(1.0, amplitude => 1.1 - amplitude) is none
 }
 
 test "growth that never ends, or isn't a number, is unresolvable" {
-  expect trace(1.0, _ => 1.0) fails Unresolvable {}
-  expect trace(1.0, amplitude => (5.0 - amplitude).sqrt()) fails Unresolvable {}
+  expect unpaused(1.0, _ => 1.0) fails Unresolvable {}
+  expect unpaused(1.0, amplitude => (5.0 - amplitude).sqrt()) fails Unresolvable {}
 }
 
 fn van_der_pol(rate: F64) -> Envelope {

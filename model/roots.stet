@@ -16,23 +16,43 @@ pub fn finite(x: F64) -> F64 fails Unresolvable {
 pub data Point { x: F64, y: F64 }
 
 // Returns a zero of `f`, to within `tolerance`. It has to be above zero at `left`, and not at
-// `right`. This is false position, with the Illinois rule.
+// `right`.
 pub fn zero_between<E>(left: Point, right: Point, tolerance: F64, f: fn(F64) -> F64 fails E) -> F64
     fails E | Unresolvable {
+  (low, high) = bracket(left, right, tolerance, f, () => {})
+  low + (high - low) / 2.0
+}
+
+// Closes in on that zero, and returns a place on each side of it. This is false position, with the
+// Illinois rule. It calls `pause` before each call of `f`.
+pub fn bracket<E>(
+  left: Point,
+  right: Point,
+  tolerance: F64,
+  f: fn(F64) -> F64 fails E,
+  pause: fn() fails E,
+) -> (F64, F64) fails E | Unresolvable {
   require left.x <= right.x, left.y > 0.0, right.y <= 0.0
+
+  claim if succeeds { left.x <= result.1 }
+  claim if succeeds and f(right.x) returns before and before <= 0.0 { f(result.1) <= 0.0 }
 
   var low = left, high = right, low_moved_last: Bool? = none
   loop {
+    invariant left.x <= low.x <= high.x
+    invariant if f(right.x) returns before and before <= 0.0 { f(high.x) <= 0.0 }
+
     width = finite(high.x - low.x)
     middle = low.x + width / 2.0
-    if width <= tolerance or middle == low.x or middle == high.x { return middle }
+    if width <= tolerance or not (low.x < middle < high.x) { return (low.x, high.x) }
 
     // Staying clear of both ends lets the far end jump in once the near one is on the zero.
     offset = finite(width * (low.y / (low.y - high.y)))
     proposed = low.x + min(max(offset, tolerance / 2.0), width - tolerance / 2.0)
     x = if low.x < proposed < high.x { proposed } else { middle }
+    pause()
     y = finite(f(x))
-    if y == 0.0 { return x }
+    if y == 0.0 { return (x, x) }
 
     if y > 0.0 {
       if low_moved_last == true { high.y /= 2.0 }
