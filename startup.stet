@@ -139,6 +139,17 @@ spec fn follows_growth(report: Report, oscillator: Oscillator) -> Bool {
   }
 }
 
+spec fn is_plainly_dead(oscillator: Oscillator) -> Bool {
+  oscillator.transconductance().is_finite()
+    and oscillator.loop_gain().is_finite()
+    and oscillator.loop_gain() < 1.0
+}
+
+// Whether a settled point was unstable, or a lagging envelope didn't come to rest.
+spec fn has_seen_unsteady() -> Bool {
+  Jacobian.is_stable returned false or envelope.Envelope.with_lag failed _
+}
+
 // Simulates each corner's start-up as a task of its own, and returns a report for each, in order.
 export fn simulate_corners(
   circuit: Circuit,
@@ -184,6 +195,25 @@ export fn simulate_corners(
     }
   }
 
+  // A call fails only for the reason that it gives.
+  claim if fails :bad_curve(fault) { curve.has_fault(amplifier.curve, fault) }
+  claim if fails :canceled { take_turns failed _ }
+  claim if fails :unresolvable(index) { index < corners.size and cycle.has_met_extreme() }
+  claim if fails :never_settles(index) { index < corners.size and has_seen_unsteady() }
+
+  // The corner that's named is never one that should have been reported as never starting.
+  claim if fails :unresolvable(index) | :never_settles(index) {
+    if Oscillator.new(
+      circuit,
+      crystal,
+      amplifier,
+      Curve.new(amplifier),
+      corners[index],
+    ) returns oscillator {
+      not is_plainly_dead(oscillator)
+    }
+  }
+
   measured = Curve.new(amplifier) catch fault { fail Problem.bad_curve(fault) }
   tasks.map_index(corners.size, max_tasks, index => {
     simulate_corner(Oscillator.new(circuit, crystal, amplifier, measured, corners[index])) catch e {
@@ -203,6 +233,10 @@ fn simulate_corner(oscillator: Oscillator) -> Report fails Unresolvable | Unstea
   claim if succeeds { is_no_false_pass(result, oscillator.crystal) }
   claim if succeeds { describes(result, oscillator) }
   claim if succeeds { follows_growth(result, oscillator) }
+  claim if is_plainly_dead(oscillator) { succeeds }
+  claim if fails NoAnswer(_) { take_turns failed _ }
+  claim if fails Unresolvable(_) { cycle.has_met_extreme() }
+  claim if fails Unsteady(_) { has_seen_unsteady() }
 
   silent = Report {
     corner: oscillator.corner,

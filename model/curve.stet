@@ -27,6 +27,20 @@ pub type Curve { knots: List<Knot> } where knots.size >= 2
 
 data Knot { voltage: F64, current: F64, slope: F64 }
 
+// Whether the points really have the fault that's named. Only the curve through them can show that
+// there's no bias point.
+pub spec fn has_fault(points: [CurvePoint], fault: BadCurve) -> Bool {
+  match fault {
+    :too_few_points => points.size < 2
+    :voltage_not_rising(i) => 0 < i < points.size and points[i].voltage <= points[i - 1].voltage
+    :falls_through_zero(i) => 0 < i < points.size
+      and points[i - 1].current >= 0.0
+      and points[i].current <= 0.0
+      and points[i - 1].current != points[i].current
+    :no_bias_point => points.size >= 2
+  }
+}
+
 // Whether the curve has a knot at each of these points, and no others.
 pub spec fn Curve.goes_through(self, points: [CurvePoint]) -> Bool {
   @knots.size == points.size and every i in 0..points.size {
@@ -51,6 +65,7 @@ pub spec fn Curve.is_rescaled(self, amplifier: Amplifier, corner: Corner) -> Boo
 // Returns the amplifier's curve at the corner where it was measured.
 pub fn Curve.new(amplifier: Amplifier) -> Curve fails BadCurve {
   claim if succeeds { result.goes_through(amplifier.curve) }
+  claim if fails fault { has_fault(amplifier.curve, fault) }
 
   points = amplifier.curve
   if points.size < 2 { fail :too_few_points }

@@ -7,7 +7,7 @@
 
 import math { tau }
 import ./pierce { Oscillator }
-import ./roots { Unresolvable, finite }
+import ./roots { Unresolvable, finite, positive }
 
 const min_steps = 256
 
@@ -36,8 +36,15 @@ pub data Cycle {
   level_rate: F64,
 }
 
+// Whether a number has overflowed or vanished, or a cycle has needed too many steps.
+pub spec fn has_met_extreme() -> Bool {
+  finite failed _ or positive failed _ or step_count failed _
+}
+
 // Returns the cycle that repeats while the crystal's current peaks at `amplitude` amps.
 pub fn repeating_cycle(oscillator: Oscillator, amplitude: F64) -> Cycle fails Unresolvable {
+  claim if fails { has_met_extreme() }
+
   network = Network.new(oscillator)
   scale = network.voltage_scale(amplitude)
 
@@ -55,6 +62,8 @@ pub fn repeating_cycle(oscillator: Oscillator, amplitude: F64) -> Cycle fails Un
 // Returns the cycle at `amplitude` amps while the gate's charge is still at `gate_level`.
 pub fn cycle_at_level(oscillator: Oscillator, amplitude: F64, gate_level: F64) -> Cycle
     fails Unresolvable {
+  claim if fails { has_met_extreme() }
+
   Network.new(oscillator).measure(gate_level, oscillator.bias, amplitude)
 }
 
@@ -83,8 +92,6 @@ fn Network.new(oscillator: Oscillator) -> Network fails Unresolvable {
   fastest_rate = (amplifier * shunt + output * (gate + shunt) + feedback * (gate + drain))
       / determinant
     + (feedback * (amplifier + output) / determinant).sqrt()
-  steps = (2.0 * fastest_rate * tau / oscillator.frequency).ceil().to_int(0, max_steps)
-    else fail Unresolvable {}
 
   Network {
     oscillator,
@@ -93,8 +100,15 @@ fn Network.new(oscillator: Oscillator) -> Network fails Unresolvable {
     drain_elastance: (gate + shunt) / determinant,
     mutual_elastance: shunt / determinant,
     feedthrough: shunt / (gate + shunt),
-    steps: max(steps, min_steps),
+    steps: step_count((2.0 * fastest_rate * tau / oscillator.frequency).ceil()),
   }
+}
+
+// Returns how many steps to take in a cycle that needs this many.
+fn step_count(needed: F64) -> Int fails Unresolvable {
+  claim if 0.0 <= needed <= 100_000.0 { succeeds }
+
+  max(needed.to_int(0, max_steps) else fail Unresolvable {}, min_steps)
 }
 
 // Returns the state's rate of change. The motional arm swings freely, which holds its amplitude.
@@ -185,9 +199,7 @@ fn Network.repeating_drain(self, gate_level: F64, guess: F64, amplitude: F64, sc
 
 // Returns about how far the gate swings each way, which sets the size of a search's strides.
 fn Network.voltage_scale(self, amplitude: F64) -> F64 fails Unresolvable {
-  scale = finite(amplitude / (@oscillator.frequency * @oscillator.circuit.gate_capacitance))
-  if scale <= 0.0 { fail Unresolvable {} }
-  scale
+  positive(amplitude / (@oscillator.frequency * @oscillator.circuit.gate_capacitance))
 }
 
 // Measures the cycle at a gate level, once its drain repeats.

@@ -2,7 +2,7 @@
 
 import ./curve { Curve }
 import ./parts { Amplifier, Circuit, Corner, Crystal }
-import ./roots { Unresolvable, finite }
+import ./roots { Unresolvable, finite, positive }
 
 const boltzmann = 1.380649e-23
 
@@ -72,9 +72,7 @@ fn in_series(capacitance: F64, other: F64) -> F64 { 1.0 / (1.0 / capacitance + 1
 
 // Returns the peak amps of the crystal's thermal noise, which stores an energy of kT in it.
 pub fn Oscillator.noise_kick(self) -> F64 fails Unresolvable {
-  kick = finite((2.0 * boltzmann * @corner.kelvin() / @crystal.inductance).sqrt())
-  if kick <= 0.0 { fail Unresolvable {} }
-  kick
+  positive((2.0 * boltzmann * @corner.kelvin() / @crystal.inductance).sqrt())
 }
 
 // Returns the seconds in which the feedback resistor recharges the gate, if the drain doesn't move.

@@ -12,6 +12,15 @@ pub fn finite(x: F64) -> F64 fails Unresolvable {
   x
 }
 
+// Returns a size that may have overflowed, or rounded to nothing.
+pub fn positive(x: F64) -> F64 fails Unresolvable {
+  claim fails == not (x.is_finite() and x > 0.0)
+  claim if succeeds { identical(result, x) }
+
+  if finite(x) <= 0.0 { fail Unresolvable {} }
+  x
+}
+
 // A function's value `y` at `x`.
 pub data Point { x: F64, y: F64 }
 
