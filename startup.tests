@@ -251,3 +251,33 @@ test "any plausible board gets a report that stays within its supply" (picks: [u
       < report.settled_amplitude
   }
 }
+
+test "a lopsided amplifier with enough gain gets a time, however slow its bias" {
+  set_time_limit(120s)
+  amplifier = Amplifier {
+    ..match each(0..3) {
+      0 => amplifier_along(voltage => min(2e-4 * ((voltage - 0.7) / 0.05).expm1(), 2e-2))
+      1 => amplifier_along(voltage => 1e-2 * max(voltage - 0.6, 0.0).powi(2) - 2.4e-4)
+      else => amplifier_along(voltage => 1e-3 * (4.0 * (voltage - 1.0)).tanh() + 7e-4)
+    },
+    output_resistance: 1e5,
+  }
+
+  circuit = Circuit { ..board, feedback_resistance: each(2e5, 2e7, 2e9) }
+  corner = Corner { supply: 2.5, temperature: 85.0 }
+  report = simulate_corners(circuit, quartz, amplifier, [corner])[0]
+  expect seconds_to_start(report) > 0.0
+
+  // The envelope ends where it first reaches 99%, and has no gap too wide to plot.
+  samples = report.envelope
+  expect samples[samples.size - 1].amplitude == 0.99 * report.settled_amplitude
+  for i in 1..samples.size {
+    expect samples[i - 1].amplitude < 0.99 * report.settled_amplitude
+    expect samples[i].amplitude <= 2.0 * samples[i - 1].amplitude
+  }
+}
+
+test "a problem's message names the corner" {
+  expect "{Problem.unresolvable(7)}".contains("index 7 is too extreme")
+  expect "{Problem.never_settles(7)}".contains("never settles at the corner at index 7")
+}

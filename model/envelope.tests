@@ -115,3 +115,25 @@ test "an amplitude that overshoots, and comes to rest higher up, is unsteady" {
     level: -0.1 * state.level,
   }) fails Unsteady {}
 }
+
+test "it pauses before each growth rate, and stops as soon as a pause fails" {
+  var rates = 0
+  _ = trace(
+    1e-9,
+    amplitude => {
+      rates += 1
+      1.0 - amplitude * amplitude
+    },
+    () => {},
+  )
+
+  var pauses = 0
+  expect trace(
+    1e-9,
+    amplitude => 1.0 - amplitude * amplitude,
+    () => {
+      pauses += 1
+      if pauses == rates { fail NoAnswer {} }
+    },
+  ) fails NoAnswer {}
+}
