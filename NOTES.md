@@ -38,6 +38,7 @@
 - A corner also stalls if the noise is already at ninety percent of the amplitude it would settle at.
 - If the circuit could settle at several amplitudes, the lowest is reported, as long as the band
   above it that dies away is wider than a step of the simulation, which is 8% of the amplitude.
+  The steps are doublings for as long as the growth rate stays within 0.1% of the noise's.
 - If a lagging bias carries the amplitude on to a higher one, or it's still ringing after 3,000 steps,
   the corner counts as never settling.
 - With a lagging bias, the envelope may dip on its way up. It still ends where it first reaches 99%.

@@ -47,6 +47,15 @@ test "it stops at a narrow band that doesn't grow, if a sample lands there" {
   expect is_close(envelope.settled_amplitude, center - 1e-4, 1e-6)
 }
 
+test "it never steps over a band that's wider than 8%, once the growth has begun to change" (
+  place: u8,
+) {
+  low = 0.1 + F64(place) / 400.0
+  envelope =
+    traced(1e-9, amplitude => if low <= amplitude <= 1.081 * low { -1.0 } else { 1.0 - amplitude })
+  expect is_close(envelope.settled_amplitude, low, 1e-6)
+}
+
 test "a kick that dies, holds or barely grows has no envelope" {
   expect unpaused(1.0, _ => -1.0) is none
   expect unpaused(1.0, _ => 0.0) is none
