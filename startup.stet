@@ -62,7 +62,8 @@ Problem is Shown {
       :unresolvable(index) =>
         "the corner at index {index} is too extreme to simulate, so check the units"
       :canceled => "the simulation was canceled"
-      :never_settles(index) => "the amplitude never settles at the corner at index {index}, so try a smaller feedback resistor"
+      :never_settles(index) =>
+        "the corner at index {index} never settles, so try a smaller feedback resistor"
     }
   }
 }
@@ -102,8 +103,19 @@ spec fn is_no_false_pass(report: Report, crystal: Crystal) -> Bool {
     }
 }
 
+spec fn has_only_finite_numbers(report: Report) -> Bool {
+  report.transconductance.is_finite()
+    and report.loop_gain.is_finite()
+    and report.settled_amplitude.is_finite()
+    and report.drive_level.is_finite()
+    and report.gate_swing.is_finite()
+    and report.drain_swing.is_finite()
+    and every sample in report.envelope { sample.time.is_finite() and sample.amplitude.is_finite() }
+}
+
 // A report's numbers are this oscillator's, and a corner that doesn't start has no swings.
 spec fn describes(report: Report, oscillator: Oscillator) -> Bool {
+  opaque
   identical(report.transconductance, oscillator.transconductance())
     and identical(report.loop_gain, oscillator.loop_gain())
     and if report.startup is :starts_after(_) {
@@ -126,6 +138,7 @@ spec fn holds_or_dies(oscillator: Oscillator, amplitude: F64) -> Bool {
 // A corner that starts grows from its own noise, and stops growing within the last hundredth of its
 // settled amplitude. One that stalls stops growing while it's still in the noise.
 spec fn follows_growth(report: Report, oscillator: Oscillator) -> Bool {
+  opaque
   match report.startup {
     :starts_after(_) => oscillator.noise_kick() returns kick
       and envelope.begins_with(report.envelope, kick)
@@ -177,6 +190,10 @@ export fn simulate_corners(
 
   claim if succeeds {
     every report in result { is_no_false_pass(report, crystal) }
+  }
+
+  claim if succeeds {
+    every report in result { has_only_finite_numbers(report) }
   }
 
   // Each report was worked out from the caller's parts, at its own corner.
@@ -231,6 +248,8 @@ fn simulate_corner(oscillator: Oscillator) -> Report fails Unresolvable | Unstea
   claim if succeeds { follows_gain_rule(result) and follows_time_rule(result) }
   claim if succeeds { follows_drive_rule(result, oscillator.crystal) }
   claim if succeeds { is_no_false_pass(result, oscillator.crystal) }
+  claim if succeeds { has_only_finite_numbers(result) }
+  claim if succeeds and result.startup is :starts_after(_) { Jacobian.is_stable returned true }
   claim if succeeds { describes(result, oscillator) }
   claim if succeeds { follows_growth(result, oscillator) }
   claim if is_plainly_dead(oscillator) { succeeds }

@@ -279,5 +279,5 @@ test "a lopsided amplifier with enough gain gets a time, however slow its bias" 
 
 test "a problem's message names the corner" {
   expect "{Problem.unresolvable(7)}".contains("index 7 is too extreme")
-  expect "{Problem.never_settles(7)}".contains("never settles at the corner at index 7")
+  expect "{Problem.never_settles(7)}".contains("index 7 never settles")
 }

@@ -44,6 +44,9 @@ pub spec fn has_met_extreme() -> Bool {
 // Returns the cycle that repeats while the crystal's current peaks at `amplitude` amps.
 pub fn repeating_cycle(oscillator: Oscillator, amplitude: F64) -> Cycle fails Unresolvable {
   claim if fails { has_met_extreme() }
+  claim if succeeds {
+    result.gate_swing.is_finite() and result.drain_swing.is_finite()
+  }
 
   network = Network.new(oscillator)
   scale = network.voltage_scale(amplitude)

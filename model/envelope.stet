@@ -5,7 +5,7 @@
 // That takes the bias to keep up with the amplitude. Where it can't, the envelope is traced again.
 
 import ./lag { Jacobian, State, Stepper }
-import ./roots { Point, Unresolvable, finite }
+import ./roots { Point, Unresolvable, finite, has_fallen }
 
 // An oscillator has started once it reaches this fraction of its settled amplitude.
 const started_fraction = 0.9
@@ -48,10 +48,11 @@ pub type Envelope { pub readonly samples: List<Sample>, pub readonly settled_amp
   claim runs_forward(@samples)
   claim @settled_amplitude > 0.0
 
-// Each time is finite, and none is before the kick or before an earlier sample's.
+// Each sample is finite, and no time is before the kick or before an earlier sample's.
 spec fn runs_forward(samples: [Sample]) -> Bool {
   every i in 0..samples.size {
     samples[i].time.is_finite()
+      and samples[i].amplitude.is_finite()
       and samples[i].time >= 0.0
       and every j in 0..i { samples[j].time <= samples[i].time }
   }
@@ -70,8 +71,7 @@ pub spec fn begins_with(samples: [Sample], kick: F64) -> Bool {
   samples.size > 0 and samples[0].time == 0.0 and identical(samples[0].amplitude, kick)
 }
 
-// Whether an amplitude is so little above the kick that the noise is already at ninety percent of
-// it.
+// Whether the noise is already at ninety percent of an amplitude, and not above it.
 pub spec fn is_in_noise(amplitude: F64, kick: F64) -> Bool {
   opaque
   kick <= amplitude and 0.9 * amplitude <= kick
@@ -79,7 +79,7 @@ pub spec fn is_in_noise(amplitude: F64, kick: F64) -> Bool {
 
 spec fn stops_in_noise<E>(kick: F64, growth_rate: fn(F64) -> F64 fails E) -> Bool {
   any amplitude: F64 {
-    is_in_noise(amplitude, kick) and growth_rate(amplitude) returns rate and rate <= 0.0
+    is_in_noise(amplitude, kick) and has_fallen(growth_rate, amplitude)
   }
 }
 
@@ -90,7 +90,7 @@ pub fn Envelope.startup_time(self) -> F64 {
 
   threshold = started_fraction * @settled_amplitude
   first = @samples.first_where(sample => sample.amplitude >= threshold)
-    else panic("`trace` puts a sample at the threshold")
+    else panic("`trace` and `with_lag` put a sample at the threshold")
   first.time
 }
 
@@ -104,7 +104,7 @@ pub fn trace<E>(kick: F64, growth_rate: fn(F64) -> F64 fails E, pause: fn() fail
   claim if succeeds and result is some(envelope) {
     growth_rate(kick) > 0.0
       and growth_rate(0.99 * envelope.settled_amplitude) > 0.0
-      and growth_rate(envelope.settled_amplitude) <= 0.0
+      and has_fallen(growth_rate, envelope.settled_amplitude)
   }
 
   claim if succeeds and result is some(envelope) { begins_with(envelope.samples, kick) }
@@ -113,7 +113,7 @@ pub fn trace<E>(kick: F64, growth_rate: fn(F64) -> F64 fails E, pause: fn() fail
   // In each Point, x is an amplitude and y is its growth rate. Those in `growing` are in order.
   var (growing, ceiling) = climb(kick, growth_rate, pause)
   loop {
-    invariant growth_rate(ceiling.x) <= 0.0
+    invariant has_fallen(growth_rate, ceiling.x)
     invariant every point in growing { kick <= point.x }
     invariant if growth_rate(kick) > 0.0 {
       growing.size > 0 and identical(growing[0].x, kick)
@@ -122,7 +122,7 @@ pub fn trace<E>(kick: F64, growth_rate: fn(F64) -> F64 fails E, pause: fn() fail
     }
 
     highest = growing.last() else {
-      prove is_in_noise(kick, kick) and growth_rate(kick) <= 0.0
+      prove is_in_noise(kick, kick) and has_fallen(growth_rate, kick)
       prove stops_in_noise(kick, growth_rate)
 
       return none
@@ -130,7 +130,8 @@ pub fn trace<E>(kick: F64, growth_rate: fn(F64) -> F64 fails E, pause: fn() fail
 
     (_, settled) =
       roots.bracket(highest, ceiling, highest.x * settled_tolerance, growth_rate, pause)
-    prove kick <= settled and growth_rate(settled) <= 0.0
+    prove kick <= highest.x and highest.x <= settled
+    prove has_fallen(growth_rate, settled)
     if started_fraction * settled <= kick {
       prove is_in_noise(settled, kick)
       prove stops_in_noise(kick, growth_rate)
@@ -259,7 +260,7 @@ fn climb<E>(
     every point in result.0 { kick <= point.x }
   }
 
-  claim if succeeds { growth_rate(result.1.x) <= 0.0 }
+  claim if succeeds { has_fallen(growth_rate, result.1.x) }
   claim if succeeds { growth_rate(kick).is_finite() }
   claim if succeeds {
     if growth_rate(kick) > 0.0 {
@@ -314,7 +315,7 @@ fn record(edit samples: List<Sample>, time: F64, amplitude: F64) fails Unresolva
 
   latest = samples.last()?.time else 0.0
   if finite(time) < latest { panic("each step takes time") }
-  samples.push(Sample { time, amplitude })
+  samples.push(Sample { time, amplitude: finite(amplitude) })
 }
 
 // This is exact if the growth rate is a straight line against the amplitude's logarithm, so it

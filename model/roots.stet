@@ -24,6 +24,9 @@ pub fn positive(x: F64) -> F64 fails Unresolvable {
 // A function's value `y` at `x`.
 pub data Point { x: F64, y: F64 }
 
+// Whether `f` has a value at `x`, and that isn't above zero.
+pub spec fn has_fallen<E>(f: fn(F64) -> F64 fails E, x: F64) -> Bool { f(x) returns y and y <= 0.0 }
+
 // Returns a zero of `f`, to within `tolerance`. It has to be above zero at `left`, and not at
 // `right`.
 pub fn zero_between<E>(left: Point, right: Point, tolerance: F64, f: fn(F64) -> F64 fails E) -> F64
@@ -44,12 +47,12 @@ pub fn bracket<E>(
   require left.x <= right.x, left.y > 0.0, right.y <= 0.0
 
   claim if succeeds { left.x <= result.1 }
-  claim if succeeds and f(right.x) returns before and before <= 0.0 { f(result.1) <= 0.0 }
+  claim if succeeds and has_fallen(f, right.x) { has_fallen(f, result.1) }
 
   var low = left, high = right, low_moved_last: Bool? = none
   loop {
     invariant left.x <= low.x <= high.x
-    invariant if f(right.x) returns before and before <= 0.0 { f(high.x) <= 0.0 }
+    invariant if has_fallen(f, right.x) { has_fallen(f, high.x) }
 
     width = finite(high.x - low.x)
     middle = low.x + width / 2.0
