@@ -58,6 +58,9 @@ fn main() -> Result<(), Box<dyn std::error::Error>> {
 Units are SI, with temperatures in Celsius. The amplitude is the crystal's peak current, and a report
 also has the loop gain, the pins' swings and the envelope to plot. `cargo doc` describes each field.
 
+If a corner's amplitude would keep surging and collapsing (squegging), it has no settled value, so
+the call fails with `Problem::NeverSettles` and that corner's index.
+
 A corner takes about a quarter of a second to simulate, however slowly it starts. The corners' tasks
 take turns on the thread that polls the call, so to use several cores, make a call on each.
 
@@ -75,27 +78,53 @@ with the gate's charge stepped through time beside the amplitude. Compared with 
 - The drive level is the settled one. A lagging bias can make the amplitude overshoot that briefly.
 - The input has no protection diodes. If `gate_swing` is over the supply, a real chip would clamp it,
   and the drive level is likely to be overstated.
-- The transconductance is the curve's slope right at the bias point, so smooth a noisy sweep there.
+- The transconductance is the curve's slope right at the bias point, so smooth a noisy sweep there,
+  and sweep in steps that are well under the width of the curve's bend.
 
 ## What's proved
 
 Whenever `simulate_corners` returns reports:
 
-- There's one for each corner, in the order given.
+- There's one for each corner, in the order given, and every number in it is finite.
 - A corner is reported as never starting exactly when its computed loop gain is below one, and it
   then has no time.
 - A start-up time is the earliest instant among the envelope's samples at which it has reached ninety
-  percent of the settled amplitude. It's finite, and not negative.
+  percent of the settled amplitude. It isn't negative.
 - The drive level is half the settled amplitude squared times the crystal's resistance, and the
-  overdrive flag is set exactly when that exceeds the rating. No NaN passes as a safe drive level.
+  overdrive flag is set exactly when that exceeds the rating.
+- The transconductance and the loop gain are the model's for your parts at that corner, with your
+  curve's points rescaled by your own exponents. The swings are those of that model's cycle at the
+  settled amplitude.
+- If a corner starts, its envelope begins at that corner's noise, at time zero. Its simulated cycle
+  grows there and at 99% of the settled amplitude, and doesn't grow at the settled amplitude, which
+  has passed the test for squegging.
+- A corner is reported as stalling only if its simulated cycle stops growing at some amplitude from
+  the noise's own up to a ninth above it.
 
-Those rely on three things that are checked on every call: the numbers stay finite, the envelope's
-time never runs backward, and one of its samples does reach ninety percent.
+Whenever it fails:
+
+- A curve that's refused for too few points, or for a fault at an index, really has that fault.
+- It's `Unresolvable` only if a number overflowed or vanished, or a cycle's count of steps was
+  refused, which no count up to 100,000 is. It's `NeverSettles` only if the test for squegging
+  failed, or following a lagging bias did. It's `Canceled` only if a pause between cycles failed.
+- A corner that it names is one of yours, and never one with a finite transconductance and a finite
+  loop gain below one.
+
+The proofs stop at the model. They say which of its functions each number comes from, and not that
+those functions are right. They also rely on things that are checked on every call: your numbers are
+in range, the computed ones stay finite, the envelope's time never runs backward, and one of its
+samples does reach ninety percent.
 
 ## What's only tested
 
-The physics is only tested, and so is that a sensible board with enough gain gets a time, and not an
-error or a stall. The loop gain, the loss of gain with amplitude and the envelope are compared with
-closed forms. Four whole start-ups are compared with a plain cycle-by-cycle transient, and agree to
-0.5% in time and 0.1% in amplitude. Nothing has been compared with a real board. test/hosts.sh runs
-the Rust tests.
+- **The physics:** the curve between its points, the bias point, the noise, the loop gain, the cycle,
+  the test for squegging and the time of each sample after the first. Most are compared with closed
+  forms. Twelve whole start-ups, with and without a lagging bias, are compared with a plain
+  cycle-by-cycle transient, and agree to 0.5% in time, 0.1% in amplitude and 0.2% in each swing. One
+  board squegs in both, and settles in both with a slightly smaller feedback resistor. Nothing has been
+  compared with a real board.
+- That a sensible board with enough gain gets a time, and not an error or a stall.
+- That the settled amplitude is the lowest one, and exact to better than the 1% above.
+- That every bad curve is refused, and that one with a bias point isn't refused for lacking it.
+
+test/hosts.sh runs the Rust tests.
