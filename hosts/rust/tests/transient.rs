@@ -275,3 +275,27 @@ fn a_touchy_transistor_with_a_slightly_slower_bias_never_settles() {
     };
     assert_eq!(problem, Problem::NeverSettles(0));
 }
+
+/// A watch crystal on small capacitors, for a transistor with a high output resistance.
+fn lightly_damped_board(feedback_resistance: f64) -> Board {
+    let mut board = Board::watch_clock();
+    board.crystal.resistance = 70e3;
+    board.crystal.shunt_capacitance = 0.9e-12;
+    board.circuit.gate_capacitance = 12e-12;
+    board.circuit.drain_capacitance = 12e-12;
+    board.circuit.feedback_resistance = feedback_resistance;
+    board.amplifier.output_resistance = 100e6;
+    board
+}
+
+fn bipolar(source_current: f64) -> impl Fn(f64) -> f64 {
+    move |voltage| (source_current * ((voltage - 1.5) / 0.04).exp_m1()).min(20e-6)
+}
+
+#[test]
+fn a_bias_loop_that_rings_at_half_the_frequency_gets_no_wrong_amplitude() {
+    let (board, curve) = (lightly_damped_board(3.3e6), bipolar(0.6e-6));
+    if block_on(swept(board.clone(), &curve).simulate(&[NOMINAL])).is_ok() {
+        compare(board, curve, NOMINAL);
+    }
+}
