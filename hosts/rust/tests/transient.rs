@@ -294,8 +294,35 @@ fn bipolar(source_current: f64) -> impl Fn(f64) -> f64 {
 
 #[test]
 fn a_bias_loop_that_rings_at_half_the_frequency_gets_no_wrong_amplitude() {
-    let (board, curve) = (lightly_damped_board(3.3e6), bipolar(0.6e-6));
+    compare_unless_it_alternates(lightly_damped_board(3.3e6), bipolar(0.6e-6));
+}
+
+/// Returns whether the gate's swing is ever large and small by turns, for a hundred cycles on end.
+fn alternates(cycles: &[Cycle]) -> bool {
+    let zigzags = |three: &[Cycle]| {
+        let [a, b, c] = [0, 1, 2].map(|i| three[i].gate_swing);
+        (b - a) * (b - c) > (1e-3 * b).powi(2)
+    };
+    cycles
+        .chunks_exact(100)
+        .any(|stretch| stretch.windows(3).all(zigzags))
+}
+
+/// Expects the transient's numbers, or else a failure for which the transient shows a reason.
+fn compare_unless_it_alternates(board: Board, curve: impl Fn(f64) -> f64) {
     if block_on(swept(board.clone(), &curve).simulate(&[NOMINAL])).is_ok() {
         compare(board, curve, NOMINAL);
+    } else {
+        assert!(alternates(&transient(&board, curve, NOMINAL, 1.0)));
+    }
+}
+
+#[test]
+fn a_board_gets_its_own_numbers_or_a_failure_however_quick_its_bias_loop() {
+    // The loop's own frequency runs from a fifth of the crystal's to about two thirds.
+    for step in 0..8 {
+        let board = lightly_damped_board(25e6 * 0.75f64.powi(step));
+        compare_unless_it_alternates(board.clone(), bipolar(0.3e-6));
+        compare_unless_it_alternates(board, square_law(30e-6, 0.8e-6));
     }
 }
