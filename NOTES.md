@@ -13,6 +13,11 @@
   collapses again and again (it squegs). There's no settled amplitude, and a report with no drive
   level would look safe, so by rule 5 the whole call fails with `never_settles`, and names that
   corner. An outcome of its own would keep the other corners' reports, if you'd rather have that.
+- **What if a corner rings at half the crystal's frequency?** With a small feedback resistor and a
+  lopsided amplifier, the cycles can be large and small by turns (a subharmonic). That isn't
+  simulated, and the amplitude can be a fifth of what a repeating cycle would give, so by rule 5 the
+  whole call fails with `subharmonic`. It does so even if the ringing would pass on the way up and
+  barely change the time. Simulating it would give those boards a report, at some cost in time.
 
 ## Rules that must always hold
 1. A corner whose small-signal loop gain is below one is reported as never starting, and never gets

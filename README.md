@@ -59,7 +59,8 @@ Units are SI, with temperatures in Celsius. The amplitude is the crystal's peak 
 also has the loop gain, the pins' swings and the envelope to plot. `cargo doc` describes each field.
 
 If a corner's amplitude would keep surging and collapsing (squegging), it has no settled value, so
-the call fails with `Problem::NeverSettles` and that corner's index.
+the call fails with `Problem::NeverSettles` and that corner's index. If its cycles would be large
+and small by turns, which a small feedback resistor can cause, it fails with `Problem::Subharmonic`.
 
 A corner takes about a quarter of a second to simulate, however slowly it starts. The corners' tasks
 take turns on the thread that polls the call, so to use several cores, make a call on each.

@@ -2,7 +2,7 @@
 
 import tasks
 import ./model/curve { BadCurve, Curve }
-import ./model/cycle { Cycle }
+import ./model/cycle { Cycle, Subharmonic }
 import ./model/envelope { Sample, Unsteady }
 import ./model/lag { Jacobian, State }
 import ./model/parts { Amplifier, Circuit, Corner, Crystal }
@@ -54,6 +54,9 @@ pub type Problem =
   // The corner with this index starts, but its bias lags so far that its amplitude keeps surging
   // and collapsing (it squegs), so it has no settled amplitude or drive level.
   | never_settles(Size)
+  // The corner with this index starts, but its bias loop then rings at half the crystal's
+  // frequency, which changes the time and the amplitude in a way that isn't simulated.
+  | subharmonic(Size)
 
 Problem is Shown {
   fn text(self) -> Text {
@@ -64,6 +67,8 @@ Problem is Shown {
       :canceled => "the simulation was canceled"
       :never_settles(index) =>
         "the corner at index {index} never settles, so try a smaller feedback resistor"
+      :subharmonic(index) =>
+        "the corner at index {index} rings at half the frequency, so try a larger feedback resistor"
     }
   }
 }
@@ -120,6 +125,7 @@ spec fn describes(report: Report, oscillator: Oscillator) -> Bool {
     and identical(report.loop_gain, oscillator.loop_gain())
     and if report.startup is :starts_after(_) {
       cycle.repeating_cycle(oscillator, report.settled_amplitude) returns settled
+        and not settled.alternates
         and identical(report.gate_swing, settled.gate_swing)
         and identical(report.drain_swing, settled.drain_swing)
     } else {
@@ -128,7 +134,9 @@ spec fn describes(report: Report, oscillator: Oscillator) -> Bool {
 }
 
 spec fn grows(oscillator: Oscillator, amplitude: F64) -> Bool {
-  cycle.repeating_cycle(oscillator, amplitude) returns repeating and repeating.growth_rate > 0.0
+  cycle.repeating_cycle(oscillator, amplitude) returns repeating
+    and repeating.growth_rate > 0.0
+    and not repeating.alternates
 }
 
 spec fn holds_or_dies(oscillator: Oscillator, amplitude: F64) -> Bool {
@@ -161,6 +169,11 @@ spec fn is_plainly_dead(oscillator: Oscillator) -> Bool {
 // Whether a settled point was unstable, or a lagging envelope didn't come to rest.
 spec fn has_seen_unsteady() -> Bool {
   Jacobian.is_stable returned false or envelope.Envelope.with_lag failed _
+}
+
+// Whether one of the cycles that were simulated was unstable.
+spec fn has_seen_alternating() -> Bool {
+  cycle.repeating_cycle returned Cycle { alternates: true, .. }
 }
 
 // Simulates each corner's start-up as a task of its own, and returns a report for each, in order.
@@ -217,9 +230,10 @@ export fn simulate_corners(
   claim if fails :canceled { take_turns failed _ }
   claim if fails :unresolvable(index) { index < corners.size and cycle.has_met_extreme() }
   claim if fails :never_settles(index) { index < corners.size and has_seen_unsteady() }
+  claim if fails :subharmonic(index) { index < corners.size and has_seen_alternating() }
 
   // The corner that's named is never one that should have been reported as never starting.
-  claim if fails :unresolvable(index) | :never_settles(index) {
+  claim if fails :unresolvable(index) | :never_settles(index) | :subharmonic(index) {
     if Oscillator.new(
       circuit,
       crystal,
@@ -237,13 +251,15 @@ export fn simulate_corners(
       match e {
         Unresolvable(_) => fail Problem.unresolvable(index)
         Unsteady(_) => fail Problem.never_settles(index)
+        Subharmonic(_) => fail Problem.subharmonic(index)
         NoAnswer(_) => fail Problem.canceled
       }
     }
   })
 }
 
-fn simulate_corner(oscillator: Oscillator) -> Report fails Unresolvable | Unsteady | NoAnswer {
+fn simulate_corner(oscillator: Oscillator) -> Report
+    fails Unresolvable | Unsteady | Subharmonic | NoAnswer {
   claim if succeeds { identical(result.corner, oscillator.corner) }
   claim if succeeds { follows_gain_rule(result) and follows_time_rule(result) }
   claim if succeeds { follows_drive_rule(result, oscillator.crystal) }
@@ -256,6 +272,7 @@ fn simulate_corner(oscillator: Oscillator) -> Report fails Unresolvable | Unstea
   claim if fails NoAnswer(_) { take_turns failed _ }
   claim if fails Unresolvable(_) { cycle.has_met_extreme() }
   claim if fails Unsteady(_) { has_seen_unsteady() }
+  claim if fails Subharmonic(_) { has_seen_alternating() }
 
   silent = Report {
     corner: oscillator.corner,
@@ -275,12 +292,14 @@ fn simulate_corner(oscillator: Oscillator) -> Report fails Unresolvable | Unstea
   kick = oscillator.noise_kick()
   var traced = envelope.trace(
     kick,
-    amplitude => cycle.repeating_cycle(oscillator, amplitude).growth_rate,
+    amplitude => cycle.growth_rate(oscillator, amplitude),
     take_turns,
   ) else return Report { ..silent, startup: :stalls }
 
   amplitude = traced.settled_amplitude
   settled = cycle.repeating_cycle(oscillator, amplitude)
+  if settled.alternates { fail Subharmonic {} }
+
   at_rest = Jacobian.at_rest(state => lagging_slope(oscillator, amplitude, settled, state))
   if not at_rest.is_stable() { fail Unsteady {} }
 

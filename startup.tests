@@ -1,6 +1,7 @@
 import math { tau }
 import ./model/samples {
-  amplifier_along, amplifier_through, board, inverter, is_close, linear, quartz, room,
+  amplifier_along, amplifier_through, bipolar, board, inverter, is_close, linear, quartz, room,
+  watch_board, watch_quartz,
 }
 
 fn report_for(amplifier: Amplifier, crystal: Crystal = quartz) -> Report {
@@ -136,6 +137,18 @@ test "a corner whose amplitude keeps surging and collapsing is named, and gets n
 
   corners = [Corner { ..room, supply: 1.0 }, room]
   expect simulate_corners(circuit, crystal, amplifier, corners) fails :never_settles(1)
+}
+
+test "a corner that rings at half the frequency, on its way up or once settled, is named" {
+  (source_current, feedback_resistance) = each((0.6e-6, 4.7e6), (0.2e-6, 3.3e6))
+  circuit = Circuit { ..watch_board, feedback_resistance }
+  corners = [Corner { ..room, supply: 0.1 }, room]
+  expect simulate_corners(
+    circuit,
+    watch_quartz,
+    bipolar(source_current, 20e-6),
+    corners,
+  ) fails :subharmonic(1)
 }
 
 test "a corner with too little gain never starts" {
@@ -280,4 +293,5 @@ test "a lopsided amplifier with enough gain gets a time, however slow its bias" 
 test "a problem's message names the corner" {
   expect "{Problem.unresolvable(7)}".contains("index 7 is too extreme")
   expect "{Problem.never_settles(7)}".contains("index 7 never settles")
+  expect "{Problem.subharmonic(7)}".contains("index 7 rings at half the frequency")
 }

@@ -18,6 +18,9 @@ const max_steps = 100_000
 // How exactly a cycle has to repeat, as a fraction of the gate's swing.
 const repeat_tolerance = 1e-7
 
+// How far a cycle is disturbed to see whether it's stable, as a fraction of the gate's swing.
+const disturbance = 1e-4
+
 // The node voltages, and the current from gate to drain in the crystal's motional inductor.
 data State { gate: F64, drain: F64, motional_capacitor: F64, current: F64 }
 State is vector
@@ -34,7 +37,13 @@ pub data Cycle {
   gate_level: F64,
   // How fast the feedback resistor is moving the gate level, in volts a second.
   level_rate: F64,
+  // Whether a disturbance grows, changing its sign in each cycle. The circuit then leaves this
+  // cycle. That happens where the amplifier pumps a bias loop that rings near half the frequency.
+  alternates: Bool,
 }
+
+// The cycle that would repeat is unstable, and the real ones are large and small by turns.
+pub data Subharmonic {}
 
 // Whether a number has overflowed or vanished, or a cycle has needed too many steps.
 pub spec fn has_met_extreme() -> Bool {
@@ -60,6 +69,15 @@ pub fn repeating_cycle(oscillator: Oscillator, amplitude: F64) -> Cycle fails Un
   })
 
   network.measure(gate_level, drain, amplitude)
+}
+
+// Returns an amplitude's relative growth per second, and fails if it would grow by a cycle that
+// the circuit doesn't follow. A search also tries amplitudes above the settled one, which the
+// circuit never reaches, so it doesn't matter whether those alternate.
+pub fn growth_rate(oscillator: Oscillator, amplitude: F64) -> F64 fails Unresolvable | Subharmonic {
+  repeating = repeating_cycle(oscillator, amplitude)
+  if repeating.alternates and repeating.growth_rate > 0.0 { fail Subharmonic {} }
+  repeating.growth_rate
 }
 
 // Returns the cycle at `amplitude` amps while the gate's charge is still at `gate_level`.
@@ -151,6 +169,7 @@ fn Extent.including(self, voltage: F64) -> Extent {
 
 // What happened in one cycle, which needn't be one that repeats.
 data Run {
+  last_level: F64,
   last_drain: F64,
   mean_feedback_voltage: F64,
   // The power that went into the motional arm, over its current's mean square.
@@ -181,6 +200,7 @@ fn Network.run(self, gate_level: F64, drain: F64, amplitude: F64) -> Run {
   }
 
   Run {
+    last_level: state.gate - (state.drain - @oscillator.bias) * @feedthrough,
     last_drain: state.drain,
     mean_feedback_voltage: voltage_sum / steps,
     negative_resistance: 2.0 * power_sum / steps / amplitude / amplitude,
@@ -205,6 +225,18 @@ fn Network.voltage_scale(self, amplitude: F64) -> F64 fails Unresolvable {
   positive(amplitude / (@oscillator.frequency * @oscillator.circuit.gate_capacitance))
 }
 
+// Returns whether the cycle that `run` ran has a Floquet multiplier below -1. If the matrix M takes
+// a disturbance through one cycle, that's when M + I has a negative determinant.
+fn Network.alternates(self, gate_level: F64, drain: F64, amplitude: F64, run: Run) -> Bool
+    fails Unresolvable {
+  nudge = disturbance * @voltage_scale(amplitude)
+  by_level = @run(gate_level + nudge, drain, amplitude)
+  by_drain = @run(gate_level, drain + nudge, amplitude)
+  (a, b) = (by_level.last_level - run.last_level, by_drain.last_level - run.last_level)
+  (c, d) = (by_level.last_drain - run.last_drain, by_drain.last_drain - run.last_drain)
+  (a + nudge) * (d + nudge) < b * c
+}
+
 // Measures the cycle at a gate level, once its drain repeats.
 fn Network.measure(self, gate_level: F64, drain_guess: F64, amplitude: F64) -> Cycle
     fails Unresolvable {
@@ -219,5 +251,6 @@ fn Network.measure(self, gate_level: F64, drain_guess: F64, amplitude: F64) -> C
     drain_swing: finite(run.drain.high - run.drain.low),
     gate_level,
     level_rate: finite(run.mean_feedback_voltage / @oscillator.bias_time_constant()),
+    alternates: @alternates(gate_level, drain, amplitude, run),
   }
 }

@@ -1,7 +1,8 @@
 import ./curve { Curve }
 import ./parts { Amplifier, Circuit, Crystal }
 import ./samples {
-  amplifier_along, amplifier_through, board, inverter, is_close, linear, quartz, room,
+  amplifier_along, amplifier_through, bipolar, board, inverter, is_close, linear, quartz, room,
+  watch_board, watch_quartz,
 }
 
 fn oscillator(
@@ -82,6 +83,23 @@ test "the cycle that repeats is the one whose gate level holds still" {
     (cycle_at_level(tested, 2e-3, repeating.gate_level), cycle_at_level(tested, 2e-3, tested.bias))
   expect is_close(held.growth_rate, repeating.growth_rate, 1e-5)
   expect held.level_rate.abs() < -1e-5 * lagging.level_rate
+}
+
+test "a cycle alternates exactly when a long run of cycles leaves it" {
+  circuit = Circuit { ..watch_board, feedback_resistance: each(2.2e6, 4.7e6, 25e6) }
+  tested = oscillator(bipolar(0.6e-6, 20e-6), circuit, watch_quartz)
+  amplitude = each(1e-12, 1e-7, 5e-7, 1.5e-6)
+  (repeating, network) = (repeating_cycle(tested, amplitude), Network.new(tested))
+  scale = network.voltage_scale(amplitude)
+
+  var level = repeating.gate_level + 1e-3 * scale
+  var drain = network.repeating_drain(repeating.gate_level, tested.bias, amplitude, scale)
+  for _ in 0..500 {
+    run = network.run(level, drain, amplitude)
+    (level, drain) = (run.last_level, run.last_drain)
+  }
+
+  expect repeating.alternates == not level.is_near(repeating.gate_level, 1e-4 * scale)
 }
 
 test "a circuit that's far faster than its crystal is unresolvable" {

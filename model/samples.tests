@@ -19,6 +19,21 @@ pub const quartz = Crystal {
   max_drive_level: 100e-6,
 }
 
+pub const watch_board = Circuit {
+  gate_capacitance: 12e-12,
+  drain_capacitance: 12e-12,
+  feedback_resistance: 25e6,
+}
+
+// A 32.768 kHz crystal.
+pub const watch_quartz = Crystal {
+  resistance: 70e3,
+  inductance: 7863.5,
+  capacitance: 3e-15,
+  shunt_capacitance: 0.9e-12,
+  max_drive_level: 0.5e-6,
+}
+
 pub fn amplifier_through(points: [(F64, F64)]) -> Amplifier {
   Amplifier {
     curve: points.map(((voltage, current)) => CurvePoint { voltage, current }),
@@ -43,6 +58,11 @@ pub fn inverter(transconductance: F64, max_current: F64) -> Amplifier {
   amplifier_along(
     voltage => max_current * (transconductance * (voltage - 1.5) / max_current).tanh()
   )
+}
+
+// A bipolar transistor on a current source, swept with its current held to `max_current`.
+pub fn bipolar(source_current: F64, max_current: F64) -> Amplifier {
+  amplifier_along(voltage => min(source_current * ((voltage - 1.5) / 0.04).expm1(), max_current))
 }
 
 // Returns whether `actual` is off by no more than a fraction `tolerance` of `expected`.
