@@ -107,6 +107,18 @@ test "noise on the curve's flat ends barely changes the result" {
   expect is_close(seconds_to_start(report), seconds_to_start(expected), 5e-3)
 }
 
+// Expects a watch crystal to start the same way on both amplifiers.
+fn expect_same_start(amplifier: Amplifier, other: Amplifier) {
+  expected = simulate_corners(watch_board, watch_quartz, amplifier, [room])[0]
+  report = simulate_corners(watch_board, watch_quartz, other, [room])[0]
+  expect is_close(report.settled_amplitude, expected.settled_amplitude, 1e-4)
+  expect is_close(seconds_to_start(report), seconds_to_start(expected), 1e-4)
+}
+
+test "a transistor that runs on microamps can be swept up to its full current" {
+  expect_same_start(bipolar(0.2e-6, 50e-6), bipolar(0.2e-6, 50e-3))
+}
+
 test "a bias that lags delays the start, and doesn't change where it settles" {
   circuit = Circuit { ..board, drain_capacitance: 22e-12, feedback_resistance: 1e8 }
   corner = Corner { supply: 3.3, temperature: 25.0 }
