@@ -119,6 +119,25 @@ test "a transistor that runs on microamps can be swept up to its full current" {
   expect_same_start(bipolar(0.2e-6, 50e-6), bipolar(0.2e-6, 50e-3))
 }
 
+// Two transistors in push-pull, whose currents rise exponentially until they're held to a limit.
+fn push_pull(volts_per_fold: F64, most_sourced: F64, most_sunk: F64) -> Amplifier {
+  amplifier_along(voltage => {
+    current = 1e-7 * ((voltage - 1.5) / volts_per_fold).sinh()
+    current.clamp(-most_sourced, most_sunk)
+  })
+}
+
+test "how far a sweep goes beyond the currents that the circuit can use changes nothing" (
+  picks: [u8; 3],
+) {
+  set_time_limit(120s)
+  volts_per_fold = between(0.03, 0.08, picks[0])
+  expect_same_start(
+    push_pull(volts_per_fold, 3e-4, 3e-4),
+    push_pull(volts_per_fold, between(3e-4, 10.0, picks[1]), between(3e-4, 10.0, picks[2])),
+  )
+}
+
 test "a bias that lags delays the start, and doesn't change where it settles" {
   circuit = Circuit { ..board, drain_capacitance: 22e-12, feedback_resistance: 1e8 }
   corner = Corner { supply: 3.3, temperature: 25.0 }
