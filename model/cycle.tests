@@ -85,6 +85,18 @@ test "the cycle that repeats is the one whose gate level holds still" {
   expect held.level_rate.abs() < -1e-5 * lagging.level_rate
 }
 
+test "a gate level that's drifting gives the same growth, however many steps are taken" {
+  tested = oscillator(bipolar(0.2e-6, 20e-6), watch_board, watch_quartz)
+  (amplitude, level) = (each(1e-8, 1e-7, 1e-6), tested.bias + each(-0.5, 0.5))
+  usual = Network.new(tested)
+  fine = Network { ..usual, steps: 16 * usual.steps }
+  expect is_close(
+    usual.measure(level, tested.bias, amplitude).growth_rate,
+    fine.measure(level, tested.bias, amplitude).growth_rate,
+    1e-3,
+  )
+}
+
 test "a cycle alternates exactly when a long run of cycles leaves it" {
   circuit = Circuit { ..watch_board, feedback_resistance: each(2.2e6, 4.7e6, 25e6) }
   tested = oscillator(bipolar(0.6e-6, 20e-6), circuit, watch_quartz)
