@@ -193,9 +193,12 @@ fn Network.run(self, gate_level: F64, drain: F64, amplitude: F64) -> Run {
   steps = F64(@steps)
   seconds = tau / @oscillator.frequency / steps
   for _ in 0..@steps {
-    state = @step(state, seconds)
-    voltage_sum += state.drain - state.gate
-    power_sum += (state.gate - state.drain) * state.current
+    // Both ends of a step count, since a cycle whose level is drifting doesn't end where it began.
+    next = @step(state, seconds)
+    (before, after) = (state.gate - state.drain, next.gate - next.drain)
+    voltage_sum -= (before + after) / 2.0
+    power_sum += (before * state.current + after * next.current) / 2.0
+    state = next
     (gates, drains) = (gates.including(state.gate), drains.including(state.drain))
   }
 
