@@ -48,6 +48,7 @@
   the corner counts as never settling.
 - With a lagging bias, the envelope may dip on its way up. It still ends where it first reaches 99%.
 - If a corner's numbers overflow, or its circuit is so fast that a cycle would need over 100,000
-  steps, the whole call fails, and names that corner.
+  steps, the whole call fails, and names that corner. Only the part of the curve whose currents the
+  circuit could use counts toward that.
 - The same input always gives the same reports, since the kick is the noise's mean energy, not a draw.
 - No corners give no reports.

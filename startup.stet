@@ -333,6 +333,6 @@ fn take_turns() fails NoAnswer {
 fn lagging_slope(oscillator: Oscillator, amplitude: F64, settled: Cycle, state: State) -> State
     fails Unresolvable {
   gate_level = settled.gate_level + state.level * settled.gate_swing
-  now = cycle.cycle_at_level(oscillator, amplitude * state.amplitude.exp(), gate_level)
+  now = cycle.cycle_at_level(oscillator, amplitude * state.amplitude.exp(), gate_level, amplitude)
   State { amplitude: now.growth_rate, level: now.level_rate / settled.gate_swing }
 }

@@ -149,12 +149,14 @@ fn Curve.knot_above(self, voltage: F64) -> Int {
   @knots.partition_point(knot => knot.voltage <= voltage)
 }
 
-// Returns the steepest slope from one point to the next. The curve is nowhere over 3 times as
-// steep.
-pub fn Curve.steepest_chord(self) -> F64 {
+// Returns the steepest slope from one point to the next, where the current is within `max_current`
+// of zero. There the curve is never over 3 times as steep.
+pub fn Curve.steepest_chord(self, max_current: F64) -> F64 {
   var steepest = 0.0
   for i in 1..@knots.size {
     (from, to) = (@knots[i - 1], @knots[i])
+    if min(from.current, to.current) > max_current { continue }
+    if max(from.current, to.current) < -max_current { continue }
     steepest = max(steepest, (to.current - from.current).abs() / (to.voltage - from.voltage))
   }
 

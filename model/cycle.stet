@@ -57,7 +57,7 @@ pub fn repeating_cycle(oscillator: Oscillator, amplitude: F64) -> Cycle fails Un
     result.gate_swing.is_finite() and result.drain_swing.is_finite()
   }
 
-  network = Network.new(oscillator)
+  network = Network.new(oscillator, amplitude)
   scale = network.voltage_scale(amplitude)
 
   // The gate's charge repeats when the feedback resistor has no voltage across it on average. Each
@@ -80,12 +80,19 @@ pub fn growth_rate(oscillator: Oscillator, amplitude: F64) -> F64 fails Unresolv
   repeating.growth_rate
 }
 
-// Returns the cycle at `amplitude` amps while the gate's charge is still at `gate_level`.
-pub fn cycle_at_level(oscillator: Oscillator, amplitude: F64, gate_level: F64) -> Cycle
-    fails Unresolvable {
+// Returns the cycle at `amplitude` amps while the gate's charge is still at `gate_level`. Up to
+// twice `usual_amplitude`, it takes that amplitude's steps, so that close cycles can be
+// differenced.
+pub fn cycle_at_level(
+  oscillator: Oscillator,
+  amplitude: F64,
+  gate_level: F64,
+  usual_amplitude: F64,
+) -> Cycle fails Unresolvable {
   claim if fails { has_met_extreme() }
 
-  Network.new(oscillator).measure(gate_level, oscillator.bias, amplitude)
+  network = Network.new(oscillator, max(usual_amplitude, amplitude / 2.0))
+  network.measure(gate_level, oscillator.bias, amplitude)
 }
 
 // An oscillator, with the coefficients of its node equations.
@@ -98,18 +105,23 @@ type Network {
   mutual_elastance: F64,
   // The share of a move of the drain that reaches the gate through the shunt capacitance.
   feedthrough: F64,
+  // The curve is cut off at this many amps each way, so its steep ends don't set the steps.
+  max_current: F64,
   steps: Int,
 }
 
-fn Network.new(oscillator: Oscillator) -> Network fails Unresolvable {
+// Returns a network for cycles of up to twice `amplitude`.
+fn Network.new(oscillator: Oscillator, amplitude: F64) -> Network fails Unresolvable {
   (gate, drain) = (oscillator.circuit.gate_capacitance, oscillator.circuit.drain_capacitance)
   shunt = oscillator.crystal.shunt_capacitance
   determinant = gate * drain + shunt * (gate + drain)
   feedback = 1.0 / oscillator.circuit.feedback_resistance
-  (amplifier, output) = (oscillator.curve.steepest_chord(), oscillator.output_conductance)
+  max_current = most_usable_current(oscillator, 2.0 * amplitude)
+  (amplifier, output) =
+    (oscillator.curve.steepest_chord(max_current), oscillator.output_conductance)
 
   // The trace and the determinant of the node equations bound how fast the nodes can react. Two
-  // steps in that time keep Runge-Kutta stable, even on the steepest part of the curve.
+  // steps in that time keep Runge-Kutta stable, even on the steepest part that's used.
   fastest_rate = (amplifier * shunt + output * (gate + shunt) + feedback * (gate + drain))
       / determinant
     + (feedback * (amplifier + output) / determinant).sqrt()
@@ -121,8 +133,20 @@ fn Network.new(oscillator: Oscillator) -> Network fails Unresolvable {
     drain_elastance: (gate + shunt) / determinant,
     mutual_elastance: shunt / determinant,
     feedthrough: shunt / (gate + shunt),
+    max_current,
     steps: step_count((2.0 * fastest_rate * tau / oscillator.frequency).ceil()),
   }
+}
+
+// Returns a current beyond which the curve makes no difference to a cycle. While the drain is free,
+// that much would move it so fast that the shunt capacitance turned the gate back. While it's at a
+// rail, that much keeps it there, and the rail takes any more.
+fn most_usable_current(oscillator: Oscillator, amplitude: F64) -> F64 {
+  (circuit, supply) = (oscillator.circuit, oscillator.corner.supply)
+  gate_swing = 2.0 * amplitude / (oscillator.frequency * circuit.gate_capacitance)
+  across = amplitude + (gate_swing + 2.0 * supply) / circuit.feedback_resistance
+  across * (1.0 + circuit.drain_capacitance / oscillator.crystal.shunt_capacitance)
+    + supply * oscillator.output_conductance
 }
 
 // Returns how many steps to take in a cycle that needs this many.
@@ -135,7 +159,7 @@ fn step_count(needed: F64) -> Int fails Unresolvable {
 // Returns the state's rate of change. The motional arm swings freely, which holds its amplitude.
 fn Network.slope(self, state: State) -> State {
   across = state.current + (state.gate - state.drain) * @feedback_conductance
-  sunk = @oscillator.curve.current(state.gate)
+  sunk = @oscillator.curve.current(state.gate).clamp(-@max_current, @max_current)
     + (state.drain - @oscillator.corner.supply / 2.0) * @oscillator.output_conductance
   inductance = @oscillator.crystal.inductance
   State {

@@ -71,7 +71,11 @@ test "a gate that's away from its level is drawn back as the resistor and the DC
   // The amplifier's gain is 10, so it multiplies the shunt capacitance by 11, as Miller found.
   gate = offset * 24e-12 / (22e-12 + 11.0 * 2e-12)
   current = -11.0 * gate / 1e6
-  expect is_close(cycle_at_level(tested, 1e-6, 1.5 + offset).level_rate, current / 24e-12, 0.02)
+  expect is_close(
+    cycle_at_level(tested, 1e-6, 1.5 + offset, 1e-6).level_rate,
+    current / 24e-12,
+    0.02,
+  )
 }
 
 test "the cycle that repeats is the one whose gate level holds still" {
@@ -79,8 +83,10 @@ test "the cycle that repeats is the one whose gate level holds still" {
   repeating = repeating_cycle(tested, 2e-3)
   expect repeating.gate_level < tested.bias - 0.1
 
-  (held, lagging) =
-    (cycle_at_level(tested, 2e-3, repeating.gate_level), cycle_at_level(tested, 2e-3, tested.bias))
+  (held, lagging) = (
+    cycle_at_level(tested, 2e-3, repeating.gate_level, 2e-3),
+    cycle_at_level(tested, 2e-3, tested.bias, 2e-3),
+  )
   expect is_close(held.growth_rate, repeating.growth_rate, 1e-5)
   expect held.level_rate.abs() < -1e-5 * lagging.level_rate
 }
@@ -88,7 +94,7 @@ test "the cycle that repeats is the one whose gate level holds still" {
 test "a gate level that's drifting gives the same growth, however many steps are taken" {
   tested = oscillator(bipolar(0.2e-6, 20e-6), watch_board, watch_quartz)
   (amplitude, level) = (each(1e-8, 1e-7, 1e-6), tested.bias + each(-0.5, 0.5))
-  usual = Network.new(tested)
+  usual = Network.new(tested, amplitude)
   fine = Network { ..usual, steps: 16 * usual.steps }
   expect is_close(
     usual.measure(level, tested.bias, amplitude).growth_rate,
@@ -101,7 +107,7 @@ test "a cycle alternates exactly when a long run of cycles leaves it" {
   circuit = Circuit { ..watch_board, feedback_resistance: each(2.2e6, 4.7e6, 25e6) }
   tested = oscillator(bipolar(0.6e-6, 20e-6), circuit, watch_quartz)
   amplitude = each(1e-12, 1e-7, 5e-7, 1.5e-6)
-  (repeating, network) = (repeating_cycle(tested, amplitude), Network.new(tested))
+  (repeating, network) = (repeating_cycle(tested, amplitude), Network.new(tested, amplitude))
   scale = network.voltage_scale(amplitude)
 
   var level = repeating.gate_level + 1e-3 * scale
@@ -112,6 +118,19 @@ test "a cycle alternates exactly when a long run of cycles leaves it" {
   }
 
   expect repeating.alternates == not level.is_near(repeating.gate_level, 1e-4 * scale)
+}
+
+test "cutting the curve off changes no cycle, even one that drives the gate past the cut" {
+  tested = oscillator(bipolar(0.2e-6, 2e-3), watch_board, watch_quartz)
+  amplitude = each(1e-7, 2e-6, 2e-5)
+
+  // A gate level that's far too high holds the drain at ground for much of the cycle.
+  level = repeating_cycle(tested, amplitude).gate_level + each(0.0, 0.5)
+  cut = cycle_at_level(tested, amplitude, level, amplitude / 2.0)
+  whole = cycle_at_level(tested, amplitude, level, 1.0)
+  expect Network.new(tested, amplitude / 2.0).max_current < 1e-3
+  expect is_close(cut.growth_rate, whole.growth_rate, 2e-3)
+  expect is_close(cut.gate_swing, whole.gate_swing, 2e-3)
 }
 
 test "a circuit that's far faster than its crystal is unresolvable" {
