@@ -254,6 +254,13 @@ test "a bad curve is refused" {
   expect report_for(amplifier_through([])) fails :bad_curve(:too_few_points)
 }
 
+test "a voltage that two merged sweeps rounded differently is refused, like any other repeat" {
+  // Taken at its word, this curve is level at the bias point, so the board would never start.
+  var amplifier = inverter(1e-3, 1e-3)
+  amplifier.curve.insert(151, parts.CurvePoint { voltage: 1.5.nextafter(2.0), current: 0.0 })
+  expect report_for(amplifier) fails :bad_curve(:voltage_not_rising(151))
+}
+
 test "a corner that overflows is named" {
   corners = [Corner { ..room, supply: 0.1 }, Corner { ..room, supply: 1e200 }]
   expect simulate_corners(board, quartz, inverter(1e-3, 1e-3), corners) fails :unresolvable(1)
