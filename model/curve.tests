@@ -18,6 +18,28 @@ test "a curve that isn't an inverting amplifier's is refused" {
   expect curve_through([(0.0, -1.0), (3.0, 0.0), (4.0, 1.0)]) fails :no_bias_point
 }
 
+test "a point that's repeated to within rounding is refused, or leaves the slopes as they were" {
+  var amplifier = inverter(2e-3, 1e-3)
+  clean = Curve.new(amplifier)
+  index = each(1, 149, 150, 151, 170, 299)
+  point = copy amplifier.curve[index]
+
+  // These are the rounding of an F64, of nine digits and of an F32.
+  amplifier.curve.insert(index + 1, CurvePoint {
+    voltage: point.voltage * (1.0 + each(2.3e-16, 1e-9, 6e-8)),
+    current: point.current + each(0.0, 1e-9, -1e-9),
+  })
+
+  curve = Curve.new(amplifier) catch fault {
+    expect fault == :voltage_not_rising(index + 1)
+    return
+  }
+
+  for voltage in [point.voltage - 1e-3, point.voltage, point.voltage + 1e-3] {
+    expect is_close(curve.transconductance(voltage), clean.transconductance(voltage), 0.01)
+  }
+}
+
 test "two points make a line, which is level beyond them" {
   curve = curve_through([(1.0, -2.0), (2.0, 2.0)])
   expect [0.0, 1.0, 1.25, 2.0, 9.0].map(v => curve.current(v)) == [-2.0, -2.0, -1.0, 2.0, 2.0]
