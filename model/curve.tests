@@ -18,9 +18,8 @@ test "a curve that isn't an inverting amplifier's is refused" {
   expect curve_through([(0.0, -1.0), (3.0, 0.0), (4.0, 1.0)]) fails :no_bias_point
 }
 
-test "a point that's repeated to within rounding is refused, or leaves the slopes as they were" {
+test "a point that's repeated to within rounding is refused" {
   var amplifier = inverter(2e-3, 1e-3)
-  clean = Curve.new(amplifier)
   index = each(1, 149, 150, 151, 170, 299)
   point = copy amplifier.curve[index]
 
@@ -30,14 +29,12 @@ test "a point that's repeated to within rounding is refused, or leaves the slope
     current: point.current + each(0.0, 1e-9, -1e-9),
   })
 
-  curve = Curve.new(amplifier) catch fault {
-    expect fault == :voltage_not_rising(index + 1)
-    return
-  }
+  expect Curve.new(amplifier) fails BadCurve.voltage_not_rising(index + 1)
+}
 
-  for voltage in [point.voltage - 1e-3, point.voltage, point.voltage + 1e-3] {
-    expect is_close(curve.transconductance(voltage), clean.transconductance(voltage), 0.01)
-  }
+test "a step of a microvolt isn't taken for rounding" {
+  curve = curve_through([(0.0, -1.0), (1.5, -1.0), (1.500001, 1.0), (3.0, 1.0)])
+  expect curve.current(1.500001) == 1.0
 }
 
 test "two points make a line, which is level beyond them" {
