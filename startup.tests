@@ -266,6 +266,17 @@ test "a corner that overflows is named" {
   expect simulate_corners(board, quartz, inverter(1e-3, 1e-3), corners) fails :unresolvable(1)
 }
 
+// This board rings at half the frequency at `room`, which takes a while to find out.
+fn simulate_ringing(corners: [Corner]) -> List<Report> {
+  circuit = Circuit { ..watch_board, feedback_resistance: 3.3e6 }
+  simulate_corners(circuit, watch_quartz, bipolar(0.6e-6, 20e-6), corners)
+}
+
+test "of two corners that fail, the first is named, though the second fails sooner" {
+  corners = [room, Corner { ..room, supply: 1e200 }]
+  simulate(only: [], () => { expect simulate_ringing(corners) fails :subharmonic(0) })
+}
+
 test "a canceled call fails, and doesn't report half a start-up" {
   _ = tasks.within(1ms, () => {
     _ = tasks.sleep(1s)
