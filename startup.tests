@@ -277,6 +277,18 @@ test "of two corners that fail, the first is named, though the second fails soon
   simulate(only: [], () => { expect simulate_ringing(corners) fails :subharmonic(0) })
 }
 
+test "a call ends as it would if its corners were simulated one at a time" {
+  // These never start, overflow at once, and ring. The first that fails alone decides.
+  supplies = List.filled_by(3, _ => each(0.1, 1e200, room.supply))
+  corners = supplies.map(supply => Corner { ..room, supply })
+  match supplies.find_where(supply => supply != 0.1) {
+    none => expect simulate_ringing(corners).size == 3
+    some(i) if supplies[i] == 1e200 =>
+      expect simulate_ringing(corners) fails Problem.unresolvable(i)
+    some(i) => expect simulate_ringing(corners) fails Problem.subharmonic(i)
+  }
+}
+
 test "a canceled call fails, and doesn't report half a start-up" {
   _ = tasks.within(1ms, () => {
     _ = tasks.sleep(1s)
