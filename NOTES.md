@@ -52,4 +52,5 @@
   steps, the whole call fails, and names that corner. Only the part of the curve whose currents the
   circuit could use counts toward that.
 - The same input always gives the same reports, since the kick is the noise's mean energy, not a draw.
+- If several corners fail, the first of them in the order given is named.
 - No corners give no reports.

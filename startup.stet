@@ -43,7 +43,7 @@ pub data Report {
   envelope: List<Sample>,
 }
 
-// Why there are no reports.
+// Why there are no reports. If several corners have a problem, it's the first of them that's named.
 pub type Problem =
   // The amplifier's current curve can't be used.
   | bad_curve(BadCurve)
@@ -72,6 +72,9 @@ Problem is Shown {
     }
   }
 }
+
+// How one corner's task ends.
+type Outcome = reported(Report) | refused(Problem)
 
 // A loop gain below one is reported as never starting, and nothing else is.
 spec fn follows_gain_rule(report: Report) -> Bool {
@@ -246,15 +249,24 @@ export fn simulate_corners(
   }
 
   measured = Curve.new(amplifier) catch fault { fail Problem.bad_curve(fault) }
-  tasks.map_index(corners.size, max_tasks, index => {
-    simulate_corner(Oscillator.new(circuit, crystal, amplifier, measured, corners[index])) catch e {
+
+  // A task returns its problem, and doesn't fail with it, or the quickest would be the one named.
+  outcomes = tasks.map_index(corners.size, max_tasks, index => {
+    Outcome.reported(
+      simulate_corner(Oscillator.new(circuit, crystal, amplifier, measured, corners[index]))
+    ) catch e {
       match e {
-        Unresolvable(_) => fail Problem.unresolvable(index)
-        Unsteady(_) => fail Problem.never_settles(index)
-        Subharmonic(_) => fail Problem.subharmonic(index)
+        Unresolvable(_) => Outcome.refused(:unresolvable(index))
+        Unsteady(_) => Outcome.refused(:never_settles(index))
+        Subharmonic(_) => Outcome.refused(:subharmonic(index))
         NoAnswer(_) => fail Problem.canceled
       }
     }
+  })
+
+  outcomes.map(outcome => match outcome {
+    :reported(report) => report
+    :refused(problem) => fail problem
   })
 }
 
