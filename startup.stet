@@ -137,13 +137,11 @@ spec fn describes(report: Report, oscillator: Oscillator) -> Bool {
 }
 
 spec fn grows(oscillator: Oscillator, amplitude: F64) -> Bool {
-  cycle.repeating_cycle(oscillator, amplitude) returns repeating
-    and repeating.growth_rate > 0.0
-    and not repeating.alternates
+  cycle.growth_rate(oscillator, amplitude) returns rate and rate > 0.0
 }
 
 spec fn holds_or_dies(oscillator: Oscillator, amplitude: F64) -> Bool {
-  cycle.repeating_cycle(oscillator, amplitude) returns repeating and repeating.growth_rate <= 0.0
+  cycle.growth_rate(oscillator, amplitude) returns rate and rate <= 0.0
 }
 
 // A corner that starts grows from its own noise, and stops growing within the last hundredth of its
@@ -264,10 +262,75 @@ export fn simulate_corners(
     }
   })
 
-  outcomes.map(outcome => match outcome {
-    :reported(report) => report
-    :refused(problem) => fail problem
-  })
+  prove every i in 0..corners.size {
+    if outcomes[i] is :reported(report) {
+      identical(report.corner, corners[i])
+        and follows_gain_rule(report)
+        and follows_time_rule(report)
+        and follows_drive_rule(report, crystal)
+        and is_no_false_pass(report, crystal)
+        and has_only_finite_numbers(report)
+    }
+  }
+
+  prove every i in 0..corners.size {
+    if outcomes[i] is :reported(report) {
+      Oscillator.new(circuit, crystal, amplifier, measured, corners[i]) returns oscillator
+        and oscillator.is_made_of(circuit, crystal, amplifier, corners[i])
+        and describes(report, oscillator)
+        and follows_growth(report, oscillator)
+    }
+  }
+
+  prove every i in 0..corners.size {
+    match outcomes[i] {
+      :reported(_) => true
+      :refused(:unresolvable(index)) => index == i and cycle.has_met_extreme()
+      :refused(:never_settles(index)) => index == i and has_seen_unsteady()
+      :refused(:subharmonic(index)) => index == i and has_seen_alternating()
+      :refused(_) => false
+    }
+  }
+
+  prove every i in 0..corners.size {
+    if outcomes[i] is :refused(_)
+        and Oscillator.new(circuit, crystal, amplifier, measured, corners[i]) returns oscillator {
+      not is_plainly_dead(oscillator)
+    }
+  }
+
+  all_reports(outcomes)
+}
+
+// Returns each outcome's report, or fails with the first problem.
+fn all_reports(outcomes: [Outcome]) -> List<Report> fails Problem {
+  claim if succeeds {
+    result.size == outcomes.size and every i in 0..outcomes.size {
+      outcomes[i] is :reported(report) and identical(result[i], report)
+    }
+  }
+
+  claim if fails problem {
+    any i in 0..outcomes.size {
+      outcomes[i] is :refused(first)
+        and first == problem
+        and every j in 0..i { outcomes[j] is :reported(_) }
+    }
+  }
+
+  var reports = List<Report>()
+  for i, outcome in outcomes {
+    invariant reports.size == i and every j in 0..i {
+      outcomes[j] is :reported(report) and identical(reports[j], report)
+    }
+
+    match outcome {
+      :reported(report) => reports.push(report)
+      :refused(problem) => fail problem
+    }
+  }
+
+  reports
 }
 
 fn simulate_corner(oscillator: Oscillator) -> Report

@@ -75,6 +75,12 @@ pub fn repeating_cycle(oscillator: Oscillator, amplitude: F64) -> Cycle fails Un
 // the circuit doesn't follow. A search also tries amplitudes above the settled one, which the
 // circuit never reaches, so it doesn't matter whether those alternate.
 pub fn growth_rate(oscillator: Oscillator, amplitude: F64) -> F64 fails Unresolvable | Subharmonic {
+  claim if succeeds {
+    repeating_cycle(oscillator, amplitude) returns found
+      and identical(result, found.growth_rate)
+      and not (found.alternates and result > 0.0)
+  }
+
   repeating = repeating_cycle(oscillator, amplitude)
   if repeating.alternates and repeating.growth_rate > 0.0 { fail Subharmonic {} }
   repeating.growth_rate

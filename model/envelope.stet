@@ -77,6 +77,22 @@ pub spec fn is_in_noise(amplitude: F64, kick: F64) -> Bool {
   kick <= amplitude and 0.9 * amplitude <= kick
 }
 
+// These steps on floats are only found when they stand alone.
+proof fn kick_is_in_noise(kick: F64) {
+  require kick > 0.0
+  claim is_in_noise(kick, kick)
+}
+
+proof fn steps_go_up(amplitude: F64) {
+  require amplitude > 0.0
+  claim amplitude <= amplitude * coarse_step and amplitude <= amplitude * fine_step
+}
+
+proof fn tail_is_above_start(settled: F64, i: Int) {
+  require settled > 0.0, 0 <= i < last_fractions.size
+  claim 0.9 * settled <= last_fractions[i] * settled by { cases i }
+}
+
 spec fn stops_in_noise<E>(kick: F64, growth_rate: fn(F64) -> F64 fails E) -> Bool {
   any amplitude: F64 {
     is_in_noise(amplitude, kick) and has_fallen(growth_rate, amplitude)
@@ -122,6 +138,7 @@ pub fn trace<E>(kick: F64, growth_rate: fn(F64) -> F64 fails E, pause: fn() fail
     }
 
     highest = growing.last() else {
+      proof kick_is_in_noise(kick)
       prove is_in_noise(kick, kick) and has_fallen(growth_rate, kick)
       prove stops_in_noise(kick, growth_rate)
 
@@ -241,7 +258,7 @@ fn probe_tail<E>(
       identical(point.y, growth_rate(point.x)) and point.y.is_finite()
     }
 
-    prove 0.9 * settled <= fraction * settled by { cases i }
+    proof tail_is_above_start(settled, i)
     tail.push(probe(fraction * settled, growth_rate, pause))
   }
 
@@ -282,6 +299,7 @@ fn climb<E>(
     }
 
     growing.push(point)
+    proof steps_go_up(point.x)
     if is_linear {
       far = probe(point.x * coarse_step, growth_rate, pause)
       is_linear = far.y.is_near(first.y, linear_tolerance * first.y)
