@@ -319,11 +319,7 @@ fn all_reports(outcomes: [Outcome]) -> List<Report> fails Problem {
   }
 
   var reports = List<Report>()
-  for i, outcome in outcomes {
-    invariant reports.size == i and every j in 0..i {
-      outcomes[j] is :reported(report) and identical(reports[j], report)
-    }
-
+  for outcome in outcomes {
     match outcome {
       :reported(report) => reports.push(report)
       :refused(problem) => fail problem

@@ -90,7 +90,7 @@ proof fn steps_go_up(amplitude: F64) {
 
 proof fn tail_is_above_start(settled: F64, i: Int) {
   require settled > 0.0, 0 <= i < last_fractions.size
-  claim 0.9 * settled <= last_fractions[i] * settled by { cases i }
+  claim 0.9 * settled <= last_fractions[i] * settled
 }
 
 spec fn stops_in_noise<E>(kick: F64, growth_rate: fn(F64) -> F64 fails E) -> Bool {
