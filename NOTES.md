@@ -5,8 +5,8 @@
   the crystal and a feedback resistor across it, and a capacitor from each side to ground. It has no
   series resistor to limit the drive.
 - **How does a corner change the circuit?** SPEC.md doesn't say. Here it rescales the amplifier's
-  curve, moves the supply rail and sets the thermal noise. The crystal and the passive parts stay as
-  given, so give the crystal's worst-case resistance.
+  curve, moves the supply rail and sets the thermal noise. The crystal, the passive parts and
+  the amplifier's output resistance stay as given, so give the crystal's worst-case resistance.
 - **What if the loop gain isn't below one, but the noise still doesn't grow?** That happens at a
   gain of one, or within rounding of it. Such a corner is reported as stalling, and gets no time.
 - **What if a corner starts, but never settles?** With a slow enough bias, the amplitude surges and
@@ -18,6 +18,17 @@
   simulated, and the amplitude can be a fifth of what a repeating cycle would give, so by rule 5 the
   whole call fails with `subharmonic`. It does so even if the ringing would pass on the way up and
   barely change the time. Simulating it would give those boards a report, at some cost in time.
+- **Should a sweep that stops short be refused?** The curve is taken to be level beyond its ends. A
+  sweep of only 50 mV each side of the bias gave 0.21 mW for a board that takes 1.56 mW, so it passed
+  a rating of 0.3 mW. The call could fail when the gate swings past an end that's inside the rails,
+  but that would also refuse a curve that's given by just its two knees.
+- **Should a noisy sweep be smoothed?** It's taken at its word. Steps of 1 mV, read to 1 uA, made a
+  board with a gain of 1.65 never start. Noise of 1% made one settle at under a hundredth of its
+  amplitude. Smoothing needs a width, which the caller would have to give.
+- **Should an overshoot count as overdrive?** The flag follows the settled drive level, as SPEC.md
+  says. With a lagging bias, the power can briefly be 40% or more above that.
+- **Do ceramic resonators, or a chip's input diodes, matter?** Neither is modeled closely. README.md
+  says how far out that can put a report.
 
 ## Rules that must always hold
 1. A corner whose small-signal loop gain is below one is reported as never starting, and never gets

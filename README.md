@@ -62,8 +62,9 @@ If a corner's amplitude would keep surging and collapsing (squegging), it has no
 the call fails with `Problem::NeverSettles` and that corner's index. If its cycles would be large
 and small by turns, which a small feedback resistor can cause, it fails with `Problem::Subharmonic`.
 
-A corner takes about a quarter of a second to simulate, however slowly it starts. The corners' tasks
-take turns on the thread that polls the call, so to use several cores, make a call on each.
+A corner takes about a quarter of a second to simulate, however slowly it starts, or a second or two
+if its amplifier is very strong. The corners' tasks take turns on the thread that polls the call, so
+to use several cores, make a call on each.
 
 ## The model
 
@@ -75,18 +76,24 @@ with the gate's charge stepped through time beside the amplitude. Compared with 
 
 - The supply and the bias are steady from time zero, and there's no power-on transient to help.
 - The crystal is taken to have a high Q, and to run at its load resonance. The amplifier really pulls
-  it a little from that, which can put the amplitude out by up to a thousandth or so.
-- The drive level is the settled one. A lagging bias can make the amplitude overshoot that briefly.
+  it a little from that, which usually puts the amplitude out by a thousandth or so. With a Q of
+  10,000 or less, as in a ceramic resonator, the amplitude can be out by 2% and the time by 8%.
+- The drive level is the settled one. A lagging bias can make the power overshoot that briefly, by
+  40% or more, and that isn't flagged.
 - The input has no protection diodes. If `gate_swing` is over the supply, a real chip would clamp it,
   and the drive level is likely to be overstated.
 - The transconductance is the curve's slope right at the bias point, so smooth a noisy sweep there,
-  and sweep in steps that are well under the width of the curve's bend.
+  and sweep in steps that are well under the width of the curve's bend. The curve is taken at its
+  word: a meter's last digit can make it level there, so that a good board never starts.
+- The curve is level beyond its ends, so sweep from ground to the supply. A short sweep understates
+  the drive level, and can hide an overdrive.
 
 ## What's proved
 
 Whenever `simulate_corners` returns reports:
 
 - There's one for each corner, in the order given, and every number in it is finite.
+- The curve's voltages rise, each by more than rounding.
 - A corner is reported as never starting exactly when its computed loop gain is below one, and it
   then has no time.
 - A start-up time is the earliest instant among the envelope's samples at which it has reached ninety
@@ -98,7 +105,7 @@ Whenever `simulate_corners` returns reports:
   settled amplitude.
 - If a corner starts, its envelope begins at that corner's noise, at time zero. Its simulated cycle
   grows there and at 99% of the settled amplitude, and doesn't grow at the settled amplitude, which
-  has passed the test for squegging.
+  has passed the test for squegging. None of those three cycles failed the test for a subharmonic.
 - A corner is reported as stalling only if its simulated cycle stops growing at some amplitude from
   the noise's own up to a ninth above it.
 
@@ -107,7 +114,8 @@ Whenever it fails:
 - A curve that's refused for too few points, or for a fault at an index, really has that fault.
 - It's `Unresolvable` only if a number overflowed or vanished, or a cycle's count of steps was
   refused, which no count up to 100,000 is. It's `NeverSettles` only if the test for squegging
-  failed, or following a lagging bias did. It's `Canceled` only if a pause between cycles failed.
+  failed, or following a lagging bias did. It's `Subharmonic` only if a cycle failed the test for
+  that. It's `Canceled` only if a pause between cycles failed.
 - A corner that it names is one of yours, and never one with a finite transconductance and a finite
   loop gain below one.
 
@@ -119,13 +127,16 @@ samples does reach ninety percent.
 ## What's only tested
 
 - **The physics:** the curve between its points, the bias point, the noise, the loop gain, the cycle,
-  the test for squegging and the time of each sample after the first. Most are compared with closed
-  forms. Twelve whole start-ups, with and without a lagging bias, are compared with a plain
-  cycle-by-cycle transient, and agree to 0.5% in time, 0.1% in amplitude and 0.2% in each swing. One
-  board squegs in both, and settles in both with a slightly smaller feedback resistor. Nothing has been
-  compared with a real board.
-- That a sensible board with enough gain gets a time, and not an error or a stall.
+  the tests for squegging and for a subharmonic, and the time of each sample after the first. Most
+  are compared with closed forms. Twelve whole start-ups, with and without a lagging bias, are
+  compared with a plain cycle-by-cycle transient, and agree to 0.5% in time, 0.1% in amplitude and
+  0.2% in each swing. Seventeen more, with small feedback resistors, either agree as well or have a
+  subharmonic in both. One board squegs in both, and settles in both with a slightly smaller feedback
+  resistor. Nothing has been compared with a real board.
+- That a sensible board with enough gain gets a time, and not an error or a stall, however far its
+  sweep goes beyond the currents that it can use.
+- That if several corners fail, the first of them is named.
 - That the settled amplitude is the lowest one, and exact to better than the 1% above.
-- That every bad curve is refused, and that one with a bias point isn't refused for lacking it.
+- That every other bad curve is refused, and that one with a bias point isn't refused for lacking it.
 
 test/hosts.sh runs the Rust tests.
