@@ -48,7 +48,8 @@
 - The curve is a smooth line through its points that never overshoots them, and is level beyond them.
 - A curve is refused unless it has two points or more, its voltages rise, and its current rises
   through zero just once, between ground and the supply that it was measured at. Other dips are fine.
-- Two voltages within a ten-millionth of the sweep's width count as the same, so they don't rise.
+- Two voltages count as the same, so they don't rise, if they're within a ten-millionth of the supply
+  that they were measured at, or of the sweep's width if that's less.
 - A number that isn't finite is refused. So is a part's value, a rating or a supply that isn't above
   zero, and a temperature that isn't above absolute zero.
 - A corner that doesn't start has no amplitude and no drive level, so it's never overdriven.

@@ -227,7 +227,7 @@ export fn simulate_corners(
   }
 
   // A call fails only for the reason that it gives.
-  claim if fails :bad_curve(fault) { curve.has_fault(amplifier.curve, fault) }
+  claim if fails :bad_curve(fault) { curve.has_fault(amplifier, fault) }
   claim if fails :canceled { take_turns failed _ }
   claim if fails :unresolvable(index) { index < corners.size and cycle.has_met_extreme() }
   claim if fails :never_settles(index) { index < corners.size and has_seen_unsteady() }

@@ -3,9 +3,9 @@
 import extra/dual
 import ./parts { Amplifier, Corner, CurvePoint }
 
-// Two voltages are the same if they differ by no more than this share of the sweep, which covers
-// the rounding of an F32. The slope between them would be noise, and would bend the curve on both
-// sides.
+// Two voltages are the same if they differ by no more than this share of the supply, or of the
+// sweep if that's narrower. It covers the rounding of an F32. The slope between them would be
+// noise, and would bend the curve on both sides.
 const same_voltage_share = 1e-7
 
 // What's wrong with a current curve. A number is the index of the point at fault.
@@ -32,18 +32,20 @@ pub type Curve { knots: List<Knot> } where knots.size >= 2
 
 data Knot { voltage: F64, current: F64, slope: F64 }
 
-// Whether a point's voltage is above the one before, by over a ten-millionth of the sweep.
-spec fn rises_at(points: [CurvePoint], i: Int) -> Bool {
+// Whether a point's voltage is above the one before, by more than rounding.
+spec fn rises_at(amplifier: Amplifier, i: Int) -> Bool {
+  points = amplifier.curve
   sweep = (points[points.size - 1].voltage - points[0].voltage).abs()
-  points[i].voltage - points[i - 1].voltage > 1e-7 * sweep
+  points[i].voltage - points[i - 1].voltage > 1e-7 * min(amplifier.measured_at.supply, sweep)
 }
 
 // Whether the points really have the fault that's named. Only the curve through them can show that
 // there's no bias point.
-pub spec fn has_fault(points: [CurvePoint], fault: BadCurve) -> Bool {
+pub spec fn has_fault(amplifier: Amplifier, fault: BadCurve) -> Bool {
+  points = amplifier.curve
   match fault {
     :too_few_points => points.size < 2
-    :voltage_not_rising(i) => 0 < i < points.size and not rises_at(points, i)
+    :voltage_not_rising(i) => 0 < i < points.size and not rises_at(amplifier, i)
     :falls_through_zero(i) => 0 < i < points.size
       and points[i - 1].current >= 0.0
       and points[i].current <= 0.0
@@ -77,15 +79,16 @@ pub spec fn Curve.is_rescaled(self, amplifier: Amplifier, corner: Corner) -> Boo
 pub fn Curve.new(amplifier: Amplifier) -> Curve fails BadCurve {
   claim if succeeds { result.goes_through(amplifier.curve) }
   claim if succeeds {
-    every i in 1..amplifier.curve.size { rises_at(amplifier.curve, i) }
+    every i in 1..amplifier.curve.size { rises_at(amplifier, i) }
   }
 
-  claim if fails fault { has_fault(amplifier.curve, fault) }
+  claim if fails fault { has_fault(amplifier, fault) }
 
   points = amplifier.curve
   if points.size < 2 { fail :too_few_points }
 
-  rounding = same_voltage_share * (points[points.size - 1].voltage - points[0].voltage).abs()
+  sweep = (points[points.size - 1].voltage - points[0].voltage).abs()
+  rounding = same_voltage_share * min(amplifier.measured_at.supply, sweep)
   for i in 1..points.size {
     if points[i].voltage - points[i - 1].voltage <= rounding { fail :voltage_not_rising(i) }
 

@@ -32,8 +32,8 @@ test "a point that's repeated to within rounding is refused" {
   expect Curve.new(amplifier) fails BadCurve.voltage_not_rising(index + 1)
 }
 
-test "a step of a microvolt isn't taken for rounding" {
-  curve = curve_through([(0.0, -1.0), (1.5, -1.0), (1.500001, 1.0), (3.0, 1.0)])
+test "a step of a microvolt isn't taken for rounding, however far off the last point is" {
+  curve = curve_through([(0.0, -1.0), (1.5, -1.0), (1.500001, 1.0), (each(3.0, 1.1e6), 1.0)])
   expect curve.current(1.500001) == 1.0
 }
 
