@@ -162,6 +162,7 @@ spec fn follows_growth(report: Report, oscillator: Oscillator) -> Bool {
 }
 
 spec fn is_plainly_dead(oscillator: Oscillator) -> Bool {
+  opaque
   oscillator.transconductance().is_finite()
     and oscillator.loop_gain().is_finite()
     and oscillator.loop_gain() < 1.0
@@ -262,6 +263,7 @@ export fn simulate_corners(
     }
   })
 
+  // These carry each task's claims across to the reports, or to the problem that's named.
   prove every i in 0..corners.size {
     if outcomes[i] is :reported(report) {
       identical(report.corner, corners[i])
@@ -293,12 +295,19 @@ export fn simulate_corners(
   }
 
   prove every i in 0..corners.size {
-    if outcomes[i] is :refused(_)
-        and Oscillator.new(circuit, crystal, amplifier, measured, corners[i]) returns oscillator {
+    if outcomes[i] is :refused(:unresolvable(index) | :never_settles(index) | :subharmonic(index))
+        and Oscillator.new(
+          circuit,
+          crystal,
+          amplifier,
+          measured,
+          corners[index],
+        ) returns oscillator {
       not is_plainly_dead(oscillator)
     }
   }
 
+  prove every i in 0..corners.size { outcomes[i] is not :refused(:canceled | :bad_curve(_)) }
   all_reports(outcomes)
 }
 
