@@ -1,7 +1,11 @@
 import math { tau }
 import ./model/samples {
-  amplifier_along, amplifier_through, bipolar, board, inverter, is_close, linear, quartz, room,
-  watch_board, watch_quartz,
+  Board, amplifier_along, amplifier_through, at_supply, bipolar, board, inverter, is_close, linear,
+  quartz, ringing_board, room, squegging_board, watch_board, watch_quartz,
+}
+
+fn simulate_board(tested: Board, corners: [Corner]) -> List<Report> {
+  simulate_corners(tested.circuit, tested.crystal, tested.amplifier, corners)
 }
 
 fn report_for(amplifier: Amplifier, crystal: Crystal = quartz) -> Report {
@@ -180,6 +184,18 @@ test "a corner that rings at half the frequency, on its way up or once settled, 
     bipolar(source_current, 20e-6),
     corners,
   ) fails :subharmonic(1)
+}
+
+test "a corner that squegs doesn't lose the dead one or the overdriven one beside it" {
+  reports = simulate_board(squegging_board(), [2.0, 3.0, 5.0].map(at_supply))
+  expect reports[0].startup == :never_starts
+  expect reports[2].is_overdriven
+}
+
+test "a corner that rings at half the frequency doesn't lose the others" {
+  reports = simulate_board(ringing_board(), [3.0, 0.5, 0.1].map(at_supply))
+  expect is_close(seconds_to_start(reports[1]), 2.73, 5e-3)
+  expect reports[2].startup == :never_starts
 }
 
 test "a corner with too little gain never starts" {

@@ -69,3 +69,39 @@ pub fn bipolar(source_current: F64, max_current: F64) -> Amplifier {
 pub fn is_close(actual: F64, expected: F64, tolerance: F64) -> Bool {
   actual.is_near(expected, tolerance * expected.abs())
 }
+
+// A whole oscillator, as the lab describes one.
+pub data Board { circuit: Circuit, crystal: Crystal, amplifier: Amplifier }
+
+pub fn at_supply(supply: F64) -> Corner { Corner { supply, temperature: 25.0 } }
+
+// Samples a current curve every 10 mV, from ground to a supply of `steps` times that.
+fn swept(steps: Size, output_resistance: F64, current: fn(F64) -> F64) -> Amplifier {
+  Amplifier {
+    ..amplifier_through(List.filled_by(steps + 1, i => (F64(i) / 100.0, current(F64(i) / 100.0)))),
+    measured_at: at_supply(F64(steps) / 100.0),
+    output_resistance,
+  }
+}
+
+// It's dead at 2 V, squegs at 3 V and is overdriven at 5 V.
+pub fn squegging_board() -> Board {
+  Board {
+    circuit: Circuit {
+      gate_capacitance: 18e-12,
+      drain_capacitance: 15e-12,
+      feedback_resistance: 30e6,
+    },
+    crystal: Crystal { ..quartz, resistance: 68.0, shunt_capacitance: 1e-12 },
+    amplifier: swept(300, 800.0, voltage => min(100e-6 * ((voltage - 1.38) / 0.085).expm1(), 9e-3)),
+  }
+}
+
+// It's dead at 0.1 V, starts at 0.5 V and rings at half the frequency at 3 V.
+pub fn ringing_board() -> Board {
+  Board {
+    circuit: Circuit { ..watch_board, feedback_resistance: 3.3e6 },
+    crystal: watch_quartz,
+    amplifier: swept(300, 100e6, voltage => min(0.6e-6 * ((voltage - 1.5) / 0.04).expm1(), 20e-6)),
+  }
+}
