@@ -227,6 +227,9 @@ export fn simulate_corners(
     }
   }
 
+  // Nothing that a circuit does at one corner costs the caller the other corners.
+  claim if fails problem { problem is :bad_curve(_) | :unresolvable(_) | :canceled }
+
   // A call fails only for the reason that it gives.
   claim if fails :bad_curve(fault) { curve.has_fault(amplifier, fault) }
   claim if fails :canceled { take_turns failed _ }

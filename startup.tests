@@ -305,6 +305,17 @@ test "a call ends as it would if its corners were simulated one at a time" {
   }
 }
 
+test "each corner gets what it would get alone, whatever its neighbor does" {
+  set_time_limit(120s)
+
+  // At these supplies a board is dead, starts, and squegs or rings.
+  (tested, supplies) =
+    each((squegging_board(), [2.0, 5.0, 3.0]), (ringing_board(), [0.1, 0.5, 3.0]))
+  corners = List.filled_by(2, _ => at_supply(each(supplies)))
+  expect simulate_board(tested, corners)
+    == corners.map(corner => simulate_board(tested, [corner])[0])
+}
+
 test "a canceled call fails, and doesn't report half a start-up" {
   _ = tasks.within(1ms, () => {
     _ = tasks.sleep(1s)
