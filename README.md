@@ -42,13 +42,16 @@ fn main() -> Result<(), Box<dyn std::error::Error>> {
     let corners = [nominal, Corner { supply: 1.8, temperature: 125.0 }];
 
     // In async code, await the call. Dropping its future cancels it.
-    for report in stet::block_on(simulate_corners(&circuit, &crystal, &amplifier, &corners))? {
-        match report.startup {
-            Startup::StartsAfter(seconds) => println!(
-                "starts in {seconds:.4} s, {:.1e} W, overdriven: {}",
-                report.drive_level, report.is_overdriven
-            ),
-            Startup::NeverStarts | Startup::Stalls => println!("doesn't start"),
+    for outcome in stet::block_on(simulate_corners(&circuit, &crystal, &amplifier, &corners))? {
+        match outcome {
+            Outcome::Reported(report) => match report.startup {
+                Startup::StartsAfter(seconds) => println!(
+                    "starts in {seconds:.4} s, {:.1e} W, overdriven: {}",
+                    report.drive_level, report.is_overdriven
+                ),
+                Startup::NeverStarts | Startup::Stalls => println!("doesn't start"),
+            },
+            Outcome::Inconclusive(Inconclusive { reason, .. }) => println!("inconclusive: {reason}"),
         }
     }
     Ok(())
@@ -58,9 +61,16 @@ fn main() -> Result<(), Box<dyn std::error::Error>> {
 Units are SI, with temperatures in Celsius. The amplitude is the crystal's peak current, and a report
 also has the loop gain, the pins' swings and the envelope to plot. `cargo doc` describes each field.
 
-If a corner's amplitude would keep surging and collapsing (squegging), it has no settled value, so
-the call fails with `Problem::NeverSettles` and that corner's index. If its cycles would be large
-and small by turns, which a small feedback resistor can cause, it fails with `Problem::Subharmonic`.
+A corner whose start-up can't be worked out is *inconclusive*. It keeps its place, and gives its
+transconductance, its loop gain and a `Reason`, which prints what to try. It has no time, amplitude,
+swings, drive level or overdrive flag, so it can't be read as safe.
+
+| Reason | What happens | What to try |
+|-|-|-|
+| `Squegs` | The amplitude keeps surging and collapsing | A smaller feedback resistor |
+| `Subharmonic` | The cycles are large and small by turns | A larger feedback resistor |
+
+The whole call fails only for bad input, for numbers too extreme to simulate, or if it's canceled.
 
 A corner takes about a quarter of a second to simulate, however slowly it starts, or a second or two
 if its amplifier is very strong. The corners' tasks take turns on the thread that polls the call, so
@@ -90,9 +100,9 @@ with the gate's charge stepped through time beside the amplitude. Compared with 
 
 ## What's proved
 
-Whenever `simulate_corners` returns reports:
+Whenever `simulate_corners` succeeds:
 
-- There's one for each corner, in the order given, and every number in it is finite.
+- There's one outcome for each corner, in the order given, and every number in it is finite.
 - The curve's voltages rise, each by more than rounding.
 - A corner is reported as never starting exactly when its computed loop gain is below one, and it
   then has no time.
@@ -108,14 +118,16 @@ Whenever `simulate_corners` returns reports:
   has passed the test for squegging. None of those three cycles failed the test for a subharmonic.
 - A corner is reported as stalling only if its simulated cycle stops growing at some amplitude from
   the noise's own up to a ninth above it.
+- An inconclusive corner's loop gain isn't below one. `Squegs` is given only if the test for
+  squegging failed during the call, or following a lagging bias did, and `Subharmonic` only if a
+  cycle failed the test for that.
 
 Whenever it fails:
 
+- It's for a bad curve, for numbers that are too extreme or because it was canceled.
 - A curve that's refused for too few points, or for a fault at an index, really has that fault.
 - It's `Unresolvable` only if a number overflowed or vanished, or a cycle's count of steps was
-  refused, which no count up to 100,000 is. It's `NeverSettles` only if the test for squegging
-  failed, or following a lagging bias did. It's `Subharmonic` only if a cycle failed the test for
-  that. It's `Canceled` only if a pause between cycles failed.
+  refused, which no count up to 100,000 is. It's `Canceled` only if a pause between cycles failed.
 - A corner that it names is one of yours, and never one with a finite transconductance and a finite
   loop gain below one.
 
@@ -135,7 +147,8 @@ samples does reach ninety percent.
   resistor. Nothing has been compared with a real board.
 - That a sensible board with enough gain gets a time, and not an error or a stall, however far its
   sweep goes beyond the currents that it can use.
-- That if several corners fail, the first of them is named.
+- That a corner gets exactly what it would get alone, and that if several are too extreme, the
+  first of them is named.
 - That the settled amplitude is the lowest one, and exact to better than the 1% above.
 - That every other bad curve is refused, and that one with a bias point isn't refused for lacking it.
 

@@ -43,7 +43,39 @@ pub data Report {
   envelope: List<Sample>,
 }
 
-// Why there are no reports. If several corners have a problem, it's the first of them that's named.
+// Why a corner's start-up can't be worked out. Its text says what to try.
+pub type Reason =
+  // The bias lags so far that the amplitude keeps surging and collapsing, and never settles.
+  | squegs
+  // The bias loop rings at half the crystal's frequency, which changes the time and the amplitude
+  // in a way that isn't simulated.
+  | subharmonic
+
+Reason is Shown {
+  fn text(self) -> Text {
+    match self {
+      :squegs => "it squegs, so try a smaller feedback resistor"
+      :subharmonic => "it rings at half the frequency, so try a larger feedback resistor"
+    }
+  }
+}
+
+// A corner that has the gain to start, but may or may not be safe. It has no time, amplitude, drive
+// level or overdrive flag, since a zero or a false would look like a pass.
+pub data Inconclusive {
+  corner: Corner,
+  // The amplifier's small-signal transconductance at its bias point, in siemens.
+  transconductance: F64,
+  // The negative resistance that the crystal sees, over its own resistance.
+  loop_gain: F64,
+  reason: Reason,
+}
+
+// The result for one corner.
+pub type Outcome = reported(Report) | inconclusive(Inconclusive)
+
+// Why there are no outcomes. If several corners have a problem, it's the first of them that's
+// named.
 pub type Problem =
   // The amplifier's current curve can't be used.
   | bad_curve(BadCurve)
@@ -51,12 +83,6 @@ pub type Problem =
   | unresolvable(Size)
   // The call was canceled before every corner had finished.
   | canceled
-  // The corner with this index starts, but its bias lags so far that its amplitude keeps surging
-  // and collapsing (it squegs), so it has no settled amplitude or drive level.
-  | never_settles(Size)
-  // The corner with this index starts, but its bias loop then rings at half the crystal's
-  // frequency, which changes the time and the amplitude in a way that isn't simulated.
-  | subharmonic(Size)
 
 Problem is Shown {
   fn text(self) -> Text {
@@ -65,16 +91,16 @@ Problem is Shown {
       :unresolvable(index) =>
         "the corner at index {index} is too extreme to simulate, so check the units"
       :canceled => "the simulation was canceled"
-      :never_settles(index) =>
-        "the corner at index {index} never settles, so try a smaller feedback resistor"
-      :subharmonic(index) =>
-        "the corner at index {index} rings at half the frequency, so try a larger feedback resistor"
     }
   }
 }
 
-// How one corner's task ends.
-type Outcome = reported(Report) | refused(Problem)
+spec fn corner_of(outcome: Outcome) -> Corner {
+  match outcome {
+    :reported(report) => report.corner
+    :inconclusive(inconclusive) => inconclusive.corner
+  }
+}
 
 // A loop gain below one is reported as never starting, and nothing else is.
 spec fn follows_gain_rule(report: Report) -> Bool {
@@ -161,6 +187,23 @@ spec fn follows_growth(report: Report, oscillator: Oscillator) -> Bool {
   }
 }
 
+spec fn has_gain_to_start(oscillator: Oscillator) -> Bool {
+  oscillator.transconductance().is_finite()
+    and oscillator.loop_gain().is_finite()
+    and oscillator.loop_gain() >= 1.0
+}
+
+// An outcome was worked out for this oscillator. One with too little gain is never inconclusive.
+spec fn is_outcome_of(outcome: Outcome, oscillator: Oscillator) -> Bool {
+  opaque
+  match outcome {
+    :reported(report) => describes(report, oscillator) and follows_growth(report, oscillator)
+    :inconclusive(inconclusive) => has_gain_to_start(oscillator)
+      and identical(inconclusive.transconductance, oscillator.transconductance())
+      and identical(inconclusive.loop_gain, oscillator.loop_gain())
+  }
+}
+
 spec fn is_plainly_dead(oscillator: Oscillator) -> Bool {
   opaque
   oscillator.transconductance().is_finite()
@@ -178,40 +221,65 @@ spec fn has_seen_alternating() -> Bool {
   cycle.repeating_cycle returned Cycle { alternates: true, .. }
 }
 
-// Simulates each corner's start-up as a task of its own, and returns a report for each, in order.
+// Whether the simulation really met what an inconclusive corner gives as its reason.
+spec fn has_seen_reason(outcome: Outcome) -> Bool {
+  match outcome {
+    :reported(_) => true
+    :inconclusive(inconclusive) => match inconclusive.reason {
+      :squegs => has_seen_unsteady()
+      :subharmonic => has_seen_alternating()
+    }
+  }
+}
+
+// Simulates each corner's start-up as a task of its own, and returns an outcome for each, in order.
 export fn simulate_corners(
   circuit: Circuit,
   crystal: Crystal,
   amplifier: Amplifier,
   corners: [Corner],
-) waits -> List<Report> fails Problem {
-  // One report for each corner, in the order that they were given.
+) waits -> List<Outcome> fails Problem {
+  // One outcome for each corner, in the order that they were given.
   claim if succeeds { result.size == corners.size }
   claim if succeeds {
-    every i in 0..corners.size { identical(result[i].corner, corners[i]) }
+    every i in 0..corners.size { identical(corner_of(result[i]), corners[i]) }
   }
 
   claim if succeeds {
-    every report in result { follows_gain_rule(report) }
+    every outcome in result {
+      if outcome is :reported(report) { follows_gain_rule(report) }
+    }
   }
 
   claim if succeeds {
-    every report in result { follows_time_rule(report) }
+    every outcome in result {
+      if outcome is :reported(report) { follows_time_rule(report) }
+    }
   }
 
   claim if succeeds {
-    every report in result { follows_drive_rule(report, crystal) }
+    every outcome in result {
+      if outcome is :reported(report) { follows_drive_rule(report, crystal) }
+    }
   }
 
   claim if succeeds {
-    every report in result { is_no_false_pass(report, crystal) }
+    every outcome in result {
+      if outcome is :reported(report) { is_no_false_pass(report, crystal) }
+    }
   }
 
   claim if succeeds {
-    every report in result { has_only_finite_numbers(report) }
+    every outcome in result {
+      if outcome is :reported(report) { has_only_finite_numbers(report) }
+    }
   }
 
-  // Each report was worked out from the caller's parts, at its own corner.
+  claim if succeeds {
+    every outcome in result { has_seen_reason(outcome) }
+  }
+
+  // Each outcome was worked out from the caller's parts, at its own corner.
   claim if succeeds {
     every i in 0..corners.size {
       Oscillator.new(
@@ -222,8 +290,7 @@ export fn simulate_corners(
         corners[i],
       ) returns oscillator
         and oscillator.is_made_of(circuit, crystal, amplifier, corners[i])
-        and describes(result[i], oscillator)
-        and follows_growth(result[i], oscillator)
+        and is_outcome_of(result[i], oscillator)
     }
   }
 
@@ -234,11 +301,9 @@ export fn simulate_corners(
   claim if fails :bad_curve(fault) { curve.has_fault(amplifier, fault) }
   claim if fails :canceled { take_turns failed _ }
   claim if fails :unresolvable(index) { index < corners.size and cycle.has_met_extreme() }
-  claim if fails :never_settles(index) { index < corners.size and has_seen_unsteady() }
-  claim if fails :subharmonic(index) { index < corners.size and has_seen_alternating() }
 
   // The corner that's named is never one that should have been reported as never starting.
-  claim if fails :unresolvable(index) | :never_settles(index) | :subharmonic(index) {
+  claim if fails :unresolvable(index) {
     if Oscillator.new(
       circuit,
       crystal,
@@ -252,25 +317,28 @@ export fn simulate_corners(
 
   measured = Curve.new(amplifier) catch fault { fail Problem.bad_curve(fault) }
 
-  // A task returns its problem, and doesn't fail with it, or the quickest would be the one named.
+  // A task whose corner is too extreme returns none. If it failed, the quickest would be named.
   outcomes = tasks.map_index(corners.size, max_tasks, index => {
-    Outcome.reported(
-      simulate_corner(Oscillator.new(circuit, crystal, amplifier, measured, corners[index]))
+    some(
+      outcome_for(Oscillator.new(circuit, crystal, amplifier, measured, corners[index]))
     ) catch e {
       match e {
-        Unresolvable(_) => Outcome.refused(:unresolvable(index))
-        Unsteady(_) => Outcome.refused(:never_settles(index))
-        Subharmonic(_) => Outcome.refused(:subharmonic(index))
+        Unresolvable(_) => none
         NoAnswer(_) => fail Problem.canceled
       }
     }
   })
 
-  // These carry each task's claims across to the reports, or to the problem that's named.
+  // These carry each task's claims across to the outcomes, or to the problem that's named.
   prove every i in 0..corners.size {
-    if outcomes[i] is :reported(report) {
-      identical(report.corner, corners[i])
-        and follows_gain_rule(report)
+    if outcomes[i] is some(outcome) {
+      identical(corner_of(outcome), corners[i]) and has_seen_reason(outcome)
+    }
+  }
+
+  prove every i in 0..corners.size {
+    if outcomes[i] is some(:reported(report)) {
+      follows_gain_rule(report)
         and follows_time_rule(report)
         and follows_drive_rule(report, crystal)
         and is_no_false_pass(report, crystal)
@@ -279,66 +347,81 @@ export fn simulate_corners(
   }
 
   prove every i in 0..corners.size {
-    if outcomes[i] is :reported(report) {
+    if outcomes[i] is some(outcome) {
       Oscillator.new(circuit, crystal, amplifier, measured, corners[i]) returns oscillator
         and oscillator.is_made_of(circuit, crystal, amplifier, corners[i])
-        and describes(report, oscillator)
-        and follows_growth(report, oscillator)
+        and is_outcome_of(outcome, oscillator)
     }
   }
 
   prove every i in 0..corners.size {
-    match outcomes[i] {
-      :reported(_) => true
-      :refused(:unresolvable(index)) => index == i and cycle.has_met_extreme()
-      :refused(:never_settles(index)) => index == i and has_seen_unsteady()
-      :refused(:subharmonic(index)) => index == i and has_seen_alternating()
-      :refused(_) => false
-    }
+    if outcomes[i] is none { cycle.has_met_extreme() }
   }
 
   prove every i in 0..corners.size {
-    if outcomes[i] is :refused(:unresolvable(index) | :never_settles(index) | :subharmonic(index))
-        and Oscillator.new(
-          circuit,
-          crystal,
-          amplifier,
-          measured,
-          corners[index],
-        ) returns oscillator {
+    if outcomes[i] is none
+        and Oscillator.new(circuit, crystal, amplifier, measured, corners[i]) returns oscillator {
       not is_plainly_dead(oscillator)
     }
   }
 
-  prove every i in 0..corners.size { outcomes[i] is not :refused(:canceled | :bad_curve(_)) }
-  all_reports(outcomes)
+  all_resolved(outcomes)
 }
 
-// Returns each outcome's report, or fails with the first problem.
-fn all_reports(outcomes: [Outcome]) -> List<Report> fails Problem {
+// Returns the outcomes, or names the first corner that has none.
+fn all_resolved(outcomes: [Outcome?]) -> List<Outcome> fails Problem {
   claim if succeeds {
     result.size == outcomes.size and every i in 0..outcomes.size {
-      outcomes[i] is :reported(report) and identical(result[i], report)
+      outcomes[i] is some(outcome) and identical(result[i], outcome)
     }
   }
 
   claim if fails problem {
-    any i in 0..outcomes.size {
-      outcomes[i] is :refused(first)
-        and first == problem
-        and every j in 0..i { outcomes[j] is :reported(_) }
-    }
+    problem is :unresolvable(first)
+      and first < outcomes.size
+      and outcomes[first] is none
+      and every i in 0..first { outcomes[i] is not none }
   }
 
-  var reports = List<Report>()
-  for outcome in outcomes {
-    match outcome {
-      :reported(report) => reports.push(report)
-      :refused(problem) => fail problem
-    }
+  var resolved = List<Outcome>()
+  for index, outcome in outcomes { resolved.push(outcome else fail :unresolvable(index)) }
+  resolved
+}
+
+// Returns a corner's report, or else the reason that it can't have one.
+fn outcome_for(oscillator: Oscillator) -> Outcome fails Unresolvable | NoAnswer {
+  claim if succeeds { identical(corner_of(result), oscillator.corner) }
+  claim if succeeds {
+    is_outcome_of(result, oscillator) and has_seen_reason(result)
   }
 
-  reports
+  claim if succeeds and result is :reported(report) {
+    follows_gain_rule(report)
+      and follows_time_rule(report)
+      and follows_drive_rule(report, oscillator.crystal)
+      and is_no_false_pass(report, oscillator.crystal)
+      and has_only_finite_numbers(report)
+  }
+
+  claim if is_plainly_dead(oscillator) { succeeds }
+  claim if fails NoAnswer(_) { take_turns failed _ }
+  claim if fails Unresolvable(_) { cycle.has_met_extreme() }
+
+  Outcome.reported(simulate_corner(oscillator)) catch e {
+    reason: Reason = match e {
+      Unsteady(_) => :squegs
+      Subharmonic(_) => :subharmonic
+      Unresolvable(problem) => fail problem
+      NoAnswer(problem) => fail problem
+    }
+
+    Outcome.inconclusive(Inconclusive {
+      corner: oscillator.corner,
+      transconductance: oscillator.transconductance(),
+      loop_gain: oscillator.loop_gain(),
+      reason,
+    })
+  }
 }
 
 fn simulate_corner(oscillator: Oscillator) -> Report
@@ -356,6 +439,7 @@ fn simulate_corner(oscillator: Oscillator) -> Report
   claim if fails Unresolvable(_) { cycle.has_met_extreme() }
   claim if fails Unsteady(_) { has_seen_unsteady() }
   claim if fails Subharmonic(_) { has_seen_alternating() }
+  claim if fails Unsteady(_) | Subharmonic(_) { has_gain_to_start(oscillator) }
 
   silent = Report {
     corner: oscillator.corner,

@@ -4,17 +4,54 @@ import ./model/samples {
   quartz, ringing_board, room, squegging_board, watch_board, watch_quartz,
 }
 
-fn simulate_board(tested: Board, corners: [Corner]) -> List<Report> {
+fn simulate_board(tested: Board, corners: [Corner]) -> List<Outcome> {
   simulate_corners(tested.circuit, tested.crystal, tested.amplifier, corners)
 }
 
+fn Outcome.report(self) -> Report {
+  :reported(report) = self else panic("it's inconclusive")
+  report
+}
+
+fn Outcome.reason(self) -> Reason? {
+  if self is :inconclusive(inconclusive) { inconclusive.reason } else { none }
+}
+
+// Simulates corners that should each get a report.
+fn reports_for(
+  circuit: Circuit,
+  crystal: Crystal,
+  amplifier: Amplifier,
+  corners: [Corner],
+) -> List<Report> {
+  simulate_corners(circuit, crystal, amplifier, corners).map(outcome => outcome.report())
+}
+
 fn report_for(amplifier: Amplifier, crystal: Crystal = quartz) -> Report {
-  simulate_corners(board, crystal, amplifier, [room])[0]
+  reports_for(board, crystal, amplifier, [room])[0]
 }
 
 fn seconds_to_start(report: Report) -> F64 {
   :starts_after(seconds) = report.startup else panic("it didn't start")
   seconds
+}
+
+fn expect_dead(outcome: Outcome, loop_gain: F64) {
+  expect outcome.report().startup == :never_starts
+  expect is_close(outcome.report().loop_gain, loop_gain, 5e-3)
+}
+
+fn expect_start(outcome: Outcome, seconds: F64, watts: F64, is_overdriven: Bool) {
+  report = outcome.report()
+  expect is_close(seconds_to_start(report), seconds, 5e-3)
+  expect is_close(report.drive_level, watts, 5e-3)
+  expect report.is_overdriven == is_overdriven
+}
+
+fn expect_inconclusive(outcome: Outcome, corner: Corner, reason: Reason, loop_gain: F64) {
+  :inconclusive(inconclusive) = outcome else panic("it got a report")
+  expect inconclusive.corner == corner and inconclusive.reason == reason
+  expect is_close(inconclusive.loop_gain, loop_gain, 5e-3)
 }
 
 // Returns a linear amplifier that gives the sample board this loop gain, to within rounding.
@@ -73,7 +110,7 @@ test "each corner's amplifier follows the caller's own exponents, from where it 
   // These are twice the supply, and twice the absolute temperature.
   high = Corner { supply: 4.0, temperature: -73.15 }
   hot = Corner { supply: 2.0, temperature: 126.85 }
-  reports = simulate_corners(board, quartz, amplifier, [amplifier.measured_at, high, hot])
+  reports = reports_for(board, quartz, amplifier, [amplifier.measured_at, high, hot])
   expect is_close(reports[0].transconductance, 1e-15, 1e-9)
   expect is_close(
     reports[1].transconductance,
@@ -85,8 +122,7 @@ test "each corner's amplifier follows the caller's own exponents, from where it 
 
 test "with exponents of zero, heat only adds noise, and so shortens the start" {
   amplifier = Amplifier { ..inverter(4e-4, 1e-4), supply_exponent: 0.0, temperature_exponent: 0.0 }
-  reports =
-    simulate_corners(board, quartz, amplifier, [room, Corner { ..room, temperature: 926.85 }])
+  reports = reports_for(board, quartz, amplifier, [room, Corner { ..room, temperature: 926.85 }])
   (cool, hot) = (reports[0], reports[1])
   expect hot.loop_gain == cool.loop_gain
   expect is_close(hot.settled_amplitude, cool.settled_amplitude, 1e-6)
@@ -113,8 +149,8 @@ test "noise on the curve's flat ends barely changes the result" {
 
 // Expects a watch crystal to start the same way on both amplifiers.
 fn expect_same_start(amplifier: Amplifier, other: Amplifier) {
-  expected = simulate_corners(watch_board, watch_quartz, amplifier, [room])[0]
-  report = simulate_corners(watch_board, watch_quartz, other, [room])[0]
+  expected = reports_for(watch_board, watch_quartz, amplifier, [room])[0]
+  report = reports_for(watch_board, watch_quartz, other, [room])[0]
   expect is_close(report.settled_amplitude, expected.settled_amplitude, 1e-4)
   expect is_close(seconds_to_start(report), seconds_to_start(expected), 1e-4)
 }
@@ -152,12 +188,12 @@ test "a bias that lags delays the start, and doesn't change where it settles" {
   }
 
   // These are from a cycle-by-cycle transient. A bias that kept up would give 3.16 ms.
-  report = simulate_corners(circuit, Crystal { ..quartz, resistance: 30.0 }, amplifier, [corner])[0]
+  report = reports_for(circuit, Crystal { ..quartz, resistance: 30.0 }, amplifier, [corner])[0]
   expect is_close(seconds_to_start(report), 3.94e-3, 5e-3)
   expect is_close(report.settled_amplitude, 1.655e-3, 1e-3)
 }
 
-test "a corner whose amplitude keeps surging and collapsing is named, and gets no drive level" {
+test "a corner whose amplitude keeps surging and collapsing is inconclusive" {
   circuit = Circuit {
     gate_capacitance: 18e-12,
     drain_capacitance: 15e-12,
@@ -171,31 +207,35 @@ test "a corner whose amplitude keeps surging and collapsing is named, and gets n
   }
 
   corners = [Corner { ..room, supply: 1.0 }, room]
-  expect simulate_corners(circuit, crystal, amplifier, corners) fails :never_settles(1)
+  outcomes = simulate_corners(circuit, crystal, amplifier, corners)
+  expect outcomes.map(outcome => outcome.reason()) == [none, :squegs]
 }
 
-test "a corner that rings at half the frequency, on its way up or once settled, is named" {
+test "a corner that rings at half the frequency, on its way up or once settled, is inconclusive" {
   (source_current, feedback_resistance) = each((0.6e-6, 4.7e6), (0.2e-6, 3.3e6))
   circuit = Circuit { ..watch_board, feedback_resistance }
   corners = [Corner { ..room, supply: 0.1 }, room]
-  expect simulate_corners(
-    circuit,
-    watch_quartz,
-    bipolar(source_current, 20e-6),
-    corners,
-  ) fails :subharmonic(1)
+  outcomes = simulate_corners(circuit, watch_quartz, bipolar(source_current, 20e-6), corners)
+  expect outcomes.map(outcome => outcome.reason()) == [none, :subharmonic]
 }
 
 test "a corner that squegs doesn't lose the dead one or the overdriven one beside it" {
-  reports = simulate_board(squegging_board(), [2.0, 3.0, 5.0].map(at_supply))
-  expect reports[0].startup == :never_starts
-  expect reports[2].is_overdriven
+  outcomes = simulate_board(squegging_board(), [2.0, 3.0, 5.0].map(at_supply))
+  expect_dead(outcomes[0], 0.335)
+  expect_inconclusive(outcomes[1], at_supply(3.0), :squegs, 1.672)
+  expect_start(outcomes[2], 2.91e-3, 134.3e-6, is_overdriven: true)
 }
 
 test "a corner that rings at half the frequency doesn't lose the others" {
-  reports = simulate_board(ringing_board(), [3.0, 0.5, 0.1].map(at_supply))
-  expect is_close(seconds_to_start(reports[1]), 2.73, 5e-3)
-  expect reports[2].startup == :never_starts
+  outcomes = simulate_board(ringing_board(), [3.0, 0.5, 0.1].map(at_supply))
+  expect_inconclusive(outcomes[0], at_supply(3.0), :subharmonic, 9.33)
+  expect is_close(seconds_to_start(outcomes[1].report()), 2.73, 5e-3)
+  expect outcomes[2].report().startup == :never_starts
+}
+
+test "a corner that's too extreme still fails the call, even after an inconclusive one" {
+  corners = [3.0, 0.5, 0.1, 1e200].map(at_supply)
+  expect simulate_board(ringing_board(), corners) fails :unresolvable(3)
 }
 
 test "a corner with too little gain never starts" {
@@ -244,11 +284,11 @@ test "reports keep the corners' order, though the quick ones finish first" {
     temperature: F64(i),
   })
 
-  alone = corners.map(corner => simulate_corners(board, quartz, amplifier, [corner])[0])
+  alone = corners.map(corner => reports_for(board, quartz, amplifier, [corner])[0])
   expect alone.map(report => report.corner) == corners
   expect alone.count(report => report.startup is :starts_after(_)) == 3
   simulate(only: [], () => {
-    expect simulate_corners(board, quartz, amplifier, corners) == alone
+    expect reports_for(board, quartz, amplifier, corners) == alone
   })
 }
 
@@ -256,7 +296,7 @@ test "a stalled corner and dead ones keep their places, in any order of tasks" {
   amplifier = amplifier_through([(1.5 - 1e-9, -1e-12), (1.5 + 1e-9, 1e-12)])
   corners = [room, Corner { ..room, supply: 0.2 }, Corner { ..room, supply: 0.1 }]
   simulate(only: [], () => {
-    reports = simulate_corners(board, quartz, amplifier, corners)
+    reports = reports_for(board, quartz, amplifier, corners)
     expect reports.map(report => report.corner) == corners
     expect reports.map(report => report.startup) == [:stalls, :never_starts, :never_starts]
   })
@@ -282,26 +322,23 @@ test "a corner that overflows is named" {
   expect simulate_corners(board, quartz, inverter(1e-3, 1e-3), corners) fails :unresolvable(1)
 }
 
-// This board rings at half the frequency at `room`, which takes a while to find out.
-fn simulate_ringing(corners: [Corner]) -> List<Report> {
-  circuit = Circuit { ..watch_board, feedback_resistance: 3.3e6 }
-  simulate_corners(circuit, watch_quartz, bipolar(0.6e-6, 20e-6), corners)
-}
-
 test "of two corners that fail, the first is named, though the second fails sooner" {
+  // The first fails only once it has grown enough to use the leap, and the second at once.
+  amplifier = amplifier_through([(0.0, -1.5e-3), (2.0, 5e-4), (2.5, 1e-3), (2.500001, 10.0)])
   corners = [room, Corner { ..room, supply: 1e200 }]
-  simulate(only: [], () => { expect simulate_ringing(corners) fails :subharmonic(0) })
+  simulate(only: [], () => {
+    expect simulate_corners(board, quartz, amplifier, corners) fails :unresolvable(0)
+  })
 }
 
 test "a call ends as it would if its corners were simulated one at a time" {
   // These never start, overflow at once, and ring. The first that fails alone decides.
-  supplies = List.filled_by(3, _ => each(0.1, 1e200, room.supply))
-  corners = supplies.map(supply => Corner { ..room, supply })
-  match supplies.find_where(supply => supply != 0.1) {
-    none => expect simulate_ringing(corners).size == 3
-    some(i) if supplies[i] == 1e200 =>
-      expect simulate_ringing(corners) fails Problem.unresolvable(i)
-    some(i) => expect simulate_ringing(corners) fails Problem.subharmonic(i)
+  supplies = List.filled_by(3, _ => each(0.1, 1e200, 3.0))
+  corners = supplies.map(at_supply)
+  match supplies.find(1e200) {
+    none => expect simulate_board(ringing_board(), corners).map(outcome => outcome.reason())
+      == supplies.map(supply => if supply == 3.0 { Reason.subharmonic } else { none })
+    some(i) => expect simulate_board(ringing_board(), corners) fails Problem.unresolvable(i)
   }
 }
 
@@ -342,7 +379,7 @@ test "any plausible board gets a report that stays within its supply" (picks: [u
   }
 
   corner = Corner { ..room, temperature: between(27.0, 150.0, picks[7]) }
-  report = simulate_corners(circuit, crystal, amplifier, [corner])[0]
+  report = reports_for(circuit, crystal, amplifier, [corner])[0]
   expect (report.startup is :starts_after(_)) == (report.loop_gain >= 1.0)
   expect report.drain_swing <= corner.supply
   expect report.drive_level <= corner.supply * max_current / 2.0
@@ -366,7 +403,7 @@ test "a lopsided amplifier with enough gain gets a time, however slow its bias" 
 
   circuit = Circuit { ..board, feedback_resistance: each(2e5, 2e7, 2e9) }
   corner = Corner { supply: 2.5, temperature: 85.0 }
-  report = simulate_corners(circuit, quartz, amplifier, [corner])[0]
+  report = reports_for(circuit, quartz, amplifier, [corner])[0]
   expect seconds_to_start(report) > 0.0
 
   // The envelope ends where it first reaches 99%, and has no gap too wide to plot.
@@ -380,6 +417,10 @@ test "a lopsided amplifier with enough gain gets a time, however slow its bias" 
 
 test "a problem's message names the corner" {
   expect "{Problem.unresolvable(7)}".contains("index 7 is too extreme")
-  expect "{Problem.never_settles(7)}".contains("index 7 never settles")
-  expect "{Problem.subharmonic(7)}".contains("index 7 rings at half the frequency")
+}
+
+test "an inconclusive corner's message says what to try" {
+  expect "{Reason.squegs}" == "it squegs, so try a smaller feedback resistor"
+  expect "{Reason.subharmonic}"
+    == "it rings at half the frequency, so try a larger feedback resistor"
 }

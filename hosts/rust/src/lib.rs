@@ -1,7 +1,7 @@
-//! A small bench tool, which has two boards and prints a table of their corners.
+//! A small bench tool, which has a few boards and prints a table of their corners.
 use stet_startup::{
-    simulate_corners, stet, Amplifier, Circuit, Corner, Crystal, CurvePoint, Problem, Report,
-    Startup,
+    simulate_corners, stet, Amplifier, Circuit, Corner, Crystal, CurvePoint, Outcome, Problem,
+    Report, Startup,
 };
 
 #[derive(Clone)]
@@ -50,7 +50,41 @@ impl Board {
         }
     }
 
-    pub async fn simulate(&self, corners: &[Corner]) -> Result<Vec<Report>, stet::Error<Problem>> {
+    /// A 16 MHz crystal on one transistor, with a feedback resistor that's too large for it.
+    pub fn slow_bias() -> Board {
+        let point = |step| {
+            let voltage = f64::from(step) / 100.0;
+            let current = (100e-6 * ((voltage - 1.38) / 0.085).exp_m1()).min(9e-3);
+            CurvePoint { voltage, current }
+        };
+        let Board {
+            crystal, amplifier, ..
+        } = Board::main_clock();
+        Board {
+            circuit: Circuit {
+                gate_capacitance: 18e-12,
+                drain_capacitance: 15e-12,
+                feedback_resistance: 30e6,
+            },
+            crystal: Crystal {
+                resistance: 68.0,
+                shunt_capacitance: 1e-12,
+                max_drive_level: 100e-6,
+                ..crystal
+            },
+            amplifier: Amplifier {
+                curve: (0..=300).map(point).collect(),
+                measured_at: Corner {
+                    supply: 3.0,
+                    ..NOMINAL
+                },
+                output_resistance: 800.0,
+                ..amplifier
+            },
+        }
+    }
+
+    pub async fn simulate(&self, corners: &[Corner]) -> Result<Vec<Outcome>, stet::Error<Problem>> {
         simulate_corners(&self.circuit, &self.crystal, &self.amplifier, corners).await
     }
 }
@@ -90,8 +124,24 @@ pub fn grid(supplies: &[f64], temperatures: &[f64]) -> Vec<Corner> {
 
 pub const HEADING: &str = "   V     C   gain      start-up  amplitude       drive";
 
-pub fn row(report: &Report) -> String {
-    let outcome = match report.startup {
+pub fn row(outcome: &Outcome) -> String {
+    let (corner, loop_gain, verdict) = match outcome {
+        Outcome::Reported(report) => (report.corner, report.loop_gain, verdict(report)),
+        Outcome::Inconclusive(inconclusive) => (
+            inconclusive.corner,
+            inconclusive.loop_gain,
+            format!(" INCONCLUSIVE: {}", inconclusive.reason),
+        ),
+    };
+    let Corner {
+        supply,
+        temperature,
+    } = corner;
+    format!("{supply:4.1} {temperature:5.0} {loop_gain:6.2} {verdict}")
+}
+
+fn verdict(report: &Report) -> String {
+    match report.startup {
         Startup::NeverStarts => " never starts".to_string(),
         Startup::Stalls => "       stalls".to_string(),
         Startup::StartsAfter(seconds) => format!(
@@ -105,13 +155,5 @@ pub fn row(report: &Report) -> String {
                 ""
             },
         ),
-    };
-    let Corner {
-        supply,
-        temperature,
-    } = report.corner;
-    format!(
-        "{supply:4.1} {temperature:5.0} {:6.2} {outcome}",
-        report.loop_gain
-    )
+    }
 }

@@ -3,13 +3,15 @@ use stet_startup::stet;
 
 fn main() -> Result<(), Box<dyn std::error::Error>> {
     let corners = grid(&[1.8, 3.3, 3.6], &[-40.0, 25.0, 125.0]);
-    for (name, board) in [
-        ("16 MHz", Board::main_clock()),
-        ("32.768 kHz", Board::watch_clock()),
+    let supplies = grid(&[2.0, 3.0, 5.0], &[25.0]);
+    for (name, board, corners) in [
+        ("16 MHz", Board::main_clock(), &corners),
+        ("32.768 kHz", Board::watch_clock(), &corners),
+        ("16 MHz, slow bias", Board::slow_bias(), &supplies),
     ] {
         println!("{name}\n{HEADING}");
-        for report in stet::block_on(board.simulate(&corners))? {
-            println!("{}", row(&report));
+        for outcome in stet::block_on(board.simulate(corners))? {
+            println!("{}", row(&outcome));
         }
     }
     Ok(())

@@ -6,13 +6,13 @@ use std::{
     thread,
 };
 use stet_startup::stet::{block_on, Error, ErrorKind};
-use stet_startup::{BadCurve, Corner, Problem, Startup};
+use stet_startup::{BadCurve, Corner, Outcome, Problem, Startup};
 
 #[test]
 fn a_sweep_finds_the_corners_that_never_start_and_those_that_overdrive() {
     let corners = grid(&[3.6, 1.8], &[-40.0, 125.0]);
-    let reports = block_on(Board::main_clock().simulate(&corners)).unwrap();
-    let rows: Vec<_> = reports.iter().map(row).collect();
+    let outcomes = block_on(Board::main_clock().simulate(&corners)).unwrap();
+    let rows: Vec<_> = outcomes.iter().map(row).collect();
     assert_eq!(
         rows,
         [
@@ -20,6 +20,21 @@ fn a_sweep_finds_the_corners_that_never_start_and_those_that_overdrive() {
             " 3.6   125   1.15      67.98 ms  1091.7 uA    35.75 uW",
             " 1.8   -40   1.29      35.18 ms   776.7 uA    18.10 uW",
             " 1.8   125   0.54  never starts",
+        ]
+    );
+}
+
+#[test]
+fn an_inconclusive_corner_keeps_its_row_and_says_what_to_try() {
+    let corners = grid(&[2.0, 3.0, 5.0], &[25.0]);
+    let outcomes = block_on(Board::slow_bias().simulate(&corners)).unwrap();
+    let rows: Vec<_> = outcomes.iter().map(row).collect();
+    assert_eq!(
+        rows,
+        [
+            " 2.0    25   0.33  never starts",
+            " 3.0    25   1.67  INCONCLUSIVE: it squegs, so try a smaller feedback resistor",
+            " 5.0    25   3.93       2.91 ms  1987.8 uA   134.34 uW  OVERDRIVEN",
         ]
     );
 }
@@ -33,9 +48,12 @@ fn thousands_of_corners_keep_their_order() {
             temperature: f64::from(i) / 200.0,
         })
         .collect();
-    let reports = block_on(Board::main_clock().simulate(&corners)).unwrap();
-    assert_eq!(reports.len(), corners.len());
-    for (report, corner) in reports.iter().zip(&corners) {
+    let outcomes = block_on(Board::main_clock().simulate(&corners)).unwrap();
+    assert_eq!(outcomes.len(), corners.len());
+    for (outcome, corner) in outcomes.iter().zip(&corners) {
+        let Outcome::Reported(report) = outcome else {
+            panic!("it's inconclusive: {outcome:?}");
+        };
         assert_eq!(report.corner, *corner);
         assert_eq!(report.startup == Startup::NeverStarts, corner.supply == 1.0);
     }

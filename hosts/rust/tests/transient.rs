@@ -3,8 +3,8 @@
 //! library's arithmetic.
 use bench::{inverter, Board, NOMINAL};
 use std::f64::consts::TAU;
-use stet_startup::stet::{block_on, Error};
-use stet_startup::{Corner, Problem, Startup};
+use stet_startup::stet::block_on;
+use stet_startup::{Corner, Outcome, Reason, Startup};
 
 const STEPS_PER_CYCLE: usize = 150;
 
@@ -126,7 +126,9 @@ fn swept(mut board: Board, curve: impl Fn(f64) -> f64) -> Board {
 /// its swings 0.2%.
 fn compare(board: Board, curve: impl Fn(f64) -> f64, corner: Corner) {
     let board = swept(board, &curve);
-    let report = block_on(board.simulate(&[corner])).unwrap().remove(0);
+    let Outcome::Reported(report) = block_on(board.simulate(&[corner])).unwrap().remove(0) else {
+        panic!("it's inconclusive");
+    };
     let Startup::StartsAfter(time) = report.startup else {
         panic!("it didn't start: {report:?}");
     };
@@ -139,6 +141,14 @@ fn compare(board: Board, curve: impl Fn(f64) -> f64, corner: Corner) {
     assert_close(report.settled_amplitude, settled.peak_current, 1e-3);
     assert_close(report.gate_swing, settled.gate_swing, 2e-3);
     assert_close(report.drain_swing, settled.drain_swing, 2e-3);
+}
+
+/// Returns why the board's nominal corner is inconclusive, if it is.
+fn why_inconclusive(board: &Board) -> Option<Reason> {
+    match block_on(board.simulate(&[NOMINAL])).unwrap().remove(0) {
+        Outcome::Reported(_) => None,
+        Outcome::Inconclusive(inconclusive) => Some(inconclusive.reason),
+    }
 }
 
 fn saturating(transconductance: f64, max_current: f64) -> impl Fn(f64) -> f64 {
@@ -270,10 +280,7 @@ fn a_touchy_transistor_with_a_slightly_slower_bias_never_settles() {
     let late = || cycles[cycles.len() / 2..].iter().map(|c| c.peak_current);
     assert!(late().fold(f64::MIN, f64::max) > 5.0 * late().fold(f64::MAX, f64::min));
 
-    let Err(Error::Failed(problem)) = block_on(board.simulate(&[NOMINAL])) else {
-        panic!("it got a settled amplitude");
-    };
-    assert_eq!(problem, Problem::NeverSettles(0));
+    assert_eq!(why_inconclusive(&board), Some(Reason::Squegs));
 }
 
 /// A watch crystal on small capacitors, for a transistor with a high output resistance.
@@ -308,17 +315,18 @@ fn alternates(cycles: &[Cycle]) -> bool {
         .any(|stretch| stretch.windows(3).all(zigzags))
 }
 
-/// Expects the transient's numbers, or else a failure for which the transient shows a reason.
+/// Expects the transient's numbers, or else a subharmonic that the transient has too.
 fn compare_unless_it_alternates(board: Board, curve: impl Fn(f64) -> f64) {
-    if block_on(swept(board.clone(), &curve).simulate(&[NOMINAL])).is_ok() {
-        compare(board, curve, NOMINAL);
-    } else {
+    if let Some(reason) = why_inconclusive(&swept(board.clone(), &curve)) {
+        assert_eq!(reason, Reason::Subharmonic);
         assert!(alternates(&transient(&board, curve, NOMINAL, 1.0)));
+    } else {
+        compare(board, curve, NOMINAL);
     }
 }
 
 #[test]
-fn a_board_gets_its_own_numbers_or_a_failure_however_quick_its_bias_loop() {
+fn a_board_gets_its_own_numbers_or_none_however_quick_its_bias_loop() {
     // The loop's own frequency runs from a fifth of the crystal's to about two thirds.
     for step in 0..8 {
         let board = lightly_damped_board(25e6 * 0.75f64.powi(step));
