@@ -1,7 +1,8 @@
 import math { tau }
 import ./model/samples {
-  Board, amplifier_along, amplifier_through, at_supply, bipolar, board, inverter, is_close, linear,
-  quartz, ringing_board, room, squegging_board, watch_board, watch_quartz,
+  Board, amplifier_along, amplifier_through, at_supply, bipolar, board, gentle, inverter,
+  inverter_board, is_close, linear, quartz, ringing_board, room, squegging_board, strong,
+  watch_board, watch_quartz,
 }
 
 fn simulate_board(tested: Board, corners: [Corner]) -> List<Outcome> {
@@ -236,6 +237,12 @@ test "a corner that rings at half the frequency doesn't lose the others" {
 test "a corner that's too extreme still fails the call, even after an inconclusive one" {
   corners = [3.0, 0.5, 0.1, 1e200].map(at_supply)
   expect simulate_board(ringing_board(), corners) fails :unresolvable(3)
+}
+
+test "a short sweep doesn't hide an overdrive" {
+  (whole, corner) = (inverter_board(strong), at_supply(3.3))
+  expect_start(simulate_board(whole, [corner])[0], 2.90e-3, 782e-6, is_overdriven: true)
+  expect simulate_board(whole.swept_between(1.45, 1.85), [corner])[0] is :inconclusive(_)
 }
 
 test "a corner with too little gain never starts" {

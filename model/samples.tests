@@ -84,6 +84,25 @@ fn swept(steps: Size, output_resistance: F64, current: fn(F64) -> F64) -> Amplif
   }
 }
 
+// A 16 MHz crystal on an inverter that's swept at 3.3 V.
+pub fn inverter_board(current: fn(F64) -> F64) -> Board {
+  Board {
+    circuit: Circuit { ..board, drain_capacitance: 22e-12 },
+    crystal: Crystal { ..quartz, resistance: 60.0, max_drive_level: 300e-6 },
+    amplifier: swept(330, 50e3, current),
+  }
+}
+
+// Currents for `inverter_board`. The first overdrives it at 3.3 V, and the second doesn't.
+pub fn strong(voltage: F64) -> F64 { 2e-3 * (voltage - 1.65).tanh() }
+pub fn gentle(voltage: F64) -> F64 { 0.35e-3 * (2.0 * (voltage - 1.65)).tanh() }
+
+// Returns the board with only the part of its sweep from one voltage to another.
+pub fn Board.swept_between(self, first: F64, last: F64) -> Board {
+  curve = @amplifier.curve.filter(point => first <= point.voltage <= last)
+  Board { ..self, amplifier: Amplifier { ..@amplifier, curve } }
+}
+
 // It's dead at 2 V, squegs at 3 V and is overdriven at 5 V.
 pub fn squegging_board() -> Board {
   Board {
