@@ -294,6 +294,23 @@ export fn simulate_corners(
     }
   }
 
+  // No time or drive level comes from a settled swing past a short end of the caller's sweep.
+  claim if succeeds {
+    every i in 0..corners.size {
+      if result[i] is :reported(report) and report.startup is :starts_after(_) {
+        Oscillator.new(
+          circuit,
+          crystal,
+          amplifier,
+          Curve.new(amplifier),
+          corners[i],
+        ) returns oscillator
+          and cycle.repeating_cycle(oscillator, report.settled_amplitude) returns settled
+          and not curve.passes_short_end(amplifier, corners[i], settled.gate.low, settled.gate.high)
+      }
+    }
+  }
+
   // Nothing that a circuit does at one corner costs the caller the other corners.
   claim if fails problem { problem is :bad_curve(_) | :unresolvable(_) | :canceled }
 

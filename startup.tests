@@ -245,6 +245,30 @@ test "a short sweep doesn't hide an overdrive" {
   expect simulate_board(whole.swept_between(1.45, 1.85), [corner])[0] is :inconclusive(_)
 }
 
+test "a sweep that's cut short gives the whole sweep's numbers if it covers the swing, or none" {
+  set_time_limit(120s)
+  (whole, corner) = (inverter_board(gentle), at_supply(each(2.6, 3.3, 3.7)))
+  expected = simulate_board(whole, [corner])[0].report()
+
+  // This board swings evenly about the middle. That's in volts of the sweep as it was measured.
+  reach = expected.gate_swing / 2.0 * 3.3 / corner.supply
+  for below in [0.1, reach - 0.02, reach + 0.02, 1.65] {
+    for above in [0.1, reach - 0.02, reach + 0.02, 1.65] {
+      outcome = simulate_board(whole.swept_between(1.65 - below, 1.65 + above), [corner])[0]
+      if min(below, above) < reach {
+        expect outcome is :inconclusive(_)
+      } else {
+        expect_start(
+          outcome,
+          seconds_to_start(expected),
+          expected.drive_level,
+          is_overdriven: false,
+        )
+      }
+    }
+  }
+}
+
 test "a corner with too little gain never starts" {
   report = report_for(amplifier_with_gain(each(0.5, 1.0 - 1e-12)))
   expect report.startup == :never_starts

@@ -75,6 +75,17 @@ pub spec fn Curve.is_rescaled(self, amplifier: Amplifier, corner: Corner) -> Boo
   }
 }
 
+// Whether an input from `low` to `high` volts at a corner goes past an end of the sweep that stops
+// more than a twentieth of the supply before its rail, by more than rounding.
+pub spec fn passes_short_end(amplifier: Amplifier, corner: Corner, low: F64, high: F64) -> Bool {
+  supply = amplifier.measured_at.supply
+  (ratio, twentieth) = (corner.supply / supply, 0.0500001 * supply)
+  amplifier.curve.first() is some(first)
+    and amplifier.curve.last() is some(last)
+    and ((first.voltage > twentieth and low < first.voltage * ratio)
+      or (supply - last.voltage > twentieth and high > last.voltage * ratio))
+}
+
 // Returns the amplifier's curve at the corner where it was measured.
 pub fn Curve.new(amplifier: Amplifier) -> Curve fails BadCurve {
   claim if succeeds { result.goes_through(amplifier.curve) }

@@ -32,6 +32,8 @@ pub data Cycle {
   // In volts, from peak to peak.
   gate_swing: F64,
   drain_swing: F64,
+  // The gate's lowest and highest voltages.
+  gate: Extent,
   // This stands for the gate's charge. It's the voltage that the gate would have if the drain were
   // at the bias point.
   gate_level: F64,
@@ -191,7 +193,7 @@ fn Network.step(self, state: State, seconds: F64) -> State {
   @within_rails(state + (first + 2.0 * (second + third) + fourth) * (seconds / 6.0))
 }
 
-data Extent { low: F64, high: F64 }
+pub data Extent { low: F64, high: F64 }
 
 fn Extent.including(self, voltage: F64) -> Extent {
   Extent { low: min(@low, voltage), high: max(@high, voltage) }
@@ -282,6 +284,7 @@ fn Network.measure(self, gate_level: F64, drain_guess: F64, amplitude: F64) -> C
     ),
     gate_swing: finite(run.gate.high - run.gate.low),
     drain_swing: finite(run.drain.high - run.drain.low),
+    gate: run.gate,
     gate_level,
     level_rate: finite(run.mean_feedback_voltage / @oscillator.bias_time_constant()),
     alternates: @alternates(gate_level, drain, amplitude, run),
