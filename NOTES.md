@@ -1,10 +1,10 @@
 # Notes
 
 ## Open questions
-- **Should a sweep that stops short be refused?** The curve is taken to be level beyond its ends. A
-  sweep of only 50 mV each side of the bias gave 0.21 mW for a board that takes 1.56 mW, so it passed
-  a rating of 0.3 mW. The call could fail when the gate swings past an end that's inside the rails,
-  but that would also refuse a curve that's given by just its two knees.
+- **Should two knees stay sharp once there are points at the rails?** The smooth curve rounds them
+  off, which raises the transconductance midway between them by half, so a dead corner could start.
+  It's left so, since such a curve has to get the numbers that it always did. README.md says to add a
+  point just inside each knee.
 - **Should a noisy sweep be smoothed?** It's taken at its word. Steps of 1 mV, read to 1 uA, made a
   board with a gain of 1.65 never start. Noise of 1% made one settle at under a hundredth of its
   amplitude. Smoothing needs a width, which the caller would have to give.
@@ -22,6 +22,7 @@
    looks like a pass.
 6. An inconclusive corner can't be read as safe: it has no time, amplitude, swings, drive level or
    overdrive flag.
+7. No time or drive level comes from a settled swing past a short end of the sweep.
 
 ## Other rules
 - The Pierce circuit has no series resistor to limit the drive.
@@ -35,6 +36,9 @@
   through zero just once, between ground and the supply that it was measured at. Other dips are fine.
 - Two voltages count as the same, so they don't rise, if they're within a ten-millionth of the supply
   that they were measured at, or of the sweep's width if that's less.
+- An end of the sweep is short only if it misses the limit by more than a ten-millionth of the supply,
+  so 0.165 V of 3.3 V isn't short.
+- A corner that stalls does so however short its sweep is.
 - A number that isn't finite is refused. So is a part's value, a rating or a supply that isn't above
   zero, and a temperature that isn't above absolute zero.
 - A corner that doesn't start has no amplitude and no drive level, so it's never overdriven.

@@ -31,7 +31,8 @@ fn main() -> Result<(), Box<dyn std::error::Error>> {
     let nominal = Corner { supply: 3.3, temperature: 25.0 };
 
     // The amps that the output sinks at each input voltage, while it's held at half the supply.
-    let sweep = [(0.0, -4e-4), (1.15, -3.5e-4), (1.65, 0.0), (2.15, 3.5e-4), (3.3, 4e-4)];
+    // Sweep from ground to the supply if you can. This one stops short, which costs it a corner.
+    let sweep = [(0.4, -3.5e-4), (1.15, -2.7e-4), (1.65, 0.0), (2.15, 2.7e-4), (2.9, 3.5e-4)];
     let amplifier = Amplifier {
         curve: sweep.map(|(voltage, current)| CurvePoint { voltage, current }).to_vec(),
         measured_at: nominal,
@@ -39,7 +40,11 @@ fn main() -> Result<(), Box<dyn std::error::Error>> {
         temperature_exponent: -1.5,
         output_resistance: 50e3,
     };
-    let corners = [nominal, Corner { supply: 1.8, temperature: 125.0 }];
+    let corners = [
+        nominal,
+        Corner { supply: 1.8, temperature: 125.0 },
+        Corner { supply: 3.6, temperature: -40.0 },
+    ];
 
     // In async code, await the call. Dropping its future cancels it.
     for outcome in stet::block_on(simulate_corners(&circuit, &crystal, &amplifier, &corners))? {
@@ -58,6 +63,12 @@ fn main() -> Result<(), Box<dyn std::error::Error>> {
 }
 ```
 
+That prints:
+
+    starts in 0.0363 s, 1.4e-4 W, overdriven: false
+    doesn't start
+    inconclusive: the sweep is too short, so try one from ground to the supply
+
 Units are SI, with temperatures in Celsius. The amplitude is the crystal's peak current, and a report
 also has the loop gain, the pins' swings and the envelope to plot. `cargo doc` describes each field.
 
@@ -69,6 +80,13 @@ swings, drive level or overdrive flag, so it can't be read as safe.
 |-|-|-|
 | `Squegs` | The amplitude keeps surging and collapsing | A smaller feedback resistor |
 | `Subharmonic` | The cycles are large and small by turns | A larger feedback resistor |
+| `SweepTooShort` | The settled gate voltage goes past a short end of the sweep | A sweep from ground to the supply |
+
+An end of the sweep is *short* if it stops more than a twentieth of the supply before its rail. The
+first two reasons come before the third, and a corner with a gain below one never starts, however
+short its sweep is. If you know that your curve is level beyond its ends, as with just two knees, say
+so by adding points at the rails. Add one just inside each knee as well, or the knees are rounded
+off, which raises the transconductance midway between them by half.
 
 The whole call fails only for bad input, for numbers too extreme to simulate, or if it's canceled.
 
@@ -95,8 +113,8 @@ with the gate's charge stepped through time beside the amplitude. Compared with 
 - The transconductance is the curve's slope right at the bias point, so smooth a noisy sweep there,
   and sweep in steps that are well under the width of the curve's bend. The curve is taken at its
   word: a meter's last digit can make it level there, so that a good board never starts.
-- The curve is level beyond its ends, so sweep from ground to the supply. A short sweep understates
-  the drive level, and can hide an overdrive.
+- The curve is level beyond its ends. A gate may swing past an end that's within a twentieth of the
+  supply of its rail, or past a short one on its way to settling, and that isn't flagged.
 
 ## What's proved
 
@@ -116,11 +134,14 @@ Whenever `simulate_corners` succeeds:
 - If a corner starts, its envelope begins at that corner's noise, at time zero. Its simulated cycle
   grows there and at 99% of the settled amplitude, and doesn't grow at the settled amplitude, which
   has passed the test for squegging. None of those three cycles failed the test for a subharmonic.
+- If a corner starts, the gate in its settled cycle doesn't pass a short end of your sweep, as
+  rescaled for that corner.
 - A corner is reported as stalling only if its simulated cycle stops growing at some amplitude from
   the noise's own up to a ninth above it.
 - An inconclusive corner's loop gain isn't below one. `Squegs` is given only if the test for
   squegging failed during the call, or following a lagging bias did, and `Subharmonic` only if a
-  cycle failed the test for that.
+  cycle failed the test for that. `SweepTooShort` is given only if that corner's gate passes a short
+  end at an amplitude where its cycle stops growing.
 
 Whenever it fails:
 
@@ -147,6 +168,8 @@ samples does reach ninety percent.
   resistor. Nothing has been compared with a real board.
 - That a sensible board with enough gain gets a time, and not an error or a stall, however far its
   sweep goes beyond the currents that it can use.
+- That a cycle's lowest and highest gate voltages are the transient's, and that squegging and a
+  subharmonic come before a short sweep.
 - That a corner gets exactly what it would get alone, and that if several are too extreme, the
   first of them is named.
 - That the settled amplitude is the lowest one, and exact to better than the 1% above.

@@ -50,12 +50,16 @@ pub type Reason =
   // The bias loop rings at half the crystal's frequency, which changes the time and the amplitude
   // in a way that isn't simulated.
   | subharmonic
+  // The settled gate voltage goes past an end of the curve's sweep, which stops more than a
+  // twentieth of the supply before its rail.
+  | sweep_too_short
 
 Reason is Shown {
   fn text(self) -> Text {
     match self {
       :squegs => "it squegs, so try a smaller feedback resistor"
       :subharmonic => "it rings at half the frequency, so try a larger feedback resistor"
+      :sweep_too_short => "the sweep is too short, so try one from ground to the supply"
     }
   }
 }
@@ -94,6 +98,9 @@ Problem is Shown {
     }
   }
 }
+
+// The settled gate voltage goes where the curve wasn't measured.
+data ShortSweep {}
 
 spec fn corner_of(outcome: Outcome) -> Corner {
   match outcome {
@@ -155,6 +162,7 @@ spec fn describes(report: Report, oscillator: Oscillator) -> Bool {
     and if report.startup is :starts_after(_) {
       cycle.repeating_cycle(oscillator, report.settled_amplitude) returns settled
         and not settled.alternates
+        and not oscillator.curve.is_too_short_for(settled.gate.low, settled.gate.high)
         and identical(report.gate_swing, settled.gate_swing)
         and identical(report.drain_swing, settled.drain_swing)
     } else {
@@ -193,6 +201,22 @@ spec fn has_gain_to_start(oscillator: Oscillator) -> Bool {
     and oscillator.loop_gain() >= 1.0
 }
 
+// Whether the oscillator's gate goes past a short end of its curve at this amplitude.
+spec fn outruns_sweep(oscillator: Oscillator, amplitude: F64) -> Bool {
+  cycle.repeating_cycle(oscillator, amplitude) returns settled
+    and oscillator.curve.is_too_short_for(settled.gate.low, settled.gate.high)
+}
+
+// Whether it does so at an amplitude where it stops growing.
+spec fn settles_beyond_sweep(oscillator: Oscillator) -> Bool {
+  opaque
+  any amplitude: F64 {
+    grows(oscillator, 0.99 * amplitude)
+      and holds_or_dies(oscillator, amplitude)
+      and outruns_sweep(oscillator, amplitude)
+  }
+}
+
 // An outcome was worked out for this oscillator. One with too little gain is never inconclusive.
 spec fn is_outcome_of(outcome: Outcome, oscillator: Oscillator) -> Bool {
   opaque
@@ -201,6 +225,7 @@ spec fn is_outcome_of(outcome: Outcome, oscillator: Oscillator) -> Bool {
     :inconclusive(inconclusive) => has_gain_to_start(oscillator)
       and identical(inconclusive.transconductance, oscillator.transconductance())
       and identical(inconclusive.loop_gain, oscillator.loop_gain())
+      and (inconclusive.reason is not :sweep_too_short or settles_beyond_sweep(oscillator))
   }
 }
 
@@ -228,6 +253,7 @@ spec fn has_seen_reason(outcome: Outcome) -> Bool {
     :inconclusive(inconclusive) => match inconclusive.reason {
       :squegs => has_seen_unsteady()
       :subharmonic => has_seen_alternating()
+      :sweep_too_short => Curve.is_too_short_for returned true
     }
   }
 }
@@ -428,6 +454,7 @@ fn outcome_for(oscillator: Oscillator) -> Outcome fails Unresolvable | NoAnswer 
     reason: Reason = match e {
       Unsteady(_) => :squegs
       Subharmonic(_) => :subharmonic
+      ShortSweep(_) => :sweep_too_short
       Unresolvable(problem) => fail problem
       NoAnswer(problem) => fail problem
     }
@@ -442,7 +469,7 @@ fn outcome_for(oscillator: Oscillator) -> Outcome fails Unresolvable | NoAnswer 
 }
 
 fn simulate_corner(oscillator: Oscillator) -> Report
-    fails Unresolvable | Unsteady | Subharmonic | NoAnswer {
+    fails Unresolvable | Unsteady | Subharmonic | ShortSweep | NoAnswer {
   claim if succeeds { identical(result.corner, oscillator.corner) }
   claim if succeeds { follows_gain_rule(result) and follows_time_rule(result) }
   claim if succeeds { follows_drive_rule(result, oscillator.crystal) }
@@ -456,7 +483,11 @@ fn simulate_corner(oscillator: Oscillator) -> Report
   claim if fails Unresolvable(_) { cycle.has_met_extreme() }
   claim if fails Unsteady(_) { has_seen_unsteady() }
   claim if fails Subharmonic(_) { has_seen_alternating() }
-  claim if fails Unsteady(_) | Subharmonic(_) { has_gain_to_start(oscillator) }
+  claim if fails ShortSweep(_) {
+    Curve.is_too_short_for returned true and settles_beyond_sweep(oscillator)
+  }
+
+  claim if fails Unsteady(_) | Subharmonic(_) | ShortSweep(_) { has_gain_to_start(oscillator) }
 
   silent = Report {
     corner: oscillator.corner,
@@ -496,6 +527,10 @@ fn simulate_corner(oscillator: Oscillator) -> Report
   }
 
   drive_level = finite(amplitude * amplitude * oscillator.crystal.resistance / 2.0)
+
+  // This comes last, since it's only for a corner that would otherwise get a time.
+  if oscillator.curve.is_too_short_for(settled.gate.low, settled.gate.high) { fail ShortSweep {} }
+
   Report {
     ..silent,
     startup: :starts_after(traced.startup_time()),

@@ -242,7 +242,54 @@ test "a corner that's too extreme still fails the call, even after an inconclusi
 test "a short sweep doesn't hide an overdrive" {
   (whole, corner) = (inverter_board(strong), at_supply(3.3))
   expect_start(simulate_board(whole, [corner])[0], 2.90e-3, 782e-6, is_overdriven: true)
-  expect simulate_board(whole.swept_between(1.45, 1.85), [corner])[0] is :inconclusive(_)
+  short = simulate_board(whole.swept_between(1.45, 1.85), [corner])[0]
+  expect_inconclusive(short, corner, :sweep_too_short, 4.79)
+}
+
+fn strong_between(first: F64, last: F64) -> Outcome {
+  simulate_board(inverter_board(strong).swept_between(first, last), [at_supply(3.3)])[0]
+}
+
+test "a gate may swing past an end that's near its rail, but not past one short end" {
+  expect_start(strong_between(0.1, 3.2), 2.90e-3, 779e-6, is_overdriven: true)
+  expect strong_between(0.2, 3.3).reason() == :sweep_too_short
+  expect strong_between(0.0, 3.1).reason() == :sweep_too_short
+}
+
+test "one sweep can be too short for one corner, and long enough for the others" {
+  corners = [Corner { supply: 3.6, temperature: -40.0 }, at_supply(3.3), at_supply(1.8)]
+  outcomes = simulate_board(inverter_board(gentle).swept_between(0.6, 2.7), corners)
+  expect_inconclusive(outcomes[0], corners[0], :sweep_too_short, 2.63)
+  expect_start(outcomes[1], 17.04e-3, 151.5e-6, is_overdriven: false)
+  expect_dead(outcomes[2], 0.872)
+}
+
+test "squegging and ringing come before a short sweep" {
+  // Each gate swings well below this, where its curve is all but level.
+  squegging = simulate_board(squegging_board().swept_between(1.2, 3.0), [at_supply(3.0)])
+  ringing = simulate_board(ringing_board().swept_between(1.4, 3.0), [at_supply(3.0)])
+  expect squegging[0].reason() == :squegs
+  expect ringing[0].reason() == :subharmonic
+}
+
+test "a curve of two knees gets a time once it has points at the rails" {
+  knees = [(1.3, -2e-4), (1.7, 2e-4)]
+  outcomes = simulate_corners(board, quartz, amplifier_through(knees), [room])
+  expect outcomes[0].reason() == :sweep_too_short
+
+  // The knees are then rounded, which steepens the middle, unless there's a point just inside each.
+  rounded = report_for(amplifier_through([(0.0, -2e-4), knees[0], knees[1], (3.0, 2e-4)]))
+  sharp = report_for(amplifier_through([
+    (0.0, -2e-4),
+    knees[0],
+    (1.301, -1.99e-4),
+    (1.699, 1.99e-4),
+    knees[1],
+    (3.0, 2e-4),
+  ]))
+
+  expect is_close(rounded.transconductance, 1.5e-3, 1e-9) and seconds_to_start(rounded) > 0.0
+  expect is_close(sharp.transconductance, 1e-3, 1e-9) and seconds_to_start(sharp) > 0.0
 }
 
 test "a sweep that's cut short gives the whole sweep's numbers if it covers the swing, or none" {
@@ -256,7 +303,7 @@ test "a sweep that's cut short gives the whole sweep's numbers if it covers the 
     for above in [0.1, reach - 0.02, reach + 0.02, 1.65] {
       outcome = simulate_board(whole.swept_between(1.65 - below, 1.65 + above), [corner])[0]
       if min(below, above) < reach {
-        expect outcome is :inconclusive(_)
+        expect outcome.reason() == :sweep_too_short
       } else {
         expect_start(
           outcome,
@@ -451,6 +498,8 @@ test "a problem's message names the corner" {
 }
 
 test "an inconclusive corner's message says what to try" {
+  expect "{Reason.sweep_too_short}"
+    == "the sweep is too short, so try one from ground to the supply"
   expect "{Reason.squegs}" == "it squegs, so try a smaller feedback resistor"
   expect "{Reason.subharmonic}"
     == "it rings at half the frequency, so try a larger feedback resistor"

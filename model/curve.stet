@@ -28,7 +28,13 @@ pub BadCurve is Shown {
 
 // Cubics that are monotone between the points (PCHIP), and level beyond the first and the last.
 // An ordinary spline would overshoot at a knee, and give the amplifier gain that it doesn't have.
-pub type Curve { knots: List<Knot> } where knots.size >= 2
+pub type Curve {
+  knots: List<Knot>,
+  // Whether the sweep stopped well before ground, and well before the supply. Beyond such an end
+  // the real curve is unknown, and taking it to be level would understate the drive level.
+  starts_short: Bool,
+  ends_short: Bool,
+} where knots.size >= 2
 
 data Knot { voltage: F64, current: F64, slope: F64 }
 
@@ -54,9 +60,22 @@ pub spec fn has_fault(amplifier: Amplifier, fault: BadCurve) -> Bool {
   }
 }
 
-// Whether the curve has a knot at each of these points, and no others.
-pub spec fn Curve.goes_through(self, points: [CurvePoint]) -> Bool {
-  @knots.size == points.size and every i in 0..points.size {
+// Whether a gap between a sweep and a rail is over a twentieth of the supply, by more than
+// rounding.
+spec fn is_short(gap: F64, supply: F64) -> Bool { gap > supply / 20.0 + 1e-7 * supply }
+
+spec fn Curve.has_ends_of(self, amplifier: Amplifier) -> Bool {
+  supply = amplifier.measured_at.supply
+  amplifier.curve.first() is some(first)
+    and amplifier.curve.last() is some(last)
+    and @starts_short == is_short(first.voltage, supply)
+    and @ends_short == is_short(supply - last.voltage, supply)
+}
+
+// Whether the curve has a knot at each of the amplifier's points, and no others.
+pub spec fn Curve.is_measured_by(self, amplifier: Amplifier) -> Bool {
+  points = amplifier.curve
+  @has_ends_of(amplifier) and @knots.size == points.size and every i in 0..points.size {
     identical(@knots[i].voltage, points[i].voltage)
       and identical(@knots[i].current, points[i].current)
   }
@@ -69,26 +88,25 @@ pub spec fn Curve.is_rescaled(self, amplifier: Amplifier, corner: Corner) -> Boo
   kelvin_ratio = (corner.temperature + 273.15) / (measured_at.temperature + 273.15)
   current_ratio =
     supply_ratio.pow(amplifier.supply_exponent) * kelvin_ratio.pow(amplifier.temperature_exponent)
-  @knots.size == points.size and every i in 0..points.size {
+  @has_ends_of(amplifier) and @knots.size == points.size and every i in 0..points.size {
     identical(@knots[i].voltage, points[i].voltage * supply_ratio)
       and identical(@knots[i].current, points[i].current * current_ratio)
   }
 }
 
-// Whether an input from `low` to `high` volts at a corner goes past an end of the sweep that stops
-// more than a twentieth of the supply before its rail, by more than rounding.
+// Whether an input from `low` to `high` volts at a corner goes past a short end of the sweep.
 pub spec fn passes_short_end(amplifier: Amplifier, corner: Corner, low: F64, high: F64) -> Bool {
   supply = amplifier.measured_at.supply
-  (ratio, twentieth) = (corner.supply / supply, 0.0500001 * supply)
+  ratio = corner.supply / supply
   amplifier.curve.first() is some(first)
     and amplifier.curve.last() is some(last)
-    and ((first.voltage > twentieth and low < first.voltage * ratio)
-      or (supply - last.voltage > twentieth and high > last.voltage * ratio))
+    and ((is_short(first.voltage, supply) and low < first.voltage * ratio)
+      or (is_short(supply - last.voltage, supply) and high > last.voltage * ratio))
 }
 
 // Returns the amplifier's curve at the corner where it was measured.
 pub fn Curve.new(amplifier: Amplifier) -> Curve fails BadCurve {
-  claim if succeeds { result.goes_through(amplifier.curve) }
+  claim if succeeds { result.is_measured_by(amplifier) }
   claim if succeeds {
     every i in 1..amplifier.curve.size { rises_at(amplifier, i) }
   }
@@ -114,11 +132,16 @@ pub fn Curve.new(amplifier: Amplifier) -> Curve fails BadCurve {
     slope: slope_at(points, i),
   })
 
-  curve = Curve { knots }
-  if curve.current(0.0) >= 0.0 or curve.current(amplifier.measured_at.supply) <= 0.0 {
-    fail :no_bias_point
+  // A sweep that stops exactly at the limit isn't short, whichever way its voltage was rounded.
+  supply = amplifier.measured_at.supply
+  widest_gap = supply / 20.0 + same_voltage_share * supply
+  curve = Curve {
+    knots,
+    starts_short: points[0].voltage > widest_gap,
+    ends_short: supply - points[points.size - 1].voltage > widest_gap,
   }
 
+  if curve.current(0.0) >= 0.0 or curve.current(supply) <= 0.0 { fail :no_bias_point }
   curve
 }
 
@@ -141,18 +164,26 @@ fn slope_at(points: [CurvePoint], i: Int) -> F64 {
 
 // Returns what the amplifier's measured curve becomes at another corner.
 pub fn Curve.at_corner(self, amplifier: Amplifier, corner: Corner) -> Curve {
-  claim if @goes_through(amplifier.curve) { result.is_rescaled(amplifier, corner) }
+  claim if @is_measured_by(amplifier) { result.is_rescaled(amplifier, corner) }
 
   stretch = corner.supply / amplifier.measured_at.supply
   warming = corner.kelvin() / amplifier.measured_at.kelvin()
   strength = stretch.pow(amplifier.supply_exponent) * warming.pow(amplifier.temperature_exponent)
   Curve {
+    ..self,
     knots: @knots.map(knot => Knot {
       voltage: knot.voltage * stretch,
       current: knot.current * strength,
       slope: knot.slope * strength / stretch,
     }),
   }
+}
+
+// Returns whether an input from `low` to `high` volts goes past an end where the sweep stopped
+// short.
+pub fn Curve.is_too_short_for(self, low: F64, high: F64) -> Bool {
+  (@starts_short and low < @knots[0].voltage)
+    or (@ends_short and high > @knots[@knots.size - 1].voltage)
 }
 
 // Returns the current that the amplifier sinks at an input voltage.

@@ -108,3 +108,22 @@ test "a corner stretches the voltages by the supply, and scales the currents by 
   expect is_close(scaled.current(3.41), measured.current(1.705) / 2.0, 1e-12)
   expect is_close(scaled.transconductance(3.41), measured.transconductance(1.705) / 4.0, 1e-12)
 }
+
+test "an end is short only if it stops more than a twentieth of the supply before its rail" {
+  // In floats, several of these gaps come out a little over a twentieth.
+  (supply, first, last) = each((1.8, 0.09, 1.71), (3.0, 0.15, 2.85), (3.3, 0.165, 3.135))
+  (below, above) = (each(-1.0, 0.0, 1e-5), each(-1.0, 0.0, 1e-5))
+  amplifier = Amplifier {
+    ..amplifier_through([(first + below, -1.0), (last - above, 1.0)]),
+    measured_at: Corner { ..room, supply },
+  }
+
+  curve =
+    Curve.new(amplifier).at_corner(amplifier, Corner { ..room, supply: each(supply, 0.7, 5.0) })
+  middle = (curve.knots[0].voltage + curve.knots[1].voltage) / 2.0
+  expect curve.is_too_short_for(-99.0, middle) == (below > 0.0)
+  expect curve.is_too_short_for(middle, 99.0) == (above > 0.0)
+
+  // To reach an end isn't to pass it.
+  expect not curve.is_too_short_for(curve.knots[0].voltage, curve.knots[1].voltage)
+}

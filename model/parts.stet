@@ -27,8 +27,9 @@ pub data CurvePoint {
 // An inverting amplifier, such as a CMOS inverter or a transistor with a current source.
 pub data Amplifier {
   // The current curve, in order of rising voltage. The current has to rise through zero just once,
-  // between ground and the supply. It's taken to stay level beyond the first point and the last, so
-  // measure all of the input's range.
+  // between ground and the supply. It's taken to stay level beyond the first point and the last. If
+  // either stops over a twentieth of the supply before its rail, a corner that swings past it is
+  // inconclusive.
   curve: List<CurvePoint>,
   // The corner that the curve was measured at. At another, its voltages scale with the supply.
   measured_at: Corner,

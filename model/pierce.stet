@@ -42,7 +42,7 @@ pub fn Oscillator.new(
   measured: Curve,
   corner: Corner,
 ) -> Oscillator fails Unresolvable {
-  claim if succeeds and measured.goes_through(amplifier.curve) {
+  claim if succeeds and measured.is_measured_by(amplifier) {
     result.is_made_of(circuit, crystal, amplifier, corner)
   }
 

@@ -19,6 +19,7 @@ fn moved(state: State, slope: State, seconds: f64) -> State {
 struct Cycle {
     time: f64,
     peak_current: f64,
+    lowest_gate: f64,
     gate_swing: f64,
     drain_swing: f64,
 }
@@ -99,6 +100,7 @@ fn transient(
         cycles.push(Cycle {
             time: (cycle as f64 + 0.5) * period,
             peak_current,
+            lowest_gate: gates.into_iter().fold(f64::MAX, f64::min),
             gate_swing: swing(gates),
             drain_swing: swing(drains),
         });
@@ -205,6 +207,29 @@ fn a_transistor_on_a_current_source_whose_bias_shifts() {
     let mut board = quick_board();
     board.circuit.drain_capacitance = 33e-12;
     compare(board, square_law(5e-3, 200e-6), NOMINAL);
+}
+
+#[test]
+fn a_sweep_has_to_cover_where_the_gate_settles_once_its_bias_has_shifted() {
+    let curve = |voltage: f64| (100e-6 * ((voltage - 1.5) / 0.04).exp_m1()).min(20e-3);
+    let board = swept(quick_board(), curve);
+    let settled = transient(&board, curve, NOMINAL, 5e-3).pop().unwrap();
+    let (low, high) = (
+        settled.lowest_gate,
+        settled.lowest_gate + settled.gate_swing,
+    );
+    assert!(1.5 - low > 2.0 * (high - 1.5));
+
+    for (first, last, reason) in [
+        (low - 0.02, high + 0.02, None),
+        (low + 0.01, 3.3, Some(Reason::SweepTooShort)),
+        (0.0, high - 0.01, Some(Reason::SweepTooShort)),
+    ] {
+        let mut cut = board.clone();
+        let points = &mut cut.amplifier.curve;
+        points.retain(|point| (first..=last).contains(&point.voltage));
+        assert_eq!(why_inconclusive(&cut), reason, "{first} to {last}");
+    }
 }
 
 #[test]
