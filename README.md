@@ -39,6 +39,7 @@ fn main() -> Result<(), Box<dyn std::error::Error>> {
         supply_exponent: 2.0,
         temperature_exponent: -1.5,
         output_resistance: 50e3,
+        smoothing_width: 0.0,
     };
     let corners = [
         nominal,

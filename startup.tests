@@ -148,6 +148,24 @@ test "noise on the curve's flat ends barely changes the result" {
   expect is_close(seconds_to_start(report), seconds_to_start(expected), 5e-3)
 }
 
+// The gentle inverter, on a meter that reads to the nearest `digit` amps.
+fn read_to(digit: F64) -> Board {
+  inverter_board(voltage => (gentle(voltage) / digit).round() * digit)
+}
+
+test "with smoothing, a meter's last digit doesn't make a dead corner start" {
+  outcomes = simulate_board(read_to(10e-6).smoothed(0.1), [3.3, 1.8].map(at_supply))
+  expect_dead(outcomes[1], 0.859)
+  expect_start(outcomes[0], 17.58e-3, 150.9e-6, is_overdriven: false)
+  expect is_close(outcomes[0].report().loop_gain, 1.623, 5e-3)
+}
+
+test "with smoothing, a meter's last digit doesn't kill a good corner" {
+  report = simulate_board(read_to(20e-6).smoothed(0.1), [at_supply(3.3)])[0].report()
+  expect is_close(report.loop_gain, 1.550, 5e-3)
+  expect is_close(seconds_to_start(report), 19.38e-3, 5e-3)
+}
+
 // Expects a watch crystal to start the same way on both amplifiers.
 fn expect_same_start(amplifier: Amplifier, other: Amplifier) {
   expected = reports_for(watch_board, watch_quartz, amplifier, [room])[0]

@@ -4,6 +4,7 @@ pub const absolute_zero = -273.15
 
 pub type Finite = F64 where it.is_finite(), "must be finite"
 pub type Positive = F64 where it.is_finite() and it > 0.0, "must be finite and above zero"
+pub type NotNegative = F64 where it.is_finite() and it >= 0.0, "must be finite and not negative"
 pub type Celsius = F64 where it.is_finite() and it > absolute_zero, "must be above absolute zero"
 
 // The conditions that a board runs in.
@@ -39,6 +40,9 @@ pub data Amplifier {
   temperature_exponent: Finite,
   // The output's small-signal resistance, in ohms.
   output_resistance: Positive,
+  // How far to smooth the curve's currents each way, in volts of the sweep as it was measured. Each
+  // is fitted to the points nearer than this, so zero changes nothing.
+  smoothing_width: NotNegative = 0.0,
 }
 
 // A Pierce oscillator, apart from its crystal and its amplifier. Both of those go between the gate,

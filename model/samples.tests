@@ -1,6 +1,6 @@
 // Parts that the tests share.
 
-import ./parts { Amplifier, Circuit, Corner, Crystal, CurvePoint }
+import ./parts { Amplifier, Circuit, Corner, Crystal, CurvePoint, NotNegative }
 
 pub const room = Corner { supply: 3.0, temperature: 26.85 }  // That's 300 K.
 
@@ -101,6 +101,10 @@ pub fn gentle(voltage: F64) -> F64 { 0.35e-3 * (2.0 * (voltage - 1.65)).tanh() }
 pub fn Board.swept_between(self, first: F64, last: F64) -> Board {
   curve = @amplifier.curve.filter(point => first <= point.voltage <= last)
   Board { ..self, amplifier: Amplifier { ..@amplifier, curve } }
+}
+
+pub fn Board.smoothed(self, smoothing_width: NotNegative) -> Board {
+  Board { ..self, amplifier: Amplifier { ..@amplifier, smoothing_width } }
 }
 
 // It's dead at 2 V, squegs at 3 V and is overdriven at 5 V.

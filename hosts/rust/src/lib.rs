@@ -108,6 +108,7 @@ pub fn inverter(transconductance: f64, max_current: f64, output_resistance: f64)
         supply_exponent: 2.0,
         temperature_exponent: -1.5,
         output_resistance,
+        smoothing_width: 0.0,
     }
 }
 
