@@ -127,3 +127,59 @@ test "an end is short only if it stops more than a twentieth of the supply befor
   // To reach an end isn't to pass it.
   expect not curve.is_too_short_for(curve.knots[0].voltage, curve.knots[1].voltage)
 }
+
+test "no pattern of errors moves a smoothed slope by over twice their size, divided by the width" (
+  errors: [i8; 32],
+  repeats: u8,
+) {
+  // Each error is up to 10 uA, and lasts for up to 16 points.
+  var rough = Amplifier { ..inverter(7e-4, 3.5e-4), smoothing_width: 0.2 }
+  clean = Curve.new(rough)
+  for i, edit point in rough.curve {
+    point.current += 10e-6 * F64(errors[i / (1 + Int(repeats) % 16) % 32]) / 128.0
+  }
+
+  curve = Curve.new(rough)
+  for point in rough.curve[120..180] {
+    slope = clean.transconductance(point.voltage)
+    expect curve.transconductance(point.voltage).is_near(slope, 2.0 * 10e-6 / 0.2)
+  }
+}
+
+// Returns a point's smoothed current the slow way, from the weighted means of all of the points.
+fn plain_fit(points: [CurvePoint], at: CurvePoint, width: F64) -> F64 {
+  near = points.filter(point => (point.voltage - at.voltage).abs() < width)
+  if near.size <= 1 { return at.current }
+
+  weighted = near.map(point => (1.0 - (point.voltage - at.voltage).abs() / width, point))
+  total = weighted.sum(((weight, _)) => weight)
+  voltage = weighted.sum(((weight, point)) => weight * point.voltage) / total
+  current = weighted.sum(((weight, point)) => weight * point.current) / total
+  slope = weighted.sum(
+    ((weight, point)) => weight * (point.voltage - voltage) * (point.current - current)
+  ) / weighted.sum(((weight, point)) => weight * (point.voltage - voltage).powi(2))
+  current + slope * (at.voltage - voltage)
+}
+
+test "a curve goes through each point's weighted least-squares fit, however its points are spaced" (
+  steps: List<(u8, u8)>,
+  millivolts: u16,
+) {
+  // The first point is too far off to be smoothed, and the rest are too high to come near zero.
+  var points: List<(F64, F64)> = [(0.0, -1.0), (100.0, 1000.0)]
+  for (step, rise) in steps {
+    points.push((points[points.size - 1].0 + (1.0 + F64(step)) / 100.0, 1000.0 + F64(rise)))
+  }
+
+  width = F64(millivolts) / 1e3
+  amplifier = Amplifier {
+    ..amplifier_through(points),
+    measured_at: Corner { ..room, supply: 100.0 },
+    smoothing_width: width,
+  }
+
+  curve = Curve.new(amplifier)
+  for point in amplifier.curve {
+    expect is_close(curve.current(point.voltage), plain_fit(amplifier.curve, point, width), 1e-12)
+  }
+}
