@@ -5,9 +5,6 @@
   off, which raises the transconductance midway between them by half, so a dead corner could start.
   It's left so, since such a curve has to get the numbers that it always did. README.md says to add a
   point just inside each knee.
-- **Should a noisy sweep be smoothed?** It's taken at its word. Steps of 1 mV, read to 1 uA, made a
-  board with a gain of 1.65 never start. Noise of 1% made one settle at under a hundredth of its
-  amplitude. Smoothing needs a width, which the caller would have to give.
 
 ## Rules that must always hold
 1. A corner whose small-signal loop gain is below one is reported as never starting, and never gets
@@ -23,6 +20,7 @@
 6. An inconclusive corner can't be read as safe: it has no time, amplitude, swings, drive level or
    overdrive flag.
 7. No time or drive level comes from a settled swing past a short end of the sweep.
+8. A smoothing width of zero changes nothing.
 
 ## Other rules
 - The Pierce circuit has no series resistor to limit the drive.
@@ -34,13 +32,17 @@
 - The curve is a smooth line through its points that never overshoots them, and is level beyond them.
 - A curve is refused unless it has two points or more, its voltages rise, and its current rises
   through zero just once, between ground and the supply that it was measured at. Other dips are fine.
+  The voltages are checked as given, and the currents once they're smoothed.
+- Of several faults in a curve, the first is named. But with a smoothing width, a fault in the
+  voltages comes before any in the currents, since it leaves nothing sound to smooth.
+- A curve is also refused if its currents are so large that smoothing them overflows.
 - Two voltages count as the same, so they don't rise, if they're within a ten-millionth of the supply
   that they were measured at, or of the sweep's width if that's less.
 - An end of the sweep is short only if it misses the limit by more than a ten-millionth of the supply,
   so 0.165 V of 3.3 V isn't short.
 - A corner that stalls does so however short its sweep is.
 - A number that isn't finite is refused. So is a part's value, a rating or a supply that isn't above
-  zero, and a temperature that isn't above absolute zero.
+  zero, a temperature that isn't above absolute zero, and a negative smoothing width.
 - A corner that doesn't start has no amplitude and no drive level, so it's never overdriven.
 - A corner whose loop gain isn't below one stalls, and gets no time, if the noise doesn't grow, or is
   already at ninety percent of the amplitude that it would settle at.

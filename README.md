@@ -95,6 +95,28 @@ A corner takes about a quarter of a second to simulate, however slowly it starts
 if its amplifier is very strong. The corners' tasks take turns on the thread that polls the call, so
 to use several cores, make a call on each.
 
+## Smoothing a rough sweep
+
+The gain comes from the curve's slope at the bias point, so a meter's last digit can make a dead
+corner start, or a good one never start. To prevent that, set the amplifier's `smoothing_width`, in
+volts of the sweep as measured. Each point's current becomes that of the weighted least-squares line
+through the points nearer than the width, each weighted by one minus its distance over the width. A
+width of zero changes nothing, and nor does one that's no more than the sweep's step.
+
+- **Make it wide enough** to span several points, and ten or more of the meter's last digits. In the
+  middle of an even sweep, errors of up to E amps move the slope by about 2E over the width at most.
+  A 0.7 mS inverter that's read to 10 uA needs about 0.1 V.
+- **Keep it well under the width of the curve's bend,** or it changes the curve's shape. That lowers
+  an inverter's gain: the bench tool's 16 MHz board has 1.65, but 1.64 with a width of 0.1 V and 1.42
+  with 0.5 V. Its drive level falls too, which can hide an overdrive. On a lone transistor's curve,
+  which bends upward, it raises the gain: the slow-bias board is dead at 2 V, with 0.33, but a width
+  of 0.2 V gives it 1.14, and it seems to start.
+- **To check a width,** try half and twice as much. If the gain keeps moving, sweep with a finer meter.
+
+Smoothing is done once in a call, before the first pause at which it can be canceled. Its time goes as
+the number of points times the number within the width. With 0.1 V, that's milliseconds for a sweep
+in steps of 1 mV, and 4 s for one of 100,000 points.
+
 ## The model
 
 The envelope starts from the crystal's thermal noise. At each amplitude on the way up, the library
@@ -104,6 +126,7 @@ rails. If the feedback resistor is too large for the bias to keep up, the envelo
 with the gate's charge stepped through time beside the amplitude. Compared with a real board:
 
 - The supply and the bias are steady from time zero, and there's no power-on transient to help.
+- A corner doesn't change the crystal or the passive parts, so give the worst-case crystal resistance.
 - The crystal is taken to have a high Q, and to run at its load resonance. The amplifier really pulls
   it a little from that, which usually puts the amplitude out by a thousandth or so. With a Q of
   10,000 or less, as in a ceramic resonator, the amplitude can be out by 2% and the time by 8%.
@@ -111,9 +134,8 @@ with the gate's charge stepped through time beside the amplitude. Compared with 
   40% or more, and that isn't flagged.
 - The input has no protection diodes. If `gate_swing` is over the supply, a real chip would clamp it,
   and the drive level is likely to be overstated.
-- The transconductance is the curve's slope right at the bias point, so smooth a noisy sweep there,
-  and sweep in steps that are well under the width of the curve's bend. The curve is taken at its
-  word: a meter's last digit can make it level there, so that a good board never starts.
+- The transconductance is the curve's slope right at the bias point, so sweep in steps that are well
+  under the width of the curve's bend, and smooth the sweep if it's rough.
 - The curve is level beyond its ends. A gate may swing past an end that's within a twentieth of the
   supply of its rail, or past a short one on its way to settling, and that isn't flagged.
 
@@ -130,8 +152,8 @@ Whenever `simulate_corners` succeeds:
 - The drive level is half the settled amplitude squared times the crystal's resistance, and the
   overdrive flag is set exactly when that exceeds the rating.
 - The transconductance and the loop gain are the model's for your parts at that corner, with your
-  curve's points rescaled by your own exponents. The swings are those of that model's cycle at the
-  settled amplitude.
+  curve's points smoothed, and then rescaled by your own exponents. A width of zero leaves the points
+  as they are. The swings are those of that model's cycle at the settled amplitude.
 - If a corner starts, its envelope begins at that corner's noise, at time zero. Its simulated cycle
   grows there and at 99% of the settled amplitude, and doesn't grow at the settled amplitude, which
   has passed the test for squegging. None of those three cycles failed the test for a subharmonic.
@@ -147,7 +169,8 @@ Whenever `simulate_corners` succeeds:
 Whenever it fails:
 
 - It's for a bad curve, for numbers that are too extreme or because it was canceled.
-- A curve that's refused for too few points, or for a fault at an index, really has that fault.
+- A curve that's refused for too few points, or for a fault at an index, really has that fault: in its
+  voltages as given, or in its currents once they're smoothed.
 - It's `Unresolvable` only if a number overflowed or vanished, or a cycle's count of steps was
   refused, which no count up to 100,000 is. It's `Canceled` only if a pause between cycles failed.
 - A corner that it names is one of yours, and never one with a finite transconductance and a finite
@@ -167,6 +190,8 @@ samples does reach ninety percent.
   0.2% in each swing. Seventeen more, with small feedback resistors, either agree as well or have a
   subharmonic in both. One board squegs in both, and settles in both with a slightly smaller feedback
   resistor. Nothing has been compared with a real board.
+- **The smoothing,** which is compared with a slow least-squares fit on uneven sweeps, and held to the
+  bound above on drawn patterns of errors.
 - That a sensible board with enough gain gets a time, and not an error or a stall, however far its
   sweep goes beyond the currents that it can use.
 - That a cycle's lowest and highest gate voltages are the transient's, and that squegging and a

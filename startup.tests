@@ -166,6 +166,50 @@ test "with smoothing, a meter's last digit doesn't kill a good corner" {
   expect is_close(seconds_to_start(report), 19.38e-3, 5e-3)
 }
 
+test "with a width of zero, a rough sweep is taken at its word" {
+  outcomes = simulate_board(read_to(10e-6), [3.3, 1.8].map(at_supply))
+  expect is_close(outcomes[0].report().loop_gain, 2.377, 5e-3)
+  expect is_close(outcomes[1].report().loop_gain, 1.271, 5e-3)
+}
+
+test "a sweep whose noise takes it back through zero is refused, unless it's smoothed" {
+  var noisy = inverter_board(gentle)
+  for i, edit point in noisy.amplifier.curve {
+    point.current += if i % 2 == 0 { 10e-6 } else { -10e-6 }
+  }
+
+  expect simulate_board(noisy, [at_supply(3.3)]) fails :bad_curve(:falls_through_zero(165))
+  report = simulate_board(noisy.smoothed(0.1), [at_supply(3.3)])[0].report()
+  expect is_close(report.loop_gain, 1.636, 5e-3)
+  expect is_close(seconds_to_start(report), 17.32e-3, 5e-3)
+}
+
+test "smoothing leaves a straight line as it is, however unevenly it was swept" {
+  var straight = inverter_board(voltage => 0.7e-3 * (voltage - 1.65))
+  voltages = [0.0, 0.05, 0.3, 1.6, 1.62, 1.7, 3.25, 3.3]
+  straight.amplifier.curve.retain(point => voltages.has(point.voltage))
+  expect straight.amplifier.curve.size == 8
+
+  expected = simulate_board(straight, [at_supply(3.3)])[0].report()
+  report = simulate_board(straight.smoothed(each(0.5, 10.0)), [at_supply(3.3)])[0].report()
+  expect is_close(expected.loop_gain, 1.648, 5e-3)
+  expect is_close(report.loop_gain, expected.loop_gain, 1e-12)
+  expect is_close(seconds_to_start(report), seconds_to_start(expected), 1e-6)
+  expect is_close(report.drive_level, expected.drive_level, 1e-6)
+}
+
+test "too wide a width understates an inverter's gain, and overstates a lone transistor's" {
+  // These are README.md's examples, whose gains are really 1.65 and 0.335.
+  (tested, supply, width, loop_gain) = each(
+    (inverter_board(gentle), 3.3, 0.1, 1.64),
+    (inverter_board(gentle), 3.3, 0.5, 1.42),
+    (squegging_board(), 2.0, 0.2, 1.14),
+  )
+
+  report = simulate_board(tested.smoothed(width), [at_supply(supply)])[0].report()
+  expect is_close(report.loop_gain, loop_gain, 5e-3)
+}
+
 // Expects a watch crystal to start the same way on both amplifiers.
 fn expect_same_start(amplifier: Amplifier, other: Amplifier) {
   expected = reports_for(watch_board, watch_quartz, amplifier, [room])[0]

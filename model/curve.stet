@@ -2,6 +2,7 @@
 
 import extra/dual
 import ./parts { Amplifier, Corner, CurvePoint }
+import ./smoothing { smoothed_current }
 
 // Two voltages are the same if they differ by no more than this share of the supply, or of the
 // sweep if that's narrower. It covers the rounding of an F32. The slope between them would be
@@ -14,6 +15,7 @@ pub type BadCurve =
   | voltage_not_rising(Size)
   | falls_through_zero(Size)
   | no_bias_point
+  | too_extreme_to_smooth(Size)
 
 pub BadCurve is Shown {
   fn text(self) -> Text {
@@ -22,6 +24,8 @@ pub BadCurve is Shown {
       :voltage_not_rising(index) => "the curve's voltage doesn't rise at index {index}"
       :falls_through_zero(index) => "the curve's current falls through zero at index {index}"
       :no_bias_point => "the curve's current doesn't cross zero between ground and the supply"
+      :too_extreme_to_smooth(index) =>
+        "the curve's current is too extreme to smooth at index {index}, so check the units"
     }
   }
 }
@@ -45,6 +49,11 @@ spec fn rises_at(amplifier: Amplifier, i: Int) -> Bool {
   points[i].voltage - points[i - 1].voltage > 1e-7 * min(amplifier.measured_at.supply, sweep)
 }
 
+// A point's current once it's smoothed.
+spec fn current_at(amplifier: Amplifier, i: Int) -> F64 {
+  smoothed_current(amplifier.curve, i, amplifier.smoothing_width)
+}
+
 // Whether the points really have the fault that's named. Only the curve through them can show that
 // there's no bias point.
 pub spec fn has_fault(amplifier: Amplifier, fault: BadCurve) -> Bool {
@@ -53,9 +62,10 @@ pub spec fn has_fault(amplifier: Amplifier, fault: BadCurve) -> Bool {
     :too_few_points => points.size < 2
     :voltage_not_rising(i) => 0 < i < points.size and not rises_at(amplifier, i)
     :falls_through_zero(i) => 0 < i < points.size
-      and points[i - 1].current >= 0.0
-      and points[i].current <= 0.0
-      and points[i - 1].current != points[i].current
+      and current_at(amplifier, i - 1) >= 0.0
+      and current_at(amplifier, i) <= 0.0
+      and current_at(amplifier, i - 1) != current_at(amplifier, i)
+    :too_extreme_to_smooth(i) => i < points.size and not current_at(amplifier, i).is_finite()
     :no_bias_point => points.size >= 2
   }
 }
@@ -72,16 +82,16 @@ spec fn Curve.has_ends_of(self, amplifier: Amplifier) -> Bool {
     and @ends_short == is_short(supply - last.voltage, supply)
 }
 
-// Whether the curve has a knot at each of the amplifier's points, and no others.
+// Whether the curve has a knot at each of the amplifier's smoothed points, and no others.
 pub spec fn Curve.is_measured_by(self, amplifier: Amplifier) -> Bool {
   points = amplifier.curve
   @has_ends_of(amplifier) and @knots.size == points.size and every i in 0..points.size {
     identical(@knots[i].voltage, points[i].voltage)
-      and identical(@knots[i].current, points[i].current)
+      and identical(@knots[i].current, current_at(amplifier, i))
   }
 }
 
-// Whether the curve's knots are the amplifier's points, rescaled for a corner by its own exponents.
+// Whether the curve's knots are the smoothed points, rescaled for a corner by their own exponents.
 pub spec fn Curve.is_rescaled(self, amplifier: Amplifier, corner: Corner) -> Bool {
   (points, measured_at) = (amplifier.curve, amplifier.measured_at)
   supply_ratio = corner.supply / measured_at.supply
@@ -90,7 +100,7 @@ pub spec fn Curve.is_rescaled(self, amplifier: Amplifier, corner: Corner) -> Boo
     supply_ratio.pow(amplifier.supply_exponent) * kelvin_ratio.pow(amplifier.temperature_exponent)
   @has_ends_of(amplifier) and @knots.size == points.size and every i in 0..points.size {
     identical(@knots[i].voltage, points[i].voltage * supply_ratio)
-      and identical(@knots[i].current, points[i].current * current_ratio)
+      and identical(@knots[i].current, current_at(amplifier, i) * current_ratio)
   }
 }
 
@@ -113,13 +123,16 @@ pub fn Curve.new(amplifier: Amplifier) -> Curve fails BadCurve {
 
   claim if fails fault { has_fault(amplifier, fault) }
 
-  points = amplifier.curve
-  if points.size < 2 { fail :too_few_points }
+  if amplifier.curve.size < 2 { fail :too_few_points }
 
-  sweep = (points[points.size - 1].voltage - points[0].voltage).abs()
-  rounding = same_voltage_share * min(amplifier.measured_at.supply, sweep)
+  // Smoothing needs every voltage in order. Without it, the first fault of either kind is named.
+  if amplifier.smoothing_width > 0.0 {
+    for i in 1..amplifier.curve.size { check_voltage(amplifier, i) }
+  }
+
+  points = smoothed_points(amplifier)
   for i in 1..points.size {
-    if points[i].voltage - points[i - 1].voltage <= rounding { fail :voltage_not_rising(i) }
+    check_voltage(amplifier, i)
 
     // That would give the circuit several bias points. Other dips are only a measurement's noise.
     (before, current) = (points[i - 1].current, points[i].current)
@@ -143,6 +156,34 @@ pub fn Curve.new(amplifier: Amplifier) -> Curve fails BadCurve {
 
   if curve.current(0.0) >= 0.0 or curve.current(supply) <= 0.0 { fail :no_bias_point }
   curve
+}
+
+// Fails unless a point's voltage is above the one before, by more than rounding.
+fn check_voltage(amplifier: Amplifier, i: Size) fails BadCurve {
+  points = amplifier.curve
+  sweep = (points[points.size - 1].voltage - points[0].voltage).abs()
+  rounding = same_voltage_share * min(amplifier.measured_at.supply, sweep)
+  if points[i].voltage - points[i - 1].voltage <= rounding { fail :voltage_not_rising(i) }
+}
+
+fn smoothed_points(amplifier: Amplifier) -> List<CurvePoint> fails BadCurve {
+  claim if succeeds {
+    result.size == amplifier.curve.size and every i in 0..result.size {
+      identical(result[i].voltage, amplifier.curve[i].voltage)
+        and identical(result[i].current, current_at(amplifier, i))
+    }
+  }
+
+  claim if fails fault { has_fault(amplifier, fault) }
+
+  var points = List<CurvePoint>()
+  for i, point in amplifier.curve {
+    current = smoothed_current(amplifier.curve, i, amplifier.smoothing_width)
+    if not current.is_finite() { fail :too_extreme_to_smooth(i) }
+    points.push(CurvePoint { ..point, current })
+  }
+
+  points
 }
 
 fn chord_slope(from: CurvePoint, to: CurvePoint) -> F64 {

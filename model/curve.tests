@@ -183,3 +183,28 @@ test "a curve goes through each point's weighted least-squares fit, however its 
     expect is_close(curve.current(point.voltage), plain_fit(amplifier.curve, point, width), 1e-12)
   }
 }
+
+test "voltages are checked as given, before any are smoothed" {
+  // The current falls through zero before the first repeat, unless it's smoothed.
+  var amplifier = inverter(7e-4, 3.5e-4)
+  amplifier.curve[151].current = -1e-6
+  for _ in 0..2 { amplifier.curve.insert(200, copy amplifier.curve[200]) }
+  expect Curve.new(amplifier) fails :falls_through_zero(151)
+
+  amplifier.smoothing_width = each(1e-3, 0.1, 10.0)
+  expect Curve.new(amplifier) fails :voltage_not_rising(201)
+}
+
+test "currents are checked once they're smoothed" {
+  // Each is accepted as measured. The line that fits the first falls, and the second's is too high.
+  falling = amplifier_through([(0.0, -99.0), (1.0, 9.0), (1.1, 0.1), (1.2, 0.1), (3.0, 1.0)])
+  raised = amplifier_through([(0.0, -0.1), (1.0, 9.0), (2.0, 9.0), (3.0, 9.0)])
+  _ = [falling, raised].map(amplifier => Curve.new(amplifier))
+  expect Curve.new(Amplifier { ..falling, smoothing_width: 0.5 }) fails :falls_through_zero(3)
+  expect Curve.new(Amplifier { ..raised, smoothing_width: 10.0 }) fails :no_bias_point
+}
+
+test "currents that overflow as they're smoothed are refused" {
+  amplifier = amplifier_through([(0.0, -1e308), (1.0, 1.0), (3.0, 1e308)])
+  expect Curve.new(Amplifier { ..amplifier, smoothing_width: 9.0 }) fails :too_extreme_to_smooth(0)
+}

@@ -97,11 +97,14 @@ fn a_bad_curve_arrives_as_a_problem() {
 
 #[test]
 fn an_impossible_number_is_rejected() {
-    let spoilers: [fn(&mut Board, &mut Corner); 6] = [
+    let spoilers: [fn(&mut Board, &mut Corner); 9] = [
         |board, _| board.crystal.resistance = 0.0,
         |board, _| board.crystal.max_drive_level = f64::NAN,
         |board, _| board.circuit.feedback_resistance = f64::INFINITY,
         |board, _| board.amplifier.curve[3].current = f64::NAN,
+        |board, _| board.amplifier.smoothing_width = -0.1,
+        |board, _| board.amplifier.smoothing_width = f64::INFINITY,
+        |board, _| board.amplifier.smoothing_width = f64::NAN,
         |_, corner| corner.supply = -3.3,
         |_, corner| corner.temperature = -273.15,
     ];
