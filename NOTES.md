@@ -1,10 +1,7 @@
 # Notes
 
 ## Open questions
-- **Should two knees stay sharp once there are points at the rails?** The smooth curve rounds them
-  off, which raises the transconductance midway between them by half, so a dead corner could start.
-  It's left so, since such a curve has to get the numbers that it always did. README.md says to add a
-  point just inside each knee.
+None.
 
 ## Rules that must always hold
 1. A corner whose small-signal loop gain is below one is reported as never starting, and never gets
@@ -21,9 +18,20 @@
    overdrive flag.
 7. No time or drive level comes from a settled swing past a short end of the sweep.
 8. A smoothing width of zero changes nothing.
+9. A resistor is chosen only if, with it, every corner starts within my limits and isn't overdriven
+   or inconclusive, and no passing trial has more headroom.
+10. A trial's outcomes are exactly those that I'd get by simulating the board with that resistor alone.
+11. With no resistor, the pin capacitance changes nothing, and every corner gets the numbers that it
+    got before a circuit could have one.
 
 ## Other rules
-- The Pierce circuit has no series resistor to limit the drive.
+- The series resistor goes from the drain to the crystal. The pin capacitance is the part of the drain
+  capacitance on the amplifier's side of it, and the rest goes from the crystal's side to ground.
+- The feedback resistor is straight across the amplifier. Only the drain is held between the rails,
+  and the drain swing is measured there. The series resistor doesn't move the frequency.
+- A series resistance or a pin capacitance is refused if it's negative. So is a pin capacitance that
+  isn't below the drain capacitance, or that's zero with a resistance above zero.
+- A corner with a resistor takes about a second at most. A tiny one is neither slow nor too extreme.
 - The loop gain is the negative resistance that the crystal's motional arm sees, over the arm's own
   resistance. So it falls again when the transconductance is far too high, and it can be negative.
 - At another corner, the curve's voltages scale with the supply. Its currents scale with the supply
@@ -59,3 +67,20 @@
 - The same input always gives the same reports, since the kick is the noise's mean energy, not a draw.
 - If several corners are too extreme, the first of them in the order given is named.
 - No corners give no outcomes.
+
+## Rules for choosing a resistor
+- Each resistance replaces the circuit's own in one trial, and the trials come in the order given.
+- A corner that never starts or stalls has one fault: it doesn't start. One that starts has each of
+  these that applies, in this order: too little gain, late, too little drain swing, overdriven. An
+  inconclusive corner can only have too little gain. Meeting a limit exactly is no fault.
+- A trial fails if any corner has a fault, and lists each such corner, in order, with all its faults.
+  Otherwise it's undecided if any corner is inconclusive, and otherwise it passes.
+- A passing trial's headroom is the smaller of its lowest gain over the least gain, and the rating over
+  its highest drive level. The one with the most is chosen, and the earliest in a tie.
+- If no trial passes, or there are no resistances, there's no choice, which isn't an error.
+- No corners are refused. So is a least gain below one, a deadline that isn't above zero, a negative
+  least swing or resistance, and a bad curve, even with no resistances.
+- A pin capacitance of zero is refused if any resistance to try is above zero. The circuit also has
+  to be valid as it's given, though its own resistance isn't tried.
+- Canceling fails the whole call. So do numbers that are too extreme, and the first such trial and
+  its first such corner are named.
