@@ -20,6 +20,8 @@ fn main() -> Result<(), Box<dyn std::error::Error>> {
         gate_capacitance: 22e-12,
         drain_capacitance: 22e-12,
         feedback_resistance: 1e6,
+        series_resistance: 0.0,
+        pin_capacitance: 4e-12,
     };
     let crystal = Crystal {
         resistance: 60.0,

@@ -45,16 +45,32 @@ pub data Amplifier {
   smoothing_width: NotNegative = 0.0,
 }
 
-// A Pierce oscillator, apart from its crystal and its amplifier. Both of those go between the gate,
-// which is the amplifier's input, and the drain, which is its output.
+// A Pierce oscillator, apart from its crystal and its amplifier. The amplifier's input is the gate,
+// and its output is the drain. The crystal goes from the gate to the drain, through any series
+// resistor.
 pub data Circuit {
   // The farads from the gate to ground, including the pin's and the board's.
   gate_capacitance: Positive,
-  // The farads from the drain to ground, including the pin's and the board's.
+  // The farads from the drain to ground, including the pin's and the board's. With a series
+  // resistor, it's the sum of those on both sides of that.
   drain_capacitance: Positive,
   // The ohms from the drain to the gate, which bias the amplifier.
   feedback_resistance: Positive,
+  // The ohms from the drain to the crystal, which damp its drive. Zero means that there's none.
+  series_resistance: NotNegative = 0.0,
+  // The part of the drain capacitance that's on the amplifier's side of the series resistor. It has
+  // to be less than the whole, and above zero if there's a resistor.
+  pin_capacitance: NotNegative = 0.0,
 }
+  where pin_capacitance < drain_capacitance,
+    "the pin capacitance must be below the drain capacitance",
+    series_resistance == 0.0 or pin_capacitance > 0.0,
+    "a series resistor needs a pin capacitance above zero"
+
+pub fn Circuit.is_damped(self) -> Bool { @series_resistance > 0.0 }
+
+// Returns the farads to ground from the crystal's side of the series resistor.
+pub fn Circuit.terminal_capacitance(self) -> F64 { @drain_capacitance - @pin_capacitance }
 
 // A crystal's motional parameters, its shunt capacitance and its rating.
 pub data Crystal {

@@ -87,23 +87,53 @@ pub fn Oscillator.transconductance(self) -> F64 { @curve.transconductance(@bias)
 // Returns the negative resistance that the crystal's motional arm sees, over the arm's own
 // resistance. It's negative if the rest of the circuit takes more power than it gives.
 pub fn Oscillator.loop_gain(self) -> F64 {
-  gate = Complex { re: 0.0, im: @frequency * @circuit.gate_capacitance }
-  drain = Complex { re: @output_conductance, im: @frequency * @circuit.drain_capacitance }
-  across = Complex {
-    re: 1.0 / @circuit.feedback_resistance,
-    im: @frequency * @crystal.shunt_capacitance,
-  }
-
-  // Those are admittances. The first term is what the two capacitors and the amplifier add up to.
-  amplifier = Complex { re: @transconductance(), im: 0.0 }
-  admittance = gate * drain / (gate + drain + amplifier) + across
-  impedance = Complex { re: 1.0, im: 0.0 } / admittance
+  admittance = if @circuit.is_damped() { @damped_admittance() } else { @direct_admittance() }
+  impedance = real(1.0) / admittance
 
   -impedance.re / @crystal.resistance
 }
 
+// Returns the admittance that the motional arm sees if it's joined straight to the drain.
+fn Oscillator.direct_admittance(self) -> Complex {
+  gate = @admittance(0.0, @circuit.gate_capacitance)
+  drain = @admittance(@output_conductance, @circuit.drain_capacitance)
+  across = @admittance(1.0 / @circuit.feedback_resistance, @crystal.shunt_capacitance)
+
+  // The first term is what the two capacitors and the amplifier add up to.
+  gate * drain / (gate + drain + real(@transconductance())) + across
+}
+
+// Returns the admittance that the motional arm sees through a series resistor.
+fn Oscillator.damped_admittance(self) -> Complex {
+  gate = @admittance(0.0, @circuit.gate_capacitance)
+  pin = @admittance(@output_conductance, @circuit.pin_capacitance)
+  terminal = @admittance(0.0, @circuit.terminal_capacitance())
+  (amplifier, feedback) = (real(@transconductance()), real(1.0 / @circuit.feedback_resistance))
+
+  // These solve the three nodes' equations, up to a common factor. Nothing is divided by the series
+  // resistance, so it can be as small as it likes.
+  loop_terms = gate * (pin + feedback) + feedback * (pin + amplifier)
+  current = gate * (pin + terminal)
+    + feedback * (gate + pin + terminal + amplifier)
+    + terminal * loop_terms * @circuit.series_resistance
+  voltage = gate
+    + pin
+    + terminal
+    + amplifier
+    + (terminal * (pin + feedback) + loop_terms) * @circuit.series_resistance
+
+  current / voltage + @admittance(0.0, @crystal.shunt_capacitance)
+}
+
+// Returns the admittance of a resistor and a capacitor in parallel.
+fn Oscillator.admittance(self, conductance: F64, capacitance: F64) -> Complex {
+  Complex { re: conductance, im: @frequency * capacitance }
+}
+
 data Complex { re: F64, im: F64 }
 Complex is vector
+
+fn real(re: F64) -> Complex { Complex { re, im: 0.0 } }
 
 fn Complex.times(self, other: Complex) -> Complex {
   Complex { re: @re * other.re - @im * other.im, im: @re * other.im + @im * other.re }

@@ -1,5 +1,8 @@
 import math { tau }
-import ./samples { amplifier_along, amplifier_through, board, is_close, linear, quartz, room }
+import ./samples {
+  Board, amplifier_along, amplifier_through, board, fierce_watch_board, inverter_board, is_close,
+  linear, nominal, quartz, room, strong,
+}
 
 const lossless_board = Circuit { ..board, feedback_resistance: 1e15 }
 
@@ -49,4 +52,40 @@ test "an amplifier with a dead zone at its bias point has no gain" {
   dead = oscillator(board, amplifier_through([(0.0, -1.0), (1.0, 0.0), (2.0, 0.0), (3.0, 1.0)]))
   expect dead.transconductance() == 0.0
   expect dead.loop_gain() < 0.0
+}
+
+fn at_nominal(tested: Board) -> Oscillator {
+  amplifier = tested.amplifier
+  Oscillator.new(tested.circuit, tested.crystal, amplifier, Curve.new(amplifier), nominal)
+}
+
+test "a series resistor costs gain, and costs more with more capacitance at the pin" {
+  (ohms, pin, loop_gain) = each(
+    (0.0, 4e-12, 4.793),
+    (1e3, 4e-12, 4.097),
+    (2.2e3, 4e-12, 2.738),
+    (4.7e3, 4e-12, 0.985),
+    (4.7e3, 1e-12, 3.848),
+  )
+
+  expect is_close(at_nominal(inverter_board(strong).damped(ohms, pin)).loop_gain(), loop_gain, 5e-3)
+}
+
+test "a series resistor gives gain to a board that has too much transconductance" {
+  expect is_close(at_nominal(fierce_watch_board()).loop_gain(), -5.54, 5e-3)
+  expect is_close(at_nominal(fierce_watch_board().damped(1e6)).loop_gain(), 7.704, 5e-3)
+}
+
+test "a jumper leaves the gain as it is, and no resistor moves the frequency or the bias" {
+  tested = each(inverter_board(strong), fierce_watch_board())
+  (direct, jumper) = (at_nominal(tested), at_nominal(tested.damped(each(5e-324, 1e-9))))
+  expect is_close(jumper.loop_gain(), direct.loop_gain(), 1e-9)
+
+  damped = at_nominal(tested.damped(1e6))
+  expect damped.frequency == direct.frequency and damped.bias == direct.bias
+}
+
+test "a resistor that's as good as an open circuit leaves too little gain, and doesn't overflow" {
+  tested = each(inverter_board(strong), fierce_watch_board()).damped(each(1e12, F64.max_value()))
+  expect at_nominal(tested).loop_gain() < 1.0
 }

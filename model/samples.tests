@@ -128,3 +128,39 @@ pub fn ringing_board() -> Board {
     amplifier: swept(300, 100e6, voltage => min(0.6e-6 * ((voltage - 1.5) / 0.04).expm1(), 20e-6)),
   }
 }
+
+// Returns the board with a series resistor.
+pub fn Board.damped(
+  self,
+  series_resistance: NotNegative,
+  pin_capacitance: NotNegative = 4e-12,
+) -> Board {
+  Board { ..self, circuit: Circuit { ..@circuit, series_resistance, pin_capacitance } }
+}
+
+pub const nominal = Corner { supply: 3.3, temperature: 25.0 }
+pub const hot = Corner { supply: 3.0, temperature: 125.0 }
+pub const cold = Corner { supply: 3.6, temperature: -40.0 }
+
+// A 16 MHz crystal on an inverter that's far too strong for it.
+pub fn fierce_board() -> Board {
+  Board {
+    circuit: Circuit { ..board, drain_capacitance: 22e-12, pin_capacitance: 4e-12 },
+    crystal: Crystal { ..quartz, resistance: 30.0 },
+    amplifier: swept(330, 3e3, voltage => 12e-3 * ((voltage - 1.65) / 0.6).tanh()),
+  }
+}
+
+// A watch crystal on an inverter that has too much transconductance to start it at 3.3 V.
+pub fn fierce_watch_board() -> Board {
+  Board {
+    circuit: Circuit {
+      gate_capacitance: 18e-12,
+      drain_capacitance: 18e-12,
+      feedback_resistance: 10e6,
+      pin_capacitance: 4e-12,
+    },
+    crystal: Crystal { ..watch_quartz, resistance: 50e3, shunt_capacitance: 1.3e-12 },
+    amplifier: swept(330, 200e3, voltage => 100e-6 * (2.0 * (voltage - 1.65)).tanh()),
+  }
+}

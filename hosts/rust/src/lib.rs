@@ -19,6 +19,8 @@ impl Board {
                 gate_capacitance: 22e-12,
                 drain_capacitance: 22e-12,
                 feedback_resistance: 1e6,
+                series_resistance: 0.0,
+                pin_capacitance: 4e-12,
             },
             crystal: Crystal {
                 resistance: 60.0,
@@ -38,6 +40,8 @@ impl Board {
                 gate_capacitance: 18e-12,
                 drain_capacitance: 18e-12,
                 feedback_resistance: 25e6,
+                series_resistance: 0.0,
+                pin_capacitance: 4e-12,
             },
             crystal: Crystal {
                 resistance: 50e3,
@@ -65,6 +69,8 @@ impl Board {
                 gate_capacitance: 18e-12,
                 drain_capacitance: 15e-12,
                 feedback_resistance: 30e6,
+                series_resistance: 0.0,
+                pin_capacitance: 4e-12,
             },
             crystal: Crystal {
                 resistance: 68.0,
