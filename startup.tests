@@ -1,8 +1,8 @@
 import math { tau }
 import ./model/samples {
-  Board, amplifier_along, amplifier_through, at_supply, bipolar, board, gentle, inverter,
-  inverter_board, is_close, linear, quartz, ringing_board, room, squegging_board, strong,
-  watch_board, watch_quartz,
+  Board, fierce_watch_board, nominal, amplifier_along, amplifier_through, at_supply, bipolar, board,
+  gentle, inverter, inverter_board, is_close, linear, quartz, ringing_board, room, squegging_board,
+  strong, watch_board, watch_quartz,
 }
 
 fn simulate_board(tested: Board, corners: [Corner]) -> List<Outcome> {
@@ -376,6 +376,56 @@ test "a sweep that's cut short gives the whole sweep's numbers if it covers the 
       }
     }
   }
+}
+
+test "a larger series resistor lowers the drive level and slows the start" {
+  (ohms, pin, loop_gain, seconds, watts, is_overdriven) = each(
+    (0.0, 4e-12, 4.793, 2.90e-3, 782e-6, true),
+    (0.01, 4e-12, 4.793, 2.90e-3, 782e-6, true),
+    (1e3, 4e-12, 4.097, 3.54e-3, 376e-6, true),
+    (2.2e3, 4e-12, 2.738, 6.15e-3, 184.5e-6, false),
+    (4.7e3, 1e-12, 3.848, 4.11e-3, 97.2e-6, false),
+  )
+
+  outcome = simulate_board(inverter_board(strong).damped(ohms, pin), [nominal])[0]
+  expect is_close(outcome.report().loop_gain, loop_gain, 5e-3)
+  expect_start(outcome, seconds, watts, is_overdriven)
+}
+
+test "too large a series resistor stops the board" {
+  expect_dead(simulate_board(inverter_board(strong).damped(4.7e3), [nominal])[0], 0.985)
+}
+
+test "the drain's swing is measured on the amplifier's side of the resistor" {
+  report = simulate_board(inverter_board(strong).damped(2.2e3), [nominal])[0].report()
+  expect is_close(report.gate_swing, 1.896, 5e-3)
+  expect report.drain_swing == 3.3
+}
+
+test "a series resistor starts a watch crystal whose amplifier is too strong for it" {
+  expect_dead(simulate_board(fierce_watch_board(), [nominal])[0], -5.54)
+  outcome = simulate_board(fierce_watch_board().damped(1e6), [nominal])[0]
+  expect is_close(outcome.report().loop_gain, 7.704, 5e-3)
+  expect_start(outcome, 0.894, 0.352e-6, is_overdriven: false)
+}
+
+test "a jumper changes nothing, however small it and the pin capacitance are" {
+  (ohms, pin) = each((0.0, 4e-12), (1.0, 4e-12), (5e-324, 5e-324))
+  corner = Corner { supply: 1.8, temperature: 125.0 }
+  outcome = simulate_board(fierce_watch_board().damped(ohms, pin), [corner])[0]
+  expect is_close(outcome.report().loop_gain, 3.978, 5e-3)
+  expect_start(outcome, 1.864, 0.1358e-6, is_overdriven: false)
+}
+
+test "with no resistor, the pin capacitance changes nothing at all" {
+  (tested, corner) = (inverter_board(strong), nominal)
+  expect simulate_board(tested.damped(0.0, each(1e-15, 21.9e-12)), [corner])
+    == simulate_board(tested.damped(0.0, 0.0), [corner])
+}
+
+test "a board squegs or rings with a jumper, as it does without" {
+  (tested, reason) = each((squegging_board(), Reason.squegs), (ringing_board(), Reason.subharmonic))
+  expect simulate_board(tested.damped(0.01), [at_supply(3.0)])[0].reason() == reason
 }
 
 test "a corner with too little gain never starts" {

@@ -242,6 +242,15 @@ pub fn Curve.transconductance(self, voltage: F64) -> F64 {
   dual.derivative(input => cubic(@knots[next - 1], @knots[next], input), voltage)
 }
 
+// Returns both the current and the slope at an input voltage, for the cost of finding it once.
+pub fn Curve.tangent(self, voltage: F64) -> (F64, F64) {
+  next = @knot_above(voltage)
+  if next == 0 or next == @knots.size { return (@current(voltage), 0.0) }
+  [input] = dual.Dual.variables([voltage])
+  current = cubic(@knots[next - 1], @knots[next], input)
+  (current.v, current.d[0])
+}
+
 // Returns the index of the first knot that's above a voltage, or the number of knots if none is.
 fn Curve.knot_above(self, voltage: F64) -> Int {
   // Most of a simulation's time goes here, and most sweeps are even, so a guess is usually right.

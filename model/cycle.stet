@@ -4,8 +4,11 @@
 // the circuit settles quickly. So this holds the amplitude, finds the cycle that then repeats, and
 // measures the power that it puts into the crystal. That takes in harmonics, clipping at the rails
 // and the shift of the bias, without stepping through the millions of cycles of a slow start.
+//
+// The Network here has no series resistor. The one in damped.stet does.
 
 import math { tau }
+import ./damped { Sides }
 import ./pierce { Oscillator }
 import ./roots { Unresolvable, finite, positive }
 
@@ -16,7 +19,7 @@ const min_steps = 256
 const max_steps = 100_000
 
 // How exactly a cycle has to repeat, as a fraction of the gate's swing.
-const repeat_tolerance = 1e-7
+pub const repeat_tolerance = 1e-7
 
 // How far a cycle is disturbed to see whether it's stable, as a fraction of the gate's swing.
 const disturbance = 1e-4
@@ -59,8 +62,10 @@ pub fn repeating_cycle(oscillator: Oscillator, amplitude: F64) -> Cycle fails Un
     result.gate_swing.is_finite() and result.drain_swing.is_finite()
   }
 
+  if oscillator.circuit.is_damped() { return repeating_damped_cycle(oscillator, amplitude) }
+
   network = Network.new(oscillator, amplitude)
-  scale = network.voltage_scale(amplitude)
+  scale = voltage_scale(oscillator, amplitude)
 
   // The gate's charge repeats when the feedback resistor has no voltage across it on average. Each
   // gate level that's tried needs its own search for a drain voltage that repeats.
@@ -71,6 +76,20 @@ pub fn repeating_cycle(oscillator: Oscillator, amplitude: F64) -> Cycle fails Un
   })
 
   network.measure(gate_level, drain, amplitude)
+}
+
+fn repeating_damped_cycle(oscillator: Oscillator, amplitude: F64) -> Cycle fails Unresolvable {
+  scale = voltage_scale(oscillator, amplitude)
+  network = damped.Network.new(oscillator, amplitude, scale)
+  var start = Sides.both_at(oscillator.bias)
+  gate_level = roots.zero_near(oscillator.bias, scale, scale * repeat_tolerance, level => {
+    pass = network.repeating_pass(level, start)
+    start = pass.start
+    pass.run.mean_feedback_voltage
+  })
+
+  pass = network.repeating_pass(gate_level, start)
+  pass.run.cycle(oscillator, gate_level, pass.alternates())
 }
 
 // Returns an amplitude's relative growth per second, and fails if it would grow by a cycle that
@@ -98,6 +117,12 @@ pub fn cycle_at_level(
   usual_amplitude: F64,
 ) -> Cycle fails Unresolvable {
   claim if fails { has_met_extreme() }
+
+  if oscillator.circuit.is_damped() {
+    network = damped.Network.new(oscillator, amplitude, voltage_scale(oscillator, amplitude))
+    pass = network.repeating_pass(gate_level, Sides.both_at(oscillator.bias))
+    return pass.run.cycle(oscillator, gate_level, pass.alternates())
+  }
 
   network = Network.new(oscillator, max(usual_amplitude, amplitude / 2.0))
   network.measure(gate_level, oscillator.bias, amplitude)
@@ -195,12 +220,14 @@ fn Network.step(self, state: State, seconds: F64) -> State {
 
 pub data Extent { low: F64, high: F64 }
 
-fn Extent.including(self, voltage: F64) -> Extent {
+pub fn Extent.empty() -> Extent { Extent { low: F64.infinity(), high: -F64.infinity() } }
+
+pub fn Extent.including(self, voltage: F64) -> Extent {
   Extent { low: min(@low, voltage), high: max(@high, voltage) }
 }
 
 // What happened in one cycle, which needn't be one that repeats.
-data Run {
+pub data Run {
   last_level: F64,
   last_drain: F64,
   mean_feedback_voltage: F64,
@@ -256,15 +283,15 @@ fn Network.repeating_drain(self, gate_level: F64, guess: F64, amplitude: F64, sc
 }
 
 // Returns about how far the gate swings each way, which sets the size of a search's strides.
-fn Network.voltage_scale(self, amplitude: F64) -> F64 fails Unresolvable {
-  positive(amplitude / (@oscillator.frequency * @oscillator.circuit.gate_capacitance))
+fn voltage_scale(oscillator: Oscillator, amplitude: F64) -> F64 fails Unresolvable {
+  positive(amplitude / (oscillator.frequency * oscillator.circuit.gate_capacitance))
 }
 
 // Returns whether the cycle that `run` ran has a Floquet multiplier below -1. If the matrix M takes
 // a disturbance through one cycle, that's when M + I has a negative determinant.
 fn Network.alternates(self, gate_level: F64, drain: F64, amplitude: F64, run: Run) -> Bool
     fails Unresolvable {
-  nudge = disturbance * @voltage_scale(amplitude)
+  nudge = disturbance * voltage_scale(@oscillator, amplitude)
   by_level = @run(gate_level + nudge, drain, amplitude)
   by_drain = @run(gate_level, drain + nudge, amplitude)
   (a, b) = (by_level.last_level - run.last_level, by_drain.last_level - run.last_level)
@@ -275,18 +302,23 @@ fn Network.alternates(self, gate_level: F64, drain: F64, amplitude: F64, run: Ru
 // Measures the cycle at a gate level, once its drain repeats.
 fn Network.measure(self, gate_level: F64, drain_guess: F64, amplitude: F64) -> Cycle
     fails Unresolvable {
-  drain = @repeating_drain(gate_level, drain_guess, amplitude, @voltage_scale(amplitude))
+  drain =
+    @repeating_drain(gate_level, drain_guess, amplitude, voltage_scale(@oscillator, amplitude))
   run = @run(gate_level, drain, amplitude)
-  crystal = @oscillator.crystal
+  run.cycle(@oscillator, gate_level, @alternates(gate_level, drain, amplitude, run))
+}
+
+// Returns what a run from this gate level shows of its cycle.
+fn Run.cycle(self, oscillator: Oscillator, gate_level: F64, alternates: Bool) -> Cycle
+    fails Unresolvable {
+  crystal = oscillator.crystal
   Cycle {
-    growth_rate: finite(
-      (run.negative_resistance - crystal.resistance) / (2.0 * crystal.inductance)
-    ),
-    gate_swing: finite(run.gate.high - run.gate.low),
-    drain_swing: finite(run.drain.high - run.drain.low),
-    gate: run.gate,
+    growth_rate: finite((@negative_resistance - crystal.resistance) / (2.0 * crystal.inductance)),
+    gate_swing: finite(@gate.high - @gate.low),
+    drain_swing: finite(@drain.high - @drain.low),
+    gate: @gate,
     gate_level,
-    level_rate: finite(run.mean_feedback_voltage / @oscillator.bias_time_constant()),
-    alternates: @alternates(gate_level, drain, amplitude, run),
+    level_rate: finite(@mean_feedback_voltage / oscillator.bias_time_constant()),
+    alternates,
   }
 }

@@ -108,7 +108,7 @@ test "a cycle alternates exactly when a long run of cycles leaves it" {
   tested = oscillator(bipolar(0.6e-6, 20e-6), circuit, watch_quartz)
   amplitude = each(1e-12, 1e-7, 5e-7, 1.5e-6)
   (repeating, network) = (repeating_cycle(tested, amplitude), Network.new(tested, amplitude))
-  scale = network.voltage_scale(amplitude)
+  scale = voltage_scale(tested, amplitude)
 
   var level = repeating.gate_level + 1e-3 * scale
   var drain = network.repeating_drain(repeating.gate_level, tested.bias, amplitude, scale)

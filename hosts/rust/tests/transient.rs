@@ -4,12 +4,13 @@
 use bench::{inverter, Board, NOMINAL};
 use std::f64::consts::TAU;
 use stet_startup::stet::block_on;
-use stet_startup::{Corner, Outcome, Reason, Startup};
+use stet_startup::{Corner, CurvePoint, Outcome, Reason, Startup};
 
 const STEPS_PER_CYCLE: usize = 150;
 
-/// The charges on the gate and the drain, the motional capacitor's voltage, and the current.
-type State = [f64; 4];
+/// The charges on the gate and the crystal's other terminal, the motional capacitor's voltage, the
+/// current, and the drain's voltage if a series resistor parts it from that terminal.
+type State = [f64; 5];
 
 fn moved(state: State, slope: State, seconds: f64) -> State {
     std::array::from_fn(|i| state[i] + slope[i] * seconds)
@@ -40,11 +41,13 @@ fn transient(
         crystal,
         amplifier,
     } = board;
-    let (c0, c1, c2) = (
-        crystal.shunt_capacitance,
-        circuit.gate_capacitance,
-        circuit.drain_capacitance,
-    );
+    let is_damped = circuit.series_resistance > 0.0;
+    let (c0, c1) = (crystal.shunt_capacitance, circuit.gate_capacitance);
+    let c2 = if is_damped {
+        circuit.drain_capacitance - circuit.pin_capacitance
+    } else {
+        circuit.drain_capacitance
+    };
     let kelvin = corner.temperature + 273.15;
     let stretch = corner.supply / NOMINAL.supply;
     let strength = stretch.powf(amplifier.supply_exponent)
@@ -53,20 +56,29 @@ fn transient(
         strength * curve((gate / stretch).clamp(0.0, NOMINAL.supply))
             + (drain - corner.supply / 2.0) / amplifier.output_resistance
     };
-    let voltages = |[q1, q2, ..]: State| {
-        let drain = (c0 * q1 + (c0 + c1) * q2) / (c1 * c2 + c0 * (c1 + c2));
-        let drain = drain.clamp(0.0, corner.supply);
-        ((q1 + c0 * drain) / (c0 + c1), drain)
+    let voltages = |[q1, q2, .., drain]: State| {
+        let terminal = (c0 * q1 + (c0 + c1) * q2) / (c1 * c2 + c0 * (c1 + c2));
+        let drain = if is_damped { drain } else { terminal }.clamp(0.0, corner.supply);
+        let terminal = if is_damped { terminal } else { drain };
+        ((q1 + c0 * terminal) / (c0 + c1), terminal, drain)
     };
     let slope = |state: State| {
-        let ((gate, drain), [.., capacitor, current]) = (voltages(state), state);
-        let across = current + (gate - drain) / circuit.feedback_resistance;
-        let inductor = gate - drain - capacitor - current * crystal.resistance;
+        let ((gate, terminal, drain), [_, _, capacitor, current, _]) = (voltages(state), state);
+        let feedback = (gate - drain) / circuit.feedback_resistance;
+        let output = feedback - sunk(gate, drain);
+        let (series, drain_slope) = if is_damped {
+            let series = (drain - terminal) / circuit.series_resistance;
+            (series, (output - series) / circuit.pin_capacitance)
+        } else {
+            (output, 0.0)
+        };
+        let inductor = gate - terminal - capacitor - current * crystal.resistance;
         [
-            -across,
-            across - sunk(gate, drain),
+            -current - feedback,
+            current + series,
             current / crystal.capacitance,
             inductor / crystal.inductance,
+            drain_slope,
         ]
     };
 
@@ -75,7 +87,7 @@ fn transient(
         .find(|&voltage| sunk(voltage, voltage) >= 0.0)
         .unwrap();
     let kick = (2.0 * 1.380649e-23 * kelvin / crystal.inductance).sqrt();
-    let mut state = [c1 * bias, c2 * bias, 0.0, kick];
+    let mut state = [c1 * bias, c2 * bias, 0.0, kick, bias];
 
     let period = TAU * (crystal.inductance * crystal.capacitance).sqrt();
     let step = period / STEPS_PER_CYCLE as f64;
@@ -92,8 +104,9 @@ fn transient(
             state = moved(state, mean, step);
 
             // A rail takes whatever charge would push the drain past it.
-            let (gate, drain) = voltages(state);
-            state[1] = c2 * drain + c0 * (drain - gate);
+            let (gate, terminal, drain) = voltages(state);
+            state[1] = c2 * terminal + c0 * (terminal - gate);
+            state[4] = drain;
             peak_current = peak_current.max(state[3].abs());
             (gates[i], drains[i]) = (gate, drain);
         }
@@ -298,13 +311,17 @@ fn a_touchy_transistor_with_a_quick_bias_or_one_that_rings() {
     }
 }
 
+/// Returns whether the amplitude still varies fivefold in the second half of the cycles.
+fn surges(cycles: &[Cycle]) -> bool {
+    let late = || cycles[cycles.len() / 2..].iter().map(|c| c.peak_current);
+    late().fold(f64::MIN, f64::max) > 5.0 * late().fold(f64::MAX, f64::min)
+}
+
 #[test]
 fn a_touchy_transistor_with_a_slightly_slower_bias_never_settles() {
     let board = swept(touchy_board(8e6), touchy_transistor);
     let cycles = transient(&board, touchy_transistor, NOMINAL, 20e-3);
-    let late = || cycles[cycles.len() / 2..].iter().map(|c| c.peak_current);
-    assert!(late().fold(f64::MIN, f64::max) > 5.0 * late().fold(f64::MAX, f64::min));
-
+    assert!(surges(&cycles));
     assert_eq!(why_inconclusive(&board), Some(Reason::Squegs));
 }
 
@@ -358,4 +375,81 @@ fn a_board_gets_its_own_numbers_or_none_however_quick_its_bias_loop() {
         compare_unless_it_alternates(board.clone(), bipolar(0.3e-6));
         compare_unless_it_alternates(board, square_law(30e-6, 0.8e-6));
     }
+}
+
+fn damped(mut board: Board, series_resistance: f64, pin_capacitance: f64) -> Board {
+    board.circuit.series_resistance = series_resistance;
+    board.circuit.pin_capacitance = pin_capacitance;
+    board
+}
+
+#[test]
+fn an_inverter_that_clips_behind_a_series_resistor() {
+    for (resistance, pin) in [(150.0, 4e-12), (2.2e3, 4e-12), (330.0, 18e-12)] {
+        let mut board = damped(quick_board(), resistance, pin);
+        board.amplifier.output_resistance = 10e3;
+        compare(board, saturating(3e-3, 2e-3), NOMINAL);
+    }
+}
+
+#[test]
+fn a_watch_crystal_behind_a_series_resistor_whose_drain_stays_off_the_rails() {
+    let board = damped(Board::watch_clock(), 330e3, 4e-12);
+    compare(board, saturating(6e-6, 0.6e-6), NOMINAL);
+}
+
+#[test]
+fn a_transistor_behind_a_series_resistor_whose_bias_keeps_up_or_lags() {
+    for feedback_resistance in [0.1e6, 10e6] {
+        let mut board = damped(quick_board(), 1e3, 3e-12);
+        board.circuit.feedback_resistance = feedback_resistance;
+        compare(board, square_law(5e-3, 400e-6), NOMINAL);
+    }
+}
+
+#[test]
+#[ignore = "slow/transients.sh runs it"]
+fn a_series_resistor_stops_a_board_from_squegging_unless_its_bias_is_slower_still() {
+    let board = |feedback_resistance| damped(touchy_board(feedback_resistance), 100.0, 4e-12);
+    compare(board(8e6), touchy_transistor, NOMINAL);
+
+    let slower = swept(board(12e6), touchy_transistor);
+    assert!(surges(&transient(
+        &slower,
+        touchy_transistor,
+        NOMINAL,
+        20e-3
+    )));
+    assert_eq!(why_inconclusive(&slower), Some(Reason::Squegs));
+}
+
+#[test]
+fn a_board_rings_behind_a_small_series_resistor() {
+    let board = swept(
+        damped(lightly_damped_board(3.3e6), 330e3, 4e-12),
+        bipolar(0.6e-6),
+    );
+    assert_eq!(why_inconclusive(&board), Some(Reason::Subharmonic));
+    assert!(alternates(&transient(
+        &board,
+        bipolar(0.6e-6),
+        NOMINAL,
+        1.0
+    )));
+}
+
+#[test]
+#[ignore = "slow/transients.sh runs it"]
+fn a_large_series_resistor_stops_that_ringing() {
+    // The bias loop resonates near the crystal, so the gain is touchy. A sweep in steps of 10 mV
+    // would put it out by 2.6%, and at the usual Q the amplifier's pull puts the time out by 0.5%.
+    let mut board = damped(lightly_damped_board(3.3e6), 1e6, 4e-12);
+    let point = |step| CurvePoint {
+        voltage: f64::from(step) / 1000.0,
+        current: 0.0,
+    };
+    board.amplifier.curve = (0..=3300).map(point).collect();
+    board.crystal.inductance *= 4.0;
+    board.crystal.capacitance /= 4.0;
+    compare(board, bipolar(0.6e-6), NOMINAL);
 }

@@ -1,0 +1,314 @@
+// Runs the cycles of an oscillator that has a series resistor.
+//
+// The resistor adds a node, the terminal, which is the crystal's side of it. With a jumper or a
+// tiny pin capacitance, the nodes react millions of times in a cycle, so the explicit method in
+// cycle.stet would crawl. This is Alexander's implicit one, which is stable at any step. Each of
+// its steps is two stages of backward Euler.
+
+import math { tau }
+import extra/dual { Dual }
+import ./cycle { Extent, Run, repeat_tolerance }
+import ./pierce { Oscillator }
+import ./roots { Unresolvable, finite }
+
+const usual_steps = 512
+
+// The share of a step that a stage takes.
+const gamma = 1.0 - 0.5.sqrt()
+
+// The method turns a sine wave too slowly, by this times the square of a step's angle.
+const phase_lag = gamma - gamma * gamma - 1.0 / 6.0
+
+// Rounding can stop a cycle from repeating more exactly than this fraction of the supply.
+const rounding = 1e-13
+
+// A stage is solved once a correction moves the gate by this fraction of its swing. What's left
+// after that correction is about its square.
+const stage_tolerance = 1e-5
+
+// After this many tries, Newton's method gives way to a slower search that can't go astray.
+const max_stage_tries = 6
+const max_cycle_tries = 50
+
+// A voltage, with its derivatives by the gate level, the drain and the terminal that a cycle began
+// with.
+type Volts = Dual<F64, 3>
+
+// The motional arm's current from the gate to the terminal, and what it was a quarter cycle ago.
+data Arm { current: F64, earlier: F64 }
+Arm is vector
+
+data State { gate: Volts, drain: Volts, terminal: Volts, arm: Arm }
+State is vector
+
+// The voltages on the two sides of the series resistor.
+pub data Sides { drain: F64, terminal: F64 }
+Sides is vector
+
+pub fn Sides.both_at(voltage: F64) -> Sides { Sides { drain: voltage, terminal: voltage } }
+
+fn Sides.size(self) -> F64 { @drain.hypot(@terminal) }
+
+// An oscillator whose crystal's current is held at one amplitude, with the coefficients of a stage.
+pub type Network {
+  oscillator: read Oscillator,
+  amplitude: F64,
+  // About how far the gate swings each way.
+  scale: F64,
+  steps: Int,
+  // The length of a stage.
+  seconds: F64,
+  // The share of a move of the terminal that reaches the gate through the shunt capacitance.
+  feedthrough: F64,
+  // The coulombs that the feedback resistor passes in a stage, for each volt across it.
+  feedback: F64,
+  // How much of the way to the drain the terminal goes in a stage, if the gate stays still.
+  closing: F64,
+  // The volts per coulomb that are left on the terminal after that.
+  terminal_elastance: F64,
+  // The volts per coulomb of the gate, while the terminal follows it.
+  gate_elastance: F64,
+}
+
+pub fn Network.new(
+  oscillator: Oscillator,
+  amplitude: F64,
+  scale: F64,
+  steps: Int = usual_steps,
+) -> Network {
+  (circuit, shunt) = (oscillator.circuit, oscillator.crystal.shunt_capacitance)
+
+  // Lengthening the step makes up for the lag, so a tiny cycle has just the small-signal gain.
+  angle = tau / F64(steps)
+  seconds = gamma * angle * (1.0 + phase_lag * angle * angle) / oscillator.frequency
+
+  // Nothing is divided by the series resistance or the pin capacitance, which may be all but zero.
+  terminal = circuit.terminal_capacitance() + shunt
+  closing = seconds / (seconds + circuit.series_resistance * terminal)
+  terminal_elastance = (1.0 - closing) / terminal
+  feedback = seconds / circuit.feedback_resistance
+  Network {
+    oscillator,
+    amplitude,
+    scale,
+    steps,
+    seconds,
+    feedthrough: shunt / (circuit.gate_capacitance + shunt),
+    feedback,
+    closing,
+    terminal_elastance,
+    gate_elastance: 1.0
+      / (circuit.gate_capacitance + feedback + shunt * (1.0 - shunt * terminal_elastance)),
+  }
+}
+
+// How the gate and the terminal move in a stage, and the coulombs that they take from the drain.
+data Response<T: Float> { gate: T, terminal: T, charge: T }
+
+// Returns a stage's response if the drain is held this far above where the gate and the terminal
+// began, while the motional arm carries `carried` coulombs.
+fn Network.response<T: Float>(self, above_gate: T, above_terminal: T, carried: F64) -> Response<T> {
+  (circuit, shunt) = (@oscillator.circuit, @oscillator.crystal.shunt_capacitance)
+  alone = above_terminal * @closing + carried * @terminal_elastance
+  gate = (above_gate * @feedback + alone * shunt - carried) * @gate_elastance
+  terminal = alone + gate * (shunt * @terminal_elastance)
+  Response {
+    gate,
+    terminal,
+    charge: gate * circuit.gate_capacitance + terminal * circuit.terminal_capacitance(),
+  }
+}
+
+// The balance of charge at the drain over a stage, as a function of how far the drain moves.
+data Balance {
+  // The gate's voltage if the drain stays still, and the share of the drain's move that it follows.
+  gate: F64,
+  following: F64,
+  // The coulombs that leave the drain if it stays still, apart from the curve's, and the further
+  // ones for each volt that it moves.
+  charge: F64,
+  capacitance: F64,
+}
+
+// Returns the move from `drain` that balances its charge or takes it to a rail. It also returns how
+// many more coulombs the curve would then sink for each volt on the gate.
+fn Network.drain_move(self, balance: Balance, drain: F64, guess: F64) -> (F64, F64)
+    fails Unresolvable {
+  curve = @oscillator.curve
+  (lowest, highest) = (-drain, @oscillator.corner.supply - drain)
+  var move = guess.clamp(lowest, highest)
+  for _ in 0..max_stage_tries {
+    (current, slope) = curve.tangent(balance.gate + balance.following * move)
+    excess = balance.charge + balance.capacitance * move + current * @seconds
+    capacitance = balance.capacitance + balance.following * slope * @seconds
+    if capacitance <= 0.0 { break }
+
+    next = (move - excess / capacitance).clamp(lowest, highest)
+    if (next - move).abs() * balance.following <= stage_tolerance * @scale {
+      return (next, slope * @seconds)
+    }
+
+    move = next
+  }
+
+  unbounded = roots.zero_near(move, @scale, 0.0, tried => {
+    current = curve.current(balance.gate + balance.following * tried)
+    -(balance.charge + balance.capacitance * tried + current * @seconds)
+  })
+
+  move = unbounded.clamp(lowest, highest)
+  (move, curve.transconductance(balance.gate + balance.following * move) * @seconds)
+}
+
+// Takes a stage of backward Euler, in which the drain is likely to move by about `guess`.
+fn Network.stage(self, from: State, guess: F64) -> State fails Unresolvable {
+  // The arm swings freely, which holds its amplitude.
+  angle = @seconds * @oscillator.frequency
+  current = (from.arm.current - angle * from.arm.earlier) / (1.0 + angle * angle)
+  arm = Arm { current, earlier: from.arm.earlier + angle * current }
+
+  supply = @oscillator.corner.supply
+  output = @oscillator.output_conductance * @seconds
+  still = @response(from.drain - from.gate, from.drain - from.terminal, current * @seconds)
+  per_volt = @response(1.0, 1.0, 0.0)
+  gate = from.gate + still.gate
+  charge = still.charge + (from.drain - supply / 2.0) * output
+  capacitance = @oscillator.circuit.pin_capacitance + per_volt.charge + output
+  balance = Balance { gate: gate.v, following: per_volt.gate, charge: charge.v, capacitance }
+  (moved, sunk_per_volt) = @drain_move(balance, finite(from.drain.v), guess)
+
+  // A rail holds the drain, whatever the cycle began with. Elsewhere, the move's derivatives are
+  // those that keep the balance.
+  drain = if moved == -from.drain.v {
+    Volts { v: 0.0, d: [0.0; 3] }
+  } else if moved == supply - from.drain.v {
+    Volts { v: supply, d: [0.0; 3] }
+  } else {
+    balancing =
+      (charge + gate * sunk_per_volt) * (-1.0 / (capacitance + per_volt.gate * sunk_per_volt))
+    from.drain + Volts { v: moved, d: balancing.d }
+  }
+
+  move = drain - from.drain
+  State {
+    gate: gate + move * per_volt.gate,
+    drain,
+    terminal: from.terminal + still.terminal + move * per_volt.terminal,
+    arm,
+  }
+}
+
+// One cycle, which needn't repeat, and how its end depends on its start.
+pub type Pass {
+  pub readonly run: Run,
+  pub readonly start: Sides,
+  level: Volts,
+  drain: Volts,
+  terminal: Volts,
+}
+
+// Runs one cycle, from a peak of the current.
+fn Network.pass(self, gate_level: F64, start: Sides) -> Pass fails Unresolvable {
+  [level, drain, terminal] = Dual.variables([gate_level, start.drain, start.terminal])
+  var state = State {
+    gate: level + (terminal - @oscillator.bias) * @feedthrough,
+    drain,
+    terminal,
+    arm: Arm { current: @amplitude, earlier: 0.0 },
+  }
+
+  var gates = Extent.empty(), drains = Extent.empty()
+  var voltage_sum = 0.0, power_sum = 0.0, drain_move = 0.0
+  for _ in 0..@steps {
+    first = @stage(state, drain_move)
+    drain_move = first.drain.v - state.drain.v
+    ahead = state + (first - state) * ((1.0 - gamma) / gamma)
+    next = @stage(ahead, drain_move)
+    drain_move = next.drain.v - ahead.drain.v
+
+    // The stages have the method's own weights, so that this agrees with the gate's charge.
+    voltage_sum += (1.0 - gamma) * (first.drain.v - first.gate.v)
+      + gamma * (next.drain.v - next.gate.v)
+    power_sum += (state.power() + next.power()) / 2.0
+    state = next
+    (gates, drains) = (gates.including(state.gate.v), drains.including(state.drain.v))
+  }
+
+  last_level = state.gate - (state.terminal - @oscillator.bias) * @feedthrough
+  run = Run {
+    last_level: last_level.v,
+    last_drain: state.drain.v,
+    mean_feedback_voltage: voltage_sum / F64(@steps),
+    negative_resistance: 2.0 * power_sum / F64(@steps) / @amplitude / @amplitude,
+    gate: gates,
+    drain: drains,
+  }
+
+  Pass { run, start, level: last_level, drain: state.drain, terminal: state.terminal }
+}
+
+// Returns the watts that are going into the motional arm.
+fn State.power(self) -> F64 { (@gate.v - @terminal.v) * @arm.current }
+
+// Returns how far the cycle ends from where it began.
+fn Pass.miss(self) -> Sides { Sides { drain: @drain.v, terminal: @terminal.v } - @start }
+
+// Returns the change to the start that would make up for `miss`, if the circuit were linear.
+fn Pass.correction(self, miss: Sides) -> Sides {
+  (a, b) = (1.0 - @drain.d[1], -@drain.d[2])
+  (c, d) = (-@terminal.d[1], 1.0 - @terminal.d[2])
+  Sides { drain: d * miss.drain - b * miss.terminal, terminal: a * miss.terminal - c * miss.drain }
+    / (a * d - b * c)
+}
+
+// Returns the cycle at a gate level in which both sides of the resistor come back to where they
+// began.
+pub fn Network.repeating_pass(self, gate_level: F64, guess: Sides) -> Pass fails Unresolvable {
+  supply = @oscillator.corner.supply
+  tolerance = max(@scale * repeat_tolerance, supply * rounding)
+
+  // This is Newton's method, with a correction halved for as long as it would only make things
+  // worse.
+  var best = @pass(gate_level, guess), share = 1.0
+  for _ in 0..max_cycle_tries {
+    correction = best.correction(best.miss())
+    if correction.size() <= tolerance { return best }
+    if not correction.size().is_finite() { break }
+
+    start = best.start + correction * share
+    tried = @pass(gate_level, Sides { ..start, drain: start.drain.clamp(0.0, supply) })
+    if best.correction(tried.miss()).size() < correction.size() {
+      (best, share) = (tried, 1.0)
+    } else {
+      share /= 2.0
+    }
+  }
+
+  @search(gate_level, best.start, tolerance)
+}
+
+// Finds that cycle slowly and surely. Each terminal that's tried needs its own search for a drain.
+fn Network.search(self, gate_level: F64, guess: Sides, tolerance: F64) -> Pass fails Unresolvable {
+  var drain = guess.drain
+  terminal = roots.zero_near(guess.terminal, @scale, tolerance, terminal => {
+    drain = roots.zero_near(
+      drain,
+      @scale,
+      tolerance,
+      tried => @pass(gate_level, Sides { drain: tried, terminal }).miss().drain,
+    )
+    @pass(gate_level, Sides { drain, terminal }).miss().terminal
+  })
+
+  @pass(gate_level, Sides { drain, terminal })
+}
+
+// Returns whether the cycle has a Floquet multiplier below -1. If the matrix M takes a disturbance
+// through the cycle, that's when M + I has a negative determinant.
+pub fn Pass.alternates(self) -> Bool {
+  ([a, b, c], [d, e, f], [g, h, i]) = (@level.d, @drain.d, @terminal.d)
+  determinant = (a + 1.0) * ((e + 1.0) * (i + 1.0) - f * h)
+    - b * (d * (i + 1.0) - f * g)
+    + c * (d * h - (e + 1.0) * g)
+  determinant < 0.0
+}

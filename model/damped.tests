@@ -1,0 +1,92 @@
+import ./curve { Curve }
+import ./parts { Amplifier, Circuit, Corner }
+import ./samples {
+  Board, amplifier_through, at_supply, fierce_board, fierce_watch_board, inverter_board, is_close,
+  nominal, ringing_board, strong,
+}
+
+fn oscillator(tested: Board, corner: Corner = nominal) -> Oscillator {
+  amplifier = tested.amplifier
+  Oscillator.new(tested.circuit, tested.crystal, amplifier, Curve.new(amplifier), corner)
+}
+
+// Returns a network whose gate swings by about `scale` volts each way.
+fn swinging(tested: Oscillator, scale: F64, steps: Int = usual_steps) -> Network {
+  Network.new(tested, scale * tested.frequency * tested.circuit.gate_capacitance, scale, steps)
+}
+
+fn Network.at_bias(self) -> Pass {
+  @repeating_pass(@oscillator.bias, Sides.both_at(@oscillator.bias))
+}
+
+test "a tiny cycle has the small-signal loop gain, whatever the resistor and the pin" {
+  board = each(fierce_board(), fierce_watch_board())
+  tested = oscillator(board.damped(each(5e-324, 1.0, 1e3, 1e5), each(5e-324, 4e-12, 17.99e-12)))
+  rate = cycle.repeating_cycle(tested, swinging(tested, 1e-6).amplitude).growth_rate
+  crystal = tested.crystal
+  expect is_close(
+    1.0 + rate * 2.0 * crystal.inductance / crystal.resistance,
+    tested.loop_gain(),
+    1e-5,
+  )
+}
+
+test "a cycle that clips is the same with far more steps, however sharp its edges" {
+  tested = oscillator(fierce_board().damped(each(0.01, 30.0, 5e3), each(1e-18, 4e-12)))
+  (usual, fine) = (swinging(tested, 1.0).at_bias().run, swinging(tested, 1.0, 8192).at_bias().run)
+  expect is_close(usual.negative_resistance, fine.negative_resistance, 1e-3)
+  expect is_close(usual.gate.high - usual.gate.low, fine.gate.high - fine.gate.low, 1e-4)
+  expect usual.drain == Extent { low: 0.0, high: 3.3 }
+}
+
+test "a cycle's derivatives say how its end moves with its start" {
+  tested = oscillator(inverter_board(strong).damped(2.2e3))
+  network = swinging(tested, each(0.1, 1.0))
+  pass = network.at_bias()
+  (by, nudge) = (each(0..3), 1e-7)
+  var start = [tested.bias, pass.start.drain, pass.start.terminal]
+  start[by] += nudge
+  nudged = network.pass(start[0], Sides { drain: start[1], terminal: start[2] })
+  expect ((nudged.level.v - pass.level.v) / nudge).is_near(pass.level.d[by], 1e-4)
+  expect ((nudged.drain.v - pass.drain.v) / nudge).is_near(pass.drain.d[by], 1e-4)
+  expect ((nudged.terminal.v - pass.terminal.v) / nudge).is_near(pass.terminal.d[by], 1e-4)
+}
+
+test "the slow search finds the cycle that Newton's method does" {
+  tested = oscillator(fierce_board().damped(each(0.01, 1e4)))
+  network = swinging(tested, each(0.01, 1.0))
+  (level, guess) = (tested.bias + 0.1, Sides.both_at(0.0))
+  (quick, slow) = (network.repeating_pass(level, guess), network.search(level, guess, 1e-9))
+  expect (quick.start - slow.start).size() < 1e-6 and slow.miss().size() < 1e-6
+}
+
+test "a stage balances its charge on a cliff in the curve, where Newton's method goes in circles" {
+  cliff = amplifier_through([(0.0, -1.0), (1.499, -1.0), (1.501, 1.0), (3.0, 1.0)])
+  tested = oscillator(Board { ..fierce_board().damped(1.0), amplifier: cliff }, at_supply(3.0))
+  balance = Balance { gate: 1.55, following: 0.1, charge: 0.0, capacitance: 1e-12 }
+  (move, _) = swinging(tested, 1.0).drain_move(balance, 1.5, 0.0)
+  expect move.is_near(-0.5, 1e-3)
+}
+
+test "a cycle alternates exactly when a long run of cycles leaves it" {
+  board = ringing_board().damped(each(1e3, 1e5, 1e6))
+  tested = oscillator(board, at_supply(3.0))
+  network = swinging(tested, each(0.04, 0.2, 0.6))
+  repeating = cycle.repeating_cycle(tested, network.amplitude)
+
+  var level = repeating.gate_level + 1e-3 * network.scale
+  var start = network.repeating_pass(repeating.gate_level, Sides.both_at(tested.bias)).start
+  for _ in 0..300 {
+    pass = network.pass(level, start)
+    (level, start) = (pass.level.v, start + pass.miss())
+  }
+
+  expect repeating.alternates == not level.is_near(repeating.gate_level, 1e-4 * network.scale)
+}
+
+test "a board that rings behind its resistor has a cycle that alternates" {
+  tested = oscillator(ringing_board().damped(1e5), at_supply(3.0))
+  expect [0.04, 0.2, 0.6].any(
+    scale => cycle.repeating_cycle(tested, swinging(tested, scale).amplitude).alternates
+  )
+}
