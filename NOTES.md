@@ -59,7 +59,7 @@ None.
   above it that dies away is wider than a step of the simulation, which is 8% of the amplitude.
   The steps are doublings for as long as the growth rate stays within 0.1% of the noise's.
 - If a lagging bias carries the amplitude on to a higher one, or it's still ringing after 3,000 steps,
-  the corner counts as squegging.
+  the corner counts as squegging. Two like surges of over a tenth show that sooner.
 - With a lagging bias, the envelope may dip on its way up. It still ends where it first reaches 99%.
 - If a corner's numbers overflow, or its circuit is so fast that a cycle would need over 100,000
   steps, the whole call fails, and names that corner. Only the part of the curve whose currents the

@@ -33,6 +33,11 @@ const max_lag_effect = 0.02
 const settled_size = 1e-3
 const max_lagging_steps = 3000
 
+// A surge whose logarithm peaks above the first of these, and within the second as a fraction of
+// the last surge's, would take many times those steps to die away. So there's no need to take them.
+const large_surge = 0.1
+const same_surge = 1e-3
+
 // The amplitude doesn't come to rest where its growth is zero.
 pub data Unsteady {}
 
@@ -195,9 +200,12 @@ pub fn Envelope.with_lag<E>(
   settled = @settled_amplitude
   var stepper = Stepper.new(State { amplitude: (kick / settled).ln(), level }, slope)
   var samples = List<Sample>(), marks_passed = 0
+  var surges = Surges {}
   record(edit samples, 0.0, kick)
   for _ in 0..max_lagging_steps {
     step = stepper.advance(slope) else continue
+    if surges.repeat_after(stepper.state) { break }
+
     while last_fractions.get(marks_passed) is some(fraction) {
       time = step.time_of(fraction.ln()) else break
       record(edit samples, time, fraction * settled)
@@ -212,6 +220,19 @@ pub fn Envelope.with_lag<E>(
   }
 
   fail Unsteady {}
+}
+
+// The peaks of the amplitude's logarithm in its latest two surges above the settled amplitude.
+type Surges { last_peak: F64 = 0.0, peak: F64 = 0.0 }
+
+// Takes in the next state, and returns whether it ends a large surge that was just like the last.
+fn Surges.repeat_after(edit self, state: State) -> Bool {
+  @peak = max(@peak, state.amplitude)
+  if state.amplitude > 0.0 or @peak == 0.0 { return false }
+
+  is_repeat = @peak > large_surge and @peak.is_near(@last_peak, same_surge * @peak)
+  (@last_peak, @peak) = (@peak, 0.0)
+  is_repeat
 }
 
 fn probe<E>(amplitude: F64, growth_rate: fn(F64) -> F64 fails E, pause: fn() fails E) -> Point

@@ -125,6 +125,26 @@ test "an amplitude that overshoots, and comes to rest higher up, is unsteady" {
   }) fails Unsteady {}
 }
 
+// Rings around the settled amplitude. Its radius grows at the relative rate that `growth` gives.
+fn ringing(state: State, growth: fn(F64) -> F64) -> State {
+  State { amplitude: state.level, level: -state.amplitude } + state * growth(state.size())
+}
+
+test "an amplitude that surges the same way each time is unsteady after a few surges" {
+  var slopes = 0
+  expect van_der_pol(1.0).with_lag(0.3, 0.5, state => {
+    slopes += 1
+    ringing(state, radius => 1.0 - radius)
+  }) fails Unsteady {}
+
+  expect slopes < max_lagging_steps
+}
+
+test "an amplitude whose surges die away slowly still settles" {
+  envelope = van_der_pol(1.0).with_lag(0.3, 0.5, state => ringing(state, _ => -0.01))
+  expect envelope.startup_time() > 0.0
+}
+
 test "it pauses before each growth rate, and stops as soon as a pause fails" {
   var rates = 0
   _ = trace(
