@@ -1,0 +1,218 @@
+// Judges a series resistor by its corners' outcomes, and picks the best of several.
+
+import ./model/parts { Corner, Crystal, NotNegative, Positive }
+import ./startup { Outcome, Report }
+
+pub type OneOrMore = F64 where it.is_finite() and it >= 1.0, "must be finite and one or more"
+
+// What every corner has to meet. Meeting a limit exactly is no fault.
+pub data Limits {
+  least_loop_gain: OneOrMore,
+  // The longest start-up time, in seconds.
+  deadline: Positive,
+  // In volts, from peak to peak.
+  least_drain_swing: NotNegative,
+}
+
+// What's wrong with a corner. Its faults are listed in this order.
+pub type Fault =
+  // It never starts, or it stalls. It then has no other fault.
+  | does_not_start
+  // Its loop gain is under the least. This is the only fault that an inconclusive corner can have.
+  | too_little_gain
+  // It starts after the deadline.
+  | late
+  // Its drain swing is under the least.
+  | too_little_swing
+  // Its drive level exceeds the crystal's rating.
+  | overdriven
+
+pub Fault is Shown {
+  fn text(self) -> Text {
+    match self {
+      :does_not_start => "doesn't start"
+      :too_little_gain => "too little gain"
+      :late => "starts late"
+      :too_little_swing => "too little swing"
+      :overdriven => "overdriven"
+    }
+  }
+}
+
+// A corner that has at least one fault.
+pub data FaultyCorner {
+  // Its place among the corners that were given, and so among the trial's outcomes.
+  index: Size,
+  faults: List<Fault>,
+}
+
+// What a trial shows of its resistor.
+pub type Verdict =
+  // Some corners have faults. They're all listed, in order.
+  | failed(List<FaultyCorner>)
+  // No corner has a fault, but one or more are inconclusive.
+  | undecided
+  // Every corner starts, and has no fault. This is the headroom, which is the smaller of the lowest
+  // loop gain over the least, and the crystal's rating over the highest drive level.
+  | passed(F64)
+
+spec fn has_fault(outcome: Outcome, limits: Limits, fault: Fault) -> Bool {
+  match outcome {
+    :inconclusive(inconclusive) =>
+      fault is :too_little_gain and inconclusive.loop_gain < limits.least_loop_gain
+    :reported(report) => match fault {
+      :does_not_start => report.startup is :never_starts | :stalls
+      :too_little_gain =>
+        report.startup is :starts_after(_) and report.loop_gain < limits.least_loop_gain
+      :late => report.startup is :starts_after(seconds) and seconds > limits.deadline
+      :too_little_swing =>
+        report.startup is :starts_after(_) and report.drain_swing < limits.least_drain_swing
+      :overdriven => report.startup is :starts_after(_) and report.is_overdriven
+    }
+  }
+}
+
+// Whether these are the outcome's faults, and all of them.
+spec fn are_faults_of(faults: [Fault], outcome: Outcome, limits: Limits) -> Bool {
+  every fault: Fault { faults.has(fault) == has_fault(outcome, limits, fault) }
+}
+
+spec fn is_faulty(outcome: Outcome, limits: Limits) -> Bool {
+  has_fault(outcome, limits, :does_not_start)
+    or has_fault(outcome, limits, :too_little_gain)
+    or has_fault(outcome, limits, :late)
+    or has_fault(outcome, limits, :too_little_swing)
+    or has_fault(outcome, limits, :overdriven)
+}
+
+// Whether these are the faulty corners, all of them and in order, each with all its faults.
+spec fn are_faulty_corners(corners: [FaultyCorner], outcomes: [Outcome], limits: Limits) -> Bool {
+  (every corner in corners {
+    corner.index < outcomes.size
+      and is_faulty(outcomes[corner.index], limits)
+      and are_faults_of(corner.faults, outcomes[corner.index], limits)
+  })
+    and (every i in 1..corners.size { corners[i - 1].index < corners[i].index })
+    and every i in 0..outcomes.size {
+      if is_faulty(outcomes[i], limits) {
+        any corner in corners { corner.index == i }
+      }
+    }
+}
+
+// Whether the loop gains and drive levels can be compared, as a simulation's always can.
+pub spec fn are_comparable(outcomes: [Outcome]) -> Bool {
+  every outcome in outcomes {
+    if outcome is :reported(report) {
+      report.loop_gain.is_finite() and report.drive_level.is_finite()
+    }
+  }
+}
+
+// Whether these are the lowest loop gain and the highest drive level of outcomes that are all
+// reports.
+spec fn are_extremes(lowest_gain: F64, highest_drive: F64, outcomes: [Outcome]) -> Bool {
+  (every outcome in outcomes {
+    outcome is :reported(report)
+      and lowest_gain <= report.loop_gain
+      and report.drive_level <= highest_drive
+  })
+    and (any outcome in outcomes {
+      outcome is :reported(report) and identical(report.loop_gain, lowest_gain)
+    })
+    and any outcome in outcomes {
+      outcome is :reported(report) and identical(report.drive_level, highest_drive)
+    }
+}
+
+spec fn is_headroom_of(
+  headroom: F64,
+  outcomes: [Outcome],
+  crystal: Crystal,
+  limits: Limits,
+) -> Bool {
+  any lowest_gain: F64 {
+    any highest_drive: F64 {
+      are_extremes(lowest_gain, highest_drive, outcomes)
+        and identical(
+          headroom,
+          min(lowest_gain / limits.least_loop_gain, crystal.max_drive_level / highest_drive),
+        )
+    }
+  }
+}
+
+// Whether the verdict is the one that these outcomes call for.
+pub spec fn is_verdict_on(
+  verdict: Verdict,
+  outcomes: [Outcome],
+  crystal: Crystal,
+  limits: Limits,
+) -> Bool {
+  match verdict {
+    :failed(corners) => corners.size > 0 and are_faulty_corners(corners, outcomes, limits)
+    :undecided => (every outcome in outcomes { not is_faulty(outcome, limits) })
+      and any outcome in outcomes { outcome is :inconclusive(_) }
+    :passed(headroom) => is_headroom_of(headroom, outcomes, crystal, limits)
+      and every outcome in outcomes { outcome is :reported(_) and not is_faulty(outcome, limits) }
+  }
+}
+
+// Returns the verdict on a resistor whose corners had these outcomes.
+pub fn judge(outcomes: [Outcome], crystal: Crystal, limits: Limits) -> Verdict {
+  require outcomes.size > 0
+
+  claim if are_comparable(outcomes) { is_verdict_on(result, outcomes, crystal, limits) }
+
+  faulty = faulty_corners(outcomes, limits)
+  if not faulty.is_empty() { return :failed(faulty) }
+
+  :reported(first) = outcomes[0] else return :undecided
+  var lowest_gain = first.loop_gain, highest_drive = first.drive_level
+  for i in 1..outcomes.size {
+    invariant every j in 0..i { outcomes[j] is :reported(_) }
+    invariant if are_comparable(outcomes) {
+      are_extremes(lowest_gain, highest_drive, outcomes[..i])
+    }
+
+    :reported(report) = outcomes[i] else return :undecided
+    if report.loop_gain < lowest_gain { lowest_gain = report.loop_gain }
+    if report.drive_level > highest_drive { highest_drive = report.drive_level }
+  }
+
+  prove if are_comparable(outcomes) { are_extremes(lowest_gain, highest_drive, outcomes) }
+  :passed(min(lowest_gain / limits.least_loop_gain, crystal.max_drive_level / highest_drive))
+}
+
+fn faulty_corners(outcomes: [Outcome], limits: Limits) -> List<FaultyCorner> {
+  claim are_faulty_corners(result, outcomes, limits)
+
+  var faulty = List<FaultyCorner>()
+  for index, outcome in outcomes {
+    faults = faults_of(outcome, limits)
+    if not faults.is_empty() { faulty.push(FaultyCorner { index, faults }) }
+  }
+
+  faulty
+}
+
+fn faults_of(outcome: Outcome, limits: Limits) -> List<Fault> {
+  claim are_faults_of(result, outcome, limits)
+  claim result.is_empty() == not is_faulty(outcome, limits)
+
+  var faults = List<Fault>()
+  match outcome {
+    :inconclusive(inconclusive) => if inconclusive.loop_gain < limits.least_loop_gain {
+      faults.push(:too_little_gain)
+    }
+    :reported(report) => {
+      :starts_after(seconds) = report.startup else return [:does_not_start]
+      if report.loop_gain < limits.least_loop_gain { faults.push(:too_little_gain) }
+      if seconds > limits.deadline { faults.push(:late) }
+      if report.drain_swing < limits.least_drain_swing { faults.push(:too_little_swing) }
+      if report.is_overdriven { faults.push(:overdriven) }
+    }
+  }
+
+  faults
+}
