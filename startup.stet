@@ -5,9 +5,10 @@ import ./model/curve { BadCurve, Curve }
 import ./model/cycle { Cycle, Subharmonic }
 import ./model/envelope { Sample, Unsteady }
 import ./model/lag { Jacobian, State }
-import ./model/parts { Amplifier, Circuit, Corner, Crystal }
+import ./model/parts { Amplifier, Circuit, Corner, Crystal, NotNegative }
 import ./model/pierce { Oscillator }
 import ./model/roots { Unresolvable, finite }
+import ./trial { Choice, Limits, Trial }
 
 // The tasks share the caller's thread, so more of them at once would only take more memory.
 const max_tasks = 16
@@ -99,8 +100,35 @@ Problem is Shown {
   }
 }
 
+// Why there's no choice of resistor, and no trials.
+pub type ChoiceProblem =
+  // The amplifier's current curve can't be used.
+  | bad_curve(BadCurve)
+  // The numbers are too extreme to simulate. This is the first such trial, and its first such
+  // corner.
+  | unresolvable(TrialCorner)
+  // The call was canceled before every trial had finished.
+  | canceled
+
+// The indexes of a trial and of one of its corners.
+pub data TrialCorner { trial: Size, corner: Size }
+
+ChoiceProblem is Shown {
+  fn text(self) -> Text {
+    match self {
+      :bad_curve(fault) => "{fault}"
+      :unresolvable(place) =>
+        "in the trial at index {place.trial}, {Problem.unresolvable(place.corner)}"
+      :canceled => "{Problem.canceled}"
+    }
+  }
+}
+
 // The settled gate voltage goes where the curve wasn't measured.
 data ShortSweep {}
+
+// The corner with this index is too extreme to simulate.
+data ExtremeCorner { index: Size }
 
 spec fn corner_of(outcome: Outcome) -> Corner {
   match outcome {
@@ -359,75 +387,219 @@ export fn simulate_corners(
   }
 
   measured = Curve.new(amplifier) catch fault { fail Problem.bad_curve(fault) }
+  outcomes = try_corners(circuit, crystal, amplifier, measured, corners) catch _ {
+    fail Problem.canceled
+  }
 
-  // A task whose corner is too extreme returns none. If it failed, the quickest would be named.
-  outcomes = tasks.map_index(corners.size, max_tasks, index => {
-    some(
-      outcome_for(Oscillator.new(circuit, crystal, amplifier, measured, corners[index]))
-    ) catch e {
-      match e {
-        Unresolvable(_) => none
-        NoAnswer(_) => fail Problem.canceled
+  all_resolved(outcomes) catch extreme { fail Problem.unresolvable(extreme.index) }
+}
+
+// Whether a corner starts within the limits, at a drive level that the crystal is rated for.
+spec fn is_safe(outcome: Outcome, crystal: Crystal, limits: Limits) -> Bool {
+  outcome is :reported(report)
+    and report.startup is :starts_after(seconds)
+    and seconds <= limits.deadline
+    and report.loop_gain >= limits.least_loop_gain
+    and report.drain_swing >= limits.least_drain_swing
+    and report.drive_level <= crystal.max_drive_level
+    and not report.is_overdriven
+}
+
+// Whether there's an outcome for each corner, in order, and each report keeps the rules.
+spec fn keep_rules(outcomes: [Outcome], corners: [Corner], crystal: Crystal) -> Bool {
+  outcomes.size == corners.size and every i in 0..corners.size {
+    identical(corner_of(outcomes[i]), corners[i])
+      and if outcomes[i] is :reported(report) {
+        follows_gain_rule(report)
+          and follows_time_rule(report)
+          and follows_drive_rule(report, crystal)
+          and is_no_false_pass(report, crystal)
+          and has_only_finite_numbers(report)
+      } else {
+        true
+      }
+  }
+}
+
+// Whether a trial's outcomes were worked out from these parts, with its resistor in the circuit.
+spec fn is_trial_of(
+  tried: Trial,
+  circuit: Circuit,
+  crystal: Crystal,
+  amplifier: Amplifier,
+  corners: [Corner],
+) -> Bool {
+  if tried.resistance > 0.0 and circuit.pin_capacitance == 0.0 { return false }
+
+  fitted = Circuit { ..circuit, series_resistance: tried.resistance }
+  every i in 0..corners.size {
+    i < tried.outcomes.size
+      and Oscillator.new(
+        fitted,
+        crystal,
+        amplifier,
+        Curve.new(amplifier),
+        corners[i],
+      ) returns oscillator
+      and oscillator.is_made_of(fitted, crystal, amplifier, corners[i])
+      and is_outcome_of(tried.outcomes[i], oscillator)
+  }
+}
+
+// Tries each resistance as the circuit's series resistor, in place of its own, and chooses the one
+// that meets the limits at every corner with the most headroom.
+export fn choose_resistor(
+  circuit: Circuit,
+  crystal: Crystal,
+  amplifier: Amplifier,
+  corners: [Corner],
+  resistances: [NotNegative],
+  limits: Limits,
+) waits -> Choice fails ChoiceProblem {
+  require corners.size > 0, "there must be a corner, or any resistor would pass"
+  require circuit.pin_capacitance > 0.0 or resistances.all(resistance => resistance == 0.0),
+    "a series resistor needs a pin capacitance above zero"
+
+  // One trial for each resistance, in the order that they were given.
+  claim if succeeds {
+    result.trials.size == resistances.size
+      and every i in 0..resistances.size { identical(result.trials[i].resistance, resistances[i]) }
+  }
+
+  claim if succeeds {
+    every tried in result.trials { keep_rules(tried.outcomes, corners, crystal) }
+  }
+
+  claim if succeeds {
+    every tried in result.trials { is_trial_of(tried, circuit, crystal, amplifier, corners) }
+  }
+
+  claim if succeeds {
+    every tried in result.trials {
+      trial.is_verdict_on(tried.verdict, tried.outcomes, crystal, limits)
+    }
+  }
+
+  claim if succeeds { trial.is_best(result.chosen, result.trials) }
+
+  // The lab is never told to fit a resistor that leaves any corner dead, marginal, overdriven or
+  // unknown.
+  claim if succeeds and result.chosen is some(best) {
+    every i in 0..corners.size { is_safe(result.trials[best].outcomes[i], crystal, limits) }
+  }
+
+  // A call fails only for the reason that it gives.
+  claim if fails :bad_curve(fault) { curve.has_fault(amplifier, fault) }
+  claim if fails :canceled { take_turns failed _ }
+  claim if fails :unresolvable(place) {
+    place.trial < resistances.size and place.corner < corners.size and cycle.has_met_extreme()
+  }
+
+  measured = Curve.new(amplifier) catch fault { fail ChoiceProblem.bad_curve(fault) }
+
+  // The trials go one at a time, so the first that's too extreme is the one that's named.
+  var trials = List<Trial>()
+  for index, resistance in resistances {
+    fitted = Circuit { ..circuit, series_resistance: resistance }
+    tried = {
+      take_turns()
+      try_corners(fitted, crystal, amplifier, measured, corners)
+    } catch _ {
+      fail ChoiceProblem.canceled
+    }
+
+    outcomes = all_resolved(tried) catch extreme {
+      fail ChoiceProblem.unresolvable(TrialCorner { trial: index, corner: extreme.index })
+    }
+
+    trials.push(Trial { resistance, outcomes, verdict: trial.judge(outcomes, crystal, limits) })
+  }
+
+  Choice { trials, chosen: trial.best_of(trials) }
+}
+
+// Simulates each corner as a task of its own. One that's too extreme gives none, since if its task
+// failed, the quickest would be named. `measured` is the amplifier's curve.
+fn try_corners(
+  circuit: Circuit,
+  crystal: Crystal,
+  amplifier: Amplifier,
+  measured: Curve,
+  corners: [Corner],
+) -> List<Outcome?> fails NoAnswer {
+  claim if succeeds { result.size == corners.size }
+  claim if succeeds {
+    every i in 0..corners.size {
+      if result[i] is some(outcome) {
+        identical(corner_of(outcome), corners[i]) and has_seen_reason(outcome)
       }
     }
+  }
+
+  claim if succeeds {
+    every i in 0..corners.size {
+      if result[i] is some(:reported(report)) {
+        follows_gain_rule(report)
+          and follows_time_rule(report)
+          and follows_drive_rule(report, crystal)
+          and is_no_false_pass(report, crystal)
+          and has_only_finite_numbers(report)
+      }
+    }
+  }
+
+  claim if succeeds and measured.is_measured_by(amplifier) {
+    every i in 0..corners.size {
+      if result[i] is some(outcome) {
+        Oscillator.new(circuit, crystal, amplifier, measured, corners[i]) returns oscillator
+          and oscillator.is_made_of(circuit, crystal, amplifier, corners[i])
+          and is_outcome_of(outcome, oscillator)
+      }
+    }
+  }
+
+  claim if succeeds {
+    every i in 0..corners.size {
+      if result[i] is none { cycle.has_met_extreme() }
+    }
+  }
+
+  claim if succeeds {
+    every i in 0..corners.size {
+      if result[i] is none
+          and Oscillator.new(circuit, crystal, amplifier, measured, corners[i]) returns oscillator {
+        not is_plainly_dead(oscillator)
+      }
+    }
+  }
+
+  claim if fails { take_turns failed _ }
+
+  tasks.map_index(corners.size, max_tasks, index => {
+    some(
+      outcome_for(Oscillator.new(circuit, crystal, amplifier, measured, corners[index]))
+    ) catch Unresolvable(_) {
+      none
+    }
   })
-
-  // These carry each task's claims across to the outcomes, or to the problem that's named.
-  prove every i in 0..corners.size {
-    if outcomes[i] is some(outcome) {
-      identical(corner_of(outcome), corners[i]) and has_seen_reason(outcome)
-    }
-  }
-
-  prove every i in 0..corners.size {
-    if outcomes[i] is some(:reported(report)) {
-      follows_gain_rule(report)
-        and follows_time_rule(report)
-        and follows_drive_rule(report, crystal)
-        and is_no_false_pass(report, crystal)
-        and has_only_finite_numbers(report)
-    }
-  }
-
-  prove every i in 0..corners.size {
-    if outcomes[i] is some(outcome) {
-      Oscillator.new(circuit, crystal, amplifier, measured, corners[i]) returns oscillator
-        and oscillator.is_made_of(circuit, crystal, amplifier, corners[i])
-        and is_outcome_of(outcome, oscillator)
-    }
-  }
-
-  prove every i in 0..corners.size {
-    if outcomes[i] is none { cycle.has_met_extreme() }
-  }
-
-  prove every i in 0..corners.size {
-    if outcomes[i] is none
-        and Oscillator.new(circuit, crystal, amplifier, measured, corners[i]) returns oscillator {
-      not is_plainly_dead(oscillator)
-    }
-  }
-
-  all_resolved(outcomes)
 }
 
 // Returns the outcomes, or names the first corner that has none.
-fn all_resolved(outcomes: [Outcome?]) -> List<Outcome> fails Problem {
+fn all_resolved(outcomes: [Outcome?]) -> List<Outcome> fails ExtremeCorner {
   claim if succeeds {
     result.size == outcomes.size and every i in 0..outcomes.size {
       outcomes[i] is some(outcome) and identical(result[i], outcome)
     }
   }
 
-  claim if fails problem {
-    problem is :unresolvable(first)
-      and first < outcomes.size
-      and outcomes[first] is none
-      and every i in 0..first { outcomes[i] is not none }
+  claim if fails first {
+    first.index < outcomes.size
+      and outcomes[first.index] is none
+      and every i in 0..first.index { outcomes[i] is not none }
   }
 
   var resolved = List<Outcome>()
-  for index, outcome in outcomes { resolved.push(outcome else fail :unresolvable(index)) }
+  for index, outcome in outcomes { resolved.push(outcome else fail ExtremeCorner { index }) }
   resolved
 }
 

@@ -1,9 +1,10 @@
 import math { tau }
 import ./model/samples {
-  Board, fierce_watch_board, nominal, amplifier_along, amplifier_through, at_supply, bipolar, board,
-  gentle, inverter, inverter_board, is_close, linear, quartz, ringing_board, room, squegging_board,
-  strong, watch_board, watch_quartz,
+  Board, cold, hot, fierce_board, fierce_watch_board, nominal, amplifier_along, amplifier_through,
+  at_supply, bipolar, board, gentle, inverter, inverter_board, is_close, linear, quartz,
+  ringing_board, room, squegging_board, strong, watch_board, watch_quartz,
 }
+import ./trial { Fault, FaultyCorner, Verdict }
 
 fn simulate_board(tested: Board, corners: [Corner]) -> List<Outcome> {
   simulate_corners(tested.circuit, tested.crystal, tested.amplifier, corners)
@@ -110,8 +111,8 @@ test "each corner's amplifier follows the caller's own exponents, from where it 
 
   // These are twice the supply, and twice the absolute temperature.
   high = Corner { supply: 4.0, temperature: -73.15 }
-  hot = Corner { supply: 2.0, temperature: 126.85 }
-  reports = reports_for(board, quartz, amplifier, [amplifier.measured_at, high, hot])
+  heated = Corner { supply: 2.0, temperature: 126.85 }
+  reports = reports_for(board, quartz, amplifier, [amplifier.measured_at, high, heated])
   expect is_close(reports[0].transconductance, 1e-15, 1e-9)
   expect is_close(
     reports[1].transconductance,
@@ -124,14 +125,14 @@ test "each corner's amplifier follows the caller's own exponents, from where it 
 test "with exponents of zero, heat only adds noise, and so shortens the start" {
   amplifier = Amplifier { ..inverter(4e-4, 1e-4), supply_exponent: 0.0, temperature_exponent: 0.0 }
   reports = reports_for(board, quartz, amplifier, [room, Corner { ..room, temperature: 926.85 }])
-  (cool, hot) = (reports[0], reports[1])
-  expect hot.loop_gain == cool.loop_gain
-  expect is_close(hot.settled_amplitude, cool.settled_amplitude, 1e-6)
+  (cool, heated) = (reports[0], reports[1])
+  expect heated.loop_gain == cool.loop_gain
+  expect is_close(heated.settled_amplitude, cool.settled_amplitude, 1e-6)
 
   // Four times the temperature doubles the kick, which saves one doubling.
   doubling_time = 2.0.ln() * 2.0 * 0.02 / ((cool.loop_gain - 1.0) * 40.0)
-  expect is_close(hot.envelope[0].amplitude, 2.0 * cool.envelope[0].amplitude, 1e-12)
-  expect is_close(seconds_to_start(cool) - seconds_to_start(hot), doubling_time, 1e-2)
+  expect is_close(heated.envelope[0].amplitude, 2.0 * cool.envelope[0].amplitude, 1e-12)
+  expect is_close(seconds_to_start(cool) - seconds_to_start(heated), doubling_time, 1e-2)
 }
 
 test "noise on the curve's flat ends barely changes the result" {
@@ -615,4 +616,152 @@ test "an inconclusive corner's message says what to try" {
   expect "{Reason.squegs}" == "it squegs, so try a smaller feedback resistor"
   expect "{Reason.subharmonic}"
     == "it rings at half the frequency, so try a larger feedback resistor"
+}
+
+const usual_limits = Limits { least_loop_gain: 5.0, deadline: 10e-3, least_drain_swing: 3.0 }
+const stock: List<NotNegative> = [22e3, 4.7e3, 10e3, 6.8e3]
+
+fn choose_for(
+  tested: Board,
+  resistances: [NotNegative],
+  limits: Limits = usual_limits,
+  corners: [Corner] = [hot, cold],
+) -> Choice {
+  choose_resistor(tested.circuit, tested.crystal, tested.amplifier, corners, resistances, limits)
+}
+
+// Expects the trial to fail with these faults, given as a list for each corner.
+fn expect_faults(tried: Trial, faults: [List<Fault>]) {
+  corners = List.filled_by(faults.size, index => FaultyCorner { index, faults: faults[index] })
+  expect tried.verdict == :failed(corners.filter(corner => not corner.faults.is_empty()))
+}
+
+fn expect_pass(tried: Trial, headroom: F64) {
+  expect tried.verdict is :passed(actual) and is_close(actual, headroom, 5e-3)
+}
+
+test "the resistor with the most headroom is chosen, and each other one says why it lost" {
+  set_time_limit(120s)
+  choice = choose_for(fierce_board(), stock)
+  expect choice.trials.map(tried => tried.resistance) == [22e3, 4.7e3, 10e3, 6.8e3]
+  expect_faults(choice.trials[0], [[:too_little_gain], []])
+  expect_faults(choice.trials[1], [[], [:overdriven]])
+  expect_pass(choice.trials[2], 1.657)
+  expect_pass(choice.trials[3], 1.071)
+  expect choice.chosen == 2
+
+  // These are the gain, the milliseconds and the microwatts, when hot and when cold.
+  expected = [
+    [(3.811, 8.41, 11.69), (12.09, 3.84, 19.49)],
+    [(19.44, 2.156, 88.4), (63.54, 1.492, 131.7)],
+    [(9.051, 3.94, 39.0), (30.40, 2.369, 60.4)],
+    [(13.60, 2.869, 61.6), (46.07, 1.875, 93.3)],
+  ]
+
+  for i, tried in choice.trials {
+    for j, corner in [hot, cold] {
+      (outcome, (loop_gain, milliseconds, microwatts)) = (tried.outcomes[j], expected[i][j])
+      expect is_close(outcome.report().loop_gain, loop_gain, 5e-3)
+      expect_start(outcome, milliseconds * 1e-3, microwatts * 1e-6, microwatts > 100.0)
+      expect outcome.report().drain_swing == corner.supply
+    }
+  }
+}
+
+test "an earlier deadline rules out the larger resistors" {
+  set_time_limit(120s)
+  choice = choose_for(fierce_board(), stock, Limits { ..usual_limits, deadline: 3e-3 })
+  expect_faults(choice.trials[0], [[:too_little_gain, :late], [:late]])
+  expect_faults(choice.trials[2], [[:late], []])
+  expect choice.chosen == 3
+}
+
+test "a least swing above one corner's supply leaves no choice" {
+  set_time_limit(120s)
+  choice = choose_for(fierce_board(), stock, Limits { ..usual_limits, least_drain_swing: 3.2 })
+  expect_faults(choice.trials[0], [[:too_little_gain, :too_little_swing], []])
+  expect_faults(choice.trials[1], [[:too_little_swing], [:overdriven]])
+  expect_faults(choice.trials[2], [[:too_little_swing], []])
+  expect_faults(choice.trials[3], [[:too_little_swing], []])
+  expect choice.chosen is none
+}
+
+test "too small a resistor can stop a watch crystal, and the earlier of two alike is chosen" {
+  set_time_limit(120s)
+  limits = Limits { least_loop_gain: 3.0, deadline: 2.0, least_drain_swing: 2.0 }
+  choice = choose_for(fierce_watch_board(), [330e3, 1e6, 2.2e6, 2.2e6], limits)
+  expect_faults(choice.trials[0], [[], [:does_not_start]])
+  expect_dead(choice.trials[0].outcomes[1], -1.041)
+  expect_pass(choice.trials[1], 1.205)
+  expect is_close(choice.trials[1].outcomes[1].report().drive_level, 0.415e-6, 5e-3)
+  expect_pass(choice.trials[2], 1.365)
+  expect is_close(choice.trials[2].outcomes[1].report().loop_gain, 4.094, 5e-3)
+  expect choice.trials[3] == choice.trials[2] and choice.chosen == 2
+}
+
+test "a trial whose sweep is too short is undecided, and is never chosen" {
+  set_time_limit(120s)
+  short = fierce_board().swept_between(0.9, 2.4)
+  alone = choose_for(short, [6.8e3])
+  expect alone.trials[0].outcomes.map(outcome => outcome.reason())
+    == [:sweep_too_short, :sweep_too_short]
+  expect alone.trials[0].verdict == :undecided and alone.chosen is none
+
+  both = choose_for(short, [6.8e3, 10e3])
+  expect_pass(both.trials[1], 1.657)
+  expect both.chosen == 1
+}
+
+test "too little gain fails a trial, even where its sweep is too short" {
+  set_time_limit(120s)
+  short = fierce_board().swept_between(0.9, 2.4)
+  choice = choose_for(short, [6.8e3, 10e3], Limits { ..usual_limits, least_loop_gain: 15.0 })
+  for tried in choice.trials { expect_faults(tried, [[:too_little_gain], []]) }
+  expect choice.trials.size == 2 and choice.chosen is none
+}
+
+test "a trial's outcomes are those of the board with that resistor alone, and not its own" {
+  set_time_limit(120s)
+  (tested, corners) = (inverter_board(strong).damped(1e3), [nominal, at_supply(0.5)])
+  choice = choose_for(tested, [2.2e3, 0.0, 4.7e3], corners: corners)
+  for tried in choice.trials {
+    expect tried.outcomes == simulate_board(tested.damped(tried.resistance), corners)
+  }
+}
+
+test "no resistances give no trials and no choice, but a bad curve is still refused" {
+  expect choose_for(fierce_board(), []) == Choice { trials: [], chosen: none }
+  expect choose_for(fierce_board().swept_between(0.0, 0.0), []) fails :bad_curve(:too_few_points)
+}
+
+test "a corner that's too extreme fails the choice, and is named with the first trial" {
+  expect choose_for(fierce_board(), [10e3, 6.8e3], corners: [
+    hot,
+    at_supply(1e200),
+  ]) fails :unresolvable(TrialCorner { trial: 0, corner: 1 })
+}
+
+test "a later trial that's too extreme is named, with its first such corner in any order of tasks" {
+  // An open circuit never starts. With no resistor, the leap is too steep to step through.
+  amplifier = amplifier_through([(0.0, -1.5e-3), (2.0, 5e-4), (2.5, 1e-3), (2.500001, 10.0)])
+  tested = Board { circuit: board, crystal: quartz, amplifier }.damped(0.0)
+  corners = [Corner { ..room, supply: 0.1 }, room, Corner { ..room, supply: 4.0 }]
+  simulate(only: [], () => {
+    expect choose_for(tested, [1e12, 0.0, 0.0], corners: corners) fails :unresolvable(TrialCorner {
+      trial: 1,
+      corner: 1,
+    })
+  })
+}
+
+test "a canceled choice fails, even if none of its corners would start" {
+  _ = tasks.within(1ms, () => {
+    _ = tasks.sleep(1s)
+    expect choose_for(fierce_board(), [each(10e3, 1e9)]) fails :canceled
+  })
+}
+
+test "a choice's problem names the trial and the corner" {
+  expect "{ChoiceProblem.unresolvable(TrialCorner { trial: 2, corner: 7 })}"
+    == "in the trial at index 2, the corner at index 7 is too extreme to simulate, so check the units"
 }

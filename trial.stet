@@ -56,6 +56,23 @@ pub type Verdict =
   // loop gain over the least, and the crystal's rating over the highest drive level.
   | passed(F64)
 
+// One resistor, tried at every corner.
+pub data Trial {
+  // In ohms.
+  resistance: NotNegative,
+  // What `simulate_corners` gives for the board with this resistor.
+  outcomes: List<Outcome>,
+  verdict: Verdict,
+}
+
+// A trial for each resistance, in the order given, and which of them to fit.
+pub data Choice {
+  trials: List<Trial>,
+  // The index of the passing trial with the most headroom, or the earliest in a tie. It's none if
+  // no trial passes.
+  chosen: Size?,
+}
+
 spec fn has_fault(outcome: Outcome, limits: Limits, fault: Fault) -> Bool {
   match outcome {
     :inconclusive(inconclusive) =>
@@ -215,4 +232,35 @@ fn faults_of(outcome: Outcome, limits: Limits) -> List<Fault> {
   }
 
   faults
+}
+
+// Whether this is the passing trial with the most headroom and the earliest in a tie, or else none
+// passes.
+pub spec fn is_best(chosen: Size?, trials: [Trial]) -> Bool {
+  match chosen {
+    none => every trial in trials { trial.verdict is not :passed(_) }
+    some(best) => best < trials.size
+      and trials[best].verdict is :passed(most)
+      and every i in 0..trials.size {
+        if trials[i].verdict is :passed(headroom) {
+          not (headroom > most) and (i >= best or headroom != most)
+        }
+      }
+  }
+}
+
+// Returns the index of the trial to choose.
+pub fn best_of(trials: [Trial]) -> Size? {
+  claim is_best(result, trials)
+
+  var best: Size? = none, most = 0.0
+  for index, trial in trials {
+    invariant is_best(best, trials[..index])
+    invariant if best is some(i) { trials[i].verdict is :passed(kept) and identical(kept, most) }
+
+    :passed(headroom) = trial.verdict else continue
+    if best is none or headroom > most { (best, most) = (index, headroom) }
+  }
+
+  best
 }

@@ -75,3 +75,17 @@ test "the headroom is set by the lowest gain or the highest drive level, whereve
 test "a drive level that rounds to nothing leaves the headroom to the gain" {
   expect verdict_on([starting(8.0, 0.0)]) == :passed(2.0)
 }
+
+fn best_among(verdicts: [Verdict]) -> Size? {
+  best_of(verdicts.map(verdict => Trial { resistance: 0.0, outcomes: [], verdict }))
+}
+
+test "the passing trial with the most headroom is best, and the earliest in a tie" {
+  expect best_among([:undecided, :passed(1.0)]) == 1
+  expect best_among([:passed(1.1), :failed([]), :passed(1.5), :passed(1.2), :passed(1.5)]) == 2
+}
+
+test "no trial is best if none passes" {
+  expect best_among([]) is none
+  expect best_among([:undecided, :failed([])]) is none
+}

@@ -62,7 +62,15 @@ pub fn repeating_cycle(oscillator: Oscillator, amplitude: F64) -> Cycle fails Un
     result.gate_swing.is_finite() and result.drain_swing.is_finite()
   }
 
-  if oscillator.circuit.is_damped() { return repeating_damped_cycle(oscillator, amplitude) }
+  if oscillator.circuit.is_damped() {
+    repeating_damped_cycle(oscillator, amplitude)
+  } else {
+    repeating_direct_cycle(oscillator, amplitude)
+  }
+}
+
+fn repeating_direct_cycle(oscillator: Oscillator, amplitude: F64) -> Cycle fails Unresolvable {
+  claim if fails { has_met_extreme() }
 
   network = Network.new(oscillator, amplitude)
   scale = voltage_scale(oscillator, amplitude)
@@ -79,6 +87,8 @@ pub fn repeating_cycle(oscillator: Oscillator, amplitude: F64) -> Cycle fails Un
 }
 
 fn repeating_damped_cycle(oscillator: Oscillator, amplitude: F64) -> Cycle fails Unresolvable {
+  claim if fails { has_met_extreme() }
+
   scale = voltage_scale(oscillator, amplitude)
   network = damped.Network.new(oscillator, amplitude, scale)
   var start = Sides.both_at(oscillator.bias)

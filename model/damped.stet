@@ -131,9 +131,12 @@ data Balance {
 }
 
 // Returns the move from `drain` that balances its charge or takes it to a rail. It also returns how
-// many more coulombs the curve would then sink for each volt on the gate.
-fn Network.drain_move(self, balance: Balance, drain: F64, guess: F64) -> (F64, F64)
-    fails Unresolvable {
+// many more coulombs the curve would then sink for each volt on the gate. If a number has
+// overflowed, both are NaN, which spreads to the cycle's results and fails there.
+fn Network.drain_move(self, balance: Balance, drain: F64, guess: F64) -> (F64, F64) {
+  overflowed = (F64.nan(), F64.nan())
+  if not drain.is_finite() { return overflowed }
+
   curve = @oscillator.curve
   (lowest, highest) = (-drain, @oscillator.corner.supply - drain)
   var move = guess.clamp(lowest, highest)
@@ -154,14 +157,16 @@ fn Network.drain_move(self, balance: Balance, drain: F64, guess: F64) -> (F64, F
   unbounded = roots.zero_near(move, @scale, 0.0, tried => {
     current = curve.current(balance.gate + balance.following * tried)
     -(balance.charge + balance.capacitance * tried + current * @seconds)
-  })
+  }) catch _ {
+    return overflowed
+  }
 
   move = unbounded.clamp(lowest, highest)
   (move, curve.transconductance(balance.gate + balance.following * move) * @seconds)
 }
 
 // Takes a stage of backward Euler, in which the drain is likely to move by about `guess`.
-fn Network.stage(self, from: State, guess: F64) -> State fails Unresolvable {
+fn Network.stage(self, from: State, guess: F64) -> State {
   // The arm swings freely, which holds its amplitude.
   angle = @seconds * @oscillator.frequency
   current = (from.arm.current - angle * from.arm.earlier) / (1.0 + angle * angle)
@@ -175,7 +180,7 @@ fn Network.stage(self, from: State, guess: F64) -> State fails Unresolvable {
   charge = still.charge + (from.drain - supply / 2.0) * output
   capacitance = @oscillator.circuit.pin_capacitance + per_volt.charge + output
   balance = Balance { gate: gate.v, following: per_volt.gate, charge: charge.v, capacitance }
-  (moved, sunk_per_volt) = @drain_move(balance, finite(from.drain.v), guess)
+  (moved, sunk_per_volt) = @drain_move(balance, from.drain.v, guess)
 
   // A rail holds the drain, whatever the cycle began with. Elsewhere, the move's derivatives are
   // those that keep the balance.
@@ -208,7 +213,7 @@ pub type Pass {
 }
 
 // Runs one cycle, from a peak of the current.
-fn Network.pass(self, gate_level: F64, start: Sides) -> Pass fails Unresolvable {
+fn Network.pass(self, gate_level: F64, start: Sides) -> Pass {
   [level, drain, terminal] = Dual.variables([gate_level, start.drain, start.terminal])
   var state = State {
     gate: level + (terminal - @oscillator.bias) * @feedthrough,
@@ -264,6 +269,8 @@ fn Pass.correction(self, miss: Sides) -> Sides {
 // Returns the cycle at a gate level in which both sides of the resistor come back to where they
 // began.
 pub fn Network.repeating_pass(self, gate_level: F64, guess: Sides) -> Pass fails Unresolvable {
+  claim if fails { finite failed _ }
+
   supply = @oscillator.corner.supply
   tolerance = max(@scale * repeat_tolerance, supply * rounding)
 
@@ -289,6 +296,8 @@ pub fn Network.repeating_pass(self, gate_level: F64, guess: Sides) -> Pass fails
 
 // Finds that cycle slowly and surely. Each terminal that's tried needs its own search for a drain.
 fn Network.search(self, gate_level: F64, guess: Sides, tolerance: F64) -> Pass fails Unresolvable {
+  claim if fails { finite failed _ }
+
   var drain = guess.drain
   terminal = roots.zero_near(guess.terminal, @scale, tolerance, terminal => {
     drain = roots.zero_near(
