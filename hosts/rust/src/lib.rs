@@ -1,7 +1,9 @@
-//! A small bench tool, which has a few boards and prints a table of their corners.
+//! A small bench tool, which has a few boards, prints a table of their corners, and chooses a damping
+//! resistor.
 use stet_startup::{
-    simulate_corners, stet, Amplifier, Circuit, Corner, Crystal, CurvePoint, Outcome, Problem,
-    Report, Startup,
+    choose_resistor, simulate_corners, stet, Amplifier, Choice, ChoiceProblem, Circuit, Corner,
+    Crystal, CurvePoint, Fault, FaultyCorner, Limits, Outcome, Problem, Report, Startup, Trial,
+    Verdict,
 };
 
 #[derive(Clone)]
@@ -31,6 +33,15 @@ impl Board {
             },
             amplifier: inverter(0.7e-3, 0.35e-3, 50e3),
         }
+    }
+
+    /// A 16 MHz crystal on an inverter that overdrives it, unless it has a series resistor.
+    pub fn strong_inverter() -> Board {
+        let mut board = Board::main_clock();
+        board.crystal.resistance = 30.0;
+        board.crystal.max_drive_level = 100e-6;
+        board.amplifier = inverter(20e-3, 12e-3, 3e3);
+        board
     }
 
     /// A 32.768 kHz watch crystal on a low-power amplifier.
@@ -93,11 +104,45 @@ impl Board {
     pub async fn simulate(&self, corners: &[Corner]) -> Result<Vec<Outcome>, stet::Error<Problem>> {
         simulate_corners(&self.circuit, &self.crystal, &self.amplifier, corners).await
     }
+
+    pub async fn choose(
+        &self,
+        corners: &[Corner],
+        resistances: &[f64],
+        limits: Limits,
+    ) -> Result<Choice, stet::Error<ChoiceProblem>> {
+        let Board {
+            circuit,
+            crystal,
+            amplifier,
+        } = self;
+        choose_resistor(circuit, crystal, amplifier, corners, resistances, &limits).await
+    }
 }
 
 pub const NOMINAL: Corner = Corner {
     supply: 3.3,
     temperature: 25.0,
+};
+
+pub const HOT_AND_COLD: [Corner; 2] = [
+    Corner {
+        supply: 3.0,
+        temperature: 125.0,
+    },
+    Corner {
+        supply: 3.6,
+        temperature: -40.0,
+    },
+];
+
+/// The ohms of the resistors that the lab stocks.
+pub const STOCK: [f64; 4] = [22e3, 4.7e3, 10e3, 6.8e3];
+
+pub const LIMITS: Limits = Limits {
+    least_loop_gain: 5.0,
+    deadline: 10e-3,
+    least_drain_swing: 3.0,
 };
 
 /// Stands in for a curve tracer's sweep of a CMOS inverter, in steps of 10 mV.
@@ -163,4 +208,49 @@ fn verdict(report: &Report) -> String {
             },
         ),
     }
+}
+
+/// Returns a line for each trial, which says that it was chosen or why it lost.
+pub fn choice_rows(choice: &Choice, corners: &[Corner]) -> Vec<String> {
+    let best = choice.chosen.map(|index| &choice.trials[index].verdict);
+    let row = |(index, trial): (usize, &Trial)| {
+        let why = match &trial.verdict {
+            Verdict::Passed(headroom) if choice.chosen == Some(index) => {
+                format!("CHOSEN, with a headroom of {headroom:.3}")
+            }
+            tied @ Verdict::Passed(headroom) if best == Some(tied) => {
+                format!("passes, but only ties with an earlier one: {headroom:.3}")
+            }
+            Verdict::Passed(headroom) => format!("passes, but with less headroom: {headroom:.3}"),
+            Verdict::Undecided => format!("undecided: {}", reasons(&trial.outcomes)),
+            Verdict::Failed(faulty) => format!("fails: {}", faults(faulty, corners)),
+        };
+        format!("{:9} ohms  {why}", trial.resistance)
+    };
+    let mut rows: Vec<_> = choice.trials.iter().enumerate().map(row).collect();
+    if choice.chosen.is_none() {
+        rows.push("No resistor passes.".to_string());
+    }
+    rows
+}
+
+fn faults(faulty: &[FaultyCorner], corners: &[Corner]) -> String {
+    let describe = |corner: &FaultyCorner| {
+        let faults: Vec<_> = corner.faults.iter().map(Fault::to_string).collect();
+        format!("{}, {}", place(corners[corner.index]), faults.join(" and "))
+    };
+    faulty.iter().map(describe).collect::<Vec<_>>().join("; ")
+}
+
+fn reasons(outcomes: &[Outcome]) -> String {
+    let describe = |outcome: &Outcome| match outcome {
+        Outcome::Reported(_) => None,
+        Outcome::Inconclusive(it) => Some(format!("{}, {}", place(it.corner), it.reason)),
+    };
+    let reasons: Vec<_> = outcomes.iter().filter_map(describe).collect();
+    reasons.join("; ")
+}
+
+fn place(corner: Corner) -> String {
+    format!("at {} V and {} C", corner.supply, corner.temperature)
 }

@@ -1,4 +1,4 @@
-use bench::{grid, row, Board, HEADING};
+use bench::{choice_rows, grid, row, Board, HEADING, HOT_AND_COLD, LIMITS, STOCK};
 use stet_startup::stet;
 
 fn main() -> Result<(), Box<dyn std::error::Error>> {
@@ -13,6 +13,13 @@ fn main() -> Result<(), Box<dyn std::error::Error>> {
         for outcome in stet::block_on(board.simulate(corners))? {
             println!("{}", row(&outcome));
         }
+    }
+
+    println!("16 MHz, strong inverter: which damping resistor?");
+    let board = Board::strong_inverter();
+    let choice = stet::block_on(board.choose(&HOT_AND_COLD, &STOCK, LIMITS))?;
+    for row in choice_rows(&choice, &HOT_AND_COLD) {
+        println!("{row}");
     }
     Ok(())
 }
