@@ -50,17 +50,19 @@ fn transient(
     };
     let kelvin = corner.temperature + 273.15;
     let stretch = corner.supply / NOMINAL.supply;
+    let shrink = 1.0 / stretch;
     let strength = stretch.powf(amplifier.supply_exponent)
         * (kelvin / 298.15).powf(amplifier.temperature_exponent);
     let sunk = |gate: f64, drain: f64| {
-        strength * curve((gate / stretch).clamp(0.0, NOMINAL.supply))
+        strength * curve((gate * shrink).clamp(0.0, NOMINAL.supply))
             + (drain - corner.supply / 2.0) / amplifier.output_resistance
     };
+    let (per_determinant, per_gate) = (1.0 / (c1 * c2 + c0 * (c1 + c2)), 1.0 / (c0 + c1));
     let voltages = |[q1, q2, .., drain]: State| {
-        let terminal = (c0 * q1 + (c0 + c1) * q2) / (c1 * c2 + c0 * (c1 + c2));
+        let terminal = (c0 * q1 + (c0 + c1) * q2) * per_determinant;
         let drain = if is_damped { drain } else { terminal }.clamp(0.0, corner.supply);
         let terminal = if is_damped { terminal } else { drain };
-        ((q1 + c0 * terminal) / (c0 + c1), terminal, drain)
+        ((q1 + c0 * terminal) * per_gate, terminal, drain)
     };
     let slope = |state: State| {
         let ((gate, terminal, drain), [_, _, capacitor, current, _]) = (voltages(state), state);
@@ -393,6 +395,7 @@ fn an_inverter_that_clips_behind_a_series_resistor() {
 }
 
 #[test]
+#[ignore = "slow/transients.sh runs it"]
 fn a_watch_crystal_behind_a_series_resistor_whose_drain_stays_off_the_rails() {
     let board = damped(Board::watch_clock(), 330e3, 4e-12);
     compare(board, saturating(6e-6, 0.6e-6), NOMINAL);
