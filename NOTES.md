@@ -1,7 +1,9 @@
 # Notes
 
 ## Open questions
-None.
+- **Should a circuit with no resistor be stepped more finely?** With a very strong amplifier (0.1 S at
+  16 MHz) its time and drive level can be out by 2%, where a jumper's are within 0.3%, so the two can
+  differ. It's left so, since rule 11 keeps its numbers.
 
 ## Rules that must always hold
 1. A corner whose small-signal loop gain is below one is reported as never starting, and never gets
@@ -61,9 +63,9 @@ None.
 - If a lagging bias carries the amplitude on to a higher one, or it's still ringing after 3,000 steps,
   the corner counts as squegging. Two like surges of over a tenth show that sooner.
 - With a lagging bias, the envelope may dip on its way up. It still ends where it first reaches 99%.
-- If a corner's numbers overflow, or its circuit is so fast that a cycle would need over 100,000
-  steps, the whole call fails, and names that corner. Only the part of the curve whose currents the
-  circuit could use counts toward that.
+- If a corner's numbers overflow, or it has no series resistor and is so fast that a cycle would need
+  over 100,000 steps, the whole call fails, and names that corner. Only the part of the curve whose
+  currents the circuit could use counts toward that.
 - The same input always gives the same reports, since the kick is the noise's mean energy, not a draw.
 - If several corners are too extreme, the first of them in the order given is named.
 - No corners give no outcomes.

@@ -2,7 +2,8 @@
 
 A library for a Rust bench tool. Give it a Pierce oscillator's parts and some corners of supply
 voltage and temperature. For each corner it reports the start-up time, the settled amplitude, the
-power in the crystal, and whether that's over the crystal's rating.
+power in the crystal, and whether that's over the crystal's rating. It can also choose a damping
+resistor for a board that overdrives its crystal.
 
 ## Using it
 
@@ -93,9 +94,85 @@ off, which raises the transconductance midway between them by half.
 
 The whole call fails only for bad input, for numbers too extreme to simulate, or if it's canceled.
 
-A corner takes about a quarter of a second to simulate, however slowly it starts, or a second or two
-if its amplifier is very strong. The corners' tasks take turns on the thread that polls the call, so
-to use several cores, make a call on each.
+A corner takes about a quarter of a second to simulate, however slowly it starts, and however small
+its series resistor is. One on the very edge of squegging, or with a very strong amplifier, can take
+a few seconds. The corners' tasks take turns on the thread that polls the call, so to use several
+cores, make a call on each.
+
+## Choosing a damping resistor
+
+A circuit's `series_resistance` goes between the drain, which is the amplifier's output, and the
+crystal. Zero means none. Its `pin_capacitance` is the part of the drain capacitance that stays on
+the amplifier's side, and the rest goes from the crystal's side to ground.
+
+                  +------ feedback ------+
+                  |                      |
+        gate -----+----- amplifier ------+----- drain, with the pin capacitance
+                  |                      |
+                  |               series resistor
+                  |                      |
+                  +------ crystal -------+----- the rest of the drain capacitance
+
+The pin capacitance has to be below the drain capacitance, and above zero if there's a resistor.
+Measure it with care: behind 4.7 kΩ, one board has a gain of 3.85 with 1 pF, and never starts with
+4 pF. With no resistor, it changes nothing.
+
+`choose_resistor` tries each resistance that you stock, in place of the circuit's own. This is for
+the bench tool's `Board::strong_inverter()`:
+
+```rust
+let corners = [
+    Corner { supply: 3.0, temperature: 125.0 },
+    Corner { supply: 3.6, temperature: -40.0 },
+];
+let stock = [22e3, 4.7e3, 10e3, 6.8e3];
+let limits = Limits { least_loop_gain: 5.0, deadline: 10e-3, least_drain_swing: 3.0 };
+
+let call = choose_resistor(&circuit, &crystal, &amplifier, &corners, &stock, &limits);
+let choice = stet::block_on(call)?;
+for trial in &choice.trials {
+    match &trial.verdict {
+        Verdict::Passed(headroom) => println!("{}: headroom {headroom:.3}", trial.resistance),
+        Verdict::Undecided => println!("{}: a corner is inconclusive", trial.resistance),
+        Verdict::Failed(faulty) => {
+            for FaultyCorner { index, faults } in faulty {
+                println!("{}: corner {index} has {faults:?}", trial.resistance);
+            }
+        }
+    }
+}
+match choice.chosen {
+    Some(index) => println!("fit {} ohms", choice.trials[index].resistance),
+    None => println!("no resistor passes"),
+}
+```
+
+That prints:
+
+    22000: corner 0 has [TooLittleGain]
+    4700: corner 1 has [Overdriven]
+    10000: headroom 1.657
+    6800: headroom 1.071
+    fit 10000 ohms
+
+So 22 kΩ leaves too little gain when hot, 4.7 kΩ still overdrives the crystal when cold, and 6.8 kΩ
+passes but has less headroom. Each trial also has its corners' `outcomes`, for the numbers.
+
+| A corner that | Has these faults |
+|-|-|
+| Never starts, or stalls | `DoesNotStart` |
+| Starts | Each that applies of `TooLittleGain`, `Late`, `TooLittleSwing` and `Overdriven` |
+| Is inconclusive | `TooLittleGain`, if that applies |
+
+Meeting a limit exactly is no fault. A trial *fails* if any corner has a fault. Otherwise it's
+*undecided* if any corner is inconclusive, and otherwise it *passes*. Its *headroom* is then the
+smaller of its lowest gain over the least gain, and the rating over its highest drive level. The
+passing trial with the most headroom is chosen, or the earliest in a tie. If none passes, there's no
+choice, which isn't an error.
+
+The call refuses no corners, a least gain below one, a deadline that isn't above zero, and a negative
+least swing or resistance. It fails with a `ChoiceProblem` for a bad curve, if it's canceled, or for
+numbers too extreme to simulate, where it names the first such trial and its first such corner.
 
 ## Smoothing a rough sweep
 
@@ -132,6 +209,12 @@ with the gate's charge stepped through time beside the amplitude. Compared with 
 - The crystal is taken to have a high Q, and to run at its load resonance. The amplifier really pulls
   it a little from that, which usually puts the amplitude out by a thousandth or so. With a Q of
   10,000 or less, as in a ceramic resonator, the amplitude can be out by 2% and the time by 8%.
+- Only the drain is held between the rails, and not the crystal's side of a series resistor. The
+  resistor doesn't move the frequency.
+- A cycle is stepped one way with a resistor and another way without. Each is usually good to 0.1%,
+  but an amplifier with many times the transconductance that it needs makes sharp edges. At 16 MHz and
+  0.1 S, the time and the drive level can be out by 0.3% with a small resistor, and 2% with none, so
+  a jumper can seem to move them that much. With several siemens, either can be out by far more.
 - The drive level is the settled one. A lagging bias can make the power overshoot that briefly, by
   40% or more, and that isn't flagged.
 - The input has no protection diodes. If `gate_swing` is over the supply, a real chip would clamp it,
@@ -178,6 +261,21 @@ Whenever it fails:
 - A corner that it names is one of yours, and never one with a finite transconductance and a finite
   loop gain below one.
 
+Whenever `choose_resistor` succeeds:
+
+- There's one trial for each resistance, in the order given, with an outcome for each corner, in order.
+- Those outcomes are the model's for your parts with that resistor, and keep the rules above for the
+  gain, the time, the drive level and the overdrive flag.
+- Each verdict is the one that its outcomes call for. A failed trial lists exactly its faulty corners,
+  in order, each with exactly its faults, and a headroom is the smaller of the two ratios.
+- A resistor is chosen exactly when some trial passes. No passing trial has more headroom than it, and
+  no earlier one has as much.
+- With the chosen resistor, every corner is reported as starting by the deadline, with at least the
+  least gain and swing, and a drive level within the rating.
+
+It fails only for a bad curve, extreme numbers or canceling, in the same sense as `simulate_corners`,
+and a trial and a corner that it names are among yours.
+
 The proofs stop at the model. They say which of its functions each number comes from, and not that
 those functions are right. They also rely on things that are checked on every call: your numbers are
 in range, the computed ones stay finite, the envelope's time never runs backward, and one of its
@@ -192,6 +290,13 @@ samples does reach ninety percent.
   0.2% in each swing. Seventeen more, with small feedback resistors, either agree as well or have a
   subharmonic in both. One board squegs in both, and settles in both with a slightly smaller feedback
   resistor. Nothing has been compared with a real board.
+- **The series resistor's physics.** Its small-signal gain is compared with a tiny cycle's, from a
+  jumper up. Eight start-ups with a resistor agree with the transient as closely as those above, and
+  one board squegs in both, and one rings in both.
+- That a trial's outcomes are, to the last bit, those of `simulate_corners` with that resistor. Both
+  calls run the same code for them. Also that the first extreme trial is the one that's named.
+- That with no resistor, the pin capacitance changes nothing. The time that a corner takes was only
+  measured by hand.
 - **The smoothing,** which is compared with a slow least-squares fit on uneven sweeps, and held to the
   bound above on drawn patterns of errors.
 - That a sensible board with enough gain gets a time, and not an error or a stall, however far its
@@ -203,4 +308,4 @@ samples does reach ninety percent.
 - That the settled amplitude is the lowest one, and exact to better than the 1% above.
 - That every other bad curve is refused, and that one with a bias point isn't refused for lacking it.
 
-test/hosts.sh runs the Rust tests.
+test/hosts.sh runs the Rust tests, and slow/transients.sh runs three that take too long for the gate.
