@@ -8,6 +8,7 @@
 import math { tau }
 import extra/dual { Dual }
 import ./cycle { Extent, Run, repeat_tolerance }
+import ./parts { Positive }
 import ./pierce { Oscillator }
 import ./roots { Unresolvable, finite }
 
@@ -54,7 +55,7 @@ pub type Network {
   oscillator: read Oscillator,
   amplitude: F64,
   // About how far the gate swings each way.
-  scale: F64,
+  scale: Positive,
   steps: Int,
   // The length of a stage.
   seconds: F64,
@@ -73,7 +74,7 @@ pub type Network {
 pub fn Network.new(
   oscillator: Oscillator,
   amplitude: F64,
-  scale: F64,
+  scale: Positive,
   steps: Int = usual_steps,
 ) -> Network {
   (circuit, shunt) = (oscillator.circuit, oscillator.crystal.shunt_capacitance)

@@ -31,7 +31,11 @@ pub spec fn has_fallen<E>(f: fn(F64) -> F64 fails E, x: F64) -> Bool { f(x) retu
 // `right`.
 pub fn zero_between<E>(left: Point, right: Point, tolerance: F64, f: fn(F64) -> F64 fails E) -> F64
     fails E | Unresolvable {
-  (low, high) = bracket(left, right, tolerance, f, () => {})
+  (low, high) = bracket(left, right, tolerance, f, () => {
+    // Without this, a caller's proof has to search for why this pause can't be what failed.
+    claim succeeds
+  })
+
   low + (high - low) / 2.0
 }
 
