@@ -187,7 +187,6 @@ pub fn judge(outcomes: [Outcome], crystal: Crystal, limits: Limits) -> Verdict {
   :reported(first) = outcomes[0] else return :undecided
   var lowest_gain = first.loop_gain, highest_drive = first.drive_level
   for i in 1..outcomes.size {
-    invariant every j in 0..i { outcomes[j] is :reported(_) }
     invariant if are_comparable(outcomes) {
       are_extremes(lowest_gain, highest_drive, outcomes[..i])
     }
@@ -255,6 +254,7 @@ pub fn best_of(trials: [Trial]) -> Size? {
 
   var best: Size? = none, most = 0.0
   for index, trial in trials {
+    // `best` is the choice among the trials so far, and `most` is its headroom.
     invariant is_best(best, trials[..index])
     invariant if best is some(i) { trials[i].verdict is :passed(kept) and identical(kept, most) }
 
