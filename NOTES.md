@@ -1,9 +1,9 @@
 # Notes
 
 ## Open questions
-- **Should a circuit with no resistor be stepped more finely?** With a very strong amplifier (0.1 S at
-  16 MHz) its time and drive level can be out by 2%, where a jumper's are within 0.3%, so the two can
-  differ. It's left so, since rule 11 keeps its numbers.
+- **Is a time of zero right for a kick that's already at ninety percent of the settled amplitude, or
+  above it?** Rule 2 says so, and such a corner is never late. But the kick's own power can be over the
+  rating, and a slow bias can make the amplitude collapse once before it settles. Neither is flagged.
 
 ## Rules that must always hold
 1. A corner whose small-signal loop gain is below one is reported as never starting, and never gets
@@ -24,9 +24,17 @@
    or inconclusive, and no passing trial has more headroom.
 10. A trial's outcomes are exactly those that I'd get by simulating the board with that resistor alone.
 11. With no resistor, the pin capacitance changes nothing, and every corner gets the numbers that it
-    got before a circuit could have one.
+    got before a circuit could have one, unless the kick is above its noise.
+12. A corner whose noise is at least the kick gets exactly the outcome that it gets with no kick.
+13. A corner's envelope, where it has one, begins at the larger of the kick and the noise, at time zero.
 
 ## Other rules
+- The kick is the peak current in the motional arm at time zero, and zero means none. It's the same at
+  every corner and in every trial, and isn't added to the noise. A negative one is refused.
+- The burst isn't simulated, and the rest of the circuit is at rest at time zero.
+- No kick starts a corner whose loop gain is below one.
+- A kick that doesn't grow dies away to the first amplitude below it that holds, and settles there.
+- An envelope ends where it first reaches 99%, so a kick at or above that is its only sample.
 - The series resistor goes from the drain to the crystal. The pin capacitance is the part of the drain
   capacitance on the amplifier's side of it, and the rest goes from the crystal's side to ground.
 - The feedback resistor is straight across the amplifier. Only the drain is held between the rails,
@@ -54,19 +62,20 @@
 - A number that isn't finite is refused. So is a part's value, a rating or a supply that isn't above
   zero, a temperature that isn't above absolute zero, and a negative smoothing width.
 - A corner that doesn't start has no amplitude and no drive level, so it's never overdriven.
-- A corner whose loop gain isn't below one stalls, and gets no time, if the noise doesn't grow, or is
-  already at ninety percent of the amplitude that it would settle at.
-- A corner that rings at half the frequency is inconclusive, even if that would pass on the way up.
-- If the circuit could settle at several amplitudes, the lowest is reported, as long as the band
-  above it that dies away is wider than a step of the simulation, which is 8% of the amplitude.
-  The steps are doublings for as long as the growth rate stays within 0.1% of the noise's.
-- If a lagging bias carries the amplitude on to a higher one, or it's still ringing after 3,000 steps,
+- A corner whose loop gain isn't below one stalls, and gets no time, if nothing from the noise up to
+  the kick grows, or the noise is already at ninety percent of the amplitude that it would settle at.
+- A corner that rings at half the frequency is inconclusive, even if that would pass on the way up,
+  or on the way down from a kick.
+- If the circuit could settle at several amplitudes, the first that the envelope comes to is reported,
+  as long as the band beyond it is wider than a step of the simulation, which is 8% of the amplitude.
+  The steps are factors of two for as long as the growth rate stays within 0.1% of the first sample's.
+- If a lagging bias carries the amplitude on to another one, or it's still ringing after 3,000 steps,
   the corner counts as squegging. Two like surges of over a tenth show that sooner.
-- With a lagging bias, the envelope may dip on its way up. It still ends where it first reaches 99%.
+- With a lagging bias, the envelope may dip on its way up.
 - If a corner's numbers overflow, or it has no series resistor and is so fast that a cycle would need
   over 100,000 steps, the whole call fails, and names that corner. Only the part of the curve whose
   currents the circuit could use counts toward that.
-- The same input always gives the same reports, since the kick is the noise's mean energy, not a draw.
+- The same input always gives the same reports, since the noise is its mean energy, not a draw.
 - If several corners are too extreme, the first of them in the order given is named.
 - No corners give no outcomes.
 
