@@ -23,6 +23,7 @@ fn main() -> Result<(), Box<dyn std::error::Error>> {
         feedback_resistance: 1e6,
         series_resistance: 0.0,
         pin_capacitance: 4e-12,
+        kick: 0.0,
     };
     let crystal = Crystal {
         resistance: 60.0,

@@ -40,7 +40,8 @@ pub data Report {
   drive_level: F64,
   // Whether the drive level exceeds the crystal's rating.
   is_overdriven: Bool,
-  // The envelope from the kick to 99% of the settled amplitude. It's empty if it doesn't start.
+  // The envelope from the larger of the kick and the noise, until it first reaches 99% of the
+  // settled amplitude. It's empty if it doesn't start.
   envelope: List<Sample>,
 }
 
@@ -206,18 +207,22 @@ spec fn holds_or_dies(oscillator: Oscillator, amplitude: F64) -> Bool {
   cycle.growth_rate(oscillator, amplitude) returns rate and rate <= 0.0
 }
 
-// A corner that starts grows from its own noise, and stops growing within the last hundredth of its
-// settled amplitude. One that stalls stops growing while it's still in the noise.
+spec fn larger(kick: F64, noise: F64) -> F64 {
+  if kick > noise { kick } else { noise }
+}
+
+// A corner that starts grows from the kick or its own noise, and stops growing within the last
+// hundredth of its settled amplitude. One that stalls stops growing while it's still in the noise.
 spec fn follows_growth(report: Report, oscillator: Oscillator) -> Bool {
   opaque
   match report.startup {
-    :starts_after(_) => oscillator.noise_kick() returns kick
-      and envelope.begins_with(report.envelope, kick)
-      and grows(oscillator, kick)
+    :starts_after(_) => oscillator.noise() returns noise
+      and envelope.begins_with(report.envelope, larger(oscillator.circuit.kick, noise))
+      and grows(oscillator, larger(oscillator.circuit.kick, noise))
       and grows(oscillator, 0.99 * report.settled_amplitude)
       and holds_or_dies(oscillator, report.settled_amplitude)
-    :stalls => oscillator.noise_kick() returns kick and any amplitude: F64 {
-      envelope.is_in_noise(amplitude, kick) and holds_or_dies(oscillator, amplitude)
+    :stalls => oscillator.noise() returns noise and any amplitude: F64 {
+      envelope.is_in_noise(amplitude, noise) and holds_or_dies(oscillator, amplitude)
     }
     :never_starts => true
   }
@@ -676,7 +681,7 @@ fn simulate_corner(oscillator: Oscillator) -> Report
 
   if silent.loop_gain < 1.0 { return silent }
 
-  kick = oscillator.noise_kick()
+  kick = max(oscillator.circuit.kick, oscillator.noise())
   var traced = envelope.trace(
     kick,
     amplitude => cycle.growth_rate(oscillator, amplitude),

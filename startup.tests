@@ -129,7 +129,7 @@ test "with exponents of zero, heat only adds noise, and so shortens the start" {
   expect heated.loop_gain == cool.loop_gain
   expect is_close(heated.settled_amplitude, cool.settled_amplitude, 1e-6)
 
-  // Four times the temperature doubles the kick, which saves one doubling.
+  // Four times the temperature doubles the noise, which saves one doubling.
   doubling_time = 2.0.ln() * 2.0 * 0.02 / ((cool.loop_gain - 1.0) * 40.0)
   expect is_close(heated.envelope[0].amplitude, 2.0 * cool.envelope[0].amplitude, 1e-12)
   expect is_close(seconds_to_start(cool) - seconds_to_start(heated), doubling_time, 1e-2)
@@ -429,6 +429,61 @@ test "a board squegs or rings with a jumper, as it does without" {
   expect simulate_board(tested.damped(0.01), [at_supply(3.0)])[0].reason() == reason
 }
 
+test "a kick shortens the start, and leaves the gain and the drive level as they were" {
+  (ohms, kick, loop_gain, seconds, watts, is_overdriven) = each(
+    (2.2e3, 0.0, 2.738, 6.15e-3, 184.5e-6, false),
+    (2.2e3, 1e-6, 2.738, 3.33e-3, 184.5e-6, false),
+    (2.2e3, 100e-6, 2.738, 1.560e-3, 184.5e-6, false),
+    (0.0, 100e-6, 4.793, 0.799e-3, 782e-6, true),
+  )
+
+  outcome = simulate_board(inverter_board(strong).damped(ohms).kicked(kick), [nominal])[0]
+  expect is_close(outcome.report().loop_gain, loop_gain, 5e-3)
+  expect_start(outcome, seconds, watts, is_overdriven)
+  if kick > 0.0 {
+    expect outcome.report().envelope[0] == Sample { time: 0.0, amplitude: kick }
+  }
+}
+
+test "one kick can be under a hot corner's noise, and over a cold one's" {
+  tested = inverter_board(strong).damped(2.2e3)
+  unkicked = simulate_board(tested, [hot, cold])
+  kicked = simulate_board(tested.kicked(0.7e-9), [hot, cold])
+  expect kicked[0] == unkicked[0]
+  expect is_close(kicked[0].report().envelope[0].amplitude, 0.7414e-9, 5e-3)
+  expect is_close(seconds_to_start(kicked[0].report()), 31.3e-3, 5e-3)
+
+  expect is_close(unkicked[1].report().envelope[0].amplitude, 0.5674e-9, 5e-3)
+  expect is_close(seconds_to_start(unkicked[1].report()), 3.081e-3, 5e-3)
+  expect kicked[1].report().envelope[0] == Sample { time: 0.0, amplitude: 0.7e-9 }
+  expect is_close(seconds_to_start(kicked[1].report()), 3.045e-3, 5e-3)
+}
+
+test "a watch crystal has the same kick at every corner" {
+  outcomes = simulate_board(fierce_watch_board().damped(1e6).kicked(0.1e-6), [hot, cold])
+  expect_start(outcomes[0], 0.331, 0.2945e-6, is_overdriven: false)
+  expect_start(outcomes[1], 0.443, 0.415e-6, is_overdriven: false)
+  expect outcomes.all(outcome => outcome.report().envelope[0].amplitude == 0.1e-6)
+}
+
+test "a kick that's no more than the noise changes nothing at all, whatever the outcome" {
+  // At these supplies a board is dead, starts, and squegs or rings.
+  (tested, supplies) =
+    each((squegging_board(), [2.0, 5.0, 3.0]), (ringing_board(), [0.1, 0.5, 3.0]))
+  corner = at_supply(each(supplies))
+  measured = Curve.new(tested.amplifier)
+  noise = Oscillator.new(tested.circuit, tested.crystal, tested.amplifier, measured, corner).noise()
+  expected = simulate_board(tested, [corner])
+  for kick in [5e-324, noise] {
+    expect simulate_board(tested.kicked(kick), [corner]) == expected
+  }
+}
+
+test "no kick starts a corner whose loop gain is below one" {
+  tested = inverter_board(strong).damped(4.7e3).kicked(each(1e-6, 1e-3, 1e300))
+  expect_dead(simulate_board(tested, [nominal])[0], 0.985)
+}
+
 test "a corner with too little gain never starts" {
   report = report_for(amplifier_with_gain(each(0.5, 1.0 - 1e-12)))
   expect report.startup == :never_starts
@@ -674,6 +729,24 @@ test "an earlier deadline rules out the larger resistors" {
   expect_faults(choice.trials[0], [[:too_little_gain, :late], [:late]])
   expect_faults(choice.trials[2], [[:late], []])
   expect choice.chosen == 3
+}
+
+test "every trial has the kick, so a resistor that was late can be chosen" {
+  set_time_limit(120s)
+  choice =
+    choose_for(fierce_board().kicked(10e-6), stock, Limits { ..usual_limits, deadline: 3e-3 })
+  expect_faults(choice.trials[0], [[:too_little_gain, :late], []])
+  expect_faults(choice.trials[1], [[], [:overdriven]])
+  expect_pass(choice.trials[2], 1.657)
+  expect_pass(choice.trials[3], 1.071)
+  expect choice.chosen == 2
+
+  milliseconds = [[3.89, 2.665], [1.468, 1.283], [2.361, 1.925], [1.862, 1.585]]
+  for i, tried in choice.trials {
+    for j, outcome in tried.outcomes {
+      expect is_close(seconds_to_start(outcome.report()), milliseconds[i][j] * 1e-3, 5e-3)
+    }
+  }
 }
 
 test "a least swing above one corner's supply leaves no choice" {

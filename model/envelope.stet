@@ -43,7 +43,7 @@ pub data Unsteady {}
 
 // The envelope at one simulated instant.
 pub data Sample {
-  // The seconds since the noise kick.
+  // The seconds since the first sample, which is the kick or the noise.
   time: F64,
   // The peak current in the crystal's motional arm, in amps.
   amplitude: F64,

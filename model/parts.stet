@@ -61,6 +61,9 @@ pub data Circuit {
   // The part of the drain capacitance that's on the amplifier's side of the series resistor. It has
   // to be less than the whole, and above zero if there's a resistor.
   pin_capacitance: NotNegative = 0.0,
+  // The peak amps that a burst at power-on leaves in the crystal's motional arm, at every corner.
+  // Zero means that there's none. A corner starts from this or its own noise, whichever is larger.
+  kick: NotNegative = 0.0,
 }
   where pin_capacitance < drain_capacitance,
     "the pin capacitance must be below the drain capacitance",

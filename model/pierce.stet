@@ -71,7 +71,7 @@ fn load_resonance(circuit: Circuit, crystal: Crystal) -> F64 {
 fn in_series(capacitance: F64, other: F64) -> F64 { 1.0 / (1.0 / capacitance + 1.0 / other) }
 
 // Returns the peak amps of the crystal's thermal noise, which stores an energy of kT in it.
-pub fn Oscillator.noise_kick(self) -> F64 fails Unresolvable {
+pub fn Oscillator.noise(self) -> F64 fails Unresolvable {
   positive((2.0 * boltzmann * @corner.kelvin() / @crystal.inductance).sqrt())
 }
 

@@ -138,6 +138,10 @@ pub fn Board.damped(
   Board { ..self, circuit: Circuit { ..@circuit, series_resistance, pin_capacitance } }
 }
 
+pub fn Board.kicked(self, kick: NotNegative) -> Board {
+  Board { ..self, circuit: Circuit { ..@circuit, kick } }
+}
+
 pub const nominal = Corner { supply: 3.3, temperature: 25.0 }
 pub const hot = Corner { supply: 3.0, temperature: 125.0 }
 pub const cold = Corner { supply: 3.6, temperature: -40.0 }

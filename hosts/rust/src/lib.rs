@@ -23,6 +23,7 @@ impl Board {
                 feedback_resistance: 1e6,
                 series_resistance: 0.0,
                 pin_capacitance: 4e-12,
+                kick: 0.0,
             },
             crystal: Crystal {
                 resistance: 60.0,
@@ -53,6 +54,7 @@ impl Board {
                 feedback_resistance: 25e6,
                 series_resistance: 0.0,
                 pin_capacitance: 4e-12,
+                kick: 0.0,
             },
             crystal: Crystal {
                 resistance: 50e3,
@@ -82,6 +84,7 @@ impl Board {
                 feedback_resistance: 30e6,
                 series_resistance: 0.0,
                 pin_capacitance: 4e-12,
+                kick: 0.0,
             },
             crystal: Crystal {
                 resistance: 68.0,

@@ -97,7 +97,7 @@ fn a_bad_curve_arrives_as_a_problem() {
 
 #[test]
 fn an_impossible_number_is_rejected() {
-    let spoilers: [fn(&mut Board, &mut Corner); 18] = [
+    let spoilers: [fn(&mut Board, &mut Corner); 21] = [
         |board, _| board.crystal.resistance = 0.0,
         |board, _| board.crystal.max_drive_level = f64::NAN,
         |board, _| board.circuit.feedback_resistance = f64::INFINITY,
@@ -113,6 +113,9 @@ fn an_impossible_number_is_rejected() {
             board.circuit.series_resistance = 0.01;
             board.circuit.pin_capacitance = 0.0;
         },
+        |board, _| board.circuit.kick = -1e-6,
+        |board, _| board.circuit.kick = f64::INFINITY,
+        |board, _| board.circuit.kick = f64::NAN,
         |board, _| board.amplifier.curve[3].current = f64::NAN,
         |board, _| board.amplifier.smoothing_width = -0.1,
         |board, _| board.amplifier.smoothing_width = f64::INFINITY,

@@ -94,7 +94,7 @@ struct Request {
 
 #[test]
 fn an_impossible_request_is_rejected() {
-    let spoilers: [fn(&mut Request); 15] = [
+    let spoilers: [fn(&mut Request); 18] = [
         |it| it.corners.clear(),
         |it| it.resistances[3] = -1.0,
         |it| it.resistances[3] = f64::INFINITY,
@@ -110,6 +110,9 @@ fn an_impossible_request_is_rejected() {
         |it| it.limits.least_drain_swing = f64::NAN,
         |it| it.board.circuit.pin_capacitance = 22e-12,
         |it| it.board.circuit.pin_capacitance = 0.0,
+        |it| it.board.circuit.kick = -1e-6,
+        |it| it.board.circuit.kick = f64::INFINITY,
+        |it| it.board.circuit.kick = f64::NAN,
     ];
     for spoil in spoilers {
         let mut it = Request {

@@ -1,6 +1,6 @@
 //! Compares the library with a plain transient simulation, which steps the whole circuit through
-//! every cycle from the noise kick on. It takes the amplifier as a formula, and uses none of the
-//! library's arithmetic.
+//! every cycle from the kick or the noise on. It takes the amplifier as a formula, and uses none of
+//! the library's arithmetic.
 use bench::{inverter, Board, NOMINAL};
 use std::f64::consts::TAU;
 use stet_startup::stet::block_on;
@@ -88,8 +88,8 @@ fn transient(
         .map(|i| corner.supply * f64::from(i) / 1e6)
         .find(|&voltage| sunk(voltage, voltage) >= 0.0)
         .unwrap();
-    let kick = (2.0 * 1.380649e-23 * kelvin / crystal.inductance).sqrt();
-    let mut state = [c1 * bias, c2 * bias, 0.0, kick, bias];
+    let noise = (2.0 * 1.380649e-23 * kelvin / crystal.inductance).sqrt();
+    let mut state = [c1 * bias, c2 * bias, 0.0, circuit.kick.max(noise), bias];
 
     let period = TAU * (crystal.inductance * crystal.capacitance).sqrt();
     let step = period / STEPS_PER_CYCLE as f64;
