@@ -68,7 +68,8 @@
   or on the way down from a kick.
 - If the circuit could settle at several amplitudes, the first that the envelope comes to is reported,
   as long as the band beyond it is wider than a step of the simulation, which is 8% of the amplitude.
-  The steps are factors of two for as long as the growth rate stays within 0.1% of the first sample's.
+  The steps are factors of two for as long as the growth rate stays within 0.1% of the first sample's, and
+  on the way up, only if that's as close to the noise's.
 - If a lagging bias carries the amplitude on to another one, or it's still ringing after 3,000 steps,
   the corner counts as squegging. Two like surges of over a tenth show that sooner.
 - With a lagging bias, the envelope may dip on its way up.

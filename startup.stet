@@ -15,11 +15,12 @@ const max_tasks = 16
 
 // Whether a corner starts, and when.
 pub type Startup =
-  // The envelope reaches ninety percent of its settled amplitude, this many seconds after the kick.
+  // The envelope reaches ninety percent of its settled amplitude, this many seconds after it
+  // begins. That's zero if the kick is already so large.
   | starts_after(F64)
   // The small-signal loop gain is below one.
   | never_starts
-  // The loop gain isn't below one, but the envelope still doesn't get clear of the noise.
+  // The loop gain isn't below one, but the envelope still doesn't settle clear of the noise.
   | stalls
 
 // What one corner does. If it doesn't start, its amplitude, swings and drive level are zero.
@@ -211,16 +212,19 @@ spec fn larger(kick: F64, noise: F64) -> F64 {
   if kick > noise { kick } else { noise }
 }
 
-// A corner that starts grows from the kick or its own noise, and stops growing within the last
-// hundredth of its settled amplitude. One that stalls stops growing while it's still in the noise.
+// A corner that starts begins at the kick or its own noise, and settles clear of the noise. If it
+// begins below the last hundredth of its settled amplitude, it grows, and stops growing within
+// that. One that stalls stops growing while it's still in the noise.
 spec fn follows_growth(report: Report, oscillator: Oscillator) -> Bool {
   opaque
+  (kick, settled) = (oscillator.circuit.kick, report.settled_amplitude)
   match report.startup {
     :starts_after(_) => oscillator.noise() returns noise
-      and envelope.begins_with(report.envelope, larger(oscillator.circuit.kick, noise))
-      and grows(oscillator, larger(oscillator.circuit.kick, noise))
-      and grows(oscillator, 0.99 * report.settled_amplitude)
-      and holds_or_dies(oscillator, report.settled_amplitude)
+      and envelope.begins_with(report.envelope, larger(kick, noise))
+      and noise < 0.9 * settled
+      and holds_or_dies(oscillator, settled)
+      and (0.99 * settled <= kick
+        or (grows(oscillator, larger(kick, noise)) and grows(oscillator, 0.99 * settled)))
     :stalls => oscillator.noise() returns noise and any amplitude: F64 {
       envelope.is_in_noise(amplitude, noise) and holds_or_dies(oscillator, amplitude)
     }
@@ -681,9 +685,11 @@ fn simulate_corner(oscillator: Oscillator) -> Report
 
   if silent.loop_gain < 1.0 { return silent }
 
-  kick = max(oscillator.circuit.kick, oscillator.noise())
+  noise = oscillator.noise()
+  start = max(oscillator.circuit.kick, noise)
   var traced = envelope.trace(
-    kick,
+    noise,
+    start,
     amplitude => cycle.growth_rate(oscillator, amplitude),
     take_turns,
   ) else return Report { ..silent, startup: :stalls }
@@ -697,7 +703,7 @@ fn simulate_corner(oscillator: Oscillator) -> Report
 
   if not traced.is_followed_by(oscillator.bias_time_constant(), at_rest) {
     resting_level = (oscillator.bias - settled.gate_level) / settled.gate_swing
-    traced = traced.with_lag(kick, resting_level, state => {
+    traced = traced.with_lag(start, resting_level, state => {
       take_turns()
       lagging_slope(oscillator, amplitude, settled, state)
     })

@@ -479,6 +479,29 @@ test "a kick that's no more than the noise changes nothing at all, whatever the 
   }
 }
 
+test "a kick near the settled amplitude or over it starts at once, and doesn't hide an overdrive" {
+  // The last of these has a lagging bias.
+  (tested, corner) = each(
+    (inverter_board(strong), nominal),
+    (inverter_board(strong).damped(1e3), nominal),
+    (squegging_board(), at_supply(5.0)),
+  )
+
+  expected = simulate_board(tested, [corner])[0].report()
+  for share in [0.901, 0.96, 1.0, 1.05, 10.0] {
+    kick = share * expected.settled_amplitude
+    outcome = simulate_board(tested.kicked(kick), [corner])[0]
+    expect_start(outcome, 0.0, expected.drive_level, is_overdriven: true)
+    expect outcome.report().envelope[0] == Sample { time: 0.0, amplitude: kick }
+  }
+}
+
+test "a kick that dies back into the noise stalls" {
+  amplifier = amplifier_through([(1.5 - 1e-9, -1e-12), (1.5 + 1e-9, 1e-12)])
+  tested = Board { circuit: board, crystal: quartz, amplifier }.kicked(each(1e-9, 1e-3))
+  expect simulate_board(tested, [room])[0].report().startup == :stalls
+}
+
 test "no kick starts a corner whose loop gain is below one" {
   tested = inverter_board(strong).damped(4.7e3).kicked(each(1e-6, 1e-3, 1e300))
   expect_dead(simulate_board(tested, [nominal])[0], 0.985)

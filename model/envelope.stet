@@ -1,4 +1,5 @@
-// Follows an envelope from a kick until it settles, given how fast each amplitude grows.
+// Follows an envelope from a kick or the noise until it settles, given how fast each amplitude
+// grows.
 //
 // It steps the amplitude and works out the time that each step takes, so a start that takes a
 // minute costs no more than one that takes a millisecond, and there's no time at which to give up.
@@ -12,9 +13,10 @@ const started_fraction = 0.9
 
 // The last samples are at these fractions, so that one is exactly at the start-up time. They stop
 // short of the settled amplitude, which takes forever to reach.
-const last_fractions = [started_fraction, 0.93, 0.95, 0.97, 0.98, 0.99]
+const last_fractions = [started_fraction, 0.93, 0.95, 0.97, 0.98, ended_fraction]
+const ended_fraction = 0.99
 
-// The amplitude takes coarse steps while its growth rate is this close to the kick's, and then
+// The amplitude takes coarse steps while its growth rate is this close to the start's, and then
 // fine.
 const linear_tolerance = 1e-3
 const coarse_step = 2.0
@@ -53,7 +55,7 @@ pub type Envelope { pub readonly samples: List<Sample>, pub readonly settled_amp
   claim runs_forward(@samples)
   claim @settled_amplitude > 0.0
 
-// Each sample is finite, and no time is before the kick or before an earlier sample's.
+// Each sample is finite, and no time is before the start or before an earlier sample's.
 spec fn runs_forward(samples: [Sample]) -> Bool {
   every i in 0..samples.size {
     samples[i].time.is_finite()
@@ -71,21 +73,21 @@ pub spec fn first_reaches(samples: [Sample], level: F64, time: F64) -> Bool {
     }
 }
 
-// Whether the envelope begins with the kick, at time zero.
-pub spec fn begins_with(samples: [Sample], kick: F64) -> Bool {
-  samples.size > 0 and samples[0].time == 0.0 and identical(samples[0].amplitude, kick)
+// Whether the envelope begins with the start, at time zero.
+pub spec fn begins_with(samples: [Sample], start: F64) -> Bool {
+  samples.size > 0 and samples[0].time == 0.0 and identical(samples[0].amplitude, start)
 }
 
 // Whether the noise is already at ninety percent of an amplitude, and not above it.
-pub spec fn is_in_noise(amplitude: F64, kick: F64) -> Bool {
+pub spec fn is_in_noise(amplitude: F64, noise: F64) -> Bool {
   opaque
-  kick <= amplitude and 0.9 * amplitude <= kick
+  noise <= amplitude and 0.9 * amplitude <= noise
 }
 
 // These steps on floats are only found when they stand alone.
-proof fn kick_is_in_noise(kick: F64) {
-  require kick > 0.0
-  claim is_in_noise(kick, kick)
+proof fn noise_is_in_noise(noise: F64) {
+  require noise > 0.0
+  claim is_in_noise(noise, noise)
 }
 
 proof fn steps_go_up(amplitude: F64) {
@@ -93,14 +95,9 @@ proof fn steps_go_up(amplitude: F64) {
   claim amplitude <= amplitude * coarse_step and amplitude <= amplitude * fine_step
 }
 
-proof fn tail_is_above_start(settled: F64, i: Int) {
-  require settled > 0.0, 0 <= i < last_fractions.size
-  claim 0.9 * settled <= last_fractions[i] * settled
-}
-
-spec fn stops_in_noise<E>(kick: F64, growth_rate: fn(F64) -> F64 fails E) -> Bool {
+spec fn stops_in_noise<E>(noise: F64, growth_rate: fn(F64) -> F64 fails E) -> Bool {
   any amplitude: F64 {
-    is_in_noise(amplitude, kick) and has_fallen(growth_rate, amplitude)
+    is_in_noise(amplitude, noise) and has_fallen(growth_rate, amplitude)
   }
 }
 
@@ -115,60 +112,73 @@ pub fn Envelope.startup_time(self) -> F64 {
   first.time
 }
 
-// Returns the envelope that grows from `kick`, or none if it never gets clear of that. The
-// `growth_rate` of an amplitude is its relative growth per second. It calls `pause` before it asks
-// for each one, so that `growth_rate` needs no effects, and claims can call it.
-pub fn trace<E>(kick: F64, growth_rate: fn(F64) -> F64 fails E, pause: fn() fails E) -> Envelope?
-    fails E | Unresolvable {
-  require kick > 0.0
+// Returns the envelope from `start`, which is the noise or a larger kick, or none if it doesn't
+// settle clear of the noise. The `growth_rate` of an amplitude is its relative growth per second.
+// It calls `pause` before it asks for each one, so that `growth_rate` needs no effects, and claims
+// can call it.
+pub fn trace<E>(
+  noise: F64,
+  start: F64,
+  growth_rate: fn(F64) -> F64 fails E,
+  pause: fn() fails E,
+) -> Envelope? fails E | Unresolvable {
+  require 0.0 < noise <= start
 
   claim if succeeds and result is some(envelope) {
-    growth_rate(kick) > 0.0
-      and growth_rate(0.99 * envelope.settled_amplitude) > 0.0
-      and has_fallen(growth_rate, envelope.settled_amplitude)
+    has_fallen(growth_rate, envelope.settled_amplitude)
   }
 
-  claim if succeeds and result is some(envelope) { begins_with(envelope.samples, kick) }
-  claim if succeeds and result is none { stops_in_noise(kick, growth_rate) }
+  claim if succeeds and result is some(envelope) and start < 0.99 * envelope.settled_amplitude {
+    growth_rate(start) > 0.0 and growth_rate(0.99 * envelope.settled_amplitude) > 0.0
+  }
+
+  claim if succeeds and result is some(envelope) { noise < 0.9 * envelope.settled_amplitude }
+  claim if succeeds and result is some(envelope) { begins_with(envelope.samples, start) }
+  claim if succeeds and result is none { stops_in_noise(noise, growth_rate) }
 
   // In each Point, x is an amplitude and y is its growth rate. Those in `growing` are in order.
-  var (growing, ceiling) = climb(kick, growth_rate, pause)
+  var (growing, ceiling) = climb(noise, start, growth_rate, pause)
+  if growing.is_empty() {
+    (below, above) = descend(noise, ceiling, growth_rate, pause) else {
+      proof noise_is_in_noise(noise)
+      prove is_in_noise(noise, noise) and has_fallen(growth_rate, noise)
+      prove stops_in_noise(noise, growth_rate)
+
+      return none
+    }
+
+    growing.push(below)
+    ceiling = above
+  }
+
   loop {
     invariant has_fallen(growth_rate, ceiling.x)
-    invariant every point in growing { kick <= point.x }
-    invariant if growth_rate(kick) > 0.0 {
-      growing.size > 0 and identical(growing[0].x, kick)
-    } else {
-      growing.is_empty()
-    }
 
-    highest = growing.last() else {
-      proof kick_is_in_noise(kick)
-      prove is_in_noise(kick, kick) and has_fallen(growth_rate, kick)
-      prove stops_in_noise(kick, growth_rate)
-
-      return none
-    }
-
+    highest = growing[growing.size - 1]
     (_, settled) =
       roots.bracket(highest, ceiling, highest.x * settled_tolerance, growth_rate, pause)
-    prove kick <= highest.x and highest.x <= settled
-    prove has_fallen(growth_rate, settled)
-    if started_fraction * settled <= kick {
-      prove is_in_noise(settled, kick)
-      prove stops_in_noise(kick, growth_rate)
+    if started_fraction * settled <= noise {
+      prove is_in_noise(settled, noise)
+      prove stops_in_noise(noise, growth_rate)
 
       return none
     }
 
-    tail = probe_tail(settled, growth_rate, pause)
+    if ended_fraction * settled <= start {
+      return Envelope {
+        samples: [Sample { time: 0.0, amplitude: start }],
+        settled_amplitude: settled,
+      }
+    }
+
+    tail = probe_tail(start, settled, growth_rate, pause)
     stuck = tail.first_where(point => point.y <= 0.0) else {
       growing.retain(point => point.x < tail[0].x)
       return Envelope { samples: timed(growing + tail), settled_amplitude: settled }
     }
 
     // The climb stepped over a narrow band that doesn't grow, and the envelope stops there instead.
-    prove stuck.x > kick
+    prove stuck.x > start
     ceiling = stuck
     growing.retain(point => point.x < ceiling.x)
   }
@@ -185,29 +195,36 @@ pub fn Envelope.is_followed_by(self, time_constant: F64, at_rest: Jacobian) -> B
   at_rest.lag_effect() <= max_lag_effect
 }
 
-// Returns the envelope from `kick` again, with a gate that starts at `level` and takes time to
+// Returns the envelope from `start` again, with a gate that starts at `level` and takes time to
 // move. The amplitude may dip on the way up, and overshoot, so it's followed until it has come to
 // rest.
 pub fn Envelope.with_lag<E>(
   self,
-  kick: F64,
+  start: F64,
   level: F64,
   slope: fn(State) -> State fails E,
 ) -> Envelope fails E | Unresolvable | Unsteady {
   claim if succeeds { identical(result.settled_amplitude, @settled_amplitude) }
-  claim if succeeds { begins_with(result.samples, kick) }
+  claim if succeeds { begins_with(result.samples, start) }
 
   settled = @settled_amplitude
-  var stepper = Stepper.new(State { amplitude: (kick / settled).ln(), level }, slope)
-  var samples = List<Sample>(), marks_passed = 0
-  var surges = Surges {}
-  record(edit samples, 0.0, kick)
+  first = State { amplitude: (start / settled).ln(), level }
+  var stepper = Stepper.new(first, slope)
+  var samples = List<Sample>(), surges = Surges {}
+  var marks_passed = last_fractions.count(fraction => fraction * settled <= start)
+  record(edit samples, 0.0, start)
   for _ in 0..max_lagging_steps {
     step = stepper.advance(slope) else continue
     if surges.repeat_after(stepper.state) { break }
 
     while last_fractions.get(marks_passed) is some(fraction) {
-      time = step.time_of(fraction.ln()) else break
+      // A kick that's within rounding of a mark can have the mark's own logarithm.
+      time = if fraction.ln() <= first.amplitude {
+        0.0
+      } else {
+        step.time_of(fraction.ln()) else break
+      }
+
       record(edit samples, time, fraction * settled)
       marks_passed += 1
     }
@@ -246,22 +263,19 @@ fn probe<E>(amplitude: F64, growth_rate: fn(F64) -> F64 fails E, pause: fn() fai
   Point { x: finite(amplitude), y: finite(growth_rate(amplitude)) }
 }
 
-// Probes each of the last fractions of a settled amplitude.
+// Probes each of the last fractions of a settled amplitude that's above `start`.
 fn probe_tail<E>(
+  start: F64,
   settled: F64,
   growth_rate: fn(F64) -> F64 fails E,
   pause: fn() fails E,
 ) -> List<Point> fails E | Unresolvable {
-  require settled > 0.0
-
-  claim if succeeds {
-    result.size == 6
-      and identical(result[0].x, 0.9 * settled)
-      and identical(result[5].x, 0.99 * settled)
+  claim if succeeds and start < 0.99 * settled {
+    result.size > 0 and identical(result[result.size - 1].x, 0.99 * settled)
   }
 
   claim if succeeds {
-    every point in result { 0.9 * settled <= point.x }
+    every point in result { start < point.x }
   }
 
   claim if succeeds {
@@ -271,59 +285,60 @@ fn probe_tail<E>(
   }
 
   var tail = List<Point>()
-  for i, fraction in last_fractions {
-    invariant tail.size == i
-      and every j in 0..i { identical(tail[j].x, last_fractions[j] * settled) }
-    invariant every point in tail { 0.9 * settled <= point.x }
+  for fraction in last_fractions {
+    invariant every point in tail { start < point.x }
     invariant every point in tail {
       identical(point.y, growth_rate(point.x)) and point.y.is_finite()
     }
 
-    proof tail_is_above_start(settled, i)
-    tail.push(probe(fraction * settled, growth_rate, pause))
+    if start < fraction * settled { tail.push(probe(fraction * settled, growth_rate, pause)) }
   }
 
   tail
 }
 
-// Steps up from `kick`. Returns the amplitudes that grow, and the first one that doesn't.
+// Steps up from `start`. Returns the amplitudes that grow, and the first one that doesn't.
 fn climb<E>(
-  kick: F64,
+  noise: F64,
+  start: F64,
   growth_rate: fn(F64) -> F64 fails E,
   pause: fn() fails E,
 ) -> (List<Point>, Point) fails E | Unresolvable {
-  require kick > 0.0
+  require start > 0.0
 
   claim if succeeds {
-    every point in result.0 { kick <= point.x }
+    every point in result.0 { start <= point.x }
   }
 
   claim if succeeds { has_fallen(growth_rate, result.1.x) }
-  claim if succeeds { growth_rate(kick).is_finite() }
+  claim if succeeds { growth_rate(start).is_finite() }
   claim if succeeds {
-    if growth_rate(kick) > 0.0 {
-      result.0.size > 0 and identical(result.0[0].x, kick)
+    if growth_rate(start) > 0.0 {
+      result.0.size > 0 and identical(result.0[0].x, start)
     } else {
       result.0.is_empty()
     }
   }
 
-  first = probe(kick, growth_rate, pause)
-  var growing = List<Point>(), point = first, is_linear = true
+  first = probe(start, growth_rate, pause)
+  var growing = List<Point>(), point = first
+
+  // A kick may be past the linear part, and then only by chance does twice as much grow as fast.
+  var is_linear = start == noise or grows_like(probe(noise, growth_rate, pause), first)
   while point.y > 0.0 {
     invariant identical(point.y, growth_rate(point.x)) and point.y.is_finite()
-    invariant kick <= point.x and every earlier in growing { kick <= earlier.x }
+    invariant start <= point.x and every earlier in growing { start <= earlier.x }
     invariant if growing.is_empty() {
       identical(point, first)
     } else {
-      first.y > 0.0 and identical(growing[0].x, kick)
+      first.y > 0.0 and identical(growing[0].x, start)
     }
 
     growing.push(point)
     proof steps_go_up(point.x)
     if is_linear {
       far = probe(point.x * coarse_step, growth_rate, pause)
-      is_linear = far.y.is_near(first.y, linear_tolerance * first.y)
+      is_linear = grows_like(far, first)
       if is_linear { point = far }
     }
 
@@ -331,6 +346,34 @@ fn climb<E>(
   }
 
   (growing, point)
+}
+
+// Steps down from an amplitude that doesn't grow. Returns the first one that does and the step
+// above it, or none if it gets down to the noise without one.
+fn descend<E>(
+  noise: F64,
+  first: Point,
+  growth_rate: fn(F64) -> F64 fails E,
+  pause: fn() fails E,
+) -> (Point, Point)? fails E | Unresolvable {
+  var point = first
+  while noise < point.x / coarse_step {
+    far = probe(point.x / coarse_step, growth_rate, pause)
+    if not (far.y < 0.0 and grows_like(far, first)) { break }
+    point = far
+  }
+
+  while noise < point.x {
+    below = probe(max(point.x / fine_step, noise), growth_rate, pause)
+    if below.y > 0.0 { return (below, point) }
+    point = below
+  }
+
+  none
+}
+
+fn grows_like(point: Point, first: Point) -> Bool {
+  point.y.is_near(first.y, linear_tolerance * first.y.abs())
 }
 
 fn timed(points: [Point]) -> List<Sample> fails Unresolvable {

@@ -1,11 +1,11 @@
 import ./samples { is_close }
 
-fn unpaused(kick: F64, growth_rate: fn(F64) -> F64) -> Envelope? {
-  trace(kick, growth_rate, () => {})
+fn unpaused(noise: F64, growth_rate: fn(F64) -> F64) -> Envelope? {
+  trace(noise, noise, growth_rate, () => {})
 }
 
-fn traced(kick: F64, growth_rate: fn(F64) -> F64) -> Envelope {
-  unpaused(kick, growth_rate) else panic("it stalled")
+fn traced(noise: F64, growth_rate: fn(F64) -> F64) -> Envelope {
+  unpaused(noise, growth_rate) else panic("it stalled")
 }
 
 test "a van der Pol oscillator's envelope matches its closed form" {
@@ -56,10 +56,58 @@ test "it never steps over a band that's wider than 8%, once the growth has begun
   expect is_close(envelope.settled_amplitude, low, 1e-6)
 }
 
-test "a kick that dies, holds or barely grows has no envelope" {
+test "noise that dies, holds or barely grows has no envelope" {
   expect unpaused(1.0, _ => -1.0) is none
   expect unpaused(1.0, _ => 0.0) is none
   expect unpaused(1.0, amplitude => 1.1 - amplitude) is none
+}
+
+fn kicked(kick: F64, growth_rate: fn(F64) -> F64) -> Envelope {
+  trace(1e-9, kick, growth_rate, () => {}) else panic("it stalled")
+}
+
+test "a kick of any size settles where the noise would, and has started if it's at 90%" {
+  kick = each(2e-9, 0.5, 0.89, 0.91, 0.96, 0.995, 1.0, 1.01, 3.0, 1e100)
+  envelope = kicked(kick, amplitude => max(1.0 - amplitude * amplitude, -5.0))
+  expect is_close(envelope.settled_amplitude, 1.0, 1e-7)
+  expect_van_der_pol_from(kick, envelope)
+}
+
+// Expects an envelope that settles at one, and whose small amplitudes grow at a rate of one.
+fn expect_van_der_pol_from(kick: F64, envelope: Envelope) {
+  expect envelope.samples[0] == Sample { time: 0.0, amplitude: kick }
+  expect envelope.samples.last()?.amplitude == max(kick, 0.99 * envelope.settled_amplitude)
+  expect is_close(envelope.startup_time(), van_der_pol_time(min(kick, 0.9), 0.9), 3e-3)
+  for sample in envelope.samples[1..] {
+    exact = 1.0 / (1.0 + (1.0 / (kick * kick) - 1.0) * (-2.0 * sample.time).exp()).sqrt()
+    expect sample.amplitude > kick and is_close(sample.amplitude, exact, 1e-3)
+  }
+}
+
+test "a kick settles at the first amplitude that it comes to, on its way up or down" {
+  (kick, settled) = each((0.5, 1.0), (1.9, 1.0), (2.1, 9.0), (50.0, 9.0))
+  envelope = kicked(kick, amplitude => (1.0 - amplitude) * (2.0 - amplitude) * (9.0 - amplitude))
+  expect is_close(envelope.settled_amplitude, settled, 1e-7)
+}
+
+test "a kick starts what the noise can't, unless it dies back into the noise" {
+  // Nothing grows between `lowest` and 5.
+  (lowest, kick) = (each(0.5, 1.0, 1.1), each(1.05, 4.9, 5.1, 20.0))
+  envelope = trace(
+    1.0,
+    kick,
+    amplitude => (lowest - amplitude) * (5.0 - amplitude) * (9.0 - amplitude),
+    () => {},
+  )
+
+  expect (envelope is none) == (kick < 5.0)
+}
+
+test "it doesn't step over a hump because a kick and its double happen to grow alike" {
+  // From 1 to 2, the rate goes up to 2 and back, in straight lines against the logarithm.
+  envelope = kicked(1.0, amplitude => 2.0 - (2.0 * amplitude.log2() - 1.0).abs())
+  seconds = 2.0.ln() / 2.0 * (2.0.ln() + (1.0 / -(0.9.log2())).ln())
+  expect is_close(envelope.startup_time(), seconds, 3e-3)
 }
 
 test "growth that never ends, or isn't a number, is unresolvable" {
@@ -107,6 +155,26 @@ test "a lag that the growth doesn't depend on changes nothing" {
   }
 }
 
+fn lagging_from(kick: F64, level: F64) -> Envelope {
+  Envelope { samples: [], settled_amplitude: 1.0 }.with_lag(kick, level, state => State {
+    amplitude: 1.0 - (2.0 * state.amplitude).exp(),
+    level: -state.level,
+  })
+}
+
+test "a lagging envelope comes to rest from a kick of any size, even one that's already at rest" {
+  kick = each(0.5, 0.89, 0.9, 0.96, 0.99, 0.995, 1.0, 1.01, 3.0)
+  expect_van_der_pol_from(kick, lagging_from(kick, each(0.0, 1.0)))
+}
+
+test "a lagging envelope doesn't miss a mark that its kick is within rounding of" {
+  settled = 1.0 + F64(each(0..50)) / 50.0
+  kick = (each(last_fractions) * settled).nextafter(0.0)
+  envelope =
+    Envelope { samples: [], settled_amplitude: settled }.with_lag(kick, 0.0, state => -state)
+  expect envelope.startup_time() < 1e-9
+}
+
 test "an amplitude that has to wait for its bias starts when the bias gets there" {
   // The amplitude can't pass a wall, whose logarithm is the level.
   envelope = van_der_pol(1e6).with_lag(1e-9, -1.0, state => State {
@@ -149,6 +217,7 @@ test "it pauses before each growth rate, and stops as soon as a pause fails" {
   var rates = 0
   _ = trace(
     1e-9,
+    1e-9,
     amplitude => {
       rates += 1
       1.0 - amplitude * amplitude
@@ -158,6 +227,7 @@ test "it pauses before each growth rate, and stops as soon as a pause fails" {
 
   var pauses = 0
   expect trace(
+    1e-9,
     1e-9,
     amplitude => 1.0 - amplitude * amplitude,
     () => {

@@ -92,7 +92,11 @@ pub type Stepper {
 
 pub fn Stepper.new<E>(state: State, slope: fn(State) -> State fails E) -> Stepper fails E {
   here = slope(state)
-  Stepper { time: 0.0, state, slope: here, next_seconds: 0.1 / here.amplitude.abs() }
+
+  // A kick can leave the amplitude still. Any first step will do then, since a long one is cut
+  // down.
+  next_seconds = if here.amplitude == 0.0 { 1.0 } else { 0.1 / here.amplitude.abs() }
+  Stepper { time: 0.0, state, slope: here, next_seconds }
 }
 
 // Tries a step. If that turns out too long, it returns none, and tries a shorter one next time.
