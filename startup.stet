@@ -701,7 +701,7 @@ fn simulate_corner(oscillator: Oscillator) -> Report
   at_rest = Jacobian.at_rest(state => lagging_slope(oscillator, amplitude, settled, state))
   if not at_rest.is_stable() { fail Unsteady {} }
 
-  if not traced.is_followed_by(oscillator.bias_time_constant(), at_rest) {
+  if not traced.is_followed_by(oscillator.bias_time_constant(), at_rest, noise) {
     resting_level = (oscillator.bias - settled.gate_level) / settled.gate_swing
     traced = traced.with_lag(start, resting_level, state => {
       take_turns()

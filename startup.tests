@@ -632,8 +632,8 @@ test "a canceled call fails, and doesn't report half a start-up" {
 // Spreads a byte over a range, evenly on a logarithmic scale.
 fn between(low: F64, high: F64, pick: u8) -> F64 { low * (high / low).pow(F64(pick) / 255.0) }
 
-test "any plausible board gets a report that stays within its supply" (picks: [u8; 8]) {
-  set_time_limit(120s)
+// Returns a board, a corner for it, and the most current that its amplifier gives.
+fn plausible_board(picks: [u8; 8]) -> (Board, Corner, F64) {
   circuit = Circuit {
     gate_capacitance: between(5e-12, 60e-12, picks[0]),
     drain_capacitance: between(5e-12, 60e-12, picks[1]),
@@ -648,7 +648,13 @@ test "any plausible board gets a report that stays within its supply" (picks: [u
   }
 
   corner = Corner { ..room, temperature: between(27.0, 150.0, picks[7]) }
-  report = reports_for(circuit, crystal, amplifier, [corner])[0]
+  (Board { circuit, crystal, amplifier }, corner, max_current)
+}
+
+test "any plausible board gets a report that stays within its supply" (picks: [u8; 8]) {
+  set_time_limit(120s)
+  (tested, corner, max_current) = plausible_board(picks)
+  report = simulate_board(tested, [corner])[0].report()
   expect (report.startup is :starts_after(_)) == (report.loop_gain >= 1.0)
   expect report.drain_swing <= corner.supply
   expect report.drive_level <= corner.supply * max_current / 2.0
@@ -656,6 +662,23 @@ test "any plausible board gets a report that stays within its supply" (picks: [u
     expect report.envelope[i - 1].amplitude
       < report.envelope[i].amplitude
       < report.settled_amplitude
+  }
+}
+
+test "no kick stops or delays a plausible board, or moves its drive level" (
+  picks: [u8; 8],
+  pick: u8,
+) {
+  set_time_limit(120s)
+  (tested, corner, _) = plausible_board(picks)
+  kick = between(1e-6, 0.1, pick)
+  expected = simulate_board(tested, [corner])[0].report()
+  report = simulate_board(tested.kicked(kick), [corner])[0].report()
+  if expected.startup is :starts_after(seconds) {
+    expect seconds_to_start(report) < seconds
+    expect is_close(report.drive_level, expected.drive_level, 1e-3)
+  } else {
+    expect report == expected
   }
 }
 

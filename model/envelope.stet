@@ -185,14 +185,23 @@ pub fn trace<E>(
 }
 
 // Returns whether a bias with this time constant is quick enough to follow the envelope.
-pub fn Envelope.is_followed_by(self, time_constant: F64, at_rest: Jacobian) -> Bool {
+pub fn Envelope.is_followed_by(self, time_constant: F64, at_rest: Jacobian, noise: F64) -> Bool {
+  // A kick shortens the start, but not the error that a lag makes near its end. So the limits
+  // shrink with the share of the climb that's left, unless there's no time to get wrong.
+  (start, started) = (@samples[0].amplitude, started_fraction * @settled_amplitude)
+  share = if noise < start < started {
+    (started / start).ln() / (started / noise).ln()
+  } else {
+    1.0
+  }
+
   for i in 1..@samples.size {
     (from, to) = (@samples[i - 1], @samples[i])
     rate = (to.amplitude / from.amplitude).ln() / (to.time - from.time)
-    if rate * time_constant > max_growth_in_lag { return false }
+    if rate * time_constant > share * max_growth_in_lag { return false }
   }
 
-  at_rest.lag_effect() <= max_lag_effect
+  at_rest.lag_effect() <= share * max_lag_effect
 }
 
 // Returns the envelope from `start` again, with a gate that starts at `level` and takes time to

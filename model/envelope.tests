@@ -121,12 +121,12 @@ fn van_der_pol(rate: F64) -> Envelope {
 
 test "a bias keeps up only if it's far quicker than the fastest growth" {
   uncoupled = Jacobian.at_rest(state => -state)
-  expect van_der_pol(1e3).is_followed_by(0.9e-4, uncoupled)
-  expect not van_der_pol(1e3).is_followed_by(1.1e-4, uncoupled)
+  expect van_der_pol(1e3).is_followed_by(0.9e-4, uncoupled, 1e-9)
+  expect not van_der_pol(1e3).is_followed_by(1.1e-4, uncoupled, 1e-9)
 
   // This one starts slowly, and is fastest when it's half grown.
   expect not traced(1e-9, amplitude => (1.0 + 1e4 * amplitude) * (1.0 - amplitude))
-    .is_followed_by(1e-4, uncoupled)
+    .is_followed_by(1e-4, uncoupled, 1e-9)
 }
 
 test "a quick bias doesn't keep up if the growth depends on it strongly enough" {
@@ -136,7 +136,19 @@ test "a quick bias doesn't keep up if the growth depends on it strongly enough" 
     level: -1e6 * (state.amplitude + state.level),
   })
 
-  expect van_der_pol(1e3).is_followed_by(1e-6, at_rest) == (coupling == 1e4)
+  expect van_der_pol(1e3).is_followed_by(1e-6, at_rest, 1e-9) == (coupling == 1e4)
+}
+
+test "a bias has to be quicker to keep up after a kick, unless that has already started" {
+  (time_constant, coupling) = each((5e-5, 0.0), (1e-9, 1e4))
+  at_rest = Jacobian.at_rest(state => State {
+    amplitude: coupling * state.level,
+    level: -1e6 * (state.amplitude + state.level),
+  })
+
+  (kick, keeps_up) = each((1e-8, true), (0.1, false), (0.95, true))
+  envelope = kicked(kick, amplitude => 1e3 * (1.0 - amplitude * amplitude))
+  expect envelope.is_followed_by(time_constant, at_rest, 1e-9) == keeps_up
 }
 
 test "a lag that the growth doesn't depend on changes nothing" {

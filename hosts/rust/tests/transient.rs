@@ -4,7 +4,7 @@
 use bench::{inverter, Board, NOMINAL};
 use std::f64::consts::TAU;
 use stet_startup::stet::block_on;
-use stet_startup::{Corner, CurvePoint, Outcome, Reason, Startup};
+use stet_startup::{Corner, CurvePoint, Outcome, Reason, Report, Startup};
 
 const STEPS_PER_CYCLE: usize = 150;
 
@@ -139,19 +139,33 @@ fn swept(mut board: Board, curve: impl Fn(f64) -> f64) -> Board {
     board
 }
 
-/// Expects the library's start-up time to be within 0.5% of the transient's, its amplitude 0.1% and
-/// its swings 0.2%.
-fn compare(board: Board, curve: impl Fn(f64) -> f64, corner: Corner) {
-    let board = swept(board, &curve);
+fn report_at(board: &Board, corner: Corner) -> Report {
     let Outcome::Reported(report) = block_on(board.simulate(&[corner])).unwrap().remove(0) else {
         panic!("it's inconclusive");
     };
+    report
+}
+
+fn seconds_to_start(report: &Report) -> f64 {
     let Startup::StartsAfter(time) = report.startup else {
         panic!("it didn't start: {report:?}");
     };
+    time
+}
 
+/// Expects the library to agree with a transient that's long enough to settle from a small start.
+fn compare(board: Board, curve: impl Fn(f64) -> f64, corner: Corner) {
+    let board = swept(board, &curve);
+    let report = report_at(&board, corner);
     let bias_lag = board.circuit.feedback_resistance * board.circuit.gate_capacitance;
-    let cycles = transient(&board, curve, corner, 3.0 * time + 6.0 * bias_lag);
+    let seconds = 3.0 * seconds_to_start(&report) + 6.0 * bias_lag;
+    assert_agree(&report, &transient(&board, curve, corner, seconds));
+}
+
+/// Expects the library's start-up time to be within 0.5% of the transient's, its amplitude 0.1% and
+/// its swings 0.2%.
+fn assert_agree(report: &Report, cycles: &[Cycle]) {
+    let time = seconds_to_start(report);
     let settled = cycles.last().unwrap();
     let has_started = |cycle: &&Cycle| cycle.peak_current >= 0.9 * settled.peak_current;
     assert_close(time, cycles.iter().find(has_started).unwrap().time, 5e-3);
@@ -455,4 +469,42 @@ fn a_large_series_resistor_stops_that_ringing() {
     board.crystal.inductance *= 4.0;
     board.crystal.capacitance /= 4.0;
     compare(board, bipolar(0.6e-6), NOMINAL);
+}
+
+fn kicked(mut board: Board, kick: f64) -> Board {
+    board.circuit.kick = kick;
+    board
+}
+
+#[test]
+fn a_kicked_inverter_with_a_series_resistor_or_none() {
+    for resistance in [0.0, 2.2e3] {
+        let board = kicked(damped(quick_board(), resistance, 4e-12), 10e-6);
+        compare(board, saturating(2e-3, 2e-3), NOMINAL);
+    }
+}
+
+#[test]
+fn a_large_kick_finds_the_bias_at_rest() {
+    // This is 80% of the settled amplitude. With a bias that kept up, it would start 5% sooner.
+    let mut board = kicked(quick_board(), 1.6e-3);
+    board.circuit.feedback_resistance = 0.2e6;
+    let curve = square_law(2e-3, 250e-6);
+    let board = swept(board, &curve);
+    let cycles = transient(&board, curve, NOMINAL, 2e-3);
+    assert_agree(&report_at(&board, NOMINAL), &cycles);
+}
+
+#[test]
+fn a_kick_far_over_the_settled_amplitude_dies_away_to_it() {
+    for feedback_resistance in [0.2e6, 10e6] {
+        let mut board = kicked(quick_board(), 20e-3);
+        board.circuit.feedback_resistance = feedback_resistance;
+        let curve = square_law(2e-3, 250e-6);
+        let board = swept(board, &curve);
+        let report = report_at(&board, NOMINAL);
+        let settled = transient(&board, curve, NOMINAL, 3e-3).pop().unwrap();
+        assert_eq!(report.startup, Startup::StartsAfter(0.0));
+        assert_close(report.settled_amplitude, settled.peak_current, 1e-3);
+    }
 }
