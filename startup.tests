@@ -496,6 +496,32 @@ test "a kick near the settled amplitude or over it starts at once, and doesn't h
   }
 }
 
+test "a corner that rings only on its way down from a kick is inconclusive" {
+  circuit = Circuit { ..watch_board, feedback_resistance: 4.7e6 }
+  tested = Board { circuit, crystal: watch_quartz, amplifier: bipolar(0.2e-6, 20e-6) }
+  expect seconds_to_start(simulate_board(tested.kicked(1e-6), [room])[0].report()) == 0.0
+  expect simulate_board(tested.kicked(7e-6), [room])[0].reason() == :subharmonic
+}
+
+test "a board that rings on its way up settles without that, from any kick that's past it" {
+  tested = ringing_board()
+  expect simulate_board(tested.kicked(1e-7), [at_supply(3.0)])[0].reason() == :subharmonic
+  outcome = simulate_board(tested.kicked(each(1.5e-6, 2e-6, 1e-4, 1e-2)), [at_supply(3.0)])[0]
+
+  // This is from a cycle-by-cycle transient.
+  expect is_close(outcome.report().settled_amplitude, 1.468e-6, 1e-3)
+}
+
+test "no kick hides squegging or a short sweep" {
+  (tested, supply, reason) = each(
+    (squegging_board(), 3.0, Reason.squegs),
+    (inverter_board(strong).swept_between(1.45, 1.85), 3.3, Reason.sweep_too_short),
+  )
+
+  outcome = simulate_board(tested.kicked(each(1e-7, 1e-4, 1e-2)), [at_supply(supply)])[0]
+  expect outcome.reason() == reason
+}
+
 test "a kick that dies back into the noise stalls" {
   amplifier = amplifier_through([(1.5 - 1e-9, -1e-12), (1.5 + 1e-9, 1e-12)])
   tested = Board { circuit: board, crystal: quartz, amplifier }.kicked(each(1e-9, 1e-3))

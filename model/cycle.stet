@@ -102,18 +102,28 @@ fn repeating_damped_cycle(oscillator: Oscillator, amplitude: F64) -> Cycle fails
   pass.run.cycle(oscillator, gate_level, pass.alternates())
 }
 
-// Returns an amplitude's relative growth per second, and fails if it would grow by a cycle that
-// the circuit doesn't follow. A search also tries amplitudes above the settled one, which the
-// circuit never reaches, so it doesn't matter whether those alternate.
+// Returns an amplitude's relative growth per second, and fails if it would move away from the kick
+// by a cycle that the circuit doesn't follow. A search also tries amplitudes beyond the settled
+// one, which the circuit never reaches, so it doesn't matter whether those alternate.
 pub fn growth_rate(oscillator: Oscillator, amplitude: F64) -> F64 fails Unresolvable | Subharmonic {
   claim if succeeds {
     repeating_cycle(oscillator, amplitude) returns found
       and identical(result, found.growth_rate)
-      and not (found.alternates and result > 0.0)
+      and not (found.alternates and result > 0.0 and amplitude >= oscillator.circuit.kick)
   }
 
   repeating = repeating_cycle(oscillator, amplitude)
-  if repeating.alternates and repeating.growth_rate > 0.0 { fail Subharmonic {} }
+  if repeating.alternates {
+    kick = oscillator.circuit.kick
+    is_reached = if repeating.growth_rate > 0.0 {
+      kick <= amplitude
+    } else {
+      oscillator.noise() < amplitude <= kick
+    }
+
+    if is_reached { fail Subharmonic {} }
+  }
+
   repeating.growth_rate
 }
 

@@ -508,3 +508,13 @@ fn a_kick_far_over_the_settled_amplitude_dies_away_to_it() {
         assert_close(report.settled_amplitude, settled.peak_current, 1e-3);
     }
 }
+
+#[test]
+fn a_board_rings_on_its_way_down_from_a_large_kick_but_not_a_smaller_one() {
+    for (kick, reason) in [(1e-6, None), (7e-6, Some(Reason::Subharmonic))] {
+        let board = swept(kicked(lightly_damped_board(4.7e6), kick), bipolar(0.2e-6));
+        let cycles = transient(&board, bipolar(0.2e-6), NOMINAL, 1.0);
+        assert_eq!(alternates(&cycles), reason.is_some());
+        assert_eq!(why_inconclusive(&board), reason);
+    }
+}
