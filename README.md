@@ -100,6 +100,34 @@ its series resistor is. One on the very edge of squegging, or with a very strong
 a few seconds. The corners' tasks take turns on the thread that polls the call, so to use several
 cores, make a call on each.
 
+## A kick at power-on
+
+If your chip injects a burst at power-on, set the circuit's `kick` to the peak amps that this leaves in
+the crystal's motional arm. Zero means none, and one that's negative or not finite is refused. Each
+corner starts from the kick or its own thermal noise, whichever is larger, and the time counts from
+there, so it leaves out the burst itself. This is the bench tool's `Board::burst_clock`:
+
+```rust
+for kick in [0.0, 1e-6, 100e-6] {
+    let circuit = Circuit { kick, ..circuit };
+    let outcomes = stet::block_on(simulate_corners(&circuit, &crystal, &amplifier, &[nominal]))?;
+    println!("{}", bench::row(&outcomes[0]));
+}
+```
+
+That prints the supply, the temperature, the gain, the time, the amplitude and the drive level:
+
+     3.3    25   2.74       6.15 ms  2479.7 uA   184.47 uW
+     3.3    25   2.74       3.33 ms  2479.7 uA   184.47 uW
+     3.3    25   2.74       1.56 ms  2479.7 uA   184.47 uW
+
+- A kick that's at ninety percent of the settled amplitude or more gives a time of zero, so check its
+  units if you see that. The drive level is still the settled one: the kick's own power isn't flagged.
+  From 99% up, the kick is the envelope's only sample.
+- A corner with a gain below one never starts, even if a large kick could keep the real board going.
+- A few boards can settle at more than one amplitude, or ring only on their way up. A large kick can
+  carry those to another outcome, so try a weaker burst as well.
+
 ## Choosing a damping resistor
 
 A circuit's `series_resistance` goes between the drain, which is the amplifier's output, and the
@@ -118,8 +146,8 @@ The pin capacitance has to be below the drain capacitance, and above zero if the
 Measure it with care: behind 4.7 kΩ, one board has a gain of 3.85 with 1 pF, and never starts with
 4 pF. With no resistor, it changes nothing.
 
-`choose_resistor` tries each resistance that you stock, in place of the circuit's own. This is for
-the bench tool's `Board::strong_inverter()`:
+`choose_resistor` tries each resistance that you stock, in place of the circuit's own. Every trial
+has the circuit's kick. This is for the bench tool's `Board::strong_inverter()`:
 
 ```rust
 let corners = [
@@ -199,13 +227,16 @@ in steps of 1 mV, and 4 s for one of 100,000 points.
 
 ## The model
 
-The envelope starts from the crystal's thermal noise. At each amplitude on the way up, the library
+The envelope starts from the kick or thermal noise. At each amplitude on the way up, the library
 simulates the cycle that repeats there, and the power that this puts into the crystal says how fast
 the amplitude grows. That takes in harmonics, the shift of the bias and the output's clipping at the
 rails. If the feedback resistor is too large for the bias to keep up, the envelope is traced again,
 with the gate's charge stepped through time beside the amplitude. Compared with a real board:
 
-- The supply and the bias are steady from time zero, and there's no power-on transient to help.
+- The supply and the bias are steady from time zero, and there's no power-on transient to help but
+  the kick. The rest of the circuit is at rest then, however large that is.
+- A kick over half the settled amplitude leaves so short a time that it can be out by 1%, or by
+  several just under ninety percent. An absurd one, such as 1,000 A, can make a lagging bias seem to squeg.
 - A corner doesn't change the crystal or the passive parts, so give the worst-case crystal resistance.
 - The crystal is taken to have a high Q, and to run at its load resonance. The amplifier really pulls
   it a little from that, which usually puts the amplitude out by a thousandth or so. With a Q of

@@ -45,6 +45,15 @@ impl Board {
         board
     }
 
+    /// A 16 MHz crystal behind 2.2 kΩ, on a chip whose burst at power-on leaves `kick` amps in it.
+    pub fn burst_clock(kick: f64) -> Board {
+        let mut board = Board::main_clock();
+        board.circuit.series_resistance = 2.2e3;
+        board.circuit.kick = kick;
+        board.amplifier = inverter(2e-3, 2e-3, 50e3);
+        board
+    }
+
     /// A 32.768 kHz watch crystal on a low-power amplifier.
     pub fn watch_clock() -> Board {
         Board {

@@ -4,10 +4,13 @@ use stet_startup::stet;
 fn main() -> Result<(), Box<dyn std::error::Error>> {
     let corners = grid(&[1.8, 3.3, 3.6], &[-40.0, 25.0, 125.0]);
     let supplies = grid(&[2.0, 3.0, 5.0], &[25.0]);
+    let nominal = grid(&[3.3], &[25.0]);
     for (name, board, corners) in [
         ("16 MHz", Board::main_clock(), &corners),
         ("32.768 kHz", Board::watch_clock(), &corners),
         ("16 MHz, slow bias", Board::slow_bias(), &supplies),
+        ("16 MHz, no kick", Board::burst_clock(0.0), &nominal),
+        ("16 MHz, 100 uA kick", Board::burst_clock(100e-6), &nominal),
     ] {
         println!("{name}\n{HEADING}");
         for outcome in stet::block_on(board.simulate(corners))? {

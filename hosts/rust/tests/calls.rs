@@ -40,6 +40,19 @@ fn an_inconclusive_corner_keeps_its_row_and_says_what_to_try() {
 }
 
 #[test]
+fn a_kick_changes_only_the_time_in_a_row() {
+    let row_with = |kick| row(&block_on(Board::burst_clock(kick).simulate(&[NOMINAL])).unwrap()[0]);
+    assert_eq!(
+        [0.0, 1e-6, 100e-6].map(row_with),
+        [
+            " 3.3    25   2.74       6.15 ms  2479.7 uA   184.47 uW",
+            " 3.3    25   2.74       3.33 ms  2479.7 uA   184.47 uW",
+            " 3.3    25   2.74       1.56 ms  2479.7 uA   184.47 uW",
+        ]
+    );
+}
+
+#[test]
 fn thousands_of_corners_keep_their_order() {
     let supply = |i| if i % 2500 == 0 { 3.3 } else { 1.0 };
     let corners: Vec<_> = (0..10_000)
