@@ -208,6 +208,17 @@ spec fn holds_or_dies(oscillator: Oscillator, amplitude: F64) -> Bool {
   cycle.growth_rate(oscillator, amplitude) returns rate and rate <= 0.0
 }
 
+// Whether growth ends within the last hundredth of this amplitude, or the last tenth if the kick is
+// already past that hundredth.
+spec fn stops_growing_at(oscillator: Oscillator, settled: F64) -> Bool {
+  opaque
+  holds_or_dies(oscillator, settled)
+    and (0.99 * settled <= oscillator.circuit.kick or grows(oscillator, 0.99 * settled))
+    and any amplitude: F64 {
+      envelope.is_just_under(amplitude, settled) and grows(oscillator, amplitude)
+    }
+}
+
 spec fn larger(kick: F64, noise: F64) -> F64 {
   if kick > noise { kick } else { noise }
 }
@@ -222,9 +233,8 @@ spec fn follows_growth(report: Report, oscillator: Oscillator) -> Bool {
     :starts_after(_) => oscillator.noise() returns noise
       and envelope.begins_with(report.envelope, larger(kick, noise))
       and noise < 0.9 * settled
-      and holds_or_dies(oscillator, settled)
-      and (0.99 * settled <= kick
-        or (grows(oscillator, larger(kick, noise)) and grows(oscillator, 0.99 * settled)))
+      and stops_growing_at(oscillator, settled)
+      and (0.99 * settled <= kick or grows(oscillator, larger(kick, noise)))
     :stalls => oscillator.noise() returns noise and any amplitude: F64 {
       envelope.is_in_noise(amplitude, noise) and holds_or_dies(oscillator, amplitude)
     }
@@ -248,9 +258,7 @@ spec fn outruns_sweep(oscillator: Oscillator, amplitude: F64) -> Bool {
 spec fn settles_beyond_sweep(oscillator: Oscillator) -> Bool {
   opaque
   any amplitude: F64 {
-    grows(oscillator, 0.99 * amplitude)
-      and holds_or_dies(oscillator, amplitude)
-      and outruns_sweep(oscillator, amplitude)
+    stops_growing_at(oscillator, amplitude) and outruns_sweep(oscillator, amplitude)
   }
 }
 
@@ -695,6 +703,8 @@ fn simulate_corner(oscillator: Oscillator) -> Report
   ) else return Report { ..silent, startup: :stalls }
 
   amplitude = traced.settled_amplitude
+  prove identical(start, larger(oscillator.circuit.kick, noise))
+  prove stops_growing_at(oscillator, amplitude)
   settled = cycle.repeating_cycle(oscillator, amplitude)
   if settled.alternates { fail Subharmonic {} }
 

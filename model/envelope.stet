@@ -95,6 +95,32 @@ proof fn steps_go_up(amplitude: F64) {
   claim amplitude <= amplitude * coarse_step and amplitude <= amplitude * fine_step
 }
 
+proof fn fractions_are_in_order(settled: F64) {
+  require settled > 0.0
+  claim 0.9 * settled <= 0.99 * settled and 0.99 * settled <= settled
+}
+
+proof fn steps_go_down(amplitude: F64) {
+  require amplitude > 0.0
+  claim amplitude * (1.0 / coarse_step) <= amplitude
+  claim 0.9 * amplitude <= amplitude * (1.0 / fine_step) <= amplitude
+}
+
+proof fn tenths_keep_order(low: F64, high: F64) {
+  require 0.0 < low <= high
+  claim 0.9 * low <= 0.9 * high
+}
+
+// Whether an amplitude is within a tenth of the settled one, and not above it.
+pub spec fn is_just_under(amplitude: F64, settled: F64) -> Bool {
+  opaque
+  0.9 * settled <= amplitude and amplitude <= settled
+}
+
+spec fn is_growing<E>(growth_rate: fn(F64) -> F64 fails E, amplitude: F64) -> Bool {
+  growth_rate(amplitude) returns rate and rate > 0.0
+}
+
 spec fn stops_in_noise<E>(noise: F64, growth_rate: fn(F64) -> F64 fails E) -> Bool {
   any amplitude: F64 {
     is_in_noise(amplitude, noise) and has_fallen(growth_rate, amplitude)
@@ -128,11 +154,20 @@ pub fn trace<E>(
     has_fallen(growth_rate, envelope.settled_amplitude)
   }
 
+  claim if succeeds and result is some(envelope) {
+    any amplitude: F64 {
+      is_just_under(amplitude, envelope.settled_amplitude) and is_growing(growth_rate, amplitude)
+    }
+  }
+
   claim if succeeds and result is some(envelope) and start < 0.99 * envelope.settled_amplitude {
     growth_rate(start) > 0.0 and growth_rate(0.99 * envelope.settled_amplitude) > 0.0
   }
 
-  claim if succeeds and result is some(envelope) { noise < 0.9 * envelope.settled_amplitude }
+  claim if succeeds and result is some(envelope) {
+    noise < 0.9 * envelope.settled_amplitude <= 0.99 * envelope.settled_amplitude
+  }
+
   claim if succeeds and result is some(envelope) { begins_with(envelope.samples, start) }
   claim if succeeds and result is none { stops_in_noise(noise, growth_rate) }
 
@@ -153,10 +188,21 @@ pub fn trace<E>(
 
   loop {
     invariant has_fallen(growth_rate, ceiling.x)
+    invariant growing.size > 0
+    invariant every point in growing { noise <= point.x and is_growing(growth_rate, point.x) }
+    invariant if growth_rate(start) > 0.0 {
+      identical(growing[0].x, start) and every point in growing { start <= point.x }
+    } else {
+      ceiling.x <= start and every point in growing { 0.9 * ceiling.x <= point.x }
+    }
 
     highest = growing[growing.size - 1]
     (_, settled) =
       roots.bracket(highest, ceiling, highest.x * settled_tolerance, growth_rate, pause)
+    prove noise <= highest.x and highest.x <= settled and settled <= ceiling.x
+    prove has_fallen(growth_rate, settled)
+    proof fractions_are_in_order(settled)
+    proof tenths_keep_order(settled, ceiling.x)
     if started_fraction * settled <= noise {
       prove is_in_noise(settled, noise)
       prove stops_in_noise(noise, growth_rate)
@@ -165,6 +211,7 @@ pub fn trace<E>(
     }
 
     if ended_fraction * settled <= start {
+      prove is_just_under(highest.x, settled) and is_growing(growth_rate, highest.x)
       return Envelope {
         samples: [Sample { time: 0.0, amplitude: start }],
         settled_amplitude: settled,
@@ -173,6 +220,7 @@ pub fn trace<E>(
 
     tail = probe_tail(start, settled, growth_rate, pause)
     stuck = tail.first_where(point => point.y <= 0.0) else {
+      prove is_just_under(0.99 * settled, settled) and is_growing(growth_rate, 0.99 * settled)
       growing.retain(point => point.x < tail[0].x)
       return Envelope { samples: timed(growing + tail), settled_amplitude: settled }
     }
@@ -316,7 +364,7 @@ fn climb<E>(
   require start > 0.0
 
   claim if succeeds {
-    every point in result.0 { start <= point.x }
+    every point in result.0 { start <= point.x and is_growing(growth_rate, point.x) }
   }
 
   claim if succeeds { has_fallen(growth_rate, result.1.x) }
@@ -325,7 +373,7 @@ fn climb<E>(
     if growth_rate(start) > 0.0 {
       result.0.size > 0 and identical(result.0[0].x, start)
     } else {
-      result.0.is_empty()
+      result.0.is_empty() and identical(result.1.x, start)
     }
   }
 
@@ -365,15 +413,33 @@ fn descend<E>(
   growth_rate: fn(F64) -> F64 fails E,
   pause: fn() fails E,
 ) -> (Point, Point)? fails E | Unresolvable {
+  require 0.0 < noise <= first.x
+  proved require has_fallen(growth_rate, first.x)
+
+  claim if succeeds and result is none { has_fallen(growth_rate, noise) }
+  claim if succeeds and result is some((below, above)) {
+    is_growing(growth_rate, below.x) and has_fallen(growth_rate, above.x)
+  }
+
+  claim if succeeds and result is some((below, above)) {
+    noise <= below.x and 0.9 * above.x <= below.x and above.x <= first.x
+  }
+
   var point = first
-  while noise < point.x / coarse_step {
-    far = probe(point.x / coarse_step, growth_rate, pause)
+  while noise < point.x * (1.0 / coarse_step) {
+    invariant noise <= point.x <= first.x and has_fallen(growth_rate, point.x)
+
+    proof steps_go_down(point.x)
+    far = probe(point.x * (1.0 / coarse_step), growth_rate, pause)
     if not (far.y < 0.0 and grows_like(far, first)) { break }
     point = far
   }
 
   while noise < point.x {
-    below = probe(max(point.x / fine_step, noise), growth_rate, pause)
+    invariant noise <= point.x <= first.x and has_fallen(growth_rate, point.x)
+
+    proof steps_go_down(point.x)
+    below = probe(max(point.x * (1.0 / fine_step), noise), growth_rate, pause)
     if below.y > 0.0 { return (below, point) }
     point = below
   }

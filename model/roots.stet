@@ -50,12 +50,12 @@ pub fn bracket<E>(
 ) -> (F64, F64) fails E | Unresolvable {
   require left.x <= right.x, left.y > 0.0, right.y <= 0.0
 
-  claim if succeeds { left.x <= result.1 }
+  claim if succeeds { left.x <= result.1 <= right.x }
   claim if succeeds and has_fallen(f, right.x) { has_fallen(f, result.1) }
 
   var low = left, high = right, low_moved_last: Bool? = none
   loop {
-    invariant left.x <= low.x <= high.x
+    invariant left.x <= low.x <= high.x <= right.x
     invariant if has_fallen(f, right.x) { has_fallen(f, high.x) }
 
     width = finite(high.x - low.x)
