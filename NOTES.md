@@ -65,7 +65,7 @@
 - A corner whose loop gain isn't below one stalls, and gets no time, if nothing from the noise up to
   the kick grows, or the noise is already at ninety percent of the amplitude that it would settle at.
 - A corner that rings at half the frequency is inconclusive, even if that would pass on the way up,
-  or on the way down from a kick.
+  or on the way down from a kick. Ringing at amplitudes that the kick skips doesn't count.
 - If the circuit could settle at several amplitudes, the first that the envelope comes to is reported,
   as long as the band beyond it is wider than a step of the simulation, which is 8% of the amplitude.
   The steps are factors of two for as long as the growth rate stays within 0.1% of the first sample's, and

@@ -271,9 +271,12 @@ Whenever `simulate_corners` succeeds:
 - The transconductance and the loop gain are the model's for your parts at that corner, with your
   curve's points smoothed, and then rescaled by your own exponents. A width of zero leaves the points
   as they are. The swings are those of that model's cycle at the settled amplitude.
-- If a corner starts, its envelope begins at that corner's noise, at time zero. Its simulated cycle
-  grows there and at 99% of the settled amplitude, and doesn't grow at the settled amplitude, which
-  has passed the test for squegging. None of those three cycles failed the test for a subharmonic.
+- If a corner starts, its envelope begins at the larger of the kick and that corner's noise, at time
+  zero. No other corner has an envelope. The noise is under ninety percent of the settled amplitude.
+- Its simulated cycle doesn't grow at the settled amplitude, which has passed the test for squegging,
+  and does grow somewhere in the tenth below that. Unless the kick is at 99% of it or more, the cycle
+  also grows at the first sample and at 99%. Those two cycles and the settled one didn't fail the test
+  for a subharmonic.
 - If a corner starts, the gate in its settled cycle doesn't pass a short end of your sweep, as
   rescaled for that corner.
 - A corner is reported as stalling only if its simulated cycle stops growing at some amplitude from
@@ -296,8 +299,8 @@ Whenever it fails:
 Whenever `choose_resistor` succeeds:
 
 - There's one trial for each resistance, in the order given, with an outcome for each corner, in order.
-- Those outcomes are the model's for your parts with that resistor, and keep the rules above for the
-  gain, the time, the drive level and the overdrive flag.
+- Those outcomes are the model's for your parts with that resistor and your kick, and keep the rules
+  above for the gain, the first sample, the time, the drive level and the overdrive flag.
 - Each verdict is the one that its outcomes call for. A failed trial lists exactly its faulty corners,
   in order, each with exactly its faults, and a headroom is the smaller of the two ratios.
 - A resistor is chosen exactly when some trial passes. No passing trial has more headroom than it, and
@@ -325,6 +328,10 @@ samples does reach ninety percent.
 - **The series resistor's physics.** Its small-signal gain is compared with a tiny cycle's, from a
   jumper up. Eight start-ups with a resistor agree with the transient as closely as those above, and
   one board squegs in both, and one rings in both.
+- **The kick's physics.** Three kicked start-ups agree with the transient as closely as those above,
+  two kicks die away to its settled amplitude, and one rings on its way down in both.
+- That a kick that's no more than the noise changes nothing, to the last bit, and that a larger one
+  doesn't stop or delay a plausible inverter, or move its drive level.
 - That a trial's outcomes are, to the last bit, those of `simulate_corners` with that resistor. Both
   calls run the same code for them. Also that the first extreme trial is the one that's named.
 - That with no resistor, the pin capacitance changes nothing. The time that a corner takes was only
@@ -337,7 +344,7 @@ samples does reach ninety percent.
   subharmonic come before a short sweep.
 - That a corner gets exactly what it would get alone, and that if several are too extreme, the
   first of them is named.
-- That the settled amplitude is the lowest one, and exact to better than the 1% above.
+- That the settled amplitude is the first that the envelope comes to, and more exact than is proved.
 - That every other bad curve is refused, and that one with a bias point isn't refused for lacking it.
 
 test/hosts.sh runs the Rust tests, and slow/transients.sh runs three that take too long for the gate.
