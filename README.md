@@ -261,7 +261,7 @@ with the gate's charge stepped through time beside the amplitude. Compared with 
 Whenever `simulate_corners` succeeds:
 
 - There's one outcome for each corner, in the order given, and every number in it is finite.
-- The curve's voltages rise, each by more than rounding.
+- Your curve's voltages rise, each by more than rounding. No other curve is accepted.
 - A corner is reported as never starting exactly when its computed loop gain is below one, and it
   then has no time.
 - A start-up time is the earliest instant among the envelope's samples at which it has reached ninety
@@ -273,26 +273,27 @@ Whenever `simulate_corners` succeeds:
   as they are. The swings are those of that model's cycle at the settled amplitude.
 - If a corner starts, its envelope begins at the larger of the kick and that corner's noise, at time
   zero. No other corner has an envelope. The noise is under ninety percent of the settled amplitude.
-- Its simulated cycle doesn't grow at the settled amplitude, which has passed the test for squegging,
-  and does grow somewhere in the tenth below that. Unless the kick is at 99% of it or more, the cycle
-  also grows at the first sample and at 99%. Those two cycles and the settled one didn't fail the test
-  for a subharmonic.
+- If a corner starts, its settled amplitude is one where growth ends: the simulated cycle doesn't grow
+  there, and does grow somewhere in the tenth below. The settled cycle passes the test for a subharmonic.
+- Such a corner also grows, and passes that test, at its first sample and at 99% of its settled
+  amplitude, unless the kick is already at 99% or more.
 - If a corner starts, the gate in its settled cycle doesn't pass a short end of your sweep, as
   rescaled for that corner.
-- A corner is reported as stalling only if its simulated cycle stops growing at some amplitude from
-  the noise's own up to a ninth above it.
-- An inconclusive corner's loop gain isn't below one. `Squegs` is given only if the test for
-  squegging failed during the call, or following a lagging bias did, and `Subharmonic` only if a
-  cycle failed the test for that. `SweepTooShort` is given only if that corner's gate passes a short
-  end at an amplitude where its cycle stops growing.
+- A corner is reported as stalling only if its simulated cycle doesn't grow at the noise's amplitude,
+  or at one that's at most a ninth larger.
+- An inconclusive corner's loop gain isn't below one.
+- `SweepTooShort` is given only if that corner's gate passes a short end at an amplitude where its
+  growth ends.
+- `Squegs` or `Subharmonic` is given only if a test for it failed somewhere in the call.
 
 Whenever it fails:
 
 - It's for a bad curve, for numbers that are too extreme or because it was canceled.
 - A curve that's refused for too few points, or for a fault at an index, really has that fault: in its
   voltages as given, or in its currents once they're smoothed.
-- It's `Unresolvable` only if a number overflowed or vanished, or a cycle's count of steps was
-  refused, which no count up to 100,000 is. It's `Canceled` only if a pause between cycles failed.
+- It's `Unresolvable` only if, somewhere in the call, a number overflowed or vanished, or a cycle
+  needed over 100,000 steps.
+- It's `Canceled` only if one of its checks for canceling said so.
 - A corner that it names is one of yours, and never one with a finite transconductance and a finite
   loop gain below one.
 
@@ -306,15 +307,22 @@ Whenever `choose_resistor` succeeds:
 - A resistor is chosen exactly when some trial passes. No passing trial has more headroom than it, and
   no earlier one has as much.
 - With the chosen resistor, every corner is reported as starting by the deadline, with at least the
-  least gain and swing, and a drive level within the rating.
+  least gain and swing, and a settled drive level within the rating.
 
-It fails only for a bad curve, extreme numbers or canceling, in the same sense as `simulate_corners`,
-and a trial and a corner that it names are among yours.
+Whenever it fails, the first four rules above for a failure hold, and a trial and a corner that it
+names are among yours.
 
-The proofs stop at the model. They say which of its functions each number comes from, and not that
-those functions are right. They also rely on things that are checked on every call: your numbers are
-in range, the computed ones stay finite, the envelope's time never runs backward, and one of its
-samples does reach ninety percent.
+The proofs stop at the model, and don't say that its physics is right. They also leave these to tests:
+
+- **That a time is right.** It's proved to be read correctly from the envelope, and compared correctly
+  with the deadline. The envelope's samples after the first aren't proved to follow from your circuit.
+- **That a corner that squegs gets no time,** nor one that rings between its first sample and 99%, or
+  on its way down from a kick.
+- **That the right corner is blamed** for squegging, a subharmonic or extreme numbers. The test for a
+  subharmonic can also give a false alarm with a jumper, as REVIEWS.md shows.
+
+The proofs rely on things that are checked on every call: your numbers are in range, the computed ones
+stay finite, the envelope's time never runs backward, and one of its samples does reach ninety percent.
 
 ## What's only tested
 
