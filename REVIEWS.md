@@ -71,3 +71,68 @@ All of it went through the Rust crate, from a caller that isn't committed.
   3 S; a sweep of a million points; and a choice with ties, −0, 5e-324 and 1e300 Ω. None went wrong.
 - A sweep that's cut ever shorter, with a slow bias. It gave the whole sweep's numbers, or none.
 - An absurd kick. 100,000 A makes the board in the first question "squeg", as README.md warns.
+
+## 2027-01-07, at 3505b4d, a second look
+
+One more bug. It's rare too, and in every case that I saw, it makes a board look worse than it is.
+Boards and curves are written as above.
+
+### Bug: a 2 MHz crystal on a strong inverter gets far too long a time, or "never starts"
+
+The circuit is 12 pF, 12 pF, 470 kΩ, 4 pF. The crystal is 50 Ω, 0.8 H, 8 fF, 2 pF, 100 µW, which has a
+Q of 200,000. The curve is 5 mA × tanh((V − 1.65) / 0.5), with an output resistance of 5 kΩ, which is
+the bench tool's `inverter(0.01, 0.005, 5e3)`.
+
+| Series resistor | Right answer | The program |
+|-|-|-|
+| 220 Ω | A gain of 1.50, and starts in 0.851 s | 1.365, and 1.164 s |
+| 180 Ω | A gain of 1.22, and starts in 1.92 s | 1.082, and 5.09 s |
+| 160 Ω | A gain of 1.08, so it grows from the noise | 0.940, and `NeverStarts` |
+
+The right times are from a cycle-by-cycle transient of the same circuit, with the same curve between
+its points, from the noise until it settled. Its amplitudes are the program's, to 0.1%, and with 220 Ω,
+steps of under half the length gave the same growth. With 160 Ω, I ran just the first second, in which
+the noise grew 11.5 times. Solving for the small-signal circuit's pole gives the same gains, to 0.01.
+
+Rule 5 in NOTES.md says that the time is that of the circuit described. README.md does say that the
+crystal is taken to run at its load resonance, but it warns only of 8% in the time, and only with a Q of
+10,000 or less. These times are out by 37% and 166%, at twenty times that Q, with no warning.
+
+It can cost a choice. Among just 220 Ω, with a least gain of 1, a deadline of 1 s and a least swing of
+3 V, that resistor should be chosen. It fails as `Late`, and there's no choice.
+
+Three random boards, from 8 to 29 MHz and each with a Q over 15,000, were also late, by 5% to 15%. They
+had unusual crystals, and feedback resistors of 24 kΩ or less.
+
+### For the owner to decide
+
+README.md or NOTES.md names both of these gaps, so they aren't counted as bugs.
+
+1. **Should a rough sweep with no smoothing be flagged?** It can make a board look better, as well as
+   worse. Give `Board::slow_bias()` a feedback resistor of 10 MΩ, at 3 V, and it has a gain of 1.67 and
+   starts in 12.4 ms. Swept every 1 mV, with up to 0.3 µA of noise, and read to 1 µA, it got 2.2 and
+   8.6 ms. `Board::main_clock()`, swept so, never starts. A width of 0.03 V mends both.
+2. **Should a faint ring on the way up cost a corner its answer?** One random 455 kHz board, with a gain
+   of 100 and no series resistor, is `Subharmonic` from 20 to 85 °C. Held at a twelfth of its settled
+   amplitude, it does alternate, by under 1% of the drain's swing. But its transient goes straight
+   through that, and starts cleanly in 6.7 ms.
+
+### What I tried
+
+All of it went through the released Rust crate, from callers that aren't committed. Only the first two
+found anything.
+
+- 3,100 random boards with supplies from 1.2 to 12 V, other exponents, six shapes of curve, and sweeps
+  that are coarse, uneven or past the rails. Most had a very small or very large feedback resistor.
+  About 1,050 that start were compared with a transient, to 3% in time and 2% in amplitude and swings.
+  So were ten inconclusive ones: the nine that squeg do so in both, and the tenth is question 2.
+- The small-signal pole of 166,000 boards with ordinary quartz, against the gain at load resonance, with
+  the extremes then run through the library. 99% agree to 0.6%. The gain at load resonance was never
+  over 0.4% too high. The three where it was lowest, by about a tenth, ran at 1 to 2.2 MHz.
+- The edge of squegging, beside a transient, with and without a resistor. Feedback of up to 1e15 Ω.
+- Sweeps with a meter's errors, merged from a coarse and a fine one, taken twice, or at random voltages,
+  with and without smoothing. None was refused or slow.
+- The async calls: 1,000 dropped unfinished, 3,000 begun at once, three run by turns, one polled from a
+  new thread each time, 20,000 short-lived threads, and a 32 KB stack. No answer changed, and neither
+  dropped calls nor threads leaked. On the boards that I timed, no poll took over 14 ms, and no drop 5 ms.
+- A million dead corners, and a million resistances, each in under 2 s. 200,000 refused calls leaked nothing.
