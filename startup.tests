@@ -2,7 +2,8 @@ import math { tau }
 import ./model/samples {
   Board, cold, hot, fierce_board, fierce_watch_board, nominal, amplifier_along, amplifier_through,
   at_supply, bipolar, board, gentle, inverter, inverter_board, is_close, linear, quartz,
-  ringing_board, room, squegging_board, strong, watch_board, watch_quartz,
+  ringing_board, room, squegging_board, strong, watch_board, watch_quartz, frugal_board,
+  off_center_board,
 }
 import ./trial { Fault, FaultyCorner, Verdict }
 
@@ -429,6 +430,24 @@ test "a board squegs or rings with a jumper, as it does without" {
   expect simulate_board(tested.damped(0.01), [at_supply(3.0)])[0].reason() == reason
 }
 
+test "a jumper doesn't make a steady board seem to ring" {
+  (corner, seconds) = each(
+    (nominal, 128.1e-3),
+    (Corner { supply: 3.0, temperature: 117.0 }, 263e-3),
+    (Corner { supply: 3.6, temperature: -18.0 }, 87.5e-3),
+  )
+
+  outcome = simulate_board(frugal_board().damped(0.02, 2.1e-12), [corner])[0]
+  expect outcome.reason() is none
+  expect is_close(seconds_to_start(outcome.report()), seconds, 5e-3)
+}
+
+test "a jumper doesn't cost a hot, low corner its numbers" {
+  corner = Corner { supply: 2.7, temperature: 102.0 }
+  outcome = simulate_board(off_center_board().damped(0.05), [corner])[0]
+  expect_start(outcome, 9.62e-3, 11.15e-6, is_overdriven: false)
+}
+
 test "a kick shortens the start, and leaves the gain and the drive level as they were" {
   (ohms, kick, loop_gain, seconds, watts, is_overdriven) = each(
     (2.2e3, 0.0, 2.738, 6.15e-3, 184.5e-6, false),
@@ -842,6 +861,13 @@ test "too small a resistor can stop a watch crystal, and the earlier of two alik
   expect_pass(choice.trials[2], 1.365)
   expect is_close(choice.trials[2].outcomes[1].report().loop_gain, 4.094, 5e-3)
   expect choice.trials[3] == choice.trials[2] and choice.chosen == 2
+}
+
+test "a jumper can be chosen" {
+  choice = choose_for(frugal_board(), [0.02], Limits { ..usual_limits, deadline: 1.0 }, [nominal])
+  expect choice.chosen == 0
+  expect_pass(choice.trials[0], 6.54)
+  expect_start(choice.trials[0].outcomes[0], 128.1e-3, 0.988e-6, is_overdriven: false)
 }
 
 test "a trial whose sweep is too short is undecided, and is never chosen" {

@@ -168,3 +168,32 @@ pub fn fierce_watch_board() -> Board {
     amplifier: swept(330, 200e3, voltage => 100e-6 * (2.0 * (voltage - 1.65)).tanh()),
   }
 }
+
+// A 1.5 MHz crystal on an inverter that runs on microamps.
+pub fn frugal_board() -> Board {
+  Board {
+    circuit: Circuit {
+      gate_capacitance: 11e-12,
+      drain_capacitance: 11e-12,
+      feedback_resistance: 2e6,
+      pin_capacitance: 2.1e-12,
+    },
+    crystal: Crystal {
+      ..quartz,
+      resistance: 16.0,
+      inductance: 1.632,
+      capacitance: 6.9e-15,
+      shunt_capacitance: 5.7e-12,
+    },
+    amplifier: swept(330, 2.6e6, voltage => 6.2e-6 * ((voltage - 1.8) / 0.24).tanh()),
+  }
+}
+
+// A 4 MHz crystal on an inverter that switches below half the supply.
+pub fn off_center_board() -> Board {
+  Board {
+    circuit: Circuit { ..board, gate_capacitance: 15e-12, drain_capacitance: 15e-12 },
+    crystal: Crystal { ..quartz, inductance: 0.2, capacitance: 7.9e-15, shunt_capacitance: 3e-12 },
+    amplifier: swept(330, 1e6, voltage => 100e-6 * ((voltage - 1.5) / 0.25).tanh()),
+  }
+}
