@@ -1,7 +1,7 @@
 import math { tau }
 import ./model/samples {
   Board, cold, hot, fierce_board, fierce_watch_board, nominal, amplifier_along, amplifier_through,
-  at_supply, bipolar, board, gentle, inverter, inverter_board, is_close, linear, quartz,
+  at_supply, between, bipolar, board, gentle, inverter, inverter_board, is_close, linear, quartz,
   ringing_board, room, squegging_board, strong, watch_board, watch_quartz, frugal_board,
   off_center_board,
 }
@@ -673,9 +673,6 @@ test "a canceled call fails, and doesn't report half a start-up" {
     expect report_for(inverter(1e-3, 1e-3)) fails :canceled
   })
 }
-
-// Spreads a byte over a range, evenly on a logarithmic scale.
-fn between(low: F64, high: F64, pick: u8) -> F64 { low * (high / low).pow(F64(pick) / 255.0) }
 
 // Returns a board, a corner for it, and the most current that its amplifier gives.
 fn plausible_board(picks: [u8; 8]) -> (Board, Corner, F64) {

@@ -1,8 +1,8 @@
 import ./curve { Curve }
 import ./parts { Amplifier, Circuit, Corner }
 import ./samples {
-  Board, amplifier_through, at_supply, fierce_board, fierce_watch_board, inverter_board, is_close,
-  nominal, ringing_board, strong,
+  Board, amplifier_through, at_supply, between, fierce_board, fierce_watch_board, frugal_board,
+  inverter_board, is_close, nominal, off_center_board, ringing_board, strong,
 }
 
 fn oscillator(tested: Board, corner: Corner = nominal) -> Oscillator {
@@ -82,6 +82,43 @@ test "a cycle alternates exactly when a long run of cycles leaves it" {
   }
 
   expect repeating.alternates == not level.is_near(repeating.gate_level, 1e-4 * network.scale)
+}
+
+// Returns whether a disturbance of the gate level ever grows, in twenty cycles.
+fn Network.amplifies_disturbance(self, gate_level: F64) -> Bool {
+  disturbance = 1e-2 * @scale
+  var level = gate_level + disturbance
+  var start = @repeating_pass(gate_level, Sides.both_at(@oscillator.bias)).start
+  for _ in 0..20 {
+    pass = @pass(level, start)
+    (level, start) = (pass.level.v, start + pass.miss())
+    if not level.is_near(gate_level, disturbance) { return true }
+  }
+
+  false
+}
+
+test "a cycle alternates only if a disturbance grows, however nearly its drain touches a rail" (
+  picks: [u8; 4],
+  is_low_rail: Bool,
+) {
+  set_time_limit(120s)
+  board = [frugal_board(), off_center_board(), inverter_board(strong)][picks[0] % 3]
+  pin = between(0.05, 0.95, picks[1]) * board.circuit.drain_capacitance
+  supply = between(2.0, 4.0, picks[2])
+  tested = oscillator(board.damped(between(1e-3, 1e4, picks[3]), pin), at_supply(supply))
+
+  // This closes in on the swing at which the drain first reaches that rail.
+  var clear = 0.0, clipped = 4.0 * supply
+  for _ in 0..22 {
+    network = swinging(tested, (clear + clipped) / 2.0)
+    repeating = cycle.repeating_cycle(tested, network.amplitude)
+    if repeating.alternates { expect network.amplifies_disturbance(repeating.gate_level) }
+
+    drain = network.repeating_pass(repeating.gate_level, Sides.both_at(tested.bias)).run.drain
+    is_clipped = if is_low_rail { drain.low == 0.0 } else { drain.high == supply }
+    if is_clipped { clipped = network.scale } else { clear = network.scale }
+  }
 }
 
 test "a board that rings behind its resistor has a cycle that alternates" {

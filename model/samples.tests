@@ -70,6 +70,9 @@ pub fn is_close(actual: F64, expected: F64, tolerance: F64) -> Bool {
   actual.is_near(expected, tolerance * expected.abs())
 }
 
+// Spreads a byte over a range, evenly on a logarithmic scale.
+pub fn between(low: F64, high: F64, pick: u8) -> F64 { low * (high / low).pow(F64(pick) / 255.0) }
+
 // A whole oscillator, as the lab describes one.
 pub data Board { circuit: Circuit, crystal: Crystal, amplifier: Amplifier }
 
