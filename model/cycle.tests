@@ -120,6 +120,41 @@ test "a cycle alternates exactly when a long run of cycles leaves it" {
   expect repeating.alternates == not level.is_near(repeating.gate_level, 1e-4 * scale)
 }
 
+// An inverter that's swept every millivolt, and whose current rises mostly in twenty stairs.
+fn rough_inverter(max_current: F64, middle: F64, output_resistance: F64) -> Amplifier {
+  points = List.filled_by(3001, i => {
+    share = ((F64(i) / 1000.0 - middle) / 0.8).tanh()
+    (F64(i) / 1000.0, max_current * ((10.0 * share).round() + 2.0 * share) / 12.0)
+  })
+
+  Amplifier { ..amplifier_through(points), output_resistance }
+}
+
+test "the cliffs in a rough sweep don't make a steady cycle seem to alternate" {
+  set_time_limit(120s)
+  circuit = Circuit {
+    gate_capacitance: 32e-12,
+    drain_capacitance: 35e-12,
+    feedback_resistance: 1.45e6,
+  }
+
+  crystal = Crystal { ..watch_quartz, shunt_capacitance: 1.6e-12 }
+  tested = oscillator(rough_inverter(14e-6, 1.0, 350e6), circuit, crystal)
+  for step in 100..300 {
+    expect not repeating_cycle(tested, F64(step) * 1e-8).alternates
+  }
+}
+
+test "nor do those cliffs make one seem to alternate behind a resistor" {
+  set_time_limit(120s)
+  circuit = Circuit { ..watch_board, series_resistance: 470e3, pin_capacitance: 9.4e-12 }
+  crystal = Crystal { ..watch_quartz, shunt_capacitance: 2.3e-12 }
+  tested = oscillator(rough_inverter(76e-6, 1.7, 5e6), circuit, crystal)
+  for step in 100..300 {
+    expect not repeating_cycle(tested, F64(step) * 2.5e-9).alternates
+  }
+}
+
 test "cutting the curve off changes no cycle, even one that drives the gate past the cut" {
   tested = oscillator(bipolar(0.2e-6, 2e-3), watch_board, watch_quartz)
   amplitude = each(1e-7, 2e-6, 2e-5)
