@@ -430,6 +430,20 @@ test "a board squegs or rings with a jumper, as it does without" {
   expect simulate_board(tested.damped(0.01), [at_supply(3.0)])[0].reason() == reason
 }
 
+test "a jumper doesn't move the feedback resistance at which ringing stops" {
+  set_time_limit(120s)
+  var tested = ringing_board(), rings = 3.3e6, settles = 25e6
+  for _ in 0..8 {
+    tried = (rings + settles) / 2.0
+    tested.circuit = Circuit { ..tested.circuit, feedback_resistance: tried }
+    reason = simulate_board(tested, [at_supply(3.0)])[0].reason()
+    expect simulate_board(tested.damped(0.02), [at_supply(3.0)])[0].reason() == reason
+    if reason == :subharmonic { rings = tried } else { settles = tried }
+  }
+
+  expect 3.3e6 < rings and settles < 25e6
+}
+
 test "a jumper doesn't make a steady board seem to ring" {
   (corner, seconds) = each(
     (nominal, 128.1e-3),

@@ -22,7 +22,11 @@ const max_steps = 100_000
 pub const repeat_tolerance = 1e-7
 
 // How far a cycle is disturbed to see whether it's stable, as a fraction of the gate's swing.
-const disturbance = 1e-4
+pub const disturbance = 1e-4
+
+// A cycle that seems to alternate is tried again with this many steps, in case the steps are to
+// blame.
+pub const fine_steps = 8192
 
 // The node voltages, and the current from gate to drain in the crystal's motional inductor.
 data State { gate: F64, drain: F64, motional_capacitor: F64, current: F64 }
@@ -99,7 +103,7 @@ fn repeating_damped_cycle(oscillator: Oscillator, amplitude: F64) -> Cycle fails
   })
 
   pass = network.repeating_pass(gate_level, start)
-  pass.run.cycle(oscillator, gate_level, pass.alternates())
+  pass.run.cycle(oscillator, gate_level, network.alternates(gate_level, pass))
 }
 
 // Returns an amplitude's relative growth per second, and fails if it would move away from the kick
@@ -141,7 +145,7 @@ pub fn cycle_at_level(
   if oscillator.circuit.is_damped() {
     network = damped.Network.new(oscillator, amplitude, voltage_scale(oscillator, amplitude))
     pass = network.repeating_pass(gate_level, Sides.both_at(oscillator.bias))
-    return pass.run.cycle(oscillator, gate_level, pass.alternates())
+    return pass.run.cycle(oscillator, gate_level, network.alternates(gate_level, pass))
   }
 
   network = Network.new(oscillator, max(usual_amplitude, amplitude / 2.0))
@@ -307,9 +311,20 @@ fn voltage_scale(oscillator: Oscillator, amplitude: F64) -> F64 fails Unresolvab
   positive(amplitude / (oscillator.frequency * oscillator.circuit.gate_capacitance))
 }
 
-// Returns whether the cycle that `run` ran has a Floquet multiplier below -1. If the matrix M takes
-// a disturbance through one cycle, that's when M + I has a negative determinant.
+// Returns whether the cycle that `run` ran has a Floquet multiplier below -1. Its own steps can
+// make it seem so, if one lands on a cliff in the curve.
 fn Network.alternates(self, gate_level: F64, drain: F64, amplitude: F64, run: Run) -> Bool
+    fails Unresolvable {
+  if not @is_reversing(gate_level, drain, amplitude, run) { return false }
+
+  fine = Network { ..self, steps: max(@steps, fine_steps) }
+  start = fine.repeating_drain(gate_level, drain, amplitude, voltage_scale(@oscillator, amplitude))
+  fine.is_reversing(gate_level, start, amplitude, fine.run(gate_level, start, amplitude))
+}
+
+// Returns whether the matrix M that takes a disturbance through these steps has an eigenvalue below
+// -1. That's when M + I has a negative determinant.
+fn Network.is_reversing(self, gate_level: F64, drain: F64, amplitude: F64, run: Run) -> Bool
     fails Unresolvable {
   nudge = disturbance * voltage_scale(@oscillator, amplitude)
   by_level = @run(gate_level + nudge, drain, amplitude)

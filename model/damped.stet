@@ -5,9 +5,10 @@
 // cycle.stet would crawl. This is Alexander's implicit one, which is stable at any step. Each of
 // its steps is two stages of backward Euler.
 
+import arrays
 import math { tau }
 import extra/dual { Dual }
-import ./cycle { Extent, Run, repeat_tolerance }
+import ./cycle { Extent, Run, disturbance, fine_steps, repeat_tolerance }
 import ./parts { Positive }
 import ./pierce { Oscillator }
 import ./roots { Unresolvable, finite }
@@ -313,10 +314,41 @@ fn Network.search(self, gate_level: F64, guess: Sides, tolerance: F64) -> Pass f
   @pass(gate_level, Sides { drain, terminal })
 }
 
-// Returns whether the cycle has a Floquet multiplier below -1. If the matrix M takes a disturbance
-// through the cycle, that's when M + I has a negative determinant.
-pub fn Pass.alternates(self) -> Bool {
-  ([a, b, c], [d, e, f], [g, h, i]) = (@level.d, @drain.d, @terminal.d)
+// Returns whether a cycle has a Floquet multiplier below -1.
+//
+// A pass's derivatives are those of its steps. Where a stage just touches a rail, or lands on a
+// cliff in the curve, they can reverse a disturbance that the circuit wouldn't. So they only raise
+// the question, and real disturbances of a finer cycle answer it.
+pub fn Network.alternates(self, gate_level: F64, pass: Pass) -> Bool fails Unresolvable {
+  claim if fails { finite failed _ }
+
+  if not is_reversing([pass.level.d, pass.drain.d, pass.terminal.d]) { return false }
+
+  fine = Network.new(@oscillator, @amplitude, @scale, fine_steps)
+  start = fine.repeating_pass(gate_level, pass.start).start
+  is_reversing([
+    fine.disturbed(gate_level, start, 1.0, Sides.both_at(0.0)),
+    fine.disturbed(gate_level, start, 0.0, Sides { drain: 1.0, terminal: 0.0 }),
+    fine.disturbed(gate_level, start, 0.0, Sides { drain: 0.0, terminal: 1.0 }),
+  ])
+}
+
+// Moves a cycle's start a little each way in one direction. Returns how far that moves the level,
+// the drain and the terminal at its end, for each volt.
+fn Network.disturbed(self, gate_level: F64, start: Sides, level: F64, sides: Sides) -> [F64; 3] {
+  nudge = disturbance * @scale
+  up = @pass(gate_level + level * nudge, start + sides * nudge)
+  down = @pass(gate_level - level * nudge, start - sides * nudge)
+  arrays.map(
+    [up.level - down.level, up.drain - down.drain, up.terminal - down.terminal],
+    moved => moved.v / (2.0 * nudge),
+  )
+}
+
+// Returns whether a matrix M, which takes a disturbance through a cycle, has an eigenvalue
+// below -1. That's when M + I has a negative determinant, so M may be given by rows or by columns.
+fn is_reversing(matrix: [[F64; 3]; 3]) -> Bool {
+  [[a, b, c], [d, e, f], [g, h, i]] = matrix
   determinant = (a + 1.0) * ((e + 1.0) * (i + 1.0) - f * h)
     - b * (d * (i + 1.0) - f * g)
     + c * (d * h - (e + 1.0) * g)

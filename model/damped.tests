@@ -86,13 +86,13 @@ test "a cycle alternates exactly when a long run of cycles leaves it" {
 
 // Returns whether a disturbance of the gate level ever grows, in twenty cycles.
 fn Network.amplifies_disturbance(self, gate_level: F64) -> Bool {
-  disturbance = 1e-2 * @scale
-  var level = gate_level + disturbance
+  nudge = 1e-2 * @scale
+  var level = gate_level + nudge
   var start = @repeating_pass(gate_level, Sides.both_at(@oscillator.bias)).start
   for _ in 0..20 {
     pass = @pass(level, start)
     (level, start) = (pass.level.v, start + pass.miss())
-    if not level.is_near(gate_level, disturbance) { return true }
+    if not level.is_near(gate_level, nudge) { return true }
   }
 
   false
@@ -113,7 +113,7 @@ test "a cycle alternates only if a disturbance grows, however nearly its drain t
   for _ in 0..22 {
     network = swinging(tested, (clear + clipped) / 2.0)
     repeating = cycle.repeating_cycle(tested, network.amplitude)
-    if repeating.alternates { expect network.amplifies_disturbance(repeating.gate_level) }
+    expect not repeating.alternates or network.amplifies_disturbance(repeating.gate_level)
 
     drain = network.repeating_pass(repeating.gate_level, Sides.both_at(tested.bias)).run.drain
     is_clipped = if is_low_rail { drain.low == 0.0 } else { drain.high == supply }
