@@ -3,7 +3,7 @@ import ./model/samples {
   Board, cold, hot, fierce_board, fierce_watch_board, nominal, amplifier_along, amplifier_through,
   at_supply, between, bipolar, board, gentle, inverter, inverter_board, is_close, linear, quartz,
   ringing_board, room, squegging_board, strong, watch_board, watch_quartz, frugal_board,
-  off_center_board,
+  off_center_board, pulled_board,
 }
 import ./trial { Fault, FaultyCorner, Verdict }
 
@@ -409,6 +409,20 @@ test "a series resistor starts a watch crystal whose amplifier is too strong for
   outcome = simulate_board(fierce_watch_board().damped(1e6), [nominal])[0]
   expect is_close(outcome.report().loop_gain, 7.704, 5e-3)
   expect_start(outcome, 0.894, 0.352e-6, is_overdriven: false)
+}
+
+test "a slow crystal on a strong inverter has its transient's gain and time" {
+  outcomes = [220.0, 180.0, 160.0, 100.0].map(
+    ohms => simulate_board(pulled_board().damped(ohms), [nominal])[0]
+  )
+  for i, loop_gain in [1.503, 1.220, 1.078] {
+    expect is_close(outcomes[i].report().loop_gain, loop_gain, 5e-3)
+  }
+
+  expect_start(outcomes[0], 0.851, 2.18e-6, is_overdriven: false)
+  expect is_close(seconds_to_start(outcomes[1].report()), 1.914, 5e-3)
+  expect outcomes[2].report().startup is :starts_after(_)
+  expect_dead(outcomes[3], 0.653)
 }
 
 test "a jumper changes nothing, however small it and the pin capacitance are" {
@@ -872,6 +886,13 @@ test "too small a resistor can stop a watch crystal, and the earlier of two alik
   expect_pass(choice.trials[2], 1.365)
   expect is_close(choice.trials[2].outcomes[1].report().loop_gain, 4.094, 5e-3)
   expect choice.trials[3] == choice.trials[2] and choice.chosen == 2
+}
+
+test "a resistor that starts a slow crystal just in time isn't late" {
+  limits = Limits { least_loop_gain: 1.0, deadline: 1.0, least_drain_swing: 3.0 }
+  choice = choose_for(pulled_board(), [220.0], limits, [nominal])
+  expect choice.chosen == 0
+  expect_pass(choice.trials[0], 1.503)
 }
 
 test "a jumper can be chosen" {

@@ -200,3 +200,12 @@ pub fn off_center_board() -> Board {
     amplifier: swept(330, 1e6, voltage => 100e-6 * ((voltage - 1.5) / 0.25).tanh()),
   }
 }
+
+// A 2 MHz crystal on an inverter that's strong enough to pull it almost to its parallel resonance.
+pub fn pulled_board() -> Board {
+  Board {
+    circuit: Circuit { ..watch_board, feedback_resistance: 470e3, pin_capacitance: 4e-12 },
+    crystal: Crystal { ..quartz, resistance: 50.0, inductance: 0.8, capacitance: 8e-15 },
+    amplifier: swept(330, 5e3, voltage => 5e-3 * ((voltage - 1.65) / 0.5).tanh()),
+  }
+}
