@@ -1,7 +1,7 @@
 import math { tau }
 import ./samples {
-  Board, amplifier_along, amplifier_through, board, fierce_watch_board, inverter_board, is_close,
-  linear, nominal, quartz, room, strong,
+  Board, amplifier_along, amplifier_through, between, board, fierce_watch_board, inverter_board,
+  is_close, linear, nominal, quartz, room, strong,
 }
 
 const lossless_board = Circuit { ..board, feedback_resistance: 1e15 }
@@ -88,4 +88,61 @@ test "a jumper leaves the gain as it is, and no resistor moves the frequency or 
 test "a resistor that's as good as an open circuit leaves too little gain, and doesn't overflow" {
   tested = each(inverter_board(strong), fierce_watch_board()).damped(each(1e12, F64.max_value()))
   expect at_nominal(tested).loop_gain() < 1.0
+}
+
+// Returns the determinant of the whole circuit's node equations, crystal and all, at a complex
+// frequency. The nodes are the gate, the drain and the crystal's side of the series resistor.
+fn Oscillator.determinant(self, s: Complex) -> Complex {
+  arm = s * @crystal.inductance + real(@crystal.resistance) + real(1.0) / (s * @crystal.capacitance)
+  across = real(1.0) / arm + s * @crystal.shunt_capacitance
+  (feedback, series) =
+    (real(1.0 / @circuit.feedback_resistance), real(1.0 / @circuit.series_resistance))
+  pin = s * @circuit.pin_capacitance + real(@output_conductance)
+
+  (a, b, c) = (s * @circuit.gate_capacitance + feedback + across, -feedback, -across)
+  (d, e, f) = (real(@transconductance()) - feedback, pin + feedback + series, -series)
+  (g, h, i) = (-across, -series, s * @circuit.terminal_capacitance() + series + across)
+  (a * (e * i - f * h) - b * (d * i - f * g) + c * (d * h - e * g)) * arm
+}
+
+// Returns the noise's relative growth per second, which is the real part of the circuit's pole.
+fn Oscillator.free_growth(self) -> F64 {
+  var pole = Complex { re: 0.0, im: 1.0 / (@crystal.inductance * @crystal.capacitance).sqrt() }
+  for _ in 0..20 {
+    (here, step) = (@determinant(pole), pole * 1e-6)
+    pole -= here * step / (@determinant(pole + step) - here)
+  }
+
+  pole.re
+}
+
+test "the gain says whether the noise grows in any quartz circuit, and how fast" (picks: [u8; 9]) {
+  frequency = tau * between(32e3, 50e6, picks[0])
+  (gate, drain) = (between(5e-12, 50e-12, picks[1]), between(5e-12, 50e-12, picks[2]))
+  shunt = between(1e-12, 7e-12, picks[3])
+  (capacitance, gate_ohms) = (shunt / 250.0, 1.0 / (frequency * gate))
+  crystal = Crystal {
+    ..quartz,
+    resistance: 1.0 / (frequency * capacitance * between(1e4, 1e6, picks[4])),
+    inductance: 1.0 / (frequency * frequency * capacitance),
+    capacitance,
+    shunt_capacitance: shunt,
+  }
+
+  circuit = Circuit {
+    gate_capacitance: gate,
+    drain_capacitance: drain,
+    feedback_resistance: gate_ohms * between(3.0, 1e4, picks[5]),
+    series_resistance: gate_ohms * between(1e-3, 1.0, picks[6]),
+    pin_capacitance: 4e-12,
+  }
+
+  amplifier = Amplifier {
+    ..linear(between(0.03, 100.0, picks[7]) / gate_ohms),
+    output_resistance: gate_ohms * between(0.5, 1e3, picks[8]),
+  }
+
+  tested = Oscillator.new(circuit, crystal, amplifier, Curve.new(amplifier), room)
+  growth = (tested.loop_gain() - 1.0) * crystal.resistance / (2.0 * crystal.inductance)
+  expect is_close(growth, tested.free_growth(), 0.01)
 }

@@ -471,6 +471,19 @@ fn a_large_series_resistor_stops_that_ringing() {
     compare(board, bipolar(0.6e-6), NOMINAL);
 }
 
+#[test]
+fn a_strong_amplifier_pulls_the_frequency_less_as_the_amplitude_grows() {
+    // The feedback resistor takes most of what the amplifier gives, so the rest depends on the
+    // frequency.
+    for series_resistance in [0.0, 330.0] {
+        let mut board = damped(quick_board(), series_resistance, 6e-12);
+        board.circuit.gate_capacitance = 12e-12;
+        board.circuit.drain_capacitance = 12e-12;
+        board.circuit.feedback_resistance = 12e3;
+        compare(board, saturating(15e-3, 4e-3), NOMINAL);
+    }
+}
+
 fn kicked(mut board: Board, kick: f64) -> Board {
     board.circuit.kick = kick;
     board
