@@ -23,10 +23,12 @@
 9. A resistor is chosen only if, with it, every corner starts within my limits and isn't overdriven
    or inconclusive, and no passing trial has more headroom.
 10. A trial's outcomes are exactly those that I'd get by simulating the board with that resistor alone.
-11. With no resistor, the pin capacitance changes nothing, and every corner gets the numbers that it
-    got before a circuit could have one, unless the kick is above its noise.
+11. With no resistor, the pin capacitance changes nothing.
 12. A corner whose noise is at least the kick gets exactly the outcome that it gets with no kick.
 13. A corner's envelope, where it has one, begins at the larger of the kick and the noise, at time zero.
+14. A corner whose circuit grows from the noise is never reported as never starting, and one whose circuit
+    dies away from it never gets a time.
+15. I'm told that a corner rings only if it does.
 
 ## Other rules
 - The kick is the peak current in the motional arm at time zero, and zero means none. It's the same at
@@ -38,12 +40,14 @@
 - The series resistor goes from the drain to the crystal. The pin capacitance is the part of the drain
   capacitance on the amplifier's side of it, and the rest goes from the crystal's side to ground.
 - The feedback resistor is straight across the amplifier. Only the drain is held between the rails,
-  and the drain swing is measured there. The series resistor doesn't move the frequency.
+  and the drain swing is measured there.
 - A series resistance or a pin capacitance is refused if it's negative. So is a pin capacitance that
   isn't below the drain capacitance, or that's zero with a resistance above zero.
 - A corner with a resistor takes about a second at most. A tiny one is neither slow nor too extreme.
 - The loop gain is the negative resistance that the crystal's motional arm sees, over the arm's own
   resistance. So it falls again when the transconductance is far too high, and it can be negative.
+- The gain and the time are taken at the frequency that the circuit really runs at. The amplifier and the
+  resistors pull that from the load resonance, by an amount that changes with the amplitude.
 - At another corner, the curve's voltages scale with the supply. Its currents scale with the supply
   and the absolute temperature, each to a power that the caller gives. The corner also moves the
   supply rail and sets the noise. The crystal, the passive parts and the output resistance stay.

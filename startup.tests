@@ -880,7 +880,7 @@ test "too small a resistor can stop a watch crystal, and the earlier of two alik
   limits = Limits { least_loop_gain: 3.0, deadline: 2.0, least_drain_swing: 2.0 }
   choice = choose_for(fierce_watch_board(), [330e3, 1e6, 2.2e6, 2.2e6], limits)
   expect_faults(choice.trials[0], [[], [:does_not_start]])
-  expect_dead(choice.trials[0].outcomes[1], -1.041)
+  expect_dead(choice.trials[0].outcomes[1], -1.027)
   expect_pass(choice.trials[1], 1.205)
   expect is_close(choice.trials[1].outcomes[1].report().drive_level, 0.415e-6, 5e-3)
   expect_pass(choice.trials[2], 1.365)

@@ -4,6 +4,7 @@
 // the circuit settles quickly. So this holds the amplitude, finds the cycle that then repeats, and
 // measures the power that it puts into the crystal. That takes in harmonics, clipping at the rails
 // and the shift of the bias, without stepping through the millions of cycles of a slow start.
+// Each amplitude has its own frequency too, since an amplifier pulls that less once it saturates.
 //
 // The Network here has no series resistor. The one in damped.stet does.
 
@@ -21,6 +22,10 @@ const max_steps = 100_000
 // How exactly a cycle has to repeat, as a fraction of the gate's swing.
 pub const repeat_tolerance = 1e-7
 
+// A new frequency moves a cycle by about this fraction of the gate's swing, or less, so the search
+// for it takes strides of this size from the last one.
+const retuning_stride = 1e-3
+
 // How far a cycle is disturbed to see whether it's stable, as a fraction of the gate's swing.
 pub const disturbance = 1e-4
 
@@ -36,6 +41,8 @@ State is vector
 pub data Cycle {
   // The amplitude's relative growth, per second. It's negative if the amplitude is dying away.
   growth_rate: F64,
+  // In radians a second.
+  frequency: F64,
   // In volts, from peak to peak.
   gate_swing: F64,
   drain_swing: F64,
@@ -76,15 +83,23 @@ pub fn repeating_cycle(oscillator: Oscillator, amplitude: F64) -> Cycle fails Un
 fn repeating_direct_cycle(oscillator: Oscillator, amplitude: F64) -> Cycle fails Unresolvable {
   claim if fails { has_met_extreme() }
 
-  network = Network.new(oscillator, amplitude)
+  var network = Network.new(oscillator, amplitude)
   scale = voltage_scale(oscillator, amplitude)
+  var gate_level = oscillator.bias, drain = oscillator.bias, stride = scale
+  network.frequency = pierce.resonance(oscillator.crystal, oscillator.frequency, tried => {
+    network.frequency = tried
+    var reactance = 0.0
 
-  // The gate's charge repeats when the feedback resistor has no voltage across it on average. Each
-  // gate level that's tried needs its own search for a drain voltage that repeats.
-  var drain = oscillator.bias
-  gate_level = roots.zero_near(oscillator.bias, scale, scale * repeat_tolerance, level => {
-    drain = network.repeating_drain(level, drain, amplitude, scale)
-    network.run(level, drain, amplitude).mean_feedback_voltage
+    // The gate's charge repeats when the feedback resistor has no voltage across it on average.
+    // Each gate level that's tried needs its own search for a drain voltage that repeats.
+    gate_level = roots.zero_near(gate_level, stride, scale * repeat_tolerance, level => {
+      run = network.repeating_run(level, drain, amplitude)
+      (drain, reactance) = (run.first_drain, run.reactance)
+      run.mean_feedback_voltage
+    })
+
+    stride = positive(retuning_stride * scale)
+    reactance
   })
 
   network.measure(gate_level, drain, amplitude)
@@ -94,16 +109,21 @@ fn repeating_damped_cycle(oscillator: Oscillator, amplitude: F64) -> Cycle fails
   claim if fails { has_met_extreme() }
 
   scale = voltage_scale(oscillator, amplitude)
-  network = damped.Network.new(oscillator, amplitude, scale)
-  var start = Sides.both_at(oscillator.bias)
-  gate_level = roots.zero_near(oscillator.bias, scale, scale * repeat_tolerance, level => {
-    pass = network.repeating_pass(level, start)
-    start = pass.start
-    pass.run.mean_feedback_voltage
+  var gate_level = oscillator.bias, start = Sides.both_at(oscillator.bias), stride = scale
+  frequency = pierce.resonance(oscillator.crystal, oscillator.frequency, tried => {
+    network = damped.Network.new(oscillator, amplitude, tried, scale)
+    var reactance = 0.0
+    gate_level = roots.zero_near(gate_level, stride, scale * repeat_tolerance, level => {
+      pass = network.repeating_pass(level, start)
+      (start, reactance) = (pass.start, pass.run.reactance)
+      pass.run.mean_feedback_voltage
+    })
+
+    stride = positive(retuning_stride * scale)
+    reactance
   })
 
-  pass = network.repeating_pass(gate_level, start)
-  pass.run.cycle(oscillator, gate_level, network.alternates(gate_level, pass))
+  damped.Network.new(oscillator, amplitude, frequency, scale).measure(gate_level, start)
 }
 
 // Returns an amplitude's relative growth per second, and fails if it would move away from the kick
@@ -143,18 +163,34 @@ pub fn cycle_at_level(
   claim if fails { has_met_extreme() }
 
   if oscillator.circuit.is_damped() {
-    network = damped.Network.new(oscillator, amplitude, voltage_scale(oscillator, amplitude))
-    pass = network.repeating_pass(gate_level, Sides.both_at(oscillator.bias))
-    return pass.run.cycle(oscillator, gate_level, network.alternates(gate_level, pass))
+    scale = voltage_scale(oscillator, amplitude)
+    var start = Sides.both_at(oscillator.bias)
+    frequency = pierce.resonance(oscillator.crystal, oscillator.frequency, tried => {
+      pass =
+        damped.Network.new(oscillator, amplitude, tried, scale).repeating_pass(gate_level, start)
+      start = pass.start
+      pass.run.reactance
+    })
+
+    return damped.Network.new(oscillator, amplitude, frequency, scale).measure(gate_level, start)
   }
 
-  network = Network.new(oscillator, max(usual_amplitude, amplitude / 2.0))
-  network.measure(gate_level, oscillator.bias, amplitude)
+  var network = Network.new(oscillator, max(usual_amplitude, amplitude / 2.0))
+  var drain = oscillator.bias
+  network.frequency = pierce.resonance(oscillator.crystal, oscillator.frequency, tried => {
+    network.frequency = tried
+    run = network.repeating_run(gate_level, drain, amplitude)
+    drain = run.first_drain
+    run.reactance
+  })
+
+  network.measure(gate_level, drain, amplitude)
 }
 
 // An oscillator, with the coefficients of its node equations.
 type Network {
   oscillator: read Oscillator,
+  frequency: F64,
   feedback_conductance: F64,
   // The inverse of the two nodes' capacitance matrix, in volts per coulomb.
   gate_elastance: F64,
@@ -167,7 +203,7 @@ type Network {
   steps: Int,
 }
 
-// Returns a network for cycles of up to twice `amplitude`.
+// Returns a network for cycles of up to twice `amplitude`, at the frequency of small signals.
 fn Network.new(oscillator: Oscillator, amplitude: F64) -> Network fails Unresolvable {
   (gate, drain) = (oscillator.circuit.gate_capacitance, oscillator.circuit.drain_capacitance)
   shunt = oscillator.crystal.shunt_capacitance
@@ -185,6 +221,7 @@ fn Network.new(oscillator: Oscillator, amplitude: F64) -> Network fails Unresolv
 
   Network {
     oscillator,
+    frequency: oscillator.frequency,
     feedback_conductance: feedback,
     gate_elastance: (drain + shunt) / determinant,
     drain_elastance: (gate + shunt) / determinant,
@@ -222,7 +259,7 @@ fn Network.slope(self, state: State) -> State {
   State {
     gate: (across - sunk) * @mutual_elastance - across * @gate_elastance,
     drain: (across - sunk) * @drain_elastance - across * @mutual_elastance,
-    motional_capacitor: state.current * inductance * @oscillator.frequency * @oscillator.frequency,
+    motional_capacitor: state.current * inductance * @frequency * @frequency,
     current: -state.motional_capacitor / inductance,
   }
 }
@@ -252,11 +289,15 @@ pub fn Extent.including(self, voltage: F64) -> Extent {
 
 // What happened in one cycle, which needn't be one that repeats.
 pub data Run {
+  frequency: F64,
+  first_drain: F64,
   last_level: F64,
   last_drain: F64,
   mean_feedback_voltage: F64,
   // The power that went into the motional arm, over its current's mean square.
   negative_resistance: F64,
+  // The reactance that the arm saw, in ohms. It's negative for a capacitor.
+  reactance: F64,
   gate: Extent,
   drain: Extent,
 }
@@ -272,38 +313,49 @@ fn Network.run(self, gate_level: F64, drain: F64, amplitude: F64) -> Run {
 
   var gates = Extent { low: state.gate, high: state.gate }
   var drains = Extent { low: state.drain, high: state.drain }
-  var voltage_sum = 0.0, power_sum = 0.0
+  var voltage_sum = 0.0, power_sum = 0.0, reactive_sum = 0.0
   steps = F64(@steps)
-  seconds = tau / @oscillator.frequency / steps
+  seconds = tau / @frequency / steps
   for _ in 0..@steps {
     // Both ends of a step count, since a cycle whose level is drifting doesn't end where it began.
     next = @step(state, seconds)
     (before, after) = (state.gate - state.drain, next.gate - next.drain)
     voltage_sum -= (before + after) / 2.0
     power_sum += (before * state.current + after * next.current) / 2.0
+    reactive_sum += after * next.motional_capacitor
     state = next
     (gates, drains) = (gates.including(state.gate), drains.including(state.drain))
   }
 
+  // The motional capacitor's voltage is a quarter of a cycle behind the current.
+  capacitor_peak = amplitude * @frequency * @oscillator.crystal.inductance
   Run {
+    frequency: @frequency,
+    first_drain: drain,
     last_level: state.gate - (state.drain - @oscillator.bias) * @feedthrough,
     last_drain: state.drain,
     mean_feedback_voltage: voltage_sum / steps,
     negative_resistance: 2.0 * power_sum / steps / amplitude / amplitude,
+    reactance: 2.0 * reactive_sum / steps / amplitude / capacitor_peak,
     gate: gates,
     drain: drains,
   }
 }
 
-// Returns the voltage that the drain comes back to after a cycle.
-fn Network.repeating_drain(self, gate_level: F64, guess: F64, amplitude: F64, scale: F64) -> F64
+// Returns the cycle at a gate level in which the drain comes back to where it began.
+fn Network.repeating_run(self, gate_level: F64, guess: F64, amplitude: F64) -> Run
     fails Unresolvable {
-  roots.zero_near(
-    guess,
-    scale,
-    scale * repeat_tolerance,
-    drain => @run(gate_level, drain, amplitude).last_drain - drain,
-  )
+  tolerance = positive(voltage_scale(@oscillator, amplitude) * repeat_tolerance)
+  var run = @run(gate_level, guess, amplitude)
+
+  // The drain has to move at least as far as it missed by, and just that far if a rail stops it.
+  stride = max(finite(run.last_drain - guess).abs(), tolerance / 2.0)
+  _ = roots.zero_near(guess, stride, tolerance, drain => {
+    if drain != run.first_drain { run = @run(gate_level, drain, amplitude) }
+    run.last_drain - drain
+  })
+
+  run
 }
 
 // Returns about how far the gate swings each way, which sets the size of a search's strides.
@@ -313,22 +365,24 @@ fn voltage_scale(oscillator: Oscillator, amplitude: F64) -> F64 fails Unresolvab
 
 // Returns whether the cycle that `run` ran has a Floquet multiplier below -1. Its own steps can
 // make it seem so, if one lands on a cliff in the curve.
-fn Network.alternates(self, gate_level: F64, drain: F64, amplitude: F64, run: Run) -> Bool
-    fails Unresolvable {
-  if not @is_reversing(gate_level, drain, amplitude, run) { return false }
+fn Network.alternates(self, gate_level: F64, amplitude: F64, run: Run) -> Bool fails Unresolvable {
+  if not @is_reversing(gate_level, amplitude, run) { return false }
 
   fine = Network { ..self, steps: max(@steps, fine_steps) }
-  start = fine.repeating_drain(gate_level, drain, amplitude, voltage_scale(@oscillator, amplitude))
-  fine.is_reversing(gate_level, start, amplitude, fine.run(gate_level, start, amplitude))
+  fine.is_reversing(
+    gate_level,
+    amplitude,
+    fine.repeating_run(gate_level, run.first_drain, amplitude),
+  )
 }
 
 // Returns whether the matrix M that takes a disturbance through these steps has an eigenvalue below
 // -1. That's when M + I has a negative determinant.
-fn Network.is_reversing(self, gate_level: F64, drain: F64, amplitude: F64, run: Run) -> Bool
+fn Network.is_reversing(self, gate_level: F64, amplitude: F64, run: Run) -> Bool
     fails Unresolvable {
   nudge = disturbance * voltage_scale(@oscillator, amplitude)
-  by_level = @run(gate_level + nudge, drain, amplitude)
-  by_drain = @run(gate_level, drain + nudge, amplitude)
+  by_level = @run(gate_level + nudge, run.first_drain, amplitude)
+  by_drain = @run(gate_level, run.first_drain + nudge, amplitude)
   (a, b) = (by_level.last_level - run.last_level, by_drain.last_level - run.last_level)
   (c, d) = (by_level.last_drain - run.last_drain, by_drain.last_drain - run.last_drain)
   (a + nudge) * (d + nudge) < b * c
@@ -337,18 +391,17 @@ fn Network.is_reversing(self, gate_level: F64, drain: F64, amplitude: F64, run: 
 // Measures the cycle at a gate level, once its drain repeats.
 fn Network.measure(self, gate_level: F64, drain_guess: F64, amplitude: F64) -> Cycle
     fails Unresolvable {
-  drain =
-    @repeating_drain(gate_level, drain_guess, amplitude, voltage_scale(@oscillator, amplitude))
-  run = @run(gate_level, drain, amplitude)
-  run.cycle(@oscillator, gate_level, @alternates(gate_level, drain, amplitude, run))
+  run = @repeating_run(gate_level, drain_guess, amplitude)
+  run.cycle(@oscillator, gate_level, @alternates(gate_level, amplitude, run))
 }
 
 // Returns what a run from this gate level shows of its cycle.
-fn Run.cycle(self, oscillator: Oscillator, gate_level: F64, alternates: Bool) -> Cycle
+pub fn Run.cycle(self, oscillator: Oscillator, gate_level: F64, alternates: Bool) -> Cycle
     fails Unresolvable {
   crystal = oscillator.crystal
   Cycle {
     growth_rate: finite((@negative_resistance - crystal.resistance) / (2.0 * crystal.inductance)),
+    frequency: @frequency,
     gate_swing: finite(@gate.high - @gate.low),
     drain_swing: finite(@drain.high - @drain.low),
     gate: @gate,

@@ -107,11 +107,12 @@ test "a cycle alternates exactly when a long run of cycles leaves it" {
   circuit = Circuit { ..watch_board, feedback_resistance: each(2.2e6, 4.7e6, 25e6) }
   tested = oscillator(bipolar(0.6e-6, 20e-6), circuit, watch_quartz)
   amplitude = each(1e-12, 1e-7, 5e-7, 1.5e-6)
-  (repeating, network) = (repeating_cycle(tested, amplitude), Network.new(tested, amplitude))
+  repeating = repeating_cycle(tested, amplitude)
+  network = Network { ..Network.new(tested, amplitude), frequency: repeating.frequency }
   scale = voltage_scale(tested, amplitude)
 
   var level = repeating.gate_level + 1e-3 * scale
-  var drain = network.repeating_drain(repeating.gate_level, tested.bias, amplitude, scale)
+  var drain = network.repeating_run(repeating.gate_level, tested.bias, amplitude).first_drain
   for _ in 0..500 {
     run = network.run(level, drain, amplitude)
     (level, drain) = (run.last_level, run.last_drain)

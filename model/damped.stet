@@ -8,7 +8,7 @@
 import arrays
 import math { tau }
 import extra/dual { Dual }
-import ./cycle { Extent, Run, disturbance, fine_steps, repeat_tolerance }
+import ./cycle { Cycle, Extent, Run, disturbance, fine_steps, repeat_tolerance }
 import ./parts { Positive }
 import ./pierce { Oscillator }
 import ./roots { Unresolvable, finite }
@@ -51,10 +51,12 @@ pub fn Sides.both_at(voltage: F64) -> Sides { Sides { drain: voltage, terminal: 
 
 fn Sides.size(self) -> F64 { @drain.hypot(@terminal) }
 
-// An oscillator whose crystal's current is held at one amplitude, with the coefficients of a stage.
+// An oscillator whose crystal's current is held at one amplitude and frequency, with the
+// coefficients of a stage.
 pub type Network {
   oscillator: read Oscillator,
   amplitude: F64,
+  frequency: F64,
   // About how far the gate swings each way.
   scale: Positive,
   steps: Int,
@@ -75,6 +77,7 @@ pub type Network {
 pub fn Network.new(
   oscillator: Oscillator,
   amplitude: F64,
+  frequency: F64,
   scale: Positive,
   steps: Int = usual_steps,
 ) -> Network {
@@ -82,7 +85,7 @@ pub fn Network.new(
 
   // Lengthening the step makes up for the lag, so a tiny cycle has just the small-signal gain.
   angle = tau / F64(steps)
-  seconds = gamma * angle * (1.0 + phase_lag * angle * angle) / oscillator.frequency
+  seconds = gamma * angle * (1.0 + phase_lag * angle * angle) / frequency
 
   // Nothing is divided by the series resistance or the pin capacitance, which may be all but zero.
   terminal = circuit.terminal_capacitance() + shunt
@@ -92,6 +95,7 @@ pub fn Network.new(
   Network {
     oscillator,
     amplitude,
+    frequency,
     scale,
     steps,
     seconds,
@@ -170,7 +174,7 @@ fn Network.drain_move(self, balance: Balance, drain: F64, guess: F64) -> (F64, F
 // Takes a stage of backward Euler, in which the drain is likely to move by about `guess`.
 fn Network.stage(self, from: State, guess: F64) -> State {
   // The arm swings freely, which holds its amplitude.
-  angle = @seconds * @oscillator.frequency
+  angle = @seconds * @frequency
   current = (from.arm.current - angle * from.arm.earlier) / (1.0 + angle * angle)
   arm = Arm { current, earlier: from.arm.earlier + angle * current }
 
@@ -225,7 +229,7 @@ fn Network.pass(self, gate_level: F64, start: Sides) -> Pass {
   }
 
   var gates = Extent.empty(), drains = Extent.empty()
-  var voltage_sum = 0.0, power_sum = 0.0, drain_move = 0.0
+  var voltage_sum = 0.0, power_sum = 0.0, reactive_sum = 0.0, drain_move = 0.0
   for _ in 0..@steps {
     first = @stage(state, drain_move)
     drain_move = first.drain.v - state.drain.v
@@ -237,16 +241,20 @@ fn Network.pass(self, gate_level: F64, start: Sides) -> Pass {
     voltage_sum += (1.0 - gamma) * (first.drain.v - first.gate.v)
       + gamma * (next.drain.v - next.gate.v)
     power_sum += (state.power() + next.power()) / 2.0
+    reactive_sum += (next.gate.v - next.terminal.v) * next.arm.earlier
     state = next
     (gates, drains) = (gates.including(state.gate.v), drains.including(state.drain.v))
   }
 
   last_level = state.gate - (state.terminal - @oscillator.bias) * @feedthrough
   run = Run {
+    frequency: @frequency,
+    first_drain: start.drain,
     last_level: last_level.v,
     last_drain: state.drain.v,
     mean_feedback_voltage: voltage_sum / F64(@steps),
     negative_resistance: 2.0 * power_sum / F64(@steps) / @amplitude / @amplitude,
+    reactance: 2.0 * reactive_sum / F64(@steps) / @amplitude / @amplitude,
     gate: gates,
     drain: drains,
   }
@@ -314,17 +322,23 @@ fn Network.search(self, gate_level: F64, guess: Sides, tolerance: F64) -> Pass f
   @pass(gate_level, Sides { drain, terminal })
 }
 
+// Measures the cycle at a gate level, once both sides of the resistor repeat.
+pub fn Network.measure(self, gate_level: F64, guess: Sides) -> Cycle fails Unresolvable {
+  pass = @repeating_pass(gate_level, guess)
+  pass.run.cycle(@oscillator, gate_level, @alternates(gate_level, pass))
+}
+
 // Returns whether a cycle has a Floquet multiplier below -1.
 //
 // A pass's derivatives are those of its steps. Where a stage just touches a rail, or lands on a
 // cliff in the curve, they can reverse a disturbance that the circuit wouldn't. So they only raise
 // the question, and real disturbances of a finer cycle answer it.
-pub fn Network.alternates(self, gate_level: F64, pass: Pass) -> Bool fails Unresolvable {
+fn Network.alternates(self, gate_level: F64, pass: Pass) -> Bool fails Unresolvable {
   claim if fails { finite failed _ }
 
   if not is_reversing([pass.level.d, pass.drain.d, pass.terminal.d]) { return false }
 
-  fine = Network.new(@oscillator, @amplitude, @scale, fine_steps)
+  fine = Network.new(@oscillator, @amplitude, @frequency, @scale, fine_steps)
   start = fine.repeating_pass(gate_level, pass.start).start
   is_reversing([
     fine.disturbed(gate_level, start, 1.0, Sides.both_at(0.0)),

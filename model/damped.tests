@@ -12,7 +12,17 @@ fn oscillator(tested: Board, corner: Corner = nominal) -> Oscillator {
 
 // Returns a network whose gate swings by about `scale` volts each way.
 fn swinging(tested: Oscillator, scale: F64, steps: Int = usual_steps) -> Network {
-  Network.new(tested, scale * tested.frequency * tested.circuit.gate_capacitance, scale, steps)
+  Network.new(
+    tested,
+    scale * tested.frequency * tested.circuit.gate_capacitance,
+    tested.frequency,
+    scale,
+    steps,
+  )
+}
+
+fn Network.retune(edit self, repeating: Cycle) {
+  self = Network.new(@oscillator, @amplitude, repeating.frequency, @scale)
 }
 
 fn Network.at_bias(self) -> Pass {
@@ -71,8 +81,9 @@ test "a stage balances its charge on a cliff in the curve, where Newton's method
 test "a cycle alternates exactly when a long run of cycles leaves it" {
   board = ringing_board().damped(each(1e3, 1e5, 1e6))
   tested = oscillator(board, at_supply(3.0))
-  network = swinging(tested, each(0.04, 0.2, 0.6))
+  var network = swinging(tested, each(0.04, 0.2, 0.6))
   repeating = cycle.repeating_cycle(tested, network.amplitude)
+  network.retune(repeating)
 
   var level = repeating.gate_level + 1e-3 * network.scale
   var start = network.repeating_pass(repeating.gate_level, Sides.both_at(tested.bias)).start
@@ -111,8 +122,9 @@ test "a cycle alternates only if a disturbance grows, however nearly its drain t
   // This closes in on the swing at which the drain first reaches that rail.
   var clear = 0.0, clipped = 4.0 * supply
   for _ in 0..22 {
-    network = swinging(tested, (clear + clipped) / 2.0)
+    var network = swinging(tested, (clear + clipped) / 2.0)
     repeating = cycle.repeating_cycle(tested, network.amplitude)
+    network.retune(repeating)
     expect not repeating.alternates or network.amplifies_disturbance(repeating.gate_level)
 
     drain = network.repeating_pass(repeating.gate_level, Sides.both_at(tested.bias)).run.drain

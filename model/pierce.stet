@@ -6,6 +6,13 @@ import ./roots { Unresolvable, finite, positive }
 
 const boltzmann = 1.380649e-23
 
+// A frequency is found to within this fraction. The gain can be the small difference of what the
+// amplifier gives and the feedback resistor takes, and then a thousandth moves it by a tenth.
+const frequency_tolerance = 1e-7
+
+// After this many corrections of a frequency, a slower search takes over that can't go astray.
+const max_corrections = 8
+
 pub data Oscillator {
   circuit: Circuit,
   crystal: Crystal,
@@ -15,7 +22,7 @@ pub data Oscillator {
   output_conductance: F64,
   // The voltage that the gate and the drain share at rest.
   bias: F64,
-  // In radians a second.
+  // The frequency that small signals run at, in radians a second.
   frequency: F64,
 }
 
@@ -57,12 +64,45 @@ pub fn Oscillator.new(
     voltage => (corner.supply / 2.0 - voltage) * output_conductance - curve.current(voltage),
   )
 
-  frequency = finite(load_resonance(circuit, crystal))
-  Oscillator { circuit, crystal, corner, curve, output_conductance, bias, frequency }
+  var oscillator = Oscillator {
+    circuit,
+    crystal,
+    corner,
+    curve,
+    output_conductance,
+    bias,
+    frequency: 0.0,
+  }
+
+  oscillator.frequency =
+    resonance(crystal, load_resonance(circuit, crystal), tried => oscillator.impedance(tried).im)
+  oscillator
 }
 
-// The amplifier pulls the real frequency from this, but only within the crystal's pulling range of
-// a thousandth or so, which is too little to affect the envelope.
+// Returns the frequency at which the motional arm cancels the reactance of the rest of the circuit,
+// which `reactance` gives in ohms. The amplifier is part of that, so it pulls the frequency.
+pub fn resonance<E>(crystal: Crystal, guess: F64, reactance: fn(F64) -> F64 fails E) -> F64
+    fails E | Unresolvable {
+  // A capacitor would need just one correction, and the rest of the circuit is much like one.
+  var frequency = finite(guess)
+  for _ in 0..max_corrections {
+    elastance = 1.0 / crystal.capacitance - frequency * reactance(frequency)
+    corrected = (elastance / crystal.inductance).sqrt()
+    if corrected.is_near(frequency, frequency_tolerance * frequency) { return corrected }
+    if not corrected.is_finite() { break }
+    frequency = corrected
+  }
+
+  // This tries the logarithm of the frequency over the guess, so that none is negative.
+  pull = roots.zero_near(0.0, 1e-3, frequency_tolerance, logarithm => {
+    tried = guess * logarithm.exp()
+    1.0 / (tried * crystal.capacitance) - tried * crystal.inductance - reactance(tried)
+  })
+
+  guess * pull.exp()
+}
+
+// Returns the frequency that the crystal would have with just the capacitors.
 fn load_resonance(circuit: Circuit, crystal: Crystal) -> F64 {
   load = crystal.shunt_capacitance + in_series(circuit.gate_capacitance, circuit.drain_capacitance)
   1.0 / (crystal.inductance * in_series(crystal.capacitance, load)).sqrt()
@@ -86,28 +126,34 @@ pub fn Oscillator.transconductance(self) -> F64 { @curve.transconductance(@bias)
 
 // Returns the negative resistance that the crystal's motional arm sees, over the arm's own
 // resistance. It's negative if the rest of the circuit takes more power than it gives.
-pub fn Oscillator.loop_gain(self) -> F64 {
-  admittance = if @circuit.is_damped() { @damped_admittance() } else { @direct_admittance() }
-  impedance = real(1.0) / admittance
+pub fn Oscillator.loop_gain(self) -> F64 { -@impedance(@frequency).re / @crystal.resistance }
 
-  -impedance.re / @crystal.resistance
+// Returns the impedance that the motional arm sees in a small signal.
+fn Oscillator.impedance(self, frequency: F64) -> Complex {
+  seen = if @circuit.is_damped() {
+    @damped_admittance(frequency)
+  } else {
+    @direct_admittance(frequency)
+  }
+
+  real(1.0) / seen
 }
 
 // Returns the admittance that the motional arm sees if it's joined straight to the drain.
-fn Oscillator.direct_admittance(self) -> Complex {
-  gate = @admittance(0.0, @circuit.gate_capacitance)
-  drain = @admittance(@output_conductance, @circuit.drain_capacitance)
-  across = @admittance(1.0 / @circuit.feedback_resistance, @crystal.shunt_capacitance)
+fn Oscillator.direct_admittance(self, frequency: F64) -> Complex {
+  gate = admittance(frequency, 0.0, @circuit.gate_capacitance)
+  drain = admittance(frequency, @output_conductance, @circuit.drain_capacitance)
+  across = admittance(frequency, 1.0 / @circuit.feedback_resistance, @crystal.shunt_capacitance)
 
   // The first term is what the two capacitors and the amplifier add up to.
   gate * drain / (gate + drain + real(@transconductance())) + across
 }
 
 // Returns the admittance that the motional arm sees through a series resistor.
-fn Oscillator.damped_admittance(self) -> Complex {
-  gate = @admittance(0.0, @circuit.gate_capacitance)
-  pin = @admittance(@output_conductance, @circuit.pin_capacitance)
-  terminal = @admittance(0.0, @circuit.terminal_capacitance())
+fn Oscillator.damped_admittance(self, frequency: F64) -> Complex {
+  gate = admittance(frequency, 0.0, @circuit.gate_capacitance)
+  pin = admittance(frequency, @output_conductance, @circuit.pin_capacitance)
+  terminal = admittance(frequency, 0.0, @circuit.terminal_capacitance())
   (amplifier, feedback) = (real(@transconductance()), real(1.0 / @circuit.feedback_resistance))
 
   // These solve the three nodes' equations, up to a common factor. Nothing is divided by the series
@@ -122,12 +168,12 @@ fn Oscillator.damped_admittance(self) -> Complex {
     + amplifier
     + (terminal * (pin + feedback) + loop_terms) * @circuit.series_resistance
 
-  current / voltage + @admittance(0.0, @crystal.shunt_capacitance)
+  current / voltage + admittance(frequency, 0.0, @crystal.shunt_capacitance)
 }
 
 // Returns the admittance of a resistor and a capacitor in parallel.
-fn Oscillator.admittance(self, conductance: F64, capacitance: F64) -> Complex {
-  Complex { re: conductance, im: @frequency * capacitance }
+fn admittance(frequency: F64, conductance: F64, capacitance: F64) -> Complex {
+  Complex { re: conductance, im: frequency * capacitance }
 }
 
 data Complex { re: F64, im: F64 }

@@ -10,11 +10,18 @@ fn oscillator(circuit: Circuit, amplifier: Amplifier, corner: Corner = room) -> 
   Oscillator.new(circuit, quartz, amplifier, Curve.new(amplifier), corner)
 }
 
-test "it runs a little above the crystal's series resonance" {
+test "it runs at the load resonance, or at the crystal's own parallel one with a huge amplifier" {
+  (transconductance, load) = each((1e-6, 14.1224e-12), (1e3, 2e-12))
   series = 1.0 / (0.02 * 4.95e-15).sqrt()
-  frequency = oscillator(board, linear(1e-3)).frequency
+  frequency = oscillator(board, linear(transconductance)).frequency
   expect is_close(frequency / tau, 16e6, 1e-3)
-  expect is_close(frequency / series - 1.0, 4.95e-15 / (2.0 * 14.1224e-12), 1e-3)
+  expect is_close(frequency / series - 1.0, 4.95e-15 / (2.0 * load), 1e-3)
+}
+
+test "a crystal resonates with a coil, even one that's too large for quick corrections" {
+  henries = each(1e-5, 0.019, 5.0)
+  frequency = resonance(quartz, tau * 16e6, tried => tried * henries)
+  expect is_close(frequency, 1.0 / ((0.02 + henries) * 4.95e-15).sqrt(), 1e-7)
 }
 
 test "a square-law transistor is biased where it takes its source's current" {
@@ -76,13 +83,14 @@ test "a series resistor gives gain to a board that has too much transconductance
   expect is_close(at_nominal(fierce_watch_board().damped(1e6)).loop_gain(), 7.704, 5e-3)
 }
 
-test "a jumper leaves the gain as it is, and no resistor moves the frequency or the bias" {
+test "a jumper leaves the gain and the frequency as they are, and no resistor moves the bias" {
   tested = each(inverter_board(strong), fierce_watch_board())
   (direct, jumper) = (at_nominal(tested), at_nominal(tested.damped(each(5e-324, 1e-9))))
   expect is_close(jumper.loop_gain(), direct.loop_gain(), 1e-9)
+  expect is_close(jumper.frequency, direct.frequency, 1e-12)
 
   damped = at_nominal(tested.damped(1e6))
-  expect damped.frequency == direct.frequency and damped.bias == direct.bias
+  expect damped.bias == direct.bias
 }
 
 test "a resistor that's as good as an open circuit leaves too little gain, and doesn't overflow" {

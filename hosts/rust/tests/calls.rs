@@ -34,7 +34,7 @@ fn an_inconclusive_corner_keeps_its_row_and_says_what_to_try() {
         [
             " 2.0    25   0.33  never starts",
             " 3.0    25   1.67  INCONCLUSIVE: it squegs, so try a smaller feedback resistor",
-            " 5.0    25   3.93       2.91 ms  1987.8 uA   134.34 uW  OVERDRIVEN",
+            " 5.0    25   3.93       2.91 ms  1987.8 uA   134.35 uW  OVERDRIVEN",
         ]
     );
 }

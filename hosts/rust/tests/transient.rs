@@ -25,12 +25,21 @@ struct Cycle {
     drain_swing: f64,
 }
 
-fn swing(voltages: [f64; STEPS_PER_CYCLE]) -> f64 {
+fn swing<const STEPS: usize>(voltages: [f64; STEPS]) -> f64 {
     voltages.into_iter().fold(f64::MIN, f64::max) - voltages.into_iter().fold(f64::MAX, f64::min)
 }
 
 /// Returns each cycle from the kick on. `curve` is the nominal corner's, from ground to the supply.
 fn transient(
+    board: &Board,
+    curve: impl Fn(f64) -> f64,
+    corner: Corner,
+    seconds: f64,
+) -> Vec<Cycle> {
+    transient_in_steps::<STEPS_PER_CYCLE>(board, curve, corner, seconds)
+}
+
+fn transient_in_steps<const STEPS: usize>(
     board: &Board,
     curve: impl Fn(f64) -> f64,
     corner: Corner,
@@ -92,12 +101,12 @@ fn transient(
     let mut state = [c1 * bias, c2 * bias, 0.0, circuit.kick.max(noise), bias];
 
     let period = TAU * (crystal.inductance * crystal.capacitance).sqrt();
-    let step = period / STEPS_PER_CYCLE as f64;
+    let step = period / STEPS as f64;
     let mut cycles = Vec::new();
     for cycle in 0..(seconds / period) as usize {
         let mut peak_current = 0.0f64;
-        let (mut gates, mut drains) = ([0.0; STEPS_PER_CYCLE], [0.0; STEPS_PER_CYCLE]);
-        for i in 0..STEPS_PER_CYCLE {
+        let (mut gates, mut drains) = ([0.0; STEPS], [0.0; STEPS]);
+        for i in 0..STEPS {
             let a = slope(state);
             let b = slope(moved(state, a, step / 2.0));
             let c = slope(moved(state, b, step / 2.0));
@@ -295,9 +304,7 @@ fn a_transistor_whose_bias_only_just_keeps_up_or_only_just_lags() {
     }
 }
 
-/// A board for `touchy_transistor`, whose low output resistance leaves the bias to the resistor. That
-/// also pulls the frequency, which the library leaves out, so the crystal is nearer to a real one
-/// than `quick_board`'s.
+/// A board for `touchy_transistor`, whose low output resistance leaves the bias to the resistor.
 fn touchy_board(feedback_resistance: f64) -> Board {
     let mut board = Board::main_clock();
     board.crystal.inductance /= 2.5;
@@ -459,15 +466,13 @@ fn a_board_rings_behind_a_small_series_resistor() {
 #[ignore = "slow/transients.sh runs it"]
 fn a_large_series_resistor_stops_that_ringing() {
     // The bias loop resonates near the crystal, so the gain is touchy. A sweep in steps of 10 mV
-    // would put it out by 2.6%, and at the usual Q the amplifier's pull puts the time out by 0.5%.
+    // would put it out by 2.6%.
     let mut board = damped(lightly_damped_board(3.3e6), 1e6, 4e-12);
     let point = |step| CurvePoint {
         voltage: f64::from(step) / 1000.0,
         current: 0.0,
     };
     board.amplifier.curve = (0..=3300).map(point).collect();
-    board.crystal.inductance *= 4.0;
-    board.crystal.capacitance /= 4.0;
     compare(board, bipolar(0.6e-6), NOMINAL);
 }
 
@@ -480,7 +485,12 @@ fn a_strong_amplifier_pulls_the_frequency_less_as_the_amplitude_grows() {
         board.circuit.gate_capacitance = 12e-12;
         board.circuit.drain_capacitance = 12e-12;
         board.circuit.feedback_resistance = 12e3;
-        compare(board, saturating(15e-3, 4e-3), NOMINAL);
+        let curve = saturating(15e-3, 4e-3);
+        let board = swept(board, &curve);
+
+        // The edges are so sharp that the usual steps put the transient's amplitude out by 0.1%.
+        let cycles = transient_in_steps::<300>(&board, curve, NOMINAL, 2e-3);
+        assert_agree(&report_at(&board, NOMINAL), &cycles);
     }
 }
 
