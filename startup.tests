@@ -3,7 +3,7 @@ import ./model/samples {
   Board, cold, hot, fierce_board, fierce_watch_board, nominal, amplifier_along, amplifier_through,
   at_supply, between, bipolar, board, gentle, inverter, inverter_board, is_close, linear, quartz,
   ringing_board, room, squegging_board, strong, watch_board, watch_quartz, frugal_board,
-  off_center_board, pulled_board,
+  off_center_board, pulled_board, surging_board,
 }
 import ./trial { Fault, FaultyCorner, Verdict }
 
@@ -863,6 +863,20 @@ test "every trial has the kick, so a resistor that was late can be chosen" {
       expect is_close(seconds_to_start(outcome.report()), milliseconds[i][j] * 1e-3, 5e-3)
     }
   }
+}
+
+const surge_limits = Limits { least_loop_gain: 1.5, deadline: 5e-3, least_drain_swing: 0.5 }
+
+test "a board that surges over its rating before it settles isn't chosen" {
+  choice = choose_for(surging_board().kicked(450e-6), [0.0], surge_limits, [nominal])
+  expect choice.chosen is none
+}
+
+test "a kick that's over the rating by itself leaves no choice" {
+  set_time_limit(120s)
+  choice =
+    choose_for(fierce_board().kicked(10e-3), stock, Limits { ..usual_limits, deadline: 1e-3 })
+  expect choice.chosen is none
 }
 
 test "a least swing above one corner's supply leaves no choice" {

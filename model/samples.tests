@@ -1,6 +1,6 @@
 // Parts that the tests share.
 
-import ./parts { Amplifier, Circuit, Corner, Crystal, CurvePoint, NotNegative }
+import ./parts { Amplifier, Circuit, Corner, Crystal, CurvePoint, NotNegative, Positive }
 
 pub const room = Corner { supply: 3.0, temperature: 26.85 }  // That's 300 K.
 
@@ -207,5 +207,19 @@ pub fn pulled_board() -> Board {
     circuit: Circuit { ..watch_board, feedback_resistance: 470e3, pin_capacitance: 4e-12 },
     crystal: Crystal { ..quartz, resistance: 50.0, inductance: 0.8, capacitance: 8e-15 },
     amplifier: swept(330, 5e3, voltage => 5e-3 * ((voltage - 1.65) / 0.5).tanh()),
+  }
+}
+
+// A lone transistor whose bias is slow enough that a kick surges far past where it settles.
+pub fn surging_board(feedback_resistance: Positive = 17e6) -> Board {
+  Board {
+    circuit: Circuit { gate_capacitance: 18e-12, drain_capacitance: 15e-12, feedback_resistance },
+    crystal: Crystal {
+      ..quartz,
+      resistance: 68.0,
+      shunt_capacitance: 1e-12,
+      max_drive_level: 10e-6,
+    },
+    amplifier: swept(330, 800.0, voltage => min(100e-6 * ((voltage - 1.53) / 0.085).expm1(), 9e-3)),
   }
 }
