@@ -153,10 +153,13 @@ spec fn follows_time_rule(report: Report) -> Bool {
   }
 }
 
+spec fn power_at(amplitude: F64, crystal: Crystal) -> F64 {
+  amplitude * amplitude * crystal.resistance / 2.0
+}
+
 // The drive level is the settled current's power in the crystal, and it's flagged over the rating.
 spec fn follows_drive_rule(report: Report, crystal: Crystal) -> Bool {
-  amplitude = report.settled_amplitude
-  report.drive_level == amplitude * amplitude * crystal.resistance / 2.0
+  report.drive_level == power_at(report.settled_amplitude, crystal)
     and report.is_overdriven == (report.drive_level > crystal.max_drive_level)
 }
 
@@ -411,7 +414,7 @@ export fn simulate_corners(
   all_resolved(outcomes) catch extreme { fail Problem.unresolvable(extreme.index) }
 }
 
-// Whether a corner starts within the limits, at a drive level that the crystal is rated for.
+// Whether a corner starts within the limits, and the crystal never takes more than it's rated for.
 spec fn is_safe(outcome: Outcome, crystal: Crystal, limits: Limits) -> Bool {
   outcome is :reported(report)
     and report.startup is :starts_after(seconds)
@@ -420,6 +423,9 @@ spec fn is_safe(outcome: Outcome, crystal: Crystal, limits: Limits) -> Bool {
     and report.drain_swing >= limits.least_drain_swing
     and report.drive_level <= crystal.max_drive_level
     and not report.is_overdriven
+    and every sample in report.envelope {
+      power_at(sample.amplitude, crystal) <= crystal.max_drive_level
+    }
 }
 
 // Whether there's an outcome for each corner, in order, and each report keeps the rules.

@@ -4,7 +4,7 @@
 use bench::{inverter, Board, NOMINAL};
 use std::f64::consts::TAU;
 use stet_startup::stet::block_on;
-use stet_startup::{Corner, CurvePoint, Outcome, Reason, Report, Startup};
+use stet_startup::{Corner, CurvePoint, Limits, Outcome, Reason, Report, Startup};
 
 const STEPS_PER_CYCLE: usize = 150;
 
@@ -539,5 +539,40 @@ fn a_board_rings_on_its_way_down_from_a_large_kick_but_not_a_smaller_one() {
         let cycles = transient(&board, bipolar(0.2e-6), NOMINAL, 1.0);
         assert_eq!(alternates(&cycles), reason.is_some());
         assert_eq!(why_inconclusive(&board), reason);
+    }
+}
+
+/// Returns whether the board's own resistor is chosen for a crystal that's rated for `watts`.
+fn passes_at_rating(board: &Board, watts: f64) -> bool {
+    let mut board = board.clone();
+    board.crystal.max_drive_level = watts;
+    let limits = Limits {
+        least_loop_gain: 1.0,
+        deadline: 1.0,
+        least_drain_swing: 0.0,
+    };
+    let own = [board.circuit.series_resistance];
+    let choice = block_on(board.choose(&[NOMINAL], &own, limits)).unwrap();
+    choice.chosen.is_some()
+}
+
+#[test]
+fn a_board_passes_exactly_when_its_whole_transient_is_within_the_rating() {
+    // The bias keeps up, lags or rings, and the kick is under the settled amplitude or over it.
+    for series_resistance in [0.0, 100.0] {
+        for feedback_resistance in [0.3e6, 1e6, 6e6] {
+            let board = damped(touchy_board(feedback_resistance), series_resistance, 4e-12);
+            let board = swept(board, touchy_transistor);
+            let settled = report_at(&board, NOMINAL).settled_amplitude;
+            for share in [0.6, 0.89, 0.95, 1.0, 1.5, 4.0] {
+                let board = kicked(board.clone(), share * settled);
+                let cycles = transient(&board, touchy_transistor, NOMINAL, 0.7e-3);
+                let peaks = cycles.iter().map(|cycle| cycle.peak_current);
+                let watts = peaks.fold(settled, f64::max).powi(2) * board.crystal.resistance / 2.0;
+                let circuit = &board.circuit;
+                assert!(passes_at_rating(&board, 1.01 * watts), "{circuit:?}");
+                assert!(!passes_at_rating(&board, 0.99 * watts), "{circuit:?}");
+            }
+        }
     }
 }
