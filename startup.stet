@@ -3,7 +3,7 @@
 import tasks
 import ./model/curve { BadCurve, Curve }
 import ./model/cycle { Cycle, Subharmonic }
-import ./model/envelope { Sample, Unsteady }
+import ./model/envelope { Envelope, Sample, Unsteady }
 import ./model/lag { Jacobian, State }
 import ./model/parts { Amplifier, Circuit, Corner, Crystal, NotNegative }
 import ./model/pierce { Oscillator }
@@ -23,7 +23,7 @@ pub type Startup =
   // The loop gain isn't below one, but the envelope still doesn't settle clear of the noise.
   | stalls
 
-// What one corner does. If it doesn't start, its amplitude, swings and drive level are zero.
+// What one corner does. If it doesn't start, its amplitude, swings and drive levels are zero.
 pub data Report {
   corner: Corner,
   // The amplifier's small-signal transconductance at its bias point, in siemens.
@@ -39,7 +39,10 @@ pub data Report {
   drain_swing: F64,
   // The power that the crystal dissipates once it has settled, in watts.
   drive_level: F64,
-  // Whether the drive level exceeds the crystal's rating.
+  // The most power that it dissipates from time zero until it has settled, in watts. That counts
+  // the kick itself, and any surge after the envelope's last sample.
+  peak_drive_level: F64,
+  // Whether the settled drive level exceeds the crystal's rating.
   is_overdriven: Bool,
   // The envelope from the larger of the kick and the noise, until it first reaches 99% of the
   // settled amplitude. It's empty if it doesn't start.
@@ -68,7 +71,7 @@ Reason is Shown {
 }
 
 // A corner that has the gain to start, but may or may not be safe. It has no time, amplitude, drive
-// level or overdrive flag, since a zero or a false would look like a pass.
+// levels or overdrive flag, since a zero or a false would look like a pass.
 pub data Inconclusive {
   corner: Corner,
   // The amplifier's small-signal transconductance at its bias point, in siemens.
@@ -163,6 +166,16 @@ spec fn follows_drive_rule(report: Report, crystal: Crystal) -> Bool {
     and report.is_overdriven == (report.drive_level > crystal.max_drive_level)
 }
 
+// The peak is never below the power at the settled amplitude or at a sample. It's zero for a corner
+// that doesn't start.
+spec fn follows_peak_rule(report: Report, crystal: Crystal) -> Bool {
+  (report.startup is :starts_after(_) or report.peak_drive_level == 0.0)
+    and report.drive_level <= report.peak_drive_level
+    and every sample in report.envelope {
+      power_at(sample.amplitude, crystal) <= report.peak_drive_level
+    }
+}
+
 // A corner that looks good really has gain, an amplitude, a time and a safe drive level. A NaN
 // would slip past each of the rules' comparisons, but not past these.
 spec fn is_no_false_pass(report: Report, crystal: Crystal) -> Bool {
@@ -182,6 +195,7 @@ spec fn has_only_finite_numbers(report: Report) -> Bool {
     and report.loop_gain.is_finite()
     and report.settled_amplitude.is_finite()
     and report.drive_level.is_finite()
+    and report.peak_drive_level.is_finite()
     and report.gate_swing.is_finite()
     and report.drain_swing.is_finite()
     and every sample in report.envelope { sample.time.is_finite() and sample.amplitude.is_finite() }
@@ -286,7 +300,9 @@ spec fn is_plainly_dead(oscillator: Oscillator) -> Bool {
 
 // Whether a settled point was unstable, or a lagging envelope didn't come to rest.
 spec fn has_seen_unsteady() -> Bool {
-  Jacobian.is_stable returned false or envelope.Envelope.with_lag failed _
+  Jacobian.is_stable returned false
+    or Envelope.with_lag failed _
+    or Envelope.with_first_surge failed _
 }
 
 // Whether one of the cycles that were simulated was unstable.
@@ -334,6 +350,12 @@ export fn simulate_corners(
   claim if succeeds {
     every outcome in result {
       if outcome is :reported(report) { follows_drive_rule(report, crystal) }
+    }
+  }
+
+  claim if succeeds {
+    every outcome in result {
+      if outcome is :reported(report) { follows_peak_rule(report, crystal) }
     }
   }
 
@@ -436,6 +458,7 @@ spec fn keep_rules(outcomes: [Outcome], corners: [Corner], crystal: Crystal) -> 
         follows_gain_rule(report)
           and follows_time_rule(report)
           and follows_drive_rule(report, crystal)
+          and follows_peak_rule(report, crystal)
           and is_no_false_pass(report, crystal)
           and has_only_finite_numbers(report)
       } else {
@@ -565,6 +588,7 @@ fn try_corners(
         follows_gain_rule(report)
           and follows_time_rule(report)
           and follows_drive_rule(report, crystal)
+          and follows_peak_rule(report, crystal)
           and is_no_false_pass(report, crystal)
           and has_only_finite_numbers(report)
       }
@@ -637,6 +661,7 @@ fn outcome_for(oscillator: Oscillator) -> Outcome fails Unresolvable | NoAnswer 
     follows_gain_rule(report)
       and follows_time_rule(report)
       and follows_drive_rule(report, oscillator.crystal)
+      and follows_peak_rule(report, oscillator.crystal)
       and is_no_false_pass(report, oscillator.crystal)
       and has_only_finite_numbers(report)
   }
@@ -668,6 +693,7 @@ fn simulate_corner(oscillator: Oscillator) -> Report
   claim if succeeds { identical(result.corner, oscillator.corner) }
   claim if succeeds { follows_gain_rule(result) and follows_time_rule(result) }
   claim if succeeds { follows_drive_rule(result, oscillator.crystal) }
+  claim if succeeds { follows_peak_rule(result, oscillator.crystal) }
   claim if succeeds { is_no_false_pass(result, oscillator.crystal) }
   claim if succeeds { has_only_finite_numbers(result) }
   claim if succeeds and result.startup is :starts_after(_) { Jacobian.is_stable returned true }
@@ -693,6 +719,7 @@ fn simulate_corner(oscillator: Oscillator) -> Report
     gate_swing: 0.0,
     drain_swing: 0.0,
     drive_level: 0.0,
+    peak_drive_level: 0.0,
     is_overdriven: false,
     envelope: [],
   }
@@ -717,15 +744,21 @@ fn simulate_corner(oscillator: Oscillator) -> Report
   at_rest = Jacobian.at_rest(state => lagging_slope(oscillator, amplitude, settled, state))
   if not at_rest.is_stable() { fail Unsteady {} }
 
+  resting_level = (oscillator.bias - settled.gate_level) / settled.gate_swing
   if not traced.is_followed_by(oscillator.bias_time_constant(), at_rest, noise) {
-    resting_level = (oscillator.bias - settled.gate_level) / settled.gate_swing
     traced = traced.with_lag(start, resting_level, state => {
+      take_turns()
+      lagging_slope(oscillator, amplitude, settled, state)
+    })
+  } else if noise < start < oscillator.unsustainable_amplitude() {
+    traced = traced.with_first_surge(resting_level, oscillator.bias_time_constant(), state => {
       take_turns()
       lagging_slope(oscillator, amplitude, settled, state)
     })
   }
 
-  drive_level = finite(amplitude * amplitude * oscillator.crystal.resistance / 2.0)
+  drive_level = finite(oscillator.crystal.power(amplitude))
+  peak_drive_level = peak_power(traced, oscillator.crystal)
 
   // This comes last, since it's only for a corner that would otherwise get a time.
   if oscillator.curve.is_too_short_for(settled.gate.low, settled.gate.high) { fail ShortSweep {} }
@@ -737,9 +770,29 @@ fn simulate_corner(oscillator: Oscillator) -> Report
     gate_swing: settled.gate_swing,
     drain_swing: settled.drain_swing,
     drive_level,
+    peak_drive_level,
     is_overdriven: drive_level > oscillator.crystal.max_drive_level,
     envelope: traced.samples,
   }
+}
+
+fn peak_power(traced: Envelope, crystal: Crystal) -> F64 fails Unresolvable {
+  claim if fails { cycle.has_met_extreme() }
+  claim if succeeds { result.is_finite() and traced.settled_amplitude.is_finite() }
+  claim if succeeds { power_at(traced.settled_amplitude, crystal) <= result }
+  claim if succeeds {
+    every sample in traced.samples { power_at(sample.amplitude, crystal) <= result }
+  }
+
+  peak = finite(traced.peak_amplitude())
+  proof parts.power_keeps_order(crystal, traced.settled_amplitude, peak)
+  prove every sample in traced.samples {
+    crystal.power(sample.amplitude) <= crystal.power(peak)
+  } by {
+    parts.power_keeps_order(crystal, sample.amplitude, peak)
+  }
+
+  finite(crystal.power(peak))
 }
 
 // Lets the other corners run, and fails if the call has been canceled.

@@ -40,7 +40,7 @@ fn seconds_to_start(report: Report) -> F64 {
 }
 
 fn expect_dead(outcome: Outcome, loop_gain: F64) {
-  expect outcome.report().startup == :never_starts
+  expect outcome.report().startup == :never_starts and outcome.report().peak_drive_level == 0.0
   expect is_close(outcome.report().loop_gain, loop_gain, 5e-3)
 }
 
@@ -541,6 +541,34 @@ test "a kick near the settled amplitude or over it starts at once, and doesn't h
     expect_start(outcome, 0.0, expected.drive_level, is_overdriven: true)
     expect outcome.report().envelope[0] == Sample { time: 0.0, amplitude: kick }
   }
+}
+
+test "the peak counts a surge after the envelope's end, and the overdrive flag doesn't" {
+  (feedback_resistance, kick, seconds, watts, peak) = each(
+    (17e6, 0.0, 11.89e-3, 7.09e-6, 9.92e-6),
+    (17e6, 300e-6, 0.102e-3, 7.09e-6, 50.2e-6),
+    (17e6, 450e-6, 0.0, 7.09e-6, 53.0e-6),
+    (1e6, 450e-6, 0.0, 6.69e-6, 7.37e-6),
+  )
+
+  outcome = simulate_board(surging_board(feedback_resistance).kicked(kick), [nominal])[0]
+  expect_start(outcome, seconds, watts, is_overdriven: false)
+  report = outcome.report()
+  expect is_close(report.peak_drive_level, peak, 5e-3)
+  expect report.envelope.last()?.amplitude == max(kick, 0.99 * report.settled_amplitude)
+}
+
+test "the peak of a kick that only dies away is exactly its own power, however absurd it is" {
+  kick = each(20e-3, 0.2, 10.0, 1e5)
+  report =
+    simulate_board(fierce_board().damped(each(0.0, 10e3)).kicked(kick), [nominal])[0].report()
+  expect report.peak_drive_level == kick * kick * 30.0 / 2.0
+}
+
+test "the peak of a board that never overshoots is exactly its drive level" {
+  tested = each(fierce_board().damped(10e3), inverter_board(gentle)).kicked(each(0.0, 1e-4))
+  report = simulate_board(tested, [nominal])[0].report()
+  expect report.peak_drive_level == report.drive_level
 }
 
 test "a corner that rings only on its way down from a kick is inconclusive" {

@@ -14,6 +14,7 @@ const barely = Report {
   gate_swing: 1.0,
   drain_swing: 3.0,
   drive_level: 12.0,
+  peak_drive_level: 12.0,
   is_overdriven: false,
   envelope: [],
 }

@@ -64,6 +64,19 @@ test "the rails limit an amplifier that never saturates" {
   expect clipped.drain_swing == 3.0
 }
 
+test "an unsustainable amplitude dies away, however strong the amplifier and wherever its bias" {
+  circuit = Circuit {
+    ..board,
+    feedback_resistance: each(1e3, 1e6),
+    series_resistance: each(0.0, 400.0),
+    pin_capacitance: 4e-12,
+  }
+
+  tested = oscillator(inverter(0.1, 1.0), circuit, Crystal { ..quartz, resistance: each(5.0, 5e3) })
+  amplitude = tested.unsustainable_amplitude()
+  expect cycle_at_level(tested, amplitude, each(-1.0, 1.5, 4.0), amplitude).growth_rate < 0.0
+}
+
 test "a gate that's away from its level is drawn back as the resistor and the DC gain say" {
   tested = oscillator(Amplifier { ..linear(1e-3), output_resistance: 1e4 })
   offset = each(-1e-3, 1e-3)

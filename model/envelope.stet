@@ -35,6 +35,9 @@ const max_lag_effect = 0.02
 const settled_size = 1e-3
 const max_lagging_steps = 3000
 
+// A bias that keeps up has left its resting level behind after this many of its time constants.
+const catching_up = 10.0
+
 // A surge whose logarithm peaks above the first of these, and within the second as a fraction of
 // the last surge's, would take many times those steps to die away. So there's no need to take them.
 const large_surge = 0.1
@@ -51,16 +54,22 @@ pub data Sample {
   amplitude: F64,
 }
 
-pub type Envelope { pub readonly samples: List<Sample>, pub readonly settled_amplitude: F64 }
+pub type Envelope {
+  pub readonly samples: List<Sample>,
+  pub readonly settled_amplitude: F64,
+  // The highest amplitude that the bias's lag carried it to, which may be after the last sample.
+  surge: F64 = 0.0,
+}
   claim runs_forward(@samples)
   claim @settled_amplitude > 0.0
 
-// Each sample is finite, and no time is before the start or before an earlier sample's.
+// Each sample is finite and not negative, and no time is before an earlier sample's.
 spec fn runs_forward(samples: [Sample]) -> Bool {
   every i in 0..samples.size {
     samples[i].time.is_finite()
       and samples[i].amplitude.is_finite()
       and samples[i].time >= 0.0
+      and samples[i].amplitude >= 0.0
       and every j in 0..i { samples[j].time <= samples[i].time }
   }
 }
@@ -136,6 +145,16 @@ pub fn Envelope.startup_time(self) -> F64 {
   first = @samples.first_where(sample => sample.amplitude >= threshold)
     else panic("`trace` and `with_lag` put a sample at the threshold")
   first.time
+}
+
+// Returns the highest amplitude from time zero until it has settled.
+pub fn Envelope.peak_amplitude(self) -> F64 {
+  claim @settled_amplitude <= result
+  claim every sample in @samples { 0.0 <= sample.amplitude <= result }
+
+  var peak = if @surge > @settled_amplitude { @surge } else { @settled_amplitude }
+  for sample in @samples { peak = max(peak, sample.amplitude) }
+  peak
 }
 
 // Returns the envelope from `start`, which is the noise or a larger kick, or none if it doesn't
@@ -267,12 +286,13 @@ pub fn Envelope.with_lag<E>(
   settled = @settled_amplitude
   first = State { amplitude: (start / settled).ln(), level }
   var stepper = Stepper.new(first, slope)
-  var samples = List<Sample>(), surges = Surges {}
+  var samples = List<Sample>(), surges = Surges {}, highest = 0.0
   var marks_passed = last_fractions.count(fraction => fraction * settled <= start)
   record(edit samples, 0.0, start)
   for _ in 0..max_lagging_steps {
     step = stepper.advance(slope) else continue
     if surges.repeat_after(stepper.state) { break }
+    highest = max(highest, step.highest())
 
     while last_fractions.get(marks_passed) is some(fraction) {
       // A kick that's within rounding of a mark can have the mark's own logarithm.
@@ -289,7 +309,33 @@ pub fn Envelope.with_lag<E>(
     if marks_passed < last_fractions.size {
       record(edit samples, stepper.time, stepper.state.amplitude.exp() * settled)
     } else if stepper.state.size() < settled_size {
-      return Envelope { samples, settled_amplitude: settled }
+      return Envelope { samples, settled_amplitude: settled, surge: highest.exp() * settled }
+    }
+  }
+
+  fail Unsteady {}
+}
+
+// Returns the same samples, with any surge that comes before a quick bias has caught up. However
+// quick it is, a kick finds the gate at its resting `level`.
+pub fn Envelope.with_first_surge<E>(
+  take self,
+  level: F64,
+  time_constant: F64,
+  slope: fn(State) -> State fails E,
+) -> Envelope fails E | Unsteady {
+  claim if succeeds {
+    identical(result.samples, @samples) and identical(result.settled_amplitude, @settled_amplitude)
+  }
+
+  first = State { amplitude: (@samples[0].amplitude / @settled_amplitude).ln(), level }
+  var stepper = Stepper.new(first, slope), highest = 0.0
+  for _ in 0..max_lagging_steps {
+    step = stepper.advance(slope) else continue
+    has_caught_up = stepper.time > catching_up * time_constant and step.highest() <= highest
+    highest = max(highest, step.highest())
+    if has_caught_up or stepper.state.size() < settled_size {
+      return Envelope { ..self, surge: highest.exp() * @settled_amplitude }
     }
   }
 
@@ -465,6 +511,8 @@ fn timed(points: [Point]) -> List<Sample> fails Unresolvable {
 }
 
 fn record(edit samples: List<Sample>, time: F64, amplitude: F64) fails Unresolvable {
+  require not (amplitude < 0.0)
+
   claim if runs_forward(old samples) { runs_forward(samples) }
   claim if succeeds {
     identical(samples, old samples + [Sample { time, amplitude }])

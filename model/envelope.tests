@@ -225,6 +225,25 @@ test "an amplitude whose surges die away slowly still settles" {
   expect envelope.startup_time() > 0.0
 }
 
+test "the peak of a ringing envelope is the top of its first surge" {
+  // Its logarithm is exp(-t / 2) * sin(t), which is highest where tan(t) is 2.
+  envelope = van_der_pol(1.0).with_lag(1.0, 1.0, state => ringing(state, _ => -0.5))
+  time = 2.0.atan()
+  expect is_close(envelope.peak_amplitude().ln(), (-time / 2.0).exp() * time.sin(), 2e-3)
+}
+
+test "a kick surges while a quick bias catches up, even if it dips first" {
+  // The level is exp(-t). It adds -2 and then 3 to the logarithm, and nothing else moves that.
+  kept_up = kicked(2.0, amplitude => 1.0 - amplitude)
+  envelope = kept_up.with_first_surge(1.0, 1.0, state => State {
+    amplitude: 3.0 * state.level - 4.0 * state.level * state.level,
+    level: -state.level,
+  })
+
+  expect is_close(envelope.peak_amplitude(), 2.0 * 1.0.exp(), 2e-3)
+  expect envelope.samples == kept_up.samples
+}
+
 test "it pauses before each growth rate, and stops as soon as a pause fails" {
   var rates = 0
   _ = trace(

@@ -76,6 +76,9 @@ pub fn Step.time_of(self, mark: F64) -> F64? fails Unresolvable {
   @started + @seconds * roots.zero_between(start, end, 1e-9, share => mark - @at(share).amplitude)
 }
 
+// Returns about the highest that the amplitude's logarithm gets once the step has begun.
+pub fn Step.highest(self) -> F64 { max(@at(0.5).amplitude, @at(1.0).amplitude) }
+
 // Returns the state after a share of the step.
 fn Step.at(self, share: F64) -> State {
   weight = share * (1.0 - share) / (1.0 - 2.0 * gamma)

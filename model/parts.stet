@@ -88,3 +88,24 @@ pub data Crystal {
   // The most that it may dissipate, in watts.
   max_drive_level: Positive,
 }
+
+// Returns the watts that the crystal dissipates while its current peaks at `amplitude` amps.
+pub fn Crystal.power(self, amplitude: F64) -> F64 { amplitude * amplitude * @resistance / 2.0 }
+
+// A larger amplitude never has less power, however the products are rounded.
+pub proof fn power_keeps_order(crystal: Crystal, low: F64, high: F64) {
+  require 0.0 <= low <= high, high.is_finite()
+  claim crystal.power(low) <= crystal.power(high)
+
+  product_keeps_order(low, high, low)
+  product_keeps_order(low, high, high)
+  prove low * low <= high * high
+  product_keeps_order(low * low, high * high, crystal.resistance)
+}
+
+proof fn product_keeps_order(low: F64, high: F64, factor: F64) {
+  require 0.0 <= low <= high,
+    factor.is_finite(),
+    factor > 0.0 or (factor == 0.0 and high.is_finite())
+  claim low * factor <= high * factor
+}

@@ -115,6 +115,12 @@ pub fn Oscillator.noise(self) -> F64 fails Unresolvable {
   positive((2.0 * boltzmann * @corner.kelvin() / @crystal.inductance).sqrt())
 }
 
+// Returns peak amps that can only die away, wherever the bias is. The drain is held between the
+// rails, so it can't put as much as twice the supply across the crystal's resistance.
+pub fn Oscillator.unsustainable_amplitude(self) -> F64 {
+  2.0 * @corner.supply / @crystal.resistance
+}
+
 // Returns the seconds in which the feedback resistor recharges the gate, if the drain doesn't move.
 // The amplifier's gain only makes that quicker.
 pub fn Oscillator.bias_time_constant(self) -> F64 {
