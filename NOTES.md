@@ -1,9 +1,9 @@
 # Notes
 
 ## Open questions
-- **Is a time of zero right for a kick that's already at ninety percent of the settled amplitude, or
-  above it?** Rule 2 says so, and such a corner is never late. But the kick's own power can be over the
-  rating, and a slow bias can make the amplitude collapse once before it settles. Neither is flagged.
+- **Should a surge past a short end of the sweep make a corner inconclusive?** Only the settled swing
+  does. The curve is taken to be level beyond its ends, so such a surge's peak can be understated, and a
+  choice can pass it. A sweep from ground to the supply avoids that.
 
 ## Rules that must always hold
 1. A corner whose small-signal loop gain is below one is reported as never starting, and never gets
@@ -16,8 +16,8 @@
 5. The time and the amplitude are those of the circuit that I described. If they can't be worked
    out, the corner is inconclusive or I get an error, and never a NaN or a half-finished run that
    looks like a pass.
-6. An inconclusive corner can't be read as safe: it has no time, amplitude, swings, drive level or
-   overdrive flag.
+6. An inconclusive corner can't be read as safe: it has no time, amplitude, swings, drive level, peak
+   or overdrive flag.
 7. No time or drive level comes from a settled swing past a short end of the sweep.
 8. A smoothing width of zero changes nothing.
 9. A resistor is chosen only if, with it, every corner starts within my limits and isn't overdriven
@@ -29,6 +29,9 @@
 14. A corner whose circuit grows from the noise is never reported as never starting, and one whose circuit
     dies away from it never gets a time.
 15. I'm told that a corner rings only if it does.
+16. With a chosen resistor, no corner's peak drive level is over the rating.
+17. A starting corner's peak is never below its settled drive level, or the power at any sample of its
+    envelope.
 
 ## Other rules
 - The kick is the peak current in the motional arm at time zero, and zero means none. It's the same at
@@ -37,6 +40,8 @@
 - No kick starts a corner whose loop gain is below one.
 - A kick that doesn't grow dies away to the first amplitude below it that holds, and settles there.
 - An envelope ends where it first reaches 99%, so a kick at or above that is its only sample.
+- The peak drive level is the highest power in the crystal from time zero until the corner has settled.
+  The drive level, the overdrive flag and the headroom go by the settled amplitude.
 - The series resistor goes from the drain to the crystal. The pin capacitance is the part of the drain
   capacitance on the amplifier's side of it, and the rest goes from the crystal's side to ground.
 - The feedback resistor is straight across the amplifier. Only the drain is held between the rails,
@@ -65,7 +70,8 @@
 - A corner that stalls does so however short its sweep is.
 - A number that isn't finite is refused. So is a part's value, a rating or a supply that isn't above
   zero, a temperature that isn't above absolute zero, and a negative smoothing width.
-- A corner that doesn't start has no amplitude and no drive level, so it's never overdriven.
+- A corner that doesn't start has an amplitude, a drive level and a peak of zero, whatever its kick, so
+  it's never overdriven.
 - A corner whose loop gain isn't below one stalls, and gets no time, if nothing from the noise up to
   the kick grows, or the noise is already at ninety percent of the amplitude that it would settle at.
 - A corner that rings at half the frequency is inconclusive, even if that would pass on the way up,
@@ -87,8 +93,9 @@
 ## Rules for choosing a resistor
 - Each resistance replaces the circuit's own in one trial, and the trials come in the order given.
 - A corner that never starts or stalls has one fault: it doesn't start. One that starts has each of
-  these that applies, in this order: too little gain, late, too little drain swing, overdriven. An
-  inconclusive corner can only have too little gain. Meeting a limit exactly is no fault.
+  these that applies, in this order: too little gain, late, too little drain swing, overdriven, surges.
+  It surges if its peak is over the rating and it isn't overdriven. An inconclusive corner can only have
+  too little gain. Meeting a limit or the rating exactly is no fault.
 - A trial fails if any corner has a fault, and lists each such corner, in order, with all its faults.
   Otherwise it's undecided if any corner is inconclusive, and otherwise it passes.
 - A passing trial's headroom is the smaller of its lowest gain over the least gain, and the rating over

@@ -445,6 +445,7 @@ spec fn is_safe(outcome: Outcome, crystal: Crystal, limits: Limits) -> Bool {
     and report.drain_swing >= limits.least_drain_swing
     and report.drive_level <= crystal.max_drive_level
     and not report.is_overdriven
+    and report.peak_drive_level <= crystal.max_drive_level
     and every sample in report.envelope {
       power_at(sample.amplitude, crystal) <= crystal.max_drive_level
     }
@@ -528,8 +529,8 @@ export fn choose_resistor(
 
   claim if succeeds { trial.is_best(result.chosen, result.trials) }
 
-  // The lab is never told to fit a resistor that leaves any corner dead, marginal, overdriven or
-  // unknown.
+  // The lab is never told to fit a resistor that leaves any corner dead, marginal, overdriven,
+  // surging or unknown.
   claim if succeeds and result.chosen is some(best) {
     every i in 0..corners.size { is_safe(result.trials[best].outcomes[i], crystal, limits) }
   }

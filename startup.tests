@@ -898,6 +898,27 @@ const surge_limits = Limits { least_loop_gain: 1.5, deadline: 5e-3, least_drain_
 test "a board that surges over its rating before it settles isn't chosen" {
   choice = choose_for(surging_board().kicked(450e-6), [0.0], surge_limits, [nominal])
   expect choice.chosen is none
+  expect_faults(choice.trials[0], [[:surges]])
+}
+
+test "a surge that's within the rating costs no headroom" {
+  choice = choose_for(surging_board(1e6).kicked(450e-6), [0.0], surge_limits, [nominal])
+  expect choice.chosen == 0
+  expect_pass(choice.trials[0], 1.101)
+}
+
+test "a kick that's within the rating can be the peak of a trial that's chosen" {
+  set_time_limit(120s)
+  choice =
+    choose_for(fierce_board().kicked(2.5e-3), stock, Limits { ..usual_limits, deadline: 1e-3 })
+  expect_faults(choice.trials[0], [[:too_little_gain], []])
+  expect_faults(choice.trials[1], [[], [:overdriven]])
+  expect_pass(choice.trials[2], 1.657)
+  expect_pass(choice.trials[3], 1.071)
+  expect choice.chosen == 2
+  for outcome in choice.trials[2].outcomes {
+    expect is_close(outcome.report().peak_drive_level, 93.75e-6, 1e-12)
+  }
 }
 
 test "a kick that's over the rating by itself leaves no choice" {
@@ -905,6 +926,13 @@ test "a kick that's over the rating by itself leaves no choice" {
   choice =
     choose_for(fierce_board().kicked(10e-3), stock, Limits { ..usual_limits, deadline: 1e-3 })
   expect choice.chosen is none
+  expect_faults(choice.trials[0], [[:too_little_gain, :surges], [:surges]])
+  expect_faults(choice.trials[1], [[:surges], [:overdriven]])
+  expect_faults(choice.trials[2], [[:surges], [:surges]])
+  expect_faults(choice.trials[3], [[:surges], [:surges]])
+  for tried in choice.trials {
+    expect tried.outcomes.all(outcome => is_close(outcome.report().peak_drive_level, 1.5e-3, 1e-12))
+  }
 }
 
 test "a least swing above one corner's supply leaves no choice" {
@@ -942,6 +970,7 @@ test "a jumper can be chosen" {
   expect choice.chosen == 0
   expect_pass(choice.trials[0], 6.54)
   expect_start(choice.trials[0].outcomes[0], 128.1e-3, 0.988e-6, is_overdriven: false)
+  expect is_close(choice.trials[0].outcomes[0].report().peak_drive_level, 0.988e-6, 5e-3)
 }
 
 test "a trial whose sweep is too short is undecided, and is never chosen" {

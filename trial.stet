@@ -26,6 +26,8 @@ pub type Fault =
   | too_little_swing
   // Its drive level exceeds the crystal's rating.
   | overdriven
+  // It isn't overdriven once it has settled, but its peak drive level exceeds the rating.
+  | surges
 
 pub Fault is Shown {
   fn text(self) -> Text {
@@ -35,6 +37,7 @@ pub Fault is Shown {
       :late => "starts late"
       :too_little_swing => "too little swing"
       :overdriven => "overdriven"
+      :surges => "surges"
     }
   }
 }
@@ -73,7 +76,7 @@ pub data Choice {
   chosen: Size?,
 }
 
-spec fn has_fault(outcome: Outcome, limits: Limits, fault: Fault) -> Bool {
+spec fn has_fault(outcome: Outcome, crystal: Crystal, limits: Limits, fault: Fault) -> Bool {
   match outcome {
     :inconclusive(inconclusive) =>
       fault is :too_little_gain and inconclusive.loop_gain < limits.least_loop_gain
@@ -85,33 +88,44 @@ spec fn has_fault(outcome: Outcome, limits: Limits, fault: Fault) -> Bool {
       :too_little_swing =>
         report.startup is :starts_after(_) and report.drain_swing < limits.least_drain_swing
       :overdriven => report.startup is :starts_after(_) and report.is_overdriven
+      :surges => report.startup is :starts_after(_)
+        and not report.is_overdriven
+        and report.peak_drive_level > crystal.max_drive_level
     }
   }
 }
 
 // Whether these are the outcome's faults, and all of them.
-spec fn are_faults_of(faults: [Fault], outcome: Outcome, limits: Limits) -> Bool {
-  every fault: Fault { faults.has(fault) == has_fault(outcome, limits, fault) }
+spec fn are_faults_of(faults: [Fault], outcome: Outcome, crystal: Crystal, limits: Limits) -> Bool {
+  every fault: Fault {
+    faults.has(fault) == has_fault(outcome, crystal, limits, fault)
+  }
 }
 
-spec fn is_faulty(outcome: Outcome, limits: Limits) -> Bool {
-  has_fault(outcome, limits, :does_not_start)
-    or has_fault(outcome, limits, :too_little_gain)
-    or has_fault(outcome, limits, :late)
-    or has_fault(outcome, limits, :too_little_swing)
-    or has_fault(outcome, limits, :overdriven)
+spec fn is_faulty(outcome: Outcome, crystal: Crystal, limits: Limits) -> Bool {
+  has_fault(outcome, crystal, limits, :does_not_start)
+    or has_fault(outcome, crystal, limits, :too_little_gain)
+    or has_fault(outcome, crystal, limits, :late)
+    or has_fault(outcome, crystal, limits, :too_little_swing)
+    or has_fault(outcome, crystal, limits, :overdriven)
+    or has_fault(outcome, crystal, limits, :surges)
 }
 
 // Whether these are the faulty corners, all of them and in order, each with all its faults.
-spec fn are_faulty_corners(corners: [FaultyCorner], outcomes: [Outcome], limits: Limits) -> Bool {
+spec fn are_faulty_corners(
+  corners: [FaultyCorner],
+  outcomes: [Outcome],
+  crystal: Crystal,
+  limits: Limits,
+) -> Bool {
   (every corner in corners {
     corner.index < outcomes.size
-      and is_faulty(outcomes[corner.index], limits)
-      and are_faults_of(corner.faults, outcomes[corner.index], limits)
+      and is_faulty(outcomes[corner.index], crystal, limits)
+      and are_faults_of(corner.faults, outcomes[corner.index], crystal, limits)
   })
     and (every i in 1..corners.size { corners[i - 1].index < corners[i].index })
     and every i in 0..outcomes.size {
-      if is_faulty(outcomes[i], limits) {
+      if is_faulty(outcomes[i], crystal, limits) {
         any corner in corners { corner.index == i }
       }
     }
@@ -167,11 +181,13 @@ pub spec fn is_verdict_on(
   limits: Limits,
 ) -> Bool {
   match verdict {
-    :failed(corners) => corners.size > 0 and are_faulty_corners(corners, outcomes, limits)
-    :undecided => (every outcome in outcomes { not is_faulty(outcome, limits) })
+    :failed(corners) => corners.size > 0 and are_faulty_corners(corners, outcomes, crystal, limits)
+    :undecided => (every outcome in outcomes { not is_faulty(outcome, crystal, limits) })
       and any outcome in outcomes { outcome is :inconclusive(_) }
     :passed(headroom) => is_headroom_of(headroom, outcomes, crystal, limits)
-      and every outcome in outcomes { outcome is :reported(_) and not is_faulty(outcome, limits) }
+      and every outcome in outcomes {
+        outcome is :reported(_) and not is_faulty(outcome, crystal, limits)
+      }
   }
 }
 
@@ -181,7 +197,7 @@ pub fn judge(outcomes: [Outcome], crystal: Crystal, limits: Limits) -> Verdict {
 
   claim if are_comparable(outcomes) { is_verdict_on(result, outcomes, crystal, limits) }
 
-  faulty = faulty_corners(outcomes, limits)
+  faulty = faulty_corners(outcomes, crystal, limits)
   if not faulty.is_empty() { return :failed(faulty) }
 
   :reported(first) = outcomes[0] else return :undecided
@@ -200,21 +216,21 @@ pub fn judge(outcomes: [Outcome], crystal: Crystal, limits: Limits) -> Verdict {
   :passed(min(lowest_gain / limits.least_loop_gain, crystal.max_drive_level / highest_drive))
 }
 
-fn faulty_corners(outcomes: [Outcome], limits: Limits) -> List<FaultyCorner> {
-  claim are_faulty_corners(result, outcomes, limits)
+fn faulty_corners(outcomes: [Outcome], crystal: Crystal, limits: Limits) -> List<FaultyCorner> {
+  claim are_faulty_corners(result, outcomes, crystal, limits)
 
   var faulty = List<FaultyCorner>()
   for index, outcome in outcomes {
-    faults = faults_of(outcome, limits)
+    faults = faults_of(outcome, crystal, limits)
     if not faults.is_empty() { faulty.push(FaultyCorner { index, faults }) }
   }
 
   faulty
 }
 
-fn faults_of(outcome: Outcome, limits: Limits) -> List<Fault> {
-  claim are_faults_of(result, outcome, limits)
-  claim result.is_empty() == not is_faulty(outcome, limits)
+fn faults_of(outcome: Outcome, crystal: Crystal, limits: Limits) -> List<Fault> {
+  claim are_faults_of(result, outcome, crystal, limits)
+  claim result.is_empty() == not is_faulty(outcome, crystal, limits)
 
   var faults = List<Fault>()
   match outcome {
@@ -226,7 +242,11 @@ fn faults_of(outcome: Outcome, limits: Limits) -> List<Fault> {
       if report.loop_gain < limits.least_loop_gain { faults.push(:too_little_gain) }
       if seconds > limits.deadline { faults.push(:late) }
       if report.drain_swing < limits.least_drain_swing { faults.push(:too_little_swing) }
-      if report.is_overdriven { faults.push(:overdriven) }
+      if report.is_overdriven {
+        faults.push(:overdriven)
+      } else if report.peak_drive_level > crystal.max_drive_level {
+        faults.push(:surges)
+      }
     }
   }
 

@@ -20,7 +20,13 @@ const barely = Report {
 }
 
 fn starting(loop_gain: F64, drive_level: F64) -> Outcome {
-  :reported(Report { ..barely, loop_gain, drive_level, is_overdriven: drive_level > 12.0 })
+  :reported(Report {
+    ..barely,
+    loop_gain,
+    drive_level,
+    peak_drive_level: max(drive_level, 12.0),
+    is_overdriven: drive_level > 12.0,
+  })
 }
 
 fn inconclusive(loop_gain: F64) -> Outcome {
@@ -36,22 +42,25 @@ test "meeting every limit exactly passes, with a headroom of one" {
 test "a corner that starts has each fault that applies, however narrowly" {
   (is_weak, is_late) = (each(false, true), each(false, true))
   (is_small, is_overdriven) = (each(false, true), each(false, true))
+  peaks_over = each(false, true)
   report = Report {
     ..barely,
     loop_gain: if is_weak { 4.0.nextafter(0.0) } else { 4.0 },
     startup: :starts_after(if is_late { 0.01.nextafter(1.0) } else { 0.01 }),
     drain_swing: if is_small { 3.0.nextafter(0.0) } else { 3.0 },
+    peak_drive_level: if peaks_over { 12.0.nextafter(13.0) } else { 12.0 },
     is_overdriven,
   }
 
-  applies = [false, is_weak, is_late, is_small, is_overdriven]
-  expect faults_of(:reported(report), limits) == Fault.all.filter(fault => applies[Int(fault)])
+  applies = [false, is_weak, is_late, is_small, is_overdriven, peaks_over and not is_overdriven]
+  expect faults_of(:reported(report), crystal, limits)
+    == Fault.all.filter(fault => applies[Int(fault)])
 }
 
 test "a corner that never starts or stalls has only that fault" {
   startup = each(Startup.never_starts, Startup.stalls)
   report = Report { ..barely, startup, loop_gain: 0.5, drain_swing: 0.0 }
-  expect faults_of(:reported(report), limits) == [:does_not_start]
+  expect faults_of(:reported(report), crystal, limits) == [:does_not_start]
 }
 
 test "an inconclusive corner leaves a trial undecided, unless it has too little gain" {
