@@ -115,11 +115,12 @@ for kick in [0.0, 1e-6, 100e-6] {
 }
 ```
 
-That prints the supply, the temperature, the gain, the time, the amplitude and the drive level:
+That prints the supply, the temperature, the gain, the time, the amplitude, the drive level and the
+peak drive level:
 
-     3.3    25   2.74       6.15 ms  2479.7 uA   184.47 uW
-     3.3    25   2.74       3.33 ms  2479.7 uA   184.47 uW
-     3.3    25   2.74       1.56 ms  2479.7 uA   184.47 uW
+     3.3    25   2.74       6.15 ms  2479.7 uA   184.47 uW   184.47 uW
+     3.3    25   2.74       3.33 ms  2479.7 uA   184.47 uW   184.47 uW
+     3.3    25   2.74       1.56 ms  2479.7 uA   184.47 uW   184.47 uW
 
 - A kick that's at ninety percent of the settled amplitude or more gives a time of zero, so check its
   units if you see that. The drive level is still the settled one: the kick's own power isn't flagged.

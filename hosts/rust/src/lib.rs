@@ -186,7 +186,7 @@ pub fn grid(supplies: &[f64], temperatures: &[f64]) -> Vec<Corner> {
     supplies.iter().flat_map(at_supply).collect()
 }
 
-pub const HEADING: &str = "   V     C   gain      start-up  amplitude       drive";
+pub const HEADING: &str = "   V     C   gain      start-up  amplitude       drive        peak";
 
 pub fn row(outcome: &Outcome) -> String {
     let (corner, loop_gain, verdict) = match outcome {
@@ -209,10 +209,11 @@ fn verdict(report: &Report) -> String {
         Startup::NeverStarts => " never starts".to_string(),
         Startup::Stalls => "       stalls".to_string(),
         Startup::StartsAfter(seconds) => format!(
-            "{:10.2} ms {:7.1} uA {:8.2} uW{}",
+            "{:10.2} ms {:7.1} uA {:8.2} uW {:8.2} uW{}",
             seconds * 1e3,
             report.settled_amplitude * 1e6,
             report.drive_level * 1e6,
+            report.peak_drive_level * 1e6,
             if report.is_overdriven {
                 "  OVERDRIVEN"
             } else {

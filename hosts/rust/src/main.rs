@@ -11,6 +11,7 @@ fn main() -> Result<(), Box<dyn std::error::Error>> {
         ("16 MHz, slow bias", Board::slow_bias(), &supplies),
         ("16 MHz, no kick", Board::burst_clock(0.0), &nominal),
         ("16 MHz, 100 uA kick", Board::burst_clock(100e-6), &nominal),
+        ("16 MHz, 10 mA kick", Board::burst_clock(10e-3), &nominal),
     ] {
         println!("{name}\n{HEADING}");
         for outcome in stet::block_on(board.simulate(corners))? {
@@ -18,11 +19,14 @@ fn main() -> Result<(), Box<dyn std::error::Error>> {
         }
     }
 
-    println!("16 MHz, strong inverter: which damping resistor?");
-    let board = Board::strong_inverter();
-    let choice = stet::block_on(board.choose(&HOT_AND_COLD, &STOCK, LIMITS))?;
-    for row in choice_rows(&choice, &HOT_AND_COLD) {
-        println!("{row}");
+    for (name, kick) in [("no kick", 0.0), ("10 mA kick", 10e-3)] {
+        println!("16 MHz, strong inverter, {name}: which damping resistor?");
+        let mut board = Board::strong_inverter();
+        board.circuit.kick = kick;
+        let choice = stet::block_on(board.choose(&HOT_AND_COLD, &STOCK, LIMITS))?;
+        for row in choice_rows(&choice, &HOT_AND_COLD) {
+            println!("{row}");
+        }
     }
     Ok(())
 }

@@ -16,9 +16,9 @@ fn a_sweep_finds_the_corners_that_never_start_and_those_that_overdrive() {
     assert_eq!(
         rows,
         [
-            " 3.6   -40   2.63       7.67 ms  4393.1 uA   578.99 uW  OVERDRIVEN",
-            " 3.6   125   1.15      67.98 ms  1091.7 uA    35.75 uW",
-            " 1.8   -40   1.29      35.18 ms   776.7 uA    18.10 uW",
+            " 3.6   -40   2.63       7.67 ms  4393.1 uA   578.99 uW   578.99 uW  OVERDRIVEN",
+            " 3.6   125   1.15      67.98 ms  1091.7 uA    35.75 uW    35.75 uW",
+            " 1.8   -40   1.29      35.18 ms   776.7 uA    18.10 uW    18.10 uW",
             " 1.8   125   0.54  never starts",
         ]
     );
@@ -34,20 +34,21 @@ fn an_inconclusive_corner_keeps_its_row_and_says_what_to_try() {
         [
             " 2.0    25   0.33  never starts",
             " 3.0    25   1.67  INCONCLUSIVE: it squegs, so try a smaller feedback resistor",
-            " 5.0    25   3.93       2.91 ms  1987.8 uA   134.35 uW  OVERDRIVEN",
+            " 5.0    25   3.93       2.91 ms  1987.8 uA   134.35 uW   167.33 uW  OVERDRIVEN",
         ]
     );
 }
 
 #[test]
-fn a_kick_changes_only_the_time_in_a_row() {
+fn a_kick_changes_only_the_time_and_the_peak_in_a_row() {
     let row_with = |kick| row(&block_on(Board::burst_clock(kick).simulate(&[NOMINAL])).unwrap()[0]);
     assert_eq!(
-        [0.0, 1e-6, 100e-6].map(row_with),
+        [0.0, 1e-6, 100e-6, 10e-3].map(row_with),
         [
-            " 3.3    25   2.74       6.15 ms  2479.7 uA   184.47 uW",
-            " 3.3    25   2.74       3.33 ms  2479.7 uA   184.47 uW",
-            " 3.3    25   2.74       1.56 ms  2479.7 uA   184.47 uW",
+            " 3.3    25   2.74       6.15 ms  2479.7 uA   184.47 uW   184.47 uW",
+            " 3.3    25   2.74       3.33 ms  2479.7 uA   184.47 uW   184.47 uW",
+            " 3.3    25   2.74       1.56 ms  2479.7 uA   184.47 uW   184.47 uW",
+            " 3.3    25   2.74       0.00 ms  2479.7 uA   184.47 uW  3000.00 uW",
         ]
     );
 }

@@ -44,6 +44,20 @@ fn a_trial_lists_every_fault_and_none_may_pass() {
 }
 
 #[test]
+fn a_kick_in_the_wrong_units_surges() {
+    let mut board = Board::strong_inverter();
+    board.circuit.kick = 10e-3;
+    assert_eq!(
+        rows(&board, &[4.7e3, 10e3], LIMITS),
+        [
+            "     4700 ohms  fails: at 3 V and 125 C, surges; at 3.6 V and -40 C, overdriven",
+            "    10000 ohms  fails: at 3 V and 125 C, surges; at 3.6 V and -40 C, surges",
+            "No resistor passes.",
+        ]
+    );
+}
+
+#[test]
 fn an_undecided_trial_says_what_to_try_and_a_tie_says_so() {
     let mut board = Board::strong_inverter();
     board
