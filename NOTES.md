@@ -37,11 +37,11 @@
 - The kick is the peak current in the motional arm at time zero, and zero means none. It's the same at
   every corner and in every trial, and isn't added to the noise. A negative one is refused.
 - The burst isn't simulated, and the rest of the circuit is at rest at time zero.
+- A kick at ninety percent of the settled amplitude or more gives a time of zero, even if the amplitude
+  then collapses for a while.
 - No kick starts a corner whose loop gain is below one.
 - A kick that doesn't grow dies away to the first amplitude below it that holds, and settles there.
 - An envelope ends where it first reaches 99%, so a kick at or above that is its only sample.
-- The peak drive level is the highest power in the crystal from time zero until the corner has settled.
-  The drive level, the overdrive flag and the headroom go by the settled amplitude.
 - The series resistor goes from the drain to the crystal. The pin capacitance is the part of the drain
   capacitance on the amplifier's side of it, and the rest goes from the crystal's side to ground.
 - The feedback resistor is straight across the amplifier. Only the drain is held between the rails,
@@ -49,6 +49,8 @@
 - A series resistance or a pin capacitance is refused if it's negative. So is a pin capacitance that
   isn't below the drain capacitance, or that's zero with a resistance above zero.
 - A corner with a resistor takes about a second at most. A tiny one is neither slow nor too extreme.
+  But any curve that leaps a thousandfold between two points can take tens of seconds, or be refused
+  as too extreme.
 - The loop gain is the negative resistance that the crystal's motional arm sees, over the arm's own
   resistance. So it falls again when the transconductance is far too high, and it can be negative.
 - The gain and the time are taken at the frequency that the circuit really runs at. The amplifier and the
@@ -74,8 +76,9 @@
   it's never overdriven.
 - A corner whose loop gain isn't below one stalls, and gets no time, if nothing from the noise up to
   the kick grows, or the noise is already at ninety percent of the amplitude that it would settle at.
-- A corner that rings at half the frequency is inconclusive, even if that would pass on the way up,
-  or on the way down from a kick. Ringing at amplitudes that the kick skips doesn't count.
+- A corner that rings at half the frequency is inconclusive, however faintly, and even if that would
+  pass on the way up, or on the way down from a kick. Ringing at amplitudes that the kick skips
+  doesn't count.
 - If the circuit could settle at several amplitudes, the first that the envelope comes to is reported,
   as long as the band beyond it is wider than a step of the simulation, which is 8% of the amplitude.
   The steps are factors of two for as long as the growth rate stays within 0.1% of the first sample's, and

@@ -2,8 +2,8 @@
 
 A library for a Rust bench tool. Give it a Pierce oscillator's parts and some corners of supply
 voltage and temperature. For each corner it reports the start-up time, the settled amplitude, the
-power in the crystal, and whether that's over the crystal's rating. It can also choose a damping
-resistor for a board that overdrives its crystal.
+power in the crystal, whether that's over the crystal's rating, and the peak power on the way there. It
+can also choose a damping resistor for a board that overdrives its crystal.
 
 ## Using it
 
@@ -77,15 +77,24 @@ That prints:
 Units are SI, with temperatures in Celsius. The amplitude is the crystal's peak current, and a report
 also has the loop gain, the pins' swings and the envelope to plot. `cargo doc` describes each field.
 
+The *drive level* and the overdrive flag go by the settled amplitude. The `peak_drive_level` is the
+highest power in the crystal from time zero until the corner has settled. It counts the kick's own
+power, the settled drive level, and any surge after the envelope's last sample, which is where that
+first reaches 99%. A slow bias can make it many times the drive level, so compare it with the rating
+too, as a choice does. It's zero for a corner that doesn't start, whatever the kick.
+
 A corner whose start-up can't be worked out is *inconclusive*. It keeps its place, and gives its
 transconductance, its loop gain and a `Reason`, which prints what to try. It has no time, amplitude,
-swings, drive level or overdrive flag, so it can't be read as safe.
+swings, drive level, peak or overdrive flag, so it can't be read as safe.
 
 | Reason | What happens | What to try |
 |-|-|-|
 | `Squegs` | The amplitude keeps surging and collapsing | A smaller feedback resistor |
 | `Subharmonic` | The cycles are large and small by turns | A larger feedback resistor |
 | `SweepTooShort` | The settled gate voltage goes past a short end of the sweep | A sweep from ground to the supply |
+
+Real ringing on the way up makes a corner inconclusive, however faint it is, and even if the board
+would pass through it and settle.
 
 An end of the sweep is *short* if it stops more than a twentieth of the supply before its rail. The
 first two reasons come before the third, and a corner with a gain below one never starts, however
@@ -97,8 +106,9 @@ The whole call fails only for bad input, for numbers too extreme to simulate, or
 
 A corner takes about a quarter of a second to simulate, however slowly it starts, and however small
 its series resistor is. One on the very edge of squegging, or with a very strong amplifier, can take
-a few seconds. The corners' tasks take turns on the thread that polls the call, so to use several
-cores, make a call on each.
+a few seconds. A curve that leaps a thousandfold between two points can take tens of seconds, or be
+refused as too extreme. The corners' tasks take turns on the thread that polls the call, so to use
+several cores, make a call on each.
 
 ## A kick at power-on
 
@@ -123,9 +133,11 @@ peak drive level:
      3.3    25   2.74       1.56 ms  2479.7 uA   184.47 uW   184.47 uW
 
 - A kick that's at ninety percent of the settled amplitude or more gives a time of zero, so check its
-  units if you see that. The drive level is still the settled one: the kick's own power isn't flagged.
-  From 99% up, the kick is the envelope's only sample.
-- A corner with a gain below one never starts, even if a large kick could keep the real board going.
+  units if you see that. The time is the first instant at ninety percent, even if the amplitude then
+  collapses for a while. From 99% up, the kick is the envelope's only sample.
+- The kick's own power counts toward the peak, and not toward the drive level or the overdrive flag.
+- A corner with a gain below one never starts, whatever the kick, even if a large one could keep the
+  real board going.
 - A few boards can settle at more than one amplitude, or ring only on their way up. A large kick can
   carry those to another outcome, so try a weaker burst as well.
 
@@ -191,8 +203,11 @@ passes but has less headroom. Each trial also has its corners' `outcomes`, for t
 | A corner that | Has these faults |
 |-|-|
 | Never starts, or stalls | `DoesNotStart` |
-| Starts | Each that applies of `TooLittleGain`, `Late`, `TooLittleSwing` and `Overdriven` |
+| Starts | Each that applies of `TooLittleGain`, `Late`, `TooLittleSwing`, `Overdriven` and `Surges` |
 | Is inconclusive | `TooLittleGain`, if that applies |
+
+A corner *surges* if it isn't overdriven, but its peak drive level is over the rating. A peak that's at
+the rating or under it is no fault, and costs no headroom.
 
 Meeting a limit exactly is no fault. A trial *fails* if any corner has a fault. Otherwise it's
 *undecided* if any corner is inconclusive, and otherwise it *passes*. Its *headroom* is then the
@@ -211,6 +226,7 @@ corner start, or a good one never start. To prevent that, set the amplifier's `s
 volts of the sweep as measured. Each point's current becomes that of the weighted least-squares line
 through the points nearer than the width, each weighted by one minus its distance over the width. A
 width of zero changes nothing, and nor does one that's no more than the sweep's step.
+Neither a rough sweep nor too wide a smoothing is flagged.
 
 - **Make it wide enough** to span several points, and ten or more of the meter's last digits. In the
   middle of an even sweep, errors of up to E amps move the slope by about 2E over the width at most.
@@ -231,31 +247,30 @@ in steps of 1 mV, and 4 s for one of 100,000 points.
 The envelope starts from the kick or thermal noise. At each amplitude on the way up, the library
 simulates the cycle that repeats there, and the power that this puts into the crystal says how fast
 the amplitude grows. That takes in harmonics, the shift of the bias and the output's clipping at the
-rails. If the feedback resistor is too large for the bias to keep up, the envelope is traced again,
-with the gate's charge stepped through time beside the amplitude. Compared with a real board:
+rails. The gain and each cycle are taken at the frequency that the circuit pulls the crystal to, which
+changes with the amplitude. If the feedback resistor is too large for the bias to keep up, the envelope
+is traced again, with the gate's charge stepped through time beside the amplitude. A quicker bias is
+stepped like that just after a kick, to find the peak. Compared with a real board:
 
 - The supply and the bias are steady from time zero, and there's no power-on transient to help but
   the kick. The rest of the circuit is at rest then, however large that is.
 - A kick over half the settled amplitude leaves so short a time that it can be out by 1%, or by
   several just under ninety percent. An absurd one, such as 1,000 A, can make a lagging bias seem to squeg.
 - A corner doesn't change the crystal or the passive parts, so give the worst-case crystal resistance.
-- The crystal is taken to have a high Q, and to run at its load resonance. The amplifier really pulls
-  it a little from that, which usually puts the amplitude out by a thousandth or so. With a Q of
-  10,000 or less, as in a ceramic resonator, the amplitude can be out by 2% and the time by 8%.
-- Only the drain is held between the rails, and not the crystal's side of a series resistor. The
-  resistor doesn't move the frequency.
+- The crystal is taken to have a high Q, and a motional capacitance far below its shunt. At a tenth of
+  the shunt, as in a ceramic resonator, the time is usually good to 2%, but can be out by 10% or more.
+- Only the drain is held between the rails, and not the crystal's side of a series resistor.
 - A cycle is stepped one way with a resistor and another way without. Each is usually good to 0.1%,
   but an amplifier with many times the transconductance that it needs makes sharp edges. At 16 MHz and
   0.1 S, the time and the drive level can be out by 0.3% with a small resistor, and 2% with none, so
   a jumper can seem to move them that much. With several siemens, either can be out by far more.
-- The drive level is the settled one. A lagging bias can make the power overshoot that briefly, by
-  40% or more, and that isn't flagged.
 - The input has no protection diodes. If `gate_swing` is over the supply, a real chip would clamp it,
   and the drive level is likely to be overstated.
 - The transconductance is the curve's slope right at the bias point, so sweep in steps that are well
   under the width of the curve's bend, and smooth the sweep if it's rough.
 - The curve is level beyond its ends. A gate may swing past an end that's within a twentieth of the
-  supply of its rail, or past a short one on its way to settling, and that isn't flagged.
+  supply of its rail, or past a short one on its way to settling, and that isn't flagged. So a surge
+  past a short end can have too low a peak.
 
 ## What's proved
 
@@ -269,6 +284,8 @@ Whenever `simulate_corners` succeeds:
   percent of the settled amplitude. It isn't negative.
 - The drive level is half the settled amplitude squared times the crystal's resistance, and the
   overdrive flag is set exactly when that exceeds the rating.
+- The peak drive level is never below the drive level, or the power at any of the envelope's samples.
+  It's zero for a corner that doesn't start.
 - The transconductance and the loop gain are the model's for your parts at that corner, with your
   curve's points smoothed, and then rescaled by your own exponents. A width of zero leaves the points
   as they are. The swings are those of that model's cycle at the settled amplitude.
@@ -302,13 +319,14 @@ Whenever `choose_resistor` succeeds:
 
 - There's one trial for each resistance, in the order given, with an outcome for each corner, in order.
 - Those outcomes are the model's for your parts with that resistor and your kick, and keep the rules
-  above for the gain, the first sample, the time, the drive level and the overdrive flag.
+  above for the gain, the first sample, the time, the drive level, the peak and the overdrive flag.
 - Each verdict is the one that its outcomes call for. A failed trial lists exactly its faulty corners,
   in order, each with exactly its faults, and a headroom is the smaller of the two ratios.
 - A resistor is chosen exactly when some trial passes. No passing trial has more headroom than it, and
   no earlier one has as much.
 - With the chosen resistor, every corner is reported as starting by the deadline, with at least the
-  least gain and swing, and a settled drive level within the rating.
+  least gain and swing. Its drive level, its reported peak and the power at each of its samples are all
+  within the rating.
 
 Whenever it fails, the first four rules above for a failure hold, and a trial and a corner that it
 names are among yours.
@@ -317,13 +335,17 @@ The proofs stop at the model, and don't say that its physics is right. They also
 
 - **That a time is right.** It's proved to be read correctly from the envelope, and compared correctly
   with the deadline. The envelope's samples after the first aren't proved to follow from your circuit.
+- **That a peak is right.** It's proved to cover the samples and the settled amplitude. Finding a surge
+  between the samples or after the last, and not overstating it, is only tested.
+- **That the gain is below one exactly when the circuit dies away from the noise.**
 - **That a corner that squegs gets no time,** nor one that rings between its first sample and 99%, or
   on its way down from a kick.
-- **That the right corner is blamed** for squegging, a subharmonic or extreme numbers. The test for a
-  subharmonic can also give a false alarm with a jumper, as REVIEWS.md shows.
+- **That a corner that's said to ring really does,** and that the right corner is blamed for squegging,
+  a subharmonic or extreme numbers.
 
 The proofs rely on things that are checked on every call: your numbers are in range, the computed ones
-stay finite, the envelope's time never runs backward, and one of its samples does reach ninety percent.
+stay finite, the envelope's time never runs backward, none of its samples is negative, and one of them
+does reach ninety percent.
 
 ## What's only tested
 
@@ -339,6 +361,12 @@ stay finite, the envelope's time never runs backward, and one of its samples doe
   one board squegs in both, and one rings in both.
 - **The kick's physics.** Three kicked start-ups agree with the transient as closely as those above,
   two kicks die away to its settled amplitude, and one rings on its way down in both.
+- **The frequency.** On drawn quartz boards, the gain gives the growth of the whole circuit's pole, to
+  1%. Two start-ups whose amplifier pulls the frequency hard agree with the transient.
+- **The peak,** which agrees with the transient to 1% on 36 kicked start-ups of one transistor, with
+  and without a resistor, and with a quick or a slow bias.
+- **That a steady cycle isn't said to ring** where its drain just touches a rail, on drawn boards, or on
+  two rough sweeps. A jumper doesn't move the feedback resistance at which one board stops ringing.
 - That a kick that's no more than the noise changes nothing, to the last bit, and that a larger one
   doesn't stop or delay a plausible inverter, or move its drive level.
 - That a trial's outcomes are, to the last bit, those of `simulate_corners` with that resistor. Both

@@ -1,5 +1,8 @@
 # Reviews
 
+Both bugs below have since been fixed, and the owner has settled each question. README.md says what
+holds today.
+
 ## 2027-01-07, at 19d12d1
 
 One bug, which is rare, and withholds an answer rather than giving an unsafe one.
