@@ -97,9 +97,6 @@ pub proof fn power_keeps_order(crystal: Crystal, low: F64, high: F64) {
   require 0.0 <= low <= high, high.is_finite()
   claim crystal.power(low) <= crystal.power(high)
 
-  product_keeps_order(low, high, low)
-  product_keeps_order(low, high, high)
-  prove low * low <= high * high
   product_keeps_order(low * low, high * high, crystal.resistance)
 }
 
