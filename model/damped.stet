@@ -5,7 +5,6 @@
 // cycle.stet would crawl. This is Alexander's implicit one, which is stable at any step. Each of
 // its steps is two stages of backward Euler.
 
-import arrays
 import math { tau }
 import extra/dual { Dual }
 import ./cycle { Cycle, Extent, Run, disturbance, fine_steps, repeat_tolerance }
@@ -353,10 +352,12 @@ fn Network.disturbed(self, gate_level: F64, start: Sides, level: F64, sides: Sid
   nudge = disturbance * @scale
   up = @pass(gate_level + level * nudge, start + sides * nudge)
   down = @pass(gate_level - level * nudge, start - sides * nudge)
-  arrays.map(
-    [up.level - down.level, up.drain - down.drain, up.terminal - down.terminal],
-    moved => moved.v / (2.0 * nudge),
-  )
+  span = 2.0 * nudge
+  [
+    (up.level - down.level).v / span,
+    (up.drain - down.drain).v / span,
+    (up.terminal - down.terminal).v / span,
+  ]
 }
 
 // Returns whether a matrix M, which takes a disturbance through a cycle, has an eigenvalue
