@@ -1,37 +1,26 @@
 # Notes
 
-## Open questions
-- **Should a surge past a short end of the sweep make a corner inconclusive?** Only the settled swing
-  does. The curve is taken to be level beyond its ends, so such a surge's peak can be understated, and a
-  choice can pass it. A sweep from ground to the supply avoids that.
-
 ## Rules that must always hold
-1. A corner whose small-signal loop gain is below one is reported as never starting, and never gets
-   a time. No other corner is reported as never starting.
+1. A corner is reported as never starting, and gets no time, exactly when its small-signal loop gain is
+   below one, which is when its circuit dies away from the noise.
 2. The start-up time is the first simulated instant at which the envelope reaches ninety percent of
    its settled amplitude.
 3. The overdrive flag is set exactly when the computed drive level exceeds the stated rating.
-4. I get one result for each corner, in the order I gave them, whichever finishes first. It's
-   the one that I'd get by asking for that corner alone.
+4. I get one result for each corner, in the order I gave them, whichever finishes first. It's exactly
+   the one that I'd get by simulating that corner alone, with the trial's resistor if it's in a trial.
 5. The time and the amplitude are those of the circuit that I described. If they can't be worked
    out, the corner is inconclusive or I get an error, and never a NaN or a half-finished run that
    looks like a pass.
 6. An inconclusive corner can't be read as safe: it has no time, amplitude, swings, drive level, peak
    or overdrive flag.
 7. No time or drive level comes from a settled swing past a short end of the sweep.
-8. A smoothing width of zero changes nothing.
-9. A resistor is chosen only if, with it, every corner starts within my limits and isn't overdriven
-   or inconclusive, and no passing trial has more headroom.
-10. A trial's outcomes are exactly those that I'd get by simulating the board with that resistor alone.
-11. With no resistor, the pin capacitance changes nothing.
-12. A corner whose noise is at least the kick gets exactly the outcome that it gets with no kick.
-13. A corner's envelope, where it has one, begins at the larger of the kick and the noise, at time zero.
-14. A corner whose circuit grows from the noise is never reported as never starting, and one whose circuit
-    dies away from it never gets a time.
-15. I'm told that a corner rings only if it does.
-16. With a chosen resistor, no corner's peak drive level is over the rating.
-17. A starting corner's peak is never below its settled drive level, or the power at any sample of its
+8. I'm told that a corner rings only if it does. README.md's limits give the one known exception.
+9. A corner's envelope, where it has one, begins at the larger of the kick and the noise, at time zero,
+   so a kick that's no more than the noise changes nothing.
+10. A starting corner's peak is never below its settled drive level, or the power at any sample of its
     envelope.
+11. A resistor is chosen only if, with it, every corner starts within my limits, none is inconclusive,
+    and no drive level or peak is over the rating. No passing trial has more headroom.
 
 ## Other rules
 - The kick is the peak current in the motional arm at time zero, and zero means none. It's the same at

@@ -270,7 +270,8 @@ stepped like that just after a kick, to find the peak. Compared with a real boar
   under the width of the curve's bend, and smooth the sweep if it's rough.
 - The curve is level beyond its ends. A gate may swing past an end that's within a twentieth of the
   supply of its rail, or past a short one on its way to settling, and that isn't flagged. So a surge
-  past a short end can have too low a peak.
+  past a short end can have too low a peak. To avoid that, sweep from ground to the supply.
+- A very strong amplifier with a staircase sweep may still be wrongly said to ring.
 
 ## What's proved
 
