@@ -1039,3 +1039,76 @@ test "a choice's problem names the trial and the corner" {
   expect "{ChoiceProblem.unresolvable(TrialCorner { trial: 2, corner: 7 })}"
     == "in the trial at index 2, the corner at index 7 is too extreme to simulate, so check the units"
 }
+
+const squegging_limits = Limits { least_loop_gain: 1.2, deadline: 50e-3, least_drain_swing: 0.3 }
+
+test "a resistor can cure squegging" {
+  tested = squegging_board().damped(0.0)
+  choice = choose_for(tested, [0.0, 300.0, 1e3], squegging_limits, [at_supply(3.0)])
+  expect choice.trials[0].outcomes[0].reason() == :squegs and choice.trials[0].verdict == :undecided
+  expect_faults(choice.trials[2], [[:does_not_start]])
+  expect_dead(choice.trials[2].outcomes[0], 0.631)
+
+  expect choice.chosen == 1
+  expect_pass(choice.trials[1], 1.045)
+  cured = choice.trials[1].outcomes[0]
+  expect_start(cured, 30.02e-3, 1.717e-6, is_overdriven: false)
+  expect is_close(cured.report().peak_drive_level, 1.786e-6, 5e-3)
+}
+
+test "a resistor can cure ringing" {
+  limits = Limits { least_loop_gain: 3.0, deadline: 2.0, least_drain_swing: 1.0 }
+  choice = choose_for(ringing_board().damped(0.0), [100e3, 500e3, 2e6], limits, [at_supply(3.0)])
+  expect choice.trials[0].outcomes[0].reason() == :subharmonic
+  expect choice.trials[0].verdict == :undecided
+  expect_faults(choice.trials[2], [[:does_not_start]])
+  expect_dead(choice.trials[2].outcomes[0], 0.496)
+
+  expect choice.chosen == 1
+  expect_pass(choice.trials[1], 1.529)
+  expect is_close(seconds_to_start(choice.trials[1].outcomes[0].report()), 0.949, 5e-3)
+}
+
+test "a board can surge over its rating with no kick" {
+  limits = Limits { least_loop_gain: 1.5, deadline: 20e-3, least_drain_swing: 0.5 }
+  var tested = surging_board().damped(0.0)
+  tested.crystal.max_drive_level = 9e-6
+  refused = choose_for(tested, [0.0], limits, [nominal])
+  expect_faults(refused.trials[0], [[:surges]])
+  expect refused.chosen is none
+
+  tested.crystal.max_drive_level = 11e-6
+  choice = choose_for(tested, [0.0], limits, [nominal])
+  expect_pass(choice.trials[0], 1.114)
+  expect choice.chosen == 0
+}
+
+test "a choice uses the smoothed curve" {
+  limits = Limits { least_loop_gain: 2.0, deadline: 1.0, least_drain_swing: 1.0 }
+  tested = read_to(10e-6).damped(0.0)
+  rough = choose_for(tested, [0.0], limits, [nominal])
+  expect_pass(rough.trials[0], 1.189)
+  expect rough.chosen == 0
+
+  smooth = choose_for(tested.smoothed(0.1), [0.0], limits, [nominal])
+  expect is_close(smooth.trials[0].outcomes[0].report().loop_gain, 1.623, 5e-3)
+  expect_faults(smooth.trials[0], [[:too_little_gain]])
+  expect smooth.chosen is none
+}
+
+test "a corner that's given twice is listed twice, and a dead one doesn't surge" {
+  tested = squegging_board().damped(0.0).kicked(10e-3)
+  choice = choose_for(tested, [0.0], squegging_limits, [2.0, 3.0, 2.0].map(at_supply))
+  expect_faults(choice.trials[0], [[:does_not_start], [], [:does_not_start]])
+  expect choice.trials[0].outcomes[1].reason() == :squegs
+}
+
+test "only the settled swing makes a sweep too short, so a surge past its end has too low a peak" {
+  whole = surging_board().damped(0.0).kicked(300e-6)
+  expect is_close(simulate_board(whole, [nominal])[0].report().peak_drive_level, 50.2e-6, 5e-3)
+
+  outcome = simulate_board(whole.swept_between(1.1, 1.8), [nominal])[0]
+  expect_start(outcome, 0.102e-3, 7.09e-6, is_overdriven: false)
+  expect is_close(outcome.report().peak_drive_level, 32.7e-6, 5e-3)
+  expect simulate_board(whole.swept_between(1.1, 1.7), [nominal])[0].reason() == :sweep_too_short
+}
