@@ -1,9 +1,9 @@
 import math { tau }
 import ./model/samples {
-  Board, cold, hot, fierce_board, fierce_watch_board, nominal, amplifier_along, amplifier_through,
-  at_supply, between, bipolar, board, gentle, inverter, inverter_board, is_close, linear, quartz,
-  ringing_board, room, squegging_board, strong, watch_board, watch_quartz, frugal_board,
-  off_center_board, pulled_board, surging_board,
+  Board, cold, hot, strong_inverter_board, strong_watch_board, nominal, amplifier_along,
+  amplifier_through, at_supply, between, bipolar, quartz_circuit, gentle, inverter, inverter_board,
+  is_close, linear, quartz, ringing_board, room, squegging_board, moderate, watch_circuit,
+  watch_quartz, frugal_board, off_center_board, pulled_board, surging_board,
 }
 import ./trial { Fault, FaultyCorner, Verdict }
 
@@ -31,7 +31,7 @@ fn reports_for(
 }
 
 fn report_for(amplifier: Amplifier, crystal: Crystal = quartz) -> Report {
-  reports_for(board, crystal, amplifier, [room])[0]
+  reports_for(quartz_circuit, crystal, amplifier, [room])[0]
 }
 
 fn seconds_to_start(report: Report) -> F64 {
@@ -61,7 +61,8 @@ fn expect_inconclusive(outcome: Outcome, corner: Corner, reason: Reason, loop_ga
 fn amplifier_with_gain(loop_gain: F64) -> Amplifier {
   linear(roots.zero_near(2e-4, 1e-5, 0.0, transconductance => {
     amplifier = linear(transconductance)
-    loop_gain - Oscillator.new(board, quartz, amplifier, Curve.new(amplifier), room).loop_gain()
+    loop_gain
+      - Oscillator.new(quartz_circuit, quartz, amplifier, Curve.new(amplifier), room).loop_gain()
   }))
 }
 
@@ -113,7 +114,7 @@ test "each corner's amplifier follows the caller's own exponents, from where it 
   // These are twice the supply, and twice the absolute temperature.
   high = Corner { supply: 4.0, temperature: -73.15 }
   heated = Corner { supply: 2.0, temperature: 126.85 }
-  reports = reports_for(board, quartz, amplifier, [amplifier.measured_at, high, heated])
+  reports = reports_for(quartz_circuit, quartz, amplifier, [amplifier.measured_at, high, heated])
   expect is_close(reports[0].transconductance, 1e-15, 1e-9)
   expect is_close(
     reports[1].transconductance,
@@ -125,7 +126,8 @@ test "each corner's amplifier follows the caller's own exponents, from where it 
 
 test "with exponents of zero, heat only adds noise, and so shortens the start" {
   amplifier = Amplifier { ..inverter(4e-4, 1e-4), supply_exponent: 0.0, temperature_exponent: 0.0 }
-  reports = reports_for(board, quartz, amplifier, [room, Corner { ..room, temperature: 926.85 }])
+  reports =
+    reports_for(quartz_circuit, quartz, amplifier, [room, Corner { ..room, temperature: 926.85 }])
   (cool, heated) = (reports[0], reports[1])
   expect heated.loop_gain == cool.loop_gain
   expect is_close(heated.settled_amplitude, cool.settled_amplitude, 1e-6)
@@ -214,8 +216,8 @@ test "too wide a width understates an inverter's gain, and overstates a lone tra
 
 // Expects a watch crystal to start the same way on both amplifiers.
 fn expect_same_start(amplifier: Amplifier, other: Amplifier) {
-  expected = reports_for(watch_board, watch_quartz, amplifier, [room])[0]
-  report = reports_for(watch_board, watch_quartz, other, [room])[0]
+  expected = reports_for(watch_circuit, watch_quartz, amplifier, [room])[0]
+  report = reports_for(watch_circuit, watch_quartz, other, [room])[0]
   expect is_close(report.settled_amplitude, expected.settled_amplitude, 1e-4)
   expect is_close(seconds_to_start(report), seconds_to_start(expected), 1e-4)
 }
@@ -244,7 +246,7 @@ test "how far a sweep goes beyond the currents that the circuit can use changes 
 }
 
 test "a bias that lags delays the start, and doesn't change where it settles" {
-  circuit = Circuit { ..board, drain_capacitance: 22e-12, feedback_resistance: 1e8 }
+  circuit = Circuit { ..quartz_circuit, drain_capacitance: 22e-12, feedback_resistance: 1e8 }
   corner = Corner { supply: 3.3, temperature: 25.0 }
   amplifier = Amplifier {
     ..amplifier_along(voltage => min(100e-6 * ((voltage - 0.7) / 0.04).expm1(), 20e-3)),
@@ -278,7 +280,7 @@ test "a corner whose amplitude keeps surging and collapsing is inconclusive" {
 
 test "a corner that rings at half the frequency, on its way up or once settled, is inconclusive" {
   (source_current, feedback_resistance) = each((0.6e-6, 4.7e6), (0.2e-6, 3.3e6))
-  circuit = Circuit { ..watch_board, feedback_resistance }
+  circuit = Circuit { ..watch_circuit, feedback_resistance }
   corners = [Corner { ..room, supply: 0.1 }, room]
   outcomes = simulate_corners(circuit, watch_quartz, bipolar(source_current, 20e-6), corners)
   expect outcomes.map(outcome => outcome.reason()) == [none, :subharmonic]
@@ -304,20 +306,20 @@ test "a corner that's too extreme still fails the call, even after an inconclusi
 }
 
 test "a short sweep doesn't hide an overdrive" {
-  (whole, corner) = (inverter_board(strong), at_supply(3.3))
+  (whole, corner) = (inverter_board(moderate), at_supply(3.3))
   expect_start(simulate_board(whole, [corner])[0], 2.90e-3, 782e-6, is_overdriven: true)
   short = simulate_board(whole.swept_between(1.45, 1.85), [corner])[0]
   expect_inconclusive(short, corner, :sweep_too_short, 4.79)
 }
 
-fn strong_between(first: F64, last: F64) -> Outcome {
-  simulate_board(inverter_board(strong).swept_between(first, last), [at_supply(3.3)])[0]
+fn moderate_between(first: F64, last: F64) -> Outcome {
+  simulate_board(inverter_board(moderate).swept_between(first, last), [at_supply(3.3)])[0]
 }
 
 test "a gate may swing past an end that's near its rail, but not past one short end" {
-  expect_start(strong_between(0.1, 3.2), 2.90e-3, 779e-6, is_overdriven: true)
-  expect strong_between(0.2, 3.3).reason() == :sweep_too_short
-  expect strong_between(0.0, 3.1).reason() == :sweep_too_short
+  expect_start(moderate_between(0.1, 3.2), 2.90e-3, 779e-6, is_overdriven: true)
+  expect moderate_between(0.2, 3.3).reason() == :sweep_too_short
+  expect moderate_between(0.0, 3.1).reason() == :sweep_too_short
 }
 
 test "one sweep can be too short for one corner, and long enough for the others" {
@@ -338,7 +340,7 @@ test "squegging and ringing come before a short sweep" {
 
 test "a curve of two knees gets a time once it has points at the rails" {
   knees = [(1.3, -2e-4), (1.7, 2e-4)]
-  outcomes = simulate_corners(board, quartz, amplifier_through(knees), [room])
+  outcomes = simulate_corners(quartz_circuit, quartz, amplifier_through(knees), [room])
   expect outcomes[0].reason() == :sweep_too_short
 
   // The knees are then rounded, which steepens the middle, unless there's a point just inside each.
@@ -389,24 +391,24 @@ test "a larger series resistor lowers the drive level and slows the start" {
     (4.7e3, 1e-12, 3.848, 4.11e-3, 97.2e-6, false),
   )
 
-  outcome = simulate_board(inverter_board(strong).damped(ohms, pin), [nominal])[0]
+  outcome = simulate_board(inverter_board(moderate).damped(ohms, pin), [nominal])[0]
   expect is_close(outcome.report().loop_gain, loop_gain, 5e-3)
   expect_start(outcome, seconds, watts, is_overdriven)
 }
 
 test "too large a series resistor stops the board" {
-  expect_dead(simulate_board(inverter_board(strong).damped(4.7e3), [nominal])[0], 0.985)
+  expect_dead(simulate_board(inverter_board(moderate).damped(4.7e3), [nominal])[0], 0.985)
 }
 
 test "the drain's swing is measured on the amplifier's side of the resistor" {
-  report = simulate_board(inverter_board(strong).damped(2.2e3), [nominal])[0].report()
+  report = simulate_board(inverter_board(moderate).damped(2.2e3), [nominal])[0].report()
   expect is_close(report.gate_swing, 1.896, 5e-3)
   expect report.drain_swing == 3.3
 }
 
 test "a series resistor starts a watch crystal whose amplifier is too strong for it" {
-  expect_dead(simulate_board(fierce_watch_board(), [nominal])[0], -5.54)
-  outcome = simulate_board(fierce_watch_board().damped(1e6), [nominal])[0]
+  expect_dead(simulate_board(strong_watch_board(), [nominal])[0], -5.54)
+  outcome = simulate_board(strong_watch_board().damped(1e6), [nominal])[0]
   expect is_close(outcome.report().loop_gain, 7.704, 5e-3)
   expect_start(outcome, 0.894, 0.352e-6, is_overdriven: false)
 }
@@ -428,13 +430,13 @@ test "a slow crystal on a strong inverter has its transient's gain and time" {
 test "a jumper changes nothing, however small it and the pin capacitance are" {
   (ohms, pin) = each((0.0, 4e-12), (1.0, 4e-12), (5e-324, 5e-324))
   corner = Corner { supply: 1.8, temperature: 125.0 }
-  outcome = simulate_board(fierce_watch_board().damped(ohms, pin), [corner])[0]
+  outcome = simulate_board(strong_watch_board().damped(ohms, pin), [corner])[0]
   expect is_close(outcome.report().loop_gain, 3.978, 5e-3)
   expect_start(outcome, 1.864, 0.1358e-6, is_overdriven: false)
 }
 
 test "with no resistor, the pin capacitance changes nothing at all" {
-  (tested, corner) = (inverter_board(strong), nominal)
+  (tested, corner) = (inverter_board(moderate), nominal)
   expect simulate_board(tested.damped(0.0, each(1e-15, 21.9e-12)), [corner])
     == simulate_board(tested.damped(0.0, 0.0), [corner])
 }
@@ -484,7 +486,7 @@ test "a kick shortens the start, and leaves the gain and the drive level as they
     (0.0, 100e-6, 4.793, 0.799e-3, 782e-6, true),
   )
 
-  outcome = simulate_board(inverter_board(strong).damped(ohms).kicked(kick), [nominal])[0]
+  outcome = simulate_board(inverter_board(moderate).damped(ohms).kicked(kick), [nominal])[0]
   expect is_close(outcome.report().loop_gain, loop_gain, 5e-3)
   expect_start(outcome, seconds, watts, is_overdriven)
   if kick > 0.0 {
@@ -493,7 +495,7 @@ test "a kick shortens the start, and leaves the gain and the drive level as they
 }
 
 test "one kick can be under a hot corner's noise, and over a cold one's" {
-  tested = inverter_board(strong).damped(2.2e3)
+  tested = inverter_board(moderate).damped(2.2e3)
   unkicked = simulate_board(tested, [hot, cold])
   kicked = simulate_board(tested.kicked(0.7e-9), [hot, cold])
   expect kicked[0] == unkicked[0]
@@ -507,7 +509,7 @@ test "one kick can be under a hot corner's noise, and over a cold one's" {
 }
 
 test "a watch crystal has the same kick at every corner" {
-  outcomes = simulate_board(fierce_watch_board().damped(1e6).kicked(0.1e-6), [hot, cold])
+  outcomes = simulate_board(strong_watch_board().damped(1e6).kicked(0.1e-6), [hot, cold])
   expect_start(outcomes[0], 0.331, 0.2945e-6, is_overdriven: false)
   expect_start(outcomes[1], 0.443, 0.415e-6, is_overdriven: false)
   expect outcomes.all(outcome => outcome.report().envelope[0].amplitude == 0.1e-6)
@@ -529,8 +531,8 @@ test "a kick that's no more than the noise changes nothing at all, whatever the 
 test "a kick near the settled amplitude or over it starts at once, and doesn't hide an overdrive" {
   // The last of these has a lagging bias.
   (tested, corner) = each(
-    (inverter_board(strong), nominal),
-    (inverter_board(strong).damped(1e3), nominal),
+    (inverter_board(moderate), nominal),
+    (inverter_board(moderate).damped(1e3), nominal),
     (squegging_board(), at_supply(5.0)),
   )
 
@@ -560,19 +562,21 @@ test "the peak counts a surge after the envelope's end, and the overdrive flag d
 
 test "the peak of a kick that only dies away is exactly its own power, however absurd it is" {
   kick = each(20e-3, 0.2, 10.0, 1e5)
-  report =
-    simulate_board(fierce_board().damped(each(0.0, 10e3)).kicked(kick), [nominal])[0].report()
+  report = simulate_board(strong_inverter_board().damped(each(0.0, 10e3)).kicked(kick), [
+    nominal,
+  ])[0].report()
   expect report.peak_drive_level == kick * kick * 30.0 / 2.0
 }
 
 test "the peak of a board that never overshoots is exactly its drive level" {
-  tested = each(fierce_board().damped(10e3), inverter_board(gentle)).kicked(each(0.0, 1e-4))
+  tested =
+    each(strong_inverter_board().damped(10e3), inverter_board(gentle)).kicked(each(0.0, 1e-4))
   report = simulate_board(tested, [nominal])[0].report()
   expect report.peak_drive_level == report.drive_level
 }
 
 test "a corner that rings only on its way down from a kick is inconclusive" {
-  circuit = Circuit { ..watch_board, feedback_resistance: 4.7e6 }
+  circuit = Circuit { ..watch_circuit, feedback_resistance: 4.7e6 }
   tested = Board { circuit, crystal: watch_quartz, amplifier: bipolar(0.2e-6, 20e-6) }
   expect seconds_to_start(simulate_board(tested.kicked(1e-6), [room])[0].report()) == 0.0
   expect simulate_board(tested.kicked(7e-6), [room])[0].reason() == :subharmonic
@@ -590,7 +594,7 @@ test "a board that rings on its way up settles without that, from any kick that'
 test "no kick hides squegging or a short sweep" {
   (tested, supply, reason) = each(
     (squegging_board(), 3.0, Reason.squegs),
-    (inverter_board(strong).swept_between(1.45, 1.85), 3.3, Reason.sweep_too_short),
+    (inverter_board(moderate).swept_between(1.45, 1.85), 3.3, Reason.sweep_too_short),
   )
 
   outcome = simulate_board(tested.kicked(each(1e-7, 1e-4, 1e-2)), [at_supply(supply)])[0]
@@ -599,12 +603,12 @@ test "no kick hides squegging or a short sweep" {
 
 test "a kick that dies back into the noise stalls" {
   amplifier = amplifier_through([(1.5 - 1e-9, -1e-12), (1.5 + 1e-9, 1e-12)])
-  tested = Board { circuit: board, crystal: quartz, amplifier }.kicked(each(1e-9, 1e-3))
+  tested = Board { circuit: quartz_circuit, crystal: quartz, amplifier }.kicked(each(1e-9, 1e-3))
   expect simulate_board(tested, [room])[0].report().startup == :stalls
 }
 
 test "no kick starts a corner whose loop gain is below one" {
-  tested = inverter_board(strong).damped(4.7e3).kicked(each(1e-6, 1e-3, 1e300))
+  tested = inverter_board(moderate).damped(4.7e3).kicked(each(1e-6, 1e-3, 1e300))
   expect_dead(simulate_board(tested, [nominal])[0], 0.985)
 }
 
@@ -654,11 +658,11 @@ test "reports keep the corners' order, though the quick ones finish first" {
     temperature: F64(i),
   })
 
-  alone = corners.map(corner => reports_for(board, quartz, amplifier, [corner])[0])
+  alone = corners.map(corner => reports_for(quartz_circuit, quartz, amplifier, [corner])[0])
   expect alone.map(report => report.corner) == corners
   expect alone.count(report => report.startup is :starts_after(_)) == 3
   simulate(only: [], () => {
-    expect reports_for(board, quartz, amplifier, corners) == alone
+    expect reports_for(quartz_circuit, quartz, amplifier, corners) == alone
   })
 }
 
@@ -666,14 +670,14 @@ test "a stalled corner and dead ones keep their places, in any order of tasks" {
   amplifier = amplifier_through([(1.5 - 1e-9, -1e-12), (1.5 + 1e-9, 1e-12)])
   corners = [room, Corner { ..room, supply: 0.2 }, Corner { ..room, supply: 0.1 }]
   simulate(only: [], () => {
-    reports = reports_for(board, quartz, amplifier, corners)
+    reports = reports_for(quartz_circuit, quartz, amplifier, corners)
     expect reports.map(report => report.corner) == corners
     expect reports.map(report => report.startup) == [:stalls, :never_starts, :never_starts]
   })
 }
 
 test "no corners give no reports" {
-  expect simulate_corners(board, quartz, inverter(1e-3, 1e-3), []).is_empty()
+  expect simulate_corners(quartz_circuit, quartz, inverter(1e-3, 1e-3), []).is_empty()
 }
 
 test "a bad curve is refused" {
@@ -689,7 +693,12 @@ test "a voltage that two merged sweeps rounded differently is refused, like any 
 
 test "a corner that overflows is named" {
   corners = [Corner { ..room, supply: 0.1 }, Corner { ..room, supply: 1e200 }]
-  expect simulate_corners(board, quartz, inverter(1e-3, 1e-3), corners) fails :unresolvable(1)
+  expect simulate_corners(
+    quartz_circuit,
+    quartz,
+    inverter(1e-3, 1e-3),
+    corners,
+  ) fails :unresolvable(1)
 }
 
 test "of two corners that fail, the first is named, though the second fails sooner" {
@@ -697,7 +706,7 @@ test "of two corners that fail, the first is named, though the second fails soon
   amplifier = amplifier_through([(0.0, -1.5e-3), (2.0, 5e-4), (2.5, 1e-3), (2.500001, 10.0)])
   corners = [room, Corner { ..room, supply: 1e200 }]
   simulate(only: [], () => {
-    expect simulate_corners(board, quartz, amplifier, corners) fails :unresolvable(0)
+    expect simulate_corners(quartz_circuit, quartz, amplifier, corners) fails :unresolvable(0)
   })
 }
 
@@ -791,7 +800,7 @@ test "a lopsided amplifier with enough gain gets a time, however slow its bias" 
     output_resistance: 1e5,
   }
 
-  circuit = Circuit { ..board, feedback_resistance: each(2e5, 2e7, 2e9) }
+  circuit = Circuit { ..quartz_circuit, feedback_resistance: each(2e5, 2e7, 2e9) }
   corner = Corner { supply: 2.5, temperature: 85.0 }
   report = reports_for(circuit, quartz, amplifier, [corner])[0]
   expect seconds_to_start(report) > 0.0
@@ -841,7 +850,7 @@ fn expect_pass(tried: Trial, headroom: F64) {
 
 test "the resistor with the most headroom is chosen, and each other one says why it lost" {
   set_time_limit(120s)
-  choice = choose_for(fierce_board(), stock)
+  choice = choose_for(strong_inverter_board(), stock)
   expect choice.trials.map(tried => tried.resistance) == [22e3, 4.7e3, 10e3, 6.8e3]
   expect_faults(choice.trials[0], [[:too_little_gain], []])
   expect_faults(choice.trials[1], [[], [:overdriven]])
@@ -869,7 +878,7 @@ test "the resistor with the most headroom is chosen, and each other one says why
 
 test "an earlier deadline rules out the larger resistors" {
   set_time_limit(120s)
-  choice = choose_for(fierce_board(), stock, Limits { ..usual_limits, deadline: 3e-3 })
+  choice = choose_for(strong_inverter_board(), stock, Limits { ..usual_limits, deadline: 3e-3 })
   expect_faults(choice.trials[0], [[:too_little_gain, :late], [:late]])
   expect_faults(choice.trials[2], [[:late], []])
   expect choice.chosen == 3
@@ -877,8 +886,11 @@ test "an earlier deadline rules out the larger resistors" {
 
 test "every trial has the kick, so a resistor that was late can be chosen" {
   set_time_limit(120s)
-  choice =
-    choose_for(fierce_board().kicked(10e-6), stock, Limits { ..usual_limits, deadline: 3e-3 })
+  choice = choose_for(strong_inverter_board().kicked(10e-6), stock, Limits {
+    ..usual_limits,
+    deadline: 3e-3,
+  })
+
   expect_faults(choice.trials[0], [[:too_little_gain, :late], []])
   expect_faults(choice.trials[1], [[], [:overdriven]])
   expect_pass(choice.trials[2], 1.657)
@@ -909,8 +921,11 @@ test "a surge that's within the rating costs no headroom" {
 
 test "a kick that's within the rating can be the peak of a trial that's chosen" {
   set_time_limit(120s)
-  choice =
-    choose_for(fierce_board().kicked(2.5e-3), stock, Limits { ..usual_limits, deadline: 1e-3 })
+  choice = choose_for(strong_inverter_board().kicked(2.5e-3), stock, Limits {
+    ..usual_limits,
+    deadline: 1e-3,
+  })
+
   expect_faults(choice.trials[0], [[:too_little_gain], []])
   expect_faults(choice.trials[1], [[], [:overdriven]])
   expect_pass(choice.trials[2], 1.657)
@@ -923,8 +938,11 @@ test "a kick that's within the rating can be the peak of a trial that's chosen" 
 
 test "a kick that's over the rating by itself leaves no choice" {
   set_time_limit(120s)
-  choice =
-    choose_for(fierce_board().kicked(10e-3), stock, Limits { ..usual_limits, deadline: 1e-3 })
+  choice = choose_for(strong_inverter_board().kicked(10e-3), stock, Limits {
+    ..usual_limits,
+    deadline: 1e-3,
+  })
+
   expect choice.chosen is none
   expect_faults(choice.trials[0], [[:too_little_gain, :surges], [:surges]])
   expect_faults(choice.trials[1], [[:surges], [:overdriven]])
@@ -937,7 +955,8 @@ test "a kick that's over the rating by itself leaves no choice" {
 
 test "a least swing above one corner's supply leaves no choice" {
   set_time_limit(120s)
-  choice = choose_for(fierce_board(), stock, Limits { ..usual_limits, least_drain_swing: 3.2 })
+  choice =
+    choose_for(strong_inverter_board(), stock, Limits { ..usual_limits, least_drain_swing: 3.2 })
   expect_faults(choice.trials[0], [[:too_little_gain, :too_little_swing], []])
   expect_faults(choice.trials[1], [[:too_little_swing], [:overdriven]])
   expect_faults(choice.trials[2], [[:too_little_swing], []])
@@ -948,7 +967,7 @@ test "a least swing above one corner's supply leaves no choice" {
 test "too small a resistor can stop a watch crystal, and the earlier of two alike is chosen" {
   set_time_limit(120s)
   limits = Limits { least_loop_gain: 3.0, deadline: 2.0, least_drain_swing: 2.0 }
-  choice = choose_for(fierce_watch_board(), [330e3, 1e6, 2.2e6, 2.2e6], limits)
+  choice = choose_for(strong_watch_board(), [330e3, 1e6, 2.2e6, 2.2e6], limits)
   expect_faults(choice.trials[0], [[], [:does_not_start]])
   expect_dead(choice.trials[0].outcomes[1], -1.027)
   expect_pass(choice.trials[1], 1.205)
@@ -975,7 +994,7 @@ test "a jumper can be chosen" {
 
 test "a trial whose sweep is too short is undecided, and is never chosen" {
   set_time_limit(120s)
-  short = fierce_board().swept_between(0.9, 2.4)
+  short = strong_inverter_board().swept_between(0.9, 2.4)
   alone = choose_for(short, [6.8e3])
   expect alone.trials[0].outcomes.map(outcome => outcome.reason())
     == [:sweep_too_short, :sweep_too_short]
@@ -988,7 +1007,7 @@ test "a trial whose sweep is too short is undecided, and is never chosen" {
 
 test "too little gain fails a trial, even where its sweep is too short" {
   set_time_limit(120s)
-  short = fierce_board().swept_between(0.9, 2.4)
+  short = strong_inverter_board().swept_between(0.9, 2.4)
   choice = choose_for(short, [6.8e3, 10e3], Limits { ..usual_limits, least_loop_gain: 15.0 })
   for tried in choice.trials { expect_faults(tried, [[:too_little_gain], []]) }
   expect choice.trials.size == 2 and choice.chosen is none
@@ -996,7 +1015,7 @@ test "too little gain fails a trial, even where its sweep is too short" {
 
 test "a trial's outcomes are those of the board with that resistor alone, and not its own" {
   set_time_limit(120s)
-  (tested, corners) = (inverter_board(strong).damped(1e3), [nominal, at_supply(0.5)])
+  (tested, corners) = (inverter_board(moderate).damped(1e3), [nominal, at_supply(0.5)])
   choice = choose_for(tested, [2.2e3, 0.0, 4.7e3], corners: corners)
   for tried in choice.trials {
     expect tried.outcomes == simulate_board(tested.damped(tried.resistance), corners)
@@ -1004,12 +1023,14 @@ test "a trial's outcomes are those of the board with that resistor alone, and no
 }
 
 test "no resistances give no trials and no choice, but a bad curve is still refused" {
-  expect choose_for(fierce_board(), []) == Choice { trials: [], chosen: none }
-  expect choose_for(fierce_board().swept_between(0.0, 0.0), []) fails :bad_curve(:too_few_points)
+  expect choose_for(strong_inverter_board(), []) == Choice { trials: [], chosen: none }
+  expect choose_for(strong_inverter_board().swept_between(0.0, 0.0), []) fails :bad_curve(
+    :too_few_points
+  )
 }
 
 test "a corner that's too extreme fails the choice, and is named with the first trial" {
-  expect choose_for(fierce_board(), [10e3, 6.8e3], corners: [
+  expect choose_for(strong_inverter_board(), [10e3, 6.8e3], corners: [
     hot,
     at_supply(1e200),
   ]) fails :unresolvable(TrialCorner { trial: 0, corner: 1 })
@@ -1018,7 +1039,7 @@ test "a corner that's too extreme fails the choice, and is named with the first 
 test "a later trial that's too extreme is named, with its first such corner in any order of tasks" {
   // An open circuit never starts. With no resistor, the leap is too steep to step through.
   amplifier = amplifier_through([(0.0, -1.5e-3), (2.0, 5e-4), (2.5, 1e-3), (2.500001, 10.0)])
-  tested = Board { circuit: board, crystal: quartz, amplifier }.damped(0.0)
+  tested = Board { circuit: quartz_circuit, crystal: quartz, amplifier }.damped(0.0)
   corners = [Corner { ..room, supply: 0.1 }, room, Corner { ..room, supply: 4.0 }]
   simulate(only: [], () => {
     expect choose_for(tested, [1e12, 0.0, 0.0], corners: corners) fails :unresolvable(TrialCorner {
@@ -1031,7 +1052,7 @@ test "a later trial that's too extreme is named, with its first such corner in a
 test "a canceled choice fails, even if none of its corners would start" {
   _ = tasks.within(1ms, () => {
     _ = tasks.sleep(1s)
-    expect choose_for(fierce_board(), [each(10e3, 1e9)]) fails :canceled
+    expect choose_for(strong_inverter_board(), [each(10e3, 1e9)]) fails :canceled
   })
 }
 

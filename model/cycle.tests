@@ -1,13 +1,13 @@
 import ./curve { Curve }
 import ./parts { Amplifier, Circuit, Crystal }
 import ./samples {
-  amplifier_along, amplifier_through, bipolar, board, inverter, is_close, linear, quartz, room,
-  watch_board, watch_quartz,
+  amplifier_along, amplifier_through, bipolar, quartz_circuit, inverter, is_close, linear, quartz,
+  room, watch_circuit, watch_quartz,
 }
 
 fn oscillator(
   amplifier: Amplifier,
-  circuit: Circuit = board,
+  circuit: Circuit = quartz_circuit,
   crystal: Crystal = quartz,
 ) -> Oscillator {
   Oscillator.new(circuit, crystal, amplifier, Curve.new(amplifier), room)
@@ -27,7 +27,7 @@ test "a tiny cycle grows as the small-signal loop gain says" {
     output_resistance: each(2e3, 1e15),
   }
 
-  tested = oscillator(amplifier, Circuit { ..board, feedback_resistance: each(2e4, 1e7) })
+  tested = oscillator(amplifier, Circuit { ..quartz_circuit, feedback_resistance: each(2e4, 1e7) })
   expect is_close(measured_gain(tested, 1e-9), tested.loop_gain(), 1e-4)
 }
 
@@ -45,12 +45,12 @@ fn bessel(order: Int, x: F64) -> F64 {
 test "an exponential transistor on a current source loses gain as Bessel's functions say" {
   // The formula holds for a gate whose swing is a sine wave, so there's next to no shunt.
   amplifier = amplifier_along(voltage => 10e-6 * (min(voltage - 1.5, 0.6) / 0.05).expm1())
-  tested = oscillator(amplifier, board, Crystal { ..quartz, shunt_capacitance: 1e-14 })
+  tested = oscillator(amplifier, quartz_circuit, Crystal { ..quartz, shunt_capacitance: 1e-14 })
   swing = each(0.5, 2.0, 5.0)
-  amplitude = swing * 0.05 * tested.frequency * board.gate_capacitance
+  amplitude = swing * 0.05 * tested.frequency * quartz_circuit.gate_capacitance
 
   // The feedback resistor's loss doesn't depend on the amplitude.
-  resistor = oscillator(inverter(1e-12, 1.0), board, tested.crystal).loop_gain()
+  resistor = oscillator(inverter(1e-12, 1.0), quartz_circuit, tested.crystal).loop_gain()
   remaining = (measured_gain(tested, amplitude) - resistor) / (tested.loop_gain() - resistor)
   expect is_close(remaining, 2.0 * bessel(1, swing) / (swing * bessel(0, swing)), 5e-3)
 }
@@ -66,7 +66,7 @@ test "the rails limit an amplifier that never saturates" {
 
 test "an unsustainable amplitude dies away, however strong the amplifier and wherever its bias" {
   circuit = Circuit {
-    ..board,
+    ..quartz_circuit,
     feedback_resistance: each(1e3, 1e6),
     series_resistance: each(0.0, 400.0),
     pin_capacitance: 4e-12,
@@ -105,7 +105,7 @@ test "the cycle that repeats is the one whose gate level holds still" {
 }
 
 test "a gate level that's drifting gives the same growth, however many steps are taken" {
-  tested = oscillator(bipolar(0.2e-6, 20e-6), watch_board, watch_quartz)
+  tested = oscillator(bipolar(0.2e-6, 20e-6), watch_circuit, watch_quartz)
   (amplitude, level) = (each(1e-8, 1e-7, 1e-6), tested.bias + each(-0.5, 0.5))
   usual = Network.new(tested, amplitude)
   fine = Network { ..usual, steps: 16 * usual.steps }
@@ -117,7 +117,7 @@ test "a gate level that's drifting gives the same growth, however many steps are
 }
 
 test "a cycle alternates exactly when a long run of cycles leaves it" {
-  circuit = Circuit { ..watch_board, feedback_resistance: each(2.2e6, 4.7e6, 25e6) }
+  circuit = Circuit { ..watch_circuit, feedback_resistance: each(2.2e6, 4.7e6, 25e6) }
   tested = oscillator(bipolar(0.6e-6, 20e-6), circuit, watch_quartz)
   amplitude = each(1e-12, 1e-7, 5e-7, 1.5e-6)
   repeating = repeating_cycle(tested, amplitude)
@@ -161,7 +161,7 @@ test "the cliffs in a rough sweep don't make a steady cycle seem to alternate" {
 
 test "nor do those cliffs make one seem to alternate behind a resistor" {
   set_time_limit(120s)
-  circuit = Circuit { ..watch_board, series_resistance: 470e3, pin_capacitance: 9.4e-12 }
+  circuit = Circuit { ..watch_circuit, series_resistance: 470e3, pin_capacitance: 9.4e-12 }
   crystal = Crystal { ..watch_quartz, shunt_capacitance: 2.3e-12 }
   tested = oscillator(rough_inverter(76e-6, 1.7, 5e6), circuit, crystal)
   for step in 100..300 {
@@ -170,7 +170,7 @@ test "nor do those cliffs make one seem to alternate behind a resistor" {
 }
 
 test "cutting the curve off changes no cycle, even one that drives the gate past the cut" {
-  tested = oscillator(bipolar(0.2e-6, 2e-3), watch_board, watch_quartz)
+  tested = oscillator(bipolar(0.2e-6, 2e-3), watch_circuit, watch_quartz)
   amplitude = each(1e-7, 2e-6, 2e-5)
 
   // A gate level that's far too high holds the drain at ground for much of the cycle.
@@ -183,6 +183,7 @@ test "cutting the curve off changes no cycle, even one that drives the gate past
 }
 
 test "a circuit that's far faster than its crystal is unresolvable" {
-  shorted = oscillator(inverter(1e-3, 1e-3), Circuit { ..board, feedback_resistance: 1e-3 })
+  shorted =
+    oscillator(inverter(1e-3, 1e-3), Circuit { ..quartz_circuit, feedback_resistance: 1e-3 })
   expect repeating_cycle(shorted, 1e-6) fails Unresolvable {}
 }

@@ -1,10 +1,10 @@
 import math { tau }
 import ./samples {
-  Board, amplifier_along, amplifier_through, between, board, fierce_watch_board, inverter_board,
-  is_close, linear, nominal, quartz, room, strong,
+  Board, amplifier_along, amplifier_through, between, quartz_circuit, strong_watch_board,
+  inverter_board, is_close, linear, nominal, quartz, room, moderate,
 }
 
-const lossless_board = Circuit { ..board, feedback_resistance: 1e15 }
+const lossless_board = Circuit { ..quartz_circuit, feedback_resistance: 1e15 }
 
 fn oscillator(circuit: Circuit, amplifier: Amplifier, corner: Corner = room) -> Oscillator {
   Oscillator.new(circuit, quartz, amplifier, Curve.new(amplifier), corner)
@@ -13,7 +13,7 @@ fn oscillator(circuit: Circuit, amplifier: Amplifier, corner: Corner = room) -> 
 test "it runs at the load resonance, or at the crystal's own parallel one with a huge amplifier" {
   (transconductance, load) = each((1e-6, 14.1224e-12), (1e3, 2e-12))
   series = 1.0 / (0.02 * 4.95e-15).sqrt()
-  frequency = oscillator(board, linear(transconductance)).frequency
+  frequency = oscillator(quartz_circuit, linear(transconductance)).frequency
   expect is_close(frequency / tau, 16e6, 1e-3)
   expect is_close(frequency / series - 1.0, 4.95e-15 / (2.0 * load), 1e-3)
 }
@@ -26,15 +26,16 @@ test "a crystal resonates with a coil, even one that's too large for quick corre
 
 test "a square-law transistor is biased where it takes its source's current" {
   amplifier = amplifier_along(voltage => 1e-3 * max(voltage - 0.5, 0.0).powi(2) - 250e-6)
-  biased = oscillator(board, amplifier)
+  biased = oscillator(quartz_circuit, amplifier)
   expect biased.bias.is_near(1.0, 1e-9)
   expect is_close(biased.transconductance(), 1e-3, 1e-3)
-  expect oscillator(board, amplifier, Corner { ..room, supply: 2.4 }).bias.is_near(0.8, 1e-9)
+  expect oscillator(quartz_circuit, amplifier, Corner { ..room, supply: 2.4 }).bias
+    .is_near(0.8, 1e-9)
 }
 
 test "the output resistance pulls the bias toward half the supply" {
   amplifier = Amplifier { ..amplifier_through([(0.0, -1e-3), (3.0, 2e-3)]), output_resistance: 1e3 }
-  expect oscillator(board, amplifier).bias.is_near(1.25, 1e-12)
+  expect oscillator(quartz_circuit, amplifier).bias.is_near(1.25, 1e-12)
 }
 
 // The formula is from Vittoz, Degrauwe and Bitz, "High-performance crystal oscillator circuits".
@@ -51,12 +52,13 @@ test "the loop gain of a lossless circuit is the textbook's" {
 test "each resistor costs loop gain" {
   lossless = oscillator(lossless_board, linear(1e-3)).loop_gain()
   loaded = Amplifier { ..linear(1e-3), output_resistance: 1e4 }
-  expect oscillator(board, linear(1e-3)).loop_gain() < lossless - 0.005
+  expect oscillator(quartz_circuit, linear(1e-3)).loop_gain() < lossless - 0.005
   expect oscillator(lossless_board, loaded).loop_gain() < lossless - 0.1
 }
 
 test "an amplifier with a dead zone at its bias point has no gain" {
-  dead = oscillator(board, amplifier_through([(0.0, -1.0), (1.0, 0.0), (2.0, 0.0), (3.0, 1.0)]))
+  dead =
+    oscillator(quartz_circuit, amplifier_through([(0.0, -1.0), (1.0, 0.0), (2.0, 0.0), (3.0, 1.0)]))
   expect dead.transconductance() == 0.0
   expect dead.loop_gain() < 0.0
 }
@@ -75,16 +77,20 @@ test "a series resistor costs gain, and costs more with more capacitance at the 
     (4.7e3, 1e-12, 3.848),
   )
 
-  expect is_close(at_nominal(inverter_board(strong).damped(ohms, pin)).loop_gain(), loop_gain, 5e-3)
+  expect is_close(
+    at_nominal(inverter_board(moderate).damped(ohms, pin)).loop_gain(),
+    loop_gain,
+    5e-3,
+  )
 }
 
 test "a series resistor gives gain to a board that has too much transconductance" {
-  expect is_close(at_nominal(fierce_watch_board()).loop_gain(), -5.54, 5e-3)
-  expect is_close(at_nominal(fierce_watch_board().damped(1e6)).loop_gain(), 7.704, 5e-3)
+  expect is_close(at_nominal(strong_watch_board()).loop_gain(), -5.54, 5e-3)
+  expect is_close(at_nominal(strong_watch_board().damped(1e6)).loop_gain(), 7.704, 5e-3)
 }
 
 test "a jumper leaves the gain and the frequency as they are, and no resistor moves the bias" {
-  tested = each(inverter_board(strong), fierce_watch_board())
+  tested = each(inverter_board(moderate), strong_watch_board())
   (direct, jumper) = (at_nominal(tested), at_nominal(tested.damped(each(5e-324, 1e-9))))
   expect is_close(jumper.loop_gain(), direct.loop_gain(), 1e-9)
   expect is_close(jumper.frequency, direct.frequency, 1e-12)
@@ -94,7 +100,7 @@ test "a jumper leaves the gain and the frequency as they are, and no resistor mo
 }
 
 test "a resistor that's as good as an open circuit leaves too little gain, and doesn't overflow" {
-  tested = each(inverter_board(strong), fierce_watch_board()).damped(each(1e12, F64.max_value()))
+  tested = each(inverter_board(moderate), strong_watch_board()).damped(each(1e12, F64.max_value()))
   expect at_nominal(tested).loop_gain() < 1.0
 }
 

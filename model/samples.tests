@@ -4,7 +4,7 @@ import ./parts { Amplifier, Circuit, Corner, Crystal, CurvePoint, NotNegative, P
 
 pub const room = Corner { supply: 3.0, temperature: 26.85 }  // That's 300 K.
 
-pub const board = Circuit {
+pub const quartz_circuit = Circuit {
   gate_capacitance: 22e-12,
   drain_capacitance: 27e-12,
   feedback_resistance: 1e6,
@@ -19,7 +19,7 @@ pub const quartz = Crystal {
   max_drive_level: 100e-6,
 }
 
-pub const watch_board = Circuit {
+pub const watch_circuit = Circuit {
   gate_capacitance: 12e-12,
   drain_capacitance: 12e-12,
   feedback_resistance: 25e6,
@@ -34,13 +34,16 @@ pub const watch_quartz = Crystal {
   max_drive_level: 0.5e-6,
 }
 
+// So many ohms that they make no difference.
+const open_circuit = 1e15
+
 pub fn amplifier_through(points: [(F64, F64)]) -> Amplifier {
   Amplifier {
     curve: points.map(((voltage, current)) => CurvePoint { voltage, current }),
     measured_at: room,
     supply_exponent: 2.0,
     temperature_exponent: -1.5,
-    output_resistance: 1e15,
+    output_resistance: open_circuit,
   }
 }
 
@@ -48,9 +51,15 @@ pub fn linear(transconductance: F64) -> Amplifier {
   amplifier_through([(0.0, -1.5 * transconductance), (3.0, 1.5 * transconductance)])
 }
 
-// Samples a current curve every 10 mV, from ground to the supply.
-pub fn amplifier_along(current: fn(F64) -> F64) -> Amplifier {
-  amplifier_through(List.filled_by(301, i => (F64(i) / 100.0, current(F64(i) / 100.0))))
+// Samples a current curve every 10 mV, from ground to the supply that it's measured at.
+pub fn amplifier_along(
+  current: fn(F64) -> F64,
+  measured_at: Corner = room,
+  output_resistance: Positive = open_circuit,
+) -> Amplifier {
+  steps = (100.0 * measured_at.supply).round().to_int() else panic("the supply is absurd")
+  points = List.filled_by(steps + 1, i => (F64(i) / 100.0, current(F64(i) / 100.0)))
+  Amplifier { ..amplifier_through(points), measured_at, output_resistance }
 }
 
 // An inverter that switches at half the supply, and saturates at `max_current`.
@@ -78,26 +87,17 @@ pub data Board { circuit: Circuit, crystal: Crystal, amplifier: Amplifier }
 
 pub fn at_supply(supply: F64) -> Corner { Corner { supply, temperature: 25.0 } }
 
-// Samples a current curve every 10 mV, from ground to a supply of `steps` times that.
-fn swept(steps: Size, output_resistance: F64, current: fn(F64) -> F64) -> Amplifier {
-  Amplifier {
-    ..amplifier_through(List.filled_by(steps + 1, i => (F64(i) / 100.0, current(F64(i) / 100.0)))),
-    measured_at: at_supply(F64(steps) / 100.0),
-    output_resistance,
-  }
-}
-
 // A 16 MHz crystal on an inverter that's swept at 3.3 V.
 pub fn inverter_board(current: fn(F64) -> F64) -> Board {
   Board {
-    circuit: Circuit { ..board, drain_capacitance: 22e-12 },
+    circuit: Circuit { ..quartz_circuit, drain_capacitance: 22e-12 },
     crystal: Crystal { ..quartz, resistance: 60.0, max_drive_level: 300e-6 },
-    amplifier: swept(330, 50e3, current),
+    amplifier: amplifier_along(current, nominal, 50e3),
   }
 }
 
 // Currents for `inverter_board`. The first overdrives it at 3.3 V, and the second doesn't.
-pub fn strong(voltage: F64) -> F64 { 2e-3 * (voltage - 1.65).tanh() }
+pub fn moderate(voltage: F64) -> F64 { 2e-3 * (voltage - 1.65).tanh() }
 pub fn gentle(voltage: F64) -> F64 { 0.35e-3 * (2.0 * (voltage - 1.65)).tanh() }
 
 // Returns the board with only the part of its sweep from one voltage to another.
@@ -119,16 +119,24 @@ pub fn squegging_board() -> Board {
       feedback_resistance: 30e6,
     },
     crystal: Crystal { ..quartz, resistance: 68.0, shunt_capacitance: 1e-12 },
-    amplifier: swept(300, 800.0, voltage => min(100e-6 * ((voltage - 1.38) / 0.085).expm1(), 9e-3)),
+    amplifier: amplifier_along(
+      voltage => min(100e-6 * ((voltage - 1.38) / 0.085).expm1(), 9e-3),
+      at_supply(3.0),
+      800.0,
+    ),
   }
 }
 
 // It's dead at 0.1 V, starts at 0.5 V and rings at half the frequency at 3 V.
 pub fn ringing_board() -> Board {
   Board {
-    circuit: Circuit { ..watch_board, feedback_resistance: 3.3e6 },
+    circuit: Circuit { ..watch_circuit, feedback_resistance: 3.3e6 },
     crystal: watch_quartz,
-    amplifier: swept(300, 100e6, voltage => min(0.6e-6 * ((voltage - 1.5) / 0.04).expm1(), 20e-6)),
+    amplifier: amplifier_along(
+      voltage => min(0.6e-6 * ((voltage - 1.5) / 0.04).expm1(), 20e-6),
+      at_supply(3.0),
+      100e6,
+    ),
   }
 }
 
@@ -149,17 +157,17 @@ pub const nominal = Corner { supply: 3.3, temperature: 25.0 }
 pub const hot = Corner { supply: 3.0, temperature: 125.0 }
 pub const cold = Corner { supply: 3.6, temperature: -40.0 }
 
-// A 16 MHz crystal on an inverter that's far too strong for it.
-pub fn fierce_board() -> Board {
+// A 16 MHz crystal on an inverter that's far too strong for it, as in the bench tool.
+pub fn strong_inverter_board() -> Board {
   Board {
-    circuit: Circuit { ..board, drain_capacitance: 22e-12, pin_capacitance: 4e-12 },
+    circuit: Circuit { ..quartz_circuit, drain_capacitance: 22e-12, pin_capacitance: 4e-12 },
     crystal: Crystal { ..quartz, resistance: 30.0 },
-    amplifier: swept(330, 3e3, voltage => 12e-3 * ((voltage - 1.65) / 0.6).tanh()),
+    amplifier: amplifier_along(voltage => 12e-3 * ((voltage - 1.65) / 0.6).tanh(), nominal, 3e3),
   }
 }
 
 // A watch crystal on an inverter that has too much transconductance to start it at 3.3 V.
-pub fn fierce_watch_board() -> Board {
+pub fn strong_watch_board() -> Board {
   Board {
     circuit: Circuit {
       gate_capacitance: 18e-12,
@@ -168,7 +176,7 @@ pub fn fierce_watch_board() -> Board {
       pin_capacitance: 4e-12,
     },
     crystal: Crystal { ..watch_quartz, resistance: 50e3, shunt_capacitance: 1.3e-12 },
-    amplifier: swept(330, 200e3, voltage => 100e-6 * (2.0 * (voltage - 1.65)).tanh()),
+    amplifier: amplifier_along(voltage => 100e-6 * (2.0 * (voltage - 1.65)).tanh(), nominal, 200e3),
   }
 }
 
@@ -188,25 +196,25 @@ pub fn frugal_board() -> Board {
       capacitance: 6.9e-15,
       shunt_capacitance: 5.7e-12,
     },
-    amplifier: swept(330, 2.6e6, voltage => 6.2e-6 * ((voltage - 1.8) / 0.24).tanh()),
+    amplifier: amplifier_along(voltage => 6.2e-6 * ((voltage - 1.8) / 0.24).tanh(), nominal, 2.6e6),
   }
 }
 
 // A 4 MHz crystal on an inverter that switches below half the supply.
 pub fn off_center_board() -> Board {
   Board {
-    circuit: Circuit { ..board, gate_capacitance: 15e-12, drain_capacitance: 15e-12 },
+    circuit: Circuit { ..quartz_circuit, gate_capacitance: 15e-12, drain_capacitance: 15e-12 },
     crystal: Crystal { ..quartz, inductance: 0.2, capacitance: 7.9e-15, shunt_capacitance: 3e-12 },
-    amplifier: swept(330, 1e6, voltage => 100e-6 * ((voltage - 1.5) / 0.25).tanh()),
+    amplifier: amplifier_along(voltage => 100e-6 * ((voltage - 1.5) / 0.25).tanh(), nominal, 1e6),
   }
 }
 
 // A 2 MHz crystal on an inverter that's strong enough to pull it almost to its parallel resonance.
 pub fn pulled_board() -> Board {
   Board {
-    circuit: Circuit { ..watch_board, feedback_resistance: 470e3, pin_capacitance: 4e-12 },
+    circuit: Circuit { ..watch_circuit, feedback_resistance: 470e3, pin_capacitance: 4e-12 },
     crystal: Crystal { ..quartz, resistance: 50.0, inductance: 0.8, capacitance: 8e-15 },
-    amplifier: swept(330, 5e3, voltage => 5e-3 * ((voltage - 1.65) / 0.5).tanh()),
+    amplifier: amplifier_along(voltage => 5e-3 * ((voltage - 1.65) / 0.5).tanh(), nominal, 5e3),
   }
 }
 
@@ -220,6 +228,10 @@ pub fn surging_board(feedback_resistance: Positive = 17e6) -> Board {
       shunt_capacitance: 1e-12,
       max_drive_level: 10e-6,
     },
-    amplifier: swept(330, 800.0, voltage => min(100e-6 * ((voltage - 1.53) / 0.085).expm1(), 9e-3)),
+    amplifier: amplifier_along(
+      voltage => min(100e-6 * ((voltage - 1.53) / 0.085).expm1(), 9e-3),
+      nominal,
+      800.0,
+    ),
   }
 }
