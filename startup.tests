@@ -1,9 +1,9 @@
 import math { tau }
 import ./model/samples {
-  Board, cold, hot, strong_inverter_board, strong_watch_board, nominal, amplifier_along,
-  amplifier_through, at_supply, between, bipolar, quartz_circuit, gentle, inverter, inverter_board,
-  is_close, linear, quartz, ringing_board, room, squegging_board, moderate, watch_circuit,
-  watch_quartz, frugal_board, off_center_board, pulled_board, surging_board,
+  Board, amplifier_along, amplifier_through, at_supply, between, bipolar, cold, frugal_board,
+  gentle, hot, inverter, inverter_board, is_close, linear, moderate, nominal, off_center_board,
+  pulled_board, quartz, quartz_board, quartz_circuit, ringing_board, room, squegging_board,
+  strong_inverter_board, strong_watch_board, surging_board, watch_board,
 }
 import ./trial { Fault, FaultyCorner, Verdict }
 
@@ -20,19 +20,9 @@ fn Outcome.reason(self) -> Reason? {
   if self is :inconclusive(inconclusive) { inconclusive.reason } else { none }
 }
 
-// Simulates corners that should each get a report.
-fn reports_for(
-  circuit: Circuit,
-  crystal: Crystal,
-  amplifier: Amplifier,
-  corners: [Corner],
-) -> List<Report> {
-  simulate_corners(circuit, crystal, amplifier, corners).map(outcome => outcome.report())
-}
+fn outcome_at(tested: Board, corner: Corner) -> Outcome { simulate_board(tested, [corner])[0] }
 
-fn report_for(amplifier: Amplifier, crystal: Crystal = quartz) -> Report {
-  reports_for(quartz_circuit, crystal, amplifier, [room])[0]
-}
+fn report_at(tested: Board, corner: Corner) -> Report { outcome_at(tested, corner).report() }
 
 fn seconds_to_start(report: Report) -> F64 {
   :starts_after(seconds) = report.startup else panic("it didn't start")
@@ -57,17 +47,17 @@ fn expect_inconclusive(outcome: Outcome, corner: Corner, reason: Reason, loop_ga
   expect is_close(inconclusive.loop_gain, loop_gain, 5e-3)
 }
 
-// Returns a linear amplifier that gives the sample board this loop gain, to within rounding.
-fn amplifier_with_gain(loop_gain: F64) -> Amplifier {
-  linear(roots.zero_near(2e-4, 1e-5, 0.0, transconductance => {
-    amplifier = linear(transconductance)
-    loop_gain
-      - Oscillator.new(quartz_circuit, quartz, amplifier, Curve.new(amplifier), room).loop_gain()
-  }))
+// Returns a board with a linear amplifier that gives it this loop gain, to within rounding.
+fn board_with_gain(loop_gain: F64) -> Board {
+  transconductance = roots.zero_near(2e-4, 1e-5, 0.0, tried => {
+    loop_gain - quartz_board(linear(tried)).oscillator(room).loop_gain()
+  })
+
+  quartz_board(linear(transconductance))
 }
 
 test "a healthy oscillator grows from thermal noise, and reports its drive level" {
-  report = report_for(inverter(2e-3, 1e-4))
+  report = report_at(quartz_board(inverter(2e-3, 1e-4)), room)
   expect is_close(report.transconductance, 2e-3, 0.02)
 
   kick = report.envelope[0]
@@ -85,7 +75,7 @@ test "a healthy oscillator grows from thermal noise, and reports its drive level
 
 test "each pin swings by the crystal's current through that pin's own capacitor" {
   // The amplifier is weak, so the capacitors carry nearly all of the current.
-  report = report_for(inverter(4e-4, 1e-4))
+  report = report_at(quartz_board(inverter(4e-4, 1e-4)), room)
   (gate, drain, shunt) = (22e-12, 27e-12, 2e-12)
   charge = 2.0 * report.settled_amplitude / (tau * 16e6)
   across = charge / (shunt + gate * drain / (gate + drain))
@@ -94,7 +84,7 @@ test "each pin swings by the crystal's current through that pin's own capacitor"
 }
 
 test "an overdriven design shows a gate swing over the supply, while its drain stops at the rails" {
-  report = report_for(inverter(2e-2, 1e-2))
+  report = report_at(quartz_board(inverter(2e-2, 1e-2)), room)
   expect report.is_overdriven
   expect report.gate_swing > room.supply
   expect report.drain_swing == room.supply
@@ -114,7 +104,8 @@ test "each corner's amplifier follows the caller's own exponents, from where it 
   // These are twice the supply, and twice the absolute temperature.
   high = Corner { supply: 4.0, temperature: -73.15 }
   heated = Corner { supply: 2.0, temperature: 126.85 }
-  reports = reports_for(quartz_circuit, quartz, amplifier, [amplifier.measured_at, high, heated])
+  reports = simulate_board(quartz_board(amplifier), [amplifier.measured_at, high, heated])
+    .map(Outcome.report)
   expect is_close(reports[0].transconductance, 1e-15, 1e-9)
   expect is_close(
     reports[1].transconductance,
@@ -126,8 +117,8 @@ test "each corner's amplifier follows the caller's own exponents, from where it 
 
 test "with exponents of zero, heat only adds noise, and so shortens the start" {
   amplifier = Amplifier { ..inverter(4e-4, 1e-4), supply_exponent: 0.0, temperature_exponent: 0.0 }
-  reports =
-    reports_for(quartz_circuit, quartz, amplifier, [room, Corner { ..room, temperature: 926.85 }])
+  reports = simulate_board(quartz_board(amplifier), [room, Corner { ..room, temperature: 926.85 }])
+    .map(Outcome.report)
   (cool, heated) = (reports[0], reports[1])
   expect heated.loop_gain == cool.loop_gain
   expect is_close(heated.settled_amplitude, cool.settled_amplitude, 1e-6)
@@ -147,7 +138,7 @@ test "noise on the curve's flat ends barely changes the result" {
     }
   }
 
-  (expected, report) = (report_for(clean), report_for(noisy))
+  (expected, report) = (report_at(quartz_board(clean), room), report_at(quartz_board(noisy), room))
   expect is_close(report.drive_level, expected.drive_level, 5e-3)
   expect is_close(seconds_to_start(report), seconds_to_start(expected), 5e-3)
 }
@@ -165,7 +156,7 @@ test "with smoothing, a meter's last digit doesn't make a dead corner start" {
 }
 
 test "with smoothing, a meter's last digit doesn't kill a good corner" {
-  report = simulate_board(read_to(20e-6).smoothed(0.1), [at_supply(3.3)])[0].report()
+  report = report_at(read_to(20e-6).smoothed(0.1), at_supply(3.3))
   expect is_close(report.loop_gain, 1.550, 5e-3)
   expect is_close(seconds_to_start(report), 19.38e-3, 5e-3)
 }
@@ -183,7 +174,7 @@ test "a sweep whose noise takes it back through zero is refused, unless it's smo
   }
 
   expect simulate_board(noisy, [at_supply(3.3)]) fails :bad_curve(:falls_through_zero(165))
-  report = simulate_board(noisy.smoothed(0.1), [at_supply(3.3)])[0].report()
+  report = report_at(noisy.smoothed(0.1), at_supply(3.3))
   expect is_close(report.loop_gain, 1.636, 5e-3)
   expect is_close(seconds_to_start(report), 17.32e-3, 5e-3)
 }
@@ -194,8 +185,8 @@ test "smoothing leaves a straight line as it is, however unevenly it was swept" 
   straight.amplifier.curve.retain(point => voltages.has(point.voltage))
   expect straight.amplifier.curve.size == 8
 
-  expected = simulate_board(straight, [at_supply(3.3)])[0].report()
-  report = simulate_board(straight.smoothed(each(0.5, 10.0)), [at_supply(3.3)])[0].report()
+  expected = report_at(straight, at_supply(3.3))
+  report = report_at(straight.smoothed(each(0.5, 10.0)), at_supply(3.3))
   expect is_close(expected.loop_gain, 1.648, 5e-3)
   expect is_close(report.loop_gain, expected.loop_gain, 1e-12)
   expect is_close(seconds_to_start(report), seconds_to_start(expected), 1e-6)
@@ -210,14 +201,14 @@ test "too wide a width understates an inverter's gain, and overstates a lone tra
     (squegging_board(), 2.0, 0.2, 1.14),
   )
 
-  report = simulate_board(tested.smoothed(width), [at_supply(supply)])[0].report()
+  report = report_at(tested.smoothed(width), at_supply(supply))
   expect is_close(report.loop_gain, loop_gain, 5e-3)
 }
 
 // Expects a watch crystal to start the same way on both amplifiers.
 fn expect_same_start(amplifier: Amplifier, other: Amplifier) {
-  expected = reports_for(watch_circuit, watch_quartz, amplifier, [room])[0]
-  report = reports_for(watch_circuit, watch_quartz, other, [room])[0]
+  expected = report_at(watch_board(amplifier), room)
+  report = report_at(watch_board(other), room)
   expect is_close(report.settled_amplitude, expected.settled_amplitude, 1e-4)
   expect is_close(seconds_to_start(report), seconds_to_start(expected), 1e-4)
 }
@@ -255,34 +246,25 @@ test "a bias that lags delays the start, and doesn't change where it settles" {
   }
 
   // These are from a cycle-by-cycle transient. A bias that kept up would give 3.16 ms.
-  report = reports_for(circuit, Crystal { ..quartz, resistance: 30.0 }, amplifier, [corner])[0]
+  crystal = Crystal { ..quartz, resistance: 30.0 }
+  report = report_at(Board { circuit, crystal, amplifier }, corner)
   expect is_close(seconds_to_start(report), 3.94e-3, 5e-3)
   expect is_close(report.settled_amplitude, 1.655e-3, 1e-3)
 }
 
 test "a corner whose amplitude keeps surging and collapsing is inconclusive" {
-  circuit = Circuit {
-    gate_capacitance: 18e-12,
-    drain_capacitance: 15e-12,
-    feedback_resistance: each(3e7, 1e9),
-  }
-
-  crystal = Crystal { ..quartz, resistance: 68.0, shunt_capacitance: 1e-12 }
-  amplifier = Amplifier {
-    ..amplifier_along(voltage => min(100e-6 * ((voltage - 1.38) / 0.085).expm1(), 9e-3)),
-    output_resistance: 800.0,
-  }
-
+  var tested = squegging_board().with_feedback(each(3e7, 1e9))
+  tested.amplifier.measured_at = room
   corners = [Corner { ..room, supply: 1.0 }, room]
-  outcomes = simulate_corners(circuit, crystal, amplifier, corners)
+  outcomes = simulate_board(tested, corners)
   expect outcomes.map(outcome => outcome.reason()) == [none, :squegs]
 }
 
 test "a corner that rings at half the frequency, on its way up or once settled, is inconclusive" {
   (source_current, feedback_resistance) = each((0.6e-6, 4.7e6), (0.2e-6, 3.3e6))
-  circuit = Circuit { ..watch_circuit, feedback_resistance }
+  tested = watch_board(bipolar(source_current, 20e-6)).with_feedback(feedback_resistance)
   corners = [Corner { ..room, supply: 0.1 }, room]
-  outcomes = simulate_corners(circuit, watch_quartz, bipolar(source_current, 20e-6), corners)
+  outcomes = simulate_board(tested, corners)
   expect outcomes.map(outcome => outcome.reason()) == [none, :subharmonic]
 }
 
@@ -307,13 +289,13 @@ test "a corner that's too extreme still fails the call, even after an inconclusi
 
 test "a short sweep doesn't hide an overdrive" {
   (whole, corner) = (inverter_board(moderate), at_supply(3.3))
-  expect_start(simulate_board(whole, [corner])[0], 2.90e-3, 782e-6, is_overdriven: true)
-  short = simulate_board(whole.swept_between(1.45, 1.85), [corner])[0]
+  expect_start(outcome_at(whole, corner), 2.90e-3, 782e-6, is_overdriven: true)
+  short = outcome_at(whole.swept_between(1.45, 1.85), corner)
   expect_inconclusive(short, corner, :sweep_too_short, 4.79)
 }
 
 fn moderate_between(first: F64, last: F64) -> Outcome {
-  simulate_board(inverter_board(moderate).swept_between(first, last), [at_supply(3.3)])[0]
+  outcome_at(inverter_board(moderate).swept_between(first, last), at_supply(3.3))
 }
 
 test "a gate may swing past an end that's near its rail, but not past one short end" {
@@ -340,19 +322,25 @@ test "squegging and ringing come before a short sweep" {
 
 test "a curve of two knees gets a time once it has points at the rails" {
   knees = [(1.3, -2e-4), (1.7, 2e-4)]
-  outcomes = simulate_corners(quartz_circuit, quartz, amplifier_through(knees), [room])
+  outcomes = simulate_board(quartz_board(amplifier_through(knees)), [room])
   expect outcomes[0].reason() == :sweep_too_short
 
   // The knees are then rounded, which steepens the middle, unless there's a point just inside each.
-  rounded = report_for(amplifier_through([(0.0, -2e-4), knees[0], knees[1], (3.0, 2e-4)]))
-  sharp = report_for(amplifier_through([
-    (0.0, -2e-4),
-    knees[0],
-    (1.301, -1.99e-4),
-    (1.699, 1.99e-4),
-    knees[1],
-    (3.0, 2e-4),
-  ]))
+  rounded = report_at(
+    quartz_board(amplifier_through([(0.0, -2e-4), knees[0], knees[1], (3.0, 2e-4)])),
+    room,
+  )
+  sharp = report_at(
+    quartz_board(amplifier_through([
+      (0.0, -2e-4),
+      knees[0],
+      (1.301, -1.99e-4),
+      (1.699, 1.99e-4),
+      knees[1],
+      (3.0, 2e-4),
+    ])),
+    room,
+  )
 
   expect is_close(rounded.transconductance, 1.5e-3, 1e-9) and seconds_to_start(rounded) > 0.0
   expect is_close(sharp.transconductance, 1e-3, 1e-9) and seconds_to_start(sharp) > 0.0
@@ -361,13 +349,13 @@ test "a curve of two knees gets a time once it has points at the rails" {
 test "a sweep that's cut short gives the whole sweep's numbers if it covers the swing, or none" {
   set_time_limit(120s)
   (whole, corner) = (inverter_board(gentle), at_supply(each(2.6, 3.3, 3.7)))
-  expected = simulate_board(whole, [corner])[0].report()
+  expected = report_at(whole, corner)
 
   // This board swings evenly about the middle. That's in volts of the sweep as it was measured.
   reach = expected.gate_swing / 2.0 * 3.3 / corner.supply
   for below in [0.1, reach - 0.02, reach + 0.02, 1.65] {
     for above in [0.1, reach - 0.02, reach + 0.02, 1.65] {
-      outcome = simulate_board(whole.swept_between(1.65 - below, 1.65 + above), [corner])[0]
+      outcome = outcome_at(whole.swept_between(1.65 - below, 1.65 + above), corner)
       if min(below, above) < reach {
         expect outcome.reason() == :sweep_too_short
       } else {
@@ -391,32 +379,31 @@ test "a larger series resistor lowers the drive level and slows the start" {
     (4.7e3, 1e-12, 3.848, 4.11e-3, 97.2e-6, false),
   )
 
-  outcome = simulate_board(inverter_board(moderate).damped(ohms, pin), [nominal])[0]
+  outcome = outcome_at(inverter_board(moderate).damped(ohms, pin), nominal)
   expect is_close(outcome.report().loop_gain, loop_gain, 5e-3)
   expect_start(outcome, seconds, watts, is_overdriven)
 }
 
 test "too large a series resistor stops the board" {
-  expect_dead(simulate_board(inverter_board(moderate).damped(4.7e3), [nominal])[0], 0.985)
+  expect_dead(outcome_at(inverter_board(moderate).damped(4.7e3), nominal), 0.985)
 }
 
 test "the drain's swing is measured on the amplifier's side of the resistor" {
-  report = simulate_board(inverter_board(moderate).damped(2.2e3), [nominal])[0].report()
+  report = report_at(inverter_board(moderate).damped(2.2e3), nominal)
   expect is_close(report.gate_swing, 1.896, 5e-3)
   expect report.drain_swing == 3.3
 }
 
 test "a series resistor starts a watch crystal whose amplifier is too strong for it" {
-  expect_dead(simulate_board(strong_watch_board(), [nominal])[0], -5.54)
-  outcome = simulate_board(strong_watch_board().damped(1e6), [nominal])[0]
+  expect_dead(outcome_at(strong_watch_board(), nominal), -5.54)
+  outcome = outcome_at(strong_watch_board().damped(1e6), nominal)
   expect is_close(outcome.report().loop_gain, 7.704, 5e-3)
   expect_start(outcome, 0.894, 0.352e-6, is_overdriven: false)
 }
 
 test "a slow crystal on a strong inverter has its transient's gain and time" {
-  outcomes = [220.0, 180.0, 160.0, 100.0].map(
-    ohms => simulate_board(pulled_board().damped(ohms), [nominal])[0]
-  )
+  outcomes =
+    [220.0, 180.0, 160.0, 100.0].map(ohms => outcome_at(pulled_board().damped(ohms), nominal))
   for i, loop_gain in [1.503, 1.220, 1.078] {
     expect is_close(outcomes[i].report().loop_gain, loop_gain, 5e-3)
   }
@@ -430,7 +417,7 @@ test "a slow crystal on a strong inverter has its transient's gain and time" {
 test "a jumper changes nothing, however small it and the pin capacitance are" {
   (ohms, pin) = each((0.0, 4e-12), (1.0, 4e-12), (5e-324, 5e-324))
   corner = Corner { supply: 1.8, temperature: 125.0 }
-  outcome = simulate_board(strong_watch_board().damped(ohms, pin), [corner])[0]
+  outcome = outcome_at(strong_watch_board().damped(ohms, pin), corner)
   expect is_close(outcome.report().loop_gain, 3.978, 5e-3)
   expect_start(outcome, 1.864, 0.1358e-6, is_overdriven: false)
 }
@@ -443,7 +430,7 @@ test "with no resistor, the pin capacitance changes nothing at all" {
 
 test "a board squegs or rings with a jumper, as it does without" {
   (tested, reason) = each((squegging_board(), Reason.squegs), (ringing_board(), Reason.subharmonic))
-  expect simulate_board(tested.damped(0.01), [at_supply(3.0)])[0].reason() == reason
+  expect outcome_at(tested.damped(0.01), at_supply(3.0)).reason() == reason
 }
 
 test "a jumper doesn't move the feedback resistance at which ringing stops" {
@@ -452,8 +439,8 @@ test "a jumper doesn't move the feedback resistance at which ringing stops" {
   for _ in 0..8 {
     tried = (rings + settles) / 2.0
     tested.circuit = Circuit { ..tested.circuit, feedback_resistance: tried }
-    reason = simulate_board(tested, [at_supply(3.0)])[0].reason()
-    expect simulate_board(tested.damped(0.02), [at_supply(3.0)])[0].reason() == reason
+    reason = outcome_at(tested, at_supply(3.0)).reason()
+    expect outcome_at(tested.damped(0.02), at_supply(3.0)).reason() == reason
     if reason == :subharmonic { rings = tried } else { settles = tried }
   }
 
@@ -467,14 +454,14 @@ test "a jumper doesn't make a steady board seem to ring" {
     (Corner { supply: 3.6, temperature: -18.0 }, 87.5e-3),
   )
 
-  outcome = simulate_board(frugal_board().damped(0.02, 2.1e-12), [corner])[0]
+  outcome = outcome_at(frugal_board().damped(0.02, 2.1e-12), corner)
   expect outcome.reason() is none
   expect is_close(seconds_to_start(outcome.report()), seconds, 5e-3)
 }
 
 test "a jumper doesn't cost a hot, low corner its numbers" {
   corner = Corner { supply: 2.7, temperature: 102.0 }
-  outcome = simulate_board(off_center_board().damped(0.05), [corner])[0]
+  outcome = outcome_at(off_center_board().damped(0.05), corner)
   expect_start(outcome, 9.62e-3, 11.15e-6, is_overdriven: false)
 }
 
@@ -486,7 +473,7 @@ test "a kick shortens the start, and leaves the gain and the drive level as they
     (0.0, 100e-6, 4.793, 0.799e-3, 782e-6, true),
   )
 
-  outcome = simulate_board(inverter_board(moderate).damped(ohms).kicked(kick), [nominal])[0]
+  outcome = outcome_at(inverter_board(moderate).damped(ohms).kicked(kick), nominal)
   expect is_close(outcome.report().loop_gain, loop_gain, 5e-3)
   expect_start(outcome, seconds, watts, is_overdriven)
   if kick > 0.0 {
@@ -520,8 +507,7 @@ test "a kick that's no more than the noise changes nothing at all, whatever the 
   (tested, supplies) =
     each((squegging_board(), [2.0, 5.0, 3.0]), (ringing_board(), [0.1, 0.5, 3.0]))
   corner = at_supply(each(supplies))
-  measured = Curve.new(tested.amplifier)
-  noise = Oscillator.new(tested.circuit, tested.crystal, tested.amplifier, measured, corner).noise()
+  noise = tested.oscillator(corner).noise()
   expected = simulate_board(tested, [corner])
   for kick in [5e-324, noise] {
     expect simulate_board(tested.kicked(kick), [corner]) == expected
@@ -536,10 +522,10 @@ test "a kick near the settled amplitude or over it starts at once, and doesn't h
     (squegging_board(), at_supply(5.0)),
   )
 
-  expected = simulate_board(tested, [corner])[0].report()
+  expected = report_at(tested, corner)
   for share in [0.901, 0.96, 1.0, 1.05, 10.0] {
     kick = share * expected.settled_amplitude
-    outcome = simulate_board(tested.kicked(kick), [corner])[0]
+    outcome = outcome_at(tested.kicked(kick), corner)
     expect_start(outcome, 0.0, expected.drive_level, is_overdriven: true)
     expect outcome.report().envelope[0] == Sample { time: 0.0, amplitude: kick }
   }
@@ -553,7 +539,7 @@ test "the peak counts a surge after the envelope's end, and the overdrive flag d
     (1e6, 450e-6, 0.0, 6.69e-6, 7.37e-6),
   )
 
-  outcome = simulate_board(surging_board(feedback_resistance).kicked(kick), [nominal])[0]
+  outcome = outcome_at(surging_board().with_feedback(feedback_resistance).kicked(kick), nominal)
   expect_start(outcome, seconds, watts, is_overdriven: false)
   report = outcome.report()
   expect is_close(report.peak_drive_level, peak, 5e-3)
@@ -562,30 +548,27 @@ test "the peak counts a surge after the envelope's end, and the overdrive flag d
 
 test "the peak of a kick that only dies away is exactly its own power, however absurd it is" {
   kick = each(20e-3, 0.2, 10.0, 1e5)
-  report = simulate_board(strong_inverter_board().damped(each(0.0, 10e3)).kicked(kick), [
-    nominal,
-  ])[0].report()
+  report = report_at(strong_inverter_board().damped(each(0.0, 10e3)).kicked(kick), nominal)
   expect report.peak_drive_level == kick * kick * 30.0 / 2.0
 }
 
 test "the peak of a board that never overshoots is exactly its drive level" {
   tested =
     each(strong_inverter_board().damped(10e3), inverter_board(gentle)).kicked(each(0.0, 1e-4))
-  report = simulate_board(tested, [nominal])[0].report()
+  report = report_at(tested, nominal)
   expect report.peak_drive_level == report.drive_level
 }
 
 test "a corner that rings only on its way down from a kick is inconclusive" {
-  circuit = Circuit { ..watch_circuit, feedback_resistance: 4.7e6 }
-  tested = Board { circuit, crystal: watch_quartz, amplifier: bipolar(0.2e-6, 20e-6) }
-  expect seconds_to_start(simulate_board(tested.kicked(1e-6), [room])[0].report()) == 0.0
-  expect simulate_board(tested.kicked(7e-6), [room])[0].reason() == :subharmonic
+  tested = watch_board(bipolar(0.2e-6, 20e-6)).with_feedback(4.7e6)
+  expect seconds_to_start(report_at(tested.kicked(1e-6), room)) == 0.0
+  expect outcome_at(tested.kicked(7e-6), room).reason() == :subharmonic
 }
 
 test "a board that rings on its way up settles without that, from any kick that's past it" {
   tested = ringing_board()
-  expect simulate_board(tested.kicked(1e-7), [at_supply(3.0)])[0].reason() == :subharmonic
-  outcome = simulate_board(tested.kicked(each(1.5e-6, 2e-6, 1e-4, 1e-2)), [at_supply(3.0)])[0]
+  expect outcome_at(tested.kicked(1e-7), at_supply(3.0)).reason() == :subharmonic
+  outcome = outcome_at(tested.kicked(each(1.5e-6, 2e-6, 1e-4, 1e-2)), at_supply(3.0))
 
   // This is from a cycle-by-cycle transient.
   expect is_close(outcome.report().settled_amplitude, 1.468e-6, 1e-3)
@@ -597,23 +580,23 @@ test "no kick hides squegging or a short sweep" {
     (inverter_board(moderate).swept_between(1.45, 1.85), 3.3, Reason.sweep_too_short),
   )
 
-  outcome = simulate_board(tested.kicked(each(1e-7, 1e-4, 1e-2)), [at_supply(supply)])[0]
+  outcome = outcome_at(tested.kicked(each(1e-7, 1e-4, 1e-2)), at_supply(supply))
   expect outcome.reason() == reason
 }
 
 test "a kick that dies back into the noise stalls" {
   amplifier = amplifier_through([(1.5 - 1e-9, -1e-12), (1.5 + 1e-9, 1e-12)])
-  tested = Board { circuit: quartz_circuit, crystal: quartz, amplifier }.kicked(each(1e-9, 1e-3))
-  expect simulate_board(tested, [room])[0].report().startup == :stalls
+  tested = quartz_board(amplifier).kicked(each(1e-9, 1e-3))
+  expect report_at(tested, room).startup == :stalls
 }
 
 test "no kick starts a corner whose loop gain is below one" {
   tested = inverter_board(moderate).damped(4.7e3).kicked(each(1e-6, 1e-3, 1e300))
-  expect_dead(simulate_board(tested, [nominal])[0], 0.985)
+  expect_dead(outcome_at(tested, nominal), 0.985)
 }
 
 test "a corner with too little gain never starts" {
-  report = report_for(amplifier_with_gain(each(0.5, 1.0 - 1e-12)))
+  report = report_at(board_with_gain(each(0.5, 1.0 - 1e-12)), room)
   expect report.startup == :never_starts
   expect report.settled_amplitude == 0.0 and report.drive_level == 0.0
   expect report.gate_swing == 0.0 and report.drain_swing == 0.0
@@ -621,11 +604,11 @@ test "a corner with too little gain never starts" {
 }
 
 test "a corner with too much transconductance never starts either" {
-  expect report_for(linear(10.0)).startup == :never_starts
+  expect report_at(quartz_board(linear(10.0)), room).startup == :never_starts
 }
 
 test "a marginal corner starts, however long that takes" {
-  report = report_for(amplifier_with_gain(1.0001))
+  report = report_at(board_with_gain(1.0001), room)
 
   // It grows by a tenth of itself a second, until the gate reaches the ends of the curve.
   growth = 0.9 * report.settled_amplitude / report.envelope[0].amplitude
@@ -635,19 +618,17 @@ test "a marginal corner starts, however long that takes" {
 
 test "a corner whose oscillation would be lost in the noise stalls" {
   // The amplifier has gain for only a nanovolt on either side of its bias point.
-  report = report_for(amplifier_through([(1.5 - 1e-9, -1e-12), (1.5 + 1e-9, 1e-12)]))
+  report =
+    report_at(quartz_board(amplifier_through([(1.5 - 1e-9, -1e-12), (1.5 + 1e-9, 1e-12)])), room)
   expect report.loop_gain > 2.0
   expect report.startup == :stalls
 }
 
 test "a drive level at the rating passes, and one just over it is flagged" {
-  amplifier = inverter(1e-3, 2e-4)
-  drive_level = report_for(amplifier).drive_level
-  expect not report_for(amplifier, Crystal { ..quartz, max_drive_level: drive_level }).is_overdriven
-  expect report_for(amplifier, Crystal {
-    ..quartz,
-    max_drive_level: drive_level.nextafter(0.0),
-  }).is_overdriven
+  tested = quartz_board(inverter(1e-3, 2e-4))
+  drive_level = report_at(tested, room).drive_level
+  expect not report_at(tested.rated_for(drive_level), room).is_overdriven
+  expect report_at(tested.rated_for(drive_level.nextafter(0.0)), room).is_overdriven
 }
 
 test "reports keep the corners' order, though the quick ones finish first" {
@@ -658,11 +639,11 @@ test "reports keep the corners' order, though the quick ones finish first" {
     temperature: F64(i),
   })
 
-  alone = corners.map(corner => reports_for(quartz_circuit, quartz, amplifier, [corner])[0])
+  alone = corners.map(corner => report_at(quartz_board(amplifier), corner))
   expect alone.map(report => report.corner) == corners
   expect alone.count(report => report.startup is :starts_after(_)) == 3
   simulate(only: [], () => {
-    expect reports_for(quartz_circuit, quartz, amplifier, corners) == alone
+    expect simulate_board(quartz_board(amplifier), corners).map(Outcome.report) == alone
   })
 }
 
@@ -670,35 +651,30 @@ test "a stalled corner and dead ones keep their places, in any order of tasks" {
   amplifier = amplifier_through([(1.5 - 1e-9, -1e-12), (1.5 + 1e-9, 1e-12)])
   corners = [room, Corner { ..room, supply: 0.2 }, Corner { ..room, supply: 0.1 }]
   simulate(only: [], () => {
-    reports = reports_for(quartz_circuit, quartz, amplifier, corners)
+    reports = simulate_board(quartz_board(amplifier), corners).map(Outcome.report)
     expect reports.map(report => report.corner) == corners
     expect reports.map(report => report.startup) == [:stalls, :never_starts, :never_starts]
   })
 }
 
 test "no corners give no reports" {
-  expect simulate_corners(quartz_circuit, quartz, inverter(1e-3, 1e-3), []).is_empty()
+  expect simulate_board(quartz_board(inverter(1e-3, 1e-3)), []).is_empty()
 }
 
 test "a bad curve is refused" {
-  expect report_for(amplifier_through([])) fails :bad_curve(:too_few_points)
+  expect report_at(quartz_board(amplifier_through([])), room) fails :bad_curve(:too_few_points)
 }
 
 test "a voltage that two merged sweeps rounded differently is refused, like any other repeat" {
   // Taken at its word, this curve is level at the bias point, so the board would never start.
   var amplifier = inverter(1e-3, 1e-3)
   amplifier.curve.insert(151, parts.CurvePoint { voltage: 1.5.nextafter(2.0), current: 0.0 })
-  expect report_for(amplifier) fails :bad_curve(:voltage_not_rising(151))
+  expect report_at(quartz_board(amplifier), room) fails :bad_curve(:voltage_not_rising(151))
 }
 
 test "a corner that overflows is named" {
   corners = [Corner { ..room, supply: 0.1 }, Corner { ..room, supply: 1e200 }]
-  expect simulate_corners(
-    quartz_circuit,
-    quartz,
-    inverter(1e-3, 1e-3),
-    corners,
-  ) fails :unresolvable(1)
+  expect simulate_board(quartz_board(inverter(1e-3, 1e-3)), corners) fails :unresolvable(1)
 }
 
 test "of two corners that fail, the first is named, though the second fails sooner" {
@@ -706,7 +682,7 @@ test "of two corners that fail, the first is named, though the second fails soon
   amplifier = amplifier_through([(0.0, -1.5e-3), (2.0, 5e-4), (2.5, 1e-3), (2.500001, 10.0)])
   corners = [room, Corner { ..room, supply: 1e200 }]
   simulate(only: [], () => {
-    expect simulate_corners(quartz_circuit, quartz, amplifier, corners) fails :unresolvable(0)
+    expect simulate_board(quartz_board(amplifier), corners) fails :unresolvable(0)
   })
 }
 
@@ -728,14 +704,13 @@ test "each corner gets what it would get alone, whatever its neighbor does" {
   (tested, supplies) =
     each((squegging_board(), [2.0, 5.0, 3.0]), (ringing_board(), [0.1, 0.5, 3.0]))
   corners = List.filled_by(2, _ => at_supply(each(supplies)))
-  expect simulate_board(tested, corners)
-    == corners.map(corner => simulate_board(tested, [corner])[0])
+  expect simulate_board(tested, corners) == corners.map(corner => outcome_at(tested, corner))
 }
 
 test "a canceled call fails, and doesn't report half a start-up" {
   _ = tasks.within(1ms, () => {
     _ = tasks.sleep(1s)
-    expect report_for(inverter(1e-3, 1e-3)) fails :canceled
+    expect report_at(quartz_board(inverter(1e-3, 1e-3)), room) fails :canceled
   })
 }
 
@@ -761,7 +736,7 @@ fn plausible_board(picks: [u8; 8]) -> (Board, Corner, F64) {
 test "any plausible board gets a report that stays within its supply" (picks: [u8; 8]) {
   set_time_limit(120s)
   (tested, corner, max_current) = plausible_board(picks)
-  report = simulate_board(tested, [corner])[0].report()
+  report = report_at(tested, corner)
   expect (report.startup is :starts_after(_)) == (report.loop_gain >= 1.0)
   expect report.drain_swing <= corner.supply
   expect report.drive_level <= corner.supply * max_current / 2.0
@@ -779,8 +754,8 @@ test "no kick stops or delays a plausible board, or moves its drive level" (
   set_time_limit(120s)
   (tested, corner, _) = plausible_board(picks)
   kick = between(1e-6, 0.1, pick)
-  expected = simulate_board(tested, [corner])[0].report()
-  report = simulate_board(tested.kicked(kick), [corner])[0].report()
+  expected = report_at(tested, corner)
+  report = report_at(tested.kicked(kick), corner)
   if expected.startup is :starts_after(seconds) {
     expect seconds_to_start(report) < seconds
     expect is_close(report.drive_level, expected.drive_level, 1e-3)
@@ -800,9 +775,9 @@ test "a lopsided amplifier with enough gain gets a time, however slow its bias" 
     output_resistance: 1e5,
   }
 
-  circuit = Circuit { ..quartz_circuit, feedback_resistance: each(2e5, 2e7, 2e9) }
+  tested = quartz_board(amplifier).with_feedback(each(2e5, 2e7, 2e9))
   corner = Corner { supply: 2.5, temperature: 85.0 }
-  report = reports_for(circuit, quartz, amplifier, [corner])[0]
+  report = report_at(tested, corner)
   expect seconds_to_start(report) > 0.0
 
   // The envelope ends where it first reaches 99%, and has no gap too wide to plot.
@@ -914,7 +889,8 @@ test "a board that surges over its rating before it settles isn't chosen" {
 }
 
 test "a surge that's within the rating costs no headroom" {
-  choice = choose_for(surging_board(1e6).kicked(450e-6), [0.0], surge_limits, [nominal])
+  choice =
+    choose_for(surging_board().with_feedback(1e6).kicked(450e-6), [0.0], surge_limits, [nominal])
   expect choice.chosen == 0
   expect_pass(choice.trials[0], 1.101)
 }
@@ -1039,7 +1015,7 @@ test "a corner that's too extreme fails the choice, and is named with the first 
 test "a later trial that's too extreme is named, with its first such corner in any order of tasks" {
   // An open circuit never starts. With no resistor, the leap is too steep to step through.
   amplifier = amplifier_through([(0.0, -1.5e-3), (2.0, 5e-4), (2.5, 1e-3), (2.500001, 10.0)])
-  tested = Board { circuit: quartz_circuit, crystal: quartz, amplifier }.damped(0.0)
+  tested = quartz_board(amplifier).damped(0.0)
   corners = [Corner { ..room, supply: 0.1 }, room, Corner { ..room, supply: 4.0 }]
   simulate(only: [], () => {
     expect choose_for(tested, [1e12, 0.0, 0.0], corners: corners) fails :unresolvable(TrialCorner {
@@ -1092,14 +1068,12 @@ test "a resistor can cure ringing" {
 
 test "a board can surge over its rating with no kick" {
   limits = Limits { least_loop_gain: 1.5, deadline: 20e-3, least_drain_swing: 0.5 }
-  var tested = surging_board().damped(0.0)
-  tested.crystal.max_drive_level = 9e-6
-  refused = choose_for(tested, [0.0], limits, [nominal])
+  tested = surging_board().damped(0.0)
+  refused = choose_for(tested.rated_for(9e-6), [0.0], limits, [nominal])
   expect_faults(refused.trials[0], [[:surges]])
   expect refused.chosen is none
 
-  tested.crystal.max_drive_level = 11e-6
-  choice = choose_for(tested, [0.0], limits, [nominal])
+  choice = choose_for(tested.rated_for(11e-6), [0.0], limits, [nominal])
   expect_pass(choice.trials[0], 1.114)
   expect choice.chosen == 0
 }
@@ -1126,10 +1100,10 @@ test "a corner that's given twice is listed twice, and a dead one doesn't surge"
 
 test "only the settled swing makes a sweep too short, so a surge past its end has too low a peak" {
   whole = surging_board().damped(0.0).kicked(300e-6)
-  expect is_close(simulate_board(whole, [nominal])[0].report().peak_drive_level, 50.2e-6, 5e-3)
+  expect is_close(report_at(whole, nominal).peak_drive_level, 50.2e-6, 5e-3)
 
-  outcome = simulate_board(whole.swept_between(1.1, 1.8), [nominal])[0]
+  outcome = outcome_at(whole.swept_between(1.1, 1.8), nominal)
   expect_start(outcome, 0.102e-3, 7.09e-6, is_overdriven: false)
   expect is_close(outcome.report().peak_drive_level, 32.7e-6, 5e-3)
-  expect simulate_board(whole.swept_between(1.1, 1.7), [nominal])[0].reason() == :sweep_too_short
+  expect outcome_at(whole.swept_between(1.1, 1.7), nominal).reason() == :sweep_too_short
 }

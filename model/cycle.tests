@@ -1,16 +1,7 @@
-import ./curve { Curve }
 import ./parts { Amplifier, Circuit, Crystal }
 import ./samples {
-  amplifier_along, amplifier_through, bipolar, quartz_circuit, inverter, is_close, linear, quartz,
-  room, watch_circuit, watch_quartz,
-}
-
-fn oscillator(
-  amplifier: Amplifier,
-  circuit: Circuit = quartz_circuit,
-  crystal: Crystal = quartz,
-) -> Oscillator {
-  Oscillator.new(circuit, crystal, amplifier, Curve.new(amplifier), room)
+  Board, amplifier_along, amplifier_through, bipolar, inverter, is_close, linear, quartz,
+  quartz_board, quartz_circuit, room, watch_board, watch_circuit, watch_quartz,
 }
 
 // Returns the loop gain that a cycle's growth implies.
@@ -27,7 +18,7 @@ test "a tiny cycle grows as the small-signal loop gain says" {
     output_resistance: each(2e3, 1e15),
   }
 
-  tested = oscillator(amplifier, Circuit { ..quartz_circuit, feedback_resistance: each(2e4, 1e7) })
+  tested = quartz_board(amplifier).with_feedback(each(2e4, 1e7)).oscillator(room)
   expect is_close(measured_gain(tested, 1e-9), tested.loop_gain(), 1e-4)
 }
 
@@ -45,18 +36,23 @@ fn bessel(order: Int, x: F64) -> F64 {
 test "an exponential transistor on a current source loses gain as Bessel's functions say" {
   // The formula holds for a gate whose swing is a sine wave, so there's next to no shunt.
   amplifier = amplifier_along(voltage => 10e-6 * (min(voltage - 1.5, 0.6) / 0.05).expm1())
-  tested = oscillator(amplifier, quartz_circuit, Crystal { ..quartz, shunt_capacitance: 1e-14 })
+  board = Board {
+    ..quartz_board(amplifier),
+    crystal: Crystal { ..quartz, shunt_capacitance: 1e-14 },
+  }
+
+  tested = board.oscillator(room)
   swing = each(0.5, 2.0, 5.0)
   amplitude = swing * 0.05 * tested.frequency * quartz_circuit.gate_capacitance
 
   // The feedback resistor's loss doesn't depend on the amplitude.
-  resistor = oscillator(inverter(1e-12, 1.0), quartz_circuit, tested.crystal).loop_gain()
+  resistor = Board { ..board, amplifier: inverter(1e-12, 1.0) }.oscillator(room).loop_gain()
   remaining = (measured_gain(tested, amplitude) - resistor) / (tested.loop_gain() - resistor)
   expect is_close(remaining, 2.0 * bessel(1, swing) / (swing * bessel(0, swing)), 5e-3)
 }
 
 test "the rails limit an amplifier that never saturates" {
-  tested = oscillator(amplifier_through([(-1e3, -1.0015), (1e3, 0.9985)]))
+  tested = quartz_board(amplifier_through([(-1e3, -1.0015), (1e3, 0.9985)])).oscillator(room)
   expect is_close(measured_gain(tested, 1e-3), tested.loop_gain(), 1e-4)
 
   clipped = repeating_cycle(tested, 1e-2)
@@ -72,13 +68,14 @@ test "an unsustainable amplitude dies away, however strong the amplifier and whe
     pin_capacitance: 4e-12,
   }
 
-  tested = oscillator(inverter(0.1, 1.0), circuit, Crystal { ..quartz, resistance: each(5.0, 5e3) })
+  crystal = Crystal { ..quartz, resistance: each(5.0, 5e3) }
+  tested = Board { circuit, crystal, amplifier: inverter(0.1, 1.0) }.oscillator(room)
   amplitude = tested.unsustainable_amplitude()
   expect cycle_at_level(tested, amplitude, each(-1.0, 1.5, 4.0), amplitude).growth_rate < 0.0
 }
 
 test "a gate that's away from its level is drawn back as the resistor and the DC gain say" {
-  tested = oscillator(Amplifier { ..linear(1e-3), output_resistance: 1e4 })
+  tested = quartz_board(Amplifier { ..linear(1e-3), output_resistance: 1e4 }).oscillator(room)
   offset = each(-1e-3, 1e-3)
 
   // The amplifier's gain is 10, so it multiplies the shunt capacitance by 11, as Miller found.
@@ -92,7 +89,8 @@ test "a gate that's away from its level is drawn back as the resistor and the DC
 }
 
 test "the cycle that repeats is the one whose gate level holds still" {
-  tested = oscillator(amplifier_along(voltage => 5e-3 * max(voltage - 0.6, 0.0).powi(2) - 2e-4))
+  tested = quartz_board(amplifier_along(voltage => 5e-3 * max(voltage - 0.6, 0.0).powi(2) - 2e-4))
+    .oscillator(room)
   repeating = repeating_cycle(tested, 2e-3)
   expect repeating.gate_level < tested.bias - 0.1
 
@@ -105,7 +103,7 @@ test "the cycle that repeats is the one whose gate level holds still" {
 }
 
 test "a gate level that's drifting gives the same growth, however many steps are taken" {
-  tested = oscillator(bipolar(0.2e-6, 20e-6), watch_circuit, watch_quartz)
+  tested = watch_board(bipolar(0.2e-6, 20e-6)).oscillator(room)
   (amplitude, level) = (each(1e-8, 1e-7, 1e-6), tested.bias + each(-0.5, 0.5))
   usual = Network.new(tested, amplitude)
   fine = Network { ..usual, steps: 16 * usual.steps }
@@ -117,8 +115,8 @@ test "a gate level that's drifting gives the same growth, however many steps are
 }
 
 test "a cycle alternates exactly when a long run of cycles leaves it" {
-  circuit = Circuit { ..watch_circuit, feedback_resistance: each(2.2e6, 4.7e6, 25e6) }
-  tested = oscillator(bipolar(0.6e-6, 20e-6), circuit, watch_quartz)
+  board = watch_board(bipolar(0.6e-6, 20e-6)).with_feedback(each(2.2e6, 4.7e6, 25e6))
+  tested = board.oscillator(room)
   amplitude = each(1e-12, 1e-7, 5e-7, 1.5e-6)
   repeating = repeating_cycle(tested, amplitude)
   network = Network { ..Network.new(tested, amplitude), frequency: repeating.frequency }
@@ -153,7 +151,7 @@ test "the cliffs in a rough sweep don't make a steady cycle seem to alternate" {
   }
 
   crystal = Crystal { ..watch_quartz, shunt_capacitance: 1.6e-12 }
-  tested = oscillator(rough_inverter(14e-6, 1.0, 350e6), circuit, crystal)
+  tested = Board { circuit, crystal, amplifier: rough_inverter(14e-6, 1.0, 350e6) }.oscillator(room)
   for step in 100..300 {
     expect not repeating_cycle(tested, F64(step) * 1e-8).alternates
   }
@@ -163,14 +161,14 @@ test "nor do those cliffs make one seem to alternate behind a resistor" {
   set_time_limit(120s)
   circuit = Circuit { ..watch_circuit, series_resistance: 470e3, pin_capacitance: 9.4e-12 }
   crystal = Crystal { ..watch_quartz, shunt_capacitance: 2.3e-12 }
-  tested = oscillator(rough_inverter(76e-6, 1.7, 5e6), circuit, crystal)
+  tested = Board { circuit, crystal, amplifier: rough_inverter(76e-6, 1.7, 5e6) }.oscillator(room)
   for step in 100..300 {
     expect not repeating_cycle(tested, F64(step) * 2.5e-9).alternates
   }
 }
 
 test "cutting the curve off changes no cycle, even one that drives the gate past the cut" {
-  tested = oscillator(bipolar(0.2e-6, 2e-3), watch_circuit, watch_quartz)
+  tested = watch_board(bipolar(0.2e-6, 2e-3)).oscillator(room)
   amplitude = each(1e-7, 2e-6, 2e-5)
 
   // A gate level that's far too high holds the drain at ground for much of the cycle.
@@ -183,7 +181,6 @@ test "cutting the curve off changes no cycle, even one that drives the gate past
 }
 
 test "a circuit that's far faster than its crystal is unresolvable" {
-  shorted =
-    oscillator(inverter(1e-3, 1e-3), Circuit { ..quartz_circuit, feedback_resistance: 1e-3 })
+  shorted = quartz_board(inverter(1e-3, 1e-3)).with_feedback(1e-3).oscillator(room)
   expect repeating_cycle(shorted, 1e-6) fails Unresolvable {}
 }

@@ -1,13 +1,6 @@
-import ./curve { Curve }
-import ./parts { Amplifier, Circuit, Corner }
 import ./samples {
-  Board, amplifier_through, at_supply, between, strong_inverter_board, strong_watch_board,
-  frugal_board, inverter_board, is_close, nominal, off_center_board, ringing_board, moderate,
-}
-
-fn oscillator(tested: Board, corner: Corner = nominal) -> Oscillator {
-  amplifier = tested.amplifier
-  Oscillator.new(tested.circuit, tested.crystal, amplifier, Curve.new(amplifier), corner)
+  Board, amplifier_through, at_supply, between, frugal_board, inverter_board, is_close, moderate,
+  nominal, off_center_board, ringing_board, strong_inverter_board, strong_watch_board,
 }
 
 // Returns a network whose gate swings by about `scale` volts each way.
@@ -31,7 +24,8 @@ fn Network.at_bias(self) -> Pass {
 
 test "a tiny cycle has the small-signal loop gain, whatever the resistor and the pin" {
   board = each(strong_inverter_board(), strong_watch_board())
-  tested = oscillator(board.damped(each(5e-324, 1.0, 1e3, 1e5), each(5e-324, 4e-12, 17.99e-12)))
+  tested =
+    board.damped(each(5e-324, 1.0, 1e3, 1e5), each(5e-324, 4e-12, 17.99e-12)).oscillator(nominal)
   rate = cycle.repeating_cycle(tested, swinging(tested, 1e-6).amplitude).growth_rate
   crystal = tested.crystal
   expect is_close(
@@ -42,7 +36,8 @@ test "a tiny cycle has the small-signal loop gain, whatever the resistor and the
 }
 
 test "a cycle that clips is the same with far more steps, however sharp its edges" {
-  tested = oscillator(strong_inverter_board().damped(each(0.01, 30.0, 5e3), each(1e-18, 4e-12)))
+  tested =
+    strong_inverter_board().damped(each(0.01, 30.0, 5e3), each(1e-18, 4e-12)).oscillator(nominal)
   (usual, fine) = (swinging(tested, 1.0).at_bias().run, swinging(tested, 1.0, 8192).at_bias().run)
   expect is_close(usual.negative_resistance, fine.negative_resistance, 1e-3)
   expect is_close(usual.gate.high - usual.gate.low, fine.gate.high - fine.gate.low, 1e-4)
@@ -50,7 +45,7 @@ test "a cycle that clips is the same with far more steps, however sharp its edge
 }
 
 test "a cycle's derivatives say how its end moves with its start" {
-  tested = oscillator(inverter_board(moderate).damped(2.2e3))
+  tested = inverter_board(moderate).damped(2.2e3).oscillator(nominal)
   network = swinging(tested, each(0.1, 1.0))
   pass = network.at_bias()
   (by, nudge) = (each(0..3), 1e-7)
@@ -63,7 +58,7 @@ test "a cycle's derivatives say how its end moves with its start" {
 }
 
 test "the slow search finds the cycle that Newton's method does" {
-  tested = oscillator(strong_inverter_board().damped(each(0.01, 1e4)))
+  tested = strong_inverter_board().damped(each(0.01, 1e4)).oscillator(nominal)
   network = swinging(tested, each(0.01, 1.0))
   (level, guess) = (tested.bias + 0.1, Sides.both_at(0.0))
   (quick, slow) = (network.repeating_pass(level, guess), network.search(level, guess, 1e-9))
@@ -73,7 +68,7 @@ test "the slow search finds the cycle that Newton's method does" {
 test "a stage balances its charge on a cliff in the curve, where Newton's method goes in circles" {
   cliff = amplifier_through([(0.0, -1.0), (1.499, -1.0), (1.501, 1.0), (3.0, 1.0)])
   tested =
-    oscillator(Board { ..strong_inverter_board().damped(1.0), amplifier: cliff }, at_supply(3.0))
+    Board { ..strong_inverter_board().damped(1.0), amplifier: cliff }.oscillator(at_supply(3.0))
   balance = Balance { gate: 1.55, following: 0.1, charge: 0.0, capacitance: 1e-12 }
   (move, _) = swinging(tested, 1.0).drain_move(balance, 1.5, 0.0)
   expect move.is_near(-0.5, 1e-3)
@@ -81,7 +76,7 @@ test "a stage balances its charge on a cliff in the curve, where Newton's method
 
 test "a cycle alternates exactly when a long run of cycles leaves it" {
   board = ringing_board().damped(each(1e3, 1e5, 1e6))
-  tested = oscillator(board, at_supply(3.0))
+  tested = board.oscillator(at_supply(3.0))
   var network = swinging(tested, each(0.04, 0.2, 0.6))
   repeating = cycle.repeating_cycle(tested, network.amplitude)
   network.retune(repeating)
@@ -118,7 +113,7 @@ test "a cycle alternates only if a disturbance grows, however nearly its drain t
   board = [frugal_board(), off_center_board(), inverter_board(moderate)][picks[0] % 3]
   pin = between(0.05, 0.95, picks[1]) * board.circuit.drain_capacitance
   supply = between(2.0, 4.0, picks[2])
-  tested = oscillator(board.damped(between(1e-3, 1e4, picks[3]), pin), at_supply(supply))
+  tested = board.damped(between(1e-3, 1e4, picks[3]), pin).oscillator(at_supply(supply))
 
   // This closes in on the swing at which the drain first reaches that rail.
   var clear = 0.0, clipped = 4.0 * supply
@@ -135,7 +130,7 @@ test "a cycle alternates only if a disturbance grows, however nearly its drain t
 }
 
 test "a board that rings behind its resistor has a cycle that alternates" {
-  tested = oscillator(ringing_board().damped(1e5), at_supply(3.0))
+  tested = ringing_board().damped(1e5).oscillator(at_supply(3.0))
   expect [0.04, 0.2, 0.6].any(
     scale => cycle.repeating_cycle(tested, swinging(tested, scale).amplitude).alternates
   )

@@ -1,19 +1,15 @@
 import math { tau }
 import ./samples {
-  Board, amplifier_along, amplifier_through, between, quartz_circuit, strong_watch_board,
-  inverter_board, is_close, linear, nominal, quartz, room, moderate,
+  Board, amplifier_along, amplifier_through, between, inverter_board, is_close, linear, moderate,
+  nominal, quartz, quartz_board, room, strong_watch_board,
 }
 
-const lossless_board = Circuit { ..quartz_circuit, feedback_resistance: 1e15 }
-
-fn oscillator(circuit: Circuit, amplifier: Amplifier, corner: Corner = room) -> Oscillator {
-  Oscillator.new(circuit, quartz, amplifier, Curve.new(amplifier), corner)
-}
+fn lossless_board(amplifier: Amplifier) -> Board { quartz_board(amplifier).with_feedback(1e15) }
 
 test "it runs at the load resonance, or at the crystal's own parallel one with a huge amplifier" {
   (transconductance, load) = each((1e-6, 14.1224e-12), (1e3, 2e-12))
   series = 1.0 / (0.02 * 4.95e-15).sqrt()
-  frequency = oscillator(quartz_circuit, linear(transconductance)).frequency
+  frequency = quartz_board(linear(transconductance)).oscillator(room).frequency
   expect is_close(frequency / tau, 16e6, 1e-3)
   expect is_close(frequency / series - 1.0, 4.95e-15 / (2.0 * load), 1e-3)
 }
@@ -26,22 +22,21 @@ test "a crystal resonates with a coil, even one that's too large for quick corre
 
 test "a square-law transistor is biased where it takes its source's current" {
   amplifier = amplifier_along(voltage => 1e-3 * max(voltage - 0.5, 0.0).powi(2) - 250e-6)
-  biased = oscillator(quartz_circuit, amplifier)
+  biased = quartz_board(amplifier).oscillator(room)
   expect biased.bias.is_near(1.0, 1e-9)
   expect is_close(biased.transconductance(), 1e-3, 1e-3)
-  expect oscillator(quartz_circuit, amplifier, Corner { ..room, supply: 2.4 }).bias
-    .is_near(0.8, 1e-9)
+  expect quartz_board(amplifier).oscillator(Corner { ..room, supply: 2.4 }).bias.is_near(0.8, 1e-9)
 }
 
 test "the output resistance pulls the bias toward half the supply" {
   amplifier = Amplifier { ..amplifier_through([(0.0, -1e-3), (3.0, 2e-3)]), output_resistance: 1e3 }
-  expect oscillator(quartz_circuit, amplifier).bias.is_near(1.25, 1e-12)
+  expect quartz_board(amplifier).oscillator(room).bias.is_near(1.25, 1e-12)
 }
 
 // The formula is from Vittoz, Degrauwe and Bitz, "High-performance crystal oscillator circuits".
 test "the loop gain of a lossless circuit is the textbook's" {
   gm = each(1e-5, 1e-3, 2e-2, 10.0)
-  tested = oscillator(lossless_board, linear(gm))
+  tested = lossless_board(linear(gm)).oscillator(room)
   (c1, c2, c3) = (22e-12, 27e-12, 2e-12)
   resistance =
     gm * c1 * c2 / ((gm * c3).powi(2) + (tested.frequency * (c1 * c2 + c2 * c3 + c3 * c1)).powi(2))
@@ -50,22 +45,17 @@ test "the loop gain of a lossless circuit is the textbook's" {
 }
 
 test "each resistor costs loop gain" {
-  lossless = oscillator(lossless_board, linear(1e-3)).loop_gain()
+  lossless = lossless_board(linear(1e-3)).oscillator(room).loop_gain()
   loaded = Amplifier { ..linear(1e-3), output_resistance: 1e4 }
-  expect oscillator(quartz_circuit, linear(1e-3)).loop_gain() < lossless - 0.005
-  expect oscillator(lossless_board, loaded).loop_gain() < lossless - 0.1
+  expect quartz_board(linear(1e-3)).oscillator(room).loop_gain() < lossless - 0.005
+  expect lossless_board(loaded).oscillator(room).loop_gain() < lossless - 0.1
 }
 
 test "an amplifier with a dead zone at its bias point has no gain" {
-  dead =
-    oscillator(quartz_circuit, amplifier_through([(0.0, -1.0), (1.0, 0.0), (2.0, 0.0), (3.0, 1.0)]))
+  dead = quartz_board(amplifier_through([(0.0, -1.0), (1.0, 0.0), (2.0, 0.0), (3.0, 1.0)]))
+    .oscillator(room)
   expect dead.transconductance() == 0.0
   expect dead.loop_gain() < 0.0
-}
-
-fn at_nominal(tested: Board) -> Oscillator {
-  amplifier = tested.amplifier
-  Oscillator.new(tested.circuit, tested.crystal, amplifier, Curve.new(amplifier), nominal)
 }
 
 test "a series resistor costs gain, and costs more with more capacitance at the pin" {
@@ -78,30 +68,31 @@ test "a series resistor costs gain, and costs more with more capacitance at the 
   )
 
   expect is_close(
-    at_nominal(inverter_board(moderate).damped(ohms, pin)).loop_gain(),
+    inverter_board(moderate).damped(ohms, pin).oscillator(nominal).loop_gain(),
     loop_gain,
     5e-3,
   )
 }
 
 test "a series resistor gives gain to a board that has too much transconductance" {
-  expect is_close(at_nominal(strong_watch_board()).loop_gain(), -5.54, 5e-3)
-  expect is_close(at_nominal(strong_watch_board().damped(1e6)).loop_gain(), 7.704, 5e-3)
+  expect is_close(strong_watch_board().oscillator(nominal).loop_gain(), -5.54, 5e-3)
+  expect is_close(strong_watch_board().damped(1e6).oscillator(nominal).loop_gain(), 7.704, 5e-3)
 }
 
 test "a jumper leaves the gain and the frequency as they are, and no resistor moves the bias" {
   tested = each(inverter_board(moderate), strong_watch_board())
-  (direct, jumper) = (at_nominal(tested), at_nominal(tested.damped(each(5e-324, 1e-9))))
+  (direct, jumper) =
+    (tested.oscillator(nominal), tested.damped(each(5e-324, 1e-9)).oscillator(nominal))
   expect is_close(jumper.loop_gain(), direct.loop_gain(), 1e-9)
   expect is_close(jumper.frequency, direct.frequency, 1e-12)
 
-  damped = at_nominal(tested.damped(1e6))
+  damped = tested.damped(1e6).oscillator(nominal)
   expect damped.bias == direct.bias
 }
 
 test "a resistor that's as good as an open circuit leaves too little gain, and doesn't overflow" {
   tested = each(inverter_board(moderate), strong_watch_board()).damped(each(1e12, F64.max_value()))
-  expect at_nominal(tested).loop_gain() < 1.0
+  expect tested.oscillator(nominal).loop_gain() < 1.0
 }
 
 // Returns the determinant of the whole circuit's node equations, crystal and all, at a complex
@@ -156,7 +147,7 @@ test "the gain says whether the noise grows in any quartz circuit, and how fast"
     output_resistance: gate_ohms * between(0.5, 1e3, picks[8]),
   }
 
-  tested = Oscillator.new(circuit, crystal, amplifier, Curve.new(amplifier), room)
+  tested = Board { circuit, crystal, amplifier }.oscillator(room)
   growth = (tested.loop_gain() - 1.0) * crystal.resistance / (2.0 * crystal.inductance)
   expect is_close(growth, tested.free_growth(), 0.01)
 }

@@ -1,8 +1,15 @@
-// Parts that the tests share.
+// The corners, parts and boards that the tests share.
 
+import ./curve { Curve }
 import ./parts { Amplifier, Circuit, Corner, Crystal, CurvePoint, NotNegative, Positive }
+import ./pierce { Oscillator }
 
 pub const room = Corner { supply: 3.0, temperature: 26.85 }  // That's 300 K.
+pub const nominal = Corner { supply: 3.3, temperature: 25.0 }
+pub const hot = Corner { supply: 3.0, temperature: 125.0 }
+pub const cold = Corner { supply: 3.6, temperature: -40.0 }
+
+pub fn at_supply(supply: F64) -> Corner { Corner { supply, temperature: 25.0 } }
 
 pub const quartz_circuit = Circuit {
   gate_capacitance: 22e-12,
@@ -85,7 +92,48 @@ pub fn between(low: F64, high: F64, pick: u8) -> F64 { low * (high / low).pow(F6
 // A whole oscillator, as the lab describes one.
 pub data Board { circuit: Circuit, crystal: Crystal, amplifier: Amplifier }
 
-pub fn at_supply(supply: F64) -> Corner { Corner { supply, temperature: 25.0 } }
+pub fn Board.oscillator(self, corner: Corner) -> Oscillator {
+  Oscillator.new(@circuit, @crystal, @amplifier, Curve.new(@amplifier), corner)
+}
+
+pub fn Board.with_feedback(self, feedback_resistance: Positive) -> Board {
+  Board { ..self, circuit: Circuit { ..@circuit, feedback_resistance } }
+}
+
+// Returns the board with a series resistor.
+pub fn Board.damped(
+  self,
+  series_resistance: NotNegative,
+  pin_capacitance: NotNegative = 4e-12,
+) -> Board {
+  Board { ..self, circuit: Circuit { ..@circuit, series_resistance, pin_capacitance } }
+}
+
+pub fn Board.kicked(self, kick: NotNegative) -> Board {
+  Board { ..self, circuit: Circuit { ..@circuit, kick } }
+}
+
+// Returns the board with only the part of its sweep from one voltage to another.
+pub fn Board.swept_between(self, first: F64, last: F64) -> Board {
+  curve = @amplifier.curve.filter(point => first <= point.voltage <= last)
+  Board { ..self, amplifier: Amplifier { ..@amplifier, curve } }
+}
+
+pub fn Board.smoothed(self, smoothing_width: NotNegative) -> Board {
+  Board { ..self, amplifier: Amplifier { ..@amplifier, smoothing_width } }
+}
+
+pub fn Board.rated_for(self, max_drive_level: Positive) -> Board {
+  Board { ..self, crystal: Crystal { ..@crystal, max_drive_level } }
+}
+
+pub fn quartz_board(amplifier: Amplifier) -> Board {
+  Board { circuit: quartz_circuit, crystal: quartz, amplifier }
+}
+
+pub fn watch_board(amplifier: Amplifier) -> Board {
+  Board { circuit: watch_circuit, crystal: watch_quartz, amplifier }
+}
 
 // A 16 MHz crystal on an inverter that's swept at 3.3 V.
 pub fn inverter_board(current: fn(F64) -> F64) -> Board {
@@ -99,16 +147,6 @@ pub fn inverter_board(current: fn(F64) -> F64) -> Board {
 // Currents for `inverter_board`. The first overdrives it at 3.3 V, and the second doesn't.
 pub fn moderate(voltage: F64) -> F64 { 2e-3 * (voltage - 1.65).tanh() }
 pub fn gentle(voltage: F64) -> F64 { 0.35e-3 * (2.0 * (voltage - 1.65)).tanh() }
-
-// Returns the board with only the part of its sweep from one voltage to another.
-pub fn Board.swept_between(self, first: F64, last: F64) -> Board {
-  curve = @amplifier.curve.filter(point => first <= point.voltage <= last)
-  Board { ..self, amplifier: Amplifier { ..@amplifier, curve } }
-}
-
-pub fn Board.smoothed(self, smoothing_width: NotNegative) -> Board {
-  Board { ..self, amplifier: Amplifier { ..@amplifier, smoothing_width } }
-}
 
 // It's dead at 2 V, squegs at 3 V and is overdriven at 5 V.
 pub fn squegging_board() -> Board {
@@ -139,23 +177,6 @@ pub fn ringing_board() -> Board {
     ),
   }
 }
-
-// Returns the board with a series resistor.
-pub fn Board.damped(
-  self,
-  series_resistance: NotNegative,
-  pin_capacitance: NotNegative = 4e-12,
-) -> Board {
-  Board { ..self, circuit: Circuit { ..@circuit, series_resistance, pin_capacitance } }
-}
-
-pub fn Board.kicked(self, kick: NotNegative) -> Board {
-  Board { ..self, circuit: Circuit { ..@circuit, kick } }
-}
-
-pub const nominal = Corner { supply: 3.3, temperature: 25.0 }
-pub const hot = Corner { supply: 3.0, temperature: 125.0 }
-pub const cold = Corner { supply: 3.6, temperature: -40.0 }
 
 // A 16 MHz crystal on an inverter that's far too strong for it, as in the bench tool.
 pub fn strong_inverter_board() -> Board {
@@ -219,9 +240,13 @@ pub fn pulled_board() -> Board {
 }
 
 // A lone transistor whose bias is slow enough that a kick surges far past where it settles.
-pub fn surging_board(feedback_resistance: Positive = 17e6) -> Board {
+pub fn surging_board() -> Board {
   Board {
-    circuit: Circuit { gate_capacitance: 18e-12, drain_capacitance: 15e-12, feedback_resistance },
+    circuit: Circuit {
+      gate_capacitance: 18e-12,
+      drain_capacitance: 15e-12,
+      feedback_resistance: 17e6,
+    },
     crystal: Crystal {
       ..quartz,
       resistance: 68.0,
