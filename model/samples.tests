@@ -148,6 +148,11 @@ pub fn inverter_board(current: fn(F64) -> F64) -> Board {
 pub fn moderate(voltage: F64) -> F64 { 2e-3 * (voltage - 1.65).tanh() }
 pub fn gentle(voltage: F64) -> F64 { 0.35e-3 * (2.0 * (voltage - 1.65)).tanh() }
 
+// The gentle inverter, on a meter that reads to the nearest `digit` amps.
+pub fn metered_board(digit: F64) -> Board {
+  inverter_board(voltage => (gentle(voltage) / digit).round() * digit)
+}
+
 // It's dead at 2 V, squegs at 3 V and is overdriven at 5 V.
 pub fn squegging_board() -> Board {
   Board {
@@ -259,4 +264,23 @@ pub fn surging_board() -> Board {
       800.0,
     ),
   }
+}
+
+// Returns a board, a corner for it, and the most current that its amplifier gives.
+pub fn plausible_board(picks: [u8; 8]) -> (Board, Corner, F64) {
+  circuit = Circuit {
+    gate_capacitance: between(5e-12, 60e-12, picks[0]),
+    drain_capacitance: between(5e-12, 60e-12, picks[1]),
+    feedback_resistance: between(1e5, 1e8, picks[2]),
+  }
+
+  crystal = Crystal { ..quartz, resistance: between(5.0, 200.0, picks[3]) }
+  max_current = between(2e-5, 2e-2, picks[4])
+  amplifier = Amplifier {
+    ..inverter(between(5e-4, 5e-2, picks[5]), max_current),
+    output_resistance: between(1e3, 1e7, picks[6]),
+  }
+
+  corner = Corner { ..room, temperature: between(27.0, 150.0, picks[7]) }
+  (Board { circuit, crystal, amplifier }, corner, max_current)
 }
