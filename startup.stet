@@ -2,9 +2,10 @@
 
 import tasks
 import ./model/curve { BadCurve, Curve }
-import ./model/cycle { Cycle, Subharmonic }
+import ./model/cycle { Cycle }
 import ./model/envelope { Envelope, Sample, Unsteady }
-import ./model/lag { Jacobian, State }
+import ./model/growth { Subharmonic }
+import ./model/lag { Jacobian, LagState }
 import ./model/parts { Amplifier, Circuit, Corner, Crystal, NotNegative }
 import ./model/pierce { Oscillator }
 import ./model/roots { Unresolvable, finite }
@@ -207,7 +208,7 @@ spec fn describes(report: Report, oscillator: Oscillator) -> Bool {
   identical(report.transconductance, oscillator.transconductance())
     and identical(report.loop_gain, oscillator.loop_gain())
     and if report.startup is :starts_after(_) {
-      cycle.repeating_cycle(oscillator, report.settled_amplitude) returns settled
+      growth.repeating_cycle(oscillator, report.settled_amplitude) returns settled
         and not settled.alternates
         and not oscillator.curve.is_too_short_for(settled.gate.low, settled.gate.high)
         and identical(report.gate_swing, settled.gate_swing)
@@ -218,11 +219,11 @@ spec fn describes(report: Report, oscillator: Oscillator) -> Bool {
 }
 
 spec fn grows(oscillator: Oscillator, amplitude: F64) -> Bool {
-  cycle.growth_rate(oscillator, amplitude) returns rate and rate > 0.0
+  growth.growth_rate(oscillator, amplitude) returns rate and rate > 0.0
 }
 
 spec fn holds_or_dies(oscillator: Oscillator, amplitude: F64) -> Bool {
-  cycle.growth_rate(oscillator, amplitude) returns rate and rate <= 0.0
+  growth.growth_rate(oscillator, amplitude) returns rate and rate <= 0.0
 }
 
 // Whether growth ends within the last hundredth of this amplitude, or the last tenth if the kick is
@@ -267,7 +268,7 @@ spec fn has_gain_to_start(oscillator: Oscillator) -> Bool {
 
 // Whether the oscillator's gate goes past a short end of its curve at this amplitude.
 spec fn outruns_sweep(oscillator: Oscillator, amplitude: F64) -> Bool {
-  cycle.repeating_cycle(oscillator, amplitude) returns settled
+  growth.repeating_cycle(oscillator, amplitude) returns settled
     and oscillator.curve.is_too_short_for(settled.gate.low, settled.gate.high)
 }
 
@@ -307,7 +308,7 @@ spec fn has_seen_unsteady() -> Bool {
 
 // Whether one of the cycles that were simulated was unstable.
 spec fn has_seen_alternating() -> Bool {
-  cycle.repeating_cycle returned Cycle { alternates: true, .. }
+  growth.repeating_cycle returned Cycle { alternates: true, .. }
 }
 
 // Whether the simulation really met what an inconclusive corner gives as its reason.
@@ -401,7 +402,7 @@ export fn simulate_corners(
           Curve.new(amplifier),
           corners[i],
         ) returns oscillator
-          and cycle.repeating_cycle(oscillator, report.settled_amplitude) returns settled
+          and growth.repeating_cycle(oscillator, report.settled_amplitude) returns settled
           and not curve.passes_short_end(amplifier, corners[i], settled.gate.low, settled.gate.high)
       }
     }
@@ -413,7 +414,7 @@ export fn simulate_corners(
   // A call fails only for the reason that it gives.
   claim if fails :bad_curve(fault) { curve.has_fault(amplifier, fault) }
   claim if fails :canceled { take_turns failed _ }
-  claim if fails :unresolvable(index) { index < corners.size and cycle.has_met_extreme() }
+  claim if fails :unresolvable(index) { index < corners.size and growth.has_met_extreme() }
 
   // The corner that's named is never one that should have been reported as never starting.
   claim if fails :unresolvable(index) {
@@ -539,7 +540,7 @@ export fn choose_resistor(
   claim if fails :bad_curve(fault) { curve.has_fault(amplifier, fault) }
   claim if fails :canceled { take_turns failed _ }
   claim if fails :unresolvable(place) {
-    place.trial < resistances.size and place.corner < corners.size and cycle.has_met_extreme()
+    place.trial < resistances.size and place.corner < corners.size and growth.has_met_extreme()
   }
 
   measured = Curve.new(amplifier) catch fault { fail ChoiceProblem.bad_curve(fault) }
@@ -608,7 +609,7 @@ fn try_corners(
 
   claim if succeeds {
     every i in 0..corners.size {
-      if result[i] is none { cycle.has_met_extreme() }
+      if result[i] is none { growth.has_met_extreme() }
     }
   }
 
@@ -669,7 +670,7 @@ fn outcome_for(oscillator: Oscillator) -> Outcome fails Unresolvable | NoAnswer 
 
   claim if is_plainly_dead(oscillator) { succeeds }
   claim if fails NoAnswer(_) { take_turns failed _ }
-  claim if fails Unresolvable(_) { cycle.has_met_extreme() }
+  claim if fails Unresolvable(_) { growth.has_met_extreme() }
 
   Outcome.reported(simulate_corner(oscillator)) catch e {
     reason: Reason = match e {
@@ -702,7 +703,7 @@ fn simulate_corner(oscillator: Oscillator) -> Report
   claim if succeeds { follows_growth(result, oscillator) }
   claim if is_plainly_dead(oscillator) { succeeds }
   claim if fails NoAnswer(_) { take_turns failed _ }
-  claim if fails Unresolvable(_) { cycle.has_met_extreme() }
+  claim if fails Unresolvable(_) { growth.has_met_extreme() }
   claim if fails Unsteady(_) { has_seen_unsteady() }
   claim if fails Subharmonic(_) { has_seen_alternating() }
   claim if fails ShortSweep(_) {
@@ -732,14 +733,14 @@ fn simulate_corner(oscillator: Oscillator) -> Report
   var traced = envelope.trace(
     noise,
     start,
-    amplitude => cycle.growth_rate(oscillator, amplitude),
+    amplitude => growth.growth_rate(oscillator, amplitude),
     take_turns,
   ) else return Report { ..silent, startup: :stalls }
 
   amplitude = traced.settled_amplitude
   prove identical(start, larger(oscillator.circuit.kick, noise))
   prove stops_growing_at(oscillator, amplitude)
-  settled = cycle.repeating_cycle(oscillator, amplitude)
+  settled = growth.repeating_cycle(oscillator, amplitude)
   if settled.alternates { fail Subharmonic {} }
 
   at_rest = Jacobian.at_rest(state => lagging_slope(oscillator, amplitude, settled, state))
@@ -778,7 +779,7 @@ fn simulate_corner(oscillator: Oscillator) -> Report
 }
 
 fn peak_power(traced: Envelope, crystal: Crystal) -> F64 fails Unresolvable {
-  claim if fails { cycle.has_met_extreme() }
+  claim if fails { growth.has_met_extreme() }
   claim if succeeds { result.is_finite() and traced.settled_amplitude.is_finite() }
   claim if succeeds { power_at(traced.settled_amplitude, crystal) <= result }
   claim if succeeds {
@@ -802,9 +803,13 @@ fn take_turns() fails NoAnswer {
 }
 
 // Returns how fast `state` changes, for an oscillator that settles at `amplitude` with that cycle.
-fn lagging_slope(oscillator: Oscillator, amplitude: F64, settled: Cycle, state: State) -> State
-    fails Unresolvable {
+fn lagging_slope(
+  oscillator: Oscillator,
+  amplitude: F64,
+  settled: Cycle,
+  state: LagState,
+) -> LagState fails Unresolvable {
   gate_level = settled.gate_level + state.level * settled.gate_swing
-  now = cycle.cycle_at_level(oscillator, amplitude * state.amplitude.exp(), gate_level, amplitude)
-  State { amplitude: now.growth_rate, level: now.level_rate / settled.gate_swing }
+  now = growth.cycle_at_level(oscillator, amplitude * state.amplitude.exp(), gate_level, amplitude)
+  LagState { amplitude: now.growth_rate, level: now.level_rate / settled.gate_swing }
 }

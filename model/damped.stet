@@ -2,7 +2,7 @@
 //
 // The resistor adds a node, the terminal, which is the crystal's side of it. With a jumper or a
 // tiny pin capacitance, the nodes react millions of times in a cycle, so the explicit method in
-// cycle.stet would crawl. This is Alexander's implicit one, which is stable at any step. Each of
+// direct.stet would crawl. This is Alexander's implicit one, which is stable at any step. Each of
 // its steps is two stages of backward Euler.
 
 import math { tau }
@@ -39,8 +39,8 @@ type Volts = Dual<F64, 3>
 data Arm { current: F64, earlier: F64 }
 Arm is vector
 
-data State { gate: Volts, drain: Volts, terminal: Volts, arm: Arm }
-State is vector
+data DampedState { gate: Volts, drain: Volts, terminal: Volts, arm: Arm }
+DampedState is vector
 
 // The voltages on the two sides of the series resistor.
 pub data Sides { drain: F64, terminal: F64 }
@@ -52,7 +52,7 @@ fn Sides.size(self) -> F64 { @drain.hypot(@terminal) }
 
 // An oscillator whose crystal's current is held at one amplitude and frequency, with the
 // coefficients of a stage.
-pub type Network {
+pub type DampedNetwork {
   oscillator: read Oscillator,
   amplitude: F64,
   frequency: F64,
@@ -73,13 +73,13 @@ pub type Network {
   gate_elastance: F64,
 }
 
-pub fn Network.new(
+pub fn DampedNetwork.new(
   oscillator: Oscillator,
   amplitude: F64,
   frequency: F64,
   scale: Positive,
   steps: Int = usual_steps,
-) -> Network {
+) -> DampedNetwork {
   (circuit, shunt) = (oscillator.circuit, oscillator.crystal.shunt_capacitance)
 
   // Lengthening the step makes up for the lag, so a tiny cycle has just the small-signal gain.
@@ -91,7 +91,7 @@ pub fn Network.new(
   closing = seconds / (seconds + circuit.series_resistance * terminal)
   terminal_elastance = (1.0 - closing) / terminal
   feedback = seconds / circuit.feedback_resistance
-  Network {
+  DampedNetwork {
     oscillator,
     amplitude,
     frequency,
@@ -112,7 +112,12 @@ data Response<T: Float> { gate: T, terminal: T, charge: T }
 
 // Returns a stage's response if the drain is held this far above where the gate and the terminal
 // began, while the motional arm carries `carried` coulombs.
-fn Network.response<T: Float>(self, above_gate: T, above_terminal: T, carried: F64) -> Response<T> {
+fn DampedNetwork.response<T: Float>(
+  self,
+  above_gate: T,
+  above_terminal: T,
+  carried: F64,
+) -> Response<T> {
   (circuit, shunt) = (@oscillator.circuit, @oscillator.crystal.shunt_capacitance)
   alone = above_terminal * @closing + carried * @terminal_elastance
   gate = (above_gate * @feedback + alone * shunt - carried) * @gate_elastance
@@ -138,7 +143,7 @@ data Balance {
 // Returns the move from `drain` that balances its charge or takes it to a rail. It also returns how
 // many more coulombs the curve would then sink for each volt on the gate. If a number has
 // overflowed, both are NaN, which spreads to the cycle's results and fails there.
-fn Network.drain_move(self, balance: Balance, drain: F64, guess: F64) -> (F64, F64) {
+fn DampedNetwork.drain_move(self, balance: Balance, drain: F64, guess: F64) -> (F64, F64) {
   overflowed = (F64.nan(), F64.nan())
   if not drain.is_finite() { return overflowed }
 
@@ -171,7 +176,7 @@ fn Network.drain_move(self, balance: Balance, drain: F64, guess: F64) -> (F64, F
 }
 
 // Takes a stage of backward Euler, in which the drain is likely to move by about `guess`.
-fn Network.stage(self, from: State, guess: F64) -> State {
+fn DampedNetwork.stage(self, from: DampedState, guess: F64) -> DampedState {
   // The arm swings freely, which holds its amplitude.
   angle = @seconds * @frequency
   current = (from.arm.current - angle * from.arm.earlier) / (1.0 + angle * angle)
@@ -200,7 +205,7 @@ fn Network.stage(self, from: State, guess: F64) -> State {
   }
 
   move = drain - from.drain
-  State {
+  DampedState {
     gate: gate + move * per_volt.gate,
     drain,
     terminal: from.terminal + still.terminal + move * per_volt.terminal,
@@ -218,9 +223,9 @@ pub type Pass {
 }
 
 // Runs one cycle, from a peak of the current.
-fn Network.pass(self, gate_level: F64, start: Sides) -> Pass {
+fn DampedNetwork.pass(self, gate_level: F64, start: Sides) -> Pass {
   [level, drain, terminal] = Dual.variables([gate_level, start.drain, start.terminal])
-  var state = State {
+  var state = DampedState {
     gate: level + (terminal - @oscillator.bias) * @feedthrough,
     drain,
     terminal,
@@ -262,7 +267,7 @@ fn Network.pass(self, gate_level: F64, start: Sides) -> Pass {
 }
 
 // Returns the watts that are going into the motional arm.
-fn State.power(self) -> F64 { (@gate.v - @terminal.v) * @arm.current }
+fn DampedState.power(self) -> F64 { (@gate.v - @terminal.v) * @arm.current }
 
 // Returns how far the cycle ends from where it began.
 fn Pass.miss(self) -> Sides { Sides { drain: @drain.v, terminal: @terminal.v } - @start }
@@ -277,7 +282,8 @@ fn Pass.correction(self, miss: Sides) -> Sides {
 
 // Returns the cycle at a gate level in which both sides of the resistor come back to where they
 // began.
-pub fn Network.repeating_pass(self, gate_level: F64, guess: Sides) -> Pass fails Unresolvable {
+pub fn DampedNetwork.repeating_pass(self, gate_level: F64, guess: Sides) -> Pass
+    fails Unresolvable {
   claim if fails { finite failed _ }
 
   supply = @oscillator.corner.supply
@@ -304,7 +310,8 @@ pub fn Network.repeating_pass(self, gate_level: F64, guess: Sides) -> Pass fails
 }
 
 // Finds that cycle slowly and surely. Each terminal that's tried needs its own search for a drain.
-fn Network.search(self, gate_level: F64, guess: Sides, tolerance: F64) -> Pass fails Unresolvable {
+fn DampedNetwork.search(self, gate_level: F64, guess: Sides, tolerance: F64) -> Pass
+    fails Unresolvable {
   claim if fails { finite failed _ }
 
   var drain = guess.drain
@@ -322,7 +329,7 @@ fn Network.search(self, gate_level: F64, guess: Sides, tolerance: F64) -> Pass f
 }
 
 // Measures the cycle at a gate level, once both sides of the resistor repeat.
-pub fn Network.measure(self, gate_level: F64, guess: Sides) -> Cycle fails Unresolvable {
+pub fn DampedNetwork.measure(self, gate_level: F64, guess: Sides) -> Cycle fails Unresolvable {
   pass = @repeating_pass(gate_level, guess)
   pass.run.cycle(@oscillator, gate_level, @alternates(gate_level, pass))
 }
@@ -332,12 +339,12 @@ pub fn Network.measure(self, gate_level: F64, guess: Sides) -> Cycle fails Unres
 // A pass's derivatives are those of its steps. Where a stage just touches a rail, or lands on a
 // cliff in the curve, they can reverse a disturbance that the circuit wouldn't. So they only raise
 // the question, and real disturbances of a finer cycle answer it.
-fn Network.alternates(self, gate_level: F64, pass: Pass) -> Bool fails Unresolvable {
+fn DampedNetwork.alternates(self, gate_level: F64, pass: Pass) -> Bool fails Unresolvable {
   claim if fails { finite failed _ }
 
   if not is_reversing([pass.level.d, pass.drain.d, pass.terminal.d]) { return false }
 
-  fine = Network.new(@oscillator, @amplitude, @frequency, @scale, fine_steps)
+  fine = DampedNetwork.new(@oscillator, @amplitude, @frequency, @scale, fine_steps)
   start = fine.repeating_pass(gate_level, pass.start).start
   is_reversing([
     fine.disturbed(gate_level, start, 1.0, Sides.both_at(0.0)),
@@ -348,7 +355,13 @@ fn Network.alternates(self, gate_level: F64, pass: Pass) -> Bool fails Unresolva
 
 // Moves a cycle's start a little each way in one direction. Returns how far that moves the level,
 // the drain and the terminal at its end, for each volt.
-fn Network.disturbed(self, gate_level: F64, start: Sides, level: F64, sides: Sides) -> [F64; 3] {
+fn DampedNetwork.disturbed(
+  self,
+  gate_level: F64,
+  start: Sides,
+  level: F64,
+  sides: Sides,
+) -> [F64; 3] {
   nudge = disturbance * @scale
   up = @pass(gate_level + level * nudge, start + sides * nudge)
   down = @pass(gate_level - level * nudge, start - sides * nudge)

@@ -1,11 +1,12 @@
+import ./growth { repeating_cycle }
 import ./samples {
   Board, amplifier_through, at_supply, between, frugal_board, inverter_board, is_close, moderate,
   nominal, off_center_board, ringing_board, strong_inverter_board, strong_watch_board,
 }
 
 // Returns a network whose gate swings by about `scale` volts each way.
-fn swinging(tested: Oscillator, scale: F64, steps: Int = usual_steps) -> Network {
-  Network.new(
+fn swinging(tested: Oscillator, scale: F64, steps: Int = usual_steps) -> DampedNetwork {
+  DampedNetwork.new(
     tested,
     scale * tested.frequency * tested.circuit.gate_capacitance,
     tested.frequency,
@@ -14,11 +15,11 @@ fn swinging(tested: Oscillator, scale: F64, steps: Int = usual_steps) -> Network
   )
 }
 
-fn Network.retune(edit self, repeating: Cycle) {
-  self = Network.new(@oscillator, @amplitude, repeating.frequency, @scale)
+fn DampedNetwork.retune(edit self, repeating: Cycle) {
+  self = DampedNetwork.new(@oscillator, @amplitude, repeating.frequency, @scale)
 }
 
-fn Network.at_bias(self) -> Pass {
+fn DampedNetwork.at_bias(self) -> Pass {
   @repeating_pass(@oscillator.bias, Sides.both_at(@oscillator.bias))
 }
 
@@ -26,7 +27,7 @@ test "a tiny cycle has the small-signal loop gain, whatever the resistor and the
   board = each(strong_inverter_board(), strong_watch_board())
   tested =
     board.damped(each(5e-324, 1.0, 1e3, 1e5), each(5e-324, 4e-12, 17.99e-12)).oscillator(nominal)
-  rate = cycle.repeating_cycle(tested, swinging(tested, 1e-6).amplitude).growth_rate
+  rate = repeating_cycle(tested, swinging(tested, 1e-6).amplitude).growth_rate
   crystal = tested.crystal
   expect is_close(
     1.0 + rate * 2.0 * crystal.inductance / crystal.resistance,
@@ -78,7 +79,7 @@ test "a cycle alternates exactly when a long run of cycles leaves it" {
   board = ringing_board().damped(each(1e3, 1e5, 1e6))
   tested = board.oscillator(at_supply(3.0))
   var network = swinging(tested, each(0.04, 0.2, 0.6))
-  repeating = cycle.repeating_cycle(tested, network.amplitude)
+  repeating = repeating_cycle(tested, network.amplitude)
   network.retune(repeating)
 
   var level = repeating.gate_level + 1e-3 * network.scale
@@ -92,7 +93,7 @@ test "a cycle alternates exactly when a long run of cycles leaves it" {
 }
 
 // Returns whether a disturbance of the gate level ever grows, in twenty cycles.
-fn Network.amplifies_disturbance(self, gate_level: F64) -> Bool {
+fn DampedNetwork.amplifies_disturbance(self, gate_level: F64) -> Bool {
   nudge = 1e-2 * @scale
   var level = gate_level + nudge
   var start = @repeating_pass(gate_level, Sides.both_at(@oscillator.bias)).start
@@ -119,7 +120,7 @@ test "a cycle alternates only if a disturbance grows, however nearly its drain t
   var clear = 0.0, clipped = 4.0 * supply
   for _ in 0..22 {
     var network = swinging(tested, (clear + clipped) / 2.0)
-    repeating = cycle.repeating_cycle(tested, network.amplitude)
+    repeating = repeating_cycle(tested, network.amplitude)
     network.retune(repeating)
     expect not repeating.alternates or network.amplifies_disturbance(repeating.gate_level)
 
@@ -132,6 +133,6 @@ test "a cycle alternates only if a disturbance grows, however nearly its drain t
 test "a board that rings behind its resistor has a cycle that alternates" {
   tested = ringing_board().damped(1e5).oscillator(at_supply(3.0))
   expect [0.04, 0.2, 0.6].any(
-    scale => cycle.repeating_cycle(tested, swinging(tested, scale).amplitude).alternates
+    scale => repeating_cycle(tested, swinging(tested, scale).amplitude).alternates
   )
 }

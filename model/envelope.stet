@@ -5,7 +5,7 @@
 // minute costs no more than one that takes a millisecond, and there's no time at which to give up.
 // That takes the bias to keep up with the amplitude. Where it can't, the envelope is traced again.
 
-import ./lag { Jacobian, State, Stepper }
+import ./lag { Jacobian, LagState, Stepper }
 import ./roots { Point, Unresolvable, finite, has_fallen }
 
 // An oscillator has started once it reaches this fraction of its settled amplitude.
@@ -30,7 +30,7 @@ const settled_tolerance = 1e-7
 const max_growth_in_lag = 0.1
 const max_lag_effect = 0.02
 
-// With a lagging bias, an envelope has settled once its State is this small. Most take about a
+// With a lagging bias, an envelope has settled once its LagState is this small. Most take about a
 // hundred steps to get there, and one that rings takes some thirty more each time.
 const settled_size = 1e-3
 const max_lagging_steps = 3000
@@ -278,13 +278,13 @@ pub fn Envelope.with_lag<E>(
   self,
   start: F64,
   level: F64,
-  slope: fn(State) -> State fails E,
+  slope: fn(LagState) -> LagState fails E,
 ) -> Envelope fails E | Unresolvable | Unsteady {
   claim if succeeds { identical(result.settled_amplitude, @settled_amplitude) }
   claim if succeeds { begins_with(result.samples, start) }
 
   settled = @settled_amplitude
-  first = State { amplitude: (start / settled).ln(), level }
+  first = LagState { amplitude: (start / settled).ln(), level }
   var stepper = Stepper.new(first, slope)
   var samples = List<Sample>(), surges = Surges {}, highest = 0.0
   var marks_passed = last_fractions.count(fraction => fraction * settled <= start)
@@ -322,13 +322,13 @@ pub fn Envelope.with_first_surge<E>(
   take self,
   level: F64,
   time_constant: F64,
-  slope: fn(State) -> State fails E,
+  slope: fn(LagState) -> LagState fails E,
 ) -> Envelope fails E | Unsteady {
   claim if succeeds {
     identical(result.samples, @samples) and identical(result.settled_amplitude, @settled_amplitude)
   }
 
-  first = State { amplitude: (@samples[0].amplitude / @settled_amplitude).ln(), level }
+  first = LagState { amplitude: (@samples[0].amplitude / @settled_amplitude).ln(), level }
   var stepper = Stepper.new(first, slope), highest = 0.0
   for _ in 0..max_lagging_steps {
     step = stepper.advance(slope) else continue
@@ -346,7 +346,7 @@ pub fn Envelope.with_first_surge<E>(
 type Surges { last_peak: F64 = 0.0, peak: F64 = 0.0 }
 
 // Takes in the next state, and returns whether it ends a large surge that was just like the last.
-fn Surges.repeat_after(edit self, state: State) -> Bool {
+fn Surges.repeat_after(edit self, state: LagState) -> Bool {
   @peak = max(@peak, state.amplitude)
   if state.amplitude > 0.0 or @peak == 0.0 { return false }
 

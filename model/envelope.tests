@@ -131,7 +131,7 @@ test "a bias keeps up only if it's far quicker than the fastest growth" {
 
 test "a quick bias doesn't keep up if the growth depends on it strongly enough" {
   coupling = each(1e4, 3e4)
-  at_rest = Jacobian.at_rest(state => State {
+  at_rest = Jacobian.at_rest(state => LagState {
     amplitude: coupling * state.level,
     level: -1e6 * (state.amplitude + state.level),
   })
@@ -141,7 +141,7 @@ test "a quick bias doesn't keep up if the growth depends on it strongly enough" 
 
 test "a bias has to be quicker to keep up after a kick, unless that has already started" {
   (time_constant, coupling) = each((5e-5, 0.0), (1e-9, 1e4))
-  at_rest = Jacobian.at_rest(state => State {
+  at_rest = Jacobian.at_rest(state => LagState {
     amplitude: coupling * state.level,
     level: -1e6 * (state.amplitude + state.level),
   })
@@ -153,7 +153,7 @@ test "a bias has to be quicker to keep up after a kick, unless that has already 
 
 test "a lag that the growth doesn't depend on changes nothing" {
   level_rate = each(1.0, 1e9)
-  envelope = van_der_pol(1e3).with_lag(1e-9, 1.0, state => State {
+  envelope = van_der_pol(1e3).with_lag(1e-9, 1.0, state => LagState {
     amplitude: 1e3 * (1.0 - (2.0 * state.amplitude).exp()),
     level: -state.level * level_rate,
   })
@@ -168,7 +168,7 @@ test "a lag that the growth doesn't depend on changes nothing" {
 }
 
 fn lagging_from(kick: F64, level: F64) -> Envelope {
-  Envelope { samples: [], settled_amplitude: 1.0 }.with_lag(kick, level, state => State {
+  Envelope { samples: [], settled_amplitude: 1.0 }.with_lag(kick, level, state => LagState {
     amplitude: 1.0 - (2.0 * state.amplitude).exp(),
     level: -state.level,
   })
@@ -189,7 +189,7 @@ test "a lagging envelope doesn't miss a mark that its kick is within rounding of
 
 test "an amplitude that has to wait for its bias starts when the bias gets there" {
   // The amplitude can't pass a wall, whose logarithm is the level.
-  envelope = van_der_pol(1e6).with_lag(1e-9, -1.0, state => State {
+  envelope = van_der_pol(1e6).with_lag(1e-9, -1.0, state => LagState {
     amplitude: 1e6 * (1.0 - (state.amplitude - state.level).exp()),
     level: -state.level,
   })
@@ -199,15 +199,15 @@ test "an amplitude that has to wait for its bias starts when the bias gets there
 
 test "an amplitude that overshoots, and comes to rest higher up, is unsteady" {
   // It would come to rest at a logarithm of 0, but the lag carries it past 0.2, and on to 1.
-  expect van_der_pol(1.0).with_lag(0.5, 1.0, state => State {
+  expect van_der_pol(1.0).with_lag(0.5, 1.0, state => LagState {
     amplitude: state.level - state.amplitude * (state.amplitude - 0.2) * (state.amplitude - 1.0),
     level: -0.1 * state.level,
   }) fails Unsteady {}
 }
 
 // Rings around the settled amplitude. Its radius grows at the relative rate that `growth` gives.
-fn ringing(state: State, growth: fn(F64) -> F64) -> State {
-  State { amplitude: state.level, level: -state.amplitude } + state * growth(state.size())
+fn ringing(state: LagState, growth: fn(F64) -> F64) -> LagState {
+  LagState { amplitude: state.level, level: -state.amplitude } + state * growth(state.size())
 }
 
 test "an amplitude that surges the same way each time is unsteady after a few surges" {
@@ -235,7 +235,7 @@ test "the peak of a ringing envelope is the top of its first surge" {
 test "a kick surges while a quick bias catches up, even if it dips first" {
   // The level is exp(-t). It adds -2 and then 3 to the logarithm, and nothing else moves that.
   kept_up = kicked(2.0, amplitude => 1.0 - amplitude)
-  envelope = kept_up.with_first_surge(1.0, 1.0, state => State {
+  envelope = kept_up.with_first_surge(1.0, 1.0, state => LagState {
     amplitude: 3.0 * state.level - 4.0 * state.level * state.level,
     level: -state.level,
   })

@@ -5,43 +5,46 @@
 
 import ./roots { Point, Unresolvable }
 
-// The most that a step may add to the error in either part of a State.
+// The most that a step may add to the error in either part of a LagState.
 const step_tolerance = 1e-4
 
 // No step more than doubles the amplitude, so that the envelope can be plotted.
 const longest_move = 2.0.ln()
 
-// How far a State is moved to find its derivatives. The slopes have noise of about 1e-7.
+// How far a LagState is moved to find its derivatives. The slopes have noise of about 1e-7.
 const nudge = 1e-4
 
 const gamma = 1.0 / (2.0 + 2.0.sqrt())
 
 // How far an oscillator is from settling, or how fast that changes.
-pub data State {
+pub data LagState {
   // The logarithm of the amplitude over the settled one.
   amplitude: F64,
   // The gate's level less the settled one, as a fraction of the settled swing.
   level: F64,
 }
 
-pub State is vector
+pub LagState is vector
 
-pub fn State.size(self) -> F64 { @amplitude.hypot(@level) }
+pub fn LagState.size(self) -> F64 { @amplitude.hypot(@level) }
 
-// How a State's slope changes with each of its parts.
-pub type Jacobian { by_amplitude: State, by_level: State }
+// How a LagState's slope changes with each of its parts.
+pub type Jacobian { by_amplitude: LagState, by_level: LagState }
 
-fn Jacobian.new<E>(state: State, here: State, slope: fn(State) -> State fails E) -> Jacobian
-    fails E {
+fn Jacobian.new<E>(
+  state: LagState,
+  here: LagState,
+  slope: fn(LagState) -> LagState fails E,
+) -> Jacobian fails E {
   Jacobian {
-    by_amplitude: (slope(State { ..state, amplitude: state.amplitude + nudge }) - here) / nudge,
-    by_level: (slope(State { ..state, level: state.level + nudge }) - here) / nudge,
+    by_amplitude: (slope(LagState { ..state, amplitude: state.amplitude + nudge }) - here) / nudge,
+    by_level: (slope(LagState { ..state, level: state.level + nudge }) - here) / nudge,
   }
 }
 
 // Returns the Jacobian where the amplitude and the level have both settled.
-pub fn Jacobian.at_rest<E>(slope: fn(State) -> State fails E) -> Jacobian fails E {
-  rest = State { amplitude: 0.0, level: 0.0 }
+pub fn Jacobian.at_rest<E>(slope: fn(LagState) -> LagState fails E) -> Jacobian fails E {
+  rest = LagState { amplitude: 0.0, level: 0.0 }
   Jacobian.new(rest, slope(rest), slope)
 }
 
@@ -56,17 +59,17 @@ pub fn Jacobian.lag_effect(self) -> F64 {
 }
 
 // Returns the x for which x - seconds * J * x is `right`.
-fn Jacobian.solve(self, seconds: F64, right: State) -> State {
+fn Jacobian.solve(self, seconds: F64, right: LagState) -> LagState {
   (a, b) = (1.0 - seconds * @by_amplitude.amplitude, -seconds * @by_level.amplitude)
   (c, d) = (-seconds * @by_amplitude.level, 1.0 - seconds * @by_level.level)
-  State {
+  LagState {
     amplitude: d * right.amplitude - b * right.level,
     level: a * right.level - c * right.amplitude,
   } / (a * d - b * c)
 }
 
 // One step that was taken.
-pub type Step { from: State, started: F64, seconds: F64, first: State, second: State }
+pub type Step { from: LagState, started: F64, seconds: F64, first: LagState, second: LagState }
 
 // Returns the time within the step at which the amplitude rose to `mark`, if it did.
 pub fn Step.time_of(self, mark: F64) -> F64? fails Unresolvable {
@@ -80,7 +83,7 @@ pub fn Step.time_of(self, mark: F64) -> F64? fails Unresolvable {
 pub fn Step.highest(self) -> F64 { max(@at(0.5).amplitude, @at(1.0).amplitude) }
 
 // Returns the state after a share of the step.
-fn Step.at(self, share: F64) -> State {
+fn Step.at(self, share: F64) -> LagState {
   weight = share * (1.0 - share) / (1.0 - 2.0 * gamma)
   @from + (@first * weight + @second * (share - weight)) * @seconds
 }
@@ -88,12 +91,12 @@ fn Step.at(self, share: F64) -> State {
 // A state on its way through time.
 pub type Stepper {
   pub readonly time: F64,
-  pub readonly state: State,
-  slope: State,
+  pub readonly state: LagState,
+  slope: LagState,
   next_seconds: F64,
 }
 
-pub fn Stepper.new<E>(state: State, slope: fn(State) -> State fails E) -> Stepper fails E {
+pub fn Stepper.new<E>(state: LagState, slope: fn(LagState) -> LagState fails E) -> Stepper fails E {
   here = slope(state)
 
   // A kick can leave the amplitude still. Any first step will do then, since a long one is cut
@@ -103,7 +106,7 @@ pub fn Stepper.new<E>(state: State, slope: fn(State) -> State fails E) -> Steppe
 }
 
 // Tries a step. If that turns out too long, it returns none, and tries a shorter one next time.
-pub fn Stepper.advance<E>(edit self, slope: fn(State) -> State fails E) -> Step? fails E {
+pub fn Stepper.advance<E>(edit self, slope: fn(LagState) -> LagState fails E) -> Step? fails E {
   seconds = min(@next_seconds, 0.9 * longest_move / @slope.amplitude.abs())
   @next_seconds = seconds / 4.0
 

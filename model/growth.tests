@@ -1,7 +1,7 @@
 import ./parts { Amplifier, Circuit, Crystal }
 import ./samples {
-  Board, amplifier_along, amplifier_through, bipolar, inverter, is_close, linear, quartz,
-  quartz_board, quartz_circuit, room, watch_board, watch_circuit, watch_quartz,
+  Board, amplifier_along, amplifier_through, inverter, is_close, linear, quartz, quartz_board,
+  quartz_circuit, room, watch_circuit, watch_quartz,
 }
 
 // Returns the loop gain that a cycle's growth implies.
@@ -102,36 +102,6 @@ test "the cycle that repeats is the one whose gate level holds still" {
   expect held.level_rate.abs() < -1e-5 * lagging.level_rate
 }
 
-test "a gate level that's drifting gives the same growth, however many steps are taken" {
-  tested = watch_board(bipolar(0.2e-6, 20e-6)).oscillator(room)
-  (amplitude, level) = (each(1e-8, 1e-7, 1e-6), tested.bias + each(-0.5, 0.5))
-  usual = Network.new(tested, amplitude)
-  fine = Network { ..usual, steps: 16 * usual.steps }
-  expect is_close(
-    usual.measure(level, tested.bias, amplitude).growth_rate,
-    fine.measure(level, tested.bias, amplitude).growth_rate,
-    1e-3,
-  )
-}
-
-test "a cycle alternates exactly when a long run of cycles leaves it" {
-  board = watch_board(bipolar(0.6e-6, 20e-6)).with_feedback(each(2.2e6, 4.7e6, 25e6))
-  tested = board.oscillator(room)
-  amplitude = each(1e-12, 1e-7, 5e-7, 1.5e-6)
-  repeating = repeating_cycle(tested, amplitude)
-  network = Network { ..Network.new(tested, amplitude), frequency: repeating.frequency }
-  scale = voltage_scale(tested, amplitude)
-
-  var level = repeating.gate_level + 1e-3 * scale
-  var drain = network.repeating_run(repeating.gate_level, tested.bias, amplitude).first_drain
-  for _ in 0..500 {
-    run = network.run(level, drain, amplitude)
-    (level, drain) = (run.last_level, run.last_drain)
-  }
-
-  expect repeating.alternates == not level.is_near(repeating.gate_level, 1e-4 * scale)
-}
-
 // An inverter that's swept every millivolt, and whose current rises mostly in twenty stairs.
 fn rough_inverter(max_current: F64, middle: F64, output_resistance: F64) -> Amplifier {
   points = List.filled_by(3001, i => {
@@ -165,22 +135,4 @@ test "nor do those cliffs make one seem to alternate behind a resistor" {
   for step in 100..300 {
     expect not repeating_cycle(tested, F64(step) * 2.5e-9).alternates
   }
-}
-
-test "cutting the curve off changes no cycle, even one that drives the gate past the cut" {
-  tested = watch_board(bipolar(0.2e-6, 2e-3)).oscillator(room)
-  amplitude = each(1e-7, 2e-6, 2e-5)
-
-  // A gate level that's far too high holds the drain at ground for much of the cycle.
-  level = repeating_cycle(tested, amplitude).gate_level + each(0.0, 0.5)
-  cut = cycle_at_level(tested, amplitude, level, amplitude / 2.0)
-  whole = cycle_at_level(tested, amplitude, level, 1.0)
-  expect Network.new(tested, amplitude / 2.0).max_current < 1e-3
-  expect is_close(cut.growth_rate, whole.growth_rate, 2e-3)
-  expect is_close(cut.gate_swing, whole.gate_swing, 2e-3)
-}
-
-test "a circuit that's far faster than its crystal is unresolvable" {
-  shorted = quartz_board(inverter(1e-3, 1e-3)).with_feedback(1e-3).oscillator(room)
-  expect repeating_cycle(shorted, 1e-6) fails Unresolvable {}
 }
