@@ -43,12 +43,9 @@ pub fn Extent.including(self, voltage: F64) -> Extent {
   Extent { low: min(@low, voltage), high: max(@high, voltage) }
 }
 
-// What happened in one cycle, which needn't be one that repeats.
-pub data Run {
+// What was measured over one cycle, which needn't be one that repeats.
+pub data Readings {
   frequency: F64,
-  first_drain: F64,
-  last_level: F64,
-  last_drain: F64,
   mean_feedback_voltage: F64,
   // The power that went into the motional arm, over its current's mean square.
   negative_resistance: F64,
@@ -58,8 +55,8 @@ pub data Run {
   drain: Extent,
 }
 
-// Returns what a run from this gate level shows of its cycle.
-pub fn Run.cycle(self, oscillator: Oscillator, gate_level: F64, alternates: Bool) -> Cycle
+// Returns what the readings show of a cycle that began at this gate level.
+pub fn Readings.cycle(self, oscillator: Oscillator, gate_level: F64, alternates: Bool) -> Cycle
     fails Unresolvable {
   crystal = oscillator.crystal
   Cycle {
@@ -72,6 +69,25 @@ pub fn Run.cycle(self, oscillator: Oscillator, gate_level: F64, alternates: Bool
     level_rate: finite(@mean_feedback_voltage / oscillator.bias_time_constant()),
     alternates,
   }
+}
+
+// A way to step an oscillator's nodes through a cycle, while the crystal's current is held at one
+// amplitude and frequency.
+pub trait Network {
+  // The voltages that a cycle begins with, apart from the gate level.
+  type Start: Plain
+
+  // Returns the start of a circuit that's at its bias point.
+  start_at_rest(self) -> Self.Start
+
+  retune(edit self, frequency: F64)
+
+  // Moves `start` from a guess to where a cycle at this gate level comes back to, and returns that
+  // cycle's readings.
+  settle(self, gate_level: F64, edit start: Self.Start) -> Readings fails Unresolvable
+
+  // Measures that cycle in full, which includes testing whether it alternates.
+  measure(self, gate_level: F64, guess: Self.Start) -> Cycle fails Unresolvable
 }
 
 // Returns about how far the gate swings each way, which sets the size of a search's strides.

@@ -7,7 +7,7 @@
 
 import math { tau }
 import extra/dual { Dual }
-import ./cycle { Cycle, Extent, Run, disturbance, fine_steps, repeat_tolerance }
+import ./cycle { Cycle, Extent, Network, Readings, disturbance, fine_steps, repeat_tolerance }
 import ./parts { Positive }
 import ./pierce { Oscillator }
 import ./roots { Unresolvable, finite }
@@ -46,7 +46,7 @@ DampedState is vector
 pub data Sides { drain: F64, terminal: F64 }
 Sides is vector
 
-pub fn Sides.both_at(voltage: F64) -> Sides { Sides { drain: voltage, terminal: voltage } }
+fn Sides.both_at(voltage: F64) -> Sides { Sides { drain: voltage, terminal: voltage } }
 
 fn Sides.size(self) -> F64 { @drain.hypot(@terminal) }
 
@@ -214,16 +214,10 @@ fn DampedNetwork.stage(self, from: DampedState, guess: F64) -> DampedState {
 }
 
 // One cycle, which needn't repeat, and how its end depends on its start.
-pub type Pass {
-  pub readonly run: Run,
-  pub readonly start: Sides,
-  level: Volts,
-  drain: Volts,
-  terminal: Volts,
-}
+data DampedRun { readings: Readings, start: Sides, level: Volts, drain: Volts, terminal: Volts }
 
 // Runs one cycle, from a peak of the current.
-fn DampedNetwork.pass(self, gate_level: F64, start: Sides) -> Pass {
+fn DampedNetwork.run(self, gate_level: F64, start: Sides) -> DampedRun {
   [level, drain, terminal] = Dual.variables([gate_level, start.drain, start.terminal])
   var state = DampedState {
     gate: level + (terminal - @oscillator.bias) * @feedthrough,
@@ -251,11 +245,8 @@ fn DampedNetwork.pass(self, gate_level: F64, start: Sides) -> Pass {
   }
 
   last_level = state.gate - (state.terminal - @oscillator.bias) * @feedthrough
-  run = Run {
+  readings = Readings {
     frequency: @frequency,
-    first_drain: start.drain,
-    last_level: last_level.v,
-    last_drain: state.drain.v,
     mean_feedback_voltage: voltage_sum / F64(@steps),
     negative_resistance: 2.0 * power_sum / F64(@steps) / @amplitude / @amplitude,
     reactance: 2.0 * reactive_sum / F64(@steps) / @amplitude / @amplitude,
@@ -263,17 +254,17 @@ fn DampedNetwork.pass(self, gate_level: F64, start: Sides) -> Pass {
     drain: drains,
   }
 
-  Pass { run, start, level: last_level, drain: state.drain, terminal: state.terminal }
+  DampedRun { readings, start, level: last_level, drain: state.drain, terminal: state.terminal }
 }
 
 // Returns the watts that are going into the motional arm.
 fn DampedState.power(self) -> F64 { (@gate.v - @terminal.v) * @arm.current }
 
 // Returns how far the cycle ends from where it began.
-fn Pass.miss(self) -> Sides { Sides { drain: @drain.v, terminal: @terminal.v } - @start }
+fn DampedRun.miss(self) -> Sides { Sides { drain: @drain.v, terminal: @terminal.v } - @start }
 
 // Returns the change to the start that would make up for `miss`, if the circuit were linear.
-fn Pass.correction(self, miss: Sides) -> Sides {
+fn DampedRun.correction(self, miss: Sides) -> Sides {
   (a, b) = (1.0 - @drain.d[1], -@drain.d[2])
   (c, d) = (-@terminal.d[1], 1.0 - @terminal.d[2])
   Sides { drain: d * miss.drain - b * miss.terminal, terminal: a * miss.terminal - c * miss.drain }
@@ -282,7 +273,7 @@ fn Pass.correction(self, miss: Sides) -> Sides {
 
 // Returns the cycle at a gate level in which both sides of the resistor come back to where they
 // began.
-pub fn DampedNetwork.repeating_pass(self, gate_level: F64, guess: Sides) -> Pass
+fn DampedNetwork.repeating_run(self, gate_level: F64, guess: Sides) -> DampedRun
     fails Unresolvable {
   claim if fails { finite failed _ }
 
@@ -291,14 +282,14 @@ pub fn DampedNetwork.repeating_pass(self, gate_level: F64, guess: Sides) -> Pass
 
   // This is Newton's method, with a correction halved for as long as it would only make things
   // worse.
-  var best = @pass(gate_level, guess), share = 1.0
+  var best = @run(gate_level, guess), share = 1.0
   for _ in 0..max_cycle_tries {
     correction = best.correction(best.miss())
     if correction.size() <= tolerance { return best }
     if not correction.size().is_finite() { break }
 
     start = best.start + correction * share
-    tried = @pass(gate_level, Sides { ..start, drain: start.drain.clamp(0.0, supply) })
+    tried = @run(gate_level, Sides { ..start, drain: start.drain.clamp(0.0, supply) })
     if best.correction(tried.miss()).size() < correction.size() {
       (best, share) = (tried, 1.0)
     } else {
@@ -310,7 +301,7 @@ pub fn DampedNetwork.repeating_pass(self, gate_level: F64, guess: Sides) -> Pass
 }
 
 // Finds that cycle slowly and surely. Each terminal that's tried needs its own search for a drain.
-fn DampedNetwork.search(self, gate_level: F64, guess: Sides, tolerance: F64) -> Pass
+fn DampedNetwork.search(self, gate_level: F64, guess: Sides, tolerance: F64) -> DampedRun
     fails Unresolvable {
   claim if fails { finite failed _ }
 
@@ -320,32 +311,26 @@ fn DampedNetwork.search(self, gate_level: F64, guess: Sides, tolerance: F64) -> 
       drain,
       @scale,
       tolerance,
-      tried => @pass(gate_level, Sides { drain: tried, terminal }).miss().drain,
+      tried => @run(gate_level, Sides { drain: tried, terminal }).miss().drain,
     )
-    @pass(gate_level, Sides { drain, terminal }).miss().terminal
+    @run(gate_level, Sides { drain, terminal }).miss().terminal
   })
 
-  @pass(gate_level, Sides { drain, terminal })
-}
-
-// Measures the cycle at a gate level, once both sides of the resistor repeat.
-pub fn DampedNetwork.measure(self, gate_level: F64, guess: Sides) -> Cycle fails Unresolvable {
-  pass = @repeating_pass(gate_level, guess)
-  pass.run.cycle(@oscillator, gate_level, @alternates(gate_level, pass))
+  @run(gate_level, Sides { drain, terminal })
 }
 
 // Returns whether a cycle has a Floquet multiplier below -1.
 //
-// A pass's derivatives are those of its steps. Where a stage just touches a rail, or lands on a
+// A run's derivatives are those of its steps. Where a stage just touches a rail, or lands on a
 // cliff in the curve, they can reverse a disturbance that the circuit wouldn't. So they only raise
 // the question, and real disturbances of a finer cycle answer it.
-fn DampedNetwork.alternates(self, gate_level: F64, pass: Pass) -> Bool fails Unresolvable {
+fn DampedNetwork.alternates(self, gate_level: F64, run: DampedRun) -> Bool fails Unresolvable {
   claim if fails { finite failed _ }
 
-  if not is_reversing([pass.level.d, pass.drain.d, pass.terminal.d]) { return false }
+  if not is_reversing([run.level.d, run.drain.d, run.terminal.d]) { return false }
 
   fine = DampedNetwork.new(@oscillator, @amplitude, @frequency, @scale, fine_steps)
-  start = fine.repeating_pass(gate_level, pass.start).start
+  start = fine.repeating_run(gate_level, run.start).start
   is_reversing([
     fine.disturbed(gate_level, start, 1.0, Sides.both_at(0.0)),
     fine.disturbed(gate_level, start, 0.0, Sides { drain: 1.0, terminal: 0.0 }),
@@ -363,8 +348,8 @@ fn DampedNetwork.disturbed(
   sides: Sides,
 ) -> [F64; 3] {
   nudge = disturbance * @scale
-  up = @pass(gate_level + level * nudge, start + sides * nudge)
-  down = @pass(gate_level - level * nudge, start - sides * nudge)
+  up = @run(gate_level + level * nudge, start + sides * nudge)
+  down = @run(gate_level - level * nudge, start - sides * nudge)
   span = 2.0 * nudge
   [
     (up.level - down.level).v / span,
@@ -381,4 +366,25 @@ fn is_reversing(matrix: [[F64; 3]; 3]) -> Bool {
     - b * (d * (i + 1.0) - f * g)
     + c * (d * h - (e + 1.0) * g)
   determinant < 0.0
+}
+
+pub DampedNetwork is Network {
+  Start = Sides
+
+  fn start_at_rest(self) -> Sides { Sides.both_at(@oscillator.bias) }
+
+  fn retune(edit self, frequency: F64) {
+    self = DampedNetwork.new(@oscillator, @amplitude, frequency, @scale, @steps)
+  }
+
+  fn settle(self, gate_level: F64, edit start: Sides) -> Readings fails Unresolvable {
+    run = @repeating_run(gate_level, start)
+    start = run.start
+    run.readings
+  }
+
+  fn measure(self, gate_level: F64, guess: Sides) -> Cycle fails Unresolvable {
+    run = @repeating_run(gate_level, guess)
+    run.readings.cycle(@oscillator, gate_level, @alternates(gate_level, run))
+  }
 }

@@ -15,12 +15,8 @@ fn swinging(tested: Oscillator, scale: F64, steps: Int = usual_steps) -> DampedN
   )
 }
 
-fn DampedNetwork.retune(edit self, repeating: Cycle) {
-  self = DampedNetwork.new(@oscillator, @amplitude, repeating.frequency, @scale)
-}
-
-fn DampedNetwork.at_bias(self) -> Pass {
-  @repeating_pass(@oscillator.bias, Sides.both_at(@oscillator.bias))
+fn DampedNetwork.at_bias(self) -> DampedRun {
+  @repeating_run(@oscillator.bias, Sides.both_at(@oscillator.bias))
 }
 
 test "a tiny cycle has the small-signal loop gain, whatever the resistor and the pin" {
@@ -39,7 +35,8 @@ test "a tiny cycle has the small-signal loop gain, whatever the resistor and the
 test "a cycle that clips is the same with far more steps, however sharp its edges" {
   tested =
     strong_inverter_board().damped(each(0.01, 30.0, 5e3), each(1e-18, 4e-12)).oscillator(nominal)
-  (usual, fine) = (swinging(tested, 1.0).at_bias().run, swinging(tested, 1.0, 8192).at_bias().run)
+  (usual, fine) =
+    (swinging(tested, 1.0).at_bias().readings, swinging(tested, 1.0, 8192).at_bias().readings)
   expect is_close(usual.negative_resistance, fine.negative_resistance, 1e-3)
   expect is_close(usual.gate.high - usual.gate.low, fine.gate.high - fine.gate.low, 1e-4)
   expect usual.drain == Extent { low: 0.0, high: 3.3 }
@@ -48,21 +45,21 @@ test "a cycle that clips is the same with far more steps, however sharp its edge
 test "a cycle's derivatives say how its end moves with its start" {
   tested = inverter_board(moderate).damped(2.2e3).oscillator(nominal)
   network = swinging(tested, each(0.1, 1.0))
-  pass = network.at_bias()
+  run = network.at_bias()
   (by, nudge) = (each(0..3), 1e-7)
-  var start = [tested.bias, pass.start.drain, pass.start.terminal]
+  var start = [tested.bias, run.start.drain, run.start.terminal]
   start[by] += nudge
-  nudged = network.pass(start[0], Sides { drain: start[1], terminal: start[2] })
-  expect ((nudged.level.v - pass.level.v) / nudge).is_near(pass.level.d[by], 1e-4)
-  expect ((nudged.drain.v - pass.drain.v) / nudge).is_near(pass.drain.d[by], 1e-4)
-  expect ((nudged.terminal.v - pass.terminal.v) / nudge).is_near(pass.terminal.d[by], 1e-4)
+  nudged = network.run(start[0], Sides { drain: start[1], terminal: start[2] })
+  expect ((nudged.level.v - run.level.v) / nudge).is_near(run.level.d[by], 1e-4)
+  expect ((nudged.drain.v - run.drain.v) / nudge).is_near(run.drain.d[by], 1e-4)
+  expect ((nudged.terminal.v - run.terminal.v) / nudge).is_near(run.terminal.d[by], 1e-4)
 }
 
 test "the slow search finds the cycle that Newton's method does" {
   tested = strong_inverter_board().damped(each(0.01, 1e4)).oscillator(nominal)
   network = swinging(tested, each(0.01, 1.0))
   (level, guess) = (tested.bias + 0.1, Sides.both_at(0.0))
-  (quick, slow) = (network.repeating_pass(level, guess), network.search(level, guess, 1e-9))
+  (quick, slow) = (network.repeating_run(level, guess), network.search(level, guess, 1e-9))
   expect (quick.start - slow.start).size() < 1e-6 and slow.miss().size() < 1e-6
 }
 
@@ -80,13 +77,13 @@ test "a cycle alternates exactly when a long run of cycles leaves it" {
   tested = board.oscillator(at_supply(3.0))
   var network = swinging(tested, each(0.04, 0.2, 0.6))
   repeating = repeating_cycle(tested, network.amplitude)
-  network.retune(repeating)
+  network.retune(repeating.frequency)
 
   var level = repeating.gate_level + 1e-3 * network.scale
-  var start = network.repeating_pass(repeating.gate_level, Sides.both_at(tested.bias)).start
+  var start = network.repeating_run(repeating.gate_level, Sides.both_at(tested.bias)).start
   for _ in 0..300 {
-    pass = network.pass(level, start)
-    (level, start) = (pass.level.v, start + pass.miss())
+    run = network.run(level, start)
+    (level, start) = (run.level.v, start + run.miss())
   }
 
   expect repeating.alternates == not level.is_near(repeating.gate_level, 1e-4 * network.scale)
@@ -96,10 +93,10 @@ test "a cycle alternates exactly when a long run of cycles leaves it" {
 fn DampedNetwork.amplifies_disturbance(self, gate_level: F64) -> Bool {
   nudge = 1e-2 * @scale
   var level = gate_level + nudge
-  var start = @repeating_pass(gate_level, Sides.both_at(@oscillator.bias)).start
+  var start = @repeating_run(gate_level, Sides.both_at(@oscillator.bias)).start
   for _ in 0..20 {
-    pass = @pass(level, start)
-    (level, start) = (pass.level.v, start + pass.miss())
+    run = @run(level, start)
+    (level, start) = (run.level.v, start + run.miss())
     if not level.is_near(gate_level, nudge) { return true }
   }
 
@@ -121,10 +118,10 @@ test "a cycle alternates only if a disturbance grows, however nearly its drain t
   for _ in 0..22 {
     var network = swinging(tested, (clear + clipped) / 2.0)
     repeating = repeating_cycle(tested, network.amplitude)
-    network.retune(repeating)
+    network.retune(repeating.frequency)
     expect not repeating.alternates or network.amplifies_disturbance(repeating.gate_level)
 
-    drain = network.repeating_pass(repeating.gate_level, Sides.both_at(tested.bias)).run.drain
+    drain = network.repeating_run(repeating.gate_level, Sides.both_at(tested.bias)).readings.drain
     is_clipped = if is_low_rail { drain.low == 0.0 } else { drain.high == supply }
     if is_clipped { clipped = network.scale } else { clear = network.scale }
   }

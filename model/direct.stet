@@ -2,7 +2,9 @@
 // directly to the drain. The method is explicit, and takes as many steps as the nodes' speed needs.
 
 import math { tau }
-import ./cycle { Cycle, Extent, Run, disturbance, fine_steps, repeat_tolerance, voltage_scale }
+import ./cycle {
+  Cycle, Extent, Network, Readings, disturbance, fine_steps, repeat_tolerance, voltage_scale,
+}
 import ./pierce { Oscillator }
 import ./roots { Unresolvable, finite, positive }
 
@@ -19,7 +21,8 @@ DirectState is vector
 // An oscillator, with the coefficients of its node equations.
 pub type DirectNetwork {
   oscillator: read Oscillator,
-  pub frequency: F64,
+  amplitude: F64,
+  frequency: F64,
   feedback_conductance: F64,
   // The inverse of the two nodes' capacitance matrix, in volts per coulomb.
   gate_elastance: F64,
@@ -32,14 +35,15 @@ pub type DirectNetwork {
   steps: Int,
 }
 
-// Returns a network for cycles of up to twice `amplitude`, at the frequency of small signals.
-pub fn DirectNetwork.new(oscillator: Oscillator, amplitude: F64) -> DirectNetwork
+// Returns a network at the frequency of small signals. Its steps suit any amplitude up to twice
+// `sized_for`.
+pub fn DirectNetwork.new(oscillator: Oscillator, amplitude: F64, sized_for: F64) -> DirectNetwork
     fails Unresolvable {
   (gate, drain) = (oscillator.circuit.gate_capacitance, oscillator.circuit.drain_capacitance)
   shunt = oscillator.crystal.shunt_capacitance
   determinant = gate * drain + shunt * (gate + drain)
   feedback = 1.0 / oscillator.circuit.feedback_resistance
-  max_current = most_usable_current(oscillator, 2.0 * amplitude)
+  max_current = most_usable_current(oscillator, 2.0 * sized_for)
   (amplifier, output) =
     (oscillator.curve.steepest_chord(max_current), oscillator.output_conductance)
 
@@ -51,6 +55,7 @@ pub fn DirectNetwork.new(oscillator: Oscillator, amplitude: F64) -> DirectNetwor
 
   DirectNetwork {
     oscillator,
+    amplitude,
     frequency: oscillator.frequency,
     feedback_conductance: feedback,
     gate_elastance: (drain + shunt) / determinant,
@@ -109,13 +114,16 @@ fn DirectNetwork.step(self, state: DirectState, seconds: F64) -> DirectState {
   @within_rails(state + (first + 2.0 * (second + third) + fourth) * (seconds / 6.0))
 }
 
+// One cycle, which needn't repeat, and where it began and ended.
+data DirectRun { readings: Readings, first_drain: F64, last_level: F64, last_drain: F64 }
+
 // Runs one cycle, from a peak of the current.
-fn DirectNetwork.run(self, gate_level: F64, drain: F64, amplitude: F64) -> Run {
+fn DirectNetwork.run(self, gate_level: F64, drain: F64) -> DirectRun {
   var state = @within_rails(DirectState {
     gate: gate_level + (drain - @oscillator.bias) * @feedthrough,
     drain,
     motional_capacitor: 0.0,
-    current: amplitude,
+    current: @amplitude,
   })
 
   var gates = Extent { low: state.gate, high: state.gate }
@@ -135,30 +143,29 @@ fn DirectNetwork.run(self, gate_level: F64, drain: F64, amplitude: F64) -> Run {
   }
 
   // The motional capacitor's voltage is a quarter of a cycle behind the current.
-  capacitor_peak = amplitude * @frequency * @oscillator.crystal.inductance
-  Run {
+  capacitor_peak = @amplitude * @frequency * @oscillator.crystal.inductance
+  readings = Readings {
     frequency: @frequency,
-    first_drain: drain,
-    last_level: state.gate - (state.drain - @oscillator.bias) * @feedthrough,
-    last_drain: state.drain,
     mean_feedback_voltage: voltage_sum / steps,
-    negative_resistance: 2.0 * power_sum / steps / amplitude / amplitude,
-    reactance: 2.0 * reactive_sum / steps / amplitude / capacitor_peak,
+    negative_resistance: 2.0 * power_sum / steps / @amplitude / @amplitude,
+    reactance: 2.0 * reactive_sum / steps / @amplitude / capacitor_peak,
     gate: gates,
     drain: drains,
   }
+
+  last_level = state.gate - (state.drain - @oscillator.bias) * @feedthrough
+  DirectRun { readings, first_drain: drain, last_level, last_drain: state.drain }
 }
 
 // Returns the cycle at a gate level in which the drain comes back to where it began.
-pub fn DirectNetwork.repeating_run(self, gate_level: F64, guess: F64, amplitude: F64) -> Run
-    fails Unresolvable {
-  tolerance = positive(voltage_scale(@oscillator, amplitude) * repeat_tolerance)
-  var run = @run(gate_level, guess, amplitude)
+fn DirectNetwork.repeating_run(self, gate_level: F64, guess: F64) -> DirectRun fails Unresolvable {
+  tolerance = positive(voltage_scale(@oscillator, @amplitude) * repeat_tolerance)
+  var run = @run(gate_level, guess)
 
   // The drain has to move at least as far as it missed by, and just that far if a rail stops it.
   stride = max(finite(run.last_drain - guess).abs(), tolerance / 2.0)
   _ = roots.zero_near(guess, stride, tolerance, drain => {
-    if drain != run.first_drain { run = @run(gate_level, drain, amplitude) }
+    if drain != run.first_drain { run = @run(gate_level, drain) }
     run.last_drain - drain
   })
 
@@ -167,33 +174,40 @@ pub fn DirectNetwork.repeating_run(self, gate_level: F64, guess: F64, amplitude:
 
 // Returns whether the cycle that `run` ran has a Floquet multiplier below -1. Its own steps can
 // make it seem so, if one lands on a cliff in the curve.
-fn DirectNetwork.alternates(self, gate_level: F64, amplitude: F64, run: Run) -> Bool
-    fails Unresolvable {
-  if not @is_reversing(gate_level, amplitude, run) { return false }
+fn DirectNetwork.alternates(self, gate_level: F64, run: DirectRun) -> Bool fails Unresolvable {
+  if not @is_reversing(gate_level, run) { return false }
 
   fine = DirectNetwork { ..self, steps: max(@steps, fine_steps) }
-  fine.is_reversing(
-    gate_level,
-    amplitude,
-    fine.repeating_run(gate_level, run.first_drain, amplitude),
-  )
+  fine.is_reversing(gate_level, fine.repeating_run(gate_level, run.first_drain))
 }
 
 // Returns whether the matrix M that takes a disturbance through these steps has an eigenvalue below
 // -1. That's when M + I has a negative determinant.
-fn DirectNetwork.is_reversing(self, gate_level: F64, amplitude: F64, run: Run) -> Bool
-    fails Unresolvable {
-  nudge = disturbance * voltage_scale(@oscillator, amplitude)
-  by_level = @run(gate_level + nudge, run.first_drain, amplitude)
-  by_drain = @run(gate_level, run.first_drain + nudge, amplitude)
+fn DirectNetwork.is_reversing(self, gate_level: F64, run: DirectRun) -> Bool fails Unresolvable {
+  nudge = disturbance * voltage_scale(@oscillator, @amplitude)
+  by_level = @run(gate_level + nudge, run.first_drain)
+  by_drain = @run(gate_level, run.first_drain + nudge)
   (a, b) = (by_level.last_level - run.last_level, by_drain.last_level - run.last_level)
   (c, d) = (by_level.last_drain - run.last_drain, by_drain.last_drain - run.last_drain)
   (a + nudge) * (d + nudge) < b * c
 }
 
-// Measures the cycle at a gate level, once its drain repeats.
-pub fn DirectNetwork.measure(self, gate_level: F64, drain_guess: F64, amplitude: F64) -> Cycle
-    fails Unresolvable {
-  run = @repeating_run(gate_level, drain_guess, amplitude)
-  run.cycle(@oscillator, gate_level, @alternates(gate_level, amplitude, run))
+pub DirectNetwork is Network {
+  // The drain's voltage.
+  Start = F64
+
+  fn start_at_rest(self) -> F64 { @oscillator.bias }
+
+  fn retune(edit self, frequency: F64) { @frequency = frequency }
+
+  fn settle(self, gate_level: F64, edit start: F64) -> Readings fails Unresolvable {
+    run = @repeating_run(gate_level, start)
+    start = run.first_drain
+    run.readings
+  }
+
+  fn measure(self, gate_level: F64, guess: F64) -> Cycle fails Unresolvable {
+    run = @repeating_run(gate_level, guess)
+    run.readings.cycle(@oscillator, gate_level, @alternates(gate_level, run))
+  }
 }

@@ -4,11 +4,11 @@ import ./samples { bipolar, inverter, is_close, quartz_board, room, watch_board 
 test "a gate level that's drifting gives the same growth, however many steps are taken" {
   tested = watch_board(bipolar(0.2e-6, 20e-6)).oscillator(room)
   (amplitude, level) = (each(1e-8, 1e-7, 1e-6), tested.bias + each(-0.5, 0.5))
-  usual = DirectNetwork.new(tested, amplitude)
+  usual = DirectNetwork.new(tested, amplitude, amplitude)
   fine = DirectNetwork { ..usual, steps: 16 * usual.steps }
   expect is_close(
-    usual.measure(level, tested.bias, amplitude).growth_rate,
-    fine.measure(level, tested.bias, amplitude).growth_rate,
+    usual.measure(level, tested.bias).growth_rate,
+    fine.measure(level, tested.bias).growth_rate,
     1e-3,
   )
 }
@@ -18,13 +18,17 @@ test "a cycle alternates exactly when a long run of cycles leaves it" {
   tested = board.oscillator(room)
   amplitude = each(1e-12, 1e-7, 5e-7, 1.5e-6)
   repeating = repeating_cycle(tested, amplitude)
-  network = DirectNetwork { ..DirectNetwork.new(tested, amplitude), frequency: repeating.frequency }
+  network = DirectNetwork {
+    ..DirectNetwork.new(tested, amplitude, amplitude),
+    frequency: repeating.frequency,
+  }
+
   scale = voltage_scale(tested, amplitude)
 
   var level = repeating.gate_level + 1e-3 * scale
-  var drain = network.repeating_run(repeating.gate_level, tested.bias, amplitude).first_drain
+  var drain = network.repeating_run(repeating.gate_level, tested.bias).first_drain
   for _ in 0..500 {
-    run = network.run(level, drain, amplitude)
+    run = network.run(level, drain)
     (level, drain) = (run.last_level, run.last_drain)
   }
 
@@ -39,7 +43,7 @@ test "cutting the curve off changes no cycle, even one that drives the gate past
   level = repeating_cycle(tested, amplitude).gate_level + each(0.0, 0.5)
   cut = cycle_at_level(tested, amplitude, level, amplitude / 2.0)
   whole = cycle_at_level(tested, amplitude, level, 1.0)
-  expect DirectNetwork.new(tested, amplitude / 2.0).max_current < 1e-3
+  expect DirectNetwork.new(tested, amplitude, amplitude / 2.0).max_current < 1e-3
   expect is_close(cut.growth_rate, whole.growth_rate, 2e-3)
   expect is_close(cut.gate_swing, whole.gate_swing, 2e-3)
 }

@@ -6,8 +6,8 @@
 // and the shift of the bias, without stepping through the millions of cycles of a slow start.
 // Each amplitude has its own frequency too, since an amplifier pulls that less once it saturates.
 
-import ./cycle { Cycle, repeat_tolerance, voltage_scale }
-import ./damped { DampedNetwork, Sides }
+import ./cycle { Cycle, Network, repeat_tolerance, voltage_scale }
+import ./damped { DampedNetwork }
 import ./direct { DirectNetwork }
 import ./pierce { Oscillator }
 import ./roots { Unresolvable, finite, positive }
@@ -31,57 +31,7 @@ pub fn repeating_cycle(oscillator: Oscillator, amplitude: F64) -> Cycle fails Un
     result.gate_swing.is_finite() and result.drain_swing.is_finite()
   }
 
-  if oscillator.circuit.is_damped() {
-    repeating_damped_cycle(oscillator, amplitude)
-  } else {
-    repeating_direct_cycle(oscillator, amplitude)
-  }
-}
-
-fn repeating_direct_cycle(oscillator: Oscillator, amplitude: F64) -> Cycle fails Unresolvable {
-  claim if fails { has_met_extreme() }
-
-  var network = DirectNetwork.new(oscillator, amplitude)
-  scale = voltage_scale(oscillator, amplitude)
-  var gate_level = oscillator.bias, drain = oscillator.bias, stride = scale
-  network.frequency = pierce.resonance(oscillator.crystal, oscillator.frequency, tried => {
-    network.frequency = tried
-    var reactance = 0.0
-
-    // The gate's charge repeats when the feedback resistor has no voltage across it on average.
-    // Each gate level that's tried needs its own search for a drain voltage that repeats.
-    gate_level = roots.zero_near(gate_level, stride, scale * repeat_tolerance, level => {
-      run = network.repeating_run(level, drain, amplitude)
-      (drain, reactance) = (run.first_drain, run.reactance)
-      run.mean_feedback_voltage
-    })
-
-    stride = positive(retuning_stride * scale)
-    reactance
-  })
-
-  network.measure(gate_level, drain, amplitude)
-}
-
-fn repeating_damped_cycle(oscillator: Oscillator, amplitude: F64) -> Cycle fails Unresolvable {
-  claim if fails { has_met_extreme() }
-
-  scale = voltage_scale(oscillator, amplitude)
-  var gate_level = oscillator.bias, start = Sides.both_at(oscillator.bias), stride = scale
-  frequency = pierce.resonance(oscillator.crystal, oscillator.frequency, tried => {
-    network = DampedNetwork.new(oscillator, amplitude, tried, scale)
-    var reactance = 0.0
-    gate_level = roots.zero_near(gate_level, stride, scale * repeat_tolerance, level => {
-      pass = network.repeating_pass(level, start)
-      (start, reactance) = (pass.start, pass.run.reactance)
-      pass.run.mean_feedback_voltage
-    })
-
-    stride = positive(retuning_stride * scale)
-    reactance
-  })
-
-  DampedNetwork.new(oscillator, amplitude, frequency, scale).measure(gate_level, start)
+  find_cycle(oscillator, amplitude, sized_for: amplitude, held_level: none)
 }
 
 // Returns an amplitude's relative growth per second, and fails if it would move away from the kick
@@ -120,27 +70,54 @@ pub fn cycle_at_level(
 ) -> Cycle fails Unresolvable {
   claim if fails { has_met_extreme() }
 
+  sized_for = max(usual_amplitude, amplitude / 2.0)
+  find_cycle(oscillator, amplitude, sized_for, held_level: gate_level)
+}
+
+// Finds a cycle with the network that suits the circuit. Its gate is at `held_level`, or if there's
+// none, at the level that repeats.
+fn find_cycle(oscillator: Oscillator, amplitude: F64, sized_for: F64, held_level: F64?) -> Cycle
+    fails Unresolvable {
+  claim if fails { has_met_extreme() }
+
+  scale = voltage_scale(oscillator, amplitude)
   if oscillator.circuit.is_damped() {
-    scale = voltage_scale(oscillator, amplitude)
-    var start = Sides.both_at(oscillator.bias)
-    frequency = pierce.resonance(oscillator.crystal, oscillator.frequency, tried => {
-      pass =
-        DampedNetwork.new(oscillator, amplitude, tried, scale).repeating_pass(gate_level, start)
-      start = pass.start
-      pass.run.reactance
+    network = DampedNetwork.new(oscillator, amplitude, oscillator.frequency, scale)
+    tuned_cycle(oscillator, network, scale, held_level)
+  } else {
+    tuned_cycle(oscillator, DirectNetwork.new(oscillator, amplitude, sized_for), scale, held_level)
+  }
+}
+
+// Searches for the frequency that a network pulls the crystal to, and measures its cycle there.
+fn tuned_cycle<N: Network>(
+  oscillator: Oscillator,
+  take untuned: N,
+  scale: F64,
+  held_level: F64?,
+) -> Cycle fails Unresolvable {
+  claim if fails { has_met_extreme() }
+
+  var network = take untuned
+  var start = network.start_at_rest(), gate_level = held_level else oscillator.bias
+  var stride = scale
+  frequency = pierce.resonance(oscillator.crystal, oscillator.frequency, tried => {
+    network.retune(tried)
+    if held_level is some(held) { return network.settle(held, edit start).reactance }
+
+    // The gate's charge repeats when the feedback resistor has no voltage across it on average.
+    // Each gate level that's tried needs its own search for a start that repeats.
+    var reactance = 0.0
+    gate_level = roots.zero_near(gate_level, stride, scale * repeat_tolerance, level => {
+      readings = network.settle(level, edit start)
+      reactance = readings.reactance
+      readings.mean_feedback_voltage
     })
 
-    return DampedNetwork.new(oscillator, amplitude, frequency, scale).measure(gate_level, start)
-  }
-
-  var network = DirectNetwork.new(oscillator, max(usual_amplitude, amplitude / 2.0))
-  var drain = oscillator.bias
-  network.frequency = pierce.resonance(oscillator.crystal, oscillator.frequency, tried => {
-    network.frequency = tried
-    run = network.repeating_run(gate_level, drain, amplitude)
-    drain = run.first_drain
-    run.reactance
+    stride = positive(retuning_stride * scale)
+    reactance
   })
 
-  network.measure(gate_level, drain, amplitude)
+  network.retune(frequency)
+  network.measure(gate_level, start)
 }
