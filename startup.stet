@@ -1,9 +1,11 @@
 // Simulates how a Pierce crystal oscillator starts up, at corners of supply and temperature.
 
 import tasks
+import ./model/by_amplitude
+import ./model/by_time { Unsteady }
 import ./model/curve { BadCurve, Curve }
 import ./model/cycle { Cycle }
-import ./model/envelope { Envelope, Sample, Unsteady }
+import ./model/envelope { Envelope, Sample }
 import ./model/growth { Subharmonic }
 import ./model/lag { Jacobian, LagState }
 import ./model/parts { Amplifier, Circuit, Corner, Crystal, NotNegative }
@@ -233,7 +235,7 @@ spec fn stops_growing_at(oscillator: Oscillator, settled: F64) -> Bool {
   holds_or_dies(oscillator, settled)
     and (0.99 * settled <= oscillator.circuit.kick or grows(oscillator, 0.99 * settled))
     and any amplitude: F64 {
-      envelope.is_just_under(amplitude, settled) and grows(oscillator, amplitude)
+      by_amplitude.is_just_under(amplitude, settled) and grows(oscillator, amplitude)
     }
 }
 
@@ -254,7 +256,7 @@ spec fn follows_growth(report: Report, oscillator: Oscillator) -> Bool {
       and stops_growing_at(oscillator, settled)
       and (0.99 * settled <= kick or grows(oscillator, larger(kick, noise)))
     :stalls => oscillator.noise() returns noise and any amplitude: F64 {
-      envelope.is_in_noise(amplitude, noise) and holds_or_dies(oscillator, amplitude)
+      by_amplitude.is_in_noise(amplitude, noise) and holds_or_dies(oscillator, amplitude)
     }
     :never_starts => true
   }
@@ -302,8 +304,8 @@ spec fn is_plainly_dead(oscillator: Oscillator) -> Bool {
 // Whether a settled point was unstable, or a lagging envelope didn't come to rest.
 spec fn has_seen_unsteady() -> Bool {
   Jacobian.is_stable returned false
-    or Envelope.with_lag failed _
-    or Envelope.with_first_surge failed _
+    or by_time.with_lag failed _
+    or by_time.with_first_surge failed _
 }
 
 // Whether one of the cycles that were simulated was unstable.
@@ -730,7 +732,7 @@ fn simulate_corner(oscillator: Oscillator) -> Report
 
   noise = oscillator.noise()
   start = max(oscillator.circuit.kick, noise)
-  var traced = envelope.trace(
+  var traced = by_amplitude.trace(
     noise,
     start,
     amplitude => growth.growth_rate(oscillator, amplitude),
@@ -747,16 +749,21 @@ fn simulate_corner(oscillator: Oscillator) -> Report
   if not at_rest.is_stable() { fail Unsteady {} }
 
   resting_level = (oscillator.bias - settled.gate_level) / settled.gate_swing
-  if not traced.is_followed_by(oscillator.bias_time_constant(), at_rest, noise) {
-    traced = traced.with_lag(start, resting_level, state => {
+  if not by_time.bias_keeps_up(traced, oscillator.bias_time_constant(), at_rest, noise) {
+    traced = by_time.with_lag(traced, start, resting_level, state => {
       take_turns()
       lagging_slope(oscillator, amplitude, settled, state)
     })
   } else if noise < start < oscillator.unsustainable_amplitude() {
-    traced = traced.with_first_surge(resting_level, oscillator.bias_time_constant(), state => {
-      take_turns()
-      lagging_slope(oscillator, amplitude, settled, state)
-    })
+    traced = by_time.with_first_surge(
+      traced,
+      resting_level,
+      oscillator.bias_time_constant(),
+      state => {
+        take_turns()
+        lagging_slope(oscillator, amplitude, settled, state)
+      },
+    )
   }
 
   drive_level = finite(oscillator.crystal.power(amplitude))
