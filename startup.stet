@@ -750,7 +750,7 @@ fn simulate_corner(oscillator: Oscillator) -> Report
 
   resting_level = (oscillator.bias - settled.gate_level) / settled.gate_swing
   if not by_time.bias_keeps_up(traced, oscillator.bias_time_constant(), at_rest, noise) {
-    traced = by_time.with_lag(traced, start, resting_level, state => {
+    traced = by_time.with_lag(traced, resting_level, state => {
       take_turns()
       lagging_slope(oscillator, amplitude, settled, state)
     })

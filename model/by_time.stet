@@ -3,7 +3,7 @@
 // settles.
 
 import ./envelope { Envelope, Sample, begins_with, last_fractions, record, started_fraction }
-import ./lag { Jacobian, LagState, Stepper }
+import ./lag { Jacobian, LagState, Step, Stepper }
 import ./roots { Unresolvable }
 
 // A bias keeps up if the amplitude's logarithm moves by less than the first of these in its time
@@ -21,7 +21,7 @@ const max_lagging_steps = 3000
 const catching_up = 10.0
 
 // A surge whose logarithm peaks above the first of these, and within the second as a fraction of
-// the last surge's, would take many times those steps to die away. So there's no need to take them.
+// the last surge's, would take many times those steps to die away, so it counts as squegging.
 const large_surge = 0.1
 const same_surge = 1e-3
 
@@ -37,7 +37,7 @@ pub fn bias_keeps_up(
 ) -> Bool {
   // A kick shortens the start, but not the error that a lag makes near its end. So the limits
   // shrink with the share of the climb that's left, unless there's no time to get wrong.
-  (start, started) = (envelope.samples[0].amplitude, started_fraction * envelope.settled_amplitude)
+  (start, started) = (envelope.start(), started_fraction * envelope.settled_amplitude)
   share = if noise < start < started {
     (started / start).ln() / (started / noise).ln()
   } else {
@@ -53,12 +53,10 @@ pub fn bias_keeps_up(
   at_rest.lag_effect() <= share * max_lag_effect
 }
 
-// Returns the envelope from `start` again, with a gate that starts at `level` and takes time to
-// move. The amplitude may dip on the way up, and overshoot, so it's followed until it has come to
-// rest.
+// Traces the envelope again, with a gate that starts at `level` and takes time to move. The
+// amplitude may dip on the way up, and surge, so it's followed until it has come to rest.
 pub fn with_lag<E>(
   envelope: Envelope,
-  start: F64,
   level: F64,
   slope: fn(LagState) -> LagState fails E,
 ) -> Envelope fails E | Unresolvable | Unsteady {
@@ -66,22 +64,20 @@ pub fn with_lag<E>(
     identical(result.settled_amplitude, envelope.settled_amplitude)
   }
 
-  claim if succeeds { begins_with(result.samples, start) }
+  claim if succeeds { begins_with(result.samples, envelope.samples[0].amplitude) }
 
-  settled = envelope.settled_amplitude
-  first = LagState { amplitude: (start / settled).ln(), level }
-  var stepper = Stepper.new(first, slope)
-  var samples = List<Sample>(), surges = Surges {}, highest = 0.0
+  (start, settled) = (envelope.start(), envelope.settled_amplitude)
+  var course = Course.new(envelope, level, slope), detector = SquegDetector {}
   var marks_passed = last_fractions.count(fraction => fraction * settled <= start)
+  var samples = List<Sample>()
   record(edit samples, 0.0, start)
-  for _ in 0..max_lagging_steps {
-    step = stepper.advance(slope) else continue
-    if surges.repeat_after(stepper.state) { break }
-    highest = max(highest, step.highest())
+  loop {
+    step = course.advance(slope)
+    if detector.is_tripped_by(course.stepper.state) { fail Unsteady {} }
 
     while last_fractions.get(marks_passed) is some(fraction) {
       // A kick that's within rounding of a mark can have the mark's own logarithm.
-      time = if fraction.ln() <= first.amplitude {
+      time = if fraction.ln() <= (start / settled).ln() {
         0.0
       } else {
         step.time_of(fraction.ln()) else break
@@ -92,19 +88,17 @@ pub fn with_lag<E>(
     }
 
     if marks_passed < last_fractions.size {
-      record(edit samples, stepper.time, stepper.state.amplitude.exp() * settled)
-    } else if stepper.state.size() < settled_size {
-      return Envelope.new(samples, settled, surge: highest.exp() * settled)
+      record(edit samples, course.stepper.time, course.amplitude())
+    } else if course.is_at_rest() {
+      return Envelope.new(samples, settled).with_surge(course.surge())
     }
   }
-
-  fail Unsteady {}
 }
 
 // Returns the same samples, with any surge that comes before a quick bias has caught up. However
 // quick it is, a kick finds the gate at its resting `level`.
 pub fn with_first_surge<E>(
-  envelope: Envelope,
+  take envelope: Envelope,
   level: F64,
   time_constant: F64,
   slope: fn(LagState) -> LagState fails E,
@@ -114,33 +108,57 @@ pub fn with_first_surge<E>(
       and identical(result.settled_amplitude, envelope.settled_amplitude)
   }
 
-  first = LagState {
-    amplitude: (envelope.samples[0].amplitude / envelope.settled_amplitude).ln(),
-    level,
+  var course = Course.new(envelope, level, slope)
+  loop {
+    highest_before = course.highest
+    step = course.advance(slope)
+    has_caught_up =
+      course.stepper.time > catching_up * time_constant and step.highest() <= highest_before
+    if has_caught_up or course.is_at_rest() { return envelope.with_surge(course.surge()) }
   }
+}
 
-  var stepper = Stepper.new(first, slope), highest = 0.0
-  for _ in 0..max_lagging_steps {
-    step = stepper.advance(slope) else continue
-    has_caught_up = stepper.time > catching_up * time_constant and step.highest() <= highest
-    highest = max(highest, step.highest())
-    if has_caught_up or stepper.state.size() < settled_size {
-      return Envelope.new(
-        envelope.samples,
-        envelope.settled_amplitude,
-        surge: highest.exp() * envelope.settled_amplitude,
-      )
-    }
+// An amplitude and a gate level, on their way from an envelope's first sample to where it settles.
+type Course {
+  stepper: Stepper,
+  settled_amplitude: F64,
+  // The highest that the amplitude's logarithm has been, or zero if it hasn't surged.
+  highest: F64 = 0.0,
+  tries_left: Size = max_lagging_steps,
+}
+
+fn Course.new<E>(envelope: Envelope, level: F64, slope: fn(LagState) -> LagState fails E) -> Course
+    fails E {
+  first = LagState { amplitude: (envelope.start() / envelope.settled_amplitude).ln(), level }
+  Course { stepper: Stepper.new(first, slope), settled_amplitude: envelope.settled_amplitude }
+}
+
+// Takes the next step, or fails if the course has gone on too long without coming to rest.
+fn Course.advance<E>(edit self, slope: fn(LagState) -> LagState fails E) -> Step
+    fails E | Unsteady {
+  while @tries_left > 0 {
+    @tries_left -= 1
+    step = @stepper.advance(slope) else continue
+    @highest = max(@highest, step.highest())
+    return step
   }
 
   fail Unsteady {}
 }
 
-// The peaks of the amplitude's logarithm in its latest two surges above the settled amplitude.
-type Surges { last_peak: F64 = 0.0, peak: F64 = 0.0 }
+fn Course.amplitude(self) -> F64 { @stepper.state.amplitude.exp() * @settled_amplitude }
+
+// Returns the highest amplitude so far, or the settled one if that's higher.
+fn Course.surge(self) -> F64 { @highest.exp() * @settled_amplitude }
+
+fn Course.is_at_rest(self) -> Bool { @stepper.state.size() < settled_size }
+
+// Tells squegging from a surge that dies away. It keeps the peaks of the amplitude's logarithm in
+// its latest two surges.
+type SquegDetector { last_peak: F64 = 0.0, peak: F64 = 0.0 }
 
 // Takes in the next state, and returns whether it ends a large surge that was just like the last.
-fn Surges.repeat_after(edit self, state: LagState) -> Bool {
+fn SquegDetector.is_tripped_by(edit self, state: LagState) -> Bool {
   @peak = max(@peak, state.amplitude)
   if state.amplitude > 0.0 or @peak == 0.0 { return false }
 

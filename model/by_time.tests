@@ -43,7 +43,7 @@ test "a bias has to be quicker to keep up after a kick, unless that has already 
 
 test "a lag that the growth doesn't depend on changes nothing" {
   level_rate = each(1.0, 1e9)
-  envelope = with_lag(van_der_pol(1e3), 1e-9, 1.0, state => LagState {
+  envelope = with_lag(van_der_pol(1e3), 1.0, state => LagState {
     amplitude: 1e3 * (1.0 - (2.0 * state.amplitude).exp()),
     level: -state.level * level_rate,
   })
@@ -57,8 +57,13 @@ test "a lag that the growth doesn't depend on changes nothing" {
   }
 }
 
+// Returns an envelope that says only where it begins and where it settles.
+fn from_kick(kick: F64, settled: F64 = 1.0) -> Envelope {
+  Envelope.new([Sample { time: 0.0, amplitude: kick }], settled)
+}
+
 fn lagging_from(kick: F64, level: F64) -> Envelope {
-  with_lag(Envelope.new([], 1.0), kick, level, state => LagState {
+  with_lag(from_kick(kick), level, state => LagState {
     amplitude: 1.0 - (2.0 * state.amplitude).exp(),
     level: -state.level,
   })
@@ -72,13 +77,13 @@ test "a lagging envelope comes to rest from a kick of any size, even one that's 
 test "a lagging envelope doesn't miss a mark that its kick is within rounding of" {
   settled = 1.0 + F64(each(0..50)) / 50.0
   kick = (each(last_fractions) * settled).nextafter(0.0)
-  envelope = with_lag(Envelope.new([], settled), kick, 0.0, state => -state)
+  envelope = with_lag(from_kick(kick, settled), 0.0, state => -state)
   expect envelope.startup_time() < 1e-9
 }
 
 test "an amplitude that has to wait for its bias starts when the bias gets there" {
   // The amplitude can't pass a wall, whose logarithm is the level.
-  envelope = with_lag(van_der_pol(1e6), 1e-9, -1.0, state => LagState {
+  envelope = with_lag(van_der_pol(1e6), -1.0, state => LagState {
     amplitude: 1e6 * (1.0 - (state.amplitude - state.level).exp()),
     level: -state.level,
   })
@@ -88,7 +93,7 @@ test "an amplitude that has to wait for its bias starts when the bias gets there
 
 test "an amplitude that overshoots, and comes to rest higher up, is unsteady" {
   // It would come to rest at a logarithm of 0, but the lag carries it past 0.2, and on to 1.
-  expect with_lag(van_der_pol(1.0), 0.5, 1.0, state => LagState {
+  expect with_lag(from_kick(0.5), 1.0, state => LagState {
     amplitude: state.level - state.amplitude * (state.amplitude - 0.2) * (state.amplitude - 1.0),
     level: -0.1 * state.level,
   }) fails Unsteady {}
@@ -101,7 +106,7 @@ fn ringing(state: LagState, growth: fn(F64) -> F64) -> LagState {
 
 test "an amplitude that surges the same way each time is unsteady after a few surges" {
   var slopes = 0
-  expect with_lag(van_der_pol(1.0), 0.3, 0.5, state => {
+  expect with_lag(from_kick(0.3), 0.5, state => {
     slopes += 1
     ringing(state, radius => 1.0 - radius)
   }) fails Unsteady {}
@@ -110,13 +115,13 @@ test "an amplitude that surges the same way each time is unsteady after a few su
 }
 
 test "an amplitude whose surges die away slowly still settles" {
-  envelope = with_lag(van_der_pol(1.0), 0.3, 0.5, state => ringing(state, _ => -0.01))
+  envelope = with_lag(from_kick(0.3), 0.5, state => ringing(state, _ => -0.01))
   expect envelope.startup_time() > 0.0
 }
 
 test "the peak of a ringing envelope is the top of its first surge" {
   // Its logarithm is exp(-t / 2) * sin(t), which is highest where tan(t) is 2.
-  envelope = with_lag(van_der_pol(1.0), 1.0, 1.0, state => ringing(state, _ => -0.5))
+  envelope = with_lag(from_kick(1.0), 1.0, state => ringing(state, _ => -0.5))
   time = 2.0.atan()
   expect is_close(envelope.peak_amplitude().ln(), (-time / 2.0).exp() * time.sin(), 2e-3)
 }

@@ -25,7 +25,7 @@ pub type Envelope {
   // The highest amplitude that the bias's lag carried it to, which may be after the last sample.
   surge: F64,
 }
-  claim runs_forward(@samples)
+  claim @samples.size > 0 and runs_forward(@samples)
   claim @settled_amplitude > 0.0
 
 // Each sample is finite and not negative, and no time is before an earlier sample's.
@@ -52,15 +52,16 @@ pub spec fn begins_with(samples: [Sample], start: F64) -> Bool {
   samples.size > 0 and samples[0].time == 0.0 and identical(samples[0].amplitude, start)
 }
 
-pub fn Envelope.new(
-  take samples: List<Sample>,
-  settled_amplitude: F64,
-  surge: F64 = 0.0,
-) -> Envelope {
-  proved require runs_forward(samples), settled_amplitude > 0.0
+pub fn Envelope.new(take samples: List<Sample>, settled_amplitude: F64) -> Envelope {
+  proved require samples.size > 0, runs_forward(samples), settled_amplitude > 0.0
 
-  Envelope { samples, settled_amplitude, surge }
+  Envelope { samples, settled_amplitude, surge: 0.0 }
 }
+
+pub fn Envelope.with_surge(take self, surge: F64) -> Envelope { Envelope { ..self, surge } }
+
+// Returns the amplitude that it begins with, which is the kick or the noise.
+pub fn Envelope.start(self) -> F64 { @samples[0].amplitude }
 
 // Returns the time of the first sample that has reached ninety percent of the settled amplitude.
 pub fn Envelope.startup_time(self) -> F64 {
