@@ -2,90 +2,21 @@
 
 import tasks
 import ./model/by_amplitude
-import ./model/by_time { Unsteady }
+import ./model/by_time
 import ./model/curve { BadCurve, Curve }
 import ./model/cycle { Cycle }
-import ./model/envelope { Envelope, Sample }
-import ./model/growth { Subharmonic }
+import ./model/envelope { Envelope }
+import ./model/growth
 import ./model/lag { Jacobian, LagState }
 import ./model/parts { Amplifier, Circuit, Corner, Crystal, NotNegative }
 import ./model/pierce { Oscillator }
+import ./model/reason { Reason }
 import ./model/roots { Unresolvable, finite }
+import ./outcome { Inconclusive, Outcome, Report }
 import ./trial { Choice, Limits, Trial }
 
 // The tasks share the caller's thread, so more of them at once would only take more memory.
 const max_tasks = 16
-
-// Whether a corner starts, and when.
-pub type Startup =
-  // The envelope reaches ninety percent of its settled amplitude, this many seconds after it
-  // begins. That's zero if the kick is already so large.
-  | starts_after(F64)
-  // The small-signal loop gain is below one.
-  | never_starts
-  // The loop gain isn't below one, but the envelope still doesn't settle clear of the noise.
-  | stalls
-
-// What one corner does. If it doesn't start, its amplitude, swings and drive levels are zero.
-pub data Report {
-  corner: Corner,
-  // The amplifier's small-signal transconductance at its bias point, in siemens.
-  transconductance: F64,
-  // The negative resistance that the crystal sees, over its own resistance.
-  loop_gain: F64,
-  startup: Startup,
-  // The peak current in the crystal's motional arm once it has settled, in amps.
-  settled_amplitude: F64,
-  // The gate's settled swing, in volts from peak to peak.
-  gate_swing: F64,
-  // The drain's settled swing, in volts from peak to peak.
-  drain_swing: F64,
-  // The power that the crystal dissipates once it has settled, in watts.
-  drive_level: F64,
-  // The most power that it dissipates from time zero until it has settled, in watts. That counts
-  // the kick itself, and any surge after the envelope's last sample.
-  peak_drive_level: F64,
-  // Whether the settled drive level exceeds the crystal's rating.
-  is_overdriven: Bool,
-  // The envelope from the larger of the kick and the noise, until it first reaches 99% of the
-  // settled amplitude. It's empty if it doesn't start.
-  envelope: List<Sample>,
-}
-
-// Why a corner's start-up can't be worked out. Its text says what to try.
-pub type Reason =
-  // The bias lags so far that the amplitude keeps surging and collapsing, and never settles.
-  | squegs
-  // The bias loop rings at half the crystal's frequency, which changes the time and the amplitude
-  // in a way that isn't simulated.
-  | subharmonic
-  // The settled gate voltage goes past an end of the curve's sweep, which stops more than a
-  // twentieth of the supply before its rail.
-  | sweep_too_short
-
-Reason is Shown {
-  fn text(self) -> Text {
-    match self {
-      :squegs => "it squegs, so try a smaller feedback resistor"
-      :subharmonic => "it rings at half the frequency, so try a larger feedback resistor"
-      :sweep_too_short => "the sweep is too short, so try one from ground to the supply"
-    }
-  }
-}
-
-// A corner that has the gain to start, but may or may not be safe. It has no time, amplitude, drive
-// levels or overdrive flag, since a zero or a false would look like a pass.
-pub data Inconclusive {
-  corner: Corner,
-  // The amplifier's small-signal transconductance at its bias point, in siemens.
-  transconductance: F64,
-  // The negative resistance that the crystal sees, over its own resistance.
-  loop_gain: F64,
-  reason: Reason,
-}
-
-// The result for one corner.
-pub type Outcome = reported(Report) | inconclusive(Inconclusive)
 
 // Why there are no outcomes. If several corners have a problem, it's the first of them that's
 // named.
@@ -131,9 +62,6 @@ ChoiceProblem is Shown {
     }
   }
 }
-
-// The settled gate voltage goes where the curve wasn't measured.
-data ShortSweep {}
 
 // The corner with this index is too extreme to simulate.
 data ExtremeCorner { index: Size }
@@ -301,27 +229,22 @@ spec fn is_plainly_dead(oscillator: Oscillator) -> Bool {
     and oscillator.loop_gain() < 1.0
 }
 
-// Whether a settled point was unstable, or a lagging envelope didn't come to rest.
-spec fn has_seen_unsteady() -> Bool {
-  Jacobian.is_stable returned false
-    or by_time.with_lag failed _
-    or by_time.with_first_surge failed _
-}
-
-// Whether one of the cycles that were simulated was unstable.
-spec fn has_seen_alternating() -> Bool {
-  growth.repeating_cycle returned Cycle { alternates: true, .. }
+// Whether one of the tests for this reason has failed.
+spec fn has_seen(reason: Reason) -> Bool {
+  match reason {
+    :squegs => Jacobian.is_stable returned false
+      or by_time.with_lag failed _
+      or by_time.with_first_surge failed _
+    :subharmonic => growth.repeating_cycle returned Cycle { alternates: true, .. }
+    :sweep_too_short => Curve.is_too_short_for returned true
+  }
 }
 
 // Whether the simulation really met what an inconclusive corner gives as its reason.
 spec fn has_seen_reason(outcome: Outcome) -> Bool {
   match outcome {
     :reported(_) => true
-    :inconclusive(inconclusive) => match inconclusive.reason {
-      :squegs => has_seen_unsteady()
-      :subharmonic => has_seen_alternating()
-      :sweep_too_short => Curve.is_too_short_for returned true
-    }
+    :inconclusive(inconclusive) => has_seen(inconclusive.reason)
   }
 }
 
@@ -674,15 +597,7 @@ fn outcome_for(oscillator: Oscillator) -> Outcome fails Unresolvable | NoAnswer 
   claim if fails NoAnswer(_) { take_turns failed _ }
   claim if fails Unresolvable(_) { growth.has_met_extreme() }
 
-  Outcome.reported(simulate_corner(oscillator)) catch e {
-    reason: Reason = match e {
-      Unsteady(_) => :squegs
-      Subharmonic(_) => :subharmonic
-      ShortSweep(_) => :sweep_too_short
-      Unresolvable(problem) => fail problem
-      NoAnswer(problem) => fail problem
-    }
-
+  Outcome.reported(simulate_corner(oscillator)) catch Reason(reason) {
     Outcome.inconclusive(Inconclusive {
       corner: oscillator.corner,
       transconductance: oscillator.transconductance(),
@@ -692,8 +607,7 @@ fn outcome_for(oscillator: Oscillator) -> Outcome fails Unresolvable | NoAnswer 
   }
 }
 
-fn simulate_corner(oscillator: Oscillator) -> Report
-    fails Unresolvable | Unsteady | Subharmonic | ShortSweep | NoAnswer {
+fn simulate_corner(oscillator: Oscillator) -> Report fails Unresolvable | Reason | NoAnswer {
   claim if succeeds { identical(result.corner, oscillator.corner) }
   claim if succeeds { follows_gain_rule(result) and follows_time_rule(result) }
   claim if succeeds { follows_drive_rule(result, oscillator.crystal) }
@@ -706,13 +620,9 @@ fn simulate_corner(oscillator: Oscillator) -> Report
   claim if is_plainly_dead(oscillator) { succeeds }
   claim if fails NoAnswer(_) { take_turns failed _ }
   claim if fails Unresolvable(_) { growth.has_met_extreme() }
-  claim if fails Unsteady(_) { has_seen_unsteady() }
-  claim if fails Subharmonic(_) { has_seen_alternating() }
-  claim if fails ShortSweep(_) {
-    Curve.is_too_short_for returned true and settles_beyond_sweep(oscillator)
-  }
-
-  claim if fails Unsteady(_) | Subharmonic(_) | ShortSweep(_) { has_gain_to_start(oscillator) }
+  claim if fails Reason(reason) { has_seen(reason) }
+  claim if fails Reason(:sweep_too_short) { settles_beyond_sweep(oscillator) }
+  claim if fails Reason(_) { has_gain_to_start(oscillator) }
 
   silent = Report {
     corner: oscillator.corner,
@@ -743,10 +653,10 @@ fn simulate_corner(oscillator: Oscillator) -> Report
   prove identical(start, larger(oscillator.circuit.kick, noise))
   prove stops_growing_at(oscillator, amplitude)
   settled = growth.repeating_cycle(oscillator, amplitude)
-  if settled.alternates { fail Subharmonic {} }
+  if settled.alternates { fail Reason.subharmonic }
 
   at_rest = Jacobian.at_rest(state => lagging_slope(oscillator, amplitude, settled, state))
-  if not at_rest.is_stable() { fail Unsteady {} }
+  if not at_rest.is_stable() { fail Reason.squegs }
 
   resting_level = (oscillator.bias - settled.gate_level) / settled.gate_swing
   if not by_time.bias_keeps_up(traced, oscillator.bias_time_constant(), at_rest, noise) {
@@ -770,7 +680,9 @@ fn simulate_corner(oscillator: Oscillator) -> Report
   peak_drive_level = peak_power(traced, oscillator.crystal)
 
   // This comes last, since it's only for a corner that would otherwise get a time.
-  if oscillator.curve.is_too_short_for(settled.gate.low, settled.gate.high) { fail ShortSweep {} }
+  if oscillator.curve.is_too_short_for(settled.gate.low, settled.gate.high) {
+    fail Reason.sweep_too_short
+  }
 
   Report {
     ..silent,

@@ -1,7 +1,7 @@
 // Judges a series resistor by its corners' outcomes, and picks the best of several.
 
 import ./model/parts { Corner, Crystal, NotNegative, Positive }
-import ./startup { Outcome, Report }
+import ./outcome { Outcome, Report }
 
 pub type OneOrMore = F64 where it.is_finite() and it >= 1.0, "must be finite and one or more"
 

@@ -1,5 +1,5 @@
 import ./model/samples { quartz, room }
-import ./startup { Inconclusive, Startup }
+import ./outcome { Inconclusive, Startup }
 
 const limits = Limits { least_loop_gain: 4.0, deadline: 0.01, least_drain_swing: 3.0 }
 const crystal = Crystal { ..quartz, max_drive_level: 12.0 }

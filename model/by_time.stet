@@ -4,6 +4,7 @@
 
 import ./envelope { Envelope, Sample, begins_with, last_fractions, record, started_fraction }
 import ./lag { Jacobian, LagState, Step, Stepper }
+import ./reason { Reason }
 import ./roots { Unresolvable }
 
 // A bias keeps up if the amplitude's logarithm moves by less than the first of these in its time
@@ -24,9 +25,6 @@ const catching_up = 10.0
 // the last surge's, would take many times those steps to die away, so it counts as squegging.
 const large_surge = 0.1
 const same_surge = 1e-3
-
-// The amplitude doesn't come to rest where its growth is zero.
-pub data Unsteady {}
 
 // Returns whether a bias with this time constant is quick enough to follow the envelope.
 pub fn bias_keeps_up(
@@ -59,7 +57,7 @@ pub fn with_lag<E>(
   envelope: Envelope,
   level: F64,
   slope: fn(LagState) -> LagState fails E,
-) -> Envelope fails E | Unresolvable | Unsteady {
+) -> Envelope fails E | Unresolvable | Reason {
   claim if succeeds {
     identical(result.settled_amplitude, envelope.settled_amplitude)
   }
@@ -73,7 +71,7 @@ pub fn with_lag<E>(
   record(edit samples, 0.0, start)
   loop {
     step = course.advance(slope)
-    if detector.is_tripped_by(course.stepper.state) { fail Unsteady {} }
+    if detector.is_tripped_by(course.stepper.state) { fail Reason.squegs }
 
     while last_fractions.get(marks_passed) is some(fraction) {
       // A kick that's within rounding of a mark can have the mark's own logarithm.
@@ -102,7 +100,7 @@ pub fn with_first_surge<E>(
   level: F64,
   time_constant: F64,
   slope: fn(LagState) -> LagState fails E,
-) -> Envelope fails E | Unsteady {
+) -> Envelope fails E | Reason {
   claim if succeeds {
     identical(result.samples, envelope.samples)
       and identical(result.settled_amplitude, envelope.settled_amplitude)
@@ -134,8 +132,7 @@ fn Course.new<E>(envelope: Envelope, level: F64, slope: fn(LagState) -> LagState
 }
 
 // Takes the next step, or fails if the course has gone on too long without coming to rest.
-fn Course.advance<E>(edit self, slope: fn(LagState) -> LagState fails E) -> Step
-    fails E | Unsteady {
+fn Course.advance<E>(edit self, slope: fn(LagState) -> LagState fails E) -> Step fails E | Reason {
   while @tries_left > 0 {
     @tries_left -= 1
     step = @stepper.advance(slope) else continue
@@ -143,7 +140,7 @@ fn Course.advance<E>(edit self, slope: fn(LagState) -> LagState fails E) -> Step
     return step
   }
 
-  fail Unsteady {}
+  fail Reason.squegs
 }
 
 fn Course.amplitude(self) -> F64 { @stepper.state.amplitude.exp() * @settled_amplitude }

@@ -91,12 +91,12 @@ test "an amplitude that has to wait for its bias starts when the bias gets there
   expect is_close(envelope.startup_time(), -((1.0 / 0.9).ln().ln()), 2e-3)
 }
 
-test "an amplitude that overshoots, and comes to rest higher up, is unsteady" {
+test "an amplitude that overshoots, and comes to rest higher up, squegs" {
   // It would come to rest at a logarithm of 0, but the lag carries it past 0.2, and on to 1.
   expect with_lag(from_kick(0.5), 1.0, state => LagState {
     amplitude: state.level - state.amplitude * (state.amplitude - 0.2) * (state.amplitude - 1.0),
     level: -0.1 * state.level,
-  }) fails Unsteady {}
+  }) fails Reason.squegs
 }
 
 // Rings around the settled amplitude. Its radius grows at the relative rate that `growth` gives.
@@ -104,12 +104,12 @@ fn ringing(state: LagState, growth: fn(F64) -> F64) -> LagState {
   LagState { amplitude: state.level, level: -state.amplitude } + state * growth(state.size())
 }
 
-test "an amplitude that surges the same way each time is unsteady after a few surges" {
+test "an amplitude that surges the same way each time squegs after a few surges" {
   var slopes = 0
   expect with_lag(from_kick(0.3), 0.5, state => {
     slopes += 1
     ringing(state, radius => 1.0 - radius)
-  }) fails Unsteady {}
+  }) fails Reason.squegs
 
   expect slopes < max_lagging_steps
 }

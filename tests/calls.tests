@@ -2,11 +2,12 @@
 
 import tasks
 import /model/parts { Corner }
+import /model/reason { Reason }
 import /model/samples {
   amplifier_through, at_supply, inverter, is_close, quartz_board, ringing_board, room,
   squegging_board,
 }
-import /startup { Problem, Reason }
+import /startup { Problem }
 import ./helpers {
   expect_dead, expect_inconclusive, expect_start, outcome_at, reason_of, report_at, report_of,
   seconds_to_start, simulate_board,

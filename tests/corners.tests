@@ -2,12 +2,12 @@
 
 import math { tau }
 import /model/parts { Amplifier, Circuit, Corner, Crystal }
+import /model/reason { Reason }
 import /model/roots
 import /model/samples {
   Board, amplifier_along, amplifier_through, bipolar, inverter, is_close, linear, plausible_board,
   quartz, quartz_board, quartz_circuit, room, squegging_board, watch_board,
 }
-import /startup { Reason }
 import ./helpers { reason_of, report_at, report_of, seconds_to_start, simulate_board }
 
 test "a healthy oscillator grows from thermal noise, and reports its drive level" {
@@ -99,7 +99,7 @@ test "a bias that lags delays the start, and doesn't change where it settles" {
   expect is_close(report.settled_amplitude, 1.655e-3, 1e-3)
 }
 
-test "a corner whose amplitude keeps surging and collapsing is inconclusive" {
+test "a corner whose amplitude keeps swelling and collapsing is inconclusive" {
   var tested = squegging_board().with_feedback(each(3e7, 1e9))
   tested.amplifier.measured_at = room
   corners = [Corner { ..room, supply: 1.0 }, room]

@@ -1,8 +1,10 @@
 // Simulates the sample boards and checks their outcomes, for the tests in this folder.
 
 import /model/parts { Corner }
+import /model/reason { Reason }
 import /model/samples { Board, is_close }
-import /startup { Outcome, Reason, Report, simulate_corners }
+import /outcome { Outcome, Report }
+import /startup { simulate_corners }
 
 pub fn simulate_board(tested: Board, corners: [Corner]) -> List<Outcome> {
   simulate_corners(tested.circuit, tested.crystal, tested.amplifier, corners)

@@ -1,12 +1,12 @@
 // Tests a kick at power-on, and the peak drive level.
 
 import /model/envelope { Sample }
+import /model/reason { Reason }
 import /model/samples {
   amplifier_through, at_supply, between, bipolar, cold, gentle, hot, inverter_board, is_close,
   moderate, nominal, plausible_board, quartz_board, ringing_board, room, squegging_board,
   strong_inverter_board, strong_watch_board, surging_board, watch_board,
 }
-import /startup { Reason }
 import ./helpers {
   expect_dead, expect_start, outcome_at, reason_of, report_at, report_of, seconds_to_start,
   simulate_board,

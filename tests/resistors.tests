@@ -1,11 +1,11 @@
 // Tests what a series resistor or a jumper does to a corner.
 
 import /model/parts { Circuit, Corner }
+import /model/reason { Reason }
 import /model/samples {
   at_supply, frugal_board, inverter_board, is_close, moderate, nominal, off_center_board,
   pulled_board, ringing_board, squegging_board, strong_watch_board,
 }
-import /startup { Reason }
 import ./helpers {
   expect_dead, expect_start, outcome_at, reason_of, report_at, report_of, seconds_to_start,
   simulate_board,

@@ -6,7 +6,7 @@ import /model/samples {
   is_close, metered_board, moderate, nominal, quartz_board, ringing_board, room, squegging_board,
   surging_board, watch_board,
 }
-import /startup { Outcome }
+import /outcome { Outcome }
 import ./helpers {
   expect_dead, expect_inconclusive, expect_start, outcome_at, reason_of, report_at, report_of,
   seconds_to_start, simulate_board,
