@@ -1,23 +1,18 @@
 // Simulates how a Pierce crystal oscillator starts up, at corners of supply and temperature.
+// These are the two calls that a host makes, and the ways that they can fail.
 
 import tasks
-import ./model/by_amplitude
-import ./model/by_time
 import ./model/curve { BadCurve, Curve }
-import ./model/cycle { Cycle }
-import ./model/envelope { Envelope }
 import ./model/growth
-import ./model/lag { Jacobian, LagState }
 import ./model/parts { Amplifier, Circuit, Corner, Crystal, NotNegative }
 import ./model/pierce { Oscillator }
-import ./model/reason { Reason }
-import ./model/roots { Unresolvable, finite }
-import ./outcome { Inconclusive, Outcome, Report }
+import ./model/roots { Unresolvable }
+import ./outcome { Outcome }
 import ./rules {
-  answer_corners, corner_of, describes, follows_growth, has_gain_to_start, has_seen,
-  has_seen_reason, is_outcome_of, is_plainly_dead, is_safe, is_trial_of, keeps_rules, larger,
-  oscillator_at, power_at, settles_beyond_sweep, stops_growing_at,
+  answer_corners, corner_of, has_seen_reason, is_outcome_of, is_plainly_dead, is_safe, is_trial_of,
+  keeps_rules, oscillator_at,
 }
+import ./simulation { outcome_for, take_turns }
 import ./trial { Choice, Limits, Trial }
 
 // The tasks share the caller's thread, so more of them at once would only take more memory.
@@ -286,149 +281,4 @@ fn all_resolved(outcomes: [Outcome?]) -> List<Outcome> fails ExtremeCorner {
   var resolved = List<Outcome>()
   for index, outcome in outcomes { resolved.push(outcome else fail ExtremeCorner { index }) }
   resolved
-}
-
-// Returns a corner's report, or else the reason that it can't have one.
-fn outcome_for(oscillator: Oscillator) -> Outcome fails Unresolvable | NoAnswer {
-  claim if succeeds { identical(corner_of(result), oscillator.corner) }
-  claim if succeeds {
-    is_outcome_of(result, oscillator) and has_seen_reason(result)
-  }
-
-  claim if succeeds and result is :reported(report) { keeps_rules(report, oscillator.crystal) }
-
-  claim if is_plainly_dead(oscillator) { succeeds }
-  claim if fails NoAnswer(_) { take_turns failed _ }
-  claim if fails Unresolvable(_) { growth.has_met_extreme() }
-
-  Outcome.reported(simulate_corner(oscillator)) catch Reason(reason) {
-    Outcome.inconclusive(Inconclusive {
-      corner: oscillator.corner,
-      transconductance: oscillator.transconductance(),
-      loop_gain: oscillator.loop_gain(),
-      reason,
-    })
-  }
-}
-
-fn simulate_corner(oscillator: Oscillator) -> Report fails Unresolvable | Reason | NoAnswer {
-  claim if succeeds { identical(result.corner, oscillator.corner) }
-  claim if succeeds { keeps_rules(result, oscillator.crystal) }
-  claim if succeeds and result.startup is :starts_after(_) { Jacobian.is_stable returned true }
-  claim if succeeds { describes(result, oscillator) }
-  claim if succeeds { follows_growth(result, oscillator) }
-  claim if is_plainly_dead(oscillator) { succeeds }
-  claim if fails NoAnswer(_) { take_turns failed _ }
-  claim if fails Unresolvable(_) { growth.has_met_extreme() }
-  claim if fails Reason(reason) { has_seen(reason) }
-  claim if fails Reason(:sweep_too_short) { settles_beyond_sweep(oscillator) }
-  claim if fails Reason(_) { has_gain_to_start(oscillator) }
-
-  silent = Report {
-    corner: oscillator.corner,
-    transconductance: finite(oscillator.transconductance()),
-    loop_gain: finite(oscillator.loop_gain()),
-    startup: :never_starts,
-    settled_amplitude: 0.0,
-    gate_swing: 0.0,
-    drain_swing: 0.0,
-    drive_level: 0.0,
-    peak_drive_level: 0.0,
-    is_overdriven: false,
-    envelope: [],
-  }
-
-  if silent.loop_gain < 1.0 { return silent }
-
-  noise = oscillator.noise()
-  start = max(oscillator.circuit.kick, noise)
-  var traced = by_amplitude.trace(
-    noise,
-    start,
-    amplitude => growth.growth_rate(oscillator, amplitude),
-    take_turns,
-  ) else return Report { ..silent, startup: :stalls }
-
-  amplitude = traced.settled_amplitude
-  prove identical(start, larger(oscillator.circuit.kick, noise))
-  prove stops_growing_at(oscillator, amplitude)
-  settled = growth.repeating_cycle(oscillator, amplitude)
-  if settled.alternates { fail Reason.subharmonic }
-
-  at_rest = Jacobian.at_rest(state => lagging_slope(oscillator, amplitude, settled, state))
-  if not at_rest.is_stable() { fail Reason.squegs }
-
-  resting_level = (oscillator.bias - settled.gate_level) / settled.gate_swing
-  if not by_time.bias_keeps_up(traced, oscillator.bias_time_constant(), at_rest, noise) {
-    traced = by_time.with_lag(traced, resting_level, state => {
-      take_turns()
-      lagging_slope(oscillator, amplitude, settled, state)
-    })
-  } else if noise < start < oscillator.unsustainable_amplitude() {
-    traced = by_time.with_first_surge(
-      traced,
-      resting_level,
-      oscillator.bias_time_constant(),
-      state => {
-        take_turns()
-        lagging_slope(oscillator, amplitude, settled, state)
-      },
-    )
-  }
-
-  drive_level = finite(oscillator.crystal.power(amplitude))
-  peak_drive_level = peak_power(traced, oscillator.crystal)
-
-  // This comes last, since it's only for a corner that would otherwise get a time.
-  if oscillator.curve.is_too_short_for(settled.gate.low, settled.gate.high) {
-    fail Reason.sweep_too_short
-  }
-
-  Report {
-    ..silent,
-    startup: :starts_after(traced.startup_time()),
-    settled_amplitude: amplitude,
-    gate_swing: settled.gate_swing,
-    drain_swing: settled.drain_swing,
-    drive_level,
-    peak_drive_level,
-    is_overdriven: drive_level > oscillator.crystal.max_drive_level,
-    envelope: traced.samples,
-  }
-}
-
-fn peak_power(traced: Envelope, crystal: Crystal) -> F64 fails Unresolvable {
-  claim if fails { growth.has_met_extreme() }
-  claim if succeeds { result.is_finite() and traced.settled_amplitude.is_finite() }
-  claim if succeeds { power_at(traced.settled_amplitude, crystal) <= result }
-  claim if succeeds {
-    every sample in traced.samples { power_at(sample.amplitude, crystal) <= result }
-  }
-
-  peak = finite(traced.peak_amplitude())
-  proof parts.power_keeps_order(crystal, traced.settled_amplitude, peak)
-  prove every sample in traced.samples {
-    crystal.power(sample.amplitude) <= crystal.power(peak)
-  } by {
-    parts.power_keeps_order(crystal, sample.amplitude, peak)
-  }
-
-  finite(crystal.power(peak))
-}
-
-// Lets the other corners run, and fails if the call has been canceled.
-fn take_turns() fails NoAnswer {
-  if not tasks.yield_now() { fail NoAnswer {} }
-}
-
-// Returns how fast `state` changes, for an oscillator that settles at `amplitude` with that cycle.
-fn lagging_slope(
-  oscillator: Oscillator,
-  amplitude: F64,
-  settled: Cycle,
-  state: LagState,
-) -> LagState fails Unresolvable {
-  gate_level = settled.gate_level + state.level * settled.gate_swing
-  now = growth.cycle_at_level(oscillator, amplitude * state.amplitude.exp(), gate_level, amplitude)
-  LagState { amplitude: now.growth_rate, level: now.level_rate / settled.gate_swing }
 }
