@@ -2,10 +2,10 @@
 
 import tasks
 import ./model/by_amplitude
-import ./model/by_time
+import ./model/by_time { Bias }
 import ./model/cycle { Cycle }
-import ./model/envelope { Envelope }
-import ./model/growth
+import ./model/envelope { Envelope, begins_with }
+import ./model/growth { Subharmonic }
 import ./model/lag { Jacobian, LagState }
 import ./model/parts { Crystal }
 import ./model/pierce { Oscillator }
@@ -58,22 +58,22 @@ fn simulate_corner(oscillator: Oscillator) -> Report fails Unresolvable | Reason
 
   noise = oscillator.noise()
   start = max(oscillator.circuit.kick, noise)
-  kept_up = by_amplitude.trace(
+  found = by_amplitude.trace(
     noise,
     start,
     amplitude => growth.growth_rate(oscillator, amplitude),
     take_turns,
-  ) else return Report { ..silent, startup: :stalls }
+  ) catch Subharmonic(_) {
+    fail Reason.subharmonic
+  }
+
+  kept_up = found else return Report { ..silent, startup: :stalls }
 
   amplitude = kept_up.settled_amplitude
   prove identical(start, larger(oscillator.circuit.kick, noise))
   prove stops_growing_at(oscillator, amplitude)
   (settled, at_rest) = stable_cycle(oscillator, amplitude)
-  traced = follow_bias(oscillator, kept_up, noise, settled, at_rest, state => {
-    take_turns()
-    lagging_slope(oscillator, amplitude, settled, state)
-  })
-
+  traced = follow_bias(oscillator, kept_up, noise, settled, at_rest)
   report = started_report(silent, traced, settled, oscillator.crystal)
 
   // This comes last, since it's only for a corner that would otherwise get a time.
@@ -98,29 +98,36 @@ fn stable_cycle(oscillator: Oscillator, amplitude: F64) -> (Cycle, Jacobian)
 
 // Corrects an envelope that was traced as if the bias kept up, for the time that the bias really
 // takes.
-fn follow_bias<E>(
+fn follow_bias(
   oscillator: Oscillator,
   take kept_up: Envelope,
   noise: F64,
   settled: Cycle,
   at_rest: Jacobian,
-  slope: fn(LagState) -> LagState fails E,
-) -> Envelope fails E | Unresolvable | Reason {
-  time_constant = oscillator.bias_time_constant()
-  resting_level = (oscillator.bias - settled.gate_level) / settled.gate_swing
-  if not by_time.bias_keeps_up(kept_up, time_constant, at_rest, noise) {
-    return by_time.with_lag(kept_up, resting_level, slope)
+) -> Envelope fails Unresolvable | Reason | NoAnswer {
+  spec start = (old kept_up).samples[0].amplitude
+
+  claim if succeeds {
+    identical(result.settled_amplitude, kept_up.settled_amplitude)
   }
 
-  if not can_outrun_bias(oscillator, kept_up.start(), noise) { return kept_up }
-  by_time.with_first_surge(kept_up, resting_level, time_constant, slope)
-}
+  claim if succeeds and begins_with(kept_up.samples, start) { begins_with(result.samples, start) }
+  claim if fails NoAnswer(_) { take_turns failed _ }
+  claim if fails Unresolvable(_) { growth.has_met_extreme() }
+  claim if fails Reason(reason) { reason is :squegs }
+  claim if fails Reason(reason) { has_seen(reason) }
 
-// Returns whether an envelope from `start` could surge before even a quick bias has moved. That
-// takes a kick, since the resting bias already suits the noise. But an unsustainable kick dies away
-// wherever the bias is, so it's its own peak.
-fn can_outrun_bias(oscillator: Oscillator, start: F64, noise: F64) -> Bool {
-  noise < start < oscillator.unsustainable_amplitude()
+  amplitude = kept_up.settled_amplitude
+  bias = Bias {
+    time_constant: oscillator.bias_time_constant(),
+    resting_level: (oscillator.bias - settled.gate_level) / settled.gate_swing,
+    at_rest,
+  }
+
+  by_time.with_bias(kept_up, bias, noise, oscillator.unsustainable_amplitude(), state => {
+    take_turns()
+    lagging_slope(oscillator, amplitude, settled, state)
+  })
 }
 
 // Returns how fast `state` changes, for an oscillator that settles at `amplitude` with that cycle.
@@ -137,6 +144,10 @@ fn lagging_slope(
 
 // Returns the report that a corner gets if it never starts.
 fn silent_report(oscillator: Oscillator) -> Report fails Unresolvable {
+  claim if succeeds {
+    result.drive_level == power_at(result.settled_amplitude, oscillator.crystal)
+  }
+
   Report {
     corner: oscillator.corner,
     transconductance: finite(oscillator.transconductance()),

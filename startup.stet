@@ -117,9 +117,16 @@ export fn simulate_corners(
   claim if fails :canceled { take_turns failed _ }
   claim if fails :unresolvable(index) { index < corners.size and growth.has_met_extreme() }
 
-  // The corner that's named is never one that should have been reported as never starting.
+  // The corner that's named is never one that should have been reported as never starting. This
+  // can't use `oscillator_at`, since a claim supposes only that its own calls return.
   claim if fails :unresolvable(index) {
-    if oscillator_at(circuit, crystal, amplifier, corners[index]) returns oscillator {
+    if Oscillator.new(
+      circuit,
+      crystal,
+      amplifier,
+      Curve.new(amplifier),
+      corners[index],
+    ) returns oscillator {
       not is_plainly_dead(oscillator)
     }
   }

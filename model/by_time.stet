@@ -26,13 +26,38 @@ const catching_up = 10.0
 const large_surge = 0.1
 const same_surge = 1e-3
 
-// Returns whether a bias with this time constant is quick enough to follow the envelope.
-pub fn bias_keeps_up(
-  envelope: Envelope,
+// How an oscillator's bias follows its amplitude.
+pub data Bias {
+  // In seconds.
   time_constant: F64,
+  // The gate's level at time zero, as a LagState measures it.
+  resting_level: F64,
+  // How the level and the amplitude react to each other once they've settled.
   at_rest: Jacobian,
+}
+
+// Returns the envelope with whatever the bias's lag adds to it. Any amplitude from `unsustainable`
+// up can only die away.
+pub fn with_bias<E>(
+  take envelope: Envelope,
+  bias: Bias,
   noise: F64,
-) -> Bool {
+  unsustainable: F64,
+  slope: fn(LagState) -> LagState fails E,
+) -> Envelope fails E | Unresolvable | Reason {
+  if not bias_keeps_up(envelope, bias.time_constant, bias.at_rest, noise) {
+    return with_lag(envelope, bias.resting_level, slope)
+  }
+
+  // Only a kick can get ahead of a quick bias, since the resting level already suits the noise. But
+  // an unsustainable one dies away wherever the bias is, so it's its own peak.
+  can_surge = noise < envelope.start() < unsustainable
+  if not can_surge { return envelope }
+  with_first_surge(envelope, bias.resting_level, bias.time_constant, slope)
+}
+
+// Returns whether a bias with this time constant is quick enough to follow the envelope.
+fn bias_keeps_up(envelope: Envelope, time_constant: F64, at_rest: Jacobian, noise: F64) -> Bool {
   // A kick shortens the start, but not the error that a lag makes near its end. So the limits
   // shrink with the share of the climb that's left, unless there's no time to get wrong.
   (start, started) = (envelope.start(), started_fraction * envelope.settled_amplitude)
@@ -53,11 +78,8 @@ pub fn bias_keeps_up(
 
 // Traces the envelope again, with a gate that starts at `level` and takes time to move. The
 // amplitude may dip on the way up, and surge, so it's followed until it has come to rest.
-pub fn with_lag<E>(
-  envelope: Envelope,
-  level: F64,
-  slope: fn(LagState) -> LagState fails E,
-) -> Envelope fails E | Unresolvable | Reason {
+fn with_lag<E>(envelope: Envelope, level: F64, slope: fn(LagState) -> LagState fails E) -> Envelope
+    fails E | Unresolvable | Reason {
   claim if succeeds {
     identical(result.settled_amplitude, envelope.settled_amplitude)
   }
@@ -95,7 +117,7 @@ pub fn with_lag<E>(
 
 // Returns the same samples, with any surge that comes before a quick bias has caught up. However
 // quick it is, a kick finds the gate at its resting `level`.
-pub fn with_first_surge<E>(
+fn with_first_surge<E>(
   take envelope: Envelope,
   level: F64,
   time_constant: F64,

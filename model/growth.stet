@@ -10,12 +10,15 @@ import ./cycle { Cycle, Network, repeat_tolerance, voltage_scale }
 import ./damped { DampedNetwork }
 import ./direct { DirectNetwork }
 import ./pierce { Oscillator }
-import ./reason { Reason }
 import ./roots { Unresolvable, finite, positive }
 
 // A new frequency moves a cycle by about this fraction of the gate's swing, or less, so the search
 // for it takes strides of this size from the last one.
 const retuning_stride = 1e-3
+
+// The cycle that would repeat is unstable, and the real ones are large and small by turns. As a
+// type of its own, this tells a proof that tracing an envelope can fail for no other Reason.
+pub data Subharmonic {}
 
 // Whether a number has overflowed or vanished, or a cycle has needed too many steps.
 pub spec fn has_met_extreme() -> Bool {
@@ -35,7 +38,7 @@ pub fn repeating_cycle(oscillator: Oscillator, amplitude: F64) -> Cycle fails Un
 // Returns an amplitude's relative growth per second, and fails if it would move away from the kick
 // by a cycle that the circuit doesn't follow. A search also tries amplitudes beyond the settled
 // one, which the circuit never reaches, so it doesn't matter whether those alternate.
-pub fn growth_rate(oscillator: Oscillator, amplitude: F64) -> F64 fails Unresolvable | Reason {
+pub fn growth_rate(oscillator: Oscillator, amplitude: F64) -> F64 fails Unresolvable | Subharmonic {
   claim if succeeds {
     repeating_cycle(oscillator, amplitude) returns found
       and identical(result, found.growth_rate)
@@ -51,7 +54,7 @@ pub fn growth_rate(oscillator: Oscillator, amplitude: F64) -> F64 fails Unresolv
       oscillator.noise() < amplitude <= kick
     }
 
-    if is_reached { fail Reason.subharmonic }
+    if is_reached { fail Subharmonic {} }
   }
 
   repeating.growth_rate
