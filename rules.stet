@@ -236,7 +236,7 @@ pub spec fn is_safe(outcome: Outcome, crystal: Crystal, limits: Limits) -> Bool 
 }
 
 // Whether there's an outcome for each corner, in order, and each report keeps the rules.
-pub spec fn answer_corners(outcomes: [Outcome], corners: [Corner], crystal: Crystal) -> Bool {
+pub spec fn are_sound_outcomes(outcomes: [Outcome], corners: [Corner], crystal: Crystal) -> Bool {
   outcomes.size == corners.size and every i in 0..corners.size {
     identical(corner_of(outcomes[i]), corners[i])
       and if outcomes[i] is :reported(report) { keeps_rules(report, crystal) } else { true }

@@ -9,8 +9,8 @@ import ./model/pierce { Oscillator }
 import ./model/roots { Unresolvable }
 import ./outcome { Outcome }
 import ./rules {
-  answer_corners, corner_of, has_seen_reason, is_outcome_of, is_plainly_dead, is_safe, is_trial_of,
-  keeps_rules, oscillator_at,
+  are_sound_outcomes, corner_of, has_seen_reason, is_outcome_of, is_plainly_dead, is_safe,
+  is_trial_of, keeps_rules, oscillator_at,
 }
 import ./simulation { outcome_for, take_turns }
 import ./trial { Choice, Limits, Trial }
@@ -160,7 +160,7 @@ export fn choose_resistor(
   }
 
   claim if succeeds {
-    every tried in result.trials { answer_corners(tried.outcomes, corners, crystal) }
+    every tried in result.trials { are_sound_outcomes(tried.outcomes, corners, crystal) }
   }
 
   claim if succeeds {

@@ -76,7 +76,7 @@ pub fn cycle_at_level(
 }
 
 // Finds a cycle with the network that suits the circuit. Its gate is at `held_level`, or if there's
-// none, at the level that repeats.
+// none, at the level that repeats. Only a direct network sizes its steps for an amplitude.
 fn find_cycle(oscillator: Oscillator, amplitude: F64, sized_for: F64, held_level: F64?) -> Cycle
     fails Unresolvable {
   claim if fails { has_met_extreme() }

@@ -72,7 +72,7 @@ test "smoothing leaves a straight line as it is, however unevenly it was swept" 
 }
 
 test "too wide a width understates an inverter's gain, and overstates a lone transistor's" {
-  // These are README.md's examples, whose gains are really 1.65 and 0.335.
+  // Their gains are really 1.65 and 0.335.
   (tested, supply, width, loop_gain) = each(
     (inverter_board(gentle), 3.3, 0.1, 1.64),
     (inverter_board(gentle), 3.3, 0.5, 1.42),
