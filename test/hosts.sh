@@ -5,4 +5,4 @@ set -e
 stet build --lib rust startup.stet -o dist/rust
 cargo test --offline --quiet --release --manifest-path hosts/rust/Cargo.toml
 cargo run --offline --quiet --release --manifest-path hosts/rust/Cargo.toml
-sh test/readme/run.sh
+sh hosts/readme.sh
